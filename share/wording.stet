@@ -10,3 +10,39 @@ pub data Word { key id: Int, spelling: Spelling }
 // Each line of `frame` marks its blanks as [1] and [2], since English may put them in another
 // order. A pattern with one blank has no `second_words`.
 pub data Wording { topic: Text, frame: Spelling, first_words: List<Word>, second_words: List<Word> }
+
+pub type Script = syllabary | phonetics | english
+
+pub fn Spelling.in_script(self, script: Script) -> Str {
+  match script {
+    :syllabary => @syllabary
+    :phonetics => @phonetics
+    :english => @english
+  }
+}
+
+pub table Blank | mark: Str | number: Int {
+  first         | "[1]"     | 1
+  second        | "[2]"     | 2
+}
+
+pub fn Wording.words(self, blank: Blank) -> [Word] {
+  if blank is :first { @first_words } else { @second_words }
+}
+
+// Drops the spaces that nobody can see at the ends of each field.
+pub fn Wording.trimmed(self) -> Wording {
+  Wording {
+    topic: @topic.trim(),
+    frame: @frame.trimmed(),
+    first_words: @first_words.map(word => Word { id: word.id, spelling: word.spelling.trimmed() }),
+    second_words: @second_words.map(word => Word {
+      id: word.id,
+      spelling: word.spelling.trimmed(),
+    }),
+  }
+}
+
+fn Spelling.trimmed(self) -> Spelling {
+  Spelling { syllabary: @syllabary.trim(), phonetics: @phonetics.trim(), english: @english.trim() }
+}

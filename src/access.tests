@@ -43,7 +43,8 @@ fn set_up_users(name: Str) -> Customer {
   expect signed_out.post("/_calls/sign_out", "").status() == 204
   (apprentice, _) = invited("apprentice-{name}", :apprentice)
   (leaver, leaver_id) = invited("left-{name}", :elder)
-  _ = apprentice.send(Server.patterns.add(Wording { ..seeing(), topic: "Topic of {name}" }))
+  wording = Wording { ..seeing(), topic: "Topic of {name}" }
+  for author in [copy apprentice, copy leaver] { _ = author.send(Server.patterns.add(wording)) }
   Customer {
     people: [user],
     staff: [copy admin, copy apprentice],

@@ -1,10 +1,12 @@
 // The patterns that apprentices write.
+import calls
 import server/backend { Tx, User }
 import server/private_rows { Private }
+import ../share/problems { problems_of }
 import ../share/wording { Spelling, Wording }
 import ./access
 import ./account
-import ./state { Pattern, State }
+import ./state { Pattern, SoundWording, State }
 
 pub data Listed { key id: Text, topic: Text, frame: Spelling, author: Text }
 
@@ -21,6 +23,19 @@ export query list(user: User, db: State) -> List<Listed> {
 export mutation add(edit db: State, edit tx: Tx, wording: Wording) -> Text {
   access.permit(tx.role, :write_patterns)
   id = tx.new_id()
-  db.patterns.insert(id, Private(tx.user_id, Pattern { wording, changed_at: tx.now }))
+  db.patterns.insert(id, Private(tx.user_id, Pattern {
+    wording: checked(wording),
+    changed_at: tx.now,
+  }))
+
   id
+}
+
+// Refuses with a message for each field that's wrong.
+fn checked(typed: Wording) -> SoundWording {
+  wording = typed.trimmed()
+  refusals =
+    problems_of(wording).map(problem => calls.invalid(problem.message, field: problem.field))
+  if not refusals.is_empty() { fail calls.invalid_fields(refusals) }
+  wording
 }

@@ -17,6 +17,15 @@ test "a pattern is added once, even if it's sent again after the server is kille
   })
 }
 
+test "a pattern that has a problem isn't saved" with scenarios {
+  play(() => {
+    (ann, _) = invited("ann", :apprentice)
+    expect ann.send(Server.patterns.add(Wording { ..seeing(), topic: " " })) fails e
+      and (e.field, e.message) == ("topic", "Fill this in.")
+    expect ann.send(Server.patterns.list()).is_empty()
+  })
+}
+
 test "learners, newcomers and visitors can't read or write patterns" with scenarios {
   play(() => {
     for outsider in [invited("lee", :learner).0, joined("mal")] {

@@ -1,0 +1,45 @@
+import ./examples { cat, dog, seeing, who_sees }
+
+fn found(wording: Wording) -> List<Text> {
+  problems_of(wording).map(problem => "{problem.field}: {problem.message}")
+}
+
+fn with_english(wording: Wording, english: Str) -> Wording {
+  Wording { ..wording, frame: Spelling { ..wording.frame, english } }
+}
+
+expect found(seeing()).is_empty() and found(who_sees()).is_empty()
+expect found(Wording { ..seeing(), topic: " " }) == ["topic: Fill this in."]
+expect found(Wording { ..seeing(), topic: "Ꭰ".repeat(40) }).is_empty()
+
+expect found(Wording { ..seeing(), topic: "a".repeat(41) })
+  == ["topic: Keep this to 40 characters."]
+
+test "each line has each of the pattern's blanks once, and no other" {
+  expect found(with_english(seeing(), each("I see.", "[1] sees [1].")))
+    == ["frame.english: Put [1] in this line once, where its words go."]
+  expect found(with_english(who_sees(), each("[1].", "[1] [2] [2].")))
+    == ["frame.english: Put [2] in this line once, where its words go."]
+  expect found(with_english(seeing(), "[1] sees [2]."))
+    == ["frame.english: Add words for blank 2, or take [2] out of this line."]
+  expect found(with_english(who_sees(), each("[1] [2] [3].", "[[1]] [2].")))
+    == ["frame.english: Square brackets are only for the sentence's blanks, [1] and [2]."]
+}
+
+test "a list has 1 to 12 words, with none twice" {
+  many = List.filled_by(13, n => Spelling { ..dog, english: "dog {n}" })
+  expect found(seeing([])) == ["first_words: Give at least one word for blank 1."]
+  expect found(who_sees(many[..12], many[..12])).is_empty()
+  expect found(who_sees([dog], many)) == ["second_words: Keep each list to 12 words."]
+  expect found(seeing([dog, cat, dog]))
+    == ["first_words[2].spelling.syllabary: That word is already in this list."]
+}
+
+test "a word is spelled all three ways, and its syllabary is really syllabary" {
+  expect found(seeing([Spelling { ..dog, phonetics: "" }]))
+    == ["first_words[0].spelling.phonetics: Fill this in."]
+  expect found(seeing([Spelling { ..dog, syllabary: "?" }]))
+    == ["first_words[0].spelling.syllabary: Write this word in syllabary."]
+  expect found(seeing([Spelling { ..dog, syllabary: "YᏟ" }]))[0].contains("“Y” isn't syllabary")
+  expect found(seeing([Spelling { ..dog, english: "[2]" }]))[0].contains("Square brackets")
+}
