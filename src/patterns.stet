@@ -6,7 +6,7 @@ import ../share/problems { problems_of }
 import ../share/wording { Spelling, Wording }
 import ./access
 import ./account
-import ./state { Pattern, SoundWording, State }
+import ./state { Pattern, State }
 
 pub data Listed { key id: Text, topic: Text, frame: Spelling, author: Text }
 
@@ -32,7 +32,7 @@ export mutation add(edit db: State, edit tx: Tx, wording: Wording) -> Text {
 }
 
 // Refuses with a message for each field that's wrong.
-fn checked(typed: Wording) -> SoundWording {
+fn checked(typed: Wording) -> Wording {
   wording = typed.trimmed()
   refusals =
     problems_of(wording).map(problem => calls.invalid(problem.message, field: problem.field))

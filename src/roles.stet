@@ -14,6 +14,12 @@ pub table Role.rank(self) -> Int {
 }
 
 // A rank that isn't known gets the least access.
-pub fn with_rank(rank: Int) -> Role {
-  Role.all.first_where(role => role.rank() == rank) else :newcomer
+pub table with_rank(rank: Int) -> Role {
+  10   => :learner
+  20   => :apprentice
+  30   => :elder
+  40   => :coordinator
+  else => :newcomer
 }
+
+claim every role: Role { with_rank(role.rank()) == role }

@@ -4,7 +4,6 @@ import server/members
 import server/private_rows { Private }
 import server/saved_state
 import server/store
-import ../share/problems { problems_of }
 import ../share/wording { Wording }
 import ./roles { Role }
 
@@ -12,10 +11,8 @@ import ./roles { Role }
 pub type UserName = Text
   where not it.is_blank() and it.char_count() <= 100, "Enter a name of up to 100 characters."
 
-pub type SoundWording = Wording where problems_of(it).is_empty()
-
 // `revision` goes up with each edit.
-pub data Pattern { wording: SoundWording, revision: Int = 1, changed_at: Moment }
+pub data Pattern { wording: Wording, revision: Int = 1, changed_at: Moment }
 
 // Only access.stet can look inside a private row.
 pub type State {

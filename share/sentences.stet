@@ -1,0 +1,49 @@
+// Spells out a pattern's sentences, by putting its words in its blanks just as they were typed.
+import ./wording { Blank, Script, Spelling, Wording }
+
+// All that a learner is shown of a sentence, and so all that an elder approves.
+pub data Sentence { topic: Text, spelling: Spelling }
+
+// Which word of each list a sentence uses. With one blank, `second` is always 0.
+pub data Pick { first: Int, second: Int }
+
+pub fn Pick.position(self, blank: Blank) -> Int {
+  if blank is :first { @first } else { @second }
+}
+
+// How many values a Pick may have for this blank.
+pub fn choices(wording: Wording, blank: Blank) -> Size { max(1, wording.words(blank).size) }
+
+pub fn picks_of(wording: Wording) -> List<Pick> {
+  var picks = List<Pick>()
+  for first in 0..wording.first_words.size {
+    for second in 0..choices(wording, :second) { picks.push(Pick { first, second }) }
+  }
+
+  picks
+}
+
+pub fn sentences_of(wording: Wording) -> List<Sentence> {
+  picks_of(wording).map(pick => sentence_for(wording, pick))
+}
+
+pub fn sentence_for(wording: Wording, pick: Pick) -> Sentence {
+  spelling = Spelling {
+    syllabary: filled(wording, pick, :syllabary),
+    phonetics: filled(wording, pick, :phonetics),
+    english: filled(wording, pick, :english),
+  }
+
+  Sentence { topic: wording.topic, spelling }
+}
+
+// A word has no square brackets, so filling one blank can't make another.
+fn filled(wording: Wording, pick: Pick, script: Script) -> Text {
+  var line = Text(wording.frame.in_script(script))
+  for blank in Blank.all {
+    word = wording.words(blank).get(pick.position(blank)) else continue
+    line = line.replace(blank.mark, word.spelling.in_script(script))
+  }
+
+  line
+}
