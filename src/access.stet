@@ -51,6 +51,8 @@ pub fn Insider.open<T: Copy>(self, stored: Private<T>) -> T {
   stored.read(private_rows.read_as(stored.owner)) else panic("a row's owner can read it")
 }
 
-pub fn Insider.pattern(self, db: State, id: Str) -> Pattern {
-  @open(db.patterns.get(id) else fail calls.not_found("That pattern has been deleted."))
+// Returns the id of its author too.
+pub fn Insider.pattern(self, db: State, id: Str) -> (Text, Pattern) {
+  stored = db.patterns.get(id) else fail calls.not_found("That pattern has been deleted.")
+  (stored.owner, @open(stored))
 }

@@ -1,12 +1,15 @@
 import server/access_test { Customer }
 import server/scenarios { anonymous }
 import server/two_worlds
-import ../share/examples { seeing }
+import ../share/examples { seeing, who_sees }
+import ../share/standing { Audience }
 import ../share/wording { Wording }
 import ./account { joined, signed_in }
 import ./main { play }
 import ./people { invited }
+import ./team { Team }
 import ./patterns
+import ./approvals
 
 // This fails if a user can see or change what's another's, or use what's only for staff. It finds
 // each export by itself. What the app is meant to share is listed here.
@@ -33,23 +36,39 @@ test "only a coordinator can tell what a member's email address is" with scenari
   })
 }
 
-// These list what a role may use after `except`, so that a route that's added later is refused too.
-const not_for_apprentices = "/_calls/people/*"
+const not_for_apprentices = "/_calls/people/* /_calls/approvals/*"
 
 // This is called for each of two users, on one server. The users are newcomers, and those who work
 // on the patterns are the test's staff, who may see everyone's.
 fn set_up_users(name: Str) -> Customer {
   (user, signed_out, admin) = (joined(name), joined("old-{name}"), signed_in("admin"))
   expect signed_out.post("/_calls/sign_out", "").status() == 204
-  (apprentice, _) = invited("apprentice-{name}", :apprentice)
+  team = Team {
+    apprentice: invited("apprentice-{name}", :apprentice).0,
+    elder: invited("elder-{name}", :elder).0,
+  }
+
   (leaver, leaver_id) = invited("left-{name}", :elder)
   wording = Wording { ..seeing(), topic: "Topic of {name}" }
-  for author in [copy apprentice, copy leaver] { _ = author.send(Server.patterns.add(wording)) }
+  _ = leaver.send(Server.patterns.add(wording))
+  id = team.add(Wording { ..who_sees(), topic: "Topic of {name}" })
+  for audience in Audience.all {
+    team.approve_pattern(id, audience)
+    team.approve(id, 0, audience)
+  }
+
+  team.approve_pattern(id, :classroom)
+  team.elder.send(Server.approvals.withdraw(id, team.seen(id, 1)))
   Customer {
     people: [user],
-    staff: [copy admin, copy apprentice],
-    staff_only: ["/_calls/people/*", "/_calls/patterns/*"],
-    refused: [(signed_out, "/_calls/account/change_password"), (apprentice, not_for_apprentices)],
+    staff: [copy team.elder, copy admin, copy team.apprentice],
+    staff_only: [
+      "/_calls/people/*", "/_calls/patterns/*", "/_calls/review/*", "/_calls/approvals/*",
+    ],
+    refused: [
+      (signed_out, "/_calls/account/change_password"),
+      (team.apprentice, not_for_apprentices),
+    ],
     leavers: [(leaver, admin.new_call(Server.people.set_disabled(leaver_id, true)))],
   }
 }

@@ -4,7 +4,10 @@ import server/members
 import server/private_rows { Private }
 import server/saved_state
 import server/store
+import ../share/sentences { Sentence }
+import ../share/standing { Audience }
 import ../share/wording { Wording }
+import ./row_checks
 import ./roles { Role }
 
 // A form shows the message that follows each `where`.
@@ -14,6 +17,12 @@ pub type UserName = Text
 // `revision` goes up with each edit.
 pub data Pattern { wording: Wording, revision: Int = 1, changed_at: Moment }
 
+// An approval has its own copy of the sentence, which is what learners are shown.
+pub data Approval { sentence: Sentence, audience: Audience, given_at: Moment }
+
+// How an elder kept a text for class.
+pub type Holder = by_itself | pattern(Text)
+
 // Only access.stet can look inside a private row.
 pub type State {
   // By user id. Show these to others, and not email addresses.
@@ -21,6 +30,12 @@ pub type State {
 
   // By id. A pattern's owner is its author.
   pub patterns: store.Table<Text, Private<Pattern>> = store.Table(),
+
+  // By the pattern's id and ids.sentence_id. An approval's owner is the elder who gave it.
+  pub approvals: store.Table<(Text, Text), Private<Approval>> = store.Table(),
+
+  // By ids.text_id. While a text is here, no pattern's sentence with that text is public.
+  pub holds: store.Table<Text, List<Holder>> = store.Table(),
 }
 
 pub State is store.Tables
@@ -45,7 +60,7 @@ pub State is saved_state.Stored {
   // This runs after every change, whichever mutation, job or sign-up made it. If a rule is broken,
   // nothing is saved. Each `proved require` shows that no mutation can break its rule.
   fn rules(before: State, after: State, edit tx: saved_state.Tx) {
-    State { names, patterns } = after
+    State { names, patterns, approvals, holds } = after
     role = roles.with_rank(tx.role)
 
     only_own_name = names.all_changes(before.names, (member_id, _, _) => member_id == tx.user_id)
@@ -65,5 +80,24 @@ pub State is saved_state.Stored {
       by_author,
     )
     proved require kept_by_author
+
+    // Others may remove an approval, as they do by removing its word.
+    by_elder = approvals.all_changes(before.approvals, (_, _, new_row) => {
+      new_row is none or (role is :elder and new_row?.owner == tx.user_id)
+    })
+
+    kept_by_elder = tx.keeps_rule("only an elder approves, and only in her own name", by_elder)
+    proved require kept_by_elder
+
+    held_by_elder = holds.all_changes(before.holds, (_, _, _) => role is :elder)
+    kept_holds =
+      tx.keeps_rule("only an elder keeps a text for class, or lets it out", held_by_elder)
+    proved require kept_holds
+
+    are_sound = row_checks.patterns_are_sound(before, after, tx)
+    tx.guard_rule("a saved pattern has no problems", are_sound)
+
+    are_current = row_checks.approvals_are_current(before, after, tx)
+    tx.guard_rule("an approval is for a sentence that its pattern makes", are_current)
   }
 }

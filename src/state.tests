@@ -1,16 +1,35 @@
 // These tests break each rule in `State.rules` on purpose. The mutations never do, so nothing else
 // would notice if a rule were weakened or removed.
-import ../share/examples { seeing, who_sees }
+import ../share/examples { bear, cat, dog, seeing }
+import ../share/sentences { sentences_of }
+import ./ids
 
 fn pattern_by(author: Str, wording: Wording = seeing()) -> Private<Pattern> {
   Private(author, Pattern { wording, changed_at: Moment.epoch() })
 }
 
+const sees_dog = sentences_of(seeing([dog]))[0]
+const sees_cat = sentences_of(seeing([cat]))[0]
+const sees_bear = sentences_of(seeing([bear]))[0]
+
+fn approve(
+  edit db: State,
+  elder: Str,
+  sentence: Sentence,
+  audience: Audience,
+  pattern_id: Str = "1",
+) {
+  approval = Approval { sentence, audience, given_at: Moment.epoch() }
+  db.approvals.put((pattern_id, ids.sentence_id(sentence)), Private(elder, approval))
+}
+
 // Returns whether the rules let someone make this edit, starting from a State in which Ann has one
-// pattern.
+// pattern, and Edna has approved its first sentence for class.
 fn is_allowed(user_id: Str, role: Role, make_edit: fn(edit State)) -> Bool {
   var before = State {}
   before.patterns.insert("1", pattern_by("ann"))
+  approve(edit before, "edna", sees_dog, :classroom)
+  before.holds.insert(ids.text_id(sees_dog), [:by_itself])
   var after = copy before, tx = saved_state.fake_tx(user_id, Moment.epoch(), role.rank())
   make_edit(edit after)
   saved_state.run_rules(before, after, edit tx)
@@ -24,11 +43,41 @@ test "only a coordinator can set someone else's name" {
 }
 
 test "a pattern keeps its author, and only they, an elder or a coordinator can change it" {
-  edited = pattern_by("ann", who_sees())
+  edited = pattern_by("ann", seeing([dog, bear]))
   expect is_allowed("ann", :apprentice, db => db.patterns.put("1", edited))
   expect is_allowed("bo", each(:elder, :coordinator), db => db.patterns.put("1", edited))
   expect not is_allowed("ann", :learner, db => db.patterns.put(each("1", "2"), edited))
   expect not is_allowed("bo", :apprentice, db => db.patterns.put(each("1", "2"), edited))
   expect not is_allowed("bo", :apprentice, db => db.patterns.remove("1"))
   expect not is_allowed("bo", :elder, db => db.patterns.put("1", pattern_by("bo")))
+}
+
+test "a saved pattern has no problems" {
+  expect not is_allowed(
+    "ann",
+    :apprentice,
+    db => db.patterns.put("2", pattern_by("ann", seeing([]))),
+  )
+}
+
+test "only an elder approves, and only in her own name" {
+  sentence = each(sees_dog, sees_cat)
+  expect is_allowed("ola", :elder, db => approve(edit db, "ola", sentence, :everyone))
+  expect not is_allowed("ola", :elder, db => approve(edit db, "edna", sentence, :everyone))
+  role = each(Role.apprentice, Role.coordinator)
+  expect not is_allowed("ann", role, db => approve(edit db, "ann", sentence, :everyone))
+}
+
+test "only an elder keeps a text for class, or lets it out" {
+  expect is_allowed("ola", :elder, db => db.holds.remove(ids.text_id(sees_dog)))
+  expect not is_allowed("ann", :coordinator, db => db.holds.remove(ids.text_id(sees_dog)))
+}
+
+test "an approval is for a sentence that its pattern makes" {
+  expect not is_allowed("ola", :elder, db => approve(edit db, "ola", sees_bear, :everyone))
+  expect not is_allowed(
+    "ola",
+    :elder,
+    db => approve(edit db, "ola", sees_cat, :everyone, pattern_id: "2"),
+  )
 }

@@ -1,0 +1,28 @@
+// Where a sentence stands with the elders.
+
+pub type Audience = classroom | everyone
+
+pub table Standing | label: Str {
+  waiting          | "Waiting"
+  for_class        | "Class only"
+  for_public       | "Public"
+}
+
+// `approved_for` is about this very sentence in its own pattern. `is_held` is about its text, from
+// any pattern: an elder has kept that for class.
+pub table standing_of(approved_for: Audience?, is_held: Bool) -> Standing {
+  none            | _     => :waiting
+  some(:everyone) | false => :for_public
+  _               | _     => :for_class
+}
+
+// How many of a pattern's sentences have each standing.
+pub data Tally { waiting: Int = 0, for_class: Int = 0, for_public: Int = 0 }
+
+pub fn Tally.of(standings: [Standing]) -> Tally {
+  Tally {
+    waiting: standings.count(it => it is :waiting),
+    for_class: standings.count(it => it is :for_class),
+    for_public: standings.count(it => it is :for_public),
+  }
+}

@@ -1,0 +1,97 @@
+import server/scenarios { anonymous }
+import ../share/examples { bear, cat, dog, seeing, who_sees }
+import ./account { signed_in }
+import ./main { play }
+import ./people { invited }
+import ./team { Team }
+
+test "an elder approves one sentence, then the whole pattern, and then withdraws one"
+    with scenarios {
+  play(() => {
+    team = Team()
+    id = team.add(seeing([dog, cat, bear]))
+    expect team.standings(id) == [:waiting, :waiting, :waiting]
+    team.approve(id, 1, :everyone)
+    expect team.standings(id) == [:waiting, :for_public, :waiting]
+    expect team.sheet(id).lines.map(line => line.decided_by) == [none, "Edna", none]
+    team.approve_pattern(id, :classroom)
+    expect team.standings(id) == [:for_class, :for_class, :for_class]
+    team.approve_pattern(id, :everyone)
+    team.elder.send(Server.approvals.withdraw(id, team.seen(id, 2)))
+    expect team.standings(id) == [:for_public, :for_public, :waiting]
+  })
+}
+
+test "a sentence that she kept for class stays there when its pattern is opened" with scenarios {
+  play(() => {
+    team = Team()
+    id = team.add(seeing())
+    team.approve(id, 0, :classroom)
+    team.approve_pattern(id, :everyone)
+    expect team.standings(id) == [:for_class, :for_public]
+    team.approve(id, 0, :everyone)
+    expect team.standings(id) == [:for_public, :for_public]
+  })
+}
+
+test "a text that one pattern has for class isn't public in another" with scenarios {
+  play(() => {
+    team = Team()
+    (first, second) = (team.add(seeing()), team.add(who_sees([dog])))
+    steps: [(Str, Audience)] = [(first, :classroom), (second, :everyone)]
+    for (id, audience) in if each(true, false) { copy steps } else { steps.reversed() } {
+      team.approve_pattern(id, audience)
+    }
+
+    expect team.standings(second) == [:for_class, :for_public]
+
+    // Opening the text in one pattern doesn't open another's translation of it.
+    team.approve(second, 0, :everyone)
+    expect team.standings(second) == [:for_public, :for_public]
+    expect team.standings(first) == [:for_class, :for_class]
+  })
+}
+
+test "an approval doesn't reach a copy of its pattern" with scenarios {
+  play(() => {
+    team = Team()
+    team.approve_pattern(team.add(seeing()), :everyone)
+    expect team.standings(team.add(seeing())) == [:waiting, :waiting]
+  })
+}
+
+test "an elder whose screen is behind can't undo another's decision" with scenarios {
+  play(() => {
+    (team, (other, _)) = (Team(), invited("Ola", :elder))
+    id = team.add(seeing())
+    (version, first) = (Seen.of(team.sheet(id).version), team.seen(id, 0))
+    team.approve_pattern(id, :classroom)
+    for call in [
+      Server.approvals.approve_pattern(version, :everyone),
+      Server.approvals.approve(id, first, :everyone),
+      Server.approvals.withdraw(id, first),
+    ] {
+      expect other.send(call) fails e and e.message == changed
+    }
+
+    expect team.standings(id) == [:for_class, :for_class]
+  })
+}
+
+test "nobody but an elder can approve or withdraw, not even a coordinator" with scenarios {
+  play(() => {
+    team = Team()
+    id = team.add(seeing())
+    for call in [
+      Server.approvals.approve_pattern(Seen.of(team.sheet(id).version), :everyone),
+      Server.approvals.approve(id, team.seen(id, 0), :everyone),
+      Server.approvals.withdraw(id, team.seen(id, 0)),
+    ] {
+      for other in [copy team.apprentice, signed_in("admin")] {
+        expect other.send(call) fails e and e.message == "Only an elder can decide that."
+      }
+
+      expect anonymous().send(call) fails e and e.kind is :signed_out
+    }
+  })
+}

@@ -1,0 +1,19 @@
+// The keys that decisions are saved under. They're hashes, since a table's keys aren't private.
+import codec
+import sha256
+import ../share/sentences { Sentence }
+import ../share/syllabary
+
+// Is the same for every sentence that has this Cherokee text, wherever it came from.
+pub fn text_id(sentence: Sentence) -> Text {
+  hash(syllabary.letters_of(sentence.spelling.syllabary))
+}
+
+// Differs if anything that a learner would be shown differs.
+pub fn sentence_id(sentence: Sentence) -> Text {
+  spelling = sentence.spelling
+  parts: [Str] = [sentence.topic, spelling.syllabary, spelling.phonetics, spelling.english]
+  hash(parts.map(part => "{part.size}:{part}").join(""))
+}
+
+fn hash(text: Str) -> Text { codec.hex(sha256.sha256(text)) }

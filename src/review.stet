@@ -1,0 +1,56 @@
+// A pattern as apprentices and elders see it, with where each of its sentences stands.
+import server/backend { User }
+import ../share/sentences { Pick, Sentence, picks_of, sentence_for }
+import ../share/standing { Standing, Tally, standing_of }
+import ../share/wording { Wording }
+import ./access { Insider }
+import ./account
+import ./ids
+import ./state { State }
+
+// A sentence as an elder saw it when she decided on it. `is_held` says that its text has been kept
+// for class, here or in another pattern.
+pub data Entry { sentence: Sentence, standing: Standing, is_held: Bool }
+
+// A pattern as an elder saw it when she decided on all of it.
+pub data Version { id: Text, revision: Int, tally: Tally }
+
+// `decided_by` is an elder's name.
+pub data Line { pick: Pick, entry: Entry, decided_by: Text? }
+
+pub data Sheet {
+  version: Version,
+  wording: Wording,
+  author: Text,
+  changed_at: Moment,
+  lines: List<Line>,
+}
+
+export query sheet(user: User, db: State, id: Text) -> Sheet {
+  sheet_of(db, access.insider(user.role), id)
+}
+
+pub fn sheet_of(db: State, insider: Insider, id: Str) -> Sheet {
+  (author_id, pattern) = insider.pattern(db, id)
+  lines = picks_of(pattern.wording).map(pick => line_for(db, insider, id, pattern.wording, pick))
+  tally = Tally.of(lines.map(line => line.entry.standing))
+  Sheet {
+    version: Version { id, revision: pattern.revision, tally },
+    wording: pattern.wording,
+    author: account.name_of(db, author_id),
+    changed_at: pattern.changed_at,
+    lines,
+  }
+}
+
+fn line_for(db: State, insider: Insider, id: Str, wording: Wording, pick: Pick) -> Line {
+  sentence = sentence_for(wording, pick)
+  approval = db.approvals.get((id, ids.sentence_id(sentence)))
+  is_held = db.holds.has(ids.text_id(sentence))
+  standing = standing_of(approval.map(row => insider.open(row).audience), is_held)
+  Line {
+    pick,
+    entry: Entry { sentence, standing, is_held },
+    decided_by: approval.map(row => account.name_of(db, row.owner)),
+  }
+}

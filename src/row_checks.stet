@@ -1,0 +1,29 @@
+// The parts of `State.rules` that look inside private rows, as whoever is making the change.
+import server/backend { Tx }
+import ../share/problems { problems_of }
+import ../share/sentences { Sentence, sentences_of }
+import ./access { Insider }
+import ./ids
+import ./state { State }
+
+pub fn patterns_are_sound(before: State, after: State, tx: Tx) -> Bool {
+  after.patterns.all_changes(before.patterns, (_, _, new_row) => {
+    row = new_row else return true
+    insider = access.insider(tx.role) catch _ { return false }
+    problems_of(insider.open(row).wording).is_empty()
+  })
+}
+
+pub fn approvals_are_current(before: State, after: State, tx: Tx) -> Bool {
+  after.approvals.all_changes(before.approvals, ((pattern_id, id), _, new_row) => {
+    row = new_row else return true
+    insider = access.insider(tx.role) catch _ { return false }
+    sentence = insider.open(row).sentence
+    id == ids.sentence_id(sentence) and made_by(after, insider, pattern_id).has(sentence)
+  })
+}
+
+fn made_by(db: State, insider: Insider, pattern_id: Str) -> List<Sentence> {
+  row = db.patterns.get(pattern_id) else return []
+  sentences_of(insider.open(row).wording)
+}

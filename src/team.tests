@@ -1,0 +1,36 @@
+// An apprentice and an elder, with the calls that their pages would make.
+import calls { Seen }
+import server/scenarios { TestClient }
+import ../share/standing { Audience, Standing }
+import ../share/wording { Wording }
+import ./approvals
+import ./patterns
+import ./people { invited }
+import ./review { Entry, Sheet }
+
+pub data Team { apprentice: TestClient, elder: TestClient }
+
+pub fn Team.new() -> Team {
+  Team { apprentice: invited("Ann", :apprentice).0, elder: invited("Edna", :elder).0 }
+}
+
+pub fn Team.add(self, wording: Wording) -> Text { @apprentice.send(Server.patterns.add(wording)) }
+
+pub fn Team.sheet(self, id: Str) -> Sheet { @elder.send(Server.review.sheet(id)) }
+
+pub fn Team.standings(self, id: Str) -> List<Standing> {
+  @sheet(id).lines.map(line => line.entry.standing)
+}
+
+// The sentence at this position, as it stands now.
+pub fn Team.seen(self, id: Str, position: Int) -> Seen<List<Entry>> {
+  Seen.of([@sheet(id).lines[position].entry])
+}
+
+pub fn Team.approve(self, id: Str, position: Int, audience: Audience) {
+  @elder.send(Server.approvals.approve(id, @seen(id, position), audience))
+}
+
+pub fn Team.approve_pattern(self, id: Str, audience: Audience) {
+  @elder.send(Server.approvals.approve_pattern(Seen.of(@sheet(id).version), audience))
+}
