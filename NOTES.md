@@ -4,7 +4,7 @@
 The brief is silent on these. Each has the answer that shows less, until the owner says otherwise.
 
 - **What is "the same text"?** We take it to be the same syllabary letters in the same order, whatever the spacing, punctuation, tone marks, case, phonetics or English. So a sentence that was rejected only for its translation stays out once that's corrected, until an elder takes the rejection back. For such a slip she can hand the pattern back instead.
-- **Is a rejection forever?** We let an elder take one back, since a slip of the finger would otherwise ban a good sentence for good. Nobody else can.
+- **Is a rejection forever?** We let an elder take one back, since a slip of the finger would otherwise ban a good sentence for good. Its sentences then wait for a new approval. Nobody else can.
 - **What if one text is approved for class in one place, and for the public in another?** Class wins, until an elder opens that very sentence to the public.
 - **Does rejecting a whole pattern reject its sentences in other patterns too?** Yes, all those that it made when she looked.
 

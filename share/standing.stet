@@ -6,23 +6,26 @@ pub table Standing | label: Str {
   waiting          | "Waiting"
   for_class        | "Class only"
   for_public       | "Public"
+  rejected         | "Rejected"
 }
 
-// `approved_for` is about this very sentence in its own pattern. `is_held` is about its text, from
-// any pattern: an elder has kept that for class.
-pub table standing_of(approved_for: Audience?, is_held: Bool) -> Standing {
-  none            | _     => :waiting
-  some(:everyone) | false => :for_public
-  _               | _     => :for_class
+// `approved_for` is about this very sentence in its own pattern. The other two are about its text,
+// whichever pattern it came from: an elder has rejected that, or has kept it for class.
+pub table standing_of(is_rejected: Bool, approved_for: Audience?, is_held: Bool) -> Standing {
+  true | _               | _     => :rejected
+  _    | none            | _     => :waiting
+  _    | some(:everyone) | false => :for_public
+  _    | _               | _     => :for_class
 }
 
 // How many of a pattern's sentences have each standing.
-pub data Tally { waiting: Int = 0, for_class: Int = 0, for_public: Int = 0 }
+pub data Tally { waiting: Int = 0, for_class: Int = 0, for_public: Int = 0, rejected: Int = 0 }
 
 pub fn Tally.of(standings: [Standing]) -> Tally {
   Tally {
     waiting: standings.count(it => it is :waiting),
     for_class: standings.count(it => it is :for_class),
     for_public: standings.count(it => it is :for_public),
+    rejected: standings.count(it => it is :rejected),
   }
 }

@@ -10,6 +10,7 @@ import ./people { invited }
 import ./team { Team }
 import ./patterns
 import ./approvals
+import ./rejections
 
 // This fails if a user can see or change what's another's, or use what's only for staff. It finds
 // each export by itself. What the app is meant to share is listed here.
@@ -36,7 +37,7 @@ test "only a coordinator can tell what a member's email address is" with scenari
   })
 }
 
-const not_for_apprentices = "/_calls/people/* /_calls/approvals/*"
+const not_for_apprentices = "/_calls/people/* /_calls/approvals/* /_calls/rejections/*"
 
 // This is called for each of two users, on one server. The users are newcomers, and those who work
 // on the patterns are the test's staff, who may see everyone's.
@@ -59,11 +60,14 @@ fn set_up_users(name: Str) -> Customer {
 
   team.approve_pattern(id, :classroom)
   team.elder.send(Server.approvals.withdraw(id, team.seen(id, 1)))
+  for position in [2, 3] { team.reject(id, position, reason: "Said by {name}") }
+  team.elder.send(Server.rejections.take_back(team.rejection(id, 2)))
   Customer {
     people: [user],
     staff: [copy team.elder, copy admin, copy team.apprentice],
     staff_only: [
       "/_calls/people/*", "/_calls/patterns/*", "/_calls/review/*", "/_calls/approvals/*",
+      "/_calls/rejections/*",
     ],
     refused: [
       (signed_out, "/_calls/account/change_password"),

@@ -26,6 +26,7 @@ export mutation approve_pattern(
 
   holder = Holder.pattern(sheet.version.id)
   for line in sheet.lines {
+    if line.entry.standing is :rejected { continue }
     sentence = line.entry.sentence
     save_approval(edit db, tx, sheet.version.id, sentence, audience)
     set_hold(edit db, sentence, holder, is_held: audience is :classroom)
@@ -56,7 +57,7 @@ export mutation withdraw(edit db: State, edit tx: Tx, pattern_id: Text, seen: Se
   access.permit(tx.role, :decide)
   sheet = review.sheet_of(db, access.insider(tx.role), pattern_id)
   for sentence in unchanged_sentences(sheet, seen) {
-    db.approvals.remove((pattern_id, ids.sentence_id(sentence)))
+    db.approvals.remove(ids.approval_key(pattern_id, sentence))
   }
 }
 
@@ -68,8 +69,12 @@ fn unchanged_sentences(sheet: Sheet, seen: Seen<List<Entry>>) -> List<Sentence> 
 }
 
 fn save_approval(edit db: State, tx: Tx, pattern_id: Str, sentence: Sentence, audience: Audience) {
-  approval = Approval { sentence, audience, given_at: tx.now }
-  db.approvals.put((pattern_id, ids.sentence_id(sentence)), Private(tx.user_id, approval))
+  key = ids.approval_key(pattern_id, sentence)
+  if db.rejections.has(key.0) {
+    fail calls.invalid("“{sentence.spelling.english}” has been rejected. Take that back first.")
+  }
+
+  db.approvals.put(key, Private(tx.user_id, Approval { sentence, audience, given_at: tx.now }))
 }
 
 fn set_hold(edit db: State, sentence: Sentence, holder: Holder, is_held: Bool = true) {

@@ -9,8 +9,15 @@ pub fn text_id(sentence: Sentence) -> Text {
   hash(syllabary.letters_of(sentence.spelling.syllabary))
 }
 
+// The text comes first, so that a rejection can find its approvals in every pattern.
+pub type ApprovalKey = (Text, Text, Text)
+
+pub fn approval_key(pattern_id: Str, sentence: Sentence) -> ApprovalKey {
+  (text_id(sentence), pattern_id, sentence_id(sentence))
+}
+
 // Differs if anything that a learner would be shown differs.
-pub fn sentence_id(sentence: Sentence) -> Text {
+fn sentence_id(sentence: Sentence) -> Text {
   spelling = sentence.spelling
   parts: [Str] = [sentence.topic, spelling.syllabary, spelling.phonetics, spelling.english]
   hash(parts.map(part => "{part.size}:{part}").join(""))

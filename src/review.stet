@@ -6,6 +6,7 @@ import ../share/wording { Wording }
 import ./access { Insider }
 import ./account
 import ./ids
+import ./rejections { Reference }
 import ./state { State }
 
 // A sentence as an elder saw it when she decided on it. `is_held` says that its text has been kept
@@ -15,8 +16,8 @@ pub data Entry { sentence: Sentence, standing: Standing, is_held: Bool }
 // A pattern as an elder saw it when she decided on all of it.
 pub data Version { id: Text, revision: Int, tally: Tally }
 
-// `decided_by` is an elder's name.
-pub data Line { pick: Pick, entry: Entry, decided_by: Text? }
+// `decided_by` is an elder's name, and `reason` is why she rejected it.
+pub data Line { pick: Pick, entry: Entry, decided_by: Text?, rejection: Reference?, reason: Text }
 
 pub data Sheet {
   version: Version,
@@ -45,12 +46,18 @@ pub fn sheet_of(db: State, insider: Insider, id: Str) -> Sheet {
 
 fn line_for(db: State, insider: Insider, id: Str, wording: Wording, pick: Pick) -> Line {
   sentence = sentence_for(wording, pick)
-  approval = db.approvals.get((id, ids.sentence_id(sentence)))
-  is_held = db.holds.has(ids.text_id(sentence))
-  standing = standing_of(approval.map(row => insider.open(row).audience), is_held)
+  text_id = ids.text_id(sentence)
+  approval = db.approvals.get(ids.approval_key(id, sentence))
+  rejection = db.rejections.get(text_id)
+  is_held = db.holds.has(text_id)
+  standing =
+    standing_of(rejection is not none, approval.map(row => insider.open(row).audience), is_held)
+  elder_id = if rejection is some(row) { row.owner } else { approval?.owner }
   Line {
     pick,
     entry: Entry { sentence, standing, is_held },
-    decided_by: approval.map(row => account.name_of(db, row.owner)),
+    decided_by: elder_id.map(elder => account.name_of(db, elder)),
+    rejection: rejection.map(row => Reference { text_id, stamp: insider.open(row).stamp }),
+    reason: rejection.map(row => insider.open(row).reason) else "",
   }
 }

@@ -6,6 +6,7 @@ import ./account_mail
 import ./approvals
 import ./patterns
 import ./people
+import ./rejections
 import ./reset
 import ./review
 import ./state { database }
@@ -23,6 +24,7 @@ pub fn add(edit router: backend.Router) {
   approvals.add_routes(edit router)
   patterns.add_routes(edit router)
   people.add_routes(edit router)
+  rejections.add_routes(edit router)
   reset.add_routes(edit router)
   review.add_routes(edit router)
   backend.add_sign_out(edit router, database)

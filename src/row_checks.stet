@@ -15,11 +15,13 @@ pub fn patterns_are_sound(before: State, after: State, tx: Tx) -> Bool {
 }
 
 pub fn approvals_are_current(before: State, after: State, tx: Tx) -> Bool {
-  after.approvals.all_changes(before.approvals, ((pattern_id, id), _, new_row) => {
+  after.approvals.all_changes(before.approvals, (key, _, new_row) => {
     row = new_row else return true
     insider = access.insider(tx.role) catch _ { return false }
     sentence = insider.open(row).sentence
-    id == ids.sentence_id(sentence) and made_by(after, insider, pattern_id).has(sentence)
+    (_, pattern_id, _) = key
+    key == ids.approval_key(pattern_id, sentence)
+      and made_by(after, insider, pattern_id).has(sentence)
   })
 }
 

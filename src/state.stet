@@ -6,7 +6,8 @@ import server/saved_state
 import server/store
 import ../share/sentences { Sentence }
 import ../share/standing { Audience }
-import ../share/wording { Wording }
+import ../share/wording { Spelling, Wording }
+import ./ids { ApprovalKey }
 import ./row_checks
 import ./roles { Role }
 
@@ -14,11 +15,17 @@ import ./roles { Role }
 pub type UserName = Text
   where not it.is_blank() and it.char_count() <= 100, "Enter a name of up to 100 characters."
 
+pub type Remark = Text where it.char_count() <= 500, "Keep this to 500 characters."
+
 // `revision` goes up with each edit.
 pub data Pattern { wording: Wording, revision: Int = 1, changed_at: Moment }
 
 // An approval has its own copy of the sentence, which is what learners are shown.
 pub data Approval { sentence: Sentence, audience: Audience, given_at: Moment }
+
+// `spelling` is the one that the elder read. `stamp` tells this from an earlier rejection of the
+// same text.
+pub data Rejection { spelling: Spelling, reason: Remark, stamp: Text, made_at: Moment }
 
 // How an elder kept a text for class.
 pub type Holder = by_itself | pattern(Text)
@@ -31,11 +38,14 @@ pub type State {
   // By id. A pattern's owner is its author.
   pub patterns: store.Table<Text, Private<Pattern>> = store.Table(),
 
-  // By the pattern's id and ids.sentence_id. An approval's owner is the elder who gave it.
-  pub approvals: store.Table<(Text, Text), Private<Approval>> = store.Table(),
+  // By ids.approval_key. An approval's owner is the elder who gave it.
+  pub approvals: store.Table<ApprovalKey, Private<Approval>> = store.Table(),
 
   // By ids.text_id. While a text is here, no pattern's sentence with that text is public.
   pub holds: store.Table<Text, List<Holder>> = store.Table(),
+
+  // By ids.text_id. A rejection's owner is the elder who made it.
+  pub rejections: store.Table<Text, Private<Rejection>> = store.Table(),
 }
 
 pub State is store.Tables
@@ -60,7 +70,7 @@ pub State is saved_state.Stored {
   // This runs after every change, whichever mutation, job or sign-up made it. If a rule is broken,
   // nothing is saved. Each `proved require` shows that no mutation can break its rule.
   fn rules(before: State, after: State, edit tx: saved_state.Tx) {
-    State { names, patterns, approvals, holds } = after
+    State { names, patterns, approvals, holds, rejections } = after
     role = roles.with_rank(tx.role)
 
     only_own_name = names.all_changes(before.names, (member_id, _, _) => member_id == tx.user_id)
@@ -94,10 +104,34 @@ pub State is saved_state.Stored {
       tx.keeps_rule("only an elder keeps a text for class, or lets it out", held_by_elder)
     proved require kept_holds
 
+    rejected_by_elder = rejections.all_changes(before.rejections, (_, _, _) => role is :elder)
+    kept_rejections =
+      tx.keeps_rule("only an elder rejects, or takes a rejection back", rejected_by_elder)
+    proved require kept_rejections
+
     are_sound = row_checks.patterns_are_sound(before, after, tx)
     tx.guard_rule("a saved pattern has no problems", are_sound)
 
     are_current = row_checks.approvals_are_current(before, after, tx)
     tx.guard_rule("an approval is for a sentence that its pattern makes", are_current)
+  }
+
+  // These are proved too, and a release tests them on the rows that it starts with.
+  fn invariants(before: State, after: State, edit checks: saved_state.Checks) {
+    State { approvals, rejections, .. } = after
+
+    stays_out = approvals.all_changes(before.approvals, ((text_id, _, _), _, new_row) => {
+      new_row is none or not rejections.has(text_id)
+    })
+
+    kept_out = checks.keeps_rule("a rejected text can't be approved, in any pattern", stays_out)
+    proved require kept_out
+
+    is_removed = rejections.all_changes(before.rejections, (text_id, _, new_row) => {
+      new_row is none or approvals.count_under(text_id) == 0
+    })
+
+    kept_removed = checks.keeps_rule("a rejection removes every approval of its text", is_removed)
+    proved require kept_removed
   }
 }

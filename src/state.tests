@@ -1,6 +1,6 @@
 // These tests break each rule in `State.rules` on purpose. The mutations never do, so nothing else
 // would notice if a rule were weakened or removed.
-import ../share/examples { bear, cat, dog, seeing }
+import ../share/examples { bear, cat, dog, horse, seeing }
 import ../share/sentences { sentences_of }
 import ./ids
 
@@ -10,6 +10,7 @@ fn pattern_by(author: Str, wording: Wording = seeing()) -> Private<Pattern> {
 
 const sees_dog = sentences_of(seeing([dog]))[0]
 const sees_cat = sentences_of(seeing([cat]))[0]
+const sees_horse = sentences_of(seeing([horse]))[0]
 const sees_bear = sentences_of(seeing([bear]))[0]
 
 fn approve(
@@ -20,16 +21,28 @@ fn approve(
   pattern_id: Str = "1",
 ) {
   approval = Approval { sentence, audience, given_at: Moment.epoch() }
-  db.approvals.put((pattern_id, ids.sentence_id(sentence)), Private(elder, approval))
+  db.approvals.put(ids.approval_key(pattern_id, sentence), Private(elder, approval))
+}
+
+fn reject(edit db: State, elder: Str, sentence: Sentence) {
+  rejection = Rejection {
+    spelling: sentence.spelling,
+    reason: "",
+    stamp: "1",
+    made_at: Moment.epoch(),
+  }
+
+  db.rejections.put(ids.text_id(sentence), Private(elder, rejection))
 }
 
 // Returns whether the rules let someone make this edit, starting from a State in which Ann has one
-// pattern, and Edna has approved its first sentence for class.
+// pattern, and Edna has approved its first sentence for class and rejected another.
 fn is_allowed(user_id: Str, role: Role, make_edit: fn(edit State)) -> Bool {
   var before = State {}
   before.patterns.insert("1", pattern_by("ann"))
   approve(edit before, "edna", sees_dog, :classroom)
   before.holds.insert(ids.text_id(sees_dog), [:by_itself])
+  reject(edit before, "edna", sees_bear)
   var after = copy before, tx = saved_state.fake_tx(user_id, Moment.epoch(), role.rank())
   make_edit(edit after)
   saved_state.run_rules(before, after, edit tx)
@@ -73,11 +86,33 @@ test "only an elder keeps a text for class, or lets it out" {
   expect not is_allowed("ann", :coordinator, db => db.holds.remove(ids.text_id(sees_dog)))
 }
 
+test "only an elder rejects, or takes a rejection back" {
+  role = each(Role.apprentice, Role.elder, Role.coordinator)
+  expect is_allowed("ann", role, db => reject(edit db, "ann", sees_cat)) == (role is :elder)
+  expect is_allowed("ann", role, db => db.rejections.remove(ids.text_id(sees_bear)))
+    == (role is :elder)
+}
+
 test "an approval is for a sentence that its pattern makes" {
-  expect not is_allowed("ola", :elder, db => approve(edit db, "ola", sees_bear, :everyone))
+  expect not is_allowed("ola", :elder, db => approve(edit db, "ola", sees_horse, :everyone))
   expect not is_allowed(
     "ola",
     :elder,
     db => approve(edit db, "ola", sees_cat, :everyone, pattern_id: "2"),
   )
+}
+
+test "a rejected text can't be approved, in any pattern" {
+  for sentence in [sees_cat, sees_bear] {
+    is_approved = is_allowed("ola", :elder, db => {
+      db.patterns.put("2", pattern_by("ola", seeing([cat, bear])))
+      approve(edit db, "ola", sentence, :classroom, pattern_id: "2")
+    })
+
+    expect is_approved == (sentence == sees_cat)
+  }
+}
+
+test "a rejection removes every approval of its text" {
+  expect not is_allowed("ola", :elder, db => reject(edit db, "ola", sees_dog))
 }

@@ -6,6 +6,7 @@ import ../share/wording { Wording }
 import ./approvals
 import ./patterns
 import ./people { invited }
+import ./rejections { Reference, Remark }
 import ./review { Entry, Sheet }
 
 pub data Team { apprentice: TestClient, elder: TestClient }
@@ -33,4 +34,12 @@ pub fn Team.approve(self, id: Str, position: Int, audience: Audience) {
 
 pub fn Team.approve_pattern(self, id: Str, audience: Audience) {
   @elder.send(Server.approvals.approve_pattern(Seen.of(@sheet(id).version), audience))
+}
+
+pub fn Team.reject(self, id: Str, position: Int, reason: Remark = "") {
+  @elder.send(Server.rejections.reject([@sheet(id).lines[position].entry.sentence], reason))
+}
+
+pub fn Team.rejection(self, id: Str, position: Int) -> Seen<List<Reference>> {
+  Seen.of([@sheet(id).lines[position].rejection else panic("it isn't rejected")])
 }

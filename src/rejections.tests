@@ -1,0 +1,87 @@
+import server/scenarios { kill, start }
+import ../share/examples { bear, cat, dog, seeing, who_sees }
+import ../share/wording { Spelling, Wording }
+import ./account { signed_in }
+import ./main { play }
+import ./team { Team }
+import ./approvals
+
+test "one rejection takes a text out of every pattern, old or new, and lasts" with scenarios {
+  play(() => {
+    team = Team()
+    (first, second) = (team.add(seeing()), team.add(who_sees([dog])))
+    team.approve_pattern(second, :everyone)
+    team.reject(first, 0)
+    expect team.standings(first) == [:rejected, :waiting]
+    expect team.standings(second) == [:rejected, :for_public]
+
+    kill()
+    start([])
+
+    // This splits the same letters another way, and punctuates and translates them differently.
+    frame = Spelling {
+      syllabary: "Ꭹ[1]ᏥᎪᏩᏘᎭ!",
+      phonetics: "gi[1] tsigowatiha!",
+      english: "Look, [1]!",
+    }
+
+    third = team.add(Wording { ..seeing([Spelling { ..dog, syllabary: "ꮯ" }]), frame })
+    expect team.standings(third) == [:rejected]
+  })
+}
+
+test "no approval brings a rejected sentence back" with scenarios {
+  play(() => {
+    team = Team()
+    id = team.add(seeing())
+    team.reject(id, 0)
+    team.approve_pattern(id, :everyone)
+    expect team.elder.send(Server.approvals.approve(id, team.seen(id, 0), :everyone)) fails e
+      and e.message.contains("has been rejected")
+    expect team.standings(id) == [:rejected, :for_public]
+  })
+}
+
+test "a rejection that's taken back leaves its sentence waiting for a new approval" with scenarios {
+  play(() => {
+    team = Team()
+    id = team.add(seeing([dog, cat, bear]))
+    team.approve(id, 0, :everyone)
+    for position in [0, 1] { team.reject(id, position) }
+    team.approve_pattern(id, :everyone)
+    for position in [0, 1] {
+      team.elder.send(Server.rejections.take_back(team.rejection(id, position)))
+    }
+
+    expect team.standings(id) == [:waiting, :waiting, :for_public]
+  })
+}
+
+test "a late call to take back a rejection doesn't undo a newer one" with scenarios {
+  play(() => {
+    team = Team()
+    id = team.add(seeing())
+    team.reject(id, 0)
+    taking_back = Server.rejections.take_back(team.rejection(id, 0))
+    team.elder.send(taking_back)
+    team.reject(id, 0)
+    expect team.elder.send(taking_back) fails e and e.code == "changed_elsewhere"
+    expect team.standings(id) == [:rejected, :waiting]
+  })
+}
+
+test "nobody but an elder can reject, or take a rejection back" with scenarios {
+  play(() => {
+    team = Team()
+    id = team.add(seeing())
+    team.reject(id, 0)
+    for call in [
+      Server.rejections.reject([team.sheet(id).lines[1].entry.sentence], ""),
+      Server.rejections.take_back(team.rejection(id, 0)),
+    ] {
+      for other in [copy team.apprentice, signed_in("admin")] {
+        expect other.send(call) fails e and e.message == "Only an elder can decide that."
+      }
+    }
+  })
+}
