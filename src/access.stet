@@ -56,3 +56,13 @@ pub fn Insider.pattern(self, db: State, id: Str) -> (Text, Pattern) {
   stored = db.patterns.get(id) else fail calls.not_found("That pattern has been deleted.")
   (stored.owner, @open(stored))
 }
+
+pub fn Insider.may_edit(self, user_id: Str, author_id: Str) -> Bool {
+  author_id == user_id or may(@rank, :edit_any_pattern)
+}
+
+pub fn Insider.pattern_to_edit(self, db: State, user_id: Str, id: Str) -> (Text, Pattern) {
+  (author_id, pattern) = @pattern(db, id)
+  if not @may_edit(user_id, author_id) { fail calls.forbidden(refusal(:edit_any_pattern)) }
+  (author_id, pattern)
+}

@@ -1,11 +1,14 @@
 // The patterns that apprentices write.
-import calls
+import calls { Edit, Seen }
 import server/backend { Tx, User }
 import server/private_rows { Private }
 import ../share/problems { problems_of }
+import ../share/sentences { Sentence, sentences_of }
 import ../share/wording { Spelling, Wording }
 import ./access
 import ./account
+import ./ids
+import ./review { Version }
 import ./state { Pattern, State }
 
 pub data Listed { key id: Text, topic: Text, frame: Spelling, author: Text }
@@ -29,6 +32,37 @@ export mutation add(edit db: State, edit tx: Tx, wording: Wording) -> Text {
   }))
 
   id
+}
+
+export query wording_to_edit(user: User, db: State, id: Text) -> Wording {
+  access.insider(user.role).pattern_to_edit(db, user.id, id).1.wording
+}
+
+// The sentences that it still makes keep their approvals, and any new ones wait for an elder.
+export mutation update(edit db: State, edit tx: Tx, id: Text, change: Edit<Wording>) -> Wording {
+  (author_id, saved) = access.insider(tx.role).pattern_to_edit(db, tx.user_id, id)
+  wording = checked(change.over(saved.wording))
+  if wording == saved.wording { return wording }
+
+  still_made = Set.of(sentences_of(wording))
+  end_approvals(edit db, id, sentences_of(saved.wording).filter(it => not still_made.has(it)))
+  edited = Pattern { wording, revision: saved.revision + 1, changed_at: tx.now }
+  db.patterns.put(id, Private(author_id, edited))
+  wording
+}
+
+// Its rejections and holds stay, since those are about a text and not a pattern.
+export mutation delete(edit db: State, edit tx: Tx, seen: Seen<Version>) {
+  (id, insider) = (seen.value.id, access.insider(tx.role))
+  (_, saved) = insider.pattern_to_edit(db, tx.user_id, id)
+  seen.check_unchanged(review.sheet_of(db, insider, id).version)
+  end_approvals(edit db, id, sentences_of(saved.wording))
+  db.patterns.remove(id)
+}
+
+// If a word is taken out and put back, it has been added after she looked.
+fn end_approvals(edit db: State, pattern_id: Str, sentences: [Sentence]) {
+  for sentence in sentences { db.approvals.remove(ids.approval_key(pattern_id, sentence)) }
 }
 
 // Refuses with a message for each field that's wrong.

@@ -25,6 +25,15 @@ pub fn approvals_are_current(before: State, after: State, tx: Tx) -> Bool {
   })
 }
 
+pub fn edits_leave_no_approvals(before: State, after: State, tx: Tx) -> Bool {
+  after.patterns.all_changes(before.patterns, (id, _, _) => {
+    insider = access.insider(tx.role) catch _ { return false }
+    made = made_by(after, insider, id)
+    approved = after.approvals.all_with_key(it => it.pattern, id).values()
+    approved.all(row => made.has(insider.open(row).sentence))
+  })
+}
+
 fn made_by(db: State, insider: Insider, pattern_id: Str) -> List<Sentence> {
   row = db.patterns.get(pattern_id) else return []
   sentences_of(insider.open(row).wording)

@@ -23,6 +23,12 @@ pub data Pattern { wording: Wording, revision: Int = 1, changed_at: Moment }
 // An approval has its own copy of the sentence, which is what learners are shown.
 pub data Approval { sentence: Sentence, audience: Audience, given_at: Moment }
 
+pub data ApprovalIndexes { pattern: store.Index<Text> }
+
+pub ApprovalIndexes is store.Indexes<ApprovalKey, Private<Approval>> {
+  fn add_keys(edit self, key: ApprovalKey, _row: Private<Approval>) { @pattern.add(key.1) }
+}
+
 // `spelling` is the one that the elder read. `stamp` tells this from an earlier rejection of the
 // same text.
 pub data Rejection { spelling: Spelling, reason: Remark, stamp: Text, made_at: Moment }
@@ -39,7 +45,8 @@ pub type State {
   pub patterns: store.Table<Text, Private<Pattern>> = store.Table(),
 
   // By ids.approval_key. An approval's owner is the elder who gave it.
-  pub approvals: store.Table<ApprovalKey, Private<Approval>> = store.Table(),
+  pub approvals: store.Table<ApprovalKey, Private<Approval>, store.InMemory, ApprovalIndexes> =
+    store.Table(),
 
   // By ids.text_id. While a text is here, no pattern's sentence with that text is public.
   pub holds: store.Table<Text, List<Holder>> = store.Table(),
@@ -114,6 +121,9 @@ pub State is saved_state.Stored {
 
     are_current = row_checks.approvals_are_current(before, after, tx)
     tx.guard_rule("an approval is for a sentence that its pattern makes", are_current)
+
+    none_left_over = row_checks.edits_leave_no_approvals(before, after, tx)
+    tx.guard_rule("an approval ends when its sentence leaves the pattern", none_left_over)
   }
 
   // These are proved too, and a release tests them on the rows that it starts with.

@@ -61,7 +61,15 @@ test "a pattern keeps its author, and only they, an elder or a coordinator can c
   expect is_allowed("bo", each(:elder, :coordinator), db => db.patterns.put("1", edited))
   expect not is_allowed("ann", :learner, db => db.patterns.put(each("1", "2"), edited))
   expect not is_allowed("bo", :apprentice, db => db.patterns.put(each("1", "2"), edited))
-  expect not is_allowed("bo", :apprentice, db => db.patterns.remove("1"))
+  for user_id in ["ann", "bo"] {
+    is_deleted = is_allowed(user_id, :apprentice, db => {
+      db.patterns.remove("1")
+      db.approvals.remove(ids.approval_key("1", sees_dog))
+    })
+
+    expect is_deleted == (user_id == "ann")
+  }
+
   expect not is_allowed("bo", :elder, db => db.patterns.put("1", pattern_by("bo")))
 }
 
@@ -115,4 +123,11 @@ test "a rejected text can't be approved, in any pattern" {
 
 test "a rejection removes every approval of its text" {
   expect not is_allowed("ola", :elder, db => reject(edit db, "ola", sees_dog))
+}
+
+test "an approval ends when its sentence leaves the pattern" {
+  expect not is_allowed("ann", :apprentice, db => db.patterns.put("1", pattern_by("ann", seeing([
+    cat,
+  ]))))
+  expect not is_allowed("ann", :apprentice, db => db.patterns.remove("1"))
 }

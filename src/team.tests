@@ -1,5 +1,5 @@
 // An apprentice and an elder, with the calls that their pages would make.
-import calls { Seen }
+import calls { Edit, Seen }
 import server/scenarios { TestClient }
 import ../share/standing { Audience, Standing }
 import ../share/wording { Wording }
@@ -16,6 +16,14 @@ pub fn Team.new() -> Team {
 }
 
 pub fn Team.add(self, wording: Wording) -> Text { @apprentice.send(Server.patterns.add(wording)) }
+
+pub fn Team.update(self, id: Str, wording: Wording) {
+  _ = @apprentice.send(Server.patterns.update(id, Edit.of(@sheet(id).wording, wording)))
+}
+
+pub fn Team.delete(self, id: Str) {
+  @apprentice.send(Server.patterns.delete(Seen.of(@sheet(id).version)))
+}
 
 pub fn Team.sheet(self, id: Str) -> Sheet { @elder.send(Server.review.sheet(id)) }
 
