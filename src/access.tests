@@ -1,7 +1,9 @@
+import calls { Seen }
 import server/access_test { Customer }
-import server/scenarios { anonymous }
+import server/scenarios { TestClient, anonymous }
 import server/two_worlds
-import ../share/examples { seeing, who_sees }
+import ../share/examples { bear, dog, seeing, who_sees }
+import ../share/sentences { sentences_of }
 import ../share/standing { Audience }
 import ../share/wording { Wording }
 import ./account { joined, signed_in }
@@ -10,7 +12,9 @@ import ./people { invited }
 import ./team { Team }
 import ./patterns
 import ./approvals
-import ./rejections
+import ./collection
+import ./ids
+import ./rejections { Reference }
 
 // This fails if a user can see or change what's another's, or use what's only for staff. It finds
 // each export by itself. What the app is meant to share is listed here.
@@ -19,6 +23,7 @@ test "each route keeps users apart" with scenarios {
   access_test.run(play, set_up_users, [
     :shared("/_calls/account/join"),
     :shared("/_calls/reset/*"),
+    :shared("/_calls/collection/*"),
   ])
 }
 
@@ -34,7 +39,51 @@ test "only a coordinator can tell what a member's email address is" with scenari
       () => admin.post_call(Server.people.invite("Ann", "ann@example.com", :learner)),
       () => admin.post_call(Server.people.invite("Ann", "amy@example.com", :learner)),
     )
+
+    for outsider in [bo, anonymous()] { probe(outsider) }
   })
+}
+
+test "nothing tells an outsider what's been approved for class, rejected or left waiting"
+    with scenarios {
+  set_time_limit(5m)
+  two_worlds.run(play, worlds => {
+    (team, newcomer) = (Team(), joined("mal"))
+    team.approve_pattern(team.add(seeing([bear])), :everyone)
+    _ = worlds.secretly(owner: team.elder, outsiders: [newcomer, anonymous()], () => {
+      id = team.add(who_sees())
+      team.reject(id, 0, reason: "Not said")
+      team.approve_pattern(id, :classroom)
+      team.apprentice.post_call(Server.patterns.add(seeing([dog])))
+    })
+
+    for outsider in [newcomer, anonymous()] { probe(outsider) }
+  })
+}
+
+test "nothing tells a learner what's been rejected or left waiting" with scenarios {
+  set_time_limit(5m)
+  two_worlds.run(play, worlds => {
+    (team, (learner, _)) = (Team(), invited("Lee", :learner))
+    team.approve_pattern(team.add(seeing([bear])), :classroom)
+    _ = worlds.secretly(owner: team.elder, outsiders: [learner], () => {
+      team.reject(team.add(who_sees()), 0, reason: "Not said")
+      team.apprentice.post_call(Server.patterns.add(seeing([dog])))
+    })
+
+    probe(learner)
+  })
+}
+
+// These calls need arguments that the test can't make up.
+fn probe(outsider: TestClient) {
+  for (topic, search) in [("Seeing", ""), ("", "horse"), ("Animals", "ᎩᏟ"), ("Seeing", "gitli")] {
+    _ = outsider.post_call(Server.collection.browse(topic, search, 1))
+  }
+
+  rejection = Reference { text_id: ids.text_id(sentences_of(who_sees())[0]), stamp: "" }
+  _ = outsider.post_call(Server.rejections.take_back(Seen.of([rejection])))
+  _ = outsider.post_call(Server.patterns.add(seeing([dog])))
 }
 
 const not_for_apprentices = "/_calls/people/* /_calls/approvals/* /_calls/rejections/*"

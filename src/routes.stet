@@ -4,6 +4,7 @@ import server/http
 import ./account
 import ./account_mail
 import ./approvals
+import ./collection
 import ./patterns
 import ./people
 import ./rejections
@@ -22,6 +23,7 @@ pub fn config() -> http.Config {
 pub fn add(edit router: backend.Router) {
   account.add_routes(edit router)
   approvals.add_routes(edit router)
+  collection.add_routes(edit router)
   patterns.add_routes(edit router)
   people.add_routes(edit router)
   rejections.add_routes(edit router)

@@ -1,0 +1,92 @@
+// The approved sentences, which learners and visitors browse.
+import text_search
+import server/backend { User }
+import ../share/sentences { Sentence }
+import ../share/syllabary
+import ./access
+import ./state { State }
+
+// The same sentence has the same id, whichever pattern made it.
+pub data Card { key id: Text, sentence: Sentence, is_public: Bool }
+
+pub data Topic { key name: Text, count: Int }
+
+// `topics` and `total` are about all that this person may see, and `found` is how many of those
+// match. `cards` is one page of them.
+pub data Results {
+  topics: List<Topic>,
+  total: Int,
+  found: Int,
+  cards: List<Card>,
+  page: Size,
+  page_count: Size,
+}
+
+pub type Search = Text where it.char_count() <= 200, "Search for up to 200 characters."
+
+const page_size = 24
+
+// An empty topic stands for all of them. A page that's out of range gives the nearest one, since a
+// rejection can shorten the list while someone is at its end.
+export query browse(
+  user: User?,
+  db: State,
+  topic: Text,
+  search: Search,
+  page: Int,
+) -> Results by anyone {
+  visible = cards_for(db, access.rank_of(user))
+  var found = visible.filter(card => is_in_topic(card, topic) and matches(card.sentence, search))
+  found.sort_by(card => (card.sentence.topic[..], card.sentence.spelling.english[..]))
+
+  page_count = max(1, found.size.ceil_div(page_size))
+  shown_page = page.clamp(1, page_count)
+  start = (shown_page - 1) * page_size
+  Results {
+    topics: topics_of(visible),
+    total: visible.size,
+    found: found.size,
+    cards: found[start..min(start + page_size, found.size)],
+    page: shown_page,
+    page_count,
+  }
+}
+
+// Has each sentence once, even if several patterns make it.
+pub fn cards_for(db: State, rank: Int) -> List<Card> {
+  var cards = Map<Text, Card>()
+  for approved in access.approved_sentences(db, rank) {
+    (_, _, id) = approved.key
+    edit card = cards.get_or_insert(id, Card { id, sentence: approved.sentence, is_public: false })
+    if approved.is_public { card.is_public = true }
+  }
+
+  cards.values()
+}
+
+pub fn is_in_topic(card: Card, topic: Str) -> Bool {
+  topic.is_empty() or card.sentence.topic == topic
+}
+
+pub fn topics_of(cards: [Card]) -> List<Topic> {
+  var counts = Map<Text, Int>()
+  for card in cards { counts.get_or_insert(card.sentence.topic, 0) += 1 }
+  counts
+    .map((name, count) => Topic { name, count })
+    .sorted_by(topic => text_search.fold(topic.name))
+}
+
+// Each word has to be in one of the sentence's lines. People differ over hyphens between syllables,
+// so those don't count.
+fn matches(sentence: Sentence, search: Str) -> Bool {
+  spelling = sentence.spelling
+  search.words().all(word => {
+    letters = syllabary.letters_of(word)
+    if not letters.is_empty() {
+      return syllabary.letters_of(spelling.syllabary).contains(letters)
+    }
+
+    text_search.contains(spelling.english, word)
+      or text_search.contains(spelling.phonetics.replace("-", ""), word.replace("-", ""))
+  })
+}
