@@ -29,3 +29,16 @@ pub fn Tally.of(standings: [Standing]) -> Tally {
     rejected: standings.count(it => it is :rejected),
   }
 }
+
+pub fn Tally.count(self, standing: Standing) -> Int {
+  match standing {
+    :waiting => @waiting
+    :for_class => @for_class
+    :for_public => @for_public
+    :rejected => @rejected
+  }
+}
+
+pub fn Tally.total(self) -> Int { @waiting + @for_class + @for_public + @rejected }
+
+pub fn Standing.is_approved(self) -> Bool { self is :for_class | :for_public }

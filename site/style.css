@@ -23,3 +23,55 @@
 .sign-in-again > .row { order: -1 }
 .sign-in-again::backdrop { background: var(--background) }
 fieldset[name=code] { display: contents }
+
+/* Cherokee, on three lines */
+.spelled { display: grid; gap: 0.1em; min-width: 0; overflow-wrap: anywhere }
+.spelled p { margin: 0 }
+.syllabary { font-size: 1.7em; line-height: 1.35 }
+.phonetics { font-family: var(--font-heading); font-size: 1.1em; font-style: italic; color: var(--primary-text) }
+.english { color: var(--muted-foreground) }
+.blank {
+  display: inline-block; min-width: 2.6em; padding-block: 0.05em; border-radius: 0.3em 0.3em 0 0; border-bottom: 2px solid;
+  font: 600 max(0.62em, 0.75rem) / 1.5 var(--font-sans); text-align: center; vertical-align: 0.1em;
+}
+.blank-first, .words-first li { background: color-mix(in oklab, #c8742f 16%, var(--card)); color: light-dark(#7c3f0c, #f0b98a) }
+.blank-second, .words-second li { background: color-mix(in oklab, #8a5bb5 16%, var(--card)); color: light-dark(#5b3386, #d3b5f0) }
+
+/* Each standing's color */
+.is-waiting { --standing: var(--muted-foreground); --standing-mark: var(--accent) }
+.is-for_class { --standing: light-dark(#2352a8, #9bbcf7); --standing-mark: #4b7fd9 }
+.is-for_public { --standing: var(--success); --standing-mark: var(--success-mark) }
+.is-rejected { --standing: var(--destructive); --standing-mark: var(--destructive) }
+.standing { color: var(--standing); background: color-mix(in oklab, var(--standing) 12%, var(--card)); font-size: 0.85rem }
+
+.tally { display: grid; gap: 0.4rem }
+.bar { display: flex; gap: 2px; height: 0.5rem; border-radius: 1rem; overflow: hidden }
+.bar span { min-width: 4px; background: var(--standing-mark) }
+.legend { display: flex; flex-wrap: wrap; gap: 0 1rem; margin: 0; padding: 0; list-style: none; font-size: 0.875rem }
+.legend li::before { content: ""; display: inline-block; width: 0.6em; height: 0.6em; margin-inline-end: 0.4em; border-radius: 50%; background: var(--standing-mark) }
+
+/* Lists of patterns and of sentences */
+.eyebrow { margin: 0; font: 600 0.9rem / 1.5 var(--font-sans); color: var(--muted-foreground) }
+.back { display: inline-flex; align-items: center; gap: 0.4rem; margin-inline-end: auto; text-decoration: none }
+.cards { display: grid; grid-template-columns: repeat(auto-fill, minmax(min(19rem, 100%), 1fr)); gap: 1rem; margin: 0; padding: 0; list-style: none }
+.cards li { margin: 0 }
+.pattern-card { display: grid; grid-template-rows: auto 1fr; gap: 0.75rem; height: 100%; color: inherit; text-decoration: none }
+.pattern-card:hover { border-color: var(--primary) }
+
+/* One pattern */
+.overview { display: grid; grid-template-columns: repeat(auto-fit, minmax(min(20rem, 100%), 1fr)); gap: 1.5rem 3rem; align-items: start }
+.overview > :first-child > .spelled { font-size: 1.25rem }
+.words { display: flex; flex-wrap: wrap; gap: 0.4rem; margin: 0.5rem 0 0; padding: 0; list-style: none; font-size: 0.8rem }
+.words li { margin: 0; padding: 0.4rem 0.7rem; border-radius: var(--radius) }
+.words .spelled { gap: 0; color: var(--foreground) }
+.words li:has(small) { outline: 2px dashed; outline-offset: -2px }
+.words small { font-size: 0.75rem; font-weight: 600; color: inherit }
+.sample { display: grid; gap: 0.6rem; margin: 1rem 0; padding: 0; list-style: none }
+.sample > li {
+  display: flex; flex-wrap: wrap; align-items: center; gap: 0.75rem 2rem; margin: 0; padding: 1rem 1.25rem;
+  border: 1px solid var(--border); border-inline-start: 5px solid var(--standing-mark); border-radius: var(--radius); background: var(--card);
+}
+.sample .spelled { flex: 1 1 16rem; font-size: 1.15rem }
+.sample .is-rejected .syllabary { color: var(--muted-foreground); text-decoration: line-through 1px }
+.verdict { display: grid; gap: 0.6rem; justify-items: end; max-width: 26rem; margin-inline-start: auto; overflow-wrap: anywhere }
+.verdict p { display: flex; align-items: center; gap: 0.6rem; margin: 0 }

@@ -4,22 +4,40 @@ import server/backend { Tx, User }
 import server/private_rows { Private }
 import ../share/problems { problems_of }
 import ../share/sentences { Sentence, sentences_of }
+import ../share/standing { Tally }
 import ../share/wording { Spelling, Wording }
 import ./access
-import ./account
 import ./ids
 import ./review { Version }
 import ./state { Pattern, State }
 
-pub data Listed { key id: Text, topic: Text, frame: Spelling, author: Text }
+pub data Listed {
+  key id: Text,
+  topic: Text,
+  frame: Spelling,
+  author: Text,
+  is_mine: Bool,
+  changed_at: Moment,
+  tally: Tally,
+}
 
-// Gives the newest first.
+// Gives the most recently changed first.
 export query list(user: User, db: State) -> List<Listed> {
   insider = access.insider(user.role)
-  db.patterns.all().reversed().map(row => {
-    Wording { topic, frame, .. } = insider.open(row.value()).wording
-    Listed { id: row.key(), topic, frame, author: account.name_of(db, row.value().owner) }
+  listed = db.patterns.all().keys().map(id => {
+    sheet = review.sheet_of(db, insider, id)
+    Listed {
+      id,
+      topic: sheet.wording.topic,
+      frame: sheet.wording.frame,
+      author: sheet.author,
+      is_mine: sheet.author_id == user.id,
+      changed_at: sheet.changed_at,
+      tally: sheet.version.tally,
+    }
   })
+
+  listed.sorted_by(pattern => pattern.changed_at).reversed()
 }
 
 // Returns the new pattern's id.

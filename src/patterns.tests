@@ -1,6 +1,5 @@
-import test_tabs { css }
 import server/scenarios { anonymous, kill, start }
-import ../share/examples { bear, cat, dog, seeing, who_sees }
+import ../share/examples { bear, cat, dog, seeing }
 import ./account { joined, signed_in }
 import ./main { play }
 import ./people { invited }
@@ -116,14 +115,5 @@ test "only its author, an elder or a coordinator can edit or delete a pattern" w
     expect team.apprentice.send(deleting) fails e and e.code == "changed_elsewhere"
     signed_in("admin").send(Server.patterns.delete(Seen.of(team.sheet(id).version)))
     expect team.sheet(id) fails e and e.message == "That pattern has been deleted."
-  })
-}
-
-test "patterns are listed newest first" with scenarios, test_tabs {
-  play(() => {
-    (ann, _) = invited("ann", :apprentice)
-    for wording in [seeing(), who_sees()] { _ = ann.send(Server.patterns.add(wording)) }
-    expect ann.open_tab("/patterns").texts(css("main li .english"))
-      == ["[2] the [1].", "I see a [1]."]
   })
 }

@@ -22,6 +22,7 @@ pub data Line { pick: Pick, entry: Entry, decided_by: Text?, rejection: Referenc
 pub data Sheet {
   version: Version,
   wording: Wording,
+  author_id: Text,
   author: Text,
   changed_at: Moment,
   lines: List<Line>,
@@ -31,6 +32,11 @@ export query sheet(user: User, db: State, id: Text) -> Sheet {
   sheet_of(db, access.insider(user.role), id)
 }
 
+export query may_edit(user: User, db: State, id: Text) -> Bool {
+  insider = access.insider(user.role)
+  insider.may_edit(user.id, insider.pattern(db, id).0)
+}
+
 pub fn sheet_of(db: State, insider: Insider, id: Str) -> Sheet {
   (author_id, pattern) = insider.pattern(db, id)
   lines = picks_of(pattern.wording).map(pick => line_for(db, insider, id, pattern.wording, pick))
@@ -38,6 +44,7 @@ pub fn sheet_of(db: State, insider: Insider, id: Str) -> Sheet {
   Sheet {
     version: Version { id, revision: pattern.revision, tally },
     wording: pattern.wording,
+    author_id,
     author: account.name_of(db, author_id),
     changed_at: pattern.changed_at,
     lines,

@@ -2,6 +2,8 @@
 import avatar { Avatar }
 import icons { Icon }
 import router
+import widgets/dialog
+import widgets/toasts
 import ../../src/access { Action }
 import ../../src/account { Me }
 import ./sign_in { SignInAgain }
@@ -20,6 +22,8 @@ pub view Layout(children: view()) {
   <div class="shell" class.signed-out={Server.session_ended}>
     <Header me={@me}/>
     <main class="flow">children()</main>
+    <dialog.ConfirmDialog/>
+    <toasts.ToastList/>
   </div>
 
   // The last title wins, and the screen's may be private.

@@ -1,15 +1,65 @@
-// The list of patterns.
-import ../../src/patterns
-import ./layout { Layout }
+// The list of patterns, which is also an elder's list of what to read.
+import widgets/relative_time { RelativeTime }
+import widgets/tabs
+import ../../src/account
+import ../../src/patterns { Listed }
+import ./layout { Layout, may }
+import ./spelling_views { Frame }
+import ./standing_views { TallyBar }
 
-view PatternsScreen() at "/patterns" in Layout {
+table Shelf | label: Str | when_empty: Str {
+  waiting   | "Waiting"  | "Nothing is waiting for an elder."
+  mine      | "Mine"     | "You haven't written a pattern yet."
+  every     | "All"      | "There are no patterns yet."
+}
+
+fn Shelf.has(self, pattern: Listed) -> Bool {
+  match self {
+    :waiting => pattern.tally.waiting > 0
+    :mine => pattern.is_mine
+    :every => true
+  }
+}
+
+view PatternsScreen(edit show: Shelf? = none) at "/patterns" in Layout {
   live listed = await Server.patterns.list()
+  live me = await Server.account.me()
+  live shelf = @show else if may(@me, :decide) { Shelf.waiting } else { Shelf.every }
+  live shown = @listed.filter(pattern => @shelf.has(pattern))
 
   <title>"Patterns"</title>
-  <h1>"Patterns"</h1>
-  <ul class="list">
-    for pattern in @listed {
-      <li><p class="english">{pattern.frame.english}</p></li>
-    }
-  </ul>
+  <header>
+    <hgroup>
+      <h1>"Patterns"</h1>
+      <p>"One sentence with a blank or two, and the words that fill them."</p>
+    </hgroup>
+  </header>
+  <tabs.Tabs
+    id="shelves"
+    aria-label="Patterns"
+    items={Shelf.all}
+    selected={@shelf}
+    on.select={@show = value}
+  >
+    view label(tab) { "{tab.label} ({@listed.count(pattern => tab.has(pattern))})" }
+  </tabs.Tabs>
+  <tabs.Panel id="shelves">
+    if @shown.is_empty() { <p class="empty">{@shelf.when_empty}</p> }
+    <ul class="cards">
+      for pattern in @shown { <PatternCard pattern={pattern}/> }
+    </ul>
+  </tabs.Panel>
+}
+
+view PatternCard(pattern: Listed) {
+  <li>
+    <a class="card pattern-card" href="/patterns/{pattern.id}">
+      <p class="eyebrow">{pattern.topic}</p>
+      <Frame frame={pattern.frame}/>
+      <TallyBar tally={pattern.tally}/>
+      <small class="muted">
+        "{pattern.author} · " <RelativeTime at={pattern.changed_at} is_past={true}/>
+      </small>
+    </a>
+  </li>
 }

@@ -1,0 +1,34 @@
+// The ways that an elder's decisions are shown. Each standing has one color throughout.
+import icons { Icon }
+import ../../share/standing { Standing, Tally }
+
+const bar_order: List<Standing> = [:for_public, :for_class, :rejected, :waiting]
+
+pub view StandingBadge(standing: Standing) {
+  <span class="badge standing is-{standing.name}">
+    match standing {
+      :waiting => <Icon name={icons.hourglass}/>
+      :for_class => <Icon name={icons.lock}/>
+      :for_public => <Icon name={icons.globe}/>
+      :rejected => <Icon name={icons.ban}/>
+    }
+    {standing.label}
+  </span>
+}
+
+pub view TallyBar(tally: Tally) {
+  live present = bar_order.filter(standing => tally.count(standing) > 0)
+
+  <div class="tally">
+    <div class="bar" aria-hidden="true">
+      for standing in @present key standing {
+        <span class="is-{standing.name}" style.flex-grow="{tally.count(standing)}"></span>
+      }
+    </div>
+    <ul class="legend">
+      for standing in @present key standing {
+        <li class="is-{standing.name}">"{tally.count(standing)} {standing.label.lower_ascii()}"</li>
+      }
+    </ul>
+  </div>
+}

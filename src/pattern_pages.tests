@@ -1,0 +1,83 @@
+// The list of patterns and a pattern's own screen, read back as apprentices and elders see them.
+import test_tabs { BrowserTab, css, role }
+import server/scenarios
+import ../share/examples { bear, cat, dog, horse, seeing, who_sees }
+import ./main { play }
+import ./people { invited }
+import ./team { Team }
+import ./patterns
+
+with scenarios, test_tabs
+
+pub fn sample_of(tab: BrowserTab) -> List<Text> { tab.texts(css(".sample .english")) }
+pub fn badges_of(tab: BrowserTab) -> List<Text> { tab.texts(css(".sample .standing")) }
+pub fn tally_of(tab: BrowserTab) -> List<Text> { tab.texts(css(".legend li")) }
+
+test "the list opens on what's waiting for an elder, and on everything for an apprentice" {
+  play(() => {
+    (team, (bo, _)) = (Team(), invited("Bo", :apprentice))
+    expect team.elder.open_tab("/patterns").is_visible("Nothing is waiting for an elder.")
+    team.approve_pattern(team.add(seeing()), :classroom)
+    _ = bo.send(Server.patterns.add(who_sees()))
+
+    elder = team.elder.open_tab("/patterns")
+    expect elder.texts(css("[role=tab]")) == ["Waiting (1)", "Mine (0)", "All (2)"]
+    expect elder.texts(css(".pattern-card .english")) == ["2 the 1."]
+
+    apprentice = team.apprentice.open_tab("/patterns")
+    expect apprentice.texts(css(".pattern-card .english")) == ["2 the 1.", "I see a 1."]
+    expect tally_of(apprentice) == ["6 waiting", "2 class only"]
+    apprentice.click("Mine (1)")
+    expect apprentice.texts(css(".pattern-card .eyebrow")) == ["Animals"]
+  })
+}
+
+test "a pattern shows a sample with every word, and where its sentences stand" {
+  play(() => {
+    team = Team()
+    id = team.add(who_sees())
+    team.approve(id, 0, :everyone)
+    for position in [1, 3] { team.approve(id, position, :classroom) }
+    tab = team.apprentice.open_tab("/patterns/{id}")
+    expect tab.is_visible("These 3 of the 6 sentences use every word at least once.")
+    expect sample_of(tab) == ["I see the dog.", "You see the cat.", "I see the horse."]
+    expect tab.texts(css(".sample .syllabary")) == ["ᎩᏟ ᏥᎪᏩᏘᎭ.", "ᏪᏌ ᎯᎪᏩᏘᎭ.", "ᏐᏈᎵ ᏥᎪᏩᏘᎭ."]
+    expect badges_of(tab) == ["Public", "Class only", "Waiting"]
+    expect tally_of(tab) == ["1 public", "2 class only", "3 waiting"]
+    expect tab.attribute(css(".bar .is-for_class"), "style")?.contains("flex-grow: 2") == true
+  })
+}
+
+test "when a sentence of the sample is rejected, its words come back in others" {
+  play(() => {
+    team = Team()
+    id = team.add(who_sees())
+    team.reject(id, 4, reason: "Not said that way")
+    tab = team.apprentice.open_tab("/patterns/{id}")
+    expect sample_of(tab)[2..] == ["I see the horse.", "You see the horse."]
+    expect badges_of(tab)[2..] == ["Rejected", "Waiting"]
+    expect tab.is_visible("Not said that way")
+  })
+}
+
+test "a word that's added to an approved pattern is marked" {
+  play(() => {
+    team = Team()
+    id = team.add(who_sees())
+    tab = team.elder.open_tab("/patterns/{id}")
+    expect not tab.is_visible("Not yet approved")
+    team.approve_pattern(id, :everyone)
+    team.update(id, who_sees([dog, bear, cat, horse]))
+    tab.reload()
+    expect tab.count(css(".words small")) == 1
+    expect tab.has_text(css(".words li", showing: "Not yet approved"), "bear")
+  })
+}
+
+test "a learner who has a pattern's address is told why they can't open it" {
+  play(() => {
+    tab = invited("Lee", :learner).0.open_tab("/patterns/{Team().add(seeing())}")
+    expect tab.is_visible("Patterns are only for apprentices and elders.")
+    expect not tab.is_visible(role(:link, "Patterns")) and not tab.received_text().contains("gitli")
+  })
+}
