@@ -25,17 +25,14 @@
 fieldset[name=code] { display: contents }
 
 /* Cherokee, on three lines */
-.spelled { display: grid; gap: 0.1em; min-width: 0; overflow-wrap: anywhere }
+.spelled { display: grid; gap: 0.2em; align-content: start; min-width: 0; overflow-wrap: anywhere }
 .spelled p { margin: 0 }
 .syllabary { font-size: 1.7em; line-height: 1.35 }
 .phonetics { font-family: var(--font-heading); font-size: 1.1em; font-style: italic; color: var(--primary-text) }
 .english { color: var(--muted-foreground) }
-.blank {
-  display: inline-block; min-width: 2.6em; padding-block: 0.05em; border-radius: 0.3em 0.3em 0 0; border-bottom: 2px solid;
-  font: 600 max(0.62em, 0.75rem) / 1.5 var(--font-sans); text-align: center; vertical-align: 0.1em;
-}
-.blank-first, .words-first li { background: color-mix(in oklab, #c8742f 16%, var(--card)); color: light-dark(#7c3f0c, #f0b98a) }
-.blank-second, .words-second li { background: color-mix(in oklab, #8a5bb5 16%, var(--card)); color: light-dark(#5b3386, #d3b5f0) }
+.blank { padding-inline: 0.25em; border-radius: 0.25em 0.25em 0 0; border-bottom: 2px solid var(--blank); background: color-mix(in oklab, var(--blank) 14%, var(--card)); box-decoration-break: clone }
+.blank-first, .words-first { --blank: #c8742f }
+.blank-second, .words-second { --blank: #9466c2 }
 
 /* Each standing's color */
 .is-waiting { --standing: var(--muted-foreground); --standing-mark: var(--accent) }
@@ -62,9 +59,9 @@ fieldset[name=code] { display: contents }
 .overview { display: grid; grid-template-columns: repeat(auto-fit, minmax(min(20rem, 100%), 1fr)); gap: 1.5rem 3rem; align-items: start }
 .overview > :first-child > .spelled { font-size: 1.25rem }
 .words { display: flex; flex-wrap: wrap; gap: 0.4rem; margin: 0.5rem 0 0; padding: 0; list-style: none; font-size: 0.8rem }
-.words li { margin: 0; padding: 0.4rem 0.7rem; border-radius: var(--radius) }
+.words li { margin: 0; padding: 0.4rem 0.7rem; border-radius: var(--radius); background: color-mix(in oklab, var(--blank) 14%, var(--card)) }
 .words .spelled { gap: 0; color: var(--foreground) }
-.words li:has(small) { outline: 2px dashed; outline-offset: -2px }
+.words li:has(small) { outline: 2px dashed var(--blank); outline-offset: -2px }
 .words small { font-size: 0.75rem; font-weight: 600; color: inherit }
 .sample { display: grid; gap: 0.6rem; margin: 1rem 0; padding: 0; list-style: none }
 .sample > li {

@@ -22,10 +22,10 @@ test "the list opens on what's waiting for an elder, and on everything for an ap
 
     elder = team.elder.open_tab("/patterns")
     expect elder.texts(css("[role=tab]")) == ["Waiting (1)", "Mine (0)", "All (2)"]
-    expect elder.texts(css(".pattern-card .english")) == ["2 the 1."]
+    expect elder.texts(css(".pattern-card .english")) == ["I see the dog."]
 
     apprentice = team.apprentice.open_tab("/patterns")
-    expect apprentice.texts(css(".pattern-card .english")) == ["2 the 1.", "I see a 1."]
+    expect apprentice.texts(css(".pattern-card .english")) == ["I see the dog.", "I see a dog."]
     expect tally_of(apprentice) == ["6 waiting", "2 class only"]
     apprentice.click("Mine (1)")
     expect apprentice.texts(css(".pattern-card .eyebrow")) == ["Animals"]

@@ -5,7 +5,7 @@ import server/private_rows { Private }
 import ../share/problems { problems_of }
 import ../share/sentences { Sentence, sentences_of }
 import ../share/standing { Tally }
-import ../share/wording { Spelling, Wording }
+import ../share/wording { Wording }
 import ./access
 import ./ids
 import ./review { Version }
@@ -13,8 +13,7 @@ import ./state { Pattern, State }
 
 pub data Listed {
   key id: Text,
-  topic: Text,
-  frame: Spelling,
+  wording: Wording,
   author: Text,
   is_mine: Bool,
   changed_at: Moment,
@@ -28,8 +27,7 @@ export query list(user: User, db: State) -> List<Listed> {
     sheet = review.sheet_of(db, insider, id)
     Listed {
       id,
-      topic: sheet.wording.topic,
-      frame: sheet.wording.frame,
+      wording: sheet.wording,
       author: sheet.author,
       is_mine: sheet.author_id == user.id,
       changed_at: sheet.changed_at,

@@ -1,5 +1,6 @@
 import server/scenarios { anonymous, kill, start }
 import ../share/examples { bear, cat, dog, seeing }
+import ../share/wording { Spelling }
 import ./account { joined, signed_in }
 import ./main { play }
 import ./people { invited }

@@ -5,7 +5,7 @@ import ../../share/wording { Blank }
 import ../../src/review { Line, Sheet }
 import ./layout { Layout }
 import ./reading
-import ./spelling_views { BlankMark, Frame, Spelled }
+import ./spelling_views { Frame, Spelled }
 import ./standing_views { StandingBadge, TallyBar }
 
 view PatternScreen(id: Text) at "/patterns/{id}" in Layout {
@@ -23,7 +23,7 @@ view Overview(sheet: Sheet) {
   <article class="card overview">
     <div class="stack">
       <h1 class="eyebrow">{sheet.wording.topic}</h1>
-      <Frame frame={sheet.wording.frame}/>
+      <Frame wording={sheet.wording}/>
       <TallyBar tally={sheet.version.tally}/>
       <small class="muted">
         "By {sheet.author} · " <RelativeTime at={sheet.changed_at} is_past={true}/>
@@ -39,7 +39,7 @@ view Overview(sheet: Sheet) {
 
 view WordList(sheet: Sheet, blank: Blank) {
   <div>
-    <h2 class="eyebrow">"Words for " <BlankMark blank={blank}/></h2>
+    <h2 class="eyebrow">"Words for blank {blank.number}"</h2>
     <ul class="words words-{blank.name}">
       for position, word in sheet.wording.words(blank) key word.id {
         <li>

@@ -54,8 +54,8 @@ view PatternsScreen(edit show: Shelf? = none) at "/patterns" in Layout {
 view PatternCard(pattern: Listed) {
   <li>
     <a class="card pattern-card" href="/patterns/{pattern.id}">
-      <p class="eyebrow">{pattern.topic}</p>
-      <Frame frame={pattern.frame}/>
+      <p class="eyebrow">{pattern.wording.topic}</p>
+      <Frame wording={pattern.wording}/>
       <TallyBar tally={pattern.tally}/>
       <small class="muted">
         "{pattern.author} · " <RelativeTime at={pattern.changed_at} is_past={true}/>

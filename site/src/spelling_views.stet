@@ -1,5 +1,5 @@
 // The ways that Cherokee is shown.
-import ../../share/wording { Blank, Spelling }
+import ../../share/wording { Blank, Script, Spelling, Wording }
 
 // A word or a sentence, on three lines.
 pub view Spelled(spelling: Spelling) {
@@ -10,24 +10,23 @@ pub view Spelled(spelling: Spelling) {
   </div>
 }
 
-// The same for a pattern's sentence, with its blanks drawn as gaps.
-pub view Frame(frame: Spelling) {
+// A pattern's sentence, with the first word of each list in its blank. Many frames are little but
+// blanks, and would all look alike without.
+pub view Frame(wording: Wording) {
   <div class="spelled">
-    <p class="syllabary" lang="chr"><WithBlanks line={frame.syllabary}/></p>
-    <p class="phonetics" lang="chr-Latn"><WithBlanks line={frame.phonetics}/></p>
-    <p class="english"><WithBlanks line={frame.english}/></p>
+    <p class="syllabary" lang="chr"><FrameLine wording={wording} script={:syllabary}/></p>
+    <p class="phonetics" lang="chr-Latn"><FrameLine wording={wording} script={:phonetics}/></p>
+    <p class="english"><FrameLine wording={wording} script={:english}/></p>
   </div>
 }
 
-pub view BlankMark(blank: Blank) {
-  <span class="blank blank-{blank.name}" lang="en">"{blank.number}"</span>
-}
-
-view WithBlanks(line: Str) {
-  for i, piece in pieces_of(line) key i {
+view FrameLine(wording: Wording, script: Script) {
+  for i, piece in pieces_of(wording.frame.in_script(script)) key i {
     match piece {
       :text(text) => "{text}"
-      :blank(blank) => <BlankMark blank={blank}/>
+      :blank(blank) => <span class="blank blank-{blank.name}">
+        {wording.words(blank).first()?.spelling.in_script(script) else ""}
+      </span>
     }
   }
 }
