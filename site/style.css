@@ -72,3 +72,24 @@ fieldset[name=code] { display: contents }
 .sample .is-rejected .syllabary { color: var(--muted-foreground); text-decoration: line-through 1px }
 .verdict { display: grid; gap: 0.6rem; justify-items: end; max-width: 26rem; margin-inline-start: auto; overflow-wrap: anywhere }
 .verdict p { display: flex; align-items: center; gap: 0.6rem; margin: 0 }
+
+/* The editor */
+.editor { display: grid; grid-template-columns: minmax(0, 1fr); gap: 2rem; align-items: start; max-width: none }
+.editor fieldset.card > legend { float: left; padding: 0; font: 600 1.2rem var(--font-heading) }
+.editor input { width: 100% }
+.editor input:lang(chr) { font-size: 1.2rem }
+.word-row { display: grid; grid-template-columns: 1.3fr 1fr 1fr 2.5rem; gap: 0.5rem; align-items: start }
+.word-row.headings { margin-bottom: -0.5rem; font-size: 0.9rem; font-weight: 500 }
+.preview ol { max-height: 52vh; margin: 0; padding: 0; overflow: auto; list-style: none; font-size: 0.9rem }
+.preview li { margin: 0; padding-block: 0.6rem; border-top: 1px solid var(--border) }
+.preview .alert { flex-basis: 100% }
+@media (width >= 60rem) {
+  .editor { grid-template-columns: minmax(0, 1fr) 22rem }
+  .preview { position: sticky; top: 5rem }
+  .word-row input::placeholder { color: transparent }
+}
+@media (width < 40rem) {
+  .word-row { grid-template-columns: 1fr 1fr 2.5rem; padding-bottom: 1rem; border-bottom: 1px solid var(--border) }
+  .word-row > :first-child { grid-column: 1 / -1 }
+  .word-row.headings { display: none }
+}

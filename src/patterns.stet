@@ -38,6 +38,13 @@ export query list(user: User, db: State) -> List<Listed> {
   listed.sorted_by(pattern => pattern.changed_at).reversed()
 }
 
+// The topics in use, for the editor to suggest.
+export query topics(user: User, db: State) -> List<Text> {
+  insider = access.insider(user.role)
+  used = Set.of(db.patterns.all().map(row => insider.open(row.value()).wording.topic))
+  used.keys().sorted()
+}
+
 // Returns the new pattern's id.
 export mutation add(edit db: State, edit tx: Tx, wording: Wording) -> Text {
   access.permit(tx.role, :write_patterns)

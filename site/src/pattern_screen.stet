@@ -1,8 +1,12 @@
 // One pattern, with its words and a sample of its sentences.
+import calls { Seen }
 import icons { Icon }
+import router
+import widgets/dialog
 import widgets/relative_time { RelativeTime }
 import ../../share/wording { Blank }
-import ../../src/review { Line, Sheet }
+import ../../src/patterns
+import ../../src/review { Line, Sheet, Version }
 import ./layout { Layout }
 import ./reading
 import ./spelling_views { Frame, Spelled }
@@ -10,13 +14,32 @@ import ./standing_views { StandingBadge, TallyBar }
 
 view PatternScreen(id: Text) at "/patterns/{id}" in Layout {
   live sheet = await Server.review.sheet(id)
+  live may_edit = await Server.review.may_edit(id)
 
   <title>"{@sheet.wording.topic}: {@sheet.wording.frame.english}"</title>
   <header>
     <a class="back" href="/patterns"><Icon name={icons.arrow_left}/>"All patterns"</a>
+    if @may_edit {
+      <a class="button" href="/patterns/{id}/edit"><Icon name={icons.pencil}/>"Edit"</a>
+      <button class="ghost" on.click={await delete(@sheet.version)}>"Delete"</button>
+    }
   </header>
   <Overview sheet={@sheet}/>
   <Sample sheet={@sheet}/>
+}
+
+fn delete(version: Version) {
+  approved = version.tally.for_class + version.tally.for_public
+  detail = "Learners will lose {approved.with_noun("approved sentence", "approved sentences")}. What's been rejected stays rejected."
+  if await dialog.confirm(
+    "Delete this pattern?",
+    detail,
+    accept: "Delete it",
+    is_destructive: true,
+  ) {
+    await Server.patterns.delete(Seen.of(version))
+    router.replace("/patterns")
+  }
 }
 
 view Overview(sheet: Sheet) {

@@ -1,4 +1,5 @@
 // The list of patterns, which is also an elder's list of what to read.
+import icons { Icon }
 import widgets/relative_time { RelativeTime }
 import widgets/tabs
 import ../../src/account
@@ -33,6 +34,7 @@ view PatternsScreen(edit show: Shelf? = none) at "/patterns" in Layout {
       <h1>"Patterns"</h1>
       <p>"One sentence with a blank or two, and the words that fill them."</p>
     </hgroup>
+    <a class="button primary" href="/new-pattern"><Icon name={icons.plus}/>"New pattern"</a>
   </header>
   <tabs.Tabs
     id="shelves"

@@ -1,0 +1,150 @@
+// Writing a pattern, and editing one.
+import drafts
+import editing { Draft }
+import router
+import ../../share/problems { problems_of }
+import ../../share/sample { sample }
+import ../../share/sentences { choices, sentence_for, sentences_of }
+import ../../share/wording { Spelling, Word, Wording }
+import ../../src/patterns
+import ../../src/review { Sheet }
+import ./layout { Layout }
+import ./spelling_views { Spelled }
+import ./wording_fields { FrameFields, WordFields, typed_wording }
+
+const unspelled = Spelling { syllabary: "", phonetics: "", english: "" }
+
+const empty_wording = Wording {
+  topic: "",
+  frame: unspelled,
+  first_words: [Word { id: 0, spelling: unspelled }],
+  second_words: [],
+}
+
+view NewPattern() at "/new-pattern" in Layout {
+  live topics = await Server.patterns.topics()
+  var draft = Draft<Wording>.blank().preset((edit new) => new.set(empty_wording))
+
+  <title>"New pattern"</title>
+  <h1>"New pattern"</h1>
+  <form
+    class="editor"
+    edits={edit @draft}
+    key={1}
+    on.submit={
+      id = await Server.patterns.add(form)
+      router.push("/patterns/{id}")
+    }
+  >
+    <Fields draft={edit @draft} topics={@topics}/>
+    <Preview wording={typed_wording(@draft)}>
+      <button class="primary">"Send to the elder"</button>
+      <button
+        type="button"
+        on.click={
+          form.reset()
+          router.push("/patterns")
+        }
+      >
+        "Cancel"
+      </button>
+    </Preview>
+    <drafts.Autosave name="new pattern"/>
+  </form>
+}
+
+view EditPattern(id: Text) at "/patterns/{id}/edit" in Layout {
+  live saved = await Server.patterns.wording_to_edit(id)
+  live sheet = await Server.review.sheet(id)
+  live topics = await Server.patterns.topics()
+  var draft = Draft.of(@saved)
+  live typed = typed_wording(@draft)
+  live lost = approvals_lost(@sheet, @typed)
+
+  <title>"Edit a pattern"</title>
+  <h1>"Edit a pattern"</h1>
+  <form
+    class="editor"
+    edits={edit @draft}
+    key={id}
+    on.submit={
+      await Server.patterns.update(id, form)
+      router.push("/patterns/{id}")
+    }
+  >
+    <Fields draft={edit @draft} topics={@topics}/>
+    <Preview wording={@typed}>
+      if @lost > 0 {
+        <p class="alert warning">
+          "Saving this takes {@lost.with_noun("approved sentence", "approved sentences")} away from learners. Whatever is new or changed waits for an elder."
+        </p>
+      }
+      <button class="primary">"Save"</button>
+      <button
+        type="button"
+        on.click={
+          form.reset()
+          router.push("/patterns/{id}")
+        }
+      >
+        "Cancel"
+      </button>
+    </Preview>
+    <drafts.Autosave name="pattern {id}"/>
+  </form>
+}
+
+fn approvals_lost(sheet: Sheet, edited: Wording) -> Int {
+  still_made = Set.of(sentences_of(edited))
+  sheet.lines.count(
+    line => line.entry.standing.is_approved() and not still_made.has(line.entry.sentence)
+  )
+}
+
+view Fields(edit draft: Draft<Wording>, topics: List<Text>) {
+  <div class="stack">
+    <div>
+      <label>
+        "Topic"
+        <input
+          value={edit @draft.topic}
+          list="topics"
+          placeholder="Animals"
+          autocomplete="off"
+          required
+        />
+      </label>
+      <datalist id="topics">
+        for topic in topics { <option value={topic}></option> }
+      </datalist>
+    </div>
+    <FrameFields frame={edit @draft.frame}/>
+    <WordFields blank={:first} words={edit @draft.first_words}/>
+    <WordFields blank={:second} words={edit @draft.second_words}/>
+  </div>
+}
+
+// `children` are the form's buttons.
+view Preview(wording: Wording, children: view()) {
+  live counts = (choices(wording, :first), choices(wording, :second))
+  live picks = sample(@counts.0, @counts.1)
+
+  <aside class="preview stack">
+    <h2>"What the elder will read"</h2>
+    if problems_of(wording).any(problem => problem.field != "topic") {
+      <p class="empty">
+        "The sentences appear here once each line has its blanks, and each word is spelled all three ways."
+      </p>
+    } else {
+      <p class="muted">
+        "This makes {(@counts.0 * @counts.1).with_noun("sentence", "sentences")}. A sample of {@picks.size} uses every word."
+      </p>
+      <ol>
+        for pick in @picks key pick {
+          <li><Spelled spelling={sentence_for(wording, pick).spelling}/></li>
+        }
+      </ol>
+    }
+    <div class="row">children()</div>
+  </aside>
+}

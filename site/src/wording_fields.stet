@@ -1,0 +1,113 @@
+// The fields of the pattern editor.
+import editing { Draft }
+import icons { Icon }
+import ../../share/problems { max_words }
+import ../../share/wording { Blank, Spelling, Word, Wording }
+
+// What's in the fields at this moment, finished or not.
+pub fn typed_wording(draft: Draft<Wording>) -> Wording {
+  Wording {
+    topic: draft.topic.text(),
+    frame: typed_spelling(draft.frame),
+    first_words: draft.first_words.map(word => Word {
+      id: word.id.value() else 0,
+      spelling: typed_spelling(word.spelling),
+    }),
+    second_words: draft.second_words.map(word => Word {
+      id: word.id.value() else 0,
+      spelling: typed_spelling(word.spelling),
+    }),
+  }.trimmed()
+}
+
+fn typed_spelling(draft: Draft<Spelling>) -> Spelling {
+  Spelling {
+    syllabary: draft.syllabary.text(),
+    phonetics: draft.phonetics.text(),
+    english: draft.english.text(),
+  }
+}
+
+pub view FrameFields(edit frame: Draft<Spelling>) {
+  <fieldset class="card stack">
+    <legend>"The sentence"</legend>
+    <p class="muted">
+      "Type [1] where the first list's words go, and [2] for a second list if you have one."
+    </p>
+    <div><label>"Syllabary" <Verbatim lang="chr" value={edit @frame.syllabary}/></label></div>
+    <div><label>"Phonetics" <Verbatim value={edit @frame.phonetics}/></label></div>
+    <div>
+      <label>
+        "English" <input value={edit @frame.english} placeholder="I see a [1]." required/>
+      </label>
+    </div>
+  </fieldset>
+}
+
+pub view WordFields(blank: Blank, edit words: Draft<List<Word>>) {
+  live least = if blank is :first { 1 } else { 0 }
+
+  <fieldset class="card stack words-{blank.name}" form-part={edit @words}>
+    <legend>"Words for " <span class="blank">{blank.mark}</span></legend>
+    if @words.is_empty() {
+      <p class="muted">"With a second list, every word above is paired with every word here."</p>
+    } else {
+      <div class="word-row headings" aria-hidden="true">
+        <span>"Syllabary"</span>
+        <span>"Phonetics"</span>
+        <span>"English"</span>
+      </div>
+    }
+    for i, word in @words {
+      name = "word {i + 1} of list {blank.number}"
+      <div class="word-row">
+        <div>
+          <Verbatim
+            lang="chr"
+            aria-label="Syllabary for {name}"
+            placeholder="Syllabary"
+            value={edit @words[i].spelling.syllabary}
+          />
+        </div>
+        <div>
+          <Verbatim
+            aria-label="Phonetics for {name}"
+            placeholder="Phonetics"
+            value={edit @words[i].spelling.phonetics}
+          />
+        </div>
+        <div>
+          <Verbatim
+            aria-label="English for {name}"
+            placeholder="English"
+            value={edit @words[i].spelling.english}
+          />
+        </div>
+        <button
+          type="button"
+          class="ghost icon"
+          aria-label="Remove {name}"
+          disabled={@words.size <= @least}
+          on.click={_ = @words.remove(i)}
+        >
+          <Icon name={icons.x}/>
+        </button>
+      </div>
+    }
+    if @words.size < max_words {
+      <div class="row">
+        <button type="button" on.click={@words.add().id.set(Random.below(1 << 50))}>
+          <Icon name={icons.plus}/>
+          "Add a word for {blank.mark}"
+        </button>
+      </div>
+    } else {
+      <p class="muted">"A list has up to {max_words} words, so that an elder can read them all."</p>
+    }
+  </fieldset>
+}
+
+// A field in which the browser mustn't correct or capitalize anything.
+pub view Verbatim(...input) {
+  <input autocomplete="off" autocapitalize="off" autocorrect="off" spellcheck="false" required .../>
+}

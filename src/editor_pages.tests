@@ -1,0 +1,124 @@
+// Writing, editing and deleting patterns, through the page.
+import test_tabs { BrowserTab, css, role }
+import server/scenarios { wait }
+import ../share/examples { bear, cat, dog, i_see, seeing, who_sees, you_see }
+import ../share/wording { Spelling }
+import ./main { play }
+import ./pattern_pages { badges_of, sample_of }
+import ./patterns
+import ./people { invited }
+import ./team { Team }
+
+with scenarios, test_tabs
+
+fn type_frame(tab: BrowserTab, topic: Str, frame: Spelling) {
+  tab.type("Topic", topic)
+  tab.type("Syllabary", frame.syllabary)
+  tab.type("Phonetics", frame.phonetics)
+  tab.type("English", frame.english)
+}
+
+fn type_word(tab: BrowserTab, list: Int, row: Int, word: Spelling) {
+  if (list, row) != (1, 1) { tab.click("Add a word for [{list}]") }
+  tab.type("Syllabary for word {row} of list {list}", word.syllabary)
+  tab.type("Phonetics for word {row} of list {list}", word.phonetics)
+  tab.type("English for word {row} of list {list}", word.english)
+}
+
+test "an apprentice writes a pattern, and sees its sample as they type" {
+  play(() => {
+    tab = invited("Ann", :apprentice).0.open_tab("/patterns")
+    tab.click("New pattern")
+    type_frame(tab, "Seeing", who_sees().frame)
+    for i, word in [dog, cat, bear] { type_word(tab, 1, i + 1, word) }
+    for i, word in [i_see, you_see] { type_word(tab, 2, i + 1, word) }
+    expected: List<Text> = ["I see the dog.", "You see the cat.", "I see the bear."]
+    expect tab.texts(css(".preview .english")) == expected
+    expect tab.is_visible("This makes 6 sentences. A sample of 3 uses every word.")
+    tab.click("Send to the elder")
+    expect sample_of(tab) == expected and badges_of(tab) == ["Waiting", "Waiting", "Waiting"]
+  })
+}
+
+test "each mistake is explained at its field, and what was typed stays" {
+  play(() => {
+    tab = invited("Ann", :apprentice).0.open_tab("/new-pattern")
+    type_frame(tab, "Animals", Spelling { ..seeing().frame, english: "I see a dog." })
+    type_word(tab, 1, 1, dog)
+    type_word(tab, 1, 2, Spelling { ..cat, syllabary: "WᏌ" })
+    tab.click("Send to the elder")
+    expect tab.is_visible("Put [1] in this line once, where its words go.")
+    expect tab.attribute("English", "aria-invalid") == "true"
+    expect tab.attribute("Syllabary for word 2 of list 1", "aria-invalid") == "true"
+    expect tab.value("Phonetics for word 2 of list 1") == "wesa"
+  })
+}
+
+test "a pattern outlasts a reload, and is saved once if the reply is lost" {
+  play(() => {
+    (ann, _) = invited("Ann", :apprentice)
+    tab = ann.open_tab("/new-pattern")
+    type_frame(tab, "Animals", seeing().frame)
+    for i, word in [dog, cat] { type_word(tab, 1, i + 1, word) }
+    wait(2s)
+    tab.reload()
+    tab.set_network(:lost_reply(1))
+    tab.click("Send to the elder")
+    wait(45s)
+    expect sample_of(tab) == ["I see a dog.", "I see a cat."]
+    expect ann.send(Server.patterns.list()).size == 1
+  })
+}
+
+test "the editor says how many approved sentences an edit would take away" {
+  play(() => {
+    team = Team()
+    id = team.add(who_sees())
+    team.approve_pattern(id, :everyone)
+    team.reject(id, 0)
+    tab = team.apprentice.open_tab("/patterns/{id}")
+    tab.click("Edit")
+    type_word(tab, 1, 4, bear)
+    expect tab.count(css(".alert")) == 0
+    tab.click("Remove word 1 of list 1")
+    expect tab.has_text(css(".alert"), "takes 1 approved sentence away")
+    tab.click("Save")
+    expect sample_of(tab) == ["I see the cat.", "You see the horse.", "I see the bear."]
+    expect badges_of(tab) == ["Public", "Public", "Waiting"]
+  })
+}
+
+test "when two people add a word at once, both are kept" {
+  play(() => {
+    team = Team()
+    editor = "/patterns/{team.add(seeing([dog]))}/edit"
+    (ann, edna) = (team.apprentice.open_tab(editor), team.elder.open_tab(editor))
+    type_word(ann, 1, 2, cat)
+    type_word(edna, 1, 2, bear)
+    ann.click("Save")
+    wait(2s)
+    edna.click("Save")
+    expect edna.address() == editor
+    edna.click("Save")
+    expect sample_of(edna).sorted() == ["I see a bear.", "I see a cat.", "I see a dog."]
+  })
+}
+
+test "its author deletes a pattern, and another apprentice isn't offered that" {
+  play(() => {
+    team = Team()
+    id = team.add(seeing())
+    team.approve(id, 0, :classroom)
+    other = invited("Bo", :apprentice).0.open_tab("/patterns/{id}")
+    expect not other.is_visible(role(:button, "Delete"))
+      and not other.is_visible(role(:link, "Edit"))
+    other.visit("/patterns/{id}/edit")
+    expect other.has_text(css("h1"), "someone else's pattern")
+
+    tab = team.apprentice.open_tab("/patterns/{id}")
+    tab.click("Delete")
+    expect tab.has_text(css("dialog"), "Learners will lose 1 approved sentence.")
+    tab.click("Delete it")
+    expect tab.is_visible("There are no patterns yet.")
+  })
+}
