@@ -93,3 +93,19 @@ fieldset[name=code] { display: contents }
   .word-row > :first-child { grid-column: 1 / -1 }
   .word-row.headings { display: none }
 }
+
+/* The syllabary chart */
+.caption { margin: 0 0 0.35rem; font-weight: 500 }
+.syllabary-field { display: grid; grid-template-columns: minmax(0, 1fr) auto; gap: 0 0.25rem }
+.syllabary-field > .field-error { grid-area: 2 / 1 / auto / -1 }
+.chart-panel { --popover-width: min(33rem, 100vw - 1rem) }
+.chart-panel .row { --gap: 0.35rem; position: sticky; bottom: -1rem; margin-bottom: -1rem; padding-block: 0.5rem; background: var(--popover) }
+.chart { display: grid; grid-template-columns: 2.4fr 1.6fr 1.6fr 1fr 1fr 1fr; gap: 1px; background: var(--border); border: 1px solid var(--border) }
+.chart > div { display: flex; background: var(--popover) }
+.chart button { flex: 1; display: flex; flex-wrap: wrap; align-items: baseline; justify-content: center; gap: 0 0.25em; min-height: 0; padding: 0.15rem 0; border-radius: 0; line-height: 1.3 }
+.chart button:hover { background: var(--selected) }
+.chart span { font-size: 1.2rem }
+.chart small { font-size: 0.7rem; color: var(--muted-foreground) }
+@media (width < 34rem) {
+  .chart button { flex-direction: column; align-items: center; line-height: 1.1 }
+}

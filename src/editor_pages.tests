@@ -40,6 +40,21 @@ test "an apprentice writes a pattern, and sees its sample as they type" {
   })
 }
 
+test "the chart types syllabary where the caret is, and nothing is spelled for anyone" {
+  play(() => {
+    tab = invited("Ann", :apprentice).0.open_tab("/new-pattern")
+    tab.click("Chart: Syllabary")
+    for key in ["[1]", "Space", "gi", "tla", "Erase", "tli", "?", "Done"] { tab.click(key) }
+    expect tab.value("Syllabary") == "[1] ᎩᏟ?" and tab.value("Phonetics") == ""
+
+    tab.press_in("Syllabary", "end")
+    tab.press("left")
+    tab.click("Chart: Syllabary")
+    for key in ["s", "go"] { tab.click(key) }
+    expect tab.value("Syllabary") == "[1] ᎩᏟᏍᎪ?"
+  })
+}
+
 test "each mistake is explained at its field, and what was typed stays" {
   play(() => {
     tab = invited("Ann", :apprentice).0.open_tab("/new-pattern")

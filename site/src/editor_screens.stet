@@ -133,7 +133,7 @@ view Preview(wording: Wording, children: view()) {
     <h2>"What the elder will read"</h2>
     if problems_of(wording).any(problem => problem.field != "topic") {
       <p class="empty">
-        "The sentences appear here once each line has its blanks, and each word is spelled all three ways."
+        "The sentences appear here once each line has its blanks, and a word is spelled all three ways."
       </p>
     } else {
       <p class="muted">

@@ -15,21 +15,22 @@ import ./standing_views { StandingBadge, TallyBar }
 view PatternScreen(id: Text) at "/patterns/{id}" in Layout {
   live sheet = await Server.review.sheet(id)
   live may_edit = await Server.review.may_edit(id)
+  live decision = calls.deciding_on(@sheet.version)
 
   <title>"{@sheet.wording.topic}: {@sheet.wording.frame.english}"</title>
   <header>
     <a class="back" href="/patterns"><Icon name={icons.arrow_left}/>"All patterns"</a>
     if @may_edit {
       <a class="button" href="/patterns/{id}/edit"><Icon name={icons.pencil}/>"Edit"</a>
-      <button class="ghost" on.click={await delete(@sheet.version)}>"Delete"</button>
+      <button class="ghost" on.click={await delete(@decision.seen)}>"Delete"</button>
     }
   </header>
   <Overview sheet={@sheet}/>
   <Sample sheet={@sheet}/>
 }
 
-fn delete(version: Version) {
-  approved = version.tally.for_class + version.tally.for_public
+fn delete(seen: Seen<Version>) {
+  approved = seen.value.tally.for_class + seen.value.tally.for_public
   detail = "Learners will lose {approved.with_noun("approved sentence", "approved sentences")}. What's been rejected stays rejected."
   if await dialog.confirm(
     "Delete this pattern?",
@@ -37,7 +38,7 @@ fn delete(version: Version) {
     accept: "Delete it",
     is_destructive: true,
   ) {
-    await Server.patterns.delete(Seen.of(version))
+    await Server.patterns.delete(seen)
     router.replace("/patterns")
   }
 }

@@ -2,22 +2,22 @@
 import editing { Draft }
 import icons { Icon }
 import ../../share/problems { max_words }
-import ../../share/wording { Blank, Spelling, Word, Wording }
+import ../../share/wording { Blank, Script, Spelling, Word, Wording }
+import ./syllabary_field { SyllabaryField }
 
-// What's in the fields at this moment, finished or not.
+// What's in the fields at this moment, apart from any words that aren't finished.
 pub fn typed_wording(draft: Draft<Wording>) -> Wording {
   Wording {
     topic: draft.topic.text(),
     frame: typed_spelling(draft.frame),
-    first_words: draft.first_words.map(word => Word {
-      id: word.id.value() else 0,
-      spelling: typed_spelling(word.spelling),
-    }),
-    second_words: draft.second_words.map(word => Word {
-      id: word.id.value() else 0,
-      spelling: typed_spelling(word.spelling),
-    }),
+    first_words: finished_words(draft.first_words),
+    second_words: finished_words(draft.second_words),
   }.trimmed()
+}
+
+fn finished_words(draft: Draft<List<Word>>) -> List<Word> {
+  words = draft.map(word => Word { id: word.id.value() else 0, spelling: typed_spelling(word.spelling) })
+  words.filter(word => Script.all.all(script => not word.spelling.in_script(script).is_blank()))
 }
 
 fn typed_spelling(draft: Draft<Spelling>) -> Spelling {
@@ -34,7 +34,14 @@ pub view FrameFields(edit frame: Draft<Spelling>) {
     <p class="muted">
       "Type [1] where the first list's words go, and [2] for a second list if you have one."
     </p>
-    <div><label>"Syllabary" <Verbatim lang="chr" value={edit @frame.syllabary}/></label></div>
+    <div>
+      <p class="caption" aria-hidden="true">"Syllabary"</p>
+      <SyllabaryField
+        name="Syllabary"
+        text={edit @frame.syllabary}
+        extra_keys={["[1]", "[2]", ".", "?"]}
+      />
+    </div>
     <div><label>"Phonetics" <Verbatim value={edit @frame.phonetics}/></label></div>
     <div>
       <label>
@@ -61,14 +68,7 @@ pub view WordFields(blank: Blank, edit words: Draft<List<Word>>) {
     for i, word in @words {
       name = "word {i + 1} of list {blank.number}"
       <div class="word-row">
-        <div>
-          <Verbatim
-            lang="chr"
-            aria-label="Syllabary for {name}"
-            placeholder="Syllabary"
-            value={edit @words[i].spelling.syllabary}
-          />
-        </div>
+        <SyllabaryField name="Syllabary for {name}" text={edit @words[i].spelling.syllabary}/>
         <div>
           <Verbatim
             aria-label="Phonetics for {name}"
