@@ -70,8 +70,19 @@ fieldset[name=code] { display: contents }
 }
 .sample .spelled { flex: 1 1 16rem; font-size: 1.15rem }
 .sample .is-rejected .syllabary { color: var(--muted-foreground); text-decoration: line-through 1px }
-.verdict { display: grid; gap: 0.6rem; justify-items: end; max-width: 26rem; margin-inline-start: auto; overflow-wrap: anywhere }
+.verdict { display: grid; gap: 0.6rem; justify-items: end; max-width: 32rem; margin-inline-start: auto; overflow-wrap: anywhere }
 .verdict p { display: flex; align-items: center; gap: 0.6rem; margin: 0 }
+.choice { min-height: 2.75rem; padding-inline: 1rem; border: 1px solid var(--standing-mark); background: var(--card); color: var(--standing); font-weight: 600 }
+.choice:hover { background: color-mix(in oklab, var(--standing) 12%, var(--card)) }
+.choice[aria-pressed=true] { background: var(--standing); color: var(--card) }
+.whole-pattern { border: 2px solid var(--primary) }
+.changed { position: sticky; bottom: 4.5rem; display: flex; flex-wrap: wrap; align-items: center; justify-content: space-between; gap: 1rem; box-shadow: 0 4px 20px #0003 }
+@media (width < 40rem) {
+  .verdict { flex: 1 1 100%; justify-items: stretch; margin: 0 }
+  .verdict .choice, .whole-pattern .choice { flex: 1 1 auto; margin: 0; padding-inline: 0.6rem }
+  .verdict .choice svg { display: none }
+  .verdict .ghost { order: 1; flex-basis: 100% }
+}
 
 /* The editor */
 .editor { display: grid; grid-template-columns: minmax(0, 1fr); gap: 2rem; align-items: start; max-width: none }

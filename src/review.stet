@@ -16,8 +16,16 @@ pub data Entry { sentence: Sentence, standing: Standing, is_held: Bool }
 // A pattern as an elder saw it when she decided on all of it.
 pub data Version { id: Text, revision: Int, tally: Tally }
 
-// `decided_by` is an elder's name, and `reason` is why she rejected it.
-pub data Line { pick: Pick, entry: Entry, decided_by: Text?, rejection: Reference?, reason: Text }
+// `is_held_apart` says that approving this whole pattern for everyone would leave the sentence in
+// class. `decided_by` is an elder's name, and `reason` is why she rejected it.
+pub data Line {
+  pick: Pick,
+  entry: Entry,
+  is_held_apart: Bool,
+  decided_by: Text?,
+  rejection: Reference?,
+  reason: Text,
+}
 
 pub data Sheet {
   version: Version,
@@ -56,13 +64,15 @@ fn line_for(db: State, insider: Insider, id: Str, wording: Wording, pick: Pick) 
   text_id = ids.text_id(sentence)
   approval = db.approvals.get(ids.approval_key(id, sentence))
   rejection = db.rejections.get(text_id)
-  is_held = db.holds.has(text_id)
+  holders = db.holds.get(text_id)
+  is_held = holders is not none
   standing =
     standing_of(rejection is not none, approval.map(row => insider.open(row).audience), is_held)
   elder_id = if rejection is some(row) { row.owner } else { approval?.owner }
   Line {
     pick,
     entry: Entry { sentence, standing, is_held },
+    is_held_apart: (holders else []).any(holder => holder != :pattern(id)),
     decided_by: elder_id.map(elder => account.name_of(db, elder)),
     rejection: rejection.map(row => Reference { text_id, stamp: insider.open(row).stamp }),
     reason: rejection.map(row => insider.open(row).reason) else "",

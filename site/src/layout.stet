@@ -7,6 +7,7 @@ import widgets/dialog
 import widgets/toasts
 import ../../src/access { Action }
 import ../../src/account { Me }
+import ./rejecting { RejectDialog }
 import ./sign_in { SignInAgain }
 
 // Goes around every screen.
@@ -27,6 +28,7 @@ pub view Layout(children: view()) {
       <drafts.UnsavedDrafts/>
     </main>
     <dialog.ConfirmDialog/>
+    <RejectDialog/>
     <toasts.ToastList/>
   </div>
 

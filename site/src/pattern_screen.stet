@@ -4,18 +4,28 @@ import icons { Icon }
 import router
 import widgets/dialog
 import widgets/relative_time { RelativeTime }
-import ../../share/wording { Blank }
+import ../../share/wording { Blank, Wording }
+import ../../src/account
 import ../../src/patterns
-import ../../src/review { Line, Sheet, Version }
-import ./layout { Layout }
+import ../../src/review { Sheet, Version }
+import ./decisions { WholePattern }
+import ./layout { Layout, may }
 import ./reading
+import ./sample_view { Sample }
 import ./spelling_views { Frame, Spelled }
-import ./standing_views { StandingBadge, TallyBar }
+import ./standing_views { TallyBar }
 
 view PatternScreen(id: Text) at "/patterns/{id}" in Layout {
   live sheet = await Server.review.sheet(id)
   live may_edit = await Server.review.may_edit(id)
   live decision = calls.deciding_on(@sheet.version)
+  live me = await Server.account.me()
+
+  // The screen follows edits, so a word could appear above where she's reading. Her buttons go
+  // until she says that she'll read it again.
+  var read = @sheet.wording
+  live is_changed = may(@me, :decide) and @sheet.wording != @read
+  live can_decide = may(@me, :decide) and not @is_changed
 
   <title>"{@sheet.wording.topic}: {@sheet.wording.frame.english}"</title>
   <header>
@@ -26,7 +36,18 @@ view PatternScreen(id: Text) at "/patterns/{id}" in Layout {
     }
   </header>
   <Overview sheet={@sheet}/>
-  <Sample sheet={@sheet}/>
+  <Sample sheet={@sheet} can_decide={@can_decide}/>
+  if @can_decide { <WholePattern sheet={@sheet}/> }
+  if @is_changed {
+    <ChangedNotice
+      read={@read}
+      current={@sheet.wording}
+      on.accept={
+        @read = @sheet.wording
+        Window.scroll_to("overview")
+      }
+    />
+  }
 }
 
 fn delete(seen: Seen<Version>) {
@@ -43,8 +64,22 @@ fn delete(seen: Seen<Version>) {
   }
 }
 
+view ChangedNotice(read: Wording, current: Wording, on.accept) {
+  live added = reading.added_words(read, current)
+
+  <div class="alert warning changed" role="alert">
+    <p>
+      <strong>"This pattern was edited while you were reading it."</strong>
+      if not @added.is_empty() {
+        " New or respelled: {@added.map(word => word.english).join(", ")}."
+      }
+    </p>
+    <button class="primary" on.click={on.accept()}>"Read it again"</button>
+  </div>
+}
+
 view Overview(sheet: Sheet) {
-  <article class="card overview">
+  <article id="overview" class="card overview">
     <div class="stack">
       <h1 class="eyebrow">{sheet.wording.topic}</h1>
       <Frame wording={sheet.wording}/>
@@ -73,32 +108,4 @@ view WordList(sheet: Sheet, blank: Blank) {
       }
     </ul>
   </div>
-}
-
-view Sample(sheet: Sheet) {
-  live lines = reading.sample_lines(sheet)
-
-  <p class="muted">
-    if @lines.size < sheet.lines.size {
-      "These {@lines.size} of the {sheet.lines.size} sentences use every word at least once."
-    } else {
-      "This pattern makes no other sentences."
-    }
-  </p>
-  <ol class="sample">
-    for line in @lines key line.pick { <SampleRow line={line}/> }
-  </ol>
-}
-
-view SampleRow(line: Line) {
-  <li class="is-{line.entry.standing.name}">
-    <Spelled spelling={line.entry.sentence.spelling}/>
-    <div class="verdict">
-      <p>
-        if line.decided_by is some(elder) { <small class="muted">{elder}</small> }
-        <StandingBadge standing={line.entry.standing}/>
-      </p>
-      if not line.reason.is_blank() { <q>{line.reason}</q> }
-    </div>
-  </li>
 }

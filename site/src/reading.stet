@@ -1,7 +1,7 @@
 // Works out what to show of a pattern, from where its sentences stand.
 import ../../share/sample { sample, topped_up }
 import ../../share/sentences { choices }
-import ../../share/wording { Blank }
+import ../../share/wording { Blank, Spelling, Wording }
 import ../../src/review { Line, Sheet }
 
 pub fn sample_lines(sheet: Sheet) -> List<Line> {
@@ -16,4 +16,11 @@ pub fn is_unapproved(sheet: Sheet, blank: Blank, position: Int) -> Bool {
   sheet.lines.any(line => line.entry.standing.is_approved())
     and with_word.any(line => line.entry.standing is :waiting)
     and not with_word.any(line => line.entry.standing.is_approved())
+}
+
+pub fn added_words(before: Wording, after: Wording) -> List<Spelling> {
+  Blank.all.flat_map(blank => {
+    known = before.words(blank).map(word => word.spelling)
+    after.words(blank).map(word => word.spelling).filter(spelling => not known.has(spelling))
+  })
 }

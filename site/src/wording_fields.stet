@@ -16,7 +16,8 @@ pub fn typed_wording(draft: Draft<Wording>) -> Wording {
 }
 
 fn finished_words(draft: Draft<List<Word>>) -> List<Word> {
-  words = draft.map(word => Word { id: word.id.value() else 0, spelling: typed_spelling(word.spelling) })
+  words =
+    draft.map(word => Word { id: word.id.value() else 0, spelling: typed_spelling(word.spelling) })
   words.filter(word => Script.all.all(script => not word.spelling.in_script(script).is_blank()))
 }
 

@@ -1,0 +1,132 @@
+// An elder's buttons, for one sentence and for a whole pattern.
+import calls
+import icons { Icon }
+import widgets/dialog
+import ../../share/standing { Audience }
+import ../../src/approvals
+import ../../src/rejections { Reference }
+import ../../src/review { Entry, Sheet }
+import ./rejecting
+
+pub view SentenceButtons(pattern_id: Text, entry: Entry) {
+  live decision = calls.deciding_on(List.filled(1, entry))
+  live name = entry.sentence.spelling.english
+
+  <div class="row">
+    if entry.standing.is_approved() {
+      <button
+        class="ghost"
+        aria-label="Undo: {@name}"
+        on.click={await Server.approvals.withdraw(pattern_id, @decision.seen)}
+      >
+        "Undo"
+      </button>
+    }
+    <button
+      class="choice is-for_class"
+      aria-label="Class only: {@name}"
+      aria-pressed={entry.standing is :for_class}
+      on.click={await Server.approvals.approve(pattern_id, @decision.seen, :classroom)}
+    >
+      <Icon name={icons.lock}/>
+      "Class only"
+    </button>
+    <button
+      class="choice is-for_public"
+      aria-label="Public: {@name}"
+      aria-pressed={entry.standing is :for_public}
+      on.click={await Server.approvals.approve(pattern_id, @decision.seen, :everyone)}
+    >
+      <Icon name={icons.globe}/>
+      "Public"
+    </button>
+    <button
+      class="choice is-rejected"
+      aria-label="Reject: {@name}"
+      on.click={rejecting.ask([entry.sentence])}
+    >
+      <Icon name={icons.ban}/>
+      "Reject"
+    </button>
+  </div>
+}
+
+pub view TakeBackButton(name: Str, rejections: List<Reference>, children: view()) {
+  live decision = calls.deciding_on(rejections)
+
+  <button
+    class="ghost"
+    aria-label="Take back: {name}"
+    on.click={
+      question = "Take back {rejections.size.with_noun("rejection", "rejections")}?"
+      if await dialog.confirm(
+        question,
+        "Learners won't see anything until it's approved.",
+        accept: "Yes, take back",
+      ) {
+        await Server.rejections.take_back(@decision.seen)
+      }
+    }
+  >
+    children()
+  </button>
+}
+
+pub view WholePattern(sheet: Sheet) {
+  live decision = calls.deciding_on(sheet.version)
+  live left = sheet.lines.filter(line => line.rejection is none)
+
+  fn approve(audience: Audience) {
+    use = if audience is :classroom { "class only" } else { "the public" }
+    question = "Approve {@left.size.with_noun("sentence", "sentences")} for {use}?"
+    if await dialog.confirm(question, consequences(sheet, audience), accept: "Yes, approve") {
+      await Server.approvals.approve_pattern(@decision.seen, audience)
+    }
+  }
+
+  <div class="card stack whole-pattern">
+    <h2>"The whole pattern"</h2>
+    if @left.is_empty() {
+      <p>"Every sentence of this pattern has been rejected."</p>
+    } else {
+      <p>
+        "If the sample is right, you can approve all of it at once. Any word that's added later will wait for you."
+      </p>
+      <div class="row">
+        <button class="choice is-for_class" on.click={await approve(:classroom)}>
+          <Icon name={icons.lock}/>
+          "Approve all for class"
+        </button>
+        <button class="choice is-for_public" on.click={await approve(:everyone)}>
+          <Icon name={icons.globe}/>
+          "Approve all for the public"
+        </button>
+        <button
+          class="choice is-rejected end"
+          on.click={rejecting.ask(@left.map(line => line.entry.sentence))}
+        >
+          <Icon name={icons.ban}/>
+          "Reject all"
+        </button>
+      </div>
+    }
+  </div>
+}
+
+fn consequences(sheet: Sheet, audience: Audience) -> Text {
+  tally = sheet.version.tally
+  held = sheet.lines.count(line => line.rejection is none and line.is_held_apart)
+  var said = List<Text>()
+  if audience is :classroom {
+    said.push("Only people who have been let into the class will see them.")
+    if tally.for_public > 0 { said.push("{tally.for_public} will stop being public.") }
+  } else {
+    said.push("Anyone on the web will be able to read them.")
+    if held > 0 {
+      said.push("But {held} that you've kept for class will stay in class.")
+    }
+  }
+
+  if tally.rejected > 0 { said.push("{tally.rejected} rejected will stay out.") }
+  said.join(" ")
+}

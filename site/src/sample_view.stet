@@ -1,0 +1,48 @@
+// The sample of a pattern's sentences, with an elder's buttons beside each.
+import ../../src/review { Line, Sheet }
+import ./decisions { SentenceButtons, TakeBackButton }
+import ./reading
+import ./spelling_views { Spelled }
+import ./standing_views { StandingBadge }
+
+pub view Sample(sheet: Sheet, can_decide: Bool) {
+  live lines = reading.sample_lines(sheet)
+
+  <p class="muted">
+    if @lines.size < sheet.lines.size {
+      "These {@lines.size} of the {sheet.lines.size} sentences use every word at least once."
+    } else {
+      "This pattern makes no other sentences."
+    }
+  </p>
+  <ol class="sample">
+    for line in @lines key line.pick {
+      <SampleRow pattern_id={sheet.version.id} line={line} can_decide={can_decide}/>
+    }
+  </ol>
+}
+
+view SampleRow(pattern_id: Text, line: Line, can_decide: Bool) {
+  <li class="is-{line.entry.standing.name}">
+    <Spelled spelling={line.entry.sentence.spelling}/>
+    <div class="verdict">
+      <p>
+        if line.decided_by is some(elder) { <small class="muted">{elder}</small> }
+        <StandingBadge standing={line.entry.standing}/>
+      </p>
+      if not line.reason.is_blank() { <q>{line.reason}</q> }
+      if line.entry.standing is :waiting and line.is_held_apart {
+        <small>"The same Cherokee has been kept for class."</small>
+      }
+      if can_decide {
+        if line.rejection is some(rejection) {
+          <TakeBackButton name={line.entry.sentence.spelling.english} rejections={[rejection]}>
+            "Take back"
+          </TakeBackButton>
+        } else {
+          <SentenceButtons pattern_id={pattern_id} entry={line.entry}/>
+        }
+      }
+    </div>
+  </li>
+}

@@ -1,0 +1,131 @@
+// An elder's decisions, through the page.
+import test_tabs { css, role }
+import server/scenarios { anonymous, becomes_true, wait }
+import ../share/examples { bear, cat, dog, horse, seeing, who_sees }
+import ./account { signed_in }
+import ./collection { browsed }
+import ./main { play }
+import ./pattern_pages { badges_of, sample_of, tally_of }
+import ./team { Team }
+
+with scenarios, test_tabs
+
+test "an elder goes through the sample, and then approves the whole pattern" {
+  play(() => {
+    team = Team()
+    tab = team.elder.open_tab("/patterns/{team.add(who_sees())}")
+    tab.click("Class only: I see the dog.")
+    tab.click("Public: You see the cat.")
+    tab.click("Reject: I see the horse.")
+    tab.type("A reason for the apprentices (optional)", "Not said that way")
+    tab.click("Yes, reject")
+    expect badges_of(tab) == ["Class only", "Public", "Rejected", "Waiting"]
+
+    tab.click("Approve all for the public")
+    expect tab.has_text(css("dialog"), "Approve 5 sentences for the public?")
+    expect tab.has_text(
+      css("dialog"),
+      "But 1 that you've kept for class will stay in class. 1 rejected will stay out.",
+    )
+    tab.click("Yes, approve")
+    expect tally_of(tab) == ["4 public", "1 class only", "1 rejected"]
+
+    tab.click("Undo: You see the cat.")
+    tab.click("Take back: I see the horse.")
+    tab.click("Yes, take back")
+    expect badges_of(tab) == ["Class only", "Waiting", "Waiting"]
+    expect browsed(anonymous()) == ["I see the cat.", "You see the dog.", "You see the horse."]
+  })
+}
+
+test "she's told what will stop being public, and a pattern's own hold isn't counted against it" {
+  play(() => {
+    team = Team()
+    id = team.add(seeing([dog, cat, bear]))
+    team.approve(id, 0, :everyone)
+    tab = team.elder.open_tab("/patterns/{id}")
+    tab.click("Approve all for class")
+    expect tab.has_text(css("dialog"), "1 will stop being public.")
+    tab.click("Yes, approve")
+    expect tally_of(tab) == ["3 class only"]
+    tab.click("Approve all for the public")
+    expect not tab.has_text(css("dialog"), "stay in class")
+    tab.click("Yes, approve")
+    expect tally_of(tab) == ["3 public"]
+  })
+}
+
+test "rejecting a whole pattern takes its sentences out of another" {
+  play(() => {
+    team = Team()
+    team.approve_pattern(team.add(who_sees([dog])), :everyone)
+    tab = team.elder.open_tab("/patterns/{team.add(seeing())}")
+    tab.click("Reject all")
+    expect tab.is_visible("Reject these 2 sentences?")
+    tab.click("Yes, reject")
+    expect tally_of(tab) == ["2 rejected"] and browsed(anonymous()) == ["You see the dog."]
+  })
+}
+
+test "if a word is added while she reads, she has to read again before she can approve" {
+  play(() => {
+    team = Team()
+    id = team.add(seeing())
+    tab = team.elder.open_tab("/patterns/{id}")
+    team.update(id, seeing([bear, dog, cat]))
+    expect becomes_true(5s, () => tab.has_text(css("body"), "New or respelled: bear."))
+    expect tab.count(css(".choice")) == 0
+    wait(1s)
+    tab.click("Read it again")
+    tab.click("Approve all for class")
+    tab.click("Yes, approve")
+    expect sample_of(tab)[0] == "I see a bear." and tally_of(tab) == ["3 class only"]
+  })
+}
+
+test "nothing is approved if a word is added while she's confirming, or her answer is on its way" {
+  play(() => {
+    team = Team()
+    id = team.add(seeing())
+    tab = team.elder.open_tab("/patterns/{id}")
+    tab.click("Approve all for the public")
+    if each(true, false) {
+      team.update(id, seeing([dog, cat, horse]))
+      expect becomes_true(5s, () => not tab.is_visible("Yes, approve"))
+    } else {
+      tab.set_network(:late_request(2s))
+      tab.click("Yes, approve")
+      team.update(id, seeing([dog, cat, horse]))
+    }
+
+    wait(10s)
+    expect team.standings(id) == [:waiting, :waiting, :waiting]
+    expect tab.is_visible("This pattern was edited while you were reading it.")
+  })
+}
+
+test "a rejection counts even if the pattern is deleted while she's giving her reason" {
+  play(() => {
+    team = Team()
+    id = team.add(seeing())
+    tab = team.elder.open_tab("/patterns/{id}")
+    tab.click("Reject: I see a dog.")
+    team.delete(id)
+    wait(2s)
+    tab.click("Yes, reject")
+    expect team.standings(team.add(seeing())) == [:rejected, :waiting]
+  })
+}
+
+test "apprentices and coordinators get none of an elder's buttons" {
+  play(() => {
+    team = Team()
+    id = team.add(seeing())
+    team.reject(id, 0)
+    for other in [copy team.apprentice, signed_in("admin")] {
+      tab = other.open_tab("/patterns/{id}")
+      expect badges_of(tab) == ["Rejected", "Waiting"] and tab.count(css(".sample button")) == 0
+      expect not tab.is_visible(role(:button, "Approve all for class"))
+    }
+  })
+}
