@@ -76,6 +76,8 @@ fieldset[name=code] { display: contents }
 .choice:hover { background: color-mix(in oklab, var(--standing) 12%, var(--card)) }
 .choice[aria-pressed=true] { background: var(--standing); color: var(--card) }
 .whole-pattern { border: 2px solid var(--primary) }
+td .syllabary { font-size: 1.3em }
+.ticked { position: sticky; bottom: 4.5rem; z-index: 2; margin-top: 1rem; padding-block: 0.75rem; box-shadow: 0 4px 20px #0003 }
 .changed { position: sticky; bottom: 4.5rem; display: flex; flex-wrap: wrap; align-items: center; justify-content: space-between; gap: 1rem; box-shadow: 0 4px 20px #0003 }
 @media (width < 40rem) {
   .verdict { flex: 1 1 100%; justify-items: stretch; margin: 0 }

@@ -1,5 +1,5 @@
 // An elder's decisions, through the page.
-import test_tabs { css, role }
+import test_tabs { BrowserTab, css, role }
 import server/scenarios { anonymous, becomes_true, wait }
 import ../share/examples { bear, cat, dog, horse, seeing, who_sees }
 import ./account { signed_in }
@@ -53,6 +53,42 @@ test "she's told what will stop being public, and a pattern's own hold isn't cou
     tab.click("Yes, approve")
     expect tally_of(tab) == ["3 public"]
   })
+}
+
+test "she finds a word's sentences in the table, and decides on them together" {
+  play(() => {
+    team = Team()
+    id = team.add(who_sees())
+    team.approve(id, 0, :classroom)
+    tab = team.elder.open_tab("/patterns/{id}")
+    tab.click("All sentences (6)")
+    expect tab.texts(css("tbody .standing"))
+      == ["Class only", "Waiting", "Waiting", "Waiting", "Waiting", "Waiting"]
+
+    tick_all_with(tab, "soquili")
+    tab.click(role(:button, "Reject"))
+    tab.click("Yes, reject")
+    tick_all_with(tab, "dog")
+    tab.click(role(:button, "Public"))
+    expect tab.has_text(css("dialog"), "read 2 sentences?")
+      and tab.has_text(css("dialog"), "includes 1 that")
+    tab.click("Yes, approve")
+    expect team.standings(id)
+      == [:for_public, :for_public, :waiting, :waiting, :rejected, :rejected]
+
+    tick_all_with(tab, "You see")
+    tab.click("Undo approval")
+    tick_all_with(tab, "horse")
+    tab.click("Take back: the ticked rejections")
+    tab.click("Yes, take back")
+    expect tally_of(tab) == ["1 public", "5 waiting"]
+  })
+}
+
+fn tick_all_with(tab: BrowserTab, search: Str) {
+  tab.type(css("input[type=search]"), search)
+  wait(1s)
+  tab.click(css("thead input[type=checkbox]"))
 }
 
 test "rejecting a whole pattern takes its sentences out of another" {

@@ -4,6 +4,7 @@ import icons { Icon }
 import router
 import widgets/dialog
 import widgets/relative_time { RelativeTime }
+import widgets/tabs
 import ../../share/wording { Blank, Wording }
 import ../../src/account
 import ../../src/patterns
@@ -12,14 +13,18 @@ import ./decisions { WholePattern }
 import ./layout { Layout, may }
 import ./reading
 import ./sample_view { Sample }
+import ./sentence_table { SentenceTable }
 import ./spelling_views { Frame, Spelled }
 import ./standing_views { TallyBar }
+
+type Showing = sample | everything
 
 view PatternScreen(id: Text) at "/patterns/{id}" in Layout {
   live sheet = await Server.review.sheet(id)
   live may_edit = await Server.review.may_edit(id)
   live decision = calls.deciding_on(@sheet.version)
   live me = await Server.account.me()
+  var showing = Showing.sample
 
   // The screen follows edits, so a word could appear above where she's reading. Her buttons go
   // until she says that she'll read it again.
@@ -36,7 +41,28 @@ view PatternScreen(id: Text) at "/patterns/{id}" in Layout {
     }
   </header>
   <Overview sheet={@sheet}/>
-  <Sample sheet={@sheet} can_decide={@can_decide}/>
+  <tabs.Tabs
+    id="sentences"
+    aria-label="Sentences"
+    items={Showing.all}
+    selected={@showing}
+    on.select={@showing = value}
+  >
+    view label(tab) {
+      if tab is :sample { "A sample" } else { "All sentences ({@sheet.lines.size})" }
+    }
+  </tabs.Tabs>
+  <tabs.Panel id="sentences">
+    match @showing {
+      :sample => <Sample sheet={@sheet} can_decide={@can_decide}/>
+      // An edit moves the rows, so the ticks start over.
+      :everything => <SentenceTable
+        key={@sheet.version.revision}
+        sheet={@sheet}
+        can_decide={@can_decide}
+      />
+    }
+  </tabs.Panel>
   if @can_decide { <WholePattern sheet={@sheet}/> }
   if @is_changed {
     <ChangedNotice
