@@ -122,3 +122,20 @@ td .syllabary { font-size: 1.3em }
 @media (width < 34rem) {
   .chart button { flex-direction: column; align-items: center; line-height: 1.1 }
 }
+
+/* The collection */
+.topics { display: flex; flex-wrap: wrap; gap: 0.5rem; scroll-margin-top: 5rem }
+.topics button { min-height: 2.4rem; padding-inline: 1rem; border: 1px solid var(--border); border-radius: 2rem; background: var(--card) }
+.topics button[aria-pressed=true] { border-color: var(--primary); background: var(--primary); color: var(--primary-foreground) }
+.topics small { color: inherit; opacity: 0.8 }
+.tools { --gap: 1rem }
+.tools input { flex: 0 1 24rem }
+.sentence-card { display: grid; grid-template-rows: 1fr auto; gap: 0.75rem; break-inside: avoid }
+.sentence-card .row { min-height: 1.75rem }
+@media (width < 40rem) {
+  .topics { flex-wrap: nowrap; overflow-x: auto }
+  .topics button { flex: none }
+}
+@media print {
+  .topics, .tools, .sentence-card button { display: none }
+}

@@ -22,9 +22,10 @@ pub data Results {
   page_count: Size,
 }
 
-pub type Search = Text where it.char_count() <= 200, "Search for up to 200 characters."
-
 const page_size = 24
+
+// Anyone can search, so this limits the work that they can ask for.
+const max_search_bytes = 120
 
 // An empty topic stands for all of them. A page that's out of range gives the nearest one, since a
 // rejection can shorten the list while someone is at its end.
@@ -32,7 +33,7 @@ export query browse(
   user: User?,
   db: State,
   topic: Text,
-  search: Search,
+  search: Text,
   page: Int,
 ) -> Results by anyone {
   visible = cards_for(db, access.rank_of(user))
@@ -80,7 +81,7 @@ pub fn topics_of(cards: [Card]) -> List<Topic> {
 // so those don't count.
 fn matches(sentence: Sentence, search: Str) -> Bool {
   spelling = sentence.spelling
-  search.words().all(word => {
+  search.first_bytes(max_search_bytes).words().all(word => {
     letters = syllabary.letters_of(word)
     if not letters.is_empty() {
       return syllabary.letters_of(spelling.syllabary).contains(letters)

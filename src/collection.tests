@@ -7,7 +7,7 @@ import ./people { invited }
 import ./team { Team }
 
 // The English of each sentence that's on the first page.
-pub fn browsed(reader: TestClient, topic: Str = "", search: Search = "") -> List<Text> {
+pub fn browsed(reader: TestClient, topic: Str = "", search: Str = "") -> List<Text> {
   results = reader.send(Server.collection.browse(topic, search, 1))
   results.cards.map(card => card.sentence.spelling.english)
 }

@@ -4,6 +4,7 @@ import calls { CallError }
 import site
 import ./layout { Layout }
 import ./account_screen
+import ./collection_screen
 import ./editor_screens
 import ./pattern_screen
 import ./patterns_screen

@@ -44,6 +44,10 @@ view Header(me: Me?) {
   <header>
     <a class="brand" href="/"><span class="mark" lang="chr">"ᏣᎳᎩ"</span>"Sentences"</a>
     <nav>
+      <a href="/" aria-current={if @section == "" { "page" }}>
+        <Icon name={icons.book_open}/>
+        "Browse"
+      </a>
       if may(me, :write_patterns) {
         <a href="/patterns" aria-current={if @section == "patterns" { "page" }}>
           <Icon name={icons.puzzle}/>

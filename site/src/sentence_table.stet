@@ -98,7 +98,10 @@ view TickedButtons(pattern_id: Text, ticked: List<Line>, on.done) {
       <button class="choice is-for_public" on.click={await approve(:everyone)}>"Public"</button>
       <button
         class="choice is-rejected"
-        on.click={rejecting.ask(@left.map(entry => entry.sentence)); on.done()}
+        on.click={
+          rejecting.ask(@left.map(entry => entry.sentence))
+          on.done()
+        }
       >
         "Reject"
       </button>
