@@ -3,12 +3,16 @@
 @palette { color: #1d5566; gray: warm }
 
 :root {
+  --above-nav: 1rem;
   --font-size: 16px;
   --font-heading: "Iowan Old Style", "Palatino Linotype", Palatino, Georgia, serif;
   --font-syllabary: "Noto Sans Cherokee", "Plantagenet Cherokee", Gadugi, Galvji, serif;
 }
 
 :lang(chr):not(:lang(chr-Latn)) { font-family: var(--font-syllabary) }
+
+/* On a phone, the look moves the nav to the bottom. */
+@media (width < 48rem) { :root { --above-nav: 4.5rem } }
 
 /* The header */
 .brand { font-family: var(--font-heading); font-size: 1.15rem }
@@ -77,8 +81,8 @@ fieldset[name=code] { display: contents }
 .choice[aria-pressed=true] { background: var(--standing); color: var(--card) }
 .whole-pattern { border: 2px solid var(--primary) }
 td .syllabary { font-size: 1.3em }
-.ticked { position: sticky; bottom: 4.5rem; z-index: 2; margin-top: 1rem; padding-block: 0.75rem; box-shadow: 0 4px 20px #0003 }
-.changed { position: sticky; bottom: 4.5rem; display: flex; flex-wrap: wrap; align-items: center; justify-content: space-between; gap: 1rem; box-shadow: 0 4px 20px #0003 }
+.ticked { position: sticky; bottom: var(--above-nav); z-index: 2; margin-top: 1rem; padding-block: 0.75rem; box-shadow: 0 4px 20px #0003 }
+.changed { position: sticky; bottom: var(--above-nav); display: flex; flex-wrap: wrap; align-items: center; justify-content: space-between; gap: 1rem; box-shadow: 0 4px 20px #0003 }
 @media (width < 40rem) {
   .verdict { flex: 1 1 100%; justify-items: stretch; margin: 0 }
   .verdict .choice, .whole-pattern .choice { flex: 1 1 auto; margin: 0; padding-inline: 0.6rem }
@@ -139,3 +143,14 @@ td .syllabary { font-size: 1.3em }
 @media print {
   .topics, .tools, .sentence-card button { display: none }
 }
+
+/* Practice */
+.round { display: grid; gap: 0.75rem; width: 100%; max-width: 44rem; margin: 1rem auto 0; text-align: center }
+.round p { margin: 0 }
+.round progress { width: 100% }
+.round > .row { justify-content: center }
+.round > .row button { flex: 0 1 11rem; min-height: 3rem }
+.flash-card { display: grid; gap: 1rem; place-content: center; justify-items: center; min-height: 19rem }
+.flash-card .spelled { font-size: clamp(1.15rem, 3.5vw, 1.6rem) }
+.flash-card .question { font-family: var(--font-heading); font-size: 1.25em; color: var(--foreground) }
+.flash-card > svg { width: 3rem; height: 3rem; color: var(--success) }

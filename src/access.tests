@@ -14,6 +14,7 @@ import ./patterns
 import ./approvals
 import ./collection
 import ./ids
+import ./practice
 import ./rejections { Reference }
 
 // This fails if a user can see or change what's another's, or use what's only for staff. It finds
@@ -24,6 +25,7 @@ test "each route keeps users apart" with scenarios {
     :shared("/_calls/account/join"),
     :shared("/_calls/reset/*"),
     :shared("/_calls/collection/*"),
+    :shared("/_calls/practice/*"),
   ])
 }
 
@@ -79,6 +81,7 @@ test "nothing tells a learner what's been rejected or left waiting" with scenari
 fn probe(outsider: TestClient) {
   for (topic, search) in [("Seeing", ""), ("", "horse"), ("Animals", "ᎩᏟ"), ("Seeing", "gitli")] {
     _ = outsider.post_call(Server.collection.browse(topic, search, 1))
+    _ = outsider.post_call(Server.practice.deck(topic, "a"))
   }
 
   rejection = Reference { text_id: ids.text_id(sentences_of(who_sees())[0]), stamp: "" }

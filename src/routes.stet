@@ -7,6 +7,7 @@ import ./approvals
 import ./collection
 import ./patterns
 import ./people
+import ./practice
 import ./rejections
 import ./reset
 import ./review
@@ -26,6 +27,7 @@ pub fn add(edit router: backend.Router) {
   collection.add_routes(edit router)
   patterns.add_routes(edit router)
   people.add_routes(edit router)
+  practice.add_routes(edit router)
   rejections.add_routes(edit router)
   reset.add_routes(edit router)
   review.add_routes(edit router)

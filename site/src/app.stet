@@ -9,6 +9,7 @@ import ./editor_screens
 import ./pattern_screen
 import ./patterns_screen
 import ./people_screen
+import ./practice_screen
 import ./reset_screens
 import ./sign_in { SignInForm }
 

@@ -22,6 +22,11 @@ view CollectionScreen(
       <h1>"Sentences an elder approved"</h1>
       <p>"Cherokee to read and practice, from patterns that a fluent speaker has looked over."</p>
     </hgroup>
+    if @results.total > 0 {
+      <a class="button primary" href="/practice?topic={@topic}">
+        <Icon name={icons.layers}/>"Practice with cards"
+      </a>
+    }
   </header>
   if @me is not none and not may(@me, :see_class) {
     <p class="alert">

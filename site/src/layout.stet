@@ -48,6 +48,10 @@ view Header(me: Me?) {
         <Icon name={icons.book_open}/>
         "Browse"
       </a>
+      <a href="/practice" aria-current={if @section == "practice" { "page" }}>
+        <Icon name={icons.layers}/>
+        "Practice"
+      </a>
       if may(me, :write_patterns) {
         <a href="/patterns" aria-current={if @section == "patterns" { "page" }}>
           <Icon name={icons.puzzle}/>
