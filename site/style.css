@@ -82,6 +82,7 @@ fieldset[name=code] { display: contents }
 .whole-pattern { border: 2px solid var(--primary) }
 td .syllabary { font-size: 1.3em }
 .ticked { position: sticky; bottom: var(--above-nav); z-index: 2; margin-top: 1rem; padding-block: 0.75rem; box-shadow: 0 4px 20px #0003 }
+.elder-note p { white-space: pre-line; overflow-wrap: anywhere }
 .changed { position: sticky; bottom: var(--above-nav); display: flex; flex-wrap: wrap; align-items: center; justify-content: space-between; gap: 1rem; box-shadow: 0 4px 20px #0003 }
 @media (width < 40rem) {
   .verdict { flex: 1 1 100%; justify-items: stretch; margin: 0 }

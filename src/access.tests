@@ -16,6 +16,7 @@ import ./collection
 import ./ids
 import ./practice
 import ./rejections { Reference }
+import ./hand_backs
 
 // This fails if a user can see or change what's another's, or use what's only for staff. It finds
 // each export by itself. What the app is meant to share is listed here.
@@ -89,7 +90,13 @@ fn probe(outsider: TestClient) {
   _ = outsider.post_call(Server.patterns.add(seeing([dog])))
 }
 
-const not_for_apprentices = "/_calls/people/* /_calls/approvals/* /_calls/rejections/*"
+// These list what a role may use after `except`, so that a route that's added later is refused too.
+const not_for_learners = """
+  /_calls/* except /_calls/account/* /_calls/reset/* /_calls/session /_calls/sign_out
+  /_calls/collection/* /_calls/practice/*
+  """
+
+const not_for_apprentices = "{not_for_learners} /_calls/patterns/* /_calls/review/*"
 
 // This is called for each of two users, on one server. The users are newcomers, and those who work
 // on the patterns are the test's staff, who may see everyone's.
@@ -101,6 +108,7 @@ fn set_up_users(name: Str) -> Customer {
     elder: invited("elder-{name}", :elder).0,
   }
 
+  (learner, _) = invited("learner-{name}", :learner)
   (leaver, leaver_id) = invited("left-{name}", :elder)
   wording = Wording { ..seeing(), topic: "Topic of {name}" }
   _ = leaver.send(Server.patterns.add(wording))
@@ -114,15 +122,18 @@ fn set_up_users(name: Str) -> Customer {
   team.elder.send(Server.approvals.withdraw(id, team.seen(id, 1)))
   for position in [2, 3] { team.reject(id, position, reason: "Said by {name}") }
   team.elder.send(Server.rejections.take_back(team.rejection(id, 2)))
+  note: Text = "Noted by {name}"
+  team.elder.send(Server.hand_backs.hand_back(Seen.of(team.sheet(id).version), note))
   Customer {
     people: [user],
-    staff: [copy team.elder, copy admin, copy team.apprentice],
+    staff: [copy team.elder, copy admin, copy team.apprentice, copy learner],
     staff_only: [
       "/_calls/people/*", "/_calls/patterns/*", "/_calls/review/*", "/_calls/approvals/*",
-      "/_calls/rejections/*",
+      "/_calls/rejections/*", "/_calls/hand_backs/*",
     ],
     refused: [
       (signed_out, "/_calls/account/change_password"),
+      (learner, not_for_learners),
       (team.apprentice, not_for_apprentices),
     ],
     leavers: [(leaver, admin.new_call(Server.people.set_disabled(leaver_id, true)))],

@@ -31,6 +31,8 @@ export mutation approve_pattern(
     save_approval(edit db, tx, sheet.version.id, sentence, audience)
     set_hold(edit db, sentence, holder, is_held: audience is :classroom)
   }
+
+  db.hand_backs.remove(sheet.version.id)
 }
 
 // She has read these very sentences, so opening one to everyone ends every hold on its text.

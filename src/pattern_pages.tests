@@ -21,7 +21,8 @@ test "the list opens on what's waiting for an elder, and on everything for an ap
     _ = bo.send(Server.patterns.add(who_sees()))
 
     elder = team.elder.open_tab("/patterns")
-    expect elder.texts(css("[role=tab]")) == ["Waiting (1)", "Mine (0)", "All (2)"]
+    expect elder.texts(css("[role=tab]"))
+      == ["Waiting (1)", "Handed back (0)", "Mine (0)", "All (2)"]
     expect elder.texts(css(".pattern-card .english")) == ["I see the dog."]
 
     apprentice = team.apprentice.open_tab("/patterns")

@@ -18,6 +18,7 @@ pub data Listed {
   is_mine: Bool,
   changed_at: Moment,
   tally: Tally,
+  is_handed_back: Bool,
 }
 
 // Gives the most recently changed first.
@@ -32,6 +33,7 @@ export query list(user: User, db: State) -> List<Listed> {
       is_mine: sheet.author_id == user.id,
       changed_at: sheet.changed_at,
       tally: sheet.version.tally,
+      is_handed_back: sheet.note?.is_answered == false,
     }
   })
 
@@ -81,6 +83,7 @@ export mutation delete(edit db: State, edit tx: Tx, seen: Seen<Version>) {
   seen.check_unchanged(review.sheet_of(db, insider, id).version)
   end_approvals(edit db, id, sentences_of(saved.wording))
   db.patterns.remove(id)
+  db.hand_backs.remove(id)
 }
 
 // If a word is taken out and put back, it has been added after she looked.

@@ -5,6 +5,7 @@ import ../share/standing { Standing, Tally, standing_of }
 import ../share/wording { Wording }
 import ./access { Insider }
 import ./account
+import ./hand_backs { Note }
 import ./ids
 import ./rejections { Reference }
 import ./state { State }
@@ -34,6 +35,7 @@ pub data Sheet {
   author: Text,
   changed_at: Moment,
   lines: List<Line>,
+  note: Note?,
 }
 
 export query sheet(user: User, db: State, id: Text) -> Sheet {
@@ -56,6 +58,7 @@ pub fn sheet_of(db: State, insider: Insider, id: Str) -> Sheet {
     author: account.name_of(db, author_id),
     changed_at: pattern.changed_at,
     lines,
+    note: hand_backs.note_on(db, insider, id, pattern.revision),
   }
 }
 

@@ -5,6 +5,7 @@ import ./account
 import ./account_mail
 import ./approvals
 import ./collection
+import ./hand_backs
 import ./patterns
 import ./people
 import ./practice
@@ -25,6 +26,7 @@ pub fn add(edit router: backend.Router) {
   account.add_routes(edit router)
   approvals.add_routes(edit router)
   collection.add_routes(edit router)
+  hand_backs.add_routes(edit router)
   patterns.add_routes(edit router)
   people.add_routes(edit router)
   practice.add_routes(edit router)

@@ -33,6 +33,9 @@ pub ApprovalIndexes is store.Indexes<ApprovalKey, Private<Approval>> {
 // same text.
 pub data Rejection { spelling: Spelling, reason: Remark, stamp: Text, made_at: Moment }
 
+// An elder's note on this revision of a pattern.
+pub data HandBack { note: Remark, revision: Int }
+
 // How an elder kept a text for class.
 pub type Holder = by_itself | pattern(Text)
 
@@ -53,6 +56,9 @@ pub type State {
 
   // By ids.text_id. A rejection's owner is the elder who made it.
   pub rejections: store.Table<Text, Private<Rejection>> = store.Table(),
+
+  // By the pattern's id. A note's owner is the elder who wrote it.
+  pub hand_backs: store.Table<Text, Private<HandBack>> = store.Table(),
 }
 
 pub State is store.Tables
@@ -77,7 +83,7 @@ pub State is saved_state.Stored {
   // This runs after every change, whichever mutation, job or sign-up made it. If a rule is broken,
   // nothing is saved. Each `proved require` shows that no mutation can break its rule.
   fn rules(before: State, after: State, edit tx: saved_state.Tx) {
-    State { names, patterns, approvals, holds, rejections } = after
+    State { names, patterns, approvals, holds, rejections, hand_backs } = after
     role = roles.with_rank(tx.role)
 
     only_own_name = names.all_changes(before.names, (member_id, _, _) => member_id == tx.user_id)
@@ -115,6 +121,12 @@ pub State is saved_state.Stored {
     kept_rejections =
       tx.keeps_rule("only an elder rejects, or takes a rejection back", rejected_by_elder)
     proved require kept_rejections
+
+    noted_by_elder = hand_backs.all_changes(
+      before.hand_backs,
+      (id, _, _) => role is :elder or not patterns.has(id),
+    )
+    tx.guard_rule("only an elder changes the note on a pattern", noted_by_elder)
 
     are_sound = row_checks.patterns_are_sound(before, after, tx)
     tx.guard_rule("a saved pattern has no problems", are_sound)

@@ -101,6 +101,12 @@ test "only an elder rejects, or takes a rejection back" {
     == (role is :elder)
 }
 
+test "only an elder changes the note on a pattern" {
+  note = Private("edna", HandBack { note: "Check this", revision: 1 })
+  role = each(Role.apprentice, Role.elder)
+  expect is_allowed("ann", role, db => db.hand_backs.put("1", note)) == (role is :elder)
+}
+
 test "an approval is for a sentence that its pattern makes" {
   expect not is_allowed("ola", :elder, db => approve(edit db, "ola", sees_horse, :everyone))
   expect not is_allowed(

@@ -8,6 +8,7 @@ import ../../share/sentences { choices, sentence_for, sentences_of }
 import ../../share/wording { Spelling, Word, Wording }
 import ../../src/patterns
 import ../../src/review { Sheet }
+import ./hand_back_views { ElderNote }
 import ./layout { Layout }
 import ./spelling_views { Spelled }
 import ./wording_fields { FrameFields, WordFields, typed_wording }
@@ -63,6 +64,7 @@ view EditPattern(id: Text) at "/patterns/{id}/edit" in Layout {
 
   <title>"Edit a pattern"</title>
   <h1>"Edit a pattern"</h1>
+  if @sheet.note is some(note) { <ElderNote note={note}/> }
   <form
     class="editor"
     edits={edit @draft}

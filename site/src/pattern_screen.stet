@@ -10,6 +10,7 @@ import ../../src/account
 import ../../src/patterns
 import ../../src/review { Sheet, Version }
 import ./decisions { WholePattern }
+import ./hand_back_views { ElderNote, HandBackForm }
 import ./layout { Layout, may }
 import ./reading
 import ./sample_view { Sample }
@@ -40,6 +41,7 @@ view PatternScreen(id: Text) at "/patterns/{id}" in Layout {
       <button class="ghost" on.click={await delete(@decision.seen)}>"Delete"</button>
     }
   </header>
+  if @sheet.note is some(note) { <ElderNote note={note}/> }
   <Overview sheet={@sheet}/>
   <tabs.Tabs
     id="sentences"
@@ -63,7 +65,10 @@ view PatternScreen(id: Text) at "/patterns/{id}" in Layout {
       />
     }
   </tabs.Panel>
-  if @can_decide { <WholePattern sheet={@sheet}/> }
+  if @can_decide {
+    <WholePattern sheet={@sheet}/>
+    <HandBackForm version={@sheet.version}/>
+  }
   if @is_changed {
     <ChangedNotice
       read={@read}

@@ -8,15 +8,17 @@ import ./layout { Layout, may }
 import ./spelling_views { Frame }
 import ./standing_views { TallyBar }
 
-table Shelf | label: Str | when_empty: Str {
-  waiting   | "Waiting"  | "Nothing is waiting for an elder."
-  mine      | "Mine"     | "You haven't written a pattern yet."
-  every     | "All"      | "There are no patterns yet."
+table Shelf   | label: Str    | when_empty: Str {
+  waiting     | "Waiting"     | "Nothing is waiting for an elder."
+  handed_back | "Handed back" | "No pattern has been handed back."
+  mine        | "Mine"        | "You haven't written a pattern yet."
+  every       | "All"         | "There are no patterns yet."
 }
 
 fn Shelf.has(self, pattern: Listed) -> Bool {
   match self {
-    :waiting => pattern.tally.waiting > 0
+    :waiting => pattern.tally.waiting > 0 and not pattern.is_handed_back
+    :handed_back => pattern.is_handed_back
     :mine => pattern.is_mine
     :every => true
   }
@@ -56,7 +58,10 @@ view PatternsScreen(edit show: Shelf? = none) at "/patterns" in Layout {
 view PatternCard(pattern: Listed) {
   <li>
     <a class="card pattern-card" href="/patterns/{pattern.id}">
-      <p class="eyebrow">{pattern.wording.topic}</p>
+      <p class="eyebrow row">
+        {pattern.wording.topic}
+        if pattern.is_handed_back { <span class="badge warning end">"Handed back"</span> }
+      </p>
       <Frame wording={pattern.wording}/>
       <TallyBar tally={pattern.tally}/>
       <small class="muted">

@@ -14,10 +14,8 @@ table Direction | label: Str           | prompt: Str {
   speaking      | "Say it in Cherokee" | "How do you say this in Cherokee?"
 }
 
-fn new_seed() -> Text { "{page.uuid()}" }
-
 view PracticeScreen(edit topic: Text = "") at "/practice" in Layout {
-  var seed = new_seed()
+  var seed = page.uuid()
   var direction = Direction.reading
   live dealt = Server.practice.deck(@topic, @seed)
   live shown = calls.keep_previous(@dealt)
@@ -40,7 +38,7 @@ view PracticeScreen(edit topic: Text = "") at "/practice" in Layout {
         topics={deck.topics}
         total={deck.total}
         chosen={@topic}
-        on.choose={(@topic, @seed) = (value, new_seed())}
+        on.choose={(@topic, @seed) = (value, page.uuid())}
       />
     }
     if deck.cards.is_empty() {
@@ -52,7 +50,7 @@ view PracticeScreen(edit topic: Text = "") at "/practice" in Layout {
         key={deck.seed}
         cards={deck.cards}
         direction={@direction}
-        on.again={@seed = new_seed()}
+        on.again={@seed = page.uuid()}
       />
     }
   }

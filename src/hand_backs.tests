@@ -1,0 +1,49 @@
+import test_tabs { css }
+import server/scenarios { becomes_true }
+import ../share/examples { bear, cat, dog, seeing }
+import ./main { play }
+import ./team { Team }
+
+with scenarios, test_tabs
+
+test "a pattern that's handed back leaves the elder's list until it's edited" {
+  play(() => {
+    team = Team()
+    id = team.add(seeing())
+    team.approve(id, 0, :classroom)
+    elder = team.elder.open_tab("/patterns/{id}")
+    elder.type("What should change", "Check the word for cat")
+    elder.click("Hand it back")
+    elder.click("All patterns")
+    expect elder.texts(css("[role=tab]"))
+      == ["Waiting (0)", "Handed back (1)", "Mine (0)", "All (1)"]
+    expect team.standings(id) == [:for_class, :waiting]
+
+    apprentice = team.apprentice.open_tab("/patterns/{id}/edit")
+    expect apprentice.is_visible("Edna handed this back: Check the word for cat")
+    team.update(id, seeing([dog, bear]))
+    expect becomes_true(5s, () => elder.is_visible("Waiting (1)"))
+      and elder.is_visible("Handed back (0)")
+    elder.visit("/patterns/{id}")
+    expect elder.is_visible("Edited since Edna wrote: Check the word for cat")
+
+    team.approve_pattern(id, :classroom)
+    expect becomes_true(5s, () => elder.count(css(".elder-note")) == 0)
+    team.update(id, seeing([dog, bear, cat]))
+    expect team.sheet(id).note is none
+  })
+}
+
+test "only an elder hands a pattern back, with a note, and as she saw it" {
+  play(() => {
+    team = Team()
+    id = team.add(seeing())
+    seen = Seen.of(team.sheet(id).version)
+    expect team.apprentice.send(Server.hand_backs.hand_back(seen, "No")) fails e
+      and e.kind is :forbidden
+    expect team.elder.send(Server.hand_backs.hand_back(seen, " ")) fails e and e.field == "note"
+    team.update(id, seeing([dog]))
+    expect team.elder.send(Server.hand_backs.hand_back(seen, "No")) fails e
+      and e.code == "changed_elsewhere"
+  })
+}
