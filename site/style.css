@@ -80,6 +80,7 @@ fieldset[name=code] { display: contents }
 .choice:hover { background: color-mix(in oklab, var(--standing) 12%, var(--card)) }
 .choice[aria-pressed=true] { background: var(--standing); color: var(--card) }
 .whole-pattern { border: 2px solid var(--primary) }
+td .spelled { padding-block: 0.4rem }
 td .syllabary { font-size: 1.3em }
 .ticked { position: sticky; bottom: var(--above-nav); z-index: 2; margin-top: 1rem; padding-block: 0.75rem; box-shadow: 0 4px 20px #0003 }
 .elder-note p { white-space: pre-line; overflow-wrap: anywhere }

@@ -1,10 +1,13 @@
 // An elder rejects a Cherokee text, which keeps it out whichever pattern makes it.
 import calls { Seen }
-import server/backend { Tx }
+import fields
+import server/backend { Tx, User }
 import server/private_rows { Private }
 import ../share/problems { max_words }
 import ../share/sentences { Sentence }
+import ../share/wording { Spelling }
 import ./access
+import ./account
 import ./ids
 import ./state { Rejection, State }
 
@@ -15,6 +18,25 @@ pub type Batch = List<Sentence> where it.size <= max_words * max_words
 
 // A rejection as an elder saw it. If it's taken back and made again, it has another `stamp`.
 pub data Reference { text_id: Text, stamp: Text }
+
+pub data Listed {
+  reference: Reference,
+  spelling: Spelling,
+  reason: Text,
+  elder: Text,
+  made_at: Moment,
+}
+
+pub Listed is fields.Fields
+
+export query list(user: User, db: State) -> List<Listed> {
+  insider = access.insider(user.role)
+  db.rejections.all().map(row => {
+    Rejection { spelling, reason, stamp, made_at } = insider.open(row.value())
+    elder = account.name_of(db, row.value().owner)
+    Listed { reference: Reference { text_id: row.key(), stamp }, spelling, reason, elder, made_at }
+  })
+}
 
 // This takes the sentences and not their pattern. It's never refused because a screen was behind,
 // so it counts even if the pattern has just been edited or deleted.

@@ -1,4 +1,5 @@
-import server/scenarios { kill, start }
+import test_tabs { css }
+import server/scenarios { kill, start, wait }
 import ../share/examples { bear, cat, dog, seeing, who_sees }
 import ../share/wording { Spelling, Wording }
 import ./account { signed_in }
@@ -83,5 +84,31 @@ test "nobody but an elder can reject, or take a rejection back" with scenarios {
         expect other.send(call) fails e and e.message == "Only an elder can decide that."
       }
     }
+  })
+}
+
+test "the rejected list has each text once, newest first, and only an elder takes one back"
+    with scenarios, test_tabs {
+  play(() => {
+    team = Team()
+    expect team.elder.open_tab("/rejected").is_visible("Nothing has been rejected.")
+    (first, second) = (team.add(seeing()), team.add(who_sees([dog])))
+    team.reject(first, 0, reason: "Not said that way")
+    wait(25h)
+    team.reject(second, 0)
+    team.reject(second, 1)
+    team.delete(first)
+
+    apprentice = team.apprentice.open_tab("/rejected")
+    expect apprentice.texts(css("td .english")) == ["You see the dog.", "I see a dog."]
+    for shown in ["Not said that way", "Edna", "Mar 1, 2027"] {
+      expect apprentice.has_text(css("tbody tr", showing: "I see a dog."), shown)
+    }
+
+    expect apprentice.count(css("tbody button")) == 0
+    elder = team.elder.open_tab("/rejected")
+    elder.click("Take back: I see a dog.")
+    elder.click("Yes, take back")
+    expect team.standings(second) == [:waiting, :rejected]
   })
 }

@@ -10,6 +10,7 @@ import ./pattern_screen
 import ./patterns_screen
 import ./people_screen
 import ./practice_screen
+import ./rejected_screen
 import ./reset_screens
 import ./sign_in { SignInForm }
 

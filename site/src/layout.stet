@@ -44,25 +44,22 @@ view Header(me: Me?) {
   <header>
     <a class="brand" href="/"><span class="mark" lang="chr">"ᏣᎳᎩ"</span>"Sentences"</a>
     <nav>
-      <a href="/" aria-current={if @section == "" { "page" }}>
-        <Icon name={icons.book_open}/>
-        "Browse"
-      </a>
-      <a href="/practice" aria-current={if @section == "practice" { "page" }}>
-        <Icon name={icons.layers}/>
-        "Practice"
-      </a>
+      <NavLink to="/" is_current={@section == ""}><Icon name={icons.book_open}/>"Browse"</NavLink>
+      <NavLink to="/practice" is_current={@section == "practice"}>
+        <Icon name={icons.layers}/>"Practice"
+      </NavLink>
       if may(me, :write_patterns) {
-        <a href="/patterns" aria-current={if @section == "patterns" { "page" }}>
-          <Icon name={icons.puzzle}/>
-          "Patterns"
-        </a>
+        <NavLink to="/patterns" is_current={@section is "patterns" | "new-pattern"}>
+          <Icon name={icons.puzzle}/>"Patterns"
+        </NavLink>
+        <NavLink to="/rejected" is_current={@section == "rejected"}>
+          <Icon name={icons.ban}/>"Rejected"
+        </NavLink>
       }
       if may(me, :manage_people) {
-        <a href="/people" aria-current={if @section == "people" { "page" }}>
-          <Icon name={icons.users}/>
-          "People"
-        </a>
+        <NavLink to="/people" is_current={@section == "people"}>
+          <Icon name={icons.users}/>"People"
+        </NavLink>
       }
     </nav>
     <div class="row">
@@ -77,6 +74,12 @@ view Header(me: Me?) {
       }
     </div>
   </header>
+}
+
+view NavLink(to: Href, is_current: Bool, children: view()) {
+  <a href={to} aria-current={if is_current { "page" }}>
+    children()
+  </a>
 }
 
 // An input and its label. If what's typed is refused, Stet puts the reason after the label, inside
