@@ -1,10 +1,12 @@
-import test_tabs { open_tab }
-import server/scenarios { TestClient, anonymous, checkpoint }
-import ./account { mailed_code, signed_in }
+import test_tabs { css }
+import server/scenarios { TestClient, anonymous, becomes_true, checkpoint }
+import ./account { joined, mailed_code, signed_in }
+import ./collection_pages { fill_collection }
 import ./main { play }
 import ./people
 import ./reset
 import ./roles { Role }
+import ./team { Team }
 import ./patterns
 
 // Returns someone whom the coordinator has invited, and their account's id.
@@ -28,16 +30,34 @@ test "a coordinator invites someone as an apprentice, demotes them, and disables
     office.click("People")
     office.type("Their name", "ann")
     office.type("Their email", "ann@example.com")
-    office.type("Their role", "apprentice")
+    office.type("Their role", "apprentice: writes patterns")
     office.click("Invite")
     anonymous().send(Server.reset.set_password(mailed_code("ann", since), "a-password"))
 
     ann = signed_in("ann")
     expect ann.send(Server.patterns.list()).is_empty()
-    office.click("Make ann@example.com learner")
+    office.click("Change ann@example.com")
+    office.click("Make learner")
     expect ann.send(Server.patterns.list()) fails e and e.kind is :forbidden
-    office.click("Disable ann@example.com")
+    office.click("Change ann@example.com")
+    office.click("Disable")
     expect ann.send(Server.patterns.list()) fails e and e.kind is :signed_out
+  })
+}
+
+test "a coordinator lets a newcomer in, whose open page then has the class's sentences"
+    with scenarios, test_tabs {
+  play(() => {
+    fill_collection(Team())
+    (newcomer, office) = (joined("bo").open_tab("/"), signed_in("admin").open_tab("/people"))
+    expect newcomer.is_visible("2 sentences") and office.count(css(".list li")) == 1
+    office.click("Let bo@example.com in")
+    expect becomes_true(15s, () => newcomer.is_visible("4 sentences"))
+    expect office.count(css(".list li")) == 0
+
+    office.click("Change bo@example.com")
+    office.click("Make newcomer")
+    expect becomes_true(15s, () => newcomer.is_visible("2 sentences"))
   })
 }
 

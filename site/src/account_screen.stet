@@ -1,14 +1,24 @@
 // A user's own account.
-import ../../src/account
+import ../../src/account { Me }
 import ./layout { Field, Layout }
+import ./sign_in { SignInForm }
 
 view AccountScreen() at "/account" in Layout {
-  var is_changed = false
+  live me = await Server.account.me()
 
   <title>"Your account"</title>
-  <h1>"Your account"</h1>
+  if @me is some(member) { <Account member={member}/> } else { <SignInForm/> }
+}
+
+view Account(member: Me) {
+  var is_changed = false
+
+  <hgroup>
+    <h1>"Your account"</h1>
+    <p>"{member.name}, {member.role.name}"</p>
+  </hgroup>
   <form
-    class="card"
+    class="card small-form"
     on.submit={
       @is_changed = false
       await Server.account.change_password(form)
