@@ -40,7 +40,7 @@ fieldset[name=code] { display: contents }
 .blank-second, .words-second { --blank: #9466c2 }
 
 /* Each standing's color */
-.is-waiting { --standing: var(--muted-foreground); --standing-mark: var(--accent) }
+.is-waiting { --standing: var(--muted-foreground); --standing-mark: light-dark(#d3cec4, #57534c) }
 .is-for_class { --standing: light-dark(#2352a8, #9bbcf7); --standing-mark: #4b7fd9 }
 .is-for_public { --standing: var(--success); --standing-mark: var(--success-mark) }
 .is-rejected { --standing: var(--destructive); --standing-mark: var(--destructive) }
@@ -80,7 +80,10 @@ fieldset[name=code] { display: contents }
 .choice { min-height: 2.75rem; padding-inline: 1rem; border: 1px solid var(--standing-mark); background: var(--card); color: var(--standing); font-weight: 600 }
 .choice:hover { background: color-mix(in oklab, var(--standing) 12%, var(--card)) }
 .choice[aria-pressed=true] { background: var(--standing); color: var(--card) }
+.halves { display: grid; grid-template-columns: repeat(auto-fit, minmax(min(26rem, 100%), 1fr)); gap: 1rem }
+.halves form, .invite { max-width: none }
 .whole-pattern { border: 2px solid var(--primary) }
+.whole-pattern .choice { flex: 1 1 auto }
 td .spelled { padding-block: 0.4rem }
 td .syllabary { font-size: 1.3em }
 .ticked { position: sticky; bottom: var(--above-nav); z-index: 2; margin-top: 1rem; padding-block: 0.75rem; box-shadow: 0 4px 20px #0003 }
@@ -88,7 +91,7 @@ td .syllabary { font-size: 1.3em }
 .changed { position: sticky; bottom: var(--above-nav); display: flex; flex-wrap: wrap; align-items: center; justify-content: space-between; gap: 1rem; box-shadow: 0 4px 20px #0003 }
 @media (width < 40rem) {
   .verdict { flex: 1 1 100%; justify-items: stretch; margin: 0 }
-  .verdict .choice, .whole-pattern .choice { flex: 1 1 auto; margin: 0; padding-inline: 0.6rem }
+  .verdict .choice { flex: 1 1 auto; padding-inline: 0.6rem }
   .verdict .choice svg { display: none }
   .verdict .ghost { order: 1; flex-basis: 100% }
 }
@@ -152,7 +155,7 @@ td .syllabary { font-size: 1.3em }
 .round p { margin: 0 }
 .round progress { width: 100% }
 .round > .row { justify-content: center }
-.round > .row button { flex: 0 1 11rem; min-height: 3rem }
+.round > .row button { flex: 1 1 0; max-width: 12rem; min-height: 3rem }
 .flash-card { display: grid; gap: 1rem; place-content: center; justify-items: center; min-height: 19rem }
 .flash-card .spelled { font-size: clamp(1.15rem, 3.5vw, 1.6rem) }
 .flash-card .question { font-family: var(--font-heading); font-size: 1.25em; color: var(--foreground) }

@@ -49,6 +49,7 @@ test "she's told what will stop being public, and a pattern's own hold isn't cou
     tab.click("Yes, approve")
     expect tally_of(tab) == ["3 class only"]
     tab.click("Approve all for the public")
+    expect tab.has_text(css("dialog"), "That includes 3 approved for class until now.")
     expect not tab.has_text(css("dialog"), "stay in class")
     tab.click("Yes, approve")
     expect tally_of(tab) == ["3 public"]

@@ -55,6 +55,22 @@ test "the chart types syllabary where the caret is, and nothing is spelled for a
   })
 }
 
+test "a topic is needed, and those in use are suggested" {
+  play(() => {
+    team = Team()
+    for wording in [seeing(), who_sees(), seeing([bear])] { _ = team.add(wording) }
+    tab = team.apprentice.open_tab("/new-pattern")
+    type_frame(tab, "", seeing().frame)
+    type_word(tab, 1, 1, dog)
+    tab.click("Send to the elder")
+    expect tab.is_visible("Fill this in.") and tab.attribute("Topic", "aria-invalid") == "true"
+    tab.type("Topic", "ani")
+    expect tab.texts(css("[role=option]")) == ["Animals"]
+    tab.click(role(:option, "Animals"))
+    expect tab.value("Topic") == "Animals"
+  })
+}
+
 test "each mistake is explained at its field, and what was typed stays" {
   play(() => {
     tab = invited("Ann", :apprentice).0.open_tab("/new-pattern")

@@ -11,7 +11,10 @@ with scenarios, test_tabs
 
 pub fn sample_of(tab: BrowserTab) -> List<Text> { tab.texts(css(".sample .english")) }
 pub fn badges_of(tab: BrowserTab) -> List<Text> { tab.texts(css(".sample .standing")) }
-pub fn tally_of(tab: BrowserTab) -> List<Text> { tab.texts(css(".legend li")) }
+
+pub fn tally_of(tab: BrowserTab) -> List<Text> {
+  tab.texts(css(":is(.overview, .pattern-card) .legend li"))
+}
 
 test "the list opens on what's waiting for an elder, and on everything for an apprentice" {
   play(() => {

@@ -7,6 +7,7 @@ import ../../src/approvals
 import ../../src/rejections { Reference }
 import ../../src/review { Entry, Sheet }
 import ./rejecting
+import ./standing_views { TallyBar }
 
 pub view SentenceButtons(pattern_id: Text, entry: Entry) {
   live decision = calls.deciding_on(List.filled(1, entry))
@@ -55,7 +56,6 @@ pub view TakeBackButton(name: Str, rejections: List<Reference>, children: view()
   live decision = calls.deciding_on(rejections)
 
   <button
-    class="ghost"
     aria-label="Take back: {name}"
     on.click={
       question = "Take back {rejections.size.with_noun("rejection", "rejections")}?"
@@ -86,6 +86,7 @@ pub view WholePattern(sheet: Sheet) {
 
   <div class="card stack whole-pattern">
     <h2>"The whole pattern"</h2>
+    <TallyBar tally={sheet.version.tally}/>
     if @left.is_empty() {
       <p>"Every sentence of this pattern has been rejected."</p>
     } else {
@@ -102,7 +103,7 @@ pub view WholePattern(sheet: Sheet) {
           "Approve all for the public"
         </button>
         <button
-          class="choice is-rejected end"
+          class="choice is-rejected"
           on.click={rejecting.ask(@left.map(line => line.entry.sentence))}
         >
           <Icon name={icons.ban}/>
@@ -110,18 +111,24 @@ pub view WholePattern(sheet: Sheet) {
         </button>
       </div>
     }
+    if sheet.version.tally.waiting == 0 { <a href="/patterns">"See what else is waiting"</a> }
   </div>
 }
 
 fn consequences(sheet: Sheet, audience: Audience) -> Text {
   tally = sheet.version.tally
   held = sheet.lines.count(line => line.rejection is none and line.is_held_apart)
+  opened = sheet.lines.count(line => line.entry.standing is :for_class and not line.is_held_apart)
   var said = List<Text>()
   if audience is :classroom {
     said.push("Only people who have been let into the class will see them.")
     if tally.for_public > 0 { said.push("{tally.for_public} will stop being public.") }
   } else {
     said.push("Anyone on the web will be able to read them.")
+    if opened > 0 {
+      said.push("That includes {opened} approved for class until now.")
+    }
+
     if held > 0 {
       said.push("But {held} that you've kept for class will stay in class.")
     }

@@ -11,7 +11,7 @@ import ../../src/review { Sheet }
 import ./hand_back_views { ElderNote }
 import ./layout { Layout }
 import ./spelling_views { Spelled }
-import ./wording_fields { FrameFields, WordFields, typed_wording }
+import ./wording_fields { FrameFields, TopicField, WordFields, typed_wording }
 
 const unspelled = Spelling { syllabary: "", phonetics: "", english: "" }
 
@@ -105,21 +105,7 @@ fn approvals_lost(sheet: Sheet, edited: Wording) -> Int {
 
 view Fields(edit draft: Draft<Wording>, topics: List<Text>) {
   <div class="stack">
-    <div>
-      <label>
-        "Topic"
-        <input
-          value={edit @draft.topic}
-          list="topics"
-          placeholder="Animals"
-          autocomplete="off"
-          required
-        />
-      </label>
-      <datalist id="topics">
-        for topic in topics { <option value={topic}></option> }
-      </datalist>
-    </div>
+    <TopicField topic={edit @draft.topic} topics={topics}/>
     <FrameFields frame={edit @draft.frame}/>
     <WordFields blank={:first} words={edit @draft.first_words}/>
     <WordFields blank={:second} words={edit @draft.second_words}/>

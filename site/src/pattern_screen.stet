@@ -66,8 +66,10 @@ view PatternScreen(id: Text) at "/patterns/{id}" in Layout {
     }
   </tabs.Panel>
   if @can_decide {
-    <WholePattern sheet={@sheet}/>
-    <HandBackForm version={@sheet.version}/>
+    <div class="halves">
+      <WholePattern sheet={@sheet}/>
+      <HandBackForm version={@sheet.version}/>
+    </div>
   }
   if @is_changed {
     <ChangedNotice

@@ -88,7 +88,7 @@ view PersonMenu(person: Person) {
 
 view InviteForm() {
   <form
-    class="card"
+    class="card invite"
     on.submit={
       await Server.people.invite(form)
       form.reset()

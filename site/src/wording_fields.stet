@@ -1,6 +1,8 @@
 // The fields of the pattern editor.
 import editing { Draft }
 import icons { Icon }
+import text_search
+import widgets/combobox
 import ../../share/problems { max_words }
 import ../../share/wording { Blank, Script, Spelling, Word, Wording }
 import ./syllabary_field { SyllabaryField }
@@ -27,6 +29,24 @@ fn typed_spelling(draft: Draft<Spelling>) -> Spelling {
     phonetics: draft.phonetics.text(),
     english: draft.english.text(),
   }
+}
+
+// Suggests the topics in use, so that one doesn't split into several spellings.
+pub view TopicField(edit topic: Draft<Text>, topics: List<Text>) {
+  <div>
+    <label for="topic" class="caption">"Topic"</label>
+    <combobox.Combobox
+      id="topic"
+      placeholder="Animals"
+      form-part={edit @topic}
+      text={@topic.text()}
+      options={topics.filter(name => text_search.contains(name, @topic.text()))}
+      on.input={@topic.set(value)}
+      on.pick={@topic.set(value)}
+    >
+      view row(name) { "{name}" }
+    </combobox.Combobox>
+  </div>
 }
 
 pub view FrameFields(edit frame: Draft<Spelling>) {
