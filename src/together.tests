@@ -1,0 +1,79 @@
+// Several people acting at the same moment, and a server that fails partway through a decision.
+import calls { Edit, Seen }
+import tasks
+import server/scenarios { anonymous, kill, start }
+import ../share/examples { bear, cat, dog, seeing, who_sees }
+import ../share/standing { Audience }
+import ./approvals
+import ./collection { browsed }
+import ./main { play }
+import ./patterns
+import ./people { invited }
+import ./rejections
+import ./team { Team }
+
+with scenarios
+
+test "in a race, an approval takes in neither a new word nor a rejected sentence" {
+  set_time_limit(120s)
+  play(() => {
+    simulate(only: [], () => {
+      (team, (ola, _)) = (Team(), invited("Ola", :elder))
+      id = team.add(seeing())
+      sheet = team.sheet(id)
+      statuses = tasks.map_index(3, turn => match turn {
+        0 => team.elder.post_call(
+          Server.approvals.approve_pattern(Seen.of(sheet.version), :everyone)
+        ).status()
+        1 => team.apprentice.post_call(
+          Server.patterns.update(id, Edit.of(seeing(), seeing([dog, cat, bear])))
+        ).status()
+        else =>
+          ola.post_call(Server.rejections.reject([sheet.lines[0].entry.sentence], "")).status()
+      })
+
+      expect statuses[1] == 200 and statuses[2] == 200
+      expect browsed(anonymous()) == if statuses[0] == 200 { ["I see a cat."] } else { [] }
+    })
+  })
+}
+
+test "of two elders who decide at once, one is told, and the other's decision stands" {
+  set_time_limit(120s)
+  play(() => {
+    simulate(only: [], () => {
+      team = Team()
+      elders = [copy team.elder, invited("Ola", :elder).0]
+      id = team.add(seeing([dog]))
+      seen = Seen.of(team.sheet(id).version)
+      is_saved = tasks.map_index(2, turn => {
+        audience = if turn == 0 { Audience.classroom } else { Audience.everyone }
+        elders[turn].post_call(Server.approvals.approve_pattern(seen, audience)).status() == 200
+      })
+
+      expect is_saved[0] != is_saved[1]
+      expect team.standings(id) == [if is_saved[0] { :for_class } else { :for_public }]
+    })
+  })
+}
+
+test "a rejection is saved whole or not at all, even if the server crashes or its disk fails" {
+  set_time_limit(120s)
+  play(() => {
+    team = Team()
+    (first, second) = (team.add(seeing([dog])), team.add(who_sees([dog])))
+    for id in [copy first, second] { team.approve_pattern(id, :everyone) }
+    rejecting = Server.rejections.reject([team.sheet(first).lines[0].entry.sentence], "")
+    was_confirmed = simulate(() => {
+      team.elder.send(rejecting) catch _ { return false }
+      true
+    })
+
+    kill()
+    start([])
+
+    is_rejected = team.standings(first) == [:rejected]
+    expect is_rejected or not was_confirmed
+    expect browsed(anonymous()).size == if is_rejected { 1 } else { 3 }
+  })
+}
