@@ -1,0 +1,108 @@
+#!/usr/bin/env python3
+"""Runs the built server with the largest pattern that's allowed, and a large collection.
+
+To time a larger one by hand, pass the number of patterns.
+"""
+import http.client, json, os, re, subprocess, sys, time, uuid
+
+PATTERNS = int(sys.argv[1]) if len(sys.argv) > 1 else 50
+PORT = int(os.environ["PORT"])
+PASSWORD = "a-long-password"
+
+
+def request(method, path, cookie, body=None):
+    connection = http.client.HTTPConnection("127.0.0.1", PORT, timeout=60)
+    headers = {"Content-Type": "application/json", "Idempotency-Key": str(uuid.uuid4())}
+    connection.request(method, path, body, headers | ({"Cookie": cookie} if cookie else {}))
+    reply = connection.getresponse()
+    text = reply.read().decode()
+    assert reply.status < 300, (path, reply.status, text)
+    return text, reply.getheader("Set-Cookie", "").split(";")[0]
+
+
+def call(cookie, name, /, **arguments):
+    text, _ = request("POST", "/_calls/" + name, cookie, json.dumps(arguments, ensure_ascii=False).encode())
+    return json.loads(text or "null")
+
+
+def timed(cookie, name, /, **arguments):
+    start = time.monotonic()
+    result = call(cookie, name, **arguments)
+    print(f"{name}: {(time.monotonic() - start) * 1000:.0f} ms")
+    return result
+
+
+def sign_in(email):
+    details = json.dumps({"email": email, "password": PASSWORD})
+    return request("POST", "/_calls/account/sign_in", None, details)[1]
+
+
+def eventually(attempt):
+    for _ in range(300):
+        try:
+            return attempt()
+        except (OSError, IndexError):
+            time.sleep(0.1)
+    return attempt()
+
+
+def invite_elder(coordinator):
+    call(coordinator, "people/invite", name="Edna", email="edna@example.com", role="elder")
+    code = eventually(lambda: re.findall(r"/reset#([\w-]+)", open("server.log").read())[0])
+    call(None, "reset/set_password", code=code, password=PASSWORD)
+    return sign_in("edna@example.com")
+
+
+def spelling(number, length, blanks=""):
+    """Its lines are `length` characters long, and differ from those of any other number."""
+    letters = "".join(chr(0x13A0 + int(digit)) for digit in f"{number:04}")
+    line = (blanks + letters).ljust(length, "Ꮳ")
+    return {"syllabary": line, "phonetics": line, "english": line}
+
+
+def wording(number, frame_length, word_length):
+    words = [{"id": n, "spelling": spelling(n, word_length)} for n in range(12)]
+    frame = spelling(number, frame_length, "[1] [2] ")
+    return {"topic": f"Topic {number % 20}", "frame": frame, "first_words": words, "second_words": words}
+
+
+def add_approved(elder, new_wording, audience):
+    pattern_id = call(elder, "patterns/add", wording=new_wording)
+    version = call(elder, "review/sheet", id=pattern_id)["version"]
+    call(elder, "approvals/approve_pattern", seen=version, audience=audience)
+    return pattern_id
+
+
+def check():
+    elder = invite_elder(eventually(lambda: sign_in("admin@example.com")))
+    for number in range(PATTERNS):
+        add_approved(elder, wording(number, 16, 6), "everyone" if number % 2 else "classroom")
+
+    everything = {"topic": "", "search": "", "page": 1}
+    assert timed(elder, "collection/browse", **everything)["total"] == PATTERNS * 144
+    assert timed(None, "collection/browse", **everything)["total"] == PATTERNS // 2 * 144
+    assert timed(elder, "collection/browse", **everything | {"search": "e " * 60})["found"] == 0
+    assert len(timed(elder, "practice/deck", topic="", seed="a")["cards"]) == 10
+    assert len(timed(elder, "patterns/list")) == PATTERNS
+
+    # The server draws the first screen itself. The even topics are for class, and a visitor has none.
+    request("GET", "/", elder)
+    first_screen, _ = request("GET", "/", None)
+    assert "Topic 1" in first_screen and "Topic 0" not in first_screen
+
+    largest = add_approved(elder, wording(PATTERNS, 160, 60), "everyone")
+    entries = [line["entry"] for line in call(elder, "review/sheet", id=largest)["lines"]]
+    timed(elder, "approvals/approve", pattern_id=largest, seen=entries, audience="classroom")
+    timed(elder, "rejections/reject", sentences=[it["sentence"] for it in entries], reason="Ꮳ" * 500)
+    assert len(call(elder, "rejections/list")) == 144
+    assert call(elder, "collection/browse", **everything)["total"] == PATTERNS * 144
+
+
+settings = {"ADMIN_EMAIL": "admin@example.com", "ADMIN_PASSWORD": PASSWORD, "SMTP": "log"}
+with open("server.log", "w") as log:
+    server = subprocess.Popen([os.environ["PROGRAM"]], env=os.environ | settings, stdout=log, stderr=log)
+    try:
+        check()
+    finally:
+        server.terminate()
+        server.wait()
