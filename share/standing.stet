@@ -39,6 +39,4 @@ pub fn Tally.count(self, standing: Standing) -> Int {
   }
 }
 
-pub fn Tally.total(self) -> Int { @waiting + @for_class + @for_public + @rejected }
-
 pub fn Standing.is_approved(self) -> Bool { self is :for_class | :for_public }

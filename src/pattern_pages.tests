@@ -33,6 +33,12 @@ test "the list opens on what's waiting for an elder, and on everything for an ap
     expect tally_of(apprentice) == ["6 waiting", "2 class only"]
     apprentice.click("Mine (1)")
     expect apprentice.texts(css(".pattern-card .eyebrow")) == ["Animals"]
+
+    apprentice.click("All (2)")
+    for search in ["horse", "ᎯᎪᏩᏘᎭ", "bo gitli"] {
+      apprentice.type("Search", search)
+      expect apprentice.texts(css(".pattern-card .eyebrow")) == ["Seeing"]
+    }
   })
 }
 

@@ -1,5 +1,6 @@
 // The list of patterns, which is also an elder's list of what to read.
 import icons { Icon }
+import text_search
 import widgets/relative_time { RelativeTime }
 import widgets/tabs
 import ../../src/account
@@ -24,11 +25,21 @@ fn Shelf.has(self, pattern: Listed) -> Bool {
   }
 }
 
-view PatternsScreen(edit show: Shelf? = none) at "/patterns" in Layout {
+fn matches(pattern: Listed, search: Str) -> Bool {
+  wording = pattern.wording
+  spellings =
+    (wording.first_words + wording.second_words).map(word => word.spelling) + [wording.frame]
+  lines = spellings.map(it => "{it.syllabary} {it.phonetics} {it.english}")
+  text = "{wording.topic} {pattern.author} {lines.join(" ")}"
+  search.words().all(word => text_search.contains(text, word))
+}
+
+view PatternsScreen(edit show: Shelf? = none, edit search: Text = "") at "/patterns" in Layout {
   live listed = await Server.patterns.list()
   live me = await Server.account.me()
   live shelf = @show else if may(@me, :decide) { Shelf.waiting } else { Shelf.every }
-  live shown = @listed.filter(pattern => @shelf.has(pattern))
+  live found = @listed.filter(pattern => matches(pattern, @search))
+  live shown = @found.filter(pattern => @shelf.has(pattern))
 
   <title>"Patterns"</title>
   <header>
@@ -38,6 +49,16 @@ view PatternsScreen(edit show: Shelf? = none) at "/patterns" in Layout {
     </hgroup>
     <a class="button primary" href="/new-pattern"><Icon name={icons.plus}/>"New pattern"</a>
   </header>
+  if not @listed.is_empty() {
+    <div class="row tools">
+      <input
+        type="search"
+        aria-label="Search"
+        placeholder="Search by word, topic or author"
+        value={edit @search}
+      />
+    </div>
+  }
   <tabs.Tabs
     id="shelves"
     aria-label="Patterns"
@@ -45,10 +66,14 @@ view PatternsScreen(edit show: Shelf? = none) at "/patterns" in Layout {
     selected={@shelf}
     on.select={@show = value}
   >
-    view label(tab) { "{tab.label} ({@listed.count(pattern => tab.has(pattern))})" }
+    view label(tab) { "{tab.label} ({@found.count(pattern => tab.has(pattern))})" }
   </tabs.Tabs>
   <tabs.Panel id="shelves">
-    if @shown.is_empty() { <p class="empty">{@shelf.when_empty}</p> }
+    if @shown.is_empty() {
+      <p class="empty">
+        if @search.is_blank() { "{@shelf.when_empty}" } else { "No pattern here matches that." }
+      </p>
+    }
     <ul class="cards">
       for pattern in @shown { <PatternCard pattern={pattern}/> }
     </ul>
