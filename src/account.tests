@@ -70,6 +70,17 @@ test "signing in takes the right password, which its owner can change" with scen
   })
 }
 
+test "signing in takes an elder to the patterns, and a learner to the sentences"
+    with scenarios, test_tabs {
+  play(() => {
+    (role, address) = each((Role.elder, "/patterns"), (Role.learner, "/"))
+    (_, tab) = (invited("ann", role), open_tab("/"))
+    tab.click("Class sign-in")
+    sign_in_by_form(tab, "ann", "a-password")
+    expect tab.address() == address
+  })
+}
+
 test "nobody joins without the code that was mailed to their address" with scenarios {
   play(() => {
     since = checkpoint()

@@ -86,6 +86,25 @@ test "she finds a word's sentences in the table, and decides on them together" {
   })
 }
 
+test "sentences that she ticks for class are kept there, and another pattern says so" {
+  play(() => {
+    team = Team()
+    id = team.add(who_sees())
+    tab = team.elder.open_tab("/patterns/{id}")
+    tab.click("All sentences (6)")
+    tick_all_with(tab, "tsigowatiha")
+    tab.click(role(:button, "Class only"))
+    expect tally_of(tab) == ["3 class only", "3 waiting"] and browsed(anonymous()).is_empty()
+
+    team.reject(id, 2)
+    tab.visit("/patterns/{team.add(seeing([dog, cat, bear]))}")
+    noted = css(".sample li", showing: "The same Cherokee has been kept for class.")
+    expect tab.count(noted) == 1 and tab.has_text(noted, "I see a dog.")
+    tab.click("Approve all for the public")
+    expect tab.has_text(css("dialog"), "But 1 that you've kept for class")
+  })
+}
+
 fn tick_all_with(tab: BrowserTab, search: Str) {
   tab.type(css("input[type=search]"), search)
   wait(1s)
