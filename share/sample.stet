@@ -23,14 +23,20 @@ pub fn sample(first_count: Size, second_count: Size) -> List<Pick> {
 // word of the sentences that are `left` is in one of them that she's shown.
 pub fn topped_up(sample: [Pick], left: [Pick]) -> List<Pick> {
   claim result[..sample.size] == sample
-  claim every pick in left { has_words_of(result, left, pick) }
-
-  var shown: List<Pick> = copy sample
-  for pick in left {
-    if not has_words_of(shown, left, pick) { shown.push(pick) }
+  claim every pick in left {
+    any shown in result { left.has(shown) and shown.first == pick.first }
   }
 
-  shown
+  claim every pick in left {
+    any shown in result { left.has(shown) and shown.second == pick.second }
+  }
+
+  var picks: List<Pick> = copy sample
+  for pick in left {
+    if not has_words_of(picks, left, pick) { picks.push(pick) }
+  }
+
+  picks
 }
 
 fn has_words_of(shown: [Pick], left: [Pick], pick: Pick) -> Bool {

@@ -25,6 +25,14 @@ pub fn approvals_are_current(before: State, after: State, tx: Tx) -> Bool {
   })
 }
 
+pub fn class_approvals_are_held(before: State, after: State, tx: Tx) -> Bool {
+  after.approvals.all_changes(before.approvals, ((text_id, _, _), _, new_row) => {
+    row = new_row else return true
+    insider = access.insider(tx.role) catch _ { return false }
+    insider.open(row).audience is :everyone or after.holds.has(text_id)
+  })
+}
+
 pub fn edits_leave_no_approvals(before: State, after: State, tx: Tx) -> Bool {
   after.patterns.all_changes(before.patterns, (id, _, _) => {
     insider = access.insider(tx.role) catch _ { return false }

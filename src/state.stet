@@ -134,6 +134,9 @@ pub State is saved_state.Stored {
     are_current = row_checks.approvals_are_current(before, after, tx)
     tx.guard_rule("an approval is for a sentence that its pattern makes", are_current)
 
+    are_held = row_checks.class_approvals_are_held(before, after, tx)
+    tx.guard_rule("approving a sentence for class keeps its text in class everywhere", are_held)
+
     none_left_over = row_checks.edits_leave_no_approvals(before, after, tx)
     tx.guard_rule("an approval ends when its sentence leaves the pattern", none_left_over)
   }

@@ -120,7 +120,7 @@ test "a rejected text can't be approved, in any pattern" {
   for sentence in [sees_cat, sees_bear] {
     is_approved = is_allowed("ola", :elder, db => {
       db.patterns.put("2", pattern_by("ola", seeing([cat, bear])))
-      approve(edit db, "ola", sentence, :classroom, pattern_id: "2")
+      approve(edit db, "ola", sentence, :everyone, pattern_id: "2")
     })
 
     expect is_approved == (sentence == sees_cat)
@@ -129,6 +129,14 @@ test "a rejected text can't be approved, in any pattern" {
 
 test "a rejection removes every approval of its text" {
   expect not is_allowed("ola", :elder, db => reject(edit db, "ola", sees_dog))
+}
+
+test "approving a sentence for class keeps its text in class everywhere" {
+  is_held = each(true, false)
+  expect is_held == is_allowed("ola", :elder, db => {
+    approve(edit db, "ola", sees_cat, :classroom)
+    if is_held { db.holds.put(ids.text_id(sees_cat), [:by_itself]) }
+  })
 }
 
 test "an approval ends when its sentence leaves the pattern" {
