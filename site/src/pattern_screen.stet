@@ -85,7 +85,11 @@ view PatternScreen(id: Text) at "/patterns/{id}" in Layout {
 
 fn delete(seen: Seen<Version>) {
   approved = seen.value.tally.for_class + seen.value.tally.for_public
-  detail = "Learners will lose {approved.with_noun("approved sentence", "approved sentences")}. What's been rejected stays rejected."
+  var detail = "What's been rejected stays rejected."
+  if approved > 0 {
+    detail += " Learners will lose {approved.with_noun("approved sentence", "approved sentences")}."
+  }
+
   if await dialog.confirm(
     "Delete this pattern?",
     detail,
