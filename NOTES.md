@@ -28,3 +28,19 @@ The brief is silent on these. Each has the answer that shows less, until the own
 6. The sample uses every word of its pattern.
 7. The app never spells anything. Every letter of a sentence was typed by a person.
 8. An apprentice can't change or delete someone else's pattern.
+
+## Other rules that a user would notice
+- Every sentence and word is typed all three ways. The only thing that the app changes is to drop spaces at the ends of a field.
+- A syllabary field takes syllabary, spaces, punctuation and tone marks. Latin letters and digits are refused, since some look just like syllabary.
+- A list has 1 to 12 words. A topic has up to 40 characters, a word 60, a pattern's line 160, and an elder's note 500.
+- A saved pattern goes straight to the elders. Unsent typing stays on the apprentice's device.
+- Editing a pattern keeps the approvals of the sentences that haven't changed. A word that's removed and put back waits again, and so does everything if the topic or the sentence changes.
+- An approval is for one pattern. A copy of that pattern waits for its own.
+- Approving a whole pattern for class takes its public sentences back into class.
+- Approving a whole pattern for the public opens what was approved for class with that pattern. It doesn't open a text that was kept for class by itself or with another pattern, even if that approval has since been undone or its pattern deleted.
+- If a sentence of the sample is rejected, others are added so that its words are still shown.
+- If a pattern is edited while an elder has it open, she has to say that she'll read it again before she can decide.
+- Handing a pattern back rejects nothing. It leaves the waiting list until it's edited, and the note goes when the whole pattern is approved.
+- Deleting a pattern takes its sentences from learners. Its rejections stay.
+- Learners and visitors aren't told who wrote or approved a sentence.
+- A round of practice has up to ten cards, and nothing about it is saved.
