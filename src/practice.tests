@@ -58,7 +58,7 @@ test "a card that's missed comes back after the others" {
     }
 
     expect faces_of(tab) == first and tab.is_visible("3 of 4 known")
-    answer(tab, "I knew it")
+    for _ in 0..2 { tab.press("enter") }
     expect tab.is_visible("You knew 3 of 4 on the first try.")
     tab.click("Deal again")
     expect tab.is_visible("0 of 4 known")

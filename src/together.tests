@@ -17,10 +17,10 @@ with scenarios
 test "in a race, an approval takes in neither a new word nor a rejected sentence" {
   set_time_limit(120s)
   play(() => {
+    (team, (ola, _)) = (Team(), invited("Ola", :elder))
+    id = team.add(seeing())
+    sheet = team.sheet(id)
     simulate(only: [], () => {
-      (team, (ola, _)) = (Team(), invited("Ola", :elder))
-      id = team.add(seeing())
-      sheet = team.sheet(id)
       statuses = tasks.map_index(3, turn => match turn {
         0 => team.elder.post_call(
           Server.approvals.approve_pattern(Seen.of(sheet.version), :everyone)
@@ -41,11 +41,11 @@ test "in a race, an approval takes in neither a new word nor a rejected sentence
 test "of two elders who decide at once, one is told, and the other's decision stands" {
   set_time_limit(120s)
   play(() => {
+    team = Team()
+    elders = [copy team.elder, invited("Ola", :elder).0]
+    id = team.add(seeing([dog]))
+    seen = Seen.of(team.sheet(id).version)
     simulate(only: [], () => {
-      team = Team()
-      elders = [copy team.elder, invited("Ola", :elder).0]
-      id = team.add(seeing([dog]))
-      seen = Seen.of(team.sheet(id).version)
       is_saved = tasks.map_index(2, turn => {
         audience = if turn == 0 { Audience.classroom } else { Audience.everyone }
         elders[turn].post_call(Server.approvals.approve_pattern(seen, audience)).status() == 200
