@@ -81,7 +81,7 @@ fieldset[name=code] { display: contents }
 .choice:hover { background: color-mix(in oklab, var(--standing) 12%, var(--card)) }
 .choice[aria-pressed=true] { background: var(--standing); color: var(--card) }
 .halves { display: grid; grid-template-columns: repeat(auto-fit, minmax(min(26rem, 100%), 1fr)); gap: 1rem }
-.halves form, .invite { max-width: none }
+.halves form, .invite { align-content: start; max-width: none }
 .whole-pattern { border: 2px solid var(--primary) }
 .whole-pattern .choice { flex: 1 1 auto }
 td .spelled { padding-block: 0.4rem }

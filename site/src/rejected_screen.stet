@@ -16,7 +16,7 @@ view RejectedScreen() at "/rejected" in Layout {
     ]),
     data_table.column("reason", "Reason", cell_class: "wrap"),
     data_table.column("elder", "By"),
-    data_table.column("made_at", "On", searchable: false),
+    data_table.column("made_at", "Date", searchable: false),
     data_table.actions_column("Actions", width: 130),
   ]
   live table =

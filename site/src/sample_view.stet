@@ -12,7 +12,7 @@ pub view Sample(sheet: Sheet, can_decide: Bool) {
     if @lines.size < sheet.lines.size {
       "These {@lines.size} of the {sheet.lines.size} sentences use every word at least once."
     } else {
-      "This pattern makes no other sentences."
+      "This pattern is small enough to read in full."
     }
   </p>
   <ol class="sample">
