@@ -4,6 +4,7 @@ import ./account { signed_in }
 import ./main { play }
 import ./people { invited }
 import ./team { Team }
+import ./rejections
 
 test "an elder approves one sentence, then the whole pattern, and then withdraws one"
     with scenarios {
@@ -75,6 +76,35 @@ test "an elder whose screen is behind can't undo another's decision" with scenar
     }
 
     expect team.standings(id) == [:for_class, :for_class]
+  })
+}
+
+test "a whole pattern isn't approved if two sentences have swapped places since she looked"
+    with scenarios {
+  play(() => {
+    (team, (other, _)) = (Team(), invited("Ola", :elder))
+    id = team.add(seeing([dog, cat, bear]))
+    team.reject(id, 0)
+    version = Seen.of(team.sheet(id).version)
+    team.elder.send(Server.rejections.take_back(team.rejection(id, 0)))
+    team.reject(id, 1)
+    expect other.send(Server.approvals.approve_pattern(version, :everyone)) fails e
+      and e.message == changed
+    expect team.standings(id) == [:waiting, :rejected, :waiting]
+  })
+}
+
+test "a whole pattern isn't approved if a text that she saw as staying in class no longer would"
+    with scenarios {
+  play(() => {
+    (team, (other, _)) = (Team(), invited("Ola", :elder))
+    (first, second) = (team.add(seeing()), team.add(who_sees([dog])))
+    team.approve(second, 0, :classroom)
+    version = Seen.of(team.sheet(first).version)
+    team.approve(second, 0, :everyone)
+    expect other.send(Server.approvals.approve_pattern(version, :everyone)) fails e
+      and e.message == changed
+    expect team.standings(first) == [:waiting, :waiting]
   })
 }
 

@@ -14,8 +14,12 @@ import ./state { State }
 // for class, here or in another pattern.
 pub data Entry { sentence: Sentence, standing: Standing, is_held: Bool }
 
-// A pattern as an elder saw it when she decided on all of it.
-pub data Version { id: Text, revision: Int, tally: Tally }
+// A pattern as an elder saw it when she decided on all of it. It has a mark for each sentence,
+// since two can trade standings and leave the tally as it was.
+pub data Version { id: Text, revision: Int, wording: Wording, marks: List<Mark>, tally: Tally }
+
+// The parts of a Line that say what approving the whole pattern would do with its sentence.
+pub data Mark { pick: Pick, standing: Standing, is_held_apart: Bool }
 
 // `is_held_apart` says that approving this whole pattern for everyone would leave the sentence in
 // class. `decided_by` is an elder's name, and `reason` is why she rejected it.
@@ -51,8 +55,9 @@ pub fn sheet_of(db: State, insider: Insider, id: Str) -> Sheet {
   (author_id, pattern) = insider.pattern(db, id)
   lines = picks_of(pattern.wording).map(pick => line_for(db, insider, id, pattern.wording, pick))
   tally = Tally.of(lines.map(line => line.entry.standing))
+  marks = lines.map(mark_of)
   Sheet {
-    version: Version { id, revision: pattern.revision, tally },
+    version: Version { id, revision: pattern.revision, wording: pattern.wording, marks, tally },
     wording: pattern.wording,
     author_id,
     author: account.name_of(db, author_id),
@@ -60,6 +65,10 @@ pub fn sheet_of(db: State, insider: Insider, id: Str) -> Sheet {
     lines,
     note: hand_backs.note_on(db, insider, id, pattern.revision),
   }
+}
+
+fn mark_of(line: Line) -> Mark {
+  Mark { pick: line.pick, standing: line.entry.standing, is_held_apart: line.is_held_apart }
 }
 
 fn line_for(db: State, insider: Insider, id: Str, wording: Wording, pick: Pick) -> Line {
