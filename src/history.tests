@@ -1,8 +1,9 @@
-// Plays generated histories of edits and decisions, and compares what learners and visitors are
-// shown with an answer that's worked out from the history alone. In these examples two sentences
-// have the same Cherokee text just when they have the same phonetics, apart from the final mark.
+// Plays histories of edits and decisions, by people in every role, from screens that may be behind.
+// After each step it compares the app with record.tests: whether the call was accepted, where each
+// sentence stands, and what learners and visitors are shown.
 import calls { Edit, Seen }
-import server/backend { Tx }
+import random { Rng }
+import tasks
 import server/saved_state
 import ../share/examples { cat, dog, horse, seeing, who_sees }
 import ../share/sentences { Sentence }
@@ -11,123 +12,271 @@ import ../share/wording { Spelling, Wording }
 import ./access
 import ./approvals
 import ./collection
+import ./hand_backs
 import ./patterns
+import ./record { Record, Written }
 import ./rejections
-import ./review { Line, Sheet }
+import ./review { Sheet }
 import ./roles { Role }
 import ./state { State }
 
-type Slot = Int where 0 <= it <= 1
+table Person | role: Role {
+  edna       | :elder
+  ola        | :elder
+  ann        | :apprentice
+  bo         | :apprentice
+  cora       | :coordinator
+  lee        | :learner
+}
+
+type Slot = Int where 0 <= it <= 2
 type Position = Int where 0 <= it <= 3
 type Frame = plain | exclaimed | two_blanks
 
-type Step =
-  | rewrite(Frame, Bool, Bool)
+// `approve`, `withdraw`, `reject` and `take_back` are about the sentences at some positions.
+type Action =
+  | write(Frame, Bool, Bool)
+  | delete
   | approve_all(Audience)
-  | approve(Position, Audience)
-  | withdraw(Position)
-  | reject(Position)
-  | take_back(Position)
+  | approve(List<Position>, Audience)
+  | withdraw(List<Position>)
+  | reject(List<Position>)
+  | take_back(List<Position>)
+  | hand_back
 
-// What happened to one sentence of one pattern. An approval says whether it was of the whole
-// pattern.
-type Outcome = approved(Audience, Bool) | ended | rejected
-data Event { slot: Slot, sentence: Sentence, outcome: Outcome }
+// `lag` is how many changes have been saved since the person's screen was drawn.
+data Step { person: Person, slot: Slot, action: Action, lag: u8 = 0 }
 
-test "learners and visitors see just what the history allows" (steps: List<(Slot, Step)>) {
+test "the app agrees with the record, whatever anyone does" (steps: List<Step>) {
   set_time_limit(120s)
-  var db = State {}, history = List<Event>()
-  var tx = saved_state.fake_tx("edna", Moment.epoch(), Role.elder.rank())
-  ids = [patterns.add(edit db, edit tx, seeing()), patterns.add(edit db, edit tx, who_sees([dog]))]
+  var past = [opening()].list()
+  for step in steps { _ = take_step(edit past, step) }
+}
 
-  for (slot, step) in steps {
-    before = copy db
-    for (sentence, outcome) in take_step(edit db, edit tx, ids[slot], step) {
-      history.push(Event { slot, sentence, outcome })
-    }
+// Most of the steps above are refused, so these histories are weighted to get further.
+test "the app agrees with the record through long histories" (seed: u32) {
+  set_time_limit(120s)
+  var past = [opening()].list(), rng = random.new(seed)
+  for _ in 0..60 { _ = take_step(edit past, likely_step(edit rng)) }
+  expect past.size > 10
+}
 
-    saved_state.run_rules(before, db, edit tx)
-    expect tx.broken_rule is none
-    for role in [Role.newcomer, Role.learner] {
-      shown = collection.cards_for(db, role.rank()).map(card => card.sentence)
-      expect Set.of(shown) == allowed_by(history, is_in_class: role is :learner)
+test "the app agrees with the record, whichever two changes an elder's screen has missed" {
+  set_time_limit(120s)
+  var start = [opening()].list()
+  expect take_step(edit start, Step { person: :edna, slot: 0, action: :reject([0]) })
+  expect take_step(edit start, Step { person: :edna, slot: 1, action: :approve([2], :classroom) })
+  missed: List<(Slot, Action)> = [
+    (0, :take_back([0])), (0, :reject([1])), (0, :approve([1], :classroom)), (0, :withdraw([1])),
+    (0, :write(:plain, true, false)), (0, :write(:plain, true, true)), (0, :delete),
+    (1, :approve([2], :everyone)), (1, :approve_all(:classroom)),
+  ]
+
+  for first in missed {
+    for second in missed {
+      var past = copy start
+      for (slot, action) in [first, second] {
+        _ = take_step(edit past, Step { person: :edna, slot, action })
+      }
+
+      lag = u8(past.size - start.size)
+      for action in [Action.approve_all(:everyone), :approve([1], :everyone), :take_back([0])] {
+        var tried = copy past
+        _ = take_step(edit tried, Step { person: :ola, slot: 0, action, lag })
+      }
     }
   }
 }
 
-// ## The answer
+// ## One step
 
-fn allowed_by(history: [Event], is_in_class: Bool) -> Set<Sentence> {
-  var allowed = Set<Sentence>()
-  for i, event in history {
-    :approved(audience, _) = event.outcome else continue
-    if history[i + 1..].any(later => replaces(later, event)) { continue }
-    if is_in_class or (audience is :everyone and not is_kept_for_class(history, event)) {
-      allowed.add(event.sentence)
+// `ids` has the app's id for each pattern of the record, and `slots` says which ones steps act on.
+data World {
+  db: State = State {},
+  record: Record = Record {},
+  ids: List<Text> = [],
+  slots: List<Int>,
+}
+
+fn opening() -> World {
+  var world = World { slots: [0, 0, 0] }
+  expect add(edit world, :ann, 0, seeing())
+  expect add(edit world, :bo, 1, who_sees([dog, cat]))
+  expect add(edit world, :edna, 2, wording_for(:exclaimed, true, false))
+  world
+}
+
+// Returns whether the call was accepted.
+fn take_step(edit past: List<World>, step: Step) -> Bool {
+  screen = copy past[max(0, past.size - 1 - step.lag)]
+  var world = copy past[past.size - 1]
+  pattern = screen.slots[step.slot]
+  if screen.record.patterns[pattern].wording is none {
+    :write(frame, has_dog, has_cat) = step.action else return false
+    if not add(edit world, step.person, step.slot, wording_for(frame, has_dog, has_cat)) {
+      return false
     }
+  } else {
+    sheet = sheet_of(screen, pattern)
+    is_accepted =
+      save(edit world.db, step.person, (db, tx) => call(edit db, edit tx, sheet, step.action))
+    expect is_accepted == should_accept(world.record, screen.record, pattern, step)
+    if not is_accepted { return false }
+    write_down(edit world.record, screen.record, pattern, step.action)
   }
 
-  allowed
+  compare(world)
+  past.push(world)
+  true
 }
 
-fn replaces(later: Event, event: Event) -> Bool {
-  (later.slot == event.slot and later.sentence == event.sentence)
-    or (later.outcome is :rejected and is_same_text(later, event))
+fn add(edit world: World, person: Person, slot: Slot, wording: Wording) -> Bool {
+  var id = ""
+  is_accepted =
+    save(edit world.db, person, (db, tx) => { id = patterns.add(edit db, edit tx, wording) })
+  expect is_accepted == (person.role is not :learner)
+  if not is_accepted { return false }
+  world.slots[slot] = world.ids.size
+  world.ids.push(id)
+  world.record.patterns.push(Written { author: person.name, wording })
+  true
 }
 
-fn is_kept_for_class(history: [Event], event: Event) -> Bool {
-  about_text = history.filter(other => is_same_text(other, event))
-  for i, kept in about_text {
-    :approved(:classroom, was_whole) = kept.outcome else continue
-    is_opened = about_text[i + 1..].any(later => match later.outcome {
-      :approved(:everyone, is_whole) => not is_whole or (was_whole and later.slot == kept.slot)
-      else => false
-    })
+// As on the server, a call that's refused saves nothing, and the rules run after any other.
+fn save<E>(
+  edit db: State,
+  person: Person,
+  change: fn(edit State, edit saved_state.Tx) fails E,
+) -> Bool {
+  _ = tasks.sleep(1s)  // A fake Tx makes its ids from the time.
+  var after = copy db, tx = saved_state.fake_tx(person.name, Clock.now(), person.role.rank())
+  change(edit after, edit tx) catch _ { return false }
+  saved_state.run_rules(db, after, edit tx)
+  expect tx.broken_rule is none
+  db = after
+  true
+}
 
-    if not is_opened { return true }
+fn compare(world: World) {
+  for pattern, written in world.record.patterns {
+    expect world.db.patterns.get(world.ids[pattern])?.owner
+      == written.wording.map(_ => copy written.author)
+    if written.wording is none { continue }
+    lines = sheet_of(world, pattern).lines
+    expect lines.map(line => (line.entry.sentence, line.entry.standing, line.is_held_apart))
+      == world.record.overview(pattern)
   }
 
-  false
+  public = world.record.shown(is_in_class: false)
+  for role in [Role.newcomer, Role.learner] {
+    cards = collection.cards_for(world.db, role.rank())
+    allowed = world.record.shown(is_in_class: role is :learner)
+    expect Set.of(cards.map(card => card.sentence)) == allowed and cards.size == allowed.size
+    expect cards.all(card => card.is_public == public.has(card.sentence))
+  }
 }
 
-fn is_same_text(a: Event, b: Event) -> Bool {
-  a.sentence.spelling.phonetics.replace("!", ".") == b.sentence.spelling.phonetics.replace("!", ".")
-}
+// ## What the page would send
 
-// ## The steps
-
-fn take_step(edit db: State, edit tx: Tx, id: Text, step: Step) -> List<(Sentence, Outcome)> {
-  sheet = sheet_of(db, id)
-  match step {
-    :rewrite(frame, has_dog, has_cat) => {
+fn call(edit db: State, edit tx: saved_state.Tx, sheet: Sheet, action: Action) {
+  (id, version) = (sheet.version.id, Seen.of(sheet.version))
+  lines = chosen(sheet.lines, action)
+  entries = Seen.of(lines.map(line => line.entry))
+  match action {
+    :write(frame, has_dog, has_cat) => {
       change = Edit.of(sheet.wording, wording_for(frame, has_dog, has_cat))
       _ = patterns.update(edit db, edit tx, id, change)
-      kept = sheet_of(db, id).lines.map(line => line.entry.sentence)
-      outcomes(sheet.lines.filter(line => not kept.has(line.entry.sentence)), :ended)
     }
-    :approve_all(audience) => {
-      approvals.approve_pattern(edit db, edit tx, Seen.of(sheet.version), audience)
-      outcomes(sheet.lines.filter(line => line.rejection is none), :approved(audience, true))
-    }
-    :approve(position, audience) => {
-      line = line_at(sheet, position)
-      if line.rejection is not none { return [] }
-      approvals.approve(edit db, edit tx, id, Seen.of([line.entry]), audience)
-      outcomes([line], :approved(audience, false))
-    }
-    :withdraw(position) => {
-      approvals.withdraw(edit db, edit tx, id, Seen.of([line_at(sheet, position).entry]))
-      outcomes([line_at(sheet, position)], :ended)
-    }
-    :reject(position) => {
-      rejections.reject(edit db, edit tx, [line_at(sheet, position).entry.sentence], "")
-      outcomes([line_at(sheet, position)], :rejected)
-    }
-    :take_back(position) => {
-      rejection = line_at(sheet, position).rejection else return []
-      rejections.take_back(edit db, edit tx, Seen.of([rejection]))
-      []
-    }
+    :delete => patterns.delete(edit db, edit tx, version)
+    :approve_all(audience) => approvals.approve_pattern(edit db, edit tx, version, audience)
+    :approve(_, audience) => approvals.approve(edit db, edit tx, id, entries, audience)
+    :withdraw(_) => approvals.withdraw(edit db, edit tx, id, entries)
+    :reject(_) => rejections.reject(edit db, edit tx, lines.map(line => line.entry.sentence), "")
+    :take_back(_) =>
+      rejections.take_back(edit db, edit tx, Seen.of(lines.filter_map(line => line.rejection)))
+    :hand_back => hand_backs.hand_back(edit db, edit tx, version, "Check this")
+  }
+}
+
+fn sheet_of(world: World, pattern: Int) -> Sheet {
+  review.sheet_of(world.db, access.insider(Role.elder.rank()), world.ids[pattern])
+}
+
+fn chosen<T: Copy>(all: [T], action: Action) -> List<T> {
+  positions = match action {
+    :approve(some_of, _) | :withdraw(some_of) | :reject(some_of) | :take_back(some_of) => some_of
+    else => return all
+  }
+
+  positions[..min(3, positions.size)].map(position => all[position % all.size])
+}
+
+// ## What should happen
+
+fn should_accept(now: Record, seen: Record, pattern: Int, step: Step) -> Bool {
+  (written, role) = (now.patterns[pattern], step.person.role)
+  may_edit = role is :elder | :coordinator or written.author == step.person.name
+  is_all_as_seen =
+    written == seen.patterns[pattern] and now.overview(pattern) == seen.overview(pattern)
+  sentences = chosen(seen.sentences(pattern), step.action)
+  are_as_seen = written.wording is not none and sentences.all(sentence => {
+    now.sentences(pattern).has(sentence)
+      and now.standing(pattern, sentence) == seen.standing(pattern, sentence)
+      and now.holders(sentence).is_empty() == seen.holders(sentence).is_empty()
+  })
+
+  rejected = sentences.filter(sentence => seen.rejection(sentence) is not none)
+  match step.action {
+    :write(_, _, _) => may_edit and written.wording == seen.patterns[pattern].wording
+    :delete => may_edit and is_all_as_seen
+    _ if role is not :elder => false
+    :approve_all(_) | :hand_back => is_all_as_seen
+    :approve(_, _) => are_as_seen and rejected.is_empty()
+    :withdraw(_) => are_as_seen
+    :reject(_) => true
+    :take_back(_) => rejected.all(sentence => now.rejection(sentence) == seen.rejection(sentence))
+  }
+}
+
+// A decision is about the sentences on the person's screen, and about no others.
+fn write_down(edit record: Record, seen: Record, pattern: Int, action: Action) {
+  sentences = chosen(seen.sentences(pattern), action)
+  rejected = sentences.filter(sentence => seen.rejection(sentence) is not none)
+  left = sentences.filter(sentence => not rejected.has(sentence))
+  match action {
+    :write(frame, has_dog, has_cat) => record.rewrite(pattern, wording_for(frame, has_dog, has_cat))
+    :delete => record.rewrite(pattern, none)
+    :approve_all(audience) => record.note(pattern, left, :approved(audience, true))
+    :approve(_, audience) => record.note(pattern, sentences, :approved(audience, false))
+    :withdraw(_) => record.note(pattern, sentences, :ended)
+    :reject(_) => record.note(pattern, sentences, :rejected)
+    :take_back(_) => record.note(pattern, rejected, :taken_back)
+    :hand_back => {}
+  }
+}
+
+// ## What's tried
+
+fn likely_step(edit rng: Rng) -> Step {
+  audience = Audience.all[rng.below(2)]
+  positions = List.filled_by(1 + rng.below(2), _ => Position(rng.below(4)))
+  action: Action = match rng.below(20) {
+    0..=3 => :write(Frame.all[rng.below(3)], rng.chance(0.7), rng.chance(0.7))
+    4 => :delete
+    5..=8 => :approve_all(audience)
+    9..=12 => :approve(positions, audience)
+    13 => :withdraw(positions)
+    14..=15 => :reject(positions)
+    16..=18 => :take_back(positions)
+    else => :hand_back
+  }
+
+  is_an_elder = action is not :write(_, _, _) | :delete and rng.chance(0.8)
+  Step {
+    person: Person.all[rng.below(if is_an_elder { 2 } else { Person.all.size })],
+    slot: Slot(rng.below(3)),
+    action,
+    lag: if rng.chance(0.6) { 0 } else { u8(1 + rng.below(4)) },
   }
 }
 
@@ -147,14 +296,4 @@ fn wording_for(frame: Frame, has_dog: Bool, has_cat: Bool) -> Wording {
     :exclaimed => Wording { ..seeing(animals), frame: exclaimed }
     :two_blanks => who_sees(animals)
   }
-}
-
-fn sheet_of(db: State, id: Str) -> Sheet {
-  review.sheet_of(db, access.insider(Role.elder.rank()), id)
-}
-
-fn line_at(sheet: Sheet, position: Position) -> Line { sheet.lines[position % sheet.lines.size] }
-
-fn outcomes(lines: [Line], outcome: Outcome) -> List<(Sentence, Outcome)> {
-  lines.map(line => (line.entry.sentence, outcome))
 }

@@ -1,0 +1,119 @@
+// A plain record of what's been written and decided, and what follows from it by NOTES.md. It calls
+// none of the app's code, so that history.tests can compare the two. In these examples two sentences
+// have the same Cherokee text just when they have the same phonetics, apart from the final mark.
+import ../share/sentences { Sentence }
+import ../share/standing { Audience, Standing }
+import ../share/wording { Spelling, Wording }
+
+// A pattern that's been deleted has no wording.
+pub data Written { author: Text, wording: Wording?, edits: Int = 0 }
+
+// An approval says whether it was of the whole pattern.
+pub type Outcome = approved(Audience, Bool) | ended | rejected | taken_back
+
+// What happened to one sentence of one pattern, which is named by its place in `patterns`.
+pub data Event { pattern: Int, sentence: Sentence, outcome: Outcome }
+
+pub data Record { patterns: List<Written> = [], history: List<Event> = [] }
+
+pub fn Record.note(edit self, pattern: Int, sentences: [Sentence], outcome: Outcome) {
+  for sentence in sentences { @history.push(Event { pattern, sentence, outcome }) }
+}
+
+pub fn Record.rewrite(edit self, pattern: Int, wording: Wording?) {
+  if wording == @patterns[pattern].wording { return }
+  made_before = @sentences(pattern)
+  @patterns[pattern].wording = wording
+  @patterns[pattern].edits += 1
+  still_made = @sentences(pattern)
+  @note(pattern, made_before.filter(sentence => not still_made.has(sentence)), :ended)
+}
+
+pub fn Record.sentences(self, pattern: Int) -> List<Sentence> {
+  wording = @patterns[pattern].wording else return []
+  firsts = wording.first_words.map(word => word.spelling)
+  seconds = wording.second_words.map(word => word.spelling)
+  firsts.flat_map(first => (if seconds.is_empty() { [first] } else { copy seconds }).map(second => {
+    frame = wording.frame
+    Sentence {
+      topic: wording.topic,
+      spelling: Spelling {
+        syllabary: filled_in(frame.syllabary, first.syllabary, second.syllabary),
+        phonetics: filled_in(frame.phonetics, first.phonetics, second.phonetics),
+        english: filled_in(frame.english, first.english, second.english),
+      },
+    }
+  }))
+}
+
+fn filled_in(line: Str, first: Str, second: Str) -> Text {
+  (before, some(rest)) = line.cut('[') else return line
+  "{before}{if rest.starts_with("1") { first } else { second }}{filled_in(rest[2..], first, second)}"
+}
+
+pub fn Record.standing(self, pattern: Int, sentence: Sentence) -> Standing {
+  if @rejection(sentence) is not none { return :rejected }
+  latest = @history.last_where(event => {
+    (event.pattern == pattern and event.sentence == sentence)
+      or (event.outcome is :rejected and is_same_text(event.sentence, sentence))
+  })
+
+  match latest?.outcome {
+    some(:approved(:everyone, _)) if @holders(sentence).is_empty() => :for_public
+    some(:approved(_, _)) => :for_class
+    else => :waiting
+  }
+}
+
+// When the rejection that keeps this text out was made.
+pub fn Record.rejection(self, sentence: Sentence) -> Int? {
+  var since: Int? = none
+  for time, event in @history {
+    if not is_same_text(event.sentence, sentence) { continue }
+    if event.outcome is :rejected and since is none { since = time }
+    if event.outcome is :taken_back { since = none }
+  }
+
+  since
+}
+
+// The patterns that this text is kept for class with, and none if it's been kept by itself.
+pub fn Record.holders(self, sentence: Sentence) -> List<Int?> {
+  about_text = @history.filter(event => is_same_text(event.sentence, sentence))
+  var holders = List<Int?>()
+  for i, kept in about_text {
+    :approved(:classroom, was_whole) = kept.outcome else continue
+    is_opened = about_text[i + 1..].any(later => match later.outcome {
+      :approved(:everyone, is_whole) => not is_whole or (was_whole and later.pattern == kept.pattern)
+      else => false
+    })
+
+    if not is_opened { holders.push(if was_whole { kept.pattern } else { none }) }
+  }
+
+  holders
+}
+
+// Where each sentence stands, and whether it would stay in class if the pattern were made public.
+pub fn Record.overview(self, pattern: Int) -> List<(Sentence, Standing, Bool)> {
+  @sentences(pattern).map(sentence => (
+    copy sentence,
+    @standing(pattern, sentence),
+    @holders(sentence).any(holder => holder != pattern),
+  ))
+}
+
+pub fn Record.shown(self, is_in_class: Bool) -> Set<Sentence> {
+  var shown = Set<Sentence>()
+  for pattern in 0..@patterns.size {
+    for (sentence, standing, _) in @overview(pattern) {
+      if standing is :for_public or (standing is :for_class and is_in_class) { shown.add(sentence) }
+    }
+  }
+
+  shown
+}
+
+fn is_same_text(a: Sentence, b: Sentence) -> Bool {
+  a.spelling.phonetics.replace("!", ".") == b.spelling.phonetics.replace("!", ".")
+}
