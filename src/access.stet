@@ -44,6 +44,7 @@ pub fn permit(rank: Int, action: Action) {
 // A visitor may see just what a newcomer may.
 pub fn rank_of(user: User?) -> Int {
   claim if user is none { not may(result, :see_class) }
+  claim if user is some(member) { result == member.role }
 
   user?.role else Role.newcomer.rank()
 }
@@ -54,10 +55,31 @@ pub data Approved { key: ApprovalKey, sentence: Sentence, is_public: Bool }
 
 // This is all that a learner or a visitor is ever shown of the saved sentences.
 pub fn approved_sentences(db: State, rank: Int) -> List<Approved> {
-  claim every shown in result { is_fit_to_show(db, rank, shown) }
+  claim every shown in result { is_fit_to_show(db, is_in_class(rank), shown) }
+  claim every key: ApprovalKey {
+    if is_due(db, is_in_class(rank), key) {
+      any shown in result { shown.key == key }
+    }
+  }
 
+  // So their order says nothing of those that were left out.
+  claim result.strictly_sorted((a, b) => a.key < b.key)
+
+  keys = db.approvals.keys_in(:all)
   var visible = List<Approved>()
-  for key in db.approvals.all().keys() {
+  for done, key in keys {
+    invariant every i in 0..done {
+      if is_due(db, is_in_class(rank), keys[i]) {
+        any shown in visible { shown.key == keys[i] }
+      }
+    }
+
+    invariant every shown in visible {
+      every i in done..keys.size { shown.key < keys[i] }
+    }
+
+    invariant visible.strictly_sorted((a, b) => a.key < b.key)
+
     if approved_sentence(db, rank, key) is some(approved) { visible.push(approved) }
   }
 
@@ -65,12 +87,12 @@ pub fn approved_sentences(db: State, rank: Int) -> List<Approved> {
 }
 
 fn approved_sentence(db: State, rank: Int, key: ApprovalKey) -> Approved? {
-  claim if result is some(shown) { is_fit_to_show(db, rank, shown) }
+  claim if result is some(shown) {
+    shown.key == key and is_fit_to_show(db, is_in_class(rank), shown)
+  }
 
   // Nothing is held back without a reason.
-  claim if db.approvals.row(key) is some(row) and not db.rejections.has(key.0) {
-    (result is not none) == (is_in_class(rank) or is_open_to_all(db, key, row))
-  }
+  claim (result is not none) == is_due(db, is_in_class(rank), key)
 
   row = try db.approvals.get(key)
   approval = try row.read(private_rows.read_as(row.owner))
@@ -88,23 +110,31 @@ fn approved_sentence(db: State, rank: Int, key: ApprovalKey) -> Approved? {
   Approved { key, sentence: approval.sentence, is_public }
 }
 
-// An elder approved just these words, she hasn't rejected them, and they aren't for a class that
+// There's an approval under this key, its text hasn't been rejected, and it isn't for a class that
 // this person isn't in.
-spec fn is_fit_to_show(db: State, rank: Int, shown: Approved) -> Bool {
-  db.approvals.row(shown.key) is some(row)
-    and contents(row)?.sentence == shown.sentence
-    and not db.rejections.has(shown.key.0)
-    and shown.is_public == is_open_to_all(db, shown.key, row)
-    and (shown.is_public or is_in_class(rank))
+pub spec fn is_due(db: State, in_class: Bool, key: ApprovalKey) -> Bool {
+  db.approvals.has(key) and not db.rejections.has(key.0) and (in_class or is_open_to_all(db, key))
 }
 
-spec fn is_open_to_all(db: State, key: ApprovalKey, row: Private<Approval>) -> Bool {
-  contents(row)?.audience == some(:everyone) and not db.holds.has(key.0)
+// It's due, and an elder approved just these words.
+pub spec fn is_fit_to_show(db: State, in_class: Bool, shown: Approved) -> Bool {
+  is_due(db, in_class, shown.key)
+    and approval_at(db, shown.key)?.sentence == shown.sentence
+    and shown.is_public == is_open_to_all(db, shown.key)
 }
 
-spec fn is_in_class(rank: Int) -> Bool { roles.with_rank(rank) is not :newcomer }
+pub spec fn is_open_to_all(db: State, key: ApprovalKey) -> Bool {
+  approval_at(db, key)?.audience == some(:everyone) and not db.holds.has(key.0)
+}
 
-spec fn contents(row: Private<Approval>) -> Approval? { row.read(private_rows.read_as(row.owner)) }
+pub spec fn is_in_class(rank: Int) -> Bool { roles.with_rank(rank) is not :newcomer }
+
+pub spec fn is_let_in(user: User?) -> Bool { user is some(member) and is_in_class(member.role) }
+
+pub spec fn approval_at(db: State, key: ApprovalKey) -> Approval? {
+  row = try db.approvals.row(key)
+  row.read(private_rows.read_as(row.owner))
+}
 
 // ## Behind the scenes
 

@@ -3,7 +3,8 @@ import text_search
 import server/backend { User }
 import ../share/sentences { Sentence }
 import ../share/syllabary
-import ./access
+import ./access { Approved, approval_at, is_due, is_in_class, is_let_in }
+import ./ids { ApprovalKey }
 import ./state { State }
 
 // The same sentence has the same id, whichever pattern made it.
@@ -36,8 +37,26 @@ export query browse(
   search: Text,
   page: Int,
 ) -> Results by anyone {
-  visible = cards_for(db, access.rank_of(user))
+  // privacy.stet proves that the counts, the topics and the order give nothing else away.
+  claim succeeds and every card in result.cards { is_fit_card(db, is_let_in(user), card) }
+
+  // With no topic or search it finds all of this person's cards, and the page has its share.
+  claim succeeds and result.total == cards_for(db, access.rank_of(user)).size
+  claim succeeds and if topic.is_empty() and search.is_empty() { result.found == result.total }
+  claim succeeds and result.cards.size == min(24, result.found - 24 * (result.page - 1))
+  claim succeeds and result.cards.is_empty() == (result.found == 0)
+
+  results_from(cards_for(db, access.rank_of(user)), topic, search, page)
+}
+
+fn results_from(visible: [Card], topic: Str, search: Str, page: Int) -> Results {
+  claim if topic.is_empty() and search.is_empty() { result.found == visible.size }
+
   var found = visible.filter(card => is_in_topic(card, topic) and matches(card.sentence, search))
+  prove if topic.is_empty() and search.is_empty() {
+    every card in visible { is_in_topic(card, topic) and matches(card.sentence, search) }
+  }
+
   found.sort_by(card => (card.sentence.topic[..], card.sentence.spelling.english[..]))
 
   page_count = max(1, found.size.ceil_div(page_size))
@@ -55,14 +74,47 @@ export query browse(
 
 // Has each sentence once, even if several patterns make it.
 pub fn cards_for(db: State, rank: Int) -> List<Card> {
+  claim every card in result { is_fit_card(db, is_in_class(rank), card) }
+  claim every key: ApprovalKey {
+    if is_due(db, is_in_class(rank), key) {
+      any card in result { card.id == key.2 }
+    }
+  }
+
+  cards_of(access.approved_sentences(db, rank))
+}
+
+fn cards_of(visible: [Approved]) -> List<Card> {
+  claim every card in result {
+    any approved in visible {
+      approved.key.2 == card.id and approved.sentence == card.sentence
+    }
+  }
+
+  claim every approved in visible {
+    any card in result { card.id == approved.key.2 }
+  }
+
   var cards = Map<Text, Card>()
-  for approved in access.approved_sentences(db, rank) {
+  for done, approved in visible {
+    invariant every id, card in cards { card.id == id }
+    invariant every i in 0..done { cards.has(visible[i].key.2) }
+
     (_, _, id) = approved.key
     edit card = cards.get_or_insert(id, Card { id, sentence: approved.sentence, is_public: false })
     if approved.is_public { card.is_public = true }
   }
 
   cards.values()
+}
+
+// The card has the very words of an approval that this person may see.
+pub spec fn is_fit_card(db: State, in_class: Bool, card: Card) -> Bool {
+  any key: ApprovalKey {
+    is_due(db, in_class, key)
+      and key.2 == card.id
+      and approval_at(db, key)?.sentence == card.sentence
+  }
 }
 
 pub fn is_in_topic(card: Card, topic: Str) -> Bool {

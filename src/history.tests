@@ -6,7 +6,6 @@ import random { Rng }
 import tasks
 import server/saved_state
 import ../share/examples { cat, dog, horse, seeing, who_sees }
-import ../share/sentences { Sentence }
 import ../share/standing { Audience }
 import ../share/wording { Spelling, Wording }
 import ./access

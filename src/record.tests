@@ -1,6 +1,7 @@
 // A plain record of what's been written and decided, and what follows from it by NOTES.md. It calls
-// none of the app's code, so that history.tests can compare the two. In these examples two sentences
-// have the same Cherokee text just when they have the same phonetics, apart from the final mark.
+// none of the app's code, so that history.tests can compare the two. In these examples two
+// sentences have the same Cherokee text just when they have the same phonetics, apart from the
+// final mark.
 import ../share/sentences { Sentence }
 import ../share/standing { Audience, Standing }
 import ../share/wording { Spelling, Wording }
@@ -84,11 +85,14 @@ pub fn Record.holders(self, sentence: Sentence) -> List<Int?> {
   for i, kept in about_text {
     :approved(:classroom, was_whole) = kept.outcome else continue
     is_opened = about_text[i + 1..].any(later => match later.outcome {
-      :approved(:everyone, is_whole) => not is_whole or (was_whole and later.pattern == kept.pattern)
+      :approved(:everyone, is_whole) =>
+        not is_whole or (was_whole and later.pattern == kept.pattern)
       else => false
     })
 
-    if not is_opened { holders.push(if was_whole { kept.pattern } else { none }) }
+    if not is_opened {
+      holders.push(if was_whole { kept.pattern } else { none })
+    }
   }
 
   holders
@@ -96,11 +100,13 @@ pub fn Record.holders(self, sentence: Sentence) -> List<Int?> {
 
 // Where each sentence stands, and whether it would stay in class if the pattern were made public.
 pub fn Record.overview(self, pattern: Int) -> List<(Sentence, Standing, Bool)> {
-  @sentences(pattern).map(sentence => (
-    copy sentence,
-    @standing(pattern, sentence),
-    @holders(sentence).any(holder => holder != pattern),
-  ))
+  @sentences(pattern).map(
+    sentence => (
+      copy sentence,
+      @standing(pattern, sentence),
+      @holders(sentence).any(holder => holder != pattern),
+    )
+  )
 }
 
 pub fn Record.shown(self, is_in_class: Bool) -> Set<Sentence> {
