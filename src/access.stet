@@ -3,7 +3,7 @@
 import calls
 import server/backend { User }
 import server/private_rows { Private }
-import ../share/sentences { Sentence }
+import ../share/sentences { Sentence, sentences_of }
 import ../share/standing { standing_of }
 import ./ids { ApprovalKey }
 import ./roles { Role }
@@ -129,6 +129,8 @@ pub spec fn is_open_to_all(db: State, key: ApprovalKey) -> Bool {
 
 pub spec fn is_in_class(rank: Int) -> Bool { roles.with_rank(rank) is not :newcomer }
 
+pub spec fn is_elder(rank: Int) -> Bool { roles.with_rank(rank) is :elder }
+
 pub spec fn is_let_in(user: User?) -> Bool { user is some(member) and is_in_class(member.role) }
 
 pub spec fn approval_at(db: State, key: ApprovalKey) -> Approval? {
@@ -137,6 +139,16 @@ pub spec fn approval_at(db: State, key: ApprovalKey) -> Approval? {
 }
 
 // ## Behind the scenes
+
+pub spec fn pattern_at(db: State, id: Str) -> Pattern? {
+  row = try db.patterns.row(id)
+  row.read(private_rows.read_as(row.owner))
+}
+
+// Whether this pattern, as it's now worded, makes just this sentence.
+pub spec fn makes(db: State, pattern_id: Str, sentence: Sentence) -> Bool {
+  pattern_at(db, pattern_id) is some(pattern) and sentences_of(pattern.wording).has(sentence)
+}
 
 // Someone who may see every row, approved or not. Only `insider` makes one.
 pub check Insider { rank: Int }

@@ -3,11 +3,11 @@
 import calls { Seen }
 import server/backend { Tx }
 import server/private_rows { Private }
-import ../share/sentences { Sentence }
+import ../share/sentences { Sentence, sentence_for }
 import ../share/standing { Audience }
-import ./access
-import ./ids
-import ./review { Entry, Sheet, Version }
+import ./access { approval_at, is_elder }
+import ./ids { ApprovalKey }
+import ./review { Entry, Sheet, Version, holders_at, is_current, is_current_entry }
 import ./state { Approval, Holder, State }
 
 const changed = "This has changed since you saw it. Please look again before you decide."
@@ -20,15 +20,20 @@ export mutation approve_pattern(
   seen: Seen<Version>,
   audience: Audience,
 ) {
+  spec chosen = not_rejected(seen.value)
+  claim succeeds == (is_elder(tx.role) and is_current(old db, seen.value))
+  claim if succeeds {
+    approves_just(old db, db, tx.user_id, seen.value.id, chosen, audience)
+  }
+
   access.permit(tx.role, :decide)
   sheet = review.sheet_of(db, access.insider(tx.role), seen.value.id)
   seen.check_unchanged(sheet.version, message: changed)
 
+  sentences = not_rejected(sheet.version)
+  save_approvals(edit db, tx, sheet.version.id, sentences, audience)
   holder = Holder.pattern(sheet.version.id)
-  for line in sheet.lines {
-    if line.entry.standing is :rejected { continue }
-    sentence = line.entry.sentence
-    save_approval(edit db, tx, sheet.version.id, sentence, audience)
+  for sentence in sentences {
     set_hold(edit db, sentence, holder, is_held: audience is :classroom)
   }
 
@@ -43,10 +48,26 @@ export mutation approve(
   seen: Seen<List<Entry>>,
   audience: Audience,
 ) {
+  spec chosen = seen.value.map(entry => entry.sentence)
+  claim if succeeds {
+    is_elder(tx.role) and every entry in seen.value { is_current_entry(old db, pattern_id, entry) }
+  }
+
+  claim if is_elder(tx.role)
+      and review.sheet_of(old db, access.insider(tx.role), pattern_id) returns sheet {
+    succeeds
+      == (are_on(sheet, seen.value) and seen.value.all(entry => entry.standing is not :rejected))
+  }
+
+  claim if succeeds {
+    approves_just(old db, db, tx.user_id, pattern_id, chosen, audience)
+  }
+
   access.permit(tx.role, :decide)
   sheet = review.sheet_of(db, access.insider(tx.role), pattern_id)
-  for sentence in unchanged_sentences(sheet, seen) {
-    save_approval(edit db, tx, pattern_id, sentence, audience)
+  sentences = unchanged_sentences(sheet, seen)
+  save_approvals(edit db, tx, pattern_id, sentences, audience)
+  for sentence in sentences {
     match audience {
       :classroom => set_hold(edit db, sentence, :by_itself, is_held: true)
       :everyone => db.holds.remove(ids.text_id(sentence))
@@ -56,6 +77,24 @@ export mutation approve(
 
 // Puts sentences back to waiting. Their holds stay, so this can't make anything public.
 export mutation withdraw(edit db: State, edit tx: Tx, pattern_id: Text, seen: Seen<List<Entry>>) {
+  claim if succeeds {
+    is_elder(tx.role) and every entry in seen.value { is_current_entry(old db, pattern_id, entry) }
+  }
+
+  claim if is_elder(tx.role)
+      and review.sheet_of(old db, access.insider(tx.role), pattern_id) returns sheet {
+    succeeds == are_on(sheet, seen.value)
+  }
+
+  claim if succeeds {
+    every key: ApprovalKey {
+      is_chosen = any entry in seen.value { key == ids.approval_key(pattern_id, entry.sentence) }
+      identical(db.approvals.row(key), if is_chosen { none } else { (old db).approvals.row(key) })
+    }
+  }
+
+  claim identical(db.holds, old db.holds)
+
   access.permit(tx.role, :decide)
   sheet = review.sheet_of(db, access.insider(tx.role), pattern_id)
   for sentence in unchanged_sentences(sheet, seen) {
@@ -63,20 +102,84 @@ export mutation withdraw(edit db: State, edit tx: Tx, pattern_id: Text, seen: Se
   }
 }
 
+// The sentences that were on her screen, apart from those that it showed as rejected.
+fn not_rejected(version: Version) -> List<Sentence> {
+  claim every sentence in result {
+    any mark in version.marks {
+      mark.standing is not :rejected and sentence == sentence_for(version.wording, mark.pick)
+    }
+  }
+
+  claim every mark in version.marks {
+    mark.standing is :rejected or result.has(sentence_for(version.wording, mark.pick))
+  }
+
+  left = version.marks.filter(mark => mark.standing is not :rejected)
+  left.map(mark => sentence_for(version.wording, mark.pick))
+}
+
 // Refuses unless the pattern still makes each sentence that she saw, and it stands as it did.
 fn unchanged_sentences(sheet: Sheet, seen: Seen<List<Entry>>) -> List<Sentence> {
+  claim succeeds == are_on(sheet, seen.value)
+  claim if succeeds { result == seen.value.map(entry => entry.sentence) }
+
   entries = Set.of(sheet.lines.map(line => line.entry))
   seen.check_unchanged(seen.value.filter(entry => entries.has(entry)), message: changed)
   seen.value.map(entry => entry.sentence)
 }
 
-fn save_approval(edit db: State, tx: Tx, pattern_id: Str, sentence: Sentence, audience: Audience) {
-  key = ids.approval_key(pattern_id, sentence)
-  if db.rejections.has(key.0) {
-    fail calls.invalid("“{sentence.spelling.english}” has been rejected. Take that back first.")
+spec fn are_on(sheet: Sheet, entries: [Entry]) -> Bool {
+  every entry in entries {
+    any line in sheet.lines { line.entry == entry }
+  }
+}
+
+fn save_approvals(
+  edit db: State,
+  tx: Tx,
+  pattern_id: Str,
+  sentences: [Sentence],
+  audience: Audience,
+) {
+  claim succeeds == every sentence in sentences { not db.rejections.has(ids.text_id(sentence)) }
+  claim if succeeds {
+    approves_just(old db, db, tx.user_id, pattern_id, sentences, audience)
   }
 
-  db.approvals.put(key, Private(tx.user_id, Approval { sentence, audience, given_at: tx.now }))
+  for done, sentence in sentences {
+    invariant approves_just(old db, db, tx.user_id, pattern_id, sentences[..done], audience)
+
+    key = ids.approval_key(pattern_id, sentence)
+    if db.rejections.has(key.0) {
+      fail calls.invalid("“{sentence.spelling.english}” has been rejected. Take that back first.")
+    }
+
+    db.approvals.put(key, Private(tx.user_id, Approval { sentence, audience, given_at: tx.now }))
+  }
+}
+
+// Each of these sentences now has her approval for this audience, and no other approval has
+// changed.
+spec fn approves_just(
+  before: State,
+  after: State,
+  elder_id: Str,
+  pattern_id: Str,
+  sentences: [Sentence],
+  audience: Audience,
+) -> Bool {
+  are_all_saved = every sentence in sentences {
+    approval_at(after, ids.approval_key(pattern_id, sentence))?.audience == some(audience)
+  }
+
+  are_all_saved and every key: ApprovalKey {
+    identical(after.approvals.row(key), before.approvals.row(key))
+      or (approval_at(after, key) is some(approval)
+        and not after.rejections.has(key.0)
+        and after.approvals.row(key)?.owner == elder_id
+        and sentences.has(approval.sentence)
+        and key == ids.approval_key(pattern_id, approval.sentence))
+  }
 }
 
 fn set_hold(edit db: State, sentence: Sentence, holder: Holder, is_held: Bool = true) {

@@ -19,7 +19,12 @@ import ./routes
 import ./state { database }
 
 // These are the only functions that can look inside a private row.
-claim never uses private_rows.read_as except [access.Insider.open, access.approved_sentence]
+claim never uses private_rows.read_as except [
+  access.Insider.open,
+  access.approved_sentence,
+  state.State.rules,
+  state.State.invariants,
+]
 
 fn main() {
   system.private_file_modes()  // so that this machine's other users can't read what it saves

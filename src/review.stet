@@ -1,14 +1,14 @@
 // A pattern as apprentices and elders see it, with where each of its sentences stands.
 import server/backend { User }
-import ../share/sentences { Pick, Sentence, picks_of, sentence_for }
+import ../share/sentences { Pick, Sentence, picks_of, sentence_for, sentences_of }
 import ../share/standing { Standing, Tally, standing_of }
 import ../share/wording { Wording }
-import ./access { Insider }
+import ./access { Insider, is_due, makes, pattern_at }
 import ./account
 import ./hand_backs { Note }
 import ./ids
 import ./rejections { Reference }
-import ./state { State }
+import ./state { Holder, State }
 
 // A sentence as an elder saw it when she decided on it. `is_held` says that its text has been kept
 // for class, here or in another pattern.
@@ -52,10 +52,31 @@ export query may_edit(user: User, db: State, id: Text) -> Bool {
 }
 
 pub fn sheet_of(db: State, insider: Insider, id: Str) -> Sheet {
+  claim succeeds == db.patterns.has(id)
+  claim if succeeds { is_current(db, result.version) and result.version.id == id }
+  claim if succeeds {
+    result.wording == result.version.wording and result.version.marks == result.lines.map(mark_of)
+  }
+
+  claim if succeeds {
+    result.lines.map(line => line.pick) == picks_of(result.wording)
+  }
+
+  claim if succeeds {
+    every line in result.lines {
+      line.entry.sentence == sentence_for(result.wording, line.pick)
+        and is_current_entry(db, id, line.entry)
+    }
+  }
+
+  claim if succeeds {
+    result.lines.map(line => line.entry.sentence) == sentences_of(result.wording)
+  }
+
   (author_id, pattern) = insider.pattern(db, id)
   lines = picks_of(pattern.wording).map(pick => line_for(db, insider, id, pattern.wording, pick))
-  tally = Tally.of(lines.map(line => line.entry.standing))
   marks = lines.map(mark_of)
+  tally = Tally.of(marks.map(mark => mark.standing))
   Sheet {
     version: Version { id, revision: pattern.revision, wording: pattern.wording, marks, tally },
     wording: pattern.wording,
@@ -67,11 +88,49 @@ pub fn sheet_of(db: State, insider: Insider, id: Str) -> Sheet {
   }
 }
 
-fn mark_of(line: Line) -> Mark {
+// The pattern has just this wording, and each of its sentences stands as it's marked.
+pub spec fn is_current(db: State, version: Version) -> Bool {
+  pattern_at(db, version.id) is some(pattern)
+    and pattern.wording == version.wording
+    and pattern.revision == version.revision
+    and version.marks.map(mark => mark.pick) == picks_of(version.wording)
+    and version.tally == Tally.of(version.marks.map(mark => mark.standing))
+    and every mark in version.marks {
+      sentence = sentence_for(version.wording, mark.pick)
+      mark.standing == standing_in(db, version.id, sentence)
+        and mark.is_held_apart
+          == any holder in holders_at(db, ids.text_id(sentence)) { holder != :pattern(version.id) }
+    }
+}
+
+// The pattern makes this sentence, and it stands as the entry says.
+pub spec fn is_current_entry(db: State, pattern_id: Str, entry: Entry) -> Bool {
+  makes(db, pattern_id, entry.sentence)
+    and entry.standing == standing_in(db, pattern_id, entry.sentence)
+    and entry.is_held == db.holds.has(ids.text_id(entry.sentence))
+}
+
+// Where learners and visitors find the sentence.
+pub spec fn standing_in(db: State, pattern_id: Str, sentence: Sentence) -> Standing {
+  if db.rejections.has(ids.text_id(sentence)) { return :rejected }
+  key = ids.approval_key(pattern_id, sentence)
+  if is_due(db, false, key) { return :for_public }
+  if is_due(db, true, key) { :for_class } else { :waiting }
+}
+
+pub spec fn holders_at(db: State, text_id: Str) -> List<Holder> { db.holds.row(text_id) else [] }
+
+pub fn mark_of(line: Line) -> Mark {
   Mark { pick: line.pick, standing: line.entry.standing, is_held_apart: line.is_held_apart }
 }
 
 fn line_for(db: State, insider: Insider, id: Str, wording: Wording, pick: Pick) -> Line {
+  claim result.pick == pick and result.entry.sentence == sentence_for(wording, pick)
+  claim result.entry.standing == standing_in(db, id, result.entry.sentence)
+  claim result.entry.is_held == db.holds.has(ids.text_id(result.entry.sentence))
+  claim result.is_held_apart
+    == any holder in holders_at(db, ids.text_id(result.entry.sentence)) { holder != :pattern(id) }
+
   sentence = sentence_for(wording, pick)
   text_id = ids.text_id(sentence)
   approval = db.approvals.get(ids.approval_key(id, sentence))

@@ -128,16 +128,18 @@ pub State is saved_state.Stored {
     )
     tx.guard_rule("only an elder changes the note on a pattern", noted_by_elder)
 
-    are_sound = row_checks.patterns_are_sound(before, after, tx)
+    are_sound = row_checks.patterns_are_sound(before, after)
     tx.guard_rule("a saved pattern has no problems", are_sound)
 
-    are_current = row_checks.approvals_are_current(before, after, tx)
-    tx.guard_rule("an approval is for a sentence that its pattern makes", are_current)
+    are_current = row_checks.approvals_are_current(before, after)
+    kept_current =
+      tx.keeps_rule("an approval is for a sentence that its pattern makes", are_current)
+    proved require kept_current
 
-    are_held = row_checks.class_approvals_are_held(before, after, tx)
+    are_held = row_checks.class_approvals_are_held(before, after)
     tx.guard_rule("approving a sentence for class keeps its text in class everywhere", are_held)
 
-    none_left_over = row_checks.edits_leave_no_approvals(before, after, tx)
+    none_left_over = row_checks.edits_leave_no_approvals(before, after)
     tx.guard_rule("an approval ends when its sentence leaves the pattern", none_left_over)
   }
 
