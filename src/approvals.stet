@@ -5,7 +5,8 @@ import server/backend { Tx }
 import server/private_rows { Private }
 import ../share/sentences { Sentence, sentence_for }
 import ../share/standing { Audience }
-import ./access { approval_at, is_elder }
+import ./access { approval_at, is_elder, makes }
+import ./effects { approves_just, are_texts_approved, ends_just, holds_follow, sets_just }
 import ./ids { ApprovalKey }
 import ./review { Entry, Sheet, Version, holders_at, is_current, is_current_entry }
 import ./state { Approval, Holder, State }
@@ -23,7 +24,17 @@ export mutation approve_pattern(
   spec chosen = not_rejected(seen.value)
   claim succeeds == (is_elder(tx.role) and is_current(old db, seen.value))
   claim if succeeds {
-    approves_just(old db, db, tx.user_id, seen.value.id, chosen, audience)
+    approves_just(old db, db, tx, seen.value.id, chosen, audience)
+  }
+
+  // It sets or ends this pattern's own hold on each of those texts, and leaves every other hold.
+  claim if succeeds {
+    sets_just(old db, db, Holder.pattern(seen.value.id), texts_of(chosen), audience is :classroom)
+  }
+
+  claim if succeeds { holds_follow(old db, db, tx) }
+  claim if succeeds {
+    every sentence in chosen { makes(db, seen.value.id, sentence) }
   }
 
   access.permit(tx.role, :decide)
@@ -31,12 +42,8 @@ export mutation approve_pattern(
   seen.check_unchanged(sheet.version, message: changed)
 
   sentences = not_rejected(sheet.version)
-  save_approvals(edit db, tx, sheet.version.id, sentences, audience)
-  holder = Holder.pattern(sheet.version.id)
-  for sentence in sentences {
-    set_hold(edit db, sentence, holder, is_held: audience is :classroom)
-  }
-
+  text_ids = save_approvals(edit db, tx, sheet.version.id, sentences, audience)
+  set_holds(edit db, Holder.pattern(sheet.version.id), text_ids, is_held: audience is :classroom)
   db.hand_backs.remove(sheet.version.id)
 }
 
@@ -59,19 +66,22 @@ export mutation approve(
       == (are_on(sheet, seen.value) and seen.value.all(entry => entry.standing is not :rejected))
   }
 
-  claim if succeeds {
-    approves_just(old db, db, tx.user_id, pattern_id, chosen, audience)
+  claim if succeeds { approves_just(old db, db, tx, pattern_id, chosen, audience) }
+
+  claim if succeeds and audience is :classroom {
+    sets_just(old db, db, :by_itself, texts_of(chosen), true)
   }
+
+  claim if succeeds and audience is :everyone { ends_just(old db, db, texts_of(chosen)) }
+  claim if succeeds { holds_follow(old db, db, tx) }
 
   access.permit(tx.role, :decide)
   sheet = review.sheet_of(db, access.insider(tx.role), pattern_id)
   sentences = unchanged_sentences(sheet, seen)
-  save_approvals(edit db, tx, pattern_id, sentences, audience)
-  for sentence in sentences {
-    match audience {
-      :classroom => set_hold(edit db, sentence, :by_itself, is_held: true)
-      :everyone => db.holds.remove(ids.text_id(sentence))
-    }
+  text_ids = save_approvals(edit db, tx, pattern_id, sentences, audience)
+  match audience {
+    :classroom => set_holds(edit db, :by_itself, text_ids)
+    :everyone => end_holds(edit db, text_ids)
   }
 }
 
@@ -134,20 +144,28 @@ spec fn are_on(sheet: Sheet, entries: [Entry]) -> Bool {
   }
 }
 
+// Returns the ids of their texts.
 fn save_approvals(
   edit db: State,
   tx: Tx,
   pattern_id: Str,
   sentences: [Sentence],
   audience: Audience,
-) {
+) -> List<Text> {
   claim succeeds == every sentence in sentences { not db.rejections.has(ids.text_id(sentence)) }
   claim if succeeds {
-    approves_just(old db, db, tx.user_id, pattern_id, sentences, audience)
+    approves_just(old db, db, tx, pattern_id, sentences, audience)
   }
 
+  claim if succeeds { result == texts_of(sentences) }
+  claim if succeeds { are_texts_approved(old db, db, tx, result, audience) }
+
+  var text_ids = List<Text>()
   for done, sentence in sentences {
-    invariant approves_just(old db, db, tx.user_id, pattern_id, sentences[..done], audience)
+    invariant approves_just(old db, db, tx, pattern_id, sentences[..done], audience)
+    invariant text_ids.size == done
+      and every i in 0..done { text_ids[i] == ids.text_id(sentences[i]) }
+    invariant are_texts_approved(old db, db, tx, text_ids, audience)
 
     key = ids.approval_key(pattern_id, sentence)
     if db.rejections.has(key.0) {
@@ -155,36 +173,31 @@ fn save_approvals(
     }
 
     db.approvals.put(key, Private(tx.user_id, Approval { sentence, audience, given_at: tx.now }))
+    text_ids.push(key.0)
+  }
+
+  text_ids
+}
+
+fn texts_of(sentences: [Sentence]) -> List<Text> { sentences.map(ids.text_id) }
+
+fn set_holds(edit db: State, holder: Holder, text_ids: [Text], is_held: Bool = true) {
+  claim sets_just(old db, db, holder, text_ids, is_held)
+  claim if is_held {
+    every text_id in text_ids { db.holds.has(text_id) }
+  }
+
+  for done, text_id in text_ids {
+    invariant sets_just(old db, db, holder, text_ids[..done], is_held)
+
+    var holders = (db.holds.get(text_id) else []).filter(other => other != holder)
+    if is_held { holders.push(holder) }
+    if holders.is_empty() { db.holds.remove(text_id) } else { db.holds.put(text_id, holders) }
   }
 }
 
-// Each of these sentences now has her approval for this audience, and no other approval has
-// changed.
-spec fn approves_just(
-  before: State,
-  after: State,
-  elder_id: Str,
-  pattern_id: Str,
-  sentences: [Sentence],
-  audience: Audience,
-) -> Bool {
-  are_all_saved = every sentence in sentences {
-    approval_at(after, ids.approval_key(pattern_id, sentence))?.audience == some(audience)
-  }
+fn end_holds(edit db: State, text_ids: [Text]) {
+  claim ends_just(old db, db, text_ids)
 
-  are_all_saved and every key: ApprovalKey {
-    identical(after.approvals.row(key), before.approvals.row(key))
-      or (approval_at(after, key) is some(approval)
-        and not after.rejections.has(key.0)
-        and after.approvals.row(key)?.owner == elder_id
-        and sentences.has(approval.sentence)
-        and key == ids.approval_key(pattern_id, approval.sentence))
-  }
-}
-
-fn set_hold(edit db: State, sentence: Sentence, holder: Holder, is_held: Bool = true) {
-  text = ids.text_id(sentence)
-  var holders = (db.holds.get(text) else []).filter(other => other != holder)
-  if is_held { holders.push(holder) }
-  if holders.is_empty() { db.holds.remove(text) } else { db.holds.put(text, holders) }
+  for text_id in text_ids { db.holds.remove(text_id) }
 }

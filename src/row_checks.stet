@@ -1,19 +1,21 @@
 // The parts of `State.rules` and `State.invariants` that look inside private rows. main.stet's
 // claim stops any other code from calling them.
+import server/backend { Tx }
 import server/private_rows { Private }
 import ../share/problems { problems_of }
 import ../share/sentences { Sentence, sentences_of }
+import ./effects { is_approved_now }
 import ./ids
 import ./state { State }
 
-pub fn patterns_are_sound(before: State, after: State) -> Bool {
+pub inline fn patterns_are_sound(before: State, after: State) -> Bool {
   after.patterns.all_changes(before.patterns, (_, _, new_row) => {
     row = new_row else return true
     problems_of(inside(row).wording).is_empty()
   })
 }
 
-pub fn approvals_are_current(before: State, after: State) -> Bool {
+pub inline fn approvals_are_current(before: State, after: State) -> Bool {
   after.approvals.all_changes(before.approvals, (key, _, new_row) => {
     row = new_row else return true
     sentence = inside(row).sentence
@@ -22,14 +24,33 @@ pub fn approvals_are_current(before: State, after: State) -> Bool {
   })
 }
 
-pub fn class_approvals_are_held(before: State, after: State) -> Bool {
-  after.approvals.all_changes(before.approvals, ((text_id, _, _), _, new_row) => {
+pub inline fn class_approvals_are_held(before: State, after: State) -> Bool {
+  after.approvals.all_changes(before.approvals, (key, _, new_row) => {
     row = new_row else return true
-    inside(row).audience is :everyone or after.holds.has(text_id)
+    inside(row).audience is :everyone or after.holds.has(key.0)
   })
 }
 
-pub fn edits_leave_no_approvals(before: State, after: State) -> Bool {
+pub inline fn holds_end_by_approval(before: State, after: State, tx: Tx) -> Bool {
+  after.holds.all_changes(before.holds, (text_id, old_row, new_row) => {
+    old_holders = old_row else return true
+    is_kept = new_row is some(holders) and old_holders.all(holder => holders.has(holder))
+    is_kept or has_just_opened(after, tx, text_id)
+  })
+}
+
+// An approval from before this change doesn't count.
+fn has_just_opened(db: State, tx: Tx, text_id: Str) -> Bool {
+  claim result == is_approved_now(db, tx, text_id, :everyone)
+
+  db.approvals.keys_in(:under(text_id)).any(key => {
+    row = db.approvals.get(key) else return false
+    approval = inside(row)
+    row.owner == tx.user_id and approval.audience is :everyone and approval.given_at == tx.now
+  })
+}
+
+pub inline fn edits_leave_no_approvals(before: State, after: State) -> Bool {
   after.patterns.all_changes(before.patterns, (id, _, _) => {
     made = made_by(after, id)
     approved = after.approvals.all_with_key(it => it.pattern, id).values()

@@ -137,7 +137,14 @@ pub State is saved_state.Stored {
     proved require kept_current
 
     are_held = row_checks.class_approvals_are_held(before, after)
-    tx.guard_rule("approving a sentence for class keeps its text in class everywhere", are_held)
+    kept_held =
+      tx.keeps_rule("approving a sentence for class keeps its text in class everywhere", are_held)
+    proved require kept_held
+
+    are_opened = row_checks.holds_end_by_approval(before, after, tx)
+    kept_opened =
+      tx.keeps_rule("a hold only ends as an elder approves its text for the public", are_opened)
+    proved require kept_opened
 
     none_left_over = row_checks.edits_leave_no_approvals(before, after)
     tx.guard_rule("an approval ends when its sentence leaves the pattern", none_left_over)

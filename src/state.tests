@@ -90,8 +90,40 @@ test "only an elder approves, and only in her own name" {
 }
 
 test "only an elder keeps a text for class, or lets it out" {
-  expect is_allowed("ola", :elder, db => db.holds.remove(ids.text_id(sees_dog)))
+  role = each(Role.elder, Role.coordinator)
+  expect is_allowed("ola", role, db => db.holds.put(ids.text_id(sees_cat), [:by_itself]))
+    == (role is :elder)
   expect not is_allowed("ann", :coordinator, db => db.holds.remove(ids.text_id(sees_dog)))
+}
+
+test "a hold only ends as an elder approves its text for the public" {
+  is_replaced = each(false, true)
+  (sentence, audience) = each(
+    (sees_dog, Audience.everyone),
+    (sees_dog, Audience.classroom),
+    (sees_cat, Audience.everyone),
+  )
+  expect not is_allowed("ola", :elder, db => end_hold(edit db, is_replaced))
+  expect (sentence == sees_dog and audience is :everyone) == is_allowed("ola", :elder, db => {
+    approve(edit db, "ola", sentence, audience)
+    end_hold(edit db, is_replaced)
+  })
+}
+
+fn end_hold(edit db: State, is_replaced: Bool) {
+  db.holds.remove(ids.text_id(sees_dog))
+  if is_replaced { db.holds.put(ids.text_id(sees_dog), [:pattern("1")]) }
+}
+
+test "an earlier approval for the public doesn't let a hold end" {
+  var before = State {}
+  before.patterns.insert("1", pattern_by("ann"))
+  approve(edit before, "edna", sees_dog, :everyone)
+  before.holds.insert(ids.text_id(sees_dog), [:pattern("2")])
+  var after = copy before, tx = saved_state.fake_tx("edna", Moment.epoch() + 1s, Role.elder.rank())
+  end_hold(edit after, false)
+  saved_state.run_rules(before, after, edit tx)
+  expect tx.broken_rule is not none
 }
 
 test "only an elder rejects, or takes a rejection back" {

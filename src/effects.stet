@@ -1,0 +1,110 @@
+// What a decision does to the saved rows, for the claims in approvals.stet. None of this is run.
+import server/backend { Tx }
+import ../share/sentences { Sentence }
+import ../share/standing { Audience }
+import ./access { approval_at }
+import ./ids { ApprovalKey }
+import ./review { holders_at }
+import ./state { Holder, State }
+
+// Each of these sentences now has her approval for this audience, and no other approval has
+// changed.
+pub spec fn approves_just(
+  before: State,
+  after: State,
+  tx: Tx,
+  pattern_id: Str,
+  sentences: [Sentence],
+  audience: Audience,
+) -> Bool {
+  are_all_saved = every sentence in sentences {
+    key = ids.approval_key(pattern_id, sentence)
+    approval_at(after, key) is some(approval)
+      and (approval.audience, approval.given_at) == (audience, tx.now)
+      and after.approvals.row(key)?.owner == tx.user_id
+  }
+
+  are_all_saved and every key: ApprovalKey {
+    identical(after.approvals.row(key), before.approvals.row(key))
+      or (approval_at(after, key) is some(approval)
+        and sentences.has(approval.sentence)
+        and key == ids.approval_key(pattern_id, approval.sentence)
+        and not after.rejections.has(key.0))
+  }
+}
+
+// The same, in terms of the sentences' texts.
+pub spec fn are_texts_approved(
+  before: State,
+  after: State,
+  tx: Tx,
+  text_ids: [Text],
+  audience: Audience,
+) -> Bool {
+  (every text_id in text_ids { is_approved_now(after, tx, text_id, audience) })
+    and every key: ApprovalKey {
+      identical(after.approvals.row(key), before.approvals.row(key))
+        or (text_ids.has(key.0) and approval_at(after, key)?.audience == some(audience))
+    }
+}
+
+// Whoever is making this change has just approved a sentence with this text, for this audience.
+pub spec fn is_approved_now(db: State, tx: Tx, text_id: Str, audience: Audience) -> Bool {
+  any key: ApprovalKey {
+    key.0 == text_id
+      and db.approvals.row(key)?.owner == tx.user_id
+      and approval_at(db, key) is some(approval)
+      and (approval.audience, approval.given_at) == (audience, tx.now)
+  }
+}
+
+// This holder now keeps each of these texts for class, or none of them. No other hold has changed,
+// and a text that's left with no holder is let out.
+pub spec fn sets_just(
+  before: State,
+  after: State,
+  holder: Holder,
+  text_ids: [Text],
+  is_held: Bool,
+) -> Bool {
+  every text_id: Text {
+    if text_ids.has(text_id) {
+      holders = holders_at(after, text_id)
+      holders.has(holder) == is_held
+        and after.holds.has(text_id) == (holders.size > 0)
+        and every other: Holder {
+          other == holder or holders.has(other) == holders_at(before, text_id).has(other)
+        }
+    } else {
+      identical(after.holds.row(text_id), before.holds.row(text_id))
+    }
+  }
+}
+
+// Nothing keeps these texts for class any more, and no other hold has changed.
+pub spec fn ends_just(before: State, after: State, text_ids: [Text]) -> Bool {
+  every text_id: Text {
+    identical(
+      after.holds.row(text_id),
+      if text_ids.has(text_id) { none } else { before.holds.row(text_id) },
+    )
+  }
+}
+
+// A text that's approved for class is held, and a hold only ends if its text is approved for
+// everyone.
+pub spec fn holds_follow(before: State, after: State, tx: Tx) -> Bool {
+  are_held = every key: ApprovalKey {
+    identical(after.approvals.row(key), before.approvals.row(key))
+      or approval_at(after, key)?.audience == some(:everyone)
+      or after.holds.has(key.0)
+  }
+
+  are_held and every text_id: Text {
+    is_approved_now(after, tx, text_id, :everyone)
+      or if before.holds.row(text_id) is some(holders) {
+        after.holds.has(text_id)
+          and every holder in holders { holders_at(after, text_id).has(holder) }
+      }
+  }
+}
