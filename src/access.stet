@@ -1,7 +1,7 @@
 // Who may see and do what. Queries and mutations get their rows from these functions, and don't
 // test the user themselves.
 import calls
-import server/backend { User }
+import server/backend { Tx, User }
 import server/private_rows { Private }
 import ../share/sentences { Sentence, sentences_of }
 import ../share/standing { standing_of }
@@ -140,6 +140,16 @@ pub spec fn approval_at(db: State, key: ApprovalKey) -> Approval? {
 
 // ## Behind the scenes
 
+pub spec fn is_insider(rank: Int) -> Bool {
+  roles.with_rank(rank) is :apprentice | :elder | :coordinator
+}
+
+pub spec fn may_change(db: State, tx: Tx, pattern_id: Str) -> Bool {
+  role = roles.with_rank(tx.role)
+  db.patterns.row(pattern_id) is some(row)
+    and (role is :elder | :coordinator or (role is :apprentice and row.owner == tx.user_id))
+}
+
 pub spec fn pattern_at(db: State, id: Str) -> Pattern? {
   row = try db.patterns.row(id)
   row.read(private_rows.read_as(row.owner))
@@ -154,7 +164,7 @@ pub spec fn makes(db: State, pattern_id: Str, sentence: Sentence) -> Bool {
 pub check Insider { rank: Int }
 
 pub fn insider(rank: Int) -> Insider {
-  claim succeeds == (roles.with_rank(rank) is :apprentice | :elder | :coordinator)
+  claim succeeds == is_insider(rank)
 
   permit(rank, :write_patterns)
   Insider { rank }

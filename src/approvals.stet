@@ -6,7 +6,9 @@ import server/private_rows { Private }
 import ../share/sentences { Sentence, sentence_for }
 import ../share/standing { Audience }
 import ./access { approval_at, is_elder, makes }
-import ./effects { approves_just, are_texts_approved, ends_just, holds_follow, sets_just }
+import ./effects {
+  approves_just, are_texts_approved, ends_just, holds_follow, keeps_texts, sets_just,
+}
 import ./ids { ApprovalKey }
 import ./review { Entry, Sheet, Version, holders_at, is_current, is_current_entry }
 import ./state { Approval, Holder, State }
@@ -33,6 +35,7 @@ export mutation approve_pattern(
   }
 
   claim if succeeds { holds_follow(old db, db, tx) }
+  claim identical(db.rejections, old db.rejections)
   claim if succeeds {
     every sentence in chosen { makes(db, seen.value.id, sentence) }
   }
@@ -74,6 +77,7 @@ export mutation approve(
 
   claim if succeeds and audience is :everyone { ends_just(old db, db, texts_of(chosen)) }
   claim if succeeds { holds_follow(old db, db, tx) }
+  claim identical(db.rejections, old db.rejections)
 
   access.permit(tx.role, :decide)
   sheet = review.sheet_of(db, access.insider(tx.role), pattern_id)
@@ -103,7 +107,7 @@ export mutation withdraw(edit db: State, edit tx: Tx, pattern_id: Text, seen: Se
     }
   }
 
-  claim identical(db.holds, old db.holds)
+  claim keeps_texts(old db, db)
 
   access.permit(tx.role, :decide)
   sheet = review.sheet_of(db, access.insider(tx.role), pattern_id)

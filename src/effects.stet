@@ -1,4 +1,4 @@
-// What a decision does to the saved rows, for the claims in approvals.stet. None of this is run.
+// What a change does to the saved rows, for the mutations' claims. None of this is run.
 import server/backend { Tx }
 import ../share/sentences { Sentence }
 import ../share/standing { Audience }
@@ -107,4 +107,19 @@ pub spec fn holds_follow(before: State, after: State, tx: Tx) -> Bool {
           and every holder in holders { holders_at(after, text_id).has(holder) }
       }
   }
+}
+
+// The pattern's approvals of other sentences have gone, and no other approval has changed.
+pub spec fn keeps_just(before: State, after: State, pattern_id: Str, kept: [Sentence]) -> Bool {
+  every key: ApprovalKey {
+    is_ended = key.1 == pattern_id
+      and approval_at(before, key) is some(approval)
+      and not kept.has(approval.sentence)
+    identical(after.approvals.row(key), if is_ended { none } else { before.approvals.row(key) })
+  }
+}
+
+// Every text is rejected, or kept for class, just as it was.
+pub spec fn keeps_texts(before: State, after: State) -> Bool {
+  identical(after.rejections, before.rejections) and identical(after.holds, before.holds)
 }

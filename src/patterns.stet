@@ -6,9 +6,10 @@ import ../share/problems { problems_of }
 import ../share/sentences { Sentence, sentences_of }
 import ../share/standing { Tally }
 import ../share/wording { Wording }
-import ./access
-import ./ids
-import ./review { Version }
+import ./access { Insider, approval_at, is_insider, may_change, pattern_at }
+import ./effects { keeps_just, keeps_texts }
+import ./ids { ApprovalKey }
+import ./review { Version, is_current }
 import ./state { Pattern, State }
 
 pub data Listed {
@@ -49,6 +50,14 @@ export query topics(user: User, db: State) -> List<Text> {
 
 // Returns the new pattern's id.
 export mutation add(edit db: State, edit tx: Tx, wording: Wording) -> Text {
+  claim succeeds == (is_insider(tx.role) and problems_of(wording.trimmed()).is_empty())
+  claim if succeeds {
+    pattern_at(db, result)?.wording == wording.trimmed()
+      and db.patterns.differs_only_at(old db.patterns, result)
+  }
+
+  claim identical(db.approvals, old db.approvals) and keeps_texts(old db, db)
+
   access.permit(tx.role, :write_patterns)
   id = tx.new_id()
   db.patterns.insert(id, Private(tx.user_id, Pattern {
@@ -65,12 +74,28 @@ export query wording_to_edit(user: User, db: State, id: Text) -> Wording {
 
 // The sentences that it still makes keep their approvals, and any new ones wait for an elder.
 export mutation update(edit db: State, edit tx: Tx, id: Text, change: Edit<Wording>) -> Wording {
-  (author_id, saved) = access.insider(tx.role).pattern_to_edit(db, tx.user_id, id)
+  claim if succeeds { may_change(old db, tx, id) }
+  claim if succeeds {
+    pattern_at(old db, id) is some(saved) and result == change.over(saved.wording).trimmed()
+  }
+
+  claim if succeeds {
+    pattern_at(db, id)?.wording == result and db.patterns.differs_only_at(old db.patterns, id)
+  }
+
+  claim if succeeds and result != pattern_at(old db, id)?.wording {
+    keeps_just(old db, db, id, sentences_of(result))
+  }
+
+  claim if succeeds and result == pattern_at(old db, id)?.wording { identical(db, old db) }
+  claim keeps_texts(old db, db)
+
+  insider = access.insider(tx.role)
+  (author_id, saved) = insider.pattern_to_edit(db, tx.user_id, id)
   wording = checked(change.over(saved.wording))
   if wording == saved.wording { return wording }
 
-  still_made = Set.of(sentences_of(wording))
-  end_approvals(edit db, id, sentences_of(saved.wording).filter(it => not still_made.has(it)))
+  end_approvals(edit db, insider, id, still_made: sentences_of(wording))
   edited = Pattern { wording, revision: saved.revision + 1, changed_at: tx.now }
   db.patterns.put(id, Private(author_id, edited))
   wording
@@ -78,17 +103,42 @@ export mutation update(edit db: State, edit tx: Tx, id: Text, change: Edit<Wordi
 
 // Its rejections and holds stay, since those are about a text and not a pattern.
 export mutation delete(edit db: State, edit tx: Tx, seen: Seen<Version>) {
+  spec deleted = seen.value.id
+  claim succeeds == (may_change(old db, tx, deleted) and is_current(old db, seen.value))
+  claim if succeeds {
+    not db.patterns.has(deleted) and db.patterns.differs_only_at(old db.patterns, deleted)
+  }
+
+  claim if succeeds { keeps_just(old db, db, deleted, []) }
+  claim keeps_texts(old db, db)
+
   (id, insider) = (seen.value.id, access.insider(tx.role))
-  (_, saved) = insider.pattern_to_edit(db, tx.user_id, id)
+  _ = insider.pattern_to_edit(db, tx.user_id, id)
   seen.check_unchanged(review.sheet_of(db, insider, id).version)
-  end_approvals(edit db, id, sentences_of(saved.wording))
+  end_approvals(edit db, insider, id)
   db.patterns.remove(id)
   db.hand_backs.remove(id)
 }
 
 // If a word is taken out and put back, it has been added after she looked.
-fn end_approvals(edit db: State, pattern_id: Str, sentences: [Sentence]) {
-  for sentence in sentences { db.approvals.remove(ids.approval_key(pattern_id, sentence)) }
+fn end_approvals(edit db: State, insider: Insider, pattern_id: Str, still_made: [Sentence] = []) {
+  claim keeps_just(old db, db, pattern_id, still_made)
+
+  keys = db.approvals.all_with_key(it => it.pattern, pattern_id).keys()
+  for done, key in keys {
+    invariant every other: ApprovalKey {
+      is_ended = keys[..done].has(other)
+        and approval_at(old db, other) is some(approval)
+        and not still_made.has(approval.sentence)
+      identical(
+        db.approvals.row(other),
+        if is_ended { none } else { (old db).approvals.row(other) },
+      )
+    }
+
+    row = db.approvals.get(key) else continue
+    if not still_made.has(insider.open(row).sentence) { db.approvals.remove(key) }
+  }
 }
 
 // Refuses with a message for each field that's wrong.

@@ -4,8 +4,9 @@ import server/backend { Tx }
 import server/private_rows { Private }
 import ../share/problems { problems_of }
 import ../share/sentences { Sentence, sentences_of }
+import ./access { approval_at }
 import ./effects { is_approved_now }
-import ./ids
+import ./ids { ApprovalKey }
 import ./state { State }
 
 pub inline fn patterns_are_sound(before: State, after: State) -> Bool {
@@ -50,11 +51,30 @@ fn has_just_opened(db: State, tx: Tx, text_id: Str) -> Bool {
   })
 }
 
+// A new pattern is left to `approvals_are_current`, since all of its approvals are new.
 pub inline fn edits_leave_no_approvals(before: State, after: State) -> Bool {
-  after.patterns.all_changes(before.patterns, (id, _, _) => {
-    made = made_by(after, id)
-    approved = after.approvals.all_with_key(it => it.pattern, id).values()
-    approved.all(row => made.has(inside(row).sentence))
+  after.patterns.all_changes(before.patterns, (id, old_row, _) => {
+    old_row is none or has_only_approvals_of(after, id, made_by(after, id))
+  })
+}
+
+fn has_only_approvals_of(db: State, pattern_id: Str, made: [Sentence]) -> Bool {
+  claim result == every key: ApprovalKey {
+    if key.1 == pattern_id and approval_at(db, key) is some(approval) {
+      made.has(approval.sentence)
+    }
+  }
+
+  db.approvals.all_with_key(it => it.pattern, pattern_id).keys().all(key => {
+    row = db.approvals.get(key) else return true
+    made.has(inside(row).sentence)
+  })
+}
+
+pub inline fn approvals_end_by_edits(before: State, after: State) -> Bool {
+  after.approvals.all_changes(before.approvals, (key, old_row, new_row) => {
+    row = old_row else return true
+    new_row is not none or not made_by(after, key.1).has(inside(row).sentence)
   })
 }
 

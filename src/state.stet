@@ -129,7 +129,8 @@ pub State is saved_state.Stored {
     tx.guard_rule("only an elder changes the note on a pattern", noted_by_elder)
 
     are_sound = row_checks.patterns_are_sound(before, after)
-    tx.guard_rule("a saved pattern has no problems", are_sound)
+    kept_sound = tx.keeps_rule("a saved pattern has no problems", are_sound)
+    proved require kept_sound
 
     are_current = row_checks.approvals_are_current(before, after)
     kept_current =
@@ -147,7 +148,16 @@ pub State is saved_state.Stored {
     proved require kept_opened
 
     none_left_over = row_checks.edits_leave_no_approvals(before, after)
-    tx.guard_rule("an approval ends when its sentence leaves the pattern", none_left_over)
+    kept_none_left =
+      tx.keeps_rule("an approval ends when its sentence leaves the pattern", none_left_over)
+    proved require kept_none_left
+
+    none_withdrawn = role is :elder or row_checks.approvals_end_by_edits(before, after)
+    kept_given = tx.keeps_rule(
+      "only an elder ends the approval of a sentence that's still made",
+      none_withdrawn,
+    )
+    proved require kept_given
   }
 
   // These are proved too, and a release tests them on the rows that it starts with.

@@ -177,3 +177,13 @@ test "an approval ends when its sentence leaves the pattern" {
   ]))))
   expect not is_allowed("ann", :apprentice, db => db.patterns.remove("1"))
 }
+
+test "only an elder ends the approval of a sentence that's still made" {
+  role = each(Role.apprentice, Role.elder, Role.coordinator)
+  expect is_allowed("ann", role, db => db.approvals.remove(ids.approval_key("1", sees_dog)))
+    == (role is :elder)
+  expect is_allowed("ann", role, db => {
+    db.patterns.put("1", pattern_by("ann", seeing([cat])))
+    db.approvals.remove(ids.approval_key("1", sees_dog))
+  })
+}
