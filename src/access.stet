@@ -7,7 +7,7 @@ import ../share/sentences { Sentence, sentences_of }
 import ../share/standing { standing_of }
 import ./ids { ApprovalKey }
 import ./roles { Role }
-import ./state { Approval, Pattern, State }
+import ./state { Approval, Pattern, Rejection, State }
 
 pub type Action = see_class | write_patterns | edit_any_pattern | decide | manage_people
 
@@ -152,6 +152,11 @@ pub spec fn may_change(db: State, tx: Tx, pattern_id: Str) -> Bool {
 
 pub spec fn pattern_at(db: State, id: Str) -> Pattern? {
   row = try db.patterns.row(id)
+  row.read(private_rows.read_as(row.owner))
+}
+
+pub spec fn rejection_at(db: State, text_id: Str) -> Rejection? {
+  row = try db.rejections.row(text_id)
   row.read(private_rows.read_as(row.owner))
 }
 

@@ -81,6 +81,18 @@ pub fn cards_for(db: State, rank: Int) -> List<Card> {
     }
   }
 
+  // A rejected text is never shown, and one that's kept for class is never shown outside it. The
+  // condition is one of `State.invariants`.
+  claim if every key: ApprovalKey {
+    if approval_at(db, key) is some(approval) { key.0 == ids.text_id(approval.sentence) }
+  } {
+    every card in result {
+      if ids.text_id(card.sentence) returns text_id {
+        not db.rejections.has(text_id) and (is_in_class(rank) or not db.holds.has(text_id))
+      }
+    }
+  }
+
   cards_of(access.approved_sentences(db, rank))
 }
 

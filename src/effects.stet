@@ -28,6 +28,7 @@ pub spec fn approves_just(
     identical(after.approvals.row(key), before.approvals.row(key))
       or (approval_at(after, key) is some(approval)
         and sentences.has(approval.sentence)
+        and key.1 == pattern_id
         and key == ids.approval_key(pattern_id, approval.sentence)
         and not after.rejections.has(key.0))
   }

@@ -6,9 +6,9 @@ import server/private_rows { Private }
 import ../share/problems { max_words }
 import ../share/sentences { Sentence }
 import ../share/wording { Spelling }
-import ./access
+import ./access { is_elder, rejection_at }
 import ./account
-import ./ids
+import ./ids { ApprovalKey }
 import ./state { Rejection, State }
 
 pub type Remark = state.Remark
@@ -41,6 +41,25 @@ export query list(user: User, db: State) -> List<Listed> {
 // This takes the sentences and not their pattern. It's never refused because a screen was behind,
 // so it counts even if the pattern has just been edited or deleted.
 export mutation reject(edit db: State, edit tx: Tx, sentences: Batch, reason: Remark) {
+  claim succeeds == is_elder(tx.role)
+  claim if succeeds {
+    every sentence in sentences { db.rejections.has(ids.text_id(sentence)) }
+  }
+
+  // An earlier rejection stays as it was, and no other text is rejected or loses an approval.
+  claim every text_id: Text {
+    identical(db.rejections.row(text_id), (old db).rejections.row(text_id))
+      or (not (old db).rejections.has(text_id)
+        and any sentence in sentences { ids.text_id(sentence) == text_id })
+  }
+
+  claim every key: ApprovalKey {
+    identical(db.approvals.row(key), (old db).approvals.row(key))
+      or (not db.approvals.has(key) and db.rejections.has(key.0))
+  }
+
+  claim identical(db.holds, old db.holds)
+
   access.permit(tx.role, :decide)
   stamp = tx.new_id()
   for sentence in sentences {
@@ -54,6 +73,23 @@ export mutation reject(edit db: State, edit tx: Tx, sentences: Batch, reason: Re
 
 // The sentences go back to waiting, since the rejection removed their approvals.
 export mutation take_back(edit db: State, edit tx: Tx, seen: Seen<List<Reference>>) {
+  claim succeeds
+    == (is_elder(tx.role) and every reference in seen.value {
+      rejection_at(old db, reference.text_id)?.stamp == reference.stamp
+    })
+
+  claim if succeeds {
+    every text_id: Text {
+      is_chosen = any reference in seen.value { reference.text_id == text_id }
+      identical(
+        db.rejections.row(text_id),
+        if is_chosen { none } else { (old db).rejections.row(text_id) },
+      )
+    }
+  }
+
+  claim identical(db.approvals, old db.approvals) and identical(db.holds, old db.holds)
+
   access.permit(tx.role, :decide)
   insider = access.insider(tx.role)
   still_there = seen.value.filter(reference => {

@@ -19,9 +19,14 @@ pub inline fn patterns_are_sound(before: State, after: State) -> Bool {
 pub inline fn approvals_are_current(before: State, after: State) -> Bool {
   after.approvals.all_changes(before.approvals, (key, _, new_row) => {
     row = new_row else return true
-    sentence = inside(row).sentence
-    (_, pattern_id, _) = key
-    key == ids.approval_key(pattern_id, sentence) and made_by(after, pattern_id).has(sentence)
+    made_by(after, key.1).has(inside(row).sentence)
+  })
+}
+
+pub inline fn approvals_are_filed(before: State, after: State) -> Bool {
+  after.approvals.all_changes(before.approvals, (key, _, new_row) => {
+    row = new_row else return true
+    key == ids.approval_key(key.1, inside(row).sentence)
   })
 }
 

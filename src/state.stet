@@ -177,5 +177,10 @@ pub State is saved_state.Stored {
 
     kept_removed = checks.keeps_rule("a rejection removes every approval of its text", is_removed)
     proved require kept_removed
+
+    are_filed = row_checks.approvals_are_filed(before, after)
+    kept_filed =
+      checks.keeps_rule("an approval is filed under its own text and sentence", are_filed)
+    proved require kept_filed
   }
 }

@@ -187,3 +187,11 @@ test "only an elder ends the approval of a sentence that's still made" {
     db.approvals.remove(ids.approval_key("1", sees_dog))
   })
 }
+
+test "an approval is filed under its own text and sentence" {
+  (own, other) = (ids.approval_key("1", sees_cat), ids.approval_key("1", sees_horse))
+  key = each(copy own, (other.0, "1", own.2), (own.0, "1", other.2))
+  approval = Approval { sentence: sees_cat, audience: :everyone, given_at: Moment.epoch() }
+  expect is_allowed("ola", :elder, db => db.approvals.put(key, Private("ola", approval)))
+    == (key == own)
+}
