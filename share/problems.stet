@@ -13,6 +13,8 @@ const max_word_length = 60
 pub data Problem { field: Text, message: Text }
 
 pub fn problems_of(wording: Wording) -> List<Problem> {
+  claim if result.is_empty() { 1 <= wording.first_words.size }
+
   var problems = List<Problem>()
   note(edit problems, "topic", length_problem(wording.topic, max_topic_length))
 

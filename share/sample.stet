@@ -1,5 +1,6 @@
 // Picks the few sentences that an elder reads in place of all of a pattern's.
 import ./sentences { Pick }
+import ./wording { Blank }
 
 // Goes down both lists side by side, and starts the shorter one again when it runs out.
 pub fn sample(first_count: Size, second_count: Size) -> List<Pick> {
@@ -31,9 +32,31 @@ pub fn topped_up(sample: [Pick], left: [Pick]) -> List<Pick> {
     any shown in result { left.has(shown) and shown.second == pick.second }
   }
 
+  // Each that's added is one that's left, and shows a word that none before it did.
+  claim every i in sample.size..result.size {
+    left.has(result[i]) and not has_words_of(result[..i], left, result[i])
+  }
+
+  // So if the sample uses all of their words, at most two are added for each that was rejected.
+  claim if uses_words_of(sample, left) {
+    result.size <= sample.size + 2 * sample.count(pick => not left.has(pick))
+  }
+
   var picks: List<Pick> = copy sample
   for pick in left {
-    if not has_words_of(picks, left, pick) { picks.push(pick) }
+    invariant picks[..sample.size] == sample
+    invariant if uses_words_of(sample, left) {
+      picks.size
+          + lost_words(sample, picks, left, :first)
+          + lost_words(sample, picks, left, :second)
+        <= sample.size + 2 * sample.count(it => not left.has(it))
+    }
+
+    if not has_words_of(picks, left, pick) {
+      proof loses_fewer(sample, picks, left, pick, :first)
+      proof loses_fewer(sample, picks, left, pick, :second)
+      picks.push(pick)
+    }
   }
 
   picks
@@ -42,4 +65,31 @@ pub fn topped_up(sample: [Pick], left: [Pick]) -> List<Pick> {
 fn has_words_of(shown: [Pick], left: [Pick], pick: Pick) -> Bool {
   shown.any(other => other.first == pick.first and left.has(other))
     and shown.any(other => other.second == pick.second and left.has(other))
+}
+
+pub spec fn uses_words_of(shown: [Pick], picks: [Pick]) -> Bool {
+  every pick in picks {
+    (any other in shown { other.first == pick.first })
+      and any other in shown { other.second == pick.second }
+  }
+}
+
+spec fn shows(shown: [Pick], left: [Pick], blank: Blank, pick: Pick) -> Bool {
+  any other in shown {
+    other.position(blank) == pick.position(blank) and left.has(other)
+  }
+}
+
+// How many of the sample have a word in this blank that's only shown in rejected sentences.
+spec fn lost_words(sample: [Pick], shown: [Pick], left: [Pick], blank: Blank) -> Int {
+  sample.count(pick => not shows(shown, left, blank, pick))
+}
+
+proof fn loses_fewer(sample: [Pick], shown: [Pick], left: [Pick], added: Pick, blank: Blank) {
+  require left.has(added)
+
+  spec (before, after) =
+    (lost_words(sample, shown, left, blank), lost_words(sample, shown + [added], left, blank))
+  claim after <= before
+  claim if uses_words_of(sample, left) and not shows(shown, left, blank, added) { after < before }
 }

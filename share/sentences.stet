@@ -15,12 +15,37 @@ pub fn Pick.position(self, blank: Blank) -> Int {
 pub fn choices(wording: Wording, blank: Blank) -> Size { max(1, wording.words(blank).size) }
 
 pub fn picks_of(wording: Wording) -> List<Pick> {
+  claim are_all_picks(wording, result)
+
   var picks = List<Pick>()
   for first in 0..wording.first_words.size {
-    for second in 0..choices(wording, :second) { picks.push(Pick { first, second }) }
+    invariant picks.all_distinct(pick => pick)
+    invariant every pick: Pick {
+      picks.has(pick) == (0 <= pick.first < first and 0 <= pick.second < choices(wording, :second))
+    }
+
+    for second in 0..choices(wording, :second) {
+      invariant picks.all_distinct(pick => pick)
+      invariant every pick: Pick {
+        picks.has(pick)
+          == ((0 <= pick.first < first and 0 <= pick.second < choices(wording, :second))
+            or (pick.first == first and 0 <= pick.second < second))
+      }
+
+      picks.push(Pick { first, second })
+    }
   }
 
   picks
+}
+
+// Each first word is paired with each second word, just once.
+pub spec fn are_all_picks(wording: Wording, picks: [Pick]) -> Bool {
+  picks.all_distinct(pick => pick) and every pick: Pick {
+    picks.has(pick)
+      == (0 <= pick.first < wording.first_words.size
+        and 0 <= pick.second < max(1, wording.second_words.size))
+  }
 }
 
 pub fn sentences_of(wording: Wording) -> List<Sentence> {

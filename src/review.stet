@@ -1,6 +1,6 @@
 // A pattern as apprentices and elders see it, with where each of its sentences stands.
 import server/backend { User }
-import ../share/sentences { Pick, Sentence, picks_of, sentence_for, sentences_of }
+import ../share/sentences { Pick, Sentence, are_all_picks, picks_of, sentence_for, sentences_of }
 import ../share/standing { Standing, Tally, standing_of }
 import ../share/wording { Wording }
 import ./access { Insider, is_due, makes, pattern_at }
@@ -59,7 +59,7 @@ pub fn sheet_of(db: State, insider: Insider, id: Str) -> Sheet {
   }
 
   claim if succeeds {
-    result.lines.map(line => line.pick) == picks_of(result.wording)
+    are_all_picks(result.wording, result.lines.map(line => line.pick))
   }
 
   claim if succeeds {

@@ -1,14 +1,123 @@
 // Works out what to show of a pattern, from where its sentences stand.
-import ../../share/sample { sample, topped_up }
-import ../../share/sentences { choices }
+import ../../share/sample { sample, topped_up, uses_words_of }
+import ../../share/sentences { Pick, are_all_picks, choices }
 import ../../share/wording { Blank, Spelling, Wording }
 import ../../src/review { Line, Sheet }
 
+// What an elder reads in place of all of a pattern's sentences.
 pub fn sample_lines(sheet: Sheet) -> List<Line> {
-  left = sheet.lines.filter(line => line.entry.standing is not :rejected).map(line => line.pick)
-  picks = topped_up(sample(choices(sheet.wording, :first), choices(sheet.wording, :second)), left)
-  picks.filter_map(pick => sheet.lines.first_where(line => line.pick == pick))
+  spec firsts = sheet.wording.first_words.size
+  spec seconds = sheet.wording.second_words.size
+
+  // review.sheet_of claims this of its lines, and a saved pattern has a first word.
+  spec is_whole = firsts > 0 and are_all_picks(sheet.wording, sheet.lines.map(line => line.pick))
+
+  claim every line in result { sheet.lines.has(line) }
+  claim if is_whole {
+    every word in 0..firsts {
+      any line in result { line.pick.first == word }
+    }
+  }
+
+  claim if is_whole {
+    every word in 0..seconds {
+      any line in result { line.pick.second == word }
+    }
+  }
+
+  // She reads each word that she could still approve in a sentence that hasn't been rejected.
+  claim if is_whole {
+    every line in sheet.lines {
+      if is_left(line) {
+        (any shown in result { is_left(shown) and shown.pick.first == line.pick.first })
+          and any shown in result { is_left(shown) and shown.pick.second == line.pick.second }
+      }
+    }
+  }
+
+  // It's as long as the longer list, with at most two more for each of those that's rejected.
+  spec longer = max(firsts, seconds)
+  claim if is_whole {
+    longer <= result.size
+      and result.size <= longer + 2 * result[..longer].count(line => not is_left(line))
+  }
+
+  left = picks_left(sheet.lines)
+  first_sample = sample(choices(sheet.wording, :first), choices(sheet.wording, :second))
+  picks = topped_up(first_sample, left)
+  lines = lines_at(sheet.lines, picks)
+  prove if is_whole {
+    every pick in left { sheet.lines.map(line => line.pick).has(pick) }
+  }
+
+  prove if is_whole {
+    every pick in first_sample { sheet.lines.map(line => line.pick).has(pick) }
+  }
+
+  prove if is_whole {
+    every pick in picks { sheet.lines.map(line => line.pick).has(pick) }
+  }
+
+  prove if is_whole { lines.map(line => line.pick) == picks }
+  prove if is_whole {
+    every line in lines { left.has(line.pick) == is_left(line) }
+  }
+
+  prove if is_whole {
+    every pick in left {
+      0 <= pick.first < firsts and 0 <= pick.second < max(1, seconds)
+    }
+  }
+
+  prove if is_whole {
+    every pick in left {
+      first_sample[pick.first].first == pick.first
+        and first_sample[pick.second].second == pick.second
+    }
+  }
+
+  prove if is_whole { longer == first_sample.size and longer <= lines.size }
+  prove if is_whole { uses_words_of(first_sample, left) }
+  prove if is_whole { lines[..longer].map(line => line.pick) == first_sample }
+  prove if is_whole {
+    lines[..longer].count(line => not is_left(line))
+      == first_sample.count(pick => not left.has(pick))
+  }
+
+  prove if is_whole {
+    every pick in picks {
+      if left.has(pick) {
+        any line in lines { line.pick == pick and is_left(line) }
+      }
+    }
+  }
+
+  prove if is_whole {
+    every line in sheet.lines { is_left(line) == left.has(line.pick) }
+  }
+
+  lines
 }
+
+fn picks_left(lines: [Line]) -> List<Pick> {
+  claim every pick in result { lines.map(line => line.pick).has(pick) }
+  claim if lines.map(line => line.pick).all_distinct(pick => pick) {
+    every line in lines { result.has(line.pick) == is_left(line) }
+  }
+
+  lines.filter(line => line.entry.standing is not :rejected).map(line => line.pick)
+}
+
+fn lines_at(lines: [Line], picks: [Pick]) -> List<Line> {
+  claim every line in result { lines.has(line) }
+  claim if every pick in picks { lines.map(line => line.pick).has(pick) } {
+    result.map(line => line.pick) == picks
+  }
+
+  picks.filter_map(pick => lines.first_where(line => line.pick == pick))
+}
+
+spec fn is_left(line: Line) -> Bool { line.entry.standing is not :rejected }
 
 // Whether a pattern that has approved sentences is still waiting for its first with this word.
 pub fn is_unapproved(sheet: Sheet, blank: Blank, position: Int) -> Bool {
