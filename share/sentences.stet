@@ -19,13 +19,7 @@ pub fn picks_of(wording: Wording) -> List<Pick> {
 
   var picks = List<Pick>()
   for first in 0..wording.first_words.size {
-    invariant picks.all_distinct(pick => pick)
-    invariant every pick: Pick {
-      picks.has(pick) == (0 <= pick.first < first and 0 <= pick.second < choices(wording, :second))
-    }
-
     for second in 0..choices(wording, :second) {
-      invariant picks.all_distinct(pick => pick)
       invariant every pick: Pick {
         picks.has(pick)
           == ((0 <= pick.first < first and 0 <= pick.second < choices(wording, :second))

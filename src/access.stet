@@ -78,8 +78,6 @@ pub fn approved_sentences(db: State, rank: Int) -> List<Approved> {
       every i in done..keys.size { shown.key < keys[i] }
     }
 
-    invariant visible.strictly_sorted((a, b) => a.key < b.key)
-
     if approved_sentence(db, rank, key) is some(approved) { visible.push(approved) }
   }
 

@@ -167,8 +167,6 @@ fn save_approvals(
   var text_ids = List<Text>()
   for done, sentence in sentences {
     invariant approves_just(old db, db, tx, pattern_id, sentences[..done], audience)
-    invariant text_ids.size == done
-      and every i in 0..done { text_ids[i] == ids.text_id(sentences[i]) }
     invariant are_texts_approved(old db, db, tx, text_ids, audience)
 
     key = ids.approval_key(pattern_id, sentence)

@@ -53,9 +53,6 @@ fn results_from(visible: [Card], topic: Str, search: Str, page: Int) -> Results 
   claim if topic.is_empty() and search.is_empty() { result.found == visible.size }
 
   var found = visible.filter(card => is_in_topic(card, topic) and matches(card.sentence, search))
-  prove if topic.is_empty() and search.is_empty() {
-    every card in visible { is_in_topic(card, topic) and matches(card.sentence, search) }
-  }
 
   found.sort_by(card => (card.sentence.topic[..], card.sentence.spelling.english[..]))
 
@@ -108,9 +105,8 @@ fn cards_of(visible: [Approved]) -> List<Card> {
   }
 
   var cards = Map<Text, Card>()
-  for done, approved in visible {
+  for approved in visible {
     invariant every id, card in cards { card.id == id }
-    invariant every i in 0..done { cards.has(visible[i].key.2) }
 
     (_, _, id) = approved.key
     edit card = cards.get_or_insert(id, Card { id, sentence: approved.sentence, is_public: false })

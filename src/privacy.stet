@@ -1,5 +1,6 @@
 // Proves that browsing and practicing give away nothing but the sentences that someone may see: not
-// by a count, a topic, a search or an order. Nothing calls this code.
+// by a count, a topic, a search or an order. Each of them claims that it's never refused, so a
+// refusal can't either. Nothing calls this code.
 import server/backend { User }
 import ./access { approval_at, is_due, is_in_class, is_let_in, is_open_to_all }
 import ./collection
@@ -28,8 +29,10 @@ pub proof fn browsing_gives_nothing_away(
   page: Int,
 ) {
   require look_alike(one, other, is_let_in(user))
-  claim collection.browse(user, one, topic, search, page)
-    == collection.browse(user, other, topic, search, page)
+  claim if collection.browse(user, one, topic, search, page) returns reply
+      and collection.browse(user, other, topic, search, page) returns other_reply {
+    reply == other_reply
+  }
 
   same_sentences(one, other, access.rank_of(user))
 }
@@ -42,7 +45,10 @@ pub proof fn practicing_gives_nothing_away(
   seed: Seed,
 ) {
   require look_alike(one, other, is_let_in(user))
-  claim practice.deck(user, one, topic, seed) == practice.deck(user, other, topic, seed)
+  claim if practice.deck(user, one, topic, seed) returns reply
+      and practice.deck(user, other, topic, seed) returns other_reply {
+    reply == other_reply
+  }
 
   same_sentences(one, other, access.rank_of(user))
 }

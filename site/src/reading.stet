@@ -46,27 +46,10 @@ pub fn sample_lines(sheet: Sheet) -> List<Line> {
   first_sample = sample(choices(sheet.wording, :first), choices(sheet.wording, :second))
   picks = topped_up(first_sample, left)
   lines = lines_at(sheet.lines, picks)
-  prove if is_whole {
-    every pick in left { sheet.lines.map(line => line.pick).has(pick) }
-  }
-
-  prove if is_whole {
-    every pick in first_sample { sheet.lines.map(line => line.pick).has(pick) }
-  }
-
-  prove if is_whole {
-    every pick in picks { sheet.lines.map(line => line.pick).has(pick) }
-  }
 
   prove if is_whole { lines.map(line => line.pick) == picks }
   prove if is_whole {
     every line in lines { left.has(line.pick) == is_left(line) }
-  }
-
-  prove if is_whole {
-    every pick in left {
-      0 <= pick.first < firsts and 0 <= pick.second < max(1, seconds)
-    }
   }
 
   prove if is_whole {
@@ -78,11 +61,6 @@ pub fn sample_lines(sheet: Sheet) -> List<Line> {
 
   prove if is_whole { longer == first_sample.size and longer <= lines.size }
   prove if is_whole { uses_words_of(first_sample, left) }
-  prove if is_whole { lines[..longer].map(line => line.pick) == first_sample }
-  prove if is_whole {
-    lines[..longer].count(line => not is_left(line))
-      == first_sample.count(pick => not left.has(pick))
-  }
 
   prove if is_whole {
     every pick in picks {
@@ -90,10 +68,6 @@ pub fn sample_lines(sheet: Sheet) -> List<Line> {
         any line in lines { line.pick == pick and is_left(line) }
       }
     }
-  }
-
-  prove if is_whole {
-    every line in sheet.lines { is_left(line) == left.has(line.pick) }
   }
 
   lines
