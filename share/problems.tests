@@ -43,3 +43,33 @@ test "a word is spelled all three ways, and its syllabary is really syllabary" {
   expect found(seeing([Spelling { ..dog, syllabary: "YᏟ" }]))[0].contains("“Y” isn't syllabary")
   expect found(seeing([Spelling { ..dog, english: "[2]" }]))[0].contains("Square brackets")
 }
+
+// verbatim.stet proves how a line of this shape is filled in.
+test "a line is accepted just if it's plain text around each of its blanks" {
+  pieces: List<Text> = ["[1]", "[2]", "[", "]", "1", "2", "a"]
+  var lines: List<Text> = [""]
+  for _ in 0..5 {
+    lines = lines.flat_map(line => pieces.map(piece => "{line}{piece}"))
+    for line in lines {
+      parts = line.split('[').list()
+      marks = parts[1..].map(part => Text(part.first_bytes(2))).sorted()
+      has_no_strays = line.bytes.count(byte => byte == ']') == marks.size
+      expect found(with_english(seeing([dog]), line)).is_empty()
+        == (has_no_strays and marks == ["1]"])
+      expect found(with_english(who_sees([dog], [cat]), line)).is_empty()
+        == (has_no_strays and marks == ["1]", "2]"])
+    }
+  }
+}
+
+test "no line of a word can have a square bracket" {
+  text = each("Ꭰ[", "Ꭰ]", "Ꭰ[2]")
+  word = each(
+    Spelling { ..dog, syllabary: text },
+    Spelling { ..dog, phonetics: text },
+    Spelling { ..dog, english: text },
+  )
+  for wording in [who_sees([word]), who_sees([cat], [word])] {
+    expect found(wording) is [problem] and problem.contains("Square brackets")
+  }
+}

@@ -47,6 +47,8 @@ pub fn sentences_of(wording: Wording) -> List<Sentence> {
 }
 
 pub fn sentence_for(wording: Wording, pick: Pick) -> Sentence {
+  claim result.topic == wording.topic  // verbatim.stet has the claims about its lines.
+
   spelling = Spelling {
     syllabary: filled(wording, pick, :syllabary),
     phonetics: filled(wording, pick, :phonetics),

@@ -32,6 +32,10 @@ pub fn Wording.words(self, blank: Blank) -> [Word] {
 
 // Drops the spaces that nobody can see at the ends of each field.
 pub fn Wording.trimmed(self) -> Wording {
+  claim result.topic == @topic.trim() and is_only_trimmed(result.frame, @frame)
+  claim are_only_trimmed(result.first_words, @first_words)
+  claim are_only_trimmed(result.second_words, @second_words)
+
   Wording {
     topic: @topic.trim(),
     frame: @frame.trimmed(),
@@ -45,4 +49,15 @@ pub fn Wording.trimmed(self) -> Wording {
 
 fn Spelling.trimmed(self) -> Spelling {
   Spelling { syllabary: @syllabary.trim(), phonetics: @phonetics.trim(), english: @english.trim() }
+}
+
+spec fn is_only_trimmed(saved: Spelling, typed: Spelling) -> Bool {
+  saved.syllabary == typed.syllabary.trim()
+    and saved.phonetics == typed.phonetics.trim()
+    and saved.english == typed.english.trim()
+}
+
+spec fn are_only_trimmed(saved: [Word], typed: [Word]) -> Bool {
+  saved.size == typed.size
+    and every i, word in saved { is_only_trimmed(word.spelling, typed[i].spelling) }
 }
