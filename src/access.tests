@@ -110,6 +110,9 @@ fn set_up_users(name: Str) -> Customer {
   }
 
   (learner, _) = invited("learner-{name}", :learner)
+
+  // A call that only works once isn't tried as someone who still has calls to make here.
+  (idle_apprentice, _) = invited("idle-{name}", :apprentice)
   (leaver, leaver_id) = invited("left-{name}", :elder)
   wording = Wording { ..seeing(), topic: "Topic of {name}" }
   _ = leaver.send(Server.patterns.add(wording))
@@ -127,7 +130,7 @@ fn set_up_users(name: Str) -> Customer {
   team.elder.send(Server.hand_backs.hand_back(Seen.of(team.sheet(id).version), note))
   Customer {
     people: [user],
-    staff: [copy team.elder, copy admin, copy team.apprentice, copy learner],
+    staff: [copy team.elder, copy admin, copy team.apprentice, copy idle_apprentice, copy learner],
     staff_only: [
       "/_calls/people/*", "/_calls/patterns/*", "/_calls/review/*", "/_calls/approvals/*",
       "/_calls/rejections/*", "/_calls/hand_backs/*",
@@ -136,6 +139,7 @@ fn set_up_users(name: Str) -> Customer {
       (signed_out, "/_calls/account/change_password"),
       (learner, not_for_learners),
       (team.apprentice, not_for_apprentices),
+      (idle_apprentice, not_for_apprentices),
     ],
     leavers: [(leaver, admin.new_call(Server.people.set_disabled(leaver_id, true)))],
   }

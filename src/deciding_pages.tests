@@ -6,7 +6,9 @@ import ./account { signed_in }
 import ./collection { browsed }
 import ./main { play }
 import ./pattern_pages { badges_of, sample_of, tally_of }
+import ./people { invited }
 import ./team { Team }
+import ./rejections
 
 with scenarios, test_tabs
 
@@ -157,6 +159,23 @@ test "nothing is approved if a word is added while she's confirming, or her answ
     wait(10s)
     expect team.standings(id) == [:waiting, :waiting, :waiting]
     expect tab.is_visible("This pattern was edited while you were reading it.")
+  })
+}
+
+test "nothing is approved if two sentences trade standings while her answer is on its way" {
+  play(() => {
+    (team, (ola, _)) = (Team(), invited("Ola", :elder))
+    id = team.add(seeing([dog, cat, bear]))
+    team.reject(id, 0)
+    tab = ola.open_tab("/patterns/{id}")
+    tab.click("Approve all for the public")
+    tab.set_network(:late_request(2s))
+    tab.click("Yes, approve")
+    team.elder.send(Server.rejections.take_back(team.rejection(id, 0)))
+    team.reject(id, 1)
+    wait(10s)
+    expect badges_of(tab) == ["Waiting", "Rejected", "Waiting"] and browsed(anonymous()).is_empty()
+    expect tab.has_text(css("body"), "This has changed since you saw it.")
   })
 }
 
