@@ -38,6 +38,7 @@ The brief is silent on these. Each has the answer that shows less, until the own
 - An approval is for one pattern. A copy of that pattern waits for its own.
 - Approving a whole pattern for class takes its public sentences back into class.
 - Approving a whole pattern for the public opens what was approved for class with that pattern. It doesn't open a text that was kept for class by itself or with another pattern, even if that approval has since been undone or its pattern deleted.
+- If a text was kept for class by itself, its class sentences stay in class when their whole pattern is approved for the public, even once another translation is opened.
 - If a sentence of the sample is rejected, others are added so that its words are still shown.
 - If a pattern is edited while an elder has it open, she has to say that she'll read it again before she can decide.
 - A decision on a whole pattern is refused if any of its sentences stands differently than on her screen, or has been kept for class or let out elsewhere since.

@@ -10,7 +10,7 @@ import ./effects {
   approves_just, are_texts_approved, ends_just, holds_follow, keeps_texts, sets_just,
 }
 import ./ids { ApprovalKey }
-import ./review { Entry, Sheet, Version, holders_at, is_current, is_current_entry }
+import ./review { Entry, Mark, Sheet, Version, holders_at, is_current, is_current_entry }
 import ./state { Approval, Holder, State }
 
 const changed = "This has changed since you saw it. Please look again before you decide."
@@ -23,7 +23,7 @@ export mutation approve_pattern(
   seen: Seen<Version>,
   audience: Audience,
 ) {
-  spec chosen = not_rejected(seen.value)
+  spec chosen = sentences_to_approve(seen.value, audience)
   claim succeeds == (is_elder(tx.role) and is_current(old db, seen.value))
   claim if succeeds {
     approves_just(old db, db, tx, seen.value.id, chosen, audience)
@@ -32,6 +32,13 @@ export mutation approve_pattern(
   // It sets or ends this pattern's own hold on each of those texts, and leaves every other hold.
   claim if succeeds {
     sets_just(old db, db, Holder.pattern(seen.value.id), texts_of(chosen), audience is :classroom)
+  }
+
+  // It never makes a public approval of one that she gave for class by itself.
+  claim if succeeds {
+    every key: ApprovalKey {
+      if is_kept_singly(old db, key) { approval_at(db, key)?.audience == some(:classroom) }
+    }
   }
 
   claim if succeeds { holds_follow(old db, db, tx) }
@@ -44,7 +51,13 @@ export mutation approve_pattern(
   sheet = review.sheet_of(db, access.insider(tx.role), seen.value.id)
   seen.check_unchanged(sheet.version, message: changed)
 
-  sentences = not_rejected(sheet.version)
+  sentences = sentences_to_approve(sheet.version, audience)
+  prove if audience is :everyone {
+    every sentence in sentences {
+      not is_kept_singly(db, ids.approval_key(sheet.version.id, sentence))
+    }
+  }
+
   text_ids = save_approvals(edit db, tx, sheet.version.id, sentences, audience)
   set_holds(edit db, Holder.pattern(sheet.version.id), text_ids, is_held: audience is :classroom)
   db.hand_backs.remove(sheet.version.id)
@@ -116,20 +129,35 @@ export mutation withdraw(edit db: State, edit tx: Tx, pattern_id: Text, seen: Se
   }
 }
 
-// The sentences that were on her screen, apart from those that it showed as rejected.
-fn not_rejected(version: Version) -> List<Sentence> {
+// Leaves out what her screen showed as rejected. A sentence that she kept for class by itself keeps
+// that approval too, or it would go public later, when another translation of its text was opened.
+fn sentences_to_approve(version: Version, audience: Audience) -> List<Sentence> {
   claim every sentence in result {
     any mark in version.marks {
-      mark.standing is not :rejected and sentence == sentence_for(version.wording, mark.pick)
+      is_taken_in(mark, audience) and sentence == sentence_for(version.wording, mark.pick)
     }
   }
 
   claim every mark in version.marks {
-    mark.standing is :rejected or result.has(sentence_for(version.wording, mark.pick))
+    if is_taken_in(mark, audience) { result.has(sentence_for(version.wording, mark.pick)) }
   }
 
-  left = version.marks.filter(mark => mark.standing is not :rejected)
+  left = version.marks.filter(mark => match mark.standing {
+    :rejected => false
+    :for_class => audience is :classroom or not mark.is_held_by_itself
+    :waiting | :for_public => true
+  })
+
   left.map(mark => sentence_for(version.wording, mark.pick))
+}
+
+spec fn is_kept_singly(db: State, key: ApprovalKey) -> Bool {
+  approval_at(db, key)?.audience == some(:classroom) and holders_at(db, key.0).has(:by_itself)
+}
+
+spec fn is_taken_in(mark: Mark, audience: Audience) -> Bool {
+  is_kept_in_class = mark.standing is :for_class and mark.is_held_by_itself
+  mark.standing is not :rejected and not (audience is :everyone and is_kept_in_class)
 }
 
 // Refuses unless the pattern still makes each sentence that she saw, and it stands as it did.

@@ -1,6 +1,7 @@
 import server/scenarios { anonymous }
 import ../share/examples { bear, cat, dog, seeing, who_sees }
 import ./account { signed_in }
+import ./collection { browsed }
 import ./main { play }
 import ./people { invited }
 import ./team { Team }
@@ -50,6 +51,18 @@ test "a text that one pattern has for class isn't public in another" with scenar
     team.approve(second, 0, :everyone)
     expect team.standings(second) == [:for_public, :for_public]
     expect team.standings(first) == [:for_class, :for_class]
+  })
+}
+
+test "a sentence that she kept for class stays there when another translation is opened"
+    with scenarios {
+  play(() => {
+    team = Team()
+    (first, second) = (team.add(seeing()), team.add(who_sees([dog])))
+    team.approve(first, 0, :classroom)
+    team.approve_pattern(first, :everyone)
+    team.approve(second, 0, :everyone)
+    expect browsed(anonymous()) == ["I see a cat.", "I see the dog."]
   })
 }
 

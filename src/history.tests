@@ -215,8 +215,9 @@ fn chosen<T: Copy>(all: [T], action: Action) -> List<T> {
 fn should_accept(now: Record, seen: Record, pattern: Int, step: Step) -> Bool {
   (written, role) = (now.patterns[pattern], step.person.role)
   may_edit = role is :elder | :coordinator or written.author == step.person.name
-  is_all_as_seen =
-    written == seen.patterns[pattern] and now.overview(pattern) == seen.overview(pattern)
+  is_all_as_seen = written == seen.patterns[pattern]
+    and now.overview(pattern) == seen.overview(pattern)
+    and now.kept_singly(pattern) == seen.kept_singly(pattern)
   sentences = chosen(seen.sentences(pattern), step.action)
   are_as_seen = written.wording is not none and sentences.all(sentence => {
     now.sentences(pattern).has(sentence)
@@ -245,7 +246,16 @@ fn write_down(edit record: Record, seen: Record, pattern: Int, action: Action) {
   match action {
     :write(frame, has_dog, has_cat) => record.rewrite(pattern, wording_for(frame, has_dog, has_cat))
     :delete => record.rewrite(pattern, none)
-    :approve_all(audience) => record.note(pattern, left, :approved(audience, true))
+    :approve_all(audience) => {
+      staying = seen.kept_singly(pattern).filter(
+        sentence => audience is :everyone and seen.standing(pattern, sentence) is :for_class
+      )
+      record.note(
+        pattern,
+        left.filter(sentence => not staying.has(sentence)),
+        :approved(audience, true),
+      )
+    }
     :approve(_, audience) => record.note(pattern, sentences, :approved(audience, false))
     :withdraw(_) => record.note(pattern, sentences, :ended)
     :reject(_) => record.note(pattern, sentences, :rejected)

@@ -109,6 +109,11 @@ pub fn Record.overview(self, pattern: Int) -> List<(Sentence, Standing, Bool)> {
   )
 }
 
+// The sentences whose text is kept for class by itself, and not with a whole pattern.
+pub fn Record.kept_singly(self, pattern: Int) -> List<Sentence> {
+  @sentences(pattern).filter(sentence => @holders(sentence).has(none))
+}
+
 pub fn Record.shown(self, is_in_class: Bool) -> Set<Sentence> {
   var shown = Set<Sentence>()
   for pattern in 0..@patterns.size {
