@@ -2,11 +2,23 @@
 import codec
 import sha256
 import ../share/sentences { Sentence }
-import ../share/syllabary
+import ../share/syllabary { letters_in }
 
 // Is the same for every sentence that has this Cherokee text, wherever it came from.
 pub fn text_id(sentence: Sentence) -> Text {
   hash(syllabary.letters_of(sentence.spelling.syllabary))
+}
+
+// No spacing, punctuation, tone mark, case, topic, phonetics or English makes another text.
+pub proof fn same_letters_are_same_text(one: Sentence, other: Sentence) {
+  require letters_in(utf8_chars(one.spelling.syllabary))
+    == letters_in(utf8_chars(other.spelling.syllabary))
+  claim if text_id(one) returns id and text_id(other) returns other_id { id == other_id }
+
+  if syllabary.letters_of(one.spelling.syllabary) returns letters
+      and syllabary.letters_of(other.spelling.syllabary) returns other_letters {
+    utf8_back(letters, other_letters)
+  }
 }
 
 // The text comes first, so that a rejection can find its approvals in every pattern.
