@@ -74,7 +74,8 @@ def add_approved(elder, new_wording, audience):
 
 
 def check():
-    elder = invite_elder(eventually(lambda: sign_in("admin@example.com")))
+    coordinator = eventually(lambda: sign_in("admin@example.com"))
+    elder = invite_elder(coordinator)
     for number in range(PATTERNS):
         add_approved(elder, wording(number, 16, 6), "everyone" if number % 2 else "classroom")
 
@@ -95,6 +96,10 @@ def check():
     timed(elder, "approvals/approve", pattern_id=largest, seen=entries, audience="classroom")
     timed(elder, "rejections/reject", sentences=[it["sentence"] for it in entries], reason="Ꮳ" * 500)
     assert len(call(elder, "rejections/list")) == 144
+
+    # The rules look at each approval that goes, unless it's an elder who deletes its pattern.
+    deleted = add_approved(elder, wording(PATTERNS + 1, 160, 60), "everyone")
+    timed(coordinator, "patterns/delete", seen=call(elder, "review/sheet", id=deleted)["version"])
     assert call(elder, "collection/browse", **everything)["total"] == PATTERNS * 144
 
 
