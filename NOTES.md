@@ -20,7 +20,7 @@ The brief is silent on these. Each has the answer that shows less, until the own
 | Coordinator | The same, and everyone's email address | Lets people in and gives roles. Writes, edits or deletes any pattern. Can't approve or reject |
 
 ### The rules
-1. Only an elder approves or rejects anything, or takes a rejection back.
+1. Only an elder approves or rejects anything, or takes an approval or a rejection back.
 2. Learners and visitors see no sentence that an elder hasn't approved.
 3. A rejected sentence stays out, whichever pattern makes it, whenever that was written, and whatever has been approved before or since.
 4. An approval never extends to words added after she looked. It's for the exact syllabary, phonetics, English and topic that the pattern had on her screen.
@@ -41,7 +41,7 @@ The brief is silent on these. Each has the answer that shows less, until the own
 - If a text was kept for class by itself, its class sentences stay in class when their whole pattern is approved for the public, even once another translation is opened.
 - If a sentence of the sample is rejected, others are added so that its words are still shown.
 - If a pattern is edited while an elder has it open, she has to say that she'll read it again before she can decide.
-- A decision on a whole pattern is refused if any of its sentences stands differently than on her screen, or has been kept for class or let out elsewhere since.
+- A decision on a whole pattern is refused if any of its sentences stands differently than on her screen, or has been kept for class or let out elsewhere since. So is deleting it.
 - Handing a pattern back rejects nothing. It leaves the waiting list until it's edited, and the note goes when the whole pattern is approved.
 - Deleting a pattern takes its sentences from learners. Its rejections stay.
 - Learners and visitors aren't told who wrote or approved a sentence.
