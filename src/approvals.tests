@@ -60,9 +60,28 @@ test "a sentence that she kept for class stays there when another translation is
     team = Team()
     (first, second) = (team.add(seeing()), team.add(who_sees([dog])))
     team.approve(first, 0, :classroom)
+    if each(false, true) {
+      team.elder.send(Server.approvals.withdraw(first, team.seen(first, 0)))
+    }
+
     team.approve_pattern(first, :everyone)
     team.approve(second, 0, :everyone)
     expect browsed(anonymous()) == ["I see a cat.", "I see the dog."]
+    expect team.standings(first) == [:for_class, :for_public]
+  })
+}
+
+test "a sentence that stayed in class with its pattern isn't opened along with another pattern"
+    with scenarios {
+  play(() => {
+    (team, (ola, _)) = (Team(), invited("Ola", :elder))
+    (first, second) = (team.add(seeing()), team.add(who_sees([dog])))
+    for id in [copy first, copy second] { team.approve_pattern(id, :classroom) }
+    team.approve_pattern(first, :everyone)
+    ola.send(Server.approvals.approve_pattern(Seen.of(team.sheet(second).version), :everyone))
+    expect browsed(anonymous()) == ["I see a cat.", "I see the dog.", "You see the dog."]
+    expect team.standings(first) == [:for_class, :for_public]
+    expect team.sheet(first).lines[0].decided_by == "Edna"
   })
 }
 
