@@ -7,7 +7,7 @@ import ../share/sentences { Sentence, sentence_for }
 import ../share/standing { Audience }
 import ./access { approval_at, is_elder, makes }
 import ./effects {
-  approves_just, are_texts_approved, ends_just, holds_follow, keeps_texts, sets_just,
+  approves_just, are_texts_approved, ends_just, holds_follow, keeps_texts, opens_only, sets_just,
 }
 import ./ids { ApprovalKey }
 import ./review { Entry, Mark, Sheet, Version, holders_at, is_current, is_current_entry }
@@ -28,6 +28,8 @@ export mutation approve_pattern(
   claim if succeeds {
     approves_just(old db, db, tx, seen.value.id, chosen, audience)
   }
+
+  claim if succeeds { opens_only(old db, db, seen.value.id, chosen) }
 
   // It sets or ends this pattern's own hold on each of those texts, and leaves every other hold.
   claim if succeeds {
@@ -83,6 +85,7 @@ export mutation approve(
   }
 
   claim if succeeds { approves_just(old db, db, tx, pattern_id, chosen, audience) }
+  claim if succeeds { opens_only(old db, db, pattern_id, chosen) }
 
   claim if succeeds and audience is :classroom {
     sets_just(old db, db, :by_itself, texts_of(chosen), true)

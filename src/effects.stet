@@ -2,7 +2,7 @@
 import server/backend { Tx }
 import ../share/sentences { Sentence }
 import ../share/standing { Audience }
-import ./access { approval_at }
+import ./access { approval_at, is_open_to_all }
 import ./ids { ApprovalKey }
 import ./review { holders_at }
 import ./state { Holder, State }
@@ -107,6 +107,17 @@ pub spec fn holds_follow(before: State, after: State, tx: Tx) -> Bool {
         after.holds.has(text_id)
           and every holder in holders { holders_at(after, text_id).has(holder) }
       }
+  }
+}
+
+// Visitors get no sentence that they didn't before, apart from these of this pattern.
+pub spec fn opens_only(before: State, after: State, pattern_id: Str, chosen: [Sentence]) -> Bool {
+  every key: ApprovalKey {
+    if is_open_to_all(after, key) and not is_open_to_all(before, key) {
+      key.1 == pattern_id
+        and approval_at(after, key) is some(approval)
+        and chosen.has(approval.sentence)
+    }
   }
 }
 

@@ -54,16 +54,25 @@ fn filled_in(line: Str, first: Str, second: Str) -> Text {
 
 pub fn Record.standing(self, pattern: Int, sentence: Sentence) -> Standing {
   if @rejection(sentence) is not none { return :rejected }
-  latest = @history.last_where(event => {
+  latest = @history.find_last_where(event => {
     (event.pattern == pattern and event.sentence == sentence)
       or (event.outcome is :rejected and is_same_text(event.sentence, sentence))
   })
 
-  match latest?.outcome {
-    some(:approved(:everyone, _)) if @holders(sentence).is_empty() => :for_public
-    some(:approved(_, _)) => :for_class
+  time = latest else return :waiting
+  match @history[time].outcome {
+    :approved(:everyone, _) if not @was_kept_since(time, sentence) => :for_public
+    :approved(_, _) => :for_class
     else => :waiting
   }
+}
+
+// Whether this text has been kept for class at any moment after that event.
+fn Record.was_kept_since(self, time: Int, sentence: Sentence) -> Bool {
+  not Record { history: @history[..time + 1] }.holders(sentence).is_empty()
+    or @history[time + 1..].any(later => {
+      later.outcome is :approved(:classroom, _) and is_same_text(later.sentence, sentence)
+    })
 }
 
 // When the rejection that keeps this text out was made.

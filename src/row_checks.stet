@@ -56,6 +56,26 @@ fn has_just_opened(db: State, tx: Tx, text_id: Str) -> Bool {
   })
 }
 
+pub inline fn holds_release_nothing_else(before: State, after: State, tx: Tx) -> Bool {
+  after.holds.all_changes(before.holds, (text_id, old_row, new_row) => {
+    old_row is none or new_row is not none or has_no_earlier_opening(after, tx, text_id)
+  })
+}
+
+fn has_no_earlier_opening(db: State, tx: Tx, text_id: Str) -> Bool {
+  claim result == every key: ApprovalKey {
+    if key.0 == text_id and approval_at(db, key) is some(approval) {
+      approval.audience is :classroom or approval.given_at == tx.now
+    }
+  }
+
+  db.approvals.keys_in(:under(text_id)).all(key => {
+    row = db.approvals.get(key) else return true
+    approval = inside(row)
+    approval.audience is :classroom or approval.given_at == tx.now
+  })
+}
+
 // A new pattern is left to `approvals_are_current`, since all of its approvals are new.
 pub inline fn edits_leave_no_approvals(before: State, after: State) -> Bool {
   after.patterns.all_changes(before.patterns, (id, old_row, _) => {

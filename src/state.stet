@@ -147,6 +147,11 @@ pub State is saved_state.Stored {
       tx.keeps_rule("a hold only ends as an elder approves its text for the public", are_opened)
     proved require kept_opened
 
+    are_chosen = row_checks.holds_release_nothing_else(before, after, tx)
+    kept_chosen =
+      tx.keeps_rule("the end of a hold only opens the sentences that she's approving", are_chosen)
+    proved require kept_chosen
+
     none_left_over = row_checks.edits_leave_no_approvals(before, after)
     kept_none_left =
       tx.keeps_rule("an approval ends when its sentence leaves the pattern", none_left_over)

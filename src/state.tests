@@ -126,6 +126,20 @@ test "an earlier approval for the public doesn't let a hold end" {
   expect tx.broken_rule is not none
 }
 
+test "the end of a hold only opens the sentences that she's approving" {
+  var before = State {}
+  for id in ["1", "2"] { before.patterns.insert(id, pattern_by("ann")) }
+  earlier = each(Audience.classroom, Audience.everyone)
+  approve(edit before, "edna", sees_dog, earlier, pattern_id: "2")
+  before.holds.insert(ids.text_id(sees_dog), [:by_itself])
+  var after = copy before, tx = saved_state.fake_tx("edna", Moment.epoch() + 1s, Role.elder.rank())
+  opening = Approval { sentence: sees_dog, audience: :everyone, given_at: tx.now }
+  after.approvals.put(ids.approval_key("1", sees_dog), Private("edna", opening))
+  end_hold(edit after, false)
+  saved_state.run_rules(before, after, edit tx)
+  expect (tx.broken_rule is none) == (earlier is :classroom)
+}
+
 test "only an elder rejects, or takes a rejection back" {
   role = each(Role.apprentice, Role.elder, Role.coordinator)
   expect is_allowed("ann", role, db => reject(edit db, "ann", sees_cat)) == (role is :elder)
