@@ -5,7 +5,7 @@ The brief is silent on these. Each has the answer that shows less, until the own
 
 - **What is "the same text"?** We take it to be the same syllabary letters in the same order, whatever the spacing, punctuation, tone marks, case, phonetics or English. So a sentence that was rejected only for its translation stays out once that's corrected, until an elder takes the rejection back. For such a slip she can hand the pattern back instead.
 - **Is a rejection forever?** We let an elder take one back, since a slip of the finger would otherwise ban a good sentence for good. Its sentences then wait for a new approval. Nobody else can.
-- **What if one text is approved for class in one place, and for the public in another?** Class wins, until an elder opens that very sentence to the public.
+- **What if one text is approved for class in one place, and for the public in another?** Class wins, until an elder opens that very sentence to the public. So a public sentence that went into class because its text was kept there in another pattern doesn't come back when that pattern is opened. She has to open it again. The alternative is that it comes back by itself, while its badge said "Class only".
 - **Does rejecting a whole pattern reject its sentences in other patterns too?** Yes, all those that it made when she looked.
 
 ## Rules that must always hold
@@ -37,6 +37,7 @@ The brief is silent on these. Each has the answer that shows less, until the own
 - Editing a pattern keeps the approvals of the sentences that haven't changed. A word that's removed and put back waits again, and so does everything if the topic or the sentence changes.
 - An approval is for one pattern. A copy of that pattern waits for its own.
 - Approving a whole pattern for class takes its public sentences back into class.
+- Opening a sentence never opens another that has the same text.
 - Approving a whole pattern for the public opens what was approved for class with that pattern. It doesn't open a text that was kept for class by itself or with another pattern, even if that approval has since been undone or its pattern deleted.
 - If a text was kept for class by itself, its class sentences stay in class when their whole pattern is approved for the public, even once another translation is opened.
 - If a sentence of the sample is rejected, others are added so that its words are still shown.

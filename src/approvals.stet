@@ -5,9 +5,10 @@ import server/backend { Tx }
 import server/private_rows { Private }
 import ../share/sentences { Sentence, sentence_for }
 import ../share/standing { Audience }
-import ./access { approval_at, is_elder, makes }
+import ./access { Insider, approval_at, is_elder, makes }
 import ./effects {
   approves_just, are_texts_approved, ends_just, holds_follow, keeps_texts, opens_only, sets_just,
+  stays_in_class,
 }
 import ./ids { ApprovalKey }
 import ./review { Entry, Mark, Sheet, Version, holders_at, is_current, is_current_entry }
@@ -29,7 +30,7 @@ export mutation approve_pattern(
     approves_just(old db, db, tx, seen.value.id, chosen, audience)
   }
 
-  claim if succeeds { opens_only(old db, db, seen.value.id, chosen) }
+  claim if succeeds { opens_only(old db, db, tx, seen.value.id, chosen) }
 
   // It sets or ends this pattern's own hold on each of those texts, and leaves every other hold.
   claim if succeeds {
@@ -50,7 +51,8 @@ export mutation approve_pattern(
   }
 
   access.permit(tx.role, :decide)
-  sheet = review.sheet_of(db, access.insider(tx.role), seen.value.id)
+  insider = access.insider(tx.role)
+  sheet = review.sheet_of(db, insider, seen.value.id)
   seen.check_unchanged(sheet.version, message: changed)
 
   sentences = sentences_to_approve(sheet.version, audience)
@@ -60,6 +62,7 @@ export mutation approve_pattern(
     }
   }
 
+  keep_held_in_class(edit db, insider, texts_of(sentences))
   text_ids = save_approvals(edit db, tx, sheet.version.id, sentences, audience)
   set_holds(edit db, Holder.pattern(sheet.version.id), text_ids, is_held: audience is :classroom)
   db.hand_backs.remove(sheet.version.id)
@@ -85,7 +88,7 @@ export mutation approve(
   }
 
   claim if succeeds { approves_just(old db, db, tx, pattern_id, chosen, audience) }
-  claim if succeeds { opens_only(old db, db, pattern_id, chosen) }
+  claim if succeeds { opens_only(old db, db, tx, pattern_id, chosen) }
 
   claim if succeeds and audience is :classroom {
     sets_just(old db, db, :by_itself, texts_of(chosen), true)
@@ -96,8 +99,9 @@ export mutation approve(
   claim identical(db.rejections, old db.rejections)
 
   access.permit(tx.role, :decide)
-  sheet = review.sheet_of(db, access.insider(tx.role), pattern_id)
-  sentences = unchanged_sentences(sheet, seen)
+  insider = access.insider(tx.role)
+  sentences = unchanged_sentences(review.sheet_of(db, insider, pattern_id), seen)
+  keep_held_in_class(edit db, insider, texts_of(sentences))
   text_ids = save_approvals(edit db, tx, pattern_id, sentences, audience)
   match audience {
     :classroom => set_holds(edit db, :by_itself, text_ids)
@@ -177,6 +181,53 @@ spec fn are_on(sheet: Sheet, entries: [Entry]) -> Bool {
   every entry in entries {
     any line in sheet.lines { line.entry == entry }
   }
+}
+
+// While a text is held, even its public approvals stand as "Class only". This saves them as that,
+// so that they don't go public with another sentence when the hold ends.
+fn keep_held_in_class(edit db: State, insider: Insider, text_ids: [Text]) {
+  claim every key: ApprovalKey {
+    identical(db.approvals.row(key), (old db).approvals.row(key)) or stays_in_class(old db, db, key)
+  }
+
+  claim every key: ApprovalKey {
+    if text_ids.has(key.0) and db.holds.has(key.0) {
+      approval_at(db, key)?.audience != some(:everyone)
+    }
+  }
+
+  keys = held_approvals(db, text_ids)
+  for done, key in keys {
+    invariant every other: ApprovalKey {
+      identical(db.approvals.row(other), (old db).approvals.row(other))
+        or stays_in_class(old db, db, other)
+    }
+
+    invariant every other in keys[..done] { approval_at(db, other)?.audience != some(:everyone) }
+
+    row = db.approvals.get(key) else panic("its key was just listed")
+    approval = insider.open(row)
+    if approval.audience is :classroom { continue }
+    db.approvals.put(key, Private(row.owner, Approval { ..approval, audience: :classroom }))
+  }
+}
+
+fn held_approvals(db: State, text_ids: [Text]) -> List<ApprovalKey> {
+  claim every key: ApprovalKey {
+    result.has(key) == (db.approvals.has(key) and text_ids.has(key.0) and db.holds.has(key.0))
+  }
+
+  var keys = List<ApprovalKey>()
+  for done, text_id in text_ids {
+    invariant every key: ApprovalKey {
+      keys.has(key)
+        == (db.approvals.has(key) and text_ids[..done].has(key.0) and db.holds.has(key.0))
+    }
+
+    if db.holds.has(text_id) { keys.append(db.approvals.keys_in(:under(text_id))) }
+  }
+
+  keys
 }
 
 // Returns the ids of their texts.

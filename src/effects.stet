@@ -5,10 +5,10 @@ import ../share/standing { Audience }
 import ./access { approval_at, is_open_to_all }
 import ./ids { ApprovalKey }
 import ./review { holders_at }
-import ./state { Holder, State }
+import ./state { Approval, Holder, State }
 
-// Each of these sentences now has her approval for this audience, and no other approval has
-// changed.
+// Each of these sentences now has her approval for this audience. No other approval has changed,
+// unless it's to stay in class.
 pub spec fn approves_just(
   before: State,
   after: State,
@@ -26,6 +26,7 @@ pub spec fn approves_just(
 
   are_all_saved and every key: ApprovalKey {
     identical(after.approvals.row(key), before.approvals.row(key))
+      or stays_in_class(before, after, key)
       or (approval_at(after, key) is some(approval)
         and sentences.has(approval.sentence)
         and key.1 == pattern_id
@@ -34,7 +35,16 @@ pub spec fn approves_just(
   }
 }
 
-// The same, in terms of the sentences' texts.
+// A public approval of a text that was held has become one for class, and is otherwise as it was.
+pub spec fn stays_in_class(before: State, after: State, key: ApprovalKey) -> Bool {
+  before.holds.has(key.0)
+    and after.approvals.row(key)?.owner == before.approvals.row(key)?.owner
+    and approval_at(before, key) is some(approval)
+    and approval.audience is :everyone
+    and approval_at(after, key) == some(Approval { ..approval, audience: :classroom })
+}
+
+// Each of these texts now has her approval for this audience, and so does any that has changed.
 pub spec fn are_texts_approved(
   before: State,
   after: State,
@@ -99,6 +109,7 @@ pub spec fn holds_follow(before: State, after: State, tx: Tx) -> Bool {
     identical(after.approvals.row(key), before.approvals.row(key))
       or approval_at(after, key)?.audience == some(:everyone)
       or after.holds.has(key.0)
+      or stays_in_class(before, after, key)
   }
 
   are_held and every text_id: Text {
@@ -110,13 +121,20 @@ pub spec fn holds_follow(before: State, after: State, tx: Tx) -> Bool {
   }
 }
 
-// Visitors get no sentence that they didn't before, apart from these of this pattern.
-pub spec fn opens_only(before: State, after: State, pattern_id: Str, chosen: [Sentence]) -> Bool {
+// Visitors get no sentence that they didn't before, apart from these, which she has just approved.
+pub spec fn opens_only(
+  before: State,
+  after: State,
+  tx: Tx,
+  pattern_id: Str,
+  chosen: [Sentence],
+) -> Bool {
   every key: ApprovalKey {
     if is_open_to_all(after, key) and not is_open_to_all(before, key) {
       key.1 == pattern_id
         and approval_at(after, key) is some(approval)
         and chosen.has(approval.sentence)
+        and approval.given_at == tx.now
     }
   }
 }

@@ -7,7 +7,7 @@ import ../share/sentences { Sentence, sentences_of }
 import ./access { approval_at }
 import ./effects { is_approved_now }
 import ./ids { ApprovalKey }
-import ./state { State }
+import ./state { Approval, State }
 
 pub inline fn patterns_are_sound(before: State, after: State) -> Bool {
   after.patterns.all_changes(before.patterns, (_, _, new_row) => {
@@ -17,24 +17,39 @@ pub inline fn patterns_are_sound(before: State, after: State) -> Bool {
 }
 
 pub inline fn approvals_are_current(before: State, after: State) -> Bool {
-  after.approvals.all_changes(before.approvals, (key, _, new_row) => {
+  after.approvals.all_changes(before.approvals, (key, old_row, new_row) => {
     row = new_row else return true
-    made_by(after, key.1).has(inside(row).sentence)
+    has_same_sentence(old_row, row) or made_by(after, key.1).has(inside(row).sentence)
   })
 }
 
 pub inline fn approvals_are_filed(before: State, after: State) -> Bool {
-  after.approvals.all_changes(before.approvals, (key, _, new_row) => {
+  after.approvals.all_changes(before.approvals, (key, old_row, new_row) => {
     row = new_row else return true
-    key == ids.approval_key(key.1, inside(row).sentence)
+    has_same_sentence(old_row, row) or key == ids.approval_key(key.1, inside(row).sentence)
   })
+}
+
+// If so, its sentence was checked when the earlier row was saved.
+fn has_same_sentence(old_row: Private<Approval>?, row: Private<Approval>) -> Bool {
+  old_row is some(earlier) and inside(earlier).sentence == inside(row).sentence
 }
 
 pub inline fn class_approvals_are_held(before: State, after: State) -> Bool {
   after.approvals.all_changes(before.approvals, (key, _, new_row) => {
     row = new_row else return true
-    inside(row).audience is :everyone or after.holds.has(key.0)
+    inside(row).audience is :everyone
+      or after.holds.has(key.0)
+      or only_stays_in_class(before, key, row)
   })
+}
+
+// Whether this row is the earlier one, saved as the "Class only" that a hold already made it.
+pub fn only_stays_in_class(before: State, key: ApprovalKey, row: Private<Approval>) -> Bool {
+  old_row = before.approvals.get(key) else return false
+  before.holds.has(key.0)
+    and row.owner == old_row.owner
+    and inside(row) == Approval { ..inside(old_row), audience: :classroom }
 }
 
 pub inline fn holds_end_by_approval(before: State, after: State, tx: Tx) -> Bool {

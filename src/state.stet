@@ -105,8 +105,10 @@ pub State is saved_state.Stored {
     proved require kept_by_author
 
     // Others may remove an approval, as they do by removing its word.
-    by_elder = approvals.all_changes(before.approvals, (_, _, new_row) => {
-      new_row is none or (role is :elder and new_row?.owner == tx.user_id)
+    by_elder = approvals.all_changes(before.approvals, (key, _, new_row) => {
+      row = new_row else return true
+      role is :elder
+        and (row.owner == tx.user_id or row_checks.only_stays_in_class(before, key, row))
     })
 
     kept_by_elder = tx.keeps_rule("only an elder approves, and only in her own name", by_elder)
@@ -169,8 +171,8 @@ pub State is saved_state.Stored {
   fn invariants(before: State, after: State, edit checks: saved_state.Checks) {
     State { approvals, rejections, .. } = after
 
-    stays_out = approvals.all_changes(before.approvals, ((text_id, _, _), _, new_row) => {
-      new_row is none or not rejections.has(text_id)
+    stays_out = approvals.all_changes(before.approvals, ((text_id, _, _), old_row, new_row) => {
+      new_row is none or old_row is not none or not rejections.has(text_id)
     })
 
     kept_out = checks.keeps_rule("a rejected text can't be approved, in any pattern", stays_out)

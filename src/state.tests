@@ -140,6 +140,19 @@ test "the end of a hold only opens the sentences that she's approving" {
   expect (tx.broken_rule is none) == (earlier is :classroom)
 }
 
+test "another's approval can only be changed to the \"Class only\" that a hold had made it" {
+  (role, is_held, owner) =
+    (each(Role.elder, Role.coordinator), each(true, false), each("edna", "mae"))
+  var before = State {}
+  before.patterns.insert("1", pattern_by("ann"))
+  approve(edit before, "edna", sees_dog, :everyone)
+  if is_held { before.holds.insert(ids.text_id(sees_dog), [:pattern("2")]) }
+  var after = copy before, tx = saved_state.fake_tx("ola", Moment.epoch(), role.rank())
+  approve(edit after, owner, sees_dog, :classroom)
+  saved_state.run_rules(before, after, edit tx)
+  expect (tx.broken_rule is none) == (role is :elder and is_held and owner == "edna")
+}
+
 test "only an elder rejects, or takes a rejection back" {
   role = each(Role.apprentice, Role.elder, Role.coordinator)
   expect is_allowed("ann", role, db => reject(edit db, "ann", sees_cat)) == (role is :elder)
