@@ -71,6 +71,20 @@ test "a sentence that she kept for class stays there when another translation is
   })
 }
 
+test "a sentence that she kept for class stays there if another translation was opened first"
+    with scenarios {
+  play(() => {
+    team = Team()
+    (first, second) = (team.add(seeing()), team.add(who_sees([dog])))
+    team.approve(first, 0, :classroom)
+    team.approve(second, 0, :everyone)
+    team.approve_pattern(first, :everyone)
+    expect browsed(anonymous()) == ["I see a cat.", "I see the dog."]
+    team.approve(first, 0, :everyone)
+    expect team.standings(first) == [:for_public, :for_public]
+  })
+}
+
 test "a sentence that stayed in class with its pattern isn't opened along with another pattern"
     with scenarios {
   play(() => {
