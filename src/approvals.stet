@@ -5,7 +5,7 @@ import server/backend { Tx }
 import server/private_rows { Private }
 import ../share/sentences { Sentence, sentence_for }
 import ../share/standing { Audience }
-import ./access { Insider, approval_at, is_elder, makes }
+import ./access { Insider, approval_at, is_elder, is_open_to_all, makes }
 import ./effects {
   approves_just, are_texts_approved, ends_just, holds_follow, keeps_texts, opens_only, sets_just,
   stays_in_class,
@@ -35,6 +35,16 @@ export mutation approve_pattern(
   // It sets or ends this pattern's own hold on each of those texts, and leaves every other hold.
   claim if succeeds {
     sets_just(old db, db, Holder.pattern(seen.value.id), texts_of(chosen), audience is :classroom)
+  }
+
+  // A sentence that was in class only goes public if this pattern's own hold was all that kept it.
+  claim if succeeds {
+    every key: ApprovalKey {
+      if is_open_to_all(db, key) and not is_open_to_all(old db, key) {
+        (every holder in holders_at(old db, key.0) { holder == :pattern(seen.value.id) })
+          and ((old db).holds.has(key.0) or not (old db).approvals.has(key))
+      }
+    }
   }
 
   // It never makes a public approval of one that she gave for class by itself.

@@ -122,6 +122,7 @@ fn take_step(edit past: List<World>, step: Step) -> Bool {
     expect is_accepted == should_accept(world.record, screen.record, pattern, step)
     if not is_accepted { return false }
     write_down(edit world.record, screen.record, pattern, step.action)
+    if step.action is :approve_all(:everyone) { check_what_stayed(world, screen.record, pattern) }
   }
 
   compare(world)
@@ -172,6 +173,15 @@ fn compare(world: World) {
     allowed = world.record.shown(is_in_class: role is :learner)
     expect Set.of(cards.map(card => card.sentence)) == allowed and cards.size == allowed.size
     expect cards.all(card => card.is_public == public.has(card.sentence))
+  }
+}
+
+// Just the sentences that her screen said would stay in class have done so.
+fn check_what_stayed(world: World, seen: Record, pattern: Int) {
+  for i, line in sheet_of(world, pattern).lines {
+    (_, standing, would_stay) = seen.overview(pattern)[i]
+    if standing is :rejected { continue }
+    expect line.entry.standing == if would_stay { :for_class } else { :for_public }
   }
 }
 

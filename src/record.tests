@@ -109,13 +109,11 @@ pub fn Record.holders(self, sentence: Sentence) -> List<Int?> {
 
 // Where each sentence stands, and whether it would stay in class if the pattern were made public.
 pub fn Record.overview(self, pattern: Int) -> List<(Sentence, Standing, Bool)> {
-  @sentences(pattern).map(
-    sentence => (
-      copy sentence,
-      @standing(pattern, sentence),
-      @holders(sentence).any(holder => holder != pattern),
-    )
-  )
+  @sentences(pattern).map(sentence => {
+    (standing, holders) = (@standing(pattern, sentence), @holders(sentence))
+    is_kept_otherwise = standing is :for_class and not holders.has(pattern)
+    (copy sentence, standing, is_kept_otherwise or holders.any(holder => holder != pattern))
+  })
 }
 
 // The sentences whose text is kept for class by itself, and not with a whole pattern.
