@@ -39,10 +39,10 @@ The brief is silent on these. Each has the answer that shows less, until the own
 - Approving a whole pattern for class takes its public sentences back into class.
 - Opening a sentence never opens another that has the same text.
 - Approving a whole pattern for the public opens what was approved for class with that pattern. It doesn't open a text that was kept for class by itself or with another pattern, even if that approval has since been undone or its pattern deleted.
-- If a text was kept for class by itself, its class sentences stay in class when their whole pattern is approved for the public, even once another translation is opened.
+- Once a text has been opened in one place, its class sentences elsewhere stay in class even if their whole pattern is approved for the public. She opens them in the sample, or by ticking them.
 - If a sentence of the sample is rejected, others are added so that its words are still shown.
 - If a pattern is edited while an elder has it open, she has to say that she'll read it again before she can decide.
-- A decision on a whole pattern is refused if any of its sentences stands differently than on her screen, or has been kept for class or let out elsewhere since. So is deleting it.
+- A decision on a whole pattern is refused if any of its sentences stands differently than on her screen, or has been kept for class or let out since. So is deleting it.
 - Handing a pattern back rejects nothing. It leaves the waiting list until it's edited, and the note goes when the whole pattern is approved.
 - Deleting a pattern takes its sentences from learners. Its rejections stay.
 - Learners and visitors aren't told who wrote or approved a sentence.

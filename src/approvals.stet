@@ -41,16 +41,10 @@ export mutation approve_pattern(
   claim if succeeds {
     every key: ApprovalKey {
       if is_open_to_all(db, key) and not is_open_to_all(old db, key) {
-        (every holder in holders_at(old db, key.0) { holder == :pattern(seen.value.id) })
-          and ((old db).holds.has(key.0) or not (old db).approvals.has(key))
+        (every holder: Holder {
+          holder == :pattern(seen.value.id) or not holders_at(old db, key.0).has(holder)
+        }) and ((old db).holds.has(key.0) or not (old db).approvals.has(key))
       }
-    }
-  }
-
-  // It never makes a public approval of one that she gave for class by itself.
-  claim if succeeds {
-    every key: ApprovalKey {
-      if is_kept_singly(old db, key) { approval_at(db, key)?.audience == some(:classroom) }
     }
   }
 
@@ -68,7 +62,8 @@ export mutation approve_pattern(
   sentences = sentences_to_approve(sheet.version, audience)
   prove if audience is :everyone {
     every sentence in sentences {
-      not is_kept_singly(db, ids.approval_key(sheet.version.id, sentence))
+      key = ids.approval_key(sheet.version.id, sentence)
+      is_open_to_all(db, key) or db.holds.has(key.0) or not db.approvals.has(key)
     }
   }
 
@@ -76,6 +71,14 @@ export mutation approve_pattern(
   text_ids = save_approvals(edit db, tx, sheet.version.id, sentences, audience)
   set_holds(edit db, Holder.pattern(sheet.version.id), text_ids, is_held: audience is :classroom)
   db.hand_backs.remove(sheet.version.id)
+
+  prove every key: ApprovalKey {
+    if is_open_to_all(db, key) and not is_open_to_all(old db, key) {
+      audience is :everyone
+        and text_ids.has(key.0)
+        and any sentence in sentences { key == ids.approval_key(sheet.version.id, sentence) }
+    }
+  }
 }
 
 // She has read these very sentences, so opening one to everyone ends every hold on its text.
@@ -146,8 +149,8 @@ export mutation withdraw(edit db: State, edit tx: Tx, pattern_id: Text, seen: Se
   }
 }
 
-// Leaves out what her screen showed as rejected. A sentence that she kept for class by itself keeps
-// that approval too, or it would go public later, when another translation of its text was opened.
+// Leaves out what her screen showed as rejected. A class sentence whose text has been opened
+// elsewhere keeps its approval too, since it has no hold left to keep it in class.
 fn sentences_to_approve(version: Version, audience: Audience) -> List<Sentence> {
   claim every sentence in result {
     any mark in version.marks {
@@ -161,19 +164,15 @@ fn sentences_to_approve(version: Version, audience: Audience) -> List<Sentence> 
 
   left = version.marks.filter(mark => match mark.standing {
     :rejected => false
-    :for_class => audience is :classroom or not mark.is_held_by_itself
+    :for_class => audience is :classroom or mark.is_held
     :waiting | :for_public => true
   })
 
   left.map(mark => sentence_for(version.wording, mark.pick))
 }
 
-spec fn is_kept_singly(db: State, key: ApprovalKey) -> Bool {
-  approval_at(db, key)?.audience == some(:classroom) and holders_at(db, key.0).has(:by_itself)
-}
-
 spec fn is_taken_in(mark: Mark, audience: Audience) -> Bool {
-  is_kept_in_class = mark.standing is :for_class and mark.is_held_by_itself
+  is_kept_in_class = mark.standing is :for_class and not mark.is_held
   mark.standing is not :rejected and not (audience is :everyone and is_kept_in_class)
 }
 

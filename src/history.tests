@@ -227,7 +227,7 @@ fn should_accept(now: Record, seen: Record, pattern: Int, step: Step) -> Bool {
   may_edit = role is :elder | :coordinator or written.author == step.person.name
   is_all_as_seen = written == seen.patterns[pattern]
     and now.overview(pattern) == seen.overview(pattern)
-    and now.kept_singly(pattern) == seen.kept_singly(pattern)
+    and now.unheld(pattern) == seen.unheld(pattern)
   sentences = chosen(seen.sentences(pattern), step.action)
   are_as_seen = written.wording is not none and sentences.all(sentence => {
     now.sentences(pattern).has(sentence)
@@ -257,7 +257,7 @@ fn write_down(edit record: Record, seen: Record, pattern: Int, action: Action) {
     :write(frame, has_dog, has_cat) => record.rewrite(pattern, wording_for(frame, has_dog, has_cat))
     :delete => record.rewrite(pattern, none)
     :approve_all(audience) => {
-      staying = seen.kept_singly(pattern).filter(
+      staying = seen.unheld(pattern).filter(
         sentence => audience is :everyone and seen.standing(pattern, sentence) is :for_class
       )
       record.note(

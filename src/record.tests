@@ -116,9 +116,9 @@ pub fn Record.overview(self, pattern: Int) -> List<(Sentence, Standing, Bool)> {
   })
 }
 
-// The sentences whose text is kept for class by itself, and not with a whole pattern.
-pub fn Record.kept_singly(self, pattern: Int) -> List<Sentence> {
-  @sentences(pattern).filter(sentence => @holders(sentence).has(none))
+// The sentences whose text isn't kept for class anywhere.
+pub fn Record.unheld(self, pattern: Int) -> List<Sentence> {
+  @sentences(pattern).filter(sentence => @holders(sentence).is_empty())
 }
 
 pub fn Record.shown(self, is_in_class: Bool) -> Set<Sentence> {

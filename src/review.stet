@@ -19,16 +19,14 @@ pub data Entry { sentence: Sentence, standing: Standing, is_held: Bool }
 pub data Version { id: Text, revision: Int, wording: Wording, marks: List<Mark>, tally: Tally }
 
 // The parts of a Line that say what approving the whole pattern would do with its sentence.
-pub data Mark { pick: Pick, standing: Standing, is_held_apart: Bool, is_held_by_itself: Bool }
+pub data Mark { pick: Pick, standing: Standing, is_held: Bool, is_held_apart: Bool }
 
 // `is_held_apart` says that approving this whole pattern for everyone would leave the sentence in
-// class, and `is_held_by_itself` that its text was kept there singly. `decided_by` is an elder's
-// name, and `reason` is why she rejected it.
+// class. `decided_by` is an elder's name, and `reason` is why she rejected it.
 pub data Line {
   pick: Pick,
   entry: Entry,
   is_held_apart: Bool,
-  is_held_by_itself: Bool,
   decided_by: Text?,
   rejection: Reference?,
   reason: Text,
@@ -100,9 +98,8 @@ pub spec fn is_current(db: State, version: Version) -> Bool {
     and every mark in version.marks {
       sentence = sentence_for(version.wording, mark.pick)
       mark.standing == standing_in(db, version.id, sentence)
-        and mark.is_held_by_itself == holders_at(db, ids.text_id(sentence)).has(:by_itself)
-        and mark.is_held_apart
-          == any holder in holders_at(db, ids.text_id(sentence)) { holder != :pattern(version.id) }
+        and mark.is_held == db.holds.has(ids.text_id(sentence))
+        and mark.is_held_apart == is_kept_apart(db, version.id, sentence)
     }
 }
 
@@ -121,14 +118,21 @@ pub spec fn standing_in(db: State, pattern_id: Str, sentence: Sentence) -> Stand
   if is_due(db, true, key) { :for_class } else { :waiting }
 }
 
+// Something other than this pattern's own hold keeps the sentence in class.
+pub spec fn is_kept_apart(db: State, pattern_id: Str, sentence: Sentence) -> Bool {
+  text_id = ids.text_id(sentence)
+  (any holder in holders_at(db, text_id) { holder != :pattern(pattern_id) })
+    or (standing_in(db, pattern_id, sentence) is :for_class and not db.holds.has(text_id))
+}
+
 pub spec fn holders_at(db: State, text_id: Str) -> List<Holder> { db.holds.row(text_id) else [] }
 
 pub fn mark_of(line: Line) -> Mark {
   Mark {
     pick: line.pick,
     standing: line.entry.standing,
+    is_held: line.entry.is_held,
     is_held_apart: line.is_held_apart,
-    is_held_by_itself: line.is_held_by_itself,
   }
 }
 
@@ -136,10 +140,7 @@ fn line_for(db: State, insider: Insider, id: Str, wording: Wording, pick: Pick) 
   claim result.pick == pick and result.entry.sentence == sentence_for(wording, pick)
   claim result.entry.standing == standing_in(db, id, result.entry.sentence)
   claim result.entry.is_held == db.holds.has(ids.text_id(result.entry.sentence))
-  claim result.is_held_by_itself
-    == holders_at(db, ids.text_id(result.entry.sentence)).has(:by_itself)
-  claim result.is_held_apart
-    == any holder in holders_at(db, ids.text_id(result.entry.sentence)) { holder != :pattern(id) }
+  claim result.is_held_apart == is_kept_apart(db, id, result.entry.sentence)
 
   sentence = sentence_for(wording, pick)
   text_id = ids.text_id(sentence)
@@ -153,8 +154,8 @@ fn line_for(db: State, insider: Insider, id: Str, wording: Wording, pick: Pick) 
   Line {
     pick,
     entry: Entry { sentence, standing, is_held },
-    is_held_apart: (holders else []).any(holder => holder != :pattern(id)),
-    is_held_by_itself: (holders else []).has(:by_itself),
+    is_held_apart: (holders else []).any(holder => holder != :pattern(id))
+      or (standing is :for_class and not is_held),
     decided_by: elder_id.map(elder => account.name_of(db, elder)),
     rejection: rejection.map(row => Reference { text_id, stamp: insider.open(row).stamp }),
     reason: rejection.map(row => insider.open(row).reason) else "",
