@@ -2,6 +2,7 @@
 import test_tabs { BrowserTab, css, role }
 import server/scenarios { anonymous, becomes_true, wait }
 import ../share/examples { bear, cat, dog, horse, seeing, who_sees }
+import ../share/wording { Wording }
 import ./account { signed_in }
 import ./collection { browsed }
 import ./main { play }
@@ -55,6 +56,18 @@ test "she's told what will stop being public, and a pattern's own hold isn't cou
     expect not tab.has_text(css("dialog"), "stay in class")
     tab.click("Yes, approve")
     expect tally_of(tab) == ["3 public"]
+  })
+}
+
+test "she's still told what she kept for class after an edit has put it back to waiting" {
+  play(() => {
+    team = Team()
+    id = team.add(seeing())
+    team.approve_pattern(id, :classroom)
+    team.update(id, Wording { ..seeing([dog, cat, bear]), topic: "Pets" })
+    tab = team.elder.open_tab("/patterns/{id}")
+    tab.click("Approve all for the public")
+    expect tab.has_text(css("dialog"), "That includes 2 approved for class until now.")
   })
 }
 
