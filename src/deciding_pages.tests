@@ -1,9 +1,11 @@
 // An elder's decisions, through the page.
+import calls { Seen }
 import test_tabs { BrowserTab, css, role }
 import server/scenarios { anonymous, becomes_true, wait }
 import ../share/examples { bear, cat, dog, horse, seeing, who_sees }
 import ../share/wording { Wording }
 import ./account { signed_in }
+import ./approvals
 import ./collection { browsed }
 import ./main { play }
 import ./pattern_pages { badges_of, sample_of, tally_of }
@@ -68,6 +70,61 @@ test "she's still told what she kept for class after an edit has put it back to 
     tab = team.elder.open_tab("/patterns/{id}")
     tab.click("Approve all for the public")
     expect tab.has_text(css("dialog"), "That includes 2 approved for class until now.")
+  })
+}
+
+type Keeping = by_itself | with_its_pattern | with_another_pattern
+type Since = nothing | undone | edited | taken_back | opened_elsewhere
+
+// Returns a pattern in which only the dog has been kept for class.
+fn pattern_with_kept_dog(team: Team, keeping: Keeping, since: Since) -> Text {
+  (id, other) = (team.add(seeing([dog])), team.add(who_sees([dog])))
+  team.approve(id, 0, :everyone)
+  match keeping {
+    :by_itself => team.approve(id, 0, :classroom)
+    :with_its_pattern => team.approve_pattern(id, :classroom)
+    :with_another_pattern => team.approve_pattern(other, :classroom)
+  }
+
+  team.update(id, seeing())
+  match since {
+    :nothing => {}
+    :undone => team.elder.send(Server.approvals.withdraw(id, team.seen(id, 0)))
+    :edited => team.update(id, Wording { ..seeing(), topic: "Pets" })
+    :taken_back => {
+      team.reject(id, 0)
+      team.elder.send(Server.rejections.take_back(team.rejection(id, 0)))
+    }
+    :opened_elsewhere => team.approve(other, 0, :everyone)
+  }
+
+  id
+}
+
+test "however a sentence was kept for class, she's told so before she can open it" {
+  set_time_limit(120s)
+  play(() => {
+    team = Team()
+    id = pattern_with_kept_dog(team, each(Keeping.all), each(Since.all))
+    tab = team.elder.open_tab("/patterns/{id}")
+    expect tab.texts(css(".sample .verdict > p, .sample .verdict > small"))
+        .count(said => said.contains("Class only") or said.contains("kept for class"))
+      == 1
+
+    is_ticked = each(false, true)
+    if is_ticked {
+      tab.click("All sentences (2)")
+      expect tab.texts(css("tbody tr")).map(row => row.lower_ascii().contains("class"))
+        == [true, false]
+      tab.click(css("thead input[type=checkbox]"))
+    }
+
+    tab.click(role(:button, if is_ticked { "Public" } else { "Approve all for the public" }))
+    is_warned = tab.has_text(css("dialog"), "That includes 1 ")
+    is_reassured = tab.has_text(css("dialog"), "But 1 that you've kept for class will stay")
+    tab.click("Yes, approve")
+    is_opened = browsed(anonymous()).has("I see a dog.")
+    expect (is_warned, is_reassured) == (is_opened, not is_opened)
   })
 }
 
