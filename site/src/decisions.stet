@@ -6,6 +6,7 @@ import ../../share/standing { Audience }
 import ../../src/approvals
 import ../../src/rejections { Reference }
 import ../../src/review { Entry, Sheet }
+import ./reading { is_kept_for_class }
 import ./rejecting
 import ./standing_views { TallyBar }
 
@@ -117,8 +118,9 @@ pub view WholePattern(sheet: Sheet) {
 
 fn consequences(sheet: Sheet, audience: Audience) -> Text {
   tally = sheet.version.tally
-  held = sheet.lines.count(line => line.rejection is none and line.is_held_apart)
-  opened = sheet.lines.count(line => line.entry.standing is :for_class and not line.is_held_apart)
+  kept = sheet.lines.filter(line => is_kept_for_class(line.entry))
+  held = kept.count(line => line.is_held_apart)
+  opened = kept.size - held
   var said = List<Text>()
   if audience is :classroom {
     said.push("Only people who have been let into the class will see them.")

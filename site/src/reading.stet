@@ -2,7 +2,7 @@
 import ../../share/sample { sample, topped_up, uses_words_of }
 import ../../share/sentences { Pick, are_all_picks, choices }
 import ../../share/wording { Blank, Spelling, Wording }
-import ../../src/review { Line, Sheet }
+import ../../src/review { Entry, Line, Sheet }
 
 // What an elder reads in place of all of a pattern's sentences.
 pub fn sample_lines(sheet: Sheet) -> List<Line> {
@@ -92,6 +92,11 @@ fn lines_at(lines: [Line], picks: [Pick]) -> List<Line> {
 }
 
 spec fn is_left(line: Line) -> Bool { line.entry.standing is not :rejected }
+
+// A text stays kept for class even when an edit or an undo has put its sentence back to waiting.
+pub fn is_kept_for_class(entry: Entry) -> Bool {
+  entry.standing is :for_class or (entry.standing is :waiting and entry.is_held)
+}
 
 // Whether a pattern that has approved sentences is still waiting for its first with this word.
 pub fn is_unapproved(sheet: Sheet, blank: Blank, position: Int) -> Bool {

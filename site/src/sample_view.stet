@@ -31,7 +31,7 @@ view SampleRow(pattern_id: Text, line: Line, can_decide: Bool) {
         <StandingBadge standing={line.entry.standing}/>
       </p>
       if not line.reason.is_blank() { <q>{line.reason}</q> }
-      if line.entry.standing is :waiting and line.is_held_apart {
+      if line.entry.standing is :waiting and line.entry.is_held {
         <small>"The same Cherokee has been kept for class."</small>
       }
       if can_decide {

@@ -8,6 +8,7 @@ import ../../share/standing { Audience, Standing }
 import ../../src/approvals
 import ../../src/review { Line, Sheet }
 import ./decisions { TakeBackButton }
+import ./reading { is_kept_for_class }
 import ./rejecting
 import ./standing_views { StandingBadge }
 
@@ -32,7 +33,7 @@ fn row_for(line: Line) -> Row {
     phonetics: spelling.phonetics,
     english: spelling.english,
     standing: line.entry.standing,
-    is_held: line.is_held_apart,
+    is_held: line.entry.is_held,
   }
 }
 
@@ -76,7 +77,7 @@ view TickedButtons(pattern_id: Text, ticked: List<Line>, on.done) {
 
   fn approve(audience: Audience) {
     if audience is :everyone {
-      held = @left.count(entry => entry.is_held)
+      held = @left.count(is_kept_for_class)
       detail = if held > 0 {
         "That includes {held} that you've kept for class until now."
       } else {
