@@ -1,7 +1,9 @@
 import test_tabs { css }
 import server/scenarios { becomes_true }
 import ../share/examples { bear, cat, dog, seeing }
+import ./approvals
 import ./main { play }
+import ./people { invited }
 import ./team { Team }
 
 with scenarios, test_tabs
@@ -45,5 +47,21 @@ test "only an elder hands a pattern back, with a note, and as she saw it" {
     team.update(id, seeing([dog]))
     expect team.elder.send(Server.hand_backs.hand_back(seen, "No")) fails e
       and e.code == "changed_elsewhere"
+  })
+}
+
+test "an elder's note isn't replaced or cleared by another who hasn't seen it" {
+  play(() => {
+    (team, (ola, _)) = (Team(), invited("Ola", :elder))
+    id = team.add(seeing())
+    seen = Seen.of(team.sheet(id).version)
+    ola.send(Server.hand_backs.hand_back(seen, "The word for cat is wrong"))
+    late = each(
+      Server.approvals.approve_pattern(seen, :everyone),
+      Server.hand_backs.hand_back(seen, "Add a bear"),
+    )
+    expect team.elder.send(late) fails e and e.code == "changed_elsewhere"
+    expect team.sheet(id).note?.text == "The word for cat is wrong"
+    expect team.standings(id) == [:waiting, :waiting]
   })
 }
