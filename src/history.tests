@@ -66,9 +66,16 @@ test "the app agrees with the record, whichever two changes an elder's screen ha
   expect take_step(edit start, Step { person: :edna, slot: 0, action: :reject([0]) })
   expect take_step(edit start, Step { person: :edna, slot: 1, action: :approve([2], :classroom) })
   missed: List<(Slot, Action)> = [
-    (0, :take_back([0])), (0, :reject([1])), (0, :approve([1], :classroom)), (0, :withdraw([1])),
-    (0, :write(:plain, true, false)), (0, :write(:plain, true, true)), (0, :delete),
-    (1, :approve([2], :everyone)), (1, :approve_all(:classroom)),
+    (0, :take_back([0])),
+    (0, :reject([1])),
+    (0, :approve([1], :classroom)),
+    (0, :withdraw([1])),
+    (0, :write(:plain, true, false)),
+    (0, :write(:plain, true, true)),
+    (0, :delete),
+    (0, :hand_back),
+    (1, :approve([2], :everyone)),
+    (1, :approve_all(:classroom)),
   ]
 
   for first in missed {
@@ -121,7 +128,7 @@ fn take_step(edit past: List<World>, step: Step) -> Bool {
       save(edit world.db, step.person, (db, tx) => call(edit db, edit tx, sheet, step.action))
     expect is_accepted == should_accept(world.record, screen.record, pattern, step)
     if not is_accepted { return false }
-    write_down(edit world.record, screen.record, pattern, step.action)
+    write_down(edit world.record, screen.record, pattern, step)
     if step.action is :approve_all(:everyone) { check_what_stayed(world, screen.record, pattern) }
   }
 
@@ -162,8 +169,10 @@ fn compare(world: World) {
     expect world.db.patterns.get(world.ids[pattern])?.owner
       == written.wording.map(_ => copy written.author)
     if written.wording is none { continue }
-    lines = sheet_of(world, pattern).lines
-    expect lines.map(line => (line.entry.sentence, line.entry.standing, line.is_held_apart))
+    sheet = sheet_of(world, pattern)
+    expect sheet.note.map(note => (note.text, note.is_answered))
+      == written.note.map(((text, edits)) => (copy text, edits != written.edits))
+    expect sheet.lines.map(line => (line.entry.sentence, line.entry.standing, line.is_held_apart))
       == world.record.overview(pattern)
   }
 
@@ -203,7 +212,7 @@ fn call(edit db: State, edit tx: saved_state.Tx, sheet: Sheet, action: Action) {
     :reject(_) => rejections.reject(edit db, edit tx, lines.map(line => line.entry.sentence), "")
     :take_back(_) =>
       rejections.take_back(edit db, edit tx, Seen.of(lines.filter_map(line => line.rejection)))
-    :hand_back => hand_backs.hand_back(edit db, edit tx, version, "Check this")
+    :hand_back => hand_backs.hand_back(edit db, edit tx, version, "From {tx.user_id}")
   }
 }
 
@@ -249,14 +258,15 @@ fn should_accept(now: Record, seen: Record, pattern: Int, step: Step) -> Bool {
 }
 
 // A decision is about the sentences on the person's screen, and about no others.
-fn write_down(edit record: Record, seen: Record, pattern: Int, action: Action) {
-  sentences = chosen(seen.sentences(pattern), action)
+fn write_down(edit record: Record, seen: Record, pattern: Int, step: Step) {
+  sentences = chosen(seen.sentences(pattern), step.action)
   rejected = sentences.filter(sentence => seen.rejection(sentence) is not none)
   left = sentences.filter(sentence => not rejected.has(sentence))
-  match action {
+  match step.action {
     :write(frame, has_dog, has_cat) => record.rewrite(pattern, wording_for(frame, has_dog, has_cat))
     :delete => record.rewrite(pattern, none)
     :approve_all(audience) => {
+      record.patterns[pattern].note = none
       staying = seen.unheld(pattern).filter(
         sentence => audience is :everyone and seen.standing(pattern, sentence) is :for_class
       )
@@ -270,7 +280,8 @@ fn write_down(edit record: Record, seen: Record, pattern: Int, action: Action) {
     :withdraw(_) => record.note(pattern, sentences, :ended)
     :reject(_) => record.note(pattern, sentences, :rejected)
     :take_back(_) => record.note(pattern, rejected, :taken_back)
-    :hand_back => {}
+    :hand_back =>
+      record.patterns[pattern].note = ("From {step.person.name}", seen.patterns[pattern].edits)
   }
 }
 

@@ -6,8 +6,9 @@ import ../share/sentences { Sentence }
 import ../share/standing { Audience, Standing }
 import ../share/wording { Spelling, Wording }
 
-// A pattern that's been deleted has no wording.
-pub data Written { author: Text, wording: Wording?, edits: Int = 0 }
+// A pattern that's been deleted has no wording. `note` has an elder's words, and how many edits
+// there had been when she wrote them.
+pub data Written { author: Text, wording: Wording?, edits: Int = 0, note: (Text, Int)? = none }
 
 // An approval says whether it was of the whole pattern.
 pub type Outcome = approved(Audience, Bool) | ended | rejected | taken_back
