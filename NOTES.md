@@ -42,8 +42,8 @@ The brief is silent on these. Each has the answer that shows less, until the own
 - Once a text has been opened in one place, its class sentences elsewhere stay in class even if their whole pattern is approved for the public. She opens them in the sample, or by ticking them.
 - If a sentence of the sample is rejected, others are added so that its words are still shown.
 - If a pattern is edited while an elder has it open, she has to say that she'll read it again before she can decide.
-- A decision on a whole pattern is refused if any of its sentences stands differently than on her screen, or has been kept for class or let out since. So is deleting it.
-- Handing a pattern back rejects nothing. It leaves the waiting list until it's edited, and the note goes when the whole pattern is approved.
+- A decision on a whole pattern is refused if any of its sentences stands differently than on her screen, or has been kept for class or let out since, or if its note has changed. So is deleting it.
+- Handing a pattern back rejects nothing. It leaves the waiting list until it's edited, and the note goes when the whole pattern is approved or handed back again.
 - Deleting a pattern takes its sentences from learners. Its rejections stay.
 - Learners and visitors aren't told who wrote or approved a sentence.
 - A round of practice has up to ten cards, and nothing about it is saved.

@@ -7,7 +7,7 @@ import ../share/sentences { Sentence, sentences_of }
 import ../share/standing { standing_of }
 import ./ids { ApprovalKey }
 import ./roles { Role }
-import ./state { Approval, Pattern, Rejection, State }
+import ./state { Approval, HandBack, Pattern, Rejection, State }
 
 pub type Action = see_class | write_patterns | edit_any_pattern | decide | manage_people
 
@@ -155,6 +155,11 @@ pub spec fn pattern_at(db: State, id: Str) -> Pattern? {
 
 pub spec fn rejection_at(db: State, text_id: Str) -> Rejection? {
   row = try db.rejections.row(text_id)
+  row.read(private_rows.read_as(row.owner))
+}
+
+pub spec fn hand_back_at(db: State, pattern_id: Str) -> HandBack? {
+  row = try db.hand_backs.row(pattern_id)
   row.read(private_rows.read_as(row.owner))
 }
 

@@ -32,7 +32,7 @@ test "a pattern that's handed back leaves the elder's list until it's edited" {
     team.approve_pattern(id, :classroom)
     expect becomes_true(5s, () => elder.count(css(".elder-note")) == 0)
     team.update(id, seeing([dog, bear, cat]))
-    expect team.sheet(id).note is none
+    expect team.sheet(id).version.note is none
   })
 }
 
@@ -61,7 +61,7 @@ test "an elder's note isn't replaced or cleared by another who hasn't seen it" {
       Server.hand_backs.hand_back(seen, "Add a bear"),
     )
     expect team.elder.send(late) fails e and e.code == "changed_elsewhere"
-    expect team.sheet(id).note?.text == "The word for cat is wrong"
+    expect team.sheet(id).version.note?.text == "The word for cat is wrong"
     expect team.standings(id) == [:waiting, :waiting]
   })
 }

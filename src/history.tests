@@ -170,7 +170,7 @@ fn compare(world: World) {
       == written.wording.map(_ => copy written.author)
     if written.wording is none { continue }
     sheet = sheet_of(world, pattern)
-    expect sheet.note.map(note => (note.text, note.is_answered))
+    expect sheet.version.note.map(note => (note.text, note.is_answered))
       == written.note.map(((text, edits)) => (copy text, edits != written.edits))
     expect sheet.lines.map(line => (line.entry.sentence, line.entry.standing, line.is_held_apart))
       == world.record.overview(pattern)

@@ -34,7 +34,7 @@ export query list(user: User, db: State) -> List<Listed> {
       is_mine: sheet.author_id == user.id,
       changed_at: sheet.changed_at,
       tally: sheet.version.tally,
-      is_handed_back: sheet.note?.is_answered == false,
+      is_handed_back: sheet.version.note?.is_answered == false,
     }
   })
 

@@ -5,7 +5,7 @@ import ../share/standing { Standing, Tally, standing_of }
 import ../share/wording { Wording }
 import ./access { Insider, is_due, makes, pattern_at }
 import ./account
-import ./hand_backs { Note }
+import ./hand_backs { Note, note_at }
 import ./ids
 import ./rejections { Reference }
 import ./state { Holder, State }
@@ -16,7 +16,14 @@ pub data Entry { sentence: Sentence, standing: Standing, is_held: Bool }
 
 // A pattern as an elder saw it when she decided on all of it. It has a mark for each sentence,
 // since two can trade standings and leave the tally as it was.
-pub data Version { id: Text, revision: Int, wording: Wording, marks: List<Mark>, tally: Tally }
+pub data Version {
+  id: Text,
+  revision: Int,
+  wording: Wording,
+  marks: List<Mark>,
+  tally: Tally,
+  note: Note?,
+}
 
 // The parts of a Line that say what approving the whole pattern would do with its sentence.
 pub data Mark { pick: Pick, standing: Standing, is_held: Bool, is_held_apart: Bool }
@@ -39,7 +46,6 @@ pub data Sheet {
   author: Text,
   changed_at: Moment,
   lines: List<Line>,
-  note: Note?,
 }
 
 export query sheet(user: User, db: State, id: Text) -> Sheet {
@@ -77,22 +83,30 @@ pub fn sheet_of(db: State, insider: Insider, id: Str) -> Sheet {
   lines = picks_of(pattern.wording).map(pick => line_for(db, insider, id, pattern.wording, pick))
   marks = lines.map(mark_of)
   tally = Tally.of(marks.map(mark => mark.standing))
+  note = hand_backs.note_on(db, insider, id, pattern.revision)
   Sheet {
-    version: Version { id, revision: pattern.revision, wording: pattern.wording, marks, tally },
+    version: Version {
+      id,
+      revision: pattern.revision,
+      wording: pattern.wording,
+      marks,
+      tally,
+      note,
+    },
     wording: pattern.wording,
     author_id,
     author: account.name_of(db, author_id),
     changed_at: pattern.changed_at,
     lines,
-    note: hand_backs.note_on(db, insider, id, pattern.revision),
   }
 }
 
-// The pattern has just this wording, and each of its sentences stands as it's marked.
+// The pattern has just this wording and note, and each of its sentences stands as it's marked.
 pub spec fn is_current(db: State, version: Version) -> Bool {
   pattern_at(db, version.id) is some(pattern)
     and pattern.wording == version.wording
     and pattern.revision == version.revision
+    and version.note == note_at(db, version.id, pattern.revision)
     and version.marks.map(mark => mark.pick) == picks_of(version.wording)
     and version.tally == Tally.of(version.marks.map(mark => mark.standing))
     and every mark in version.marks {

@@ -128,7 +128,8 @@ pub State is saved_state.Stored {
       before.hand_backs,
       (id, _, _) => role is :elder or not patterns.has(id),
     )
-    tx.guard_rule("only an elder changes the note on a pattern", noted_by_elder)
+    kept_notes = tx.keeps_rule("only an elder changes the note on a pattern", noted_by_elder)
+    proved require kept_notes
 
     are_sound = row_checks.patterns_are_sound(before, after)
     kept_sound = tx.keeps_rule("a saved pattern has no problems", are_sound)

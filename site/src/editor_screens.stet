@@ -64,7 +64,7 @@ view EditPattern(id: Text) at "/patterns/{id}/edit" in Layout {
 
   <title>"Edit a pattern"</title>
   <h1>"Edit a pattern"</h1>
-  if @sheet.note is some(note) { <ElderNote note={note}/> }
+  if @sheet.version.note is some(note) { <ElderNote note={note}/> }
   <form
     class="editor"
     edits={edit @draft}

@@ -41,7 +41,7 @@ view PatternScreen(id: Text) at "/patterns/{id}" in Layout {
       <button class="ghost" on.click={await delete(@decision.seen)}>"Delete"</button>
     }
   </header>
-  if @sheet.note is some(note) { <ElderNote note={note}/> }
+  if @sheet.version.note is some(note) { <ElderNote note={note}/> }
   <Overview sheet={@sheet}/>
   <tabs.Tabs
     id="sentences"
