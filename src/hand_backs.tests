@@ -1,5 +1,5 @@
 import test_tabs { css }
-import server/scenarios { becomes_true }
+import server/scenarios { becomes_true, wait }
 import ../share/examples { bear, cat, dog, seeing }
 import ./approvals
 import ./main { play }
@@ -63,5 +63,25 @@ test "an elder's note isn't replaced or cleared by another who hasn't seen it" {
     expect team.elder.send(late) fails e and e.code == "changed_elsewhere"
     expect team.sheet(id).version.note?.text == "The word for cat is wrong"
     expect team.standings(id) == [:waiting, :waiting]
+  })
+}
+
+test "a note that she's typing outlasts an edit of the pattern" {
+  play(() => {
+    team = Team()
+    id = team.add(seeing())
+    tab = team.elder.open_tab("/patterns/{id}")
+    tab.type("What should change", "The word for cat is wrong")
+    team.update(id, seeing([dog, cat, bear]))
+    wait(3s)
+    tab.click("Read it again")
+    tab.click("Hand it back")
+    expect tab.is_visible("Edna handed this back: The word for cat is wrong")
+    expect tab.value("What should change") == ""
+
+    // Her own note doesn't stop her next decision.
+    tab.click("Approve all for class")
+    tab.click("Yes, approve")
+    expect team.standings(id) == [:for_class, :for_class, :for_class]
   })
 }
