@@ -85,3 +85,17 @@ test "a note that she's typing outlasts an edit of the pattern" {
     expect team.standings(id) == [:for_class, :for_class, :for_class]
   })
 }
+
+test "a note that's blank or too long is explained at its field" {
+  play(() => {
+    team = Team()
+    tab = team.elder.open_tab("/patterns/{team.add(seeing())}")
+    (note, message) = each(
+      (Text(" "), "Say what should change."),
+      ("a".repeat(501), "Keep this to 500 characters."),
+    )
+    tab.type("What should change", note)
+    tab.click("Hand it back")
+    expect tab.is_visible(message) and tab.attribute("What should change", "aria-invalid") == "true"
+  })
+}

@@ -5,20 +5,20 @@ import widgets/toasts
 import ../../src/hand_backs { Note }
 import ../../src/review { Version }
 
-pub view HandBackForm(version: Version) {
+pub view HandBackForm(version: Version, edit note: Text) {
   live decision = calls.deciding_on(version)
 
   <form
     class="card"
     on.submit={
       await Server.hand_backs.hand_back(@decision.seen, form)
-      form.reset()
+      @note = ""
       toasts.show("Handed back. It returns to your list when it's edited.")
     }
   >
     <h2>"Nearly right?"</h2>
     <p>"For a slip in the spelling or the English, hand it back. That rejects nothing."</p>
-    <label>"What should change" <textarea name="note" rows="2" required></textarea></label>
+    <label>"What should change" <textarea name="note" value={edit @note} rows="2" required></textarea></label>
     <div class="row"><button><Icon name={icons.undo_2}/>"Hand it back"</button></div>
   </form>
 }

@@ -32,6 +32,7 @@ view PatternScreen(id: Text) at "/patterns/{id}" in Layout {
   var read = @sheet.wording
   live is_changed = may(@me, :decide) and @sheet.wording != @read
   live can_decide = may(@me, :decide) and not @is_changed
+  var typed_note = ""  // This outlasts its form, which goes with her buttons.
 
   <title>"{@sheet.wording.topic}: {@sheet.wording.frame.english}"</title>
   <header>
@@ -68,7 +69,7 @@ view PatternScreen(id: Text) at "/patterns/{id}" in Layout {
   if @can_decide {
     <div class="halves">
       <WholePattern sheet={@sheet}/>
-      <HandBackForm version={@sheet.version}/>
+      <HandBackForm version={@sheet.version} note={edit @typed_note}/>
     </div>
   }
   if @is_changed {
