@@ -73,6 +73,22 @@ def add_approved(elder, new_wording, audience):
     return pattern_id
 
 
+def time_to_find(search, expected):
+    """Gives a visitor's best of several tries, so that a busy machine doesn't count."""
+    times = []
+    for _ in range(7):
+        start = time.monotonic()
+        assert call(None, "collection/browse", topic="", search=search, page=1)["found"] == expected
+        times.append(time.monotonic() - start)
+    print(f"{len(search.split())} words, {search[:6]!r}: {min(times) * 1000:.0f} ms")
+    return min(times)
+
+
+def check_searches(public):
+    """Anyone can search, so a long search mustn't cost much more than one of its words does."""
+    assert time_to_find("- " * 60, public) < 3 * time_to_find("-", public)
+
+
 def check():
     coordinator = eventually(lambda: sign_in("admin@example.com"))
     elder = invite_elder(coordinator)
@@ -85,6 +101,8 @@ def check():
     assert timed(elder, "collection/browse", **everything | {"search": "e " * 60})["found"] == 0
     assert len(timed(elder, "practice/deck", topic="", seed="a")["cards"]) == 10
     assert len(timed(elder, "patterns/list")) == PATTERNS
+
+    check_searches(PATTERNS // 2 * 144)
 
     # The server draws the first screen itself. The even topics are for class, and a visitor has none.
     request("GET", "/", elder)
