@@ -59,6 +59,36 @@ test "a search finds syllabary in either case, phonetics and English" with scena
   })
 }
 
+// Searches are built from these, and so are the sentence's lines.
+const pieces: List<Text> = ["ᎩᏟ", "ꮺ", "Ꮺ", "gi", "Í", "i\u{301}", "-", "Dog", "’", "'", ".", " "]
+
+type Piece = Int where 0 <= it < 12
+
+fn text_of(chosen: [Piece]) -> Text { chosen[..min(8, chosen.size)].map(i => pieces[i]).join("") }
+
+test "a sentence is found just if each word of the search is in one of its lines" (
+  letters: List<Piece>,
+  sounds: List<Piece>,
+  meaning: List<Piece>,
+  typed: List<Piece>,
+) {
+  (cherokee, phonetics, english) = (text_of(letters), text_of(sounds), text_of(meaning))
+  sentence = Sentence {
+    topic: "Any",
+    spelling: Spelling { syllabary: cherokee, phonetics, english },
+  }
+
+  search = text_of(typed)
+  is_found = search.words().all(word => match syllabary.letters_of(word) {
+    "" => text_search.contains(english, word)
+      or text_search.contains(phonetics.replace("-", ""), word.replace("-", ""))
+    wanted => syllabary.letters_of(cherokee).contains(wanted)
+  })
+
+  card = Card { id: "1", sentence, is_public: true }
+  expect results_from([card], "", search, 1).found == if is_found { 1 } else { 0 }
+}
+
 test "the pages have each sentence once, and one that's out of range gives the nearest"
     with scenarios {
   play(() => {

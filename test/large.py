@@ -8,6 +8,7 @@ import http.client, json, os, re, subprocess, sys, time, uuid
 PATTERNS = int(sys.argv[1]) if len(sys.argv) > 1 else 50
 PORT = int(os.environ["PORT"])
 PASSWORD = "a-long-password"
+ENGLISH = "word"  # Each sentence's English ends with this, and its phonetics with "tsa".
 
 
 def request(method, path, cookie, body=None):
@@ -57,7 +58,8 @@ def spelling(number, length, blanks=""):
     """Its lines are `length` characters long, and differ from those of any other number."""
     letters = "".join(chr(0x13A0 + int(digit)) for digit in f"{number:04}")
     line = (blanks + letters).ljust(length, "Ꮳ")
-    return {"syllabary": line, "phonetics": line, "english": line}
+    phonetics, english = (line[:length - len(end)] + end if blanks else line for end in ["tsa", ENGLISH])
+    return {"syllabary": line, "phonetics": phonetics, "english": english}
 
 
 def wording(number, frame_length, word_length):
@@ -86,7 +88,10 @@ def time_to_find(search, expected):
 
 def check_searches(public):
     """Anyone can search, so a long search mustn't cost much more than one of its words does."""
-    assert time_to_find("- " * 60, public) < 3 * time_to_find("-", public)
+    in_syllabary, in_phonetics, in_english = ["Ꮳ"], ["-", "t-s", "A"], list(ENGLISH)
+    for words in [in_syllabary, in_phonetics, in_english, in_syllabary + in_phonetics + in_english]:
+        shortest = " ".join(words[:1] + words[-1:])
+        assert time_to_find(" ".join(words * 60), public) < 3 * time_to_find(shortest, public)
 
 
 def check():
