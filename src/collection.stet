@@ -3,6 +3,7 @@ import text_search
 import server/backend { User }
 import ../share/sentences { Sentence }
 import ../share/syllabary
+import ../share/wording { Spelling }
 import ./access { Approved, approval_at, is_due, is_in_class, is_let_in }
 import ./ids { ApprovalKey }
 import ./state { State }
@@ -52,8 +53,9 @@ export query browse(
 fn results_from(visible: [Card], topic: Str, search: Str, page: Int) -> Results {
   claim if topic.is_empty() and search.is_empty() { result.found == visible.size }
 
-  var found = visible.filter(card => is_in_topic(card, topic) and matches(card.sentence, search))
-
+  wanted = Search.of(search)
+  var found =
+    visible.filter(card => is_in_topic(card, topic) and wanted.finds(card.sentence.spelling))
   found.sort_by(card => (card.sentence.topic[..], card.sentence.spelling.english[..]))
 
   page_count = max(1, found.size.ceil_div(page_size))
@@ -137,17 +139,40 @@ pub fn topics_of(cards: [Card]) -> List<Topic> {
     .sorted_by(topic => text_search.fold(topic.name))
 }
 
-// Each word has to be in one of the sentence's lines. People differ over hyphens between syllables,
-// so those don't count.
-fn matches(sentence: Sentence, search: Str) -> Bool {
-  spelling = sentence.spelling
-  search.first_bytes(max_search_bytes).words().all(word => {
-    letters = syllabary.letters_of(word)
-    if not letters.is_empty() {
-      return syllabary.letters_of(spelling.syllabary).contains(letters)
-    }
+// A search's words, in the form that they're compared in.
+data Search { in_syllabary: List<Text> = [], in_latin: List<LatinWord> = [] }
 
-    text_search.contains(spelling.english, word)
-      or text_search.contains(spelling.phonetics.replace("-", ""), word.replace("-", ""))
-  })
+data LatinWord { as_english: Text, as_phonetics: Text }
+
+fn Search.of(typed: Str) -> Search {
+  var search = Search {}
+  for word in typed.first_bytes(max_search_bytes).words() {
+    letters = syllabary.letters_of(word)
+    if letters.is_empty() {
+      search.in_latin.push(LatinWord {
+        as_english: text_search.fold(word),
+        as_phonetics: plain_phonetics(word),
+      })
+    } else {
+      search.in_syllabary.push(letters)
+    }
+  }
+
+  search
 }
+
+// Each word has to be in one of the sentence's lines. Preparing a line takes far longer than
+// looking through it, so that's only done once.
+fn Search.finds(self, spelling: Spelling) -> Bool {
+  if not @in_syllabary.is_empty() {
+    letters = syllabary.letters_of(spelling.syllabary)
+    if not @in_syllabary.all(word => letters.contains(word)) { return false }
+  }
+
+  if @in_latin.is_empty() { return true }
+  (english, phonetics) = (text_search.fold(spelling.english), plain_phonetics(spelling.phonetics))
+  @in_latin.all(word => english.contains(word.as_english) or phonetics.contains(word.as_phonetics))
+}
+
+// People differ over hyphens between syllables, so those don't count.
+fn plain_phonetics(text: Str) -> Text { text_search.fold(text.replace("-", "")) }
