@@ -1,5 +1,5 @@
 import test_tabs { css }
-import server/scenarios { TestClient, anonymous, becomes_true, checkpoint }
+import server/scenarios { TestClient, anonymous, becomes_true, checkpoint, wait }
 import ./account { joined, mailed_code, signed_in }
 import ./collection_pages { fill_collection }
 import ./main { play }
@@ -58,6 +58,20 @@ test "a coordinator lets a newcomer in, whose open page then has the class's sen
     office.click("Change bo@example.com")
     office.click("Make newcomer")
     expect becomes_true(15s, () => newcomer.is_visible("2 sentences"))
+  })
+}
+
+test "letting someone in doesn't demote them if they've just been made an elder"
+    with scenarios, test_tabs {
+  play(() => {
+    (bo, (cy, _)) = (joined("bo"), invited("cy", :coordinator))
+    (slow, other) = (signed_in("admin").open_tab("/people"), cy.open_tab("/people"))
+    slow.set_network(:late_request(5s))
+    slow.click("Let bo@example.com in")
+    other.click("Change bo@example.com")
+    other.click("Make elder")
+    wait(20s)
+    expect bo.send(Server.account.me())?.role == some(:elder)
   })
 }
 
