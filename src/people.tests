@@ -75,6 +75,23 @@ test "letting someone in doesn't demote them if they've just been made an elder"
   })
 }
 
+test "a change to someone's access is refused if another coordinator has changed it first"
+    with scenarios, test_tabs {
+  set_time_limit(120s)
+  play(() => {
+    (_, (cy, _)) = (invited("bo", :apprentice), invited("cy", :coordinator))
+    (slow, other) = (signed_in("admin").open_tab("/people"), cy.open_tab("/people"))
+    for tab in [slow, other] { tab.click("Change bo@example.com") }
+    slow.set_network(:late_request(5s))
+    slow.click(each("Make learner", "Make elder", "Disable"))
+    other.click(each("Make newcomer", "Make coordinator", "Disable"))
+    decided = cy.send(Server.people.list())
+    wait(20s)
+    expect cy.send(Server.people.list()) == decided
+    expect slow.has_text(css("body"), "Someone else has changed this person")
+  })
+}
+
 test "only a coordinator can list, invite or disable people, or give a role" with scenarios {
   play(() => {
     ((ann, ann_id), (_, bo_id)) = (invited("ann", each(:apprentice, :elder)), invited("bo"))
