@@ -45,5 +45,6 @@ The brief is silent on these. Each has the answer that shows less, until the own
 - A decision on a whole pattern is refused if any of its sentences stands differently than on her screen, or has been kept for class or let out since, or if its note has changed. So is deleting it.
 - Handing a pattern back rejects nothing. It leaves the waiting list until it's edited, and the note goes when the whole pattern is approved or handed back again.
 - Deleting a pattern takes its sentences from learners. Its rejections stay.
+- A coordinator's change to someone's role, or disabling them, is refused if another has changed either since it was shown.
 - Learners and visitors aren't told who wrote or approved a sentence.
 - A round of practice has up to ten cards, and nothing about it is saved.

@@ -8,7 +8,7 @@ import ../share/standing { Audience }
 import ../share/wording { Wording }
 import ./account { joined, signed_in }
 import ./main { play }
-import ./people { invited }
+import ./people { invited, listed }
 import ./team { Team }
 import ./patterns
 import ./approvals
@@ -114,6 +114,7 @@ fn set_up_users(name: Str) -> Customer {
   // A call that only works once isn't tried as someone who still has calls to make here.
   (idle_apprentice, _) = invited("idle-{name}", :apprentice)
   (leaver, leaver_id) = invited("left-{name}", :elder)
+  leaver_access = listed(admin, leaver_id)
   wording = Wording { ..seeing(), topic: "Topic of {name}" }
   _ = leaver.send(Server.patterns.add(wording))
   id = team.add(Wording { ..who_sees(), topic: "Topic of {name}" })
@@ -141,6 +142,6 @@ fn set_up_users(name: Str) -> Customer {
       (team.apprentice, not_for_apprentices),
       (idle_apprentice, not_for_apprentices),
     ],
-    leavers: [(leaver, admin.new_call(Server.people.set_disabled(leaver_id, true)))],
+    leavers: [(leaver, admin.new_call(Server.people.set_disabled(leaver_access, true)))],
   }
 }

@@ -3,7 +3,7 @@ import ../share/examples { bear, cat, dog, horse, seeing, who_sees }
 import ../share/wording { Spelling }
 import ./account { joined, signed_in }
 import ./main { play }
-import ./people { invited }
+import ./people { invited, listed }
 import ./team { Team }
 
 // The English of each sentence that's on the first page.
@@ -24,7 +24,8 @@ test "visitors and newcomers get what's public, and learners get the class's too
     expect browsed(joined("mal")) == ["I see a dog."]
     expect browsed(lee) == ["I see a cat.", "I see a dog."]
 
-    signed_in("admin").send(Server.people.set_role(lee_id, :newcomer))
+    admin = signed_in("admin")
+    admin.send(Server.people.set_role(listed(admin, lee_id), :newcomer))
     expect browsed(lee) == ["I see a dog."]
   })
 }

@@ -3,6 +3,7 @@
 //
 // Nothing here sets a password or an address, since whoever can do that can sign in as anyone, and
 // read what's private to them. People choose their own passwords, by a link that's mailed to them.
+import calls { Seen }
 import fields
 import server/backend { After, Staff, Tx }
 import server/members
@@ -26,13 +27,19 @@ pub fn add_first_coordinator() {
   )
 }
 
+// What a coordinator decides on.
+pub data Access { id: Text, role: Role, is_disabled: Bool }
+
+fn access_of(member: members.Member) -> Access {
+  Access { id: member.id, role: roles.with_rank(member.role), is_disabled: member.disabled }
+}
+
 pub data Person {
   key id: Text,
   name: Text,
   email: Text,
-  role: Role,
+  access: Access,
   is_invited: Bool,
-  is_disabled: Bool,
   may_change: Bool,
 }
 
@@ -43,9 +50,8 @@ export query list(staff: Staff) -> List<Person> {
     id: member.id,
     name: account.name_of(database.state(), member.id),
     email: member.name,
-    role: roles.with_rank(member.role),
+    access: access_of(member),
     is_invited: member.invited,
-    is_disabled: member.disabled,
     may_change: member.id != staff.id,
   })
 }
@@ -74,7 +80,14 @@ export mutation withdraw(staff: Staff, edit db: State, edit tx: Tx, id: Text) {
   db.names.remove(id)
 }
 
-export mutation set_role(staff: Staff, edit _db: State, edit tx: Tx, id: Text, role: Role) {
+export mutation set_role(
+  staff: Staff,
+  edit _db: State,
+  edit tx: Tx,
+  seen: Seen<Access>,
+  role: Role,
+) {
+  id = unchanged_id(tx, seen)
   members.set_role(edit tx, id, role.rank(), members.as_staff(staff), database)
 }
 
@@ -83,12 +96,24 @@ export mutation set_disabled(
   staff: Staff,
   edit _db: State,
   edit tx: Tx,
-  id: Text,
+  seen: Seen<Access>,
   is_disabled: Bool,
 ) {
+  id = unchanged_id(tx, seen)
   if is_disabled {
     members.disable(edit tx, id, members.as_staff(staff), database)
   } else {
     members.enable(edit tx, id, members.as_staff(staff), database)
   }
+}
+
+// Stops a press that comes late from undoing another coordinator's decision.
+fn unchanged_id(tx: Tx, seen: Seen<Access>) -> Text {
+  member = tx.members.get(seen.value.id) else fail calls.not_found("That account has been removed.")
+  seen.check_unchanged(
+    access_of(member),
+    message: "Someone else has changed this person's access. Please look again.",
+  )
+
+  member.id
 }

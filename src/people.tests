@@ -1,3 +1,4 @@
+import calls { Seen }
 import test_tabs { css }
 import server/scenarios { TestClient, anonymous, becomes_true, checkpoint, wait }
 import ./account { joined, mailed_code, signed_in }
@@ -21,6 +22,12 @@ fn id_of(staff: TestClient, name: Str) -> Text {
   everyone = staff.send(Server.people.list())
   copy (everyone.first_where(it => it.email.equals_no_case_ascii("{name}@example.com"))
     else panic("not listed")).id
+}
+
+// Someone's access, as this coordinator's list now has it.
+pub fn listed(staff: TestClient, id: Str) -> Seen<Access> {
+  everyone = staff.send(Server.people.list())
+  Seen.of(everyone.first_where(it => it.id == id)?.access else panic("not listed"))
 }
 
 test "a coordinator invites someone as an apprentice, demotes them, and disables them"
@@ -99,8 +106,9 @@ test "only a coordinator can list, invite or disable people, or give a role" wit
     inviting = Server.people.invite("cy", "cy@example.com", :learner)
     expect ann.send(inviting) fails e and e.kind is :forbidden
     for id in [ann_id, bo_id] {
-      expect ann.send(Server.people.set_role(id, :elder)) fails e and e.kind is :forbidden
-      expect ann.send(Server.people.set_disabled(id, true)) fails e and e.kind is :forbidden
+      seen = listed(signed_in("admin"), id)
+      expect ann.send(Server.people.set_role(seen, :elder)) fails e and e.kind is :forbidden
+      expect ann.send(Server.people.set_disabled(seen, true)) fails e and e.kind is :forbidden
     }
   })
 }
@@ -108,9 +116,10 @@ test "only a coordinator can list, invite or disable people, or give a role" wit
 test "a coordinator can disable another, even the first, but not themselves" with scenarios {
   play(() => {
     ((ann, ann_id), first) = (invited("ann", :coordinator), signed_in("admin"))
-    ann.send(Server.people.set_disabled(id_of(ann, "admin"), true))
+    ann.send(Server.people.set_disabled(listed(ann, id_of(ann, "admin")), true))
     expect first.send(Server.people.list()) fails e and e.kind is :signed_out
-    expect ann.send(Server.people.set_disabled(ann_id, true)) fails e and e.kind is :forbidden
-    expect ann.send(Server.people.set_role(ann_id, :elder)) fails e and e.kind is :forbidden
+    herself = listed(ann, ann_id)
+    expect ann.send(Server.people.set_disabled(herself, true)) fails e and e.kind is :forbidden
+    expect ann.send(Server.people.set_role(herself, :elder)) fails e and e.kind is :forbidden
   })
 }

@@ -1,4 +1,5 @@
 // A coordinator's list of accounts. Anyone else's query is refused, and they get the error page.
+import calls
 import extra/data_table { DataTable }
 import widgets/menus
 import ../../src/people { Person }
@@ -15,11 +16,11 @@ table summary(role: Role) -> Str {
 
 view PeopleScreen() at "/people" in Layout {
   live everyone = await Server.people.list()
-  live waiting = @everyone.filter(person => person.role is :newcomer and not person.is_disabled)
+  live waiting = @everyone.filter(person => person.access.role is :newcomer and not person.access.is_disabled)
   live columns = [
     data_table.column("name", "Name"),
     data_table.column("email", "Email"),
-    data_table.column("role", "Role", filter: true),
+    data_table.column("access.role", "Role", filter: true),
     data_table.actions_column("Actions", width: 110),
   ]
   live table = data_table.table(@everyone, person => person.id, @columns, default_sort: "name")
@@ -30,7 +31,7 @@ view PeopleScreen() at "/people" in Layout {
   <DataTable table={@table} label="People">
     view cell(person, field) {
       match field {
-        "role" => <RoleCell person={person}/>
+        "access.role" => <RoleCell person={person}/>
         "actions" => if person.may_change { <PersonMenu person={person}/> }
         else => "{@table.cell_text(person, field)}"
       }
@@ -46,37 +47,43 @@ view Newcomers(waiting: List<Person>) {
       "Anyone can join, so let in only people you know. They'll see what's for class only."
     </p>
     <ul class="list">
-      for person in waiting {
-        <li>
-          <div>{person.name} <small>{person.email}</small></div>
-          <button
-            aria-label="Let {person.email} in"
-            on.click={await Server.people.set_role(person.id, :learner)}
-          >
-            "Let in as a learner"
-          </button>
-        </li>
-      }
+      for person in waiting { <Newcomer person={person}/> }
     </ul>
   </div>
 }
 
+view Newcomer(person: Person) {
+  live decision = calls.deciding_on(person.access)
+
+  <li>
+    <div>{person.name} <small>{person.email}</small></div>
+    <button
+      aria-label="Let {person.email} in"
+      on.click={await Server.people.set_role(@decision.seen, :learner)}
+    >
+      "Let in as a learner"
+    </button>
+  </li>
+}
+
 view RoleCell(person: Person) {
-  "{person.role.name} "
+  "{person.access.role.name} "
   if person.is_invited { <span class="badge">"Invited"</span> }
-  if person.is_disabled { <span class="badge danger">"Disabled"</span> }
+  if person.access.is_disabled { <span class="badge danger">"Disabled"</span> }
 }
 
 view PersonMenu(person: Person) {
+  live decision = calls.deciding_on(person.access)
+
   <menus.Menu class="ghost small" aria-label="Change {person.email}">
     view label() { "Change" }
-    for role in Role.all if role != person.role key role {
-      <menus.MenuItem on.click={await Server.people.set_role(person.id, role)}>
+    for role in Role.all if role != person.access.role key role {
+      <menus.MenuItem on.click={await Server.people.set_role(@decision.seen, role)}>
         "Make {role.name}"
       </menus.MenuItem>
     }
-    <menus.MenuItem on.click={await Server.people.set_disabled(person.id, not person.is_disabled)}>
-      if person.is_disabled { "Enable" } else { "Disable" }
+    <menus.MenuItem on.click={await Server.people.set_disabled(@decision.seen, not person.access.is_disabled)}>
+      if person.access.is_disabled { "Enable" } else { "Disable" }
     </menus.MenuItem>
     if person.is_invited {
       <menus.MenuItem on.click={await Server.people.withdraw(person.id)}>
