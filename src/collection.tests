@@ -1,6 +1,6 @@
 import server/scenarios { TestClient, anonymous }
 import ../share/examples { bear, cat, dog, horse, seeing, who_sees }
-import ../share/wording { Spelling }
+import ../share/wording { Spelling, Wording }
 import ./account { joined, signed_in }
 import ./main { play }
 import ./people { invited, listed }
@@ -57,6 +57,20 @@ test "a search finds syllabary in either case, phonetics and English" with scena
     expect browsed(anonymous(), topic: "Seeing", search: "ᎩᏟ")
       == ["I see the dog.", "You see the dog."]
     expect browsed(anonymous(), search: "cat dog").is_empty()
+  })
+}
+
+test "a pasted space doesn't make another topic, or spoil a search" with scenarios {
+  play(() => {
+    team = Team()
+    space = each("\u{A0}", "\u{2009}", "\u{3000}")
+    padded = Spelling { ..cat, english: "{space}cat{space}" }
+    for wording in [seeing([dog]), Wording { ..seeing([padded]), topic: "Animals{space}" }] {
+      team.approve_pattern(team.add(wording), :everyone)
+    }
+
+    expect browsed(anonymous(), topic: "Animals") == ["I see a cat.", "I see a dog."]
+    expect browsed(anonymous(), search: "dog{space}see{space}") == ["I see a dog."]
   })
 }
 
