@@ -1,4 +1,5 @@
 // What an apprentice types: a sentence with a blank or two, and the words that fill them.
+import unicode
 
 // The three ways that a word or a sentence is written. A person types each, and the app never
 // works one out from another.
@@ -32,12 +33,12 @@ pub fn Wording.words(self, blank: Blank) -> [Word] {
 
 // Drops the spaces that nobody can see at the ends of each field.
 pub fn Wording.trimmed(self) -> Wording {
-  claim result.topic == @topic.trim() and is_only_trimmed(result.frame, @frame)
+  claim result.topic == unicode.trim(@topic) and is_only_trimmed(result.frame, @frame)
   claim are_only_trimmed(result.first_words, @first_words)
   claim are_only_trimmed(result.second_words, @second_words)
 
   Wording {
-    topic: @topic.trim(),
+    topic: unicode.trim(@topic),
     frame: @frame.trimmed(),
     first_words: @first_words.map(word => Word { id: word.id, spelling: word.spelling.trimmed() }),
     second_words: @second_words.map(word => Word {
@@ -48,13 +49,17 @@ pub fn Wording.trimmed(self) -> Wording {
 }
 
 fn Spelling.trimmed(self) -> Spelling {
-  Spelling { syllabary: @syllabary.trim(), phonetics: @phonetics.trim(), english: @english.trim() }
+  Spelling {
+    syllabary: unicode.trim(@syllabary),
+    phonetics: unicode.trim(@phonetics),
+    english: unicode.trim(@english),
+  }
 }
 
 spec fn is_only_trimmed(saved: Spelling, typed: Spelling) -> Bool {
-  saved.syllabary == typed.syllabary.trim()
-    and saved.phonetics == typed.phonetics.trim()
-    and saved.english == typed.english.trim()
+  saved.syllabary == unicode.trim(typed.syllabary)
+    and saved.phonetics == unicode.trim(typed.phonetics)
+    and saved.english == unicode.trim(typed.english)
 }
 
 spec fn are_only_trimmed(saved: [Word], typed: [Word]) -> Bool {

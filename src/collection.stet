@@ -1,5 +1,6 @@
 // The approved sentences, which learners and visitors browse.
 import text_search
+import unicode
 import server/backend { User }
 import ../share/sentences { Sentence }
 import ../share/syllabary
@@ -146,7 +147,8 @@ data LatinWord { as_english: Text, as_phonetics: Text }
 
 fn Search.of(typed: Str) -> Search {
   var search = Search {}
-  for word in typed.first_bytes(max_search_bytes).words() {
+  if typed.is_empty() { return search }
+  for word in unicode.words(typed.first_bytes(max_search_bytes)) {
     letters = syllabary.letters_of(word)
     if letters.is_empty() {
       search.in_latin.push(LatinWord {

@@ -18,7 +18,9 @@ pub view HandBackForm(version: Version, edit note: Text) {
   >
     <h2>"Nearly right?"</h2>
     <p>"For a slip in the spelling or the English, hand it back. That rejects nothing."</p>
-    <label>"What should change" <textarea name="note" value={edit @note} rows="2" required></textarea></label>
+    <label>
+      "What should change" <textarea name="note" value={edit @note} rows="2" required></textarea>
+    </label>
     <div class="row"><button><Icon name={icons.undo_2}/>"Hand it back"</button></div>
   </form>
 }

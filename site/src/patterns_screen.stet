@@ -1,6 +1,7 @@
 // The list of patterns, which is also an elder's list of what to read.
 import icons { Icon }
 import text_search
+import unicode
 import widgets/relative_time { RelativeTime }
 import widgets/tabs
 import ../../src/account
@@ -31,7 +32,7 @@ fn matches(pattern: Listed, search: Str) -> Bool {
     (wording.first_words + wording.second_words).map(word => word.spelling) + [wording.frame]
   lines = spellings.map(it => "{it.syllabary} {it.phonetics} {it.english}")
   text = "{wording.topic} {pattern.author} {lines.join(" ")}"
-  search.words().all(word => text_search.contains(text, word))
+  unicode.words(search).all(word => text_search.contains(text, word))
 }
 
 view PatternsScreen(edit show: Shelf? = none, edit search: Text = "") at "/patterns" in Layout {

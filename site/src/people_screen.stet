@@ -16,7 +16,8 @@ table summary(role: Role) -> Str {
 
 view PeopleScreen() at "/people" in Layout {
   live everyone = await Server.people.list()
-  live waiting = @everyone.filter(person => person.access.role is :newcomer and not person.access.is_disabled)
+  live waiting =
+    @everyone.filter(person => person.access.role is :newcomer and not person.access.is_disabled)
   live columns = [
     data_table.column("name", "Name"),
     data_table.column("email", "Email"),
@@ -82,7 +83,9 @@ view PersonMenu(person: Person) {
         "Make {role.name}"
       </menus.MenuItem>
     }
-    <menus.MenuItem on.click={await Server.people.set_disabled(@decision.seen, not person.access.is_disabled)}>
+    <menus.MenuItem
+      on.click={await Server.people.set_disabled(@decision.seen, not person.access.is_disabled)}
+    >
       if person.access.is_disabled { "Enable" } else { "Disable" }
     </menus.MenuItem>
     if person.is_invited {
