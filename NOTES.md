@@ -1,12 +1,15 @@
 # Notes
 
 ## Open questions
-The brief is silent on these. Each has the answer that shows less, until the owner says otherwise.
+The brief is silent on these. Where there's a choice, we show less until the owner says otherwise.
 
 - **What is "the same text"?** We take it to be the same syllabary letters in the same order, whatever the spacing, punctuation, tone marks, case, phonetics or English. So a sentence that was rejected only for its translation stays out once that's corrected, until an elder takes the rejection back. For such a slip she can hand the pattern back instead.
 - **Is a rejection forever?** We let an elder take one back, since a slip of the finger would otherwise ban a good sentence for good. Its sentences then wait for a new approval. Nobody else can.
 - **What if one text is approved for class in one place, and for the public in another?** Class wins, until an elder opens that very sentence to the public. So a public sentence that went into class because its text was kept there in another pattern doesn't come back when that pattern is opened. She has to open it again. The alternative is that it comes back by itself, while its badge said "Class only".
 - **Does rejecting a whole pattern reject its sentences in other patterns too?** Yes, all those that it made when she looked.
+- **If two elders reject the same text, whose reason is kept?** The first's. The second is told that it's rejected, but her name and reason aren't saved, and one "Take back" undoes it. The alternative is to list both.
+- **May a visitor guess roughly how much is kept for class?** Today they could, by timing replies, which take about 1 ms longer for each 1,000 class sentences. That gives away no word or topic. The alternative is to save public sentences apart.
+- **How large will the collection get?** We assume fewer than 70,000 approved sentences, or 20,000 of the longest. Nothing stops more being approved, but browsing and practicing then begin to fail, as README.md says. More would need an index for topics and searches.
 
 ## Rules that must always hold
 
@@ -46,5 +49,6 @@ The brief is silent on these. Each has the answer that shows less, until the own
 - Handing a pattern back rejects nothing. It leaves the waiting list until it's edited, and the note goes when the whole pattern is approved or handed back again.
 - Deleting a pattern takes its sentences from learners. Its rejections stay.
 - A coordinator's change to someone's role, or disabling them, is refused if another has changed either since it was shown.
+- An elder's decisions stand after she's been disabled or given another role.
 - Learners and visitors aren't told who wrote or approved a sentence.
 - A round of practice has up to ten cards, and nothing about it is saved.

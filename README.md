@@ -25,18 +25,19 @@ It comes with no sentences, since those should come from a speaker. The Cherokee
 | 1. Only an elder decides | No mutation adds or changes an approval, makes or takes back a rejection, or keeps a text for class or lets it out, for anyone else. Nor can anyone else end an approval while its pattern still makes the sentence | Signing in and giving roles are tested |
 | 2. Learners and visitors see only what's approved | Each card from `browse` and `deck` is the copy saved in an approval. Both draw on every approval that's for that person, and a browse with no topic or search finds them all | What a topic or a search picks out, the order, and which cards are on which page are tested. So is that the other queries refuse these people |
 | 3. A rejection stays out | An elder's rejection is always accepted. A text never has both a rejection and an approval, in any pattern, and no card has a rejected text. Sentences with the same syllabary letters are the same text. Approving, withdrawing, and adding, editing or deleting a pattern leave every rejection alone. Taking back removes just those that she saw, and approves nothing | That the ids of saved texts never change is tested |
-| 4. An approval doesn't reach later words | An elder's approval of a whole pattern is accepted just when her page sent its current revision, wording, standings and holds. Approving single sentences needs each to be current. Either saves only sentences that were sent, and none that was marked rejected. An edit or a deletion ends just the approvals of sentences that are no longer made, and adds none. No mutation saves an approval of a sentence that its pattern doesn't make, or leaves one behind | That the page sends what she was shown, and makes her read an edited pattern again, is tested |
-| 5. Class material doesn't reach visitors | A visitor's or a newcomer's cards were each approved for the public, and their text isn't kept for class. Their whole reply from `browse` or `deck`, with its counts, topics and order, is the same whatever else is saved, and is never a refusal. Approving for class keeps the text in class, and no mutation ends that unless it approves that text for the public. Approving a whole pattern ends only that pattern's own holds | That no other route gives anything away is tested. Nothing checks how long a reply takes |
+| 4. An approval doesn't reach later words | An elder's approval of a whole pattern is accepted just when her page sent its current revision, wording, note, standings and holds. Approving single sentences needs each to be current. Either approves only sentences that were sent, and none that was marked rejected. An edit or a deletion ends just the approvals of sentences that are no longer made, and adds none. No mutation adds an approval of a sentence that its pattern doesn't make, or leaves one behind | That the page sends what she was shown, and makes her read an edited pattern again, is tested |
+| 5. Class material doesn't reach visitors | A visitor's or a newcomer's cards were each approved for the public, and their text isn't kept for class. Their whole reply from `browse` or `deck`, with its counts, topics and order, is the same whatever else is saved, and is never a refusal. Approving for class keeps the text in class, and no mutation ends that unless it approves that text for the public. An approval opens only sentences that she sent, and never another with the same text. Approving a whole pattern ends only that pattern's own holds, and opens a class sentence only if nothing else kept it there | That no other route gives anything away is tested. So are her warnings, and the rest of which sentences a whole pattern opens. A reply's time isn't hidden (see NOTES.md) |
 | 6. The sample uses every word | The lines that the elder reads use every word, and each word that she could still approve is in one that isn't rejected. There are as many as the longer list has words, and at most two more for each of those that's rejected | Drawing them, and the editor's preview, are tested. The preview's positions are proved to cover both lists |
 | 7. The app never spells anything | Saving a pattern only trims the ends of its fields. Each line of a sentence has no letter that isn't in that line of its frame or its words. A line that's plain text around its blanks becomes just that text, with the words in the blanks | That only such lines are accepted, and no word with a square bracket, is tested. So is what the chart types |
 | 8. Apprentices keep to their own patterns | No mutation lets one edit or delete another's, or changes a pattern's author | |
 
 - The proofs are about calls that return, and take the store's word for how its tables work. They know a sentence by its SHA-256 hash, so two with the same hash would count as one.
 - `State.rules` also runs on every save. Its proofs are about this release's changes, and not about rows that another release saved. A start only checks the three `State.invariants` on those: that each approval is filed under its own text, and the two that keep a rejected text unapproved.
-- Two rules are only checked on every save, and aren't proved: who may set a name, and who may change an elder's note.
+- It's also proved that only an elder changes the note on a pattern that's still there, and that handing back changes no approval, rejection or hold. Who may set a name is only checked on every save.
 - Nothing about the screens is proved, apart from which lines are in the sample. Tests read back their lists and figures, and play races, lost replies and crashes.
 - src/history.tests plays generated histories, with two elders, apprentices, a coordinator and a learner, who edit, delete and decide from screens that may be behind. After each step it compares the app with the plain answer in src/record.tests.
-- Each search reads every approval, which took about 0.1 s with 43,200 sentences (test/large.py, given 300).
+- Each search reads every approval, which took about 0.1 s with 43,200 short sentences, however many words it had (test/large.py, given 300).
+- Browsing and practicing copy all that a person may see, and fail once that passes a request's 256 MB. They worked with 72,000 sentences of ordinary length and failed with 130,000. With the longest that are allowed, they worked with 21,600 and failed with 43,200.
 
 ## Finding your way
 - share/ has what both sides use: the wording of a pattern, spelling it out, and the sample.

@@ -104,7 +104,8 @@ pub State is saved_state.Stored {
     )
     proved require kept_by_author
 
-    // Others may remove an approval, as they do by removing its word.
+    // Others may remove an approval, as they do by removing its word. One that's only saved as
+    // staying in class keeps the name of the elder who read it.
     by_elder = approvals.all_changes(before.approvals, (key, _, new_row) => {
       row = new_row else return true
       role is :elder
@@ -172,6 +173,7 @@ pub State is saved_state.Stored {
   fn invariants(before: State, after: State, edit checks: saved_state.Checks) {
     State { approvals, rejections, .. } = after
 
+    // An approval that was already there is left to the next rule.
     stays_out = approvals.all_changes(before.approvals, ((text_id, _, _), old_row, new_row) => {
       new_row is none or old_row is not none or not rejections.has(text_id)
     })
