@@ -42,7 +42,7 @@ The brief is silent on these. Where there's a choice, we show less until the own
 - Approving a whole pattern for class takes its public sentences back into class.
 - Opening a sentence never opens another that has the same text.
 - Approving a whole pattern for the public opens what was approved for class with that pattern. It doesn't open a text that was kept for class by itself or with another pattern, even if that approval has since been undone or its pattern deleted.
-- Once a text has been opened in one place, its class sentences elsewhere stay in class even if their whole pattern is approved for the public. She opens them in the sample, or by ticking them.
+- Once a text has been opened in one place, its class sentences elsewhere stay in class even if their whole pattern is approved for the public. She opens them in the sample, or by ticking them. One that's then undone or edited waits like any new sentence, and one that's approved for class again with its pattern is opened with it.
 - If a sentence of the sample is rejected, others are added so that its words are still shown.
 - If a pattern is edited while an elder has it open, she has to say that she'll read it again before she can decide.
 - A decision on a whole pattern is refused if any of its sentences stands differently than on her screen, or has been kept for class or let out since, or if its note has changed. So is deleting it.

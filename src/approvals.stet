@@ -71,14 +71,6 @@ export mutation approve_pattern(
   text_ids = save_approvals(edit db, tx, sheet.version.id, sentences, audience)
   set_holds(edit db, Holder.pattern(sheet.version.id), text_ids, is_held: audience is :classroom)
   db.hand_backs.remove(sheet.version.id)
-
-  prove every key: ApprovalKey {
-    if is_open_to_all(db, key) and not is_open_to_all(old db, key) {
-      audience is :everyone
-        and text_ids.has(key.0)
-        and any sentence in sentences { key == ids.approval_key(sheet.version.id, sentence) }
-    }
-  }
 }
 
 // She has read these very sentences, so opening one to everyone ends every hold on its text.
