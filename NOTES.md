@@ -1,15 +1,7 @@
 # Notes
 
 ## Open questions
-The brief is silent on these. Where there's a choice, we show less until the owner says otherwise.
-
-- **What is "the same text"?** We take it to be the same syllabary letters in the same order, whatever the spacing, punctuation, tone marks, case, phonetics or English. So a sentence that was rejected only for its translation stays out once that's corrected, until an elder takes the rejection back. For such a slip she can hand the pattern back instead.
-- **Is a rejection forever?** We let an elder take one back, since a slip of the finger would otherwise ban a good sentence for good. Its sentences then wait for a new approval. Nobody else can.
-- **What if one text is approved for class in one place, and for the public in another?** Class wins, until an elder opens that very sentence to the public. So a public sentence that went into class because its text was kept there in another pattern doesn't come back when that pattern is opened. She has to open it again. The alternative is that it comes back by itself, while its badge said "Class only".
-- **Does rejecting a whole pattern reject its sentences in other patterns too?** Yes, all those that it made when she looked.
-- **If two elders reject the same text, whose reason is kept?** The first's. The second is told that it's rejected, but her name and reason aren't saved, and one "Take back" undoes it. The alternative is to list both.
-- **May a visitor guess roughly how much is kept for class?** Today they could, by timing replies, which take about 1 ms longer for each 1,000 class sentences. That gives away no word or topic. The alternative is to save public sentences apart.
-- **How large will the collection get?** We assume fewer than 70,000 approved sentences, or 20,000 of the longest. Nothing stops more being approved, but browsing and practicing then begin to fail, as README.md says. More would need an index for topics and searches.
+There are none. The owner accepted the answers to the earlier ones, which are now among the rules and limits below.
 
 ## Rules that must always hold
 
@@ -26,29 +18,62 @@ The brief is silent on these. Where there's a choice, we show less until the own
 1. Only an elder approves or rejects anything, or takes an approval or a rejection back.
 2. Learners and visitors see no sentence that an elder hasn't approved.
 3. A rejected sentence stays out, whichever pattern makes it, whenever that was written, and whatever has been approved before or since.
-4. An approval never extends to words added after she looked. It's for the exact syllabary, phonetics, English and topic that the pattern had on her screen.
+4. An approval never extends to words added, or pairs ticked, after she looked. It's for the exact syllabary, phonetics, English and topic that the pattern had on her screen.
 5. What's approved only for class never reaches a visitor or a newcomer, even as a count, a topic or a search result.
-6. The sample uses every word of its pattern.
+6. The sample uses every word of its pattern, and only pairs that go together.
 7. The app never spells anything. Every letter of a sentence was typed by a person.
 8. An apprentice can't change or delete someone else's pattern.
+9. A pair that isn't ticked never reaches a learner or a visitor through that pattern.
 
 ## Other rules that a user would notice
+
+### Writing a pattern
 - Every sentence and word is typed all three ways. The only thing that the app changes is to drop spaces at the ends of a field.
 - A syllabary field takes syllabary, spaces, punctuation and tone marks. Latin letters and digits are refused, since some look just like syllabary.
 - A list has 1 to 12 words. A topic has up to 40 characters, a word 60, a pattern's line 160, and an elder's note 500.
-- A saved pattern goes straight to the elders. Unsent typing stays on the apprentice's device.
+- A saved pattern goes straight to the elders. Unsent typing and ticks stay on the apprentice's device.
 - Editing a pattern keeps the approvals of the sentences that haven't changed. A word that's removed and put back waits again, and so does everything if the topic or the sentence changes.
+- The editor counts the ticked pairs, and shows the ordinary sample as the elder will get it, with rejected sentences marked.
+
+### Pairs
+- In a pattern with two blanks, whoever may edit it can tick or untick each pair of words, or all of one word's pairs at once.
+- A pattern starts with every pair ticked, and so does one that was saved before there were pairs. A new word goes with every word while no pair is unticked, and otherwise starts with none.
+- Respelling a word keeps its pairs, and removing one leaves the others' alone.
+- Every word needs a pair. Otherwise saving is refused, naming the word.
+- A pattern makes only its ticked pairs. The others aren't counted, listed, approved or rejected with it.
+- Unticking isn't rejecting, so another pattern may still make that text.
+- Changing pairs is an edit. Unticking ends that sentence's approval, and the editor warns of it. A pair that's ticked, or ticked again, waits for an elder unless its text is rejected. What was kept for class stays kept.
+- An approval is of a sentence's exact words. So two pairs of one pattern that spell the very same sentence, all three ways, share one.
+
+### What the elder reads
+- She can see which words go with which. On a phone the words are folded away, so that her first sentence begins on the first screen.
+- The sample is the fewest sentences that use every word, and the same pattern always gives the same one. With every pair ticked, it goes down both lists side by side.
+- If a sentence of the sample is rejected, others are added so that its words are still shown.
+- When she opens a pattern that has both approved and waiting sentences, or reads it again, she first gets a sample of the waiting ones: the fewest that use every word in them. Approving one leaves it in place and brings in no other. Rejections are made up for from the waiting ones.
+- If a pattern is edited while she has it open, she's told which words and pairs were added, and has to say that she'll read it again before she can decide.
+
+### Deciding
+- Two sentences are the same text if they have the same syllabary letters in the same order, whatever the spacing, punctuation, tone marks, case, phonetics or English. So one that was rejected only for its translation stays out once that's corrected.
+- An elder can take a rejection back. Its sentences then wait for a new approval.
+- Rejecting a whole pattern rejects each text that it made when she looked, in other patterns too.
+- If two elders reject the same text, only the first's name and reason are kept, and one "Take back" undoes it.
+- If a text is approved for class in one place and for the public in another, class wins until an elder opens that very sentence. So a public sentence that went into class with another pattern doesn't come back when that pattern is opened.
 - An approval is for one pattern. A copy of that pattern waits for its own.
 - Approving a whole pattern for class takes its public sentences back into class.
 - Opening a sentence never opens another that has the same text.
 - Approving a whole pattern for the public opens what was approved for class with that pattern. It doesn't open a text that was kept for class by itself or with another pattern, even if that approval has since been undone or its pattern deleted.
 - Once a text has been opened in one place, its class sentences elsewhere stay in class even if their whole pattern is approved for the public. She opens them in the sample, or by ticking them. One that's then undone or edited waits like any new sentence, and one that's approved for class again with its pattern is opened with it.
-- If a sentence of the sample is rejected, others are added so that its words are still shown.
-- If a pattern is edited while an elder has it open, she has to say that she'll read it again before she can decide.
 - A decision on a whole pattern is refused if any of its sentences stands differently than on her screen, or has been kept for class or let out since, or if its note has changed. So is deleting it.
 - Handing a pattern back rejects nothing. It leaves the waiting list until it's edited, and the note goes when the whole pattern is approved or handed back again.
 - Deleting a pattern takes its sentences from learners. Its rejections stay.
+
+### People and practice
 - A coordinator's change to someone's role, or disabling them, is refused if another has changed either since it was shown.
 - An elder's decisions stand after she's been disabled or given another role.
 - Learners and visitors aren't told who wrote or approved a sentence.
 - A round of practice has up to ten cards, and nothing about it is saved.
+
+### Limits
+- The collection is meant for fewer than 70,000 approved sentences, or 20,000 of the longest. Nothing stops more being approved, but browsing and practicing then begin to fail.
+- A visitor can guess roughly how much is kept for class by timing replies, which take about 1 ms longer for each 1,000 class sentences. That gives away no word or topic.
+- No Cherokee font is shipped.
