@@ -1,9 +1,34 @@
 // Picks the few sentences that an elder reads in place of all of a pattern's.
+import graph
 import ./sentences { Pick }
 import ./wording { Blank }
 
+// The fewest of these picks that use every word that's in any of them.
+pub fn sample(first_count: Size, second_count: Size, picks: [Pick]) -> List<Pick> {
+  require first_count > 0, second_count > 0
+
+  claim every pick in result { picks.has(pick) }
+  claim uses_words_of(result, picks)
+
+  usual = side_by_side(first_count, second_count)
+  if usual.all(pick => picks.has(pick)) { return usual }
+
+  // Take as many as can each bring two new words. Every word that's left then costs one sentence.
+  chosen = topped_up(most_with_no_word_twice(first_count, second_count, picks), picks)
+  picks.filter(pick => chosen.has(pick))
+}
+
+// That's a maximum matching, in a graph that has a node for each word and an edge for each pick.
+fn most_with_no_word_twice(first_count: Size, second_count: Size, picks: [Pick]) -> List<Pick> {
+  edges = picks.map(pick => (pick.first, first_count + pick.second))
+  words = graph.Network.undirected(first_count + second_count, edges)
+    else panic("a pick's words are in its lists")
+  partners = words.maximum_matching()
+  picks.filter(pick => partners[pick.first] == u32(first_count + pick.second))
+}
+
 // Goes down both lists side by side, and starts the shorter one again when it runs out.
-pub fn sample(first_count: Size, second_count: Size) -> List<Pick> {
+fn side_by_side(first_count: Size, second_count: Size) -> List<Pick> {
   require first_count > 0, second_count > 0
 
   // Every word is used, and no smaller sample could do that.

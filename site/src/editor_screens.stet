@@ -4,7 +4,7 @@ import editing { Draft }
 import router
 import ../../share/problems { problems_of }
 import ../../share/sample { sample }
-import ../../share/sentences { choices, sentence_for, sentences_of }
+import ../../share/sentences { choices, picks_of, sentence_for, sentences_of }
 import ../../share/wording { Spelling, Word, Wording }
 import ../../src/patterns
 import ../../src/review { Sheet }
@@ -115,7 +115,7 @@ view Fields(edit draft: Draft<Wording>, topics: List<Text>) {
 // `children` are the form's buttons.
 view Preview(wording: Wording, children: view()) {
   live counts = (choices(wording, :first), choices(wording, :second))
-  live picks = sample(@counts.0, @counts.1)
+  live picks = sample(@counts.0, @counts.1, picks_of(wording))
 
   <aside class="preview stack">
     <h2>"What the elder will read"</h2>

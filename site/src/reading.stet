@@ -43,7 +43,8 @@ pub fn sample_lines(sheet: Sheet) -> List<Line> {
   }
 
   left = picks_left(sheet.lines)
-  first_sample = sample(choices(sheet.wording, :first), choices(sheet.wording, :second))
+  made = sheet.lines.map(line => line.pick)
+  first_sample = sample(choices(sheet.wording, :first), choices(sheet.wording, :second), made)
   picks = topped_up(first_sample, left)
   lines = lines_at(sheet.lines, picks)
 
