@@ -1,5 +1,5 @@
 // Patterns for the tests. No speaker has checked this Cherokee, and none of it is in the app.
-import ./wording { Spelling, Word, Wording }
+import ./wording { Pair, Spelling, Word, Wording }
 
 pub const dog = Spelling { syllabary: "ᎩᏟ", phonetics: "gitli", english: "dog" }
 pub const cat = Spelling { syllabary: "ᏪᏌ", phonetics: "wesa", english: "cat" }
@@ -7,6 +7,7 @@ pub const horse = Spelling { syllabary: "ᏐᏈᎵ", phonetics: "soquili", engli
 pub const bear = Spelling { syllabary: "ᏲᎾ", phonetics: "yona", english: "bear" }
 pub const i_see = Spelling { syllabary: "ᏥᎪᏩᏘᎭ", phonetics: "tsigowatiha", english: "I see" }
 pub const you_see = Spelling { syllabary: "ᎯᎪᏩᏘᎭ", phonetics: "higowatiha", english: "You see" }
+pub const i_want = Spelling { syllabary: "ᎠᏆᏚᎵ", phonetics: "aquaduli", english: "I want" }
 
 pub fn words(spellings: [Spelling]) -> List<Word> {
   List.filled_by(spellings.size, id => Word { id, spelling: spellings[id] })
@@ -37,4 +38,28 @@ pub fn who_sees(
     first_words: words(animals),
     second_words: words(verbs),
   }
+}
+
+// Ticks just these pairs. A word's id is its position, in the patterns above.
+pub fn ticking(wording: Wording, ids: [(Int, Int)]) -> Wording {
+  Wording { ..wording, pairs: ids.map(((first, second)) => Pair { first, second }) }
+}
+
+// The dog goes with all three verbs. The cat and the bear go with "I see", and any in `more`.
+pub fn some_pairs(more: [(Int, Int)] = []) -> Wording {
+  ticking(
+    who_sees([dog, cat, bear], [i_see, you_see, i_want]),
+    (more + [(0, 0), (0, 1), (0, 2), (1, 0), (2, 0)]).sorted(),
+  )
+}
+
+// Has as many words as are allowed: "thing 1" to "thing 12", and "Verb 1" to "Verb 12".
+pub fn twelve_by_twelve() -> Wording { who_sees(twelve(dog, "thing"), twelve(i_see, "Verb")) }
+
+fn twelve(stem: Spelling, english: Str) -> List<Spelling> {
+  List.filled_by(12, n => Spelling {
+    syllabary: "{stem.syllabary}{"ᎠᎡᎢᎣᎤᎥᎦᎧᎨᎩᎪᎫ"[3 * n..3 * n + 3]}",
+    phonetics: "{stem.phonetics}{n + 1}",
+    english: "{english} {n + 1}",
+  })
 }

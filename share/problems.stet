@@ -1,9 +1,7 @@
 // What can be wrong with a pattern's wording. The server refuses one that has any of these.
 import ./syllabary
-import ./wording { Blank, Script, Spelling, Word, Wording }
-
-// The lists are short so that an elder can read a sample that has every word.
-pub const max_words = 12
+import ./sentences { picks_of }
+import ./wording { Blank, Script, Spelling, Word, Wording, max_words }
 
 const max_topic_length = 40
 const max_frame_length = 160
@@ -32,7 +30,23 @@ pub fn problems_of(wording: Wording) -> List<Problem> {
     note_words(edit problems, "{blank.name}_words", wording.words(blank))
   }
 
+  if wording.has_short_lists() { note(edit problems, "pairs", pairs_problem(wording)) }
+
   problems
+}
+
+// Names each word that has no pair.
+pub fn pairs_problem(wording: Wording) -> Text? {
+  picks = picks_of(wording)
+  var names = List<Text>()
+  for blank in Blank.all {
+    for position, word in wording.words(blank) {
+      if picks.any(pick => pick.position(blank) == position) { continue }
+      names.push("“{wording.name_of(blank, word)}”")
+    }
+  }
+
+  if names.is_empty() { none } else { "Every word needs a pair. Tick one for {names.join(", ")}." }
 }
 
 fn note(edit problems: List<Problem>, field: Text, message: Text?) {

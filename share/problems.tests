@@ -1,4 +1,4 @@
-import ./examples { cat, dog, seeing, who_sees }
+import ./examples { cat, dog, i_see, seeing, some_pairs, ticking, who_sees, you_see }
 
 fn found(wording: Wording) -> List<Text> {
   problems_of(wording).map(problem => "{problem.field}: {problem.message}")
@@ -42,6 +42,21 @@ test "a word is spelled all three ways, and its syllabary is really syllabary" {
     == ["first_words[0].spelling.syllabary: Write this word in syllabary."]
   expect found(seeing([Spelling { ..dog, syllabary: "YᏟ" }]))[0].contains("“Y” isn't syllabary")
   expect found(seeing([Spelling { ..dog, english: "[2]" }]))[0].contains("Square brackets")
+}
+
+test "every word needs a pair, and each that has none is named" {
+  expect found(some_pairs()).is_empty()
+  expect found(ticking(who_sees(), [(0, 0), (1, 1), (7, 0)]))
+    == ["pairs: Every word needs a pair. Tick one for “horse”."]
+  expect found(ticking(who_sees(), [(0, 0), (2, 0)]))
+    == ["pairs: Every word needs a pair. Tick one for “cat”, “You see”."]
+  expect found(ticking(seeing(), [])).is_empty()
+}
+
+test "a word that shares its English is named in Cherokee too" {
+  verbs = [i_see, Spelling { ..you_see, english: "I see" }]
+  expect found(ticking(who_sees([dog], verbs), [(0, 0)]))
+    == ["pairs: Every word needs a pair. Tick one for “I see (ᎯᎪᏩᏘᎭ higowatiha)”."]
 }
 
 // verbatim.stet proves how a line of this shape is filled in.

@@ -1,5 +1,5 @@
 // Spells out a pattern's sentences, by putting its words in its blanks just as they were typed.
-import ./wording { Blank, Script, Spelling, Wording }
+import ./wording { Blank, Pair, Script, Spelling, Wording }
 
 // All that a learner is shown of a sentence, and so all that an elder approves.
 pub data Sentence { topic: Text, spelling: Spelling }
@@ -22,24 +22,35 @@ pub fn picks_of(wording: Wording) -> List<Pick> {
     for second in 0..choices(wording, :second) {
       invariant every pick: Pick {
         picks.has(pick)
-          == ((0 <= pick.first < first and 0 <= pick.second < choices(wording, :second))
-            or (pick.first == first and 0 <= pick.second < second))
+          == (is_made(wording, pick)
+            and (pick.first < first or (pick.first == first and pick.second < second)))
       }
 
-      picks.push(Pick { first, second })
+      is_ticked = wording.second_words.is_empty() or wording.is_ticked(Pair {
+        first: wording.first_words[first].id,
+        second: wording.second_words[second].id,
+      })
+
+      if is_ticked { picks.push(Pick { first, second }) }
     }
   }
 
   picks
 }
 
-// Each first word is paired with each second word, just once.
+// These are the sentences that the pattern makes, each just once.
 pub spec fn are_all_picks(wording: Wording, picks: [Pick]) -> Bool {
-  picks.all_distinct(pick => pick) and every pick: Pick {
-    picks.has(pick)
-      == (0 <= pick.first < wording.first_words.size
-        and 0 <= pick.second < max(1, wording.second_words.size))
-  }
+  picks.all_distinct(pick => pick)
+    and every pick: Pick { picks.has(pick) == is_made(wording, pick) }
+}
+
+// Its words are in the lists, and if there are two of them, they're ticked as a pair.
+pub spec fn is_made(wording: Wording, pick: Pick) -> Bool {
+  first = wording.first_words.get(pick.first) else return false
+  if wording.second_words.is_empty() { return pick.second == 0 }
+  second = wording.second_words.get(pick.second) else return false
+  ticked = wording.pairs else return true
+  ticked.has(Pair { first: first.id, second: second.id })
 }
 
 pub fn sentences_of(wording: Wording) -> List<Sentence> {

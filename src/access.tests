@@ -2,7 +2,7 @@ import calls { Seen }
 import server/access_test { Customer }
 import server/scenarios { TestClient, anonymous }
 import server/two_worlds
-import ../share/examples { bear, dog, seeing, who_sees }
+import ../share/examples { bear, dog, seeing, some_pairs, who_sees }
 import ../share/sentences { sentences_of }
 import ../share/standing { Audience }
 import ../share/wording { Wording }
@@ -117,7 +117,7 @@ fn set_up_users(name: Str) -> Customer {
   leaver_access = listed(admin, leaver_id)
   wording = Wording { ..seeing(), topic: "Topic of {name}" }
   _ = leaver.send(Server.patterns.add(wording))
-  id = team.add(Wording { ..who_sees(), topic: "Topic of {name}" })
+  id = team.add(Wording { ..some_pairs(), topic: "Topic of {name}" })
   for audience in Audience.all {
     team.approve_pattern(id, audience)
     team.approve(id, 0, audience)

@@ -2,7 +2,7 @@
 import calls { Seen }
 import test_tabs { BrowserTab, css, role }
 import server/scenarios { anonymous, becomes_true, wait }
-import ../share/examples { bear, cat, dog, horse, seeing, who_sees }
+import ../share/examples { bear, cat, dog, horse, i_want, seeing, some_pairs, who_sees }
 import ../share/wording { Wording }
 import ./account { signed_in }
 import ./approvals
@@ -192,6 +192,23 @@ test "rejecting a whole pattern takes its sentences out of another" {
     expect tab.is_visible("Reject these 2 sentences?")
     tab.click("Yes, reject")
     expect tally_of(tab) == ["2 rejected"] and browsed(anonymous()) == ["You see the dog."]
+  })
+}
+
+test "rejecting a whole pattern leaves an unticked pair alone, and ticking one doesn't undo a rejection" {
+  play(() => {
+    team = Team()
+    (id, other) = (team.add(some_pairs()), team.add(who_sees([cat], [i_want])))
+    team.approve_pattern(other, :everyone)
+    tab = team.elder.open_tab("/patterns/{id}")
+    tab.click("Reject all")
+    tab.click("Yes, reject")
+    expect team.elder.send(Server.rejections.list()).size == 5
+    expect browsed(anonymous()) == ["I want the cat."]
+
+    team.reject(other, 0)
+    team.update(id, some_pairs([(1, 2)]))
+    expect team.standings(id) == List.filled(6, :rejected)
   })
 }
 

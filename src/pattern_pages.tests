@@ -1,7 +1,7 @@
 // The list of patterns and a pattern's own screen, read back as apprentices and elders see them.
 import test_tabs { BrowserTab, css, role }
 import server/scenarios
-import ../share/examples { bear, cat, dog, horse, seeing, who_sees }
+import ../share/examples { bear, cat, dog, horse, seeing, some_pairs, ticking, who_sees }
 import ./main { play }
 import ./people { invited }
 import ./team { Team }
@@ -14,6 +14,11 @@ pub fn badges_of(tab: BrowserTab) -> List<Text> { tab.texts(css(".sample .standi
 
 pub fn tally_of(tab: BrowserTab) -> List<Text> {
   tab.texts(css(":is(.overview, .pattern-card) .legend li"))
+}
+
+pub fn reject(tab: BrowserTab, english: Str) {
+  tab.click("Reject: {english}")
+  tab.click("Yes, reject")
 }
 
 test "the list opens on what's waiting for an elder, and on everything for an apprentice" {
@@ -67,6 +72,34 @@ test "when a sentence of the sample is rejected, its words come back in others" 
     expect sample_of(tab)[2..] == ["I see the horse.", "You see the horse."]
     expect badges_of(tab)[2..] == ["Rejected", "Waiting"]
     expect tab.is_visible("Not said that way")
+  })
+}
+
+test "the sample has only ticked pairs, and rejections are made up for from those" {
+  play(() => {
+    team = Team()
+    id = team.add(some_pairs())
+    tab = team.elder.open_tab("/patterns/{id}")
+    fewest: List<Text> = [
+      "You see the dog.", "I want the dog.", "I see the cat.", "I see the bear.",
+    ]
+    expect sample_of(tab) == fewest and tally_of(tab) == ["5 waiting"]
+    expect tab.is_visible("These 4 of the 5 sentences use every word at least once.")
+    reject(tab, "You see the dog.")
+    expect sample_of(tab) == fewest
+    reject(tab, "I want the dog.")
+    expect sample_of(tab) == fewest + ["I see the dog."]
+  })
+}
+
+test "a pattern's heading and its card show a pair that goes together" {
+  play(() => {
+    team = Team()
+    id = team.add(ticking(who_sees(), [(0, 1), (1, 0), (2, 0)]))
+    tab = team.elder.open_tab("/patterns")
+    expect tab.texts(css(".pattern-card .english")) == ["You see the dog."]
+    tab.visit("/patterns/{id}")
+    expect tab.texts(css(".overview .english"))[0] == "You see the dog."
   })
 }
 

@@ -3,9 +3,8 @@ import calls { Seen }
 import fields
 import server/backend { Tx, User }
 import server/private_rows { Private }
-import ../share/problems { max_words }
 import ../share/sentences { Sentence }
-import ../share/wording { Spelling }
+import ../share/wording { Spelling, max_words }
 import ./access { is_elder, rejection_at }
 import ./account
 import ./ids { ApprovalKey }

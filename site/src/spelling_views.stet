@@ -1,4 +1,5 @@
 // The ways that Cherokee is shown.
+import ../../share/sentences { Pick, picks_of }
 import ../../share/wording { Blank, Script, Spelling, Wording }
 
 // A word or a sentence, on three lines.
@@ -10,22 +11,28 @@ pub view Spelled(spelling: Spelling) {
   </div>
 }
 
-// A pattern's sentence, with the first word of each list in its blank. Many frames are little but
+// A pattern's sentence, with its first pair of words in the blanks. Many frames are little but
 // blanks, and would all look alike without.
 pub view Frame(wording: Wording) {
+  live pick = picks_of(wording).first() else panic("a saved pattern makes a sentence")
+
   <div class="spelled">
-    <p class="syllabary" lang="chr"><FrameLine wording={wording} script={:syllabary}/></p>
-    <p class="phonetics" lang="chr-Latn"><FrameLine wording={wording} script={:phonetics}/></p>
-    <p class="english"><FrameLine wording={wording} script={:english}/></p>
+    <p class="syllabary" lang="chr">
+      <FrameLine wording={wording} pick={@pick} script={:syllabary}/>
+    </p>
+    <p class="phonetics" lang="chr-Latn">
+      <FrameLine wording={wording} pick={@pick} script={:phonetics}/>
+    </p>
+    <p class="english"><FrameLine wording={wording} pick={@pick} script={:english}/></p>
   </div>
 }
 
-view FrameLine(wording: Wording, script: Script) {
+view FrameLine(wording: Wording, pick: Pick, script: Script) {
   for i, piece in pieces_of(wording.frame.in_script(script)) key i {
     match piece {
       :text(text) => "{text}"
       :blank(blank) => <span class="blank blank-{blank.name}">
-        {wording.words(blank).first()?.spelling.in_script(script) else ""}
+        {wording.words(blank).get(pick.position(blank))?.spelling.in_script(script) else ""}
       </span>
     }
   }

@@ -3,8 +3,7 @@ import editing { Draft }
 import icons { Icon }
 import text_search
 import widgets/combobox
-import ../../share/problems { max_words }
-import ../../share/wording { Blank, Script, Spelling, Word, Wording }
+import ../../share/wording { Blank, Script, Spelling, Word, Wording, max_words }
 import ./syllabary_field { SyllabaryField }
 
 // What's in the fields at this moment, apart from any words that aren't finished.
