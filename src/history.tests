@@ -7,7 +7,7 @@ import tasks
 import server/saved_state
 import ../share/examples { cat, dog, horse, seeing, who_sees }
 import ../share/standing { Audience }
-import ../share/wording { Spelling, Wording }
+import ../share/wording { Pair, Spelling, Wording }
 import ./access
 import ./approvals
 import ./collection
@@ -33,8 +33,10 @@ type Position = Int where 0 <= it <= 3
 type Frame = plain | exclaimed | two_blanks
 
 // `approve`, `withdraw`, `reject` and `take_back` are about the sentences at some positions.
+// `toggle` ticks or unticks one pair.
 type Action =
   | write(Frame, Bool, Bool)
+  | toggle(Position)
   | delete
   | approve_all(Audience)
   | approve(List<Position>, Audience)
@@ -89,6 +91,34 @@ test "the app agrees with the record, whichever two changes an elder's screen ha
       for action in [Action.approve_all(:everyone), :approve([1], :everyone), :take_back([0])] {
         var tried = copy past
         _ = take_step(edit tried, Step { person: :ola, slot: 0, action, lag })
+      }
+    }
+  }
+}
+
+test "the app agrees with the record, whichever pairs have changed since an elder looked" {
+  set_time_limit(120s)
+  var start = [opening()].list()
+  decided: Action =
+    each(:hand_back, :approve_all(:classroom), :approve_all(:everyone), :reject([0]))
+  expect take_step(edit start, Step { person: :edna, slot: 1, action: :toggle(3) })
+  expect take_step(edit start, Step { person: :edna, slot: 1, action: decided })
+  for first in Position(0)..=3 {
+    for second in Position(0)..=3 {
+      var past = copy start
+      for position in [first, second] {
+        _ = take_step(edit past, Step { person: :bo, slot: 1, action: :toggle(position) })
+      }
+
+      for lag in [0, u8(past.size - start.size)] {
+        for action in [
+          Action.approve_all(:everyone),
+          :approve([0], :everyone),
+          :reject([0, 1, 2]),
+        ] {
+          var tried = copy past
+          _ = take_step(edit tried, Step { person: :ola, slot: 1, action, lag })
+        }
       }
     }
   }
@@ -205,6 +235,10 @@ fn call(edit db: State, edit tx: saved_state.Tx, sheet: Sheet, action: Action) {
       change = Edit.of(sheet.wording, wording_for(frame, has_dog, has_cat))
       _ = patterns.update(edit db, edit tx, id, change)
     }
+    :toggle(position) => {
+      change = Edit.of(sheet.wording, toggled(sheet.wording, position))
+      _ = patterns.update(edit db, edit tx, id, change)
+    }
     :delete => patterns.delete(edit db, edit tx, version)
     :approve_all(audience) => approvals.approve_pattern(edit db, edit tx, version, audience)
     :approve(_, audience) => approvals.approve(edit db, edit tx, id, entries, audience)
@@ -247,6 +281,10 @@ fn should_accept(now: Record, seen: Record, pattern: Int, step: Step) -> Bool {
   rejected = sentences.filter(sentence => seen.rejection(sentence) is not none)
   match step.action {
     :write(_, _, _) => may_edit and written.wording == seen.patterns[pattern].wording
+    :toggle(position) => may_edit
+      and written.wording == seen.patterns[pattern].wording
+      and written.wording is some(wording)
+      and has_no_lone_word(toggled(wording, position))
     :delete => may_edit and is_all_as_seen
     _ if role is not :elder => false
     :approve_all(_) | :hand_back => is_all_as_seen
@@ -257,6 +295,12 @@ fn should_accept(now: Record, seen: Record, pattern: Int, step: Step) -> Bool {
   }
 }
 
+fn has_no_lone_word(wording: Wording) -> Bool {
+  ticked = wording.pairs else return true
+  wording.first_words.all(word => ticked.any(pair => pair.first == word.id))
+    and wording.second_words.all(word => ticked.any(pair => pair.second == word.id))
+}
+
 // A decision is about the sentences on the person's screen, and about no others.
 fn write_down(edit record: Record, seen: Record, pattern: Int, step: Step) {
   sentences = chosen(seen.sentences(pattern), step.action)
@@ -264,6 +308,8 @@ fn write_down(edit record: Record, seen: Record, pattern: Int, step: Step) {
   left = sentences.filter(sentence => not rejected.has(sentence))
   match step.action {
     :write(frame, has_dog, has_cat) => record.rewrite(pattern, wording_for(frame, has_dog, has_cat))
+    :toggle(position) =>
+      record.rewrite(pattern, seen.patterns[pattern].wording.map(it => toggled(it, position)))
     :delete => record.rewrite(pattern, none)
     :approve_all(audience) => {
       record.patterns[pattern].note = none
@@ -290,7 +336,7 @@ fn write_down(edit record: Record, seen: Record, pattern: Int, step: Step) {
 fn likely_step(edit rng: Rng) -> Step {
   audience = Audience.all[rng.below(2)]
   positions = List.filled_by(1 + rng.below(2), _ => Position(rng.below(4)))
-  action: Action = match rng.below(20) {
+  action: Action = match rng.below(24) {
     0..=3 => :write(Frame.all[rng.below(3)], rng.chance(0.7), rng.chance(0.7))
     4 => :delete
     5..=8 => :approve_all(audience)
@@ -298,10 +344,11 @@ fn likely_step(edit rng: Rng) -> Step {
     13 => :withdraw(positions)
     14..=15 => :reject(positions)
     16..=18 => :take_back(positions)
+    19..=22 => :toggle(positions[0])
     else => :hand_back
   }
 
-  is_an_elder = action is not :write(_, _, _) | :delete and rng.chance(0.8)
+  is_an_elder = action is not :write(_, _, _) | :toggle(_) | :delete and rng.chance(0.8)
   Step {
     person: Person.all[rng.below(if is_an_elder { 2 } else { Person.all.size })],
     slot: Slot(rng.below(3)),
@@ -326,4 +373,18 @@ fn wording_for(frame: Frame, has_dog: Bool, has_cat: Bool) -> Wording {
     :exclaimed => Wording { ..seeing(animals), frame: exclaimed }
     :two_blanks => who_sees(animals)
   }
+}
+
+// A word's id is its position in these patterns.
+fn toggled(wording: Wording, position: Position) -> Wording {
+  width = wording.second_words.size
+  count = wording.first_words.size * width
+  var ticked = List<Pair>()
+  for n in 0..count {
+    pair = Pair { first: n / width, second: n % width }
+    was_ticked = wording.pairs?.has(pair) else true
+    if was_ticked != (n == position) { ticked.push(pair) }
+  }
+
+  Wording { ..wording, pairs: if ticked.size == count { none } else { ticked } }
 }

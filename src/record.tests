@@ -4,7 +4,7 @@
 // final mark.
 import ../share/sentences { Sentence }
 import ../share/standing { Audience, Standing }
-import ../share/wording { Spelling, Wording }
+import ../share/wording { Pair, Spelling, Wording }
 
 // A pattern that's been deleted has no wording. `note` has an elder's words, and how many edits
 // there had been when she wrote them.
@@ -33,19 +33,34 @@ pub fn Record.rewrite(edit self, pattern: Int, wording: Wording?) {
 
 pub fn Record.sentences(self, pattern: Int) -> List<Sentence> {
   wording = @patterns[pattern].wording else return []
-  firsts = wording.first_words.map(word => word.spelling)
-  seconds = wording.second_words.map(word => word.spelling)
-  firsts.flat_map(first => (if seconds.is_empty() { [first] } else { copy seconds }).map(second => {
-    frame = wording.frame
-    Sentence {
-      topic: wording.topic,
-      spelling: Spelling {
-        syllabary: filled_in(frame.syllabary, first.syllabary, second.syllabary),
-        phonetics: filled_in(frame.phonetics, first.phonetics, second.phonetics),
-        english: filled_in(frame.english, first.english, second.english),
-      },
+  var made = List<Sentence>()
+  for first in wording.first_words {
+    if wording.second_words.is_empty() {
+      made.push(spelled_out(wording, first.spelling, first.spelling))
     }
-  }))
+
+    for second in wording.second_words {
+      if wording.pairs is some(ticked) and not ticked.has(Pair { first: first.id, second: second.id }) {
+        continue
+      }
+
+      made.push(spelled_out(wording, first.spelling, second.spelling))
+    }
+  }
+
+  made
+}
+
+fn spelled_out(wording: Wording, first: Spelling, second: Spelling) -> Sentence {
+  frame = wording.frame
+  Sentence {
+    topic: wording.topic,
+    spelling: Spelling {
+      syllabary: filled_in(frame.syllabary, first.syllabary, second.syllabary),
+      phonetics: filled_in(frame.phonetics, first.phonetics, second.phonetics),
+      english: filled_in(frame.english, first.english, second.english),
+    },
+  }
 }
 
 fn filled_in(line: Str, first: Str, second: Str) -> Text {

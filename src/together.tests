@@ -2,7 +2,7 @@
 import calls { Edit, Seen }
 import tasks
 import server/scenarios { anonymous, kill, start }
-import ../share/examples { bear, cat, dog, seeing, who_sees }
+import ../share/examples { bear, cat, dog, seeing, some_pairs, ticking, who_sees }
 import ../share/standing { Audience }
 import ./approvals
 import ./collection { browsed }
@@ -34,6 +34,27 @@ test "in a race, an approval takes in neither a new word nor a rejected sentence
 
       expect statuses[1] == 200 and statuses[2] == 200
       expect browsed(anonymous()) == if statuses[0] == 200 { ["I see a cat."] } else { [] }
+    })
+  })
+}
+
+test "in a race, an approval takes in no pair that's being ticked, and keeps none that's unticked" {
+  set_time_limit(120s)
+  play(() => {
+    team = Team()
+    id = team.add(some_pairs())
+    approving = Server.approvals.approve_pattern(Seen.of(team.sheet(id).version), :everyone)
+    edited = ticking(some_pairs(), [(0, 1), (0, 2), (1, 2), (2, 0)])
+    editing = Server.patterns.update(id, Edit.of(some_pairs(), edited))
+    simulate(only: [], () => {
+      statuses = tasks.map_index(2, turn => match turn {
+        0 => team.elder.post_call(approving).status()
+        else => team.apprentice.post_call(editing).status()
+      })
+
+      still_ticked: List<Text> = ["I see the bear.", "I want the dog.", "You see the dog."]
+      expect statuses[1] == 200
+      expect browsed(anonymous()) == if statuses[0] == 200 { still_ticked } else { [] }
     })
   })
 }
