@@ -117,6 +117,35 @@ td .syllabary { font-size: 1.3em }
   .word-row.headings { display: none }
 }
 
+/* Which words go together. On a phone each row wraps, and every box has its word beside it. */
+.pairs { min-width: 0 }
+.pair-grid { max-width: 100%; overflow: auto; scroll-padding-inline-start: 9rem }
+.pair-grid table { display: table; width: auto; margin: 0; border: 0; font-size: 0.9rem }
+.pair-grid :is(th, td) { height: auto; padding: 0; border: 1px solid var(--border); color: var(--foreground); white-space: normal }
+.pair-grid th { background: color-mix(in oklab, var(--blank) 14%, var(--card)); font-size: inherit }
+.pair-grid label { display: flex; align-items: center; gap: 0.4rem; min-height: 2.75rem; padding: 0.3rem 0.5rem; cursor: pointer }
+.pair-grid label > span { min-width: 0; overflow-wrap: anywhere }
+.pair-grid td label { font-weight: 400 }
+.pair-grid td:has(:checked) { background: var(--selected) }
+.pair-grid small { display: block; font-style: italic; font-weight: 400 }
+.pair-grid input { flex: none; width: 1.25rem; height: 1.25rem; margin: 0 }
+@media (width >= 48rem) {
+  .pair-grid tr > :first-child { position: sticky; inset-inline-start: 0; z-index: 1 }
+  .pair-grid thead td { background: var(--card) }
+  .pair-grid thead th { vertical-align: bottom }
+  .pair-grid th label { width: max-content; max-width: 9rem }
+  .pair-grid thead label { flex-direction: column-reverse; margin-inline: auto; text-align: center }
+  .pair-grid td label { justify-content: center }
+}
+@media (width < 48rem) {
+  .pair-grid :is(table, thead, tbody) { display: grid; gap: 1rem }
+  .pair-grid tr { display: grid; grid-template-columns: repeat(auto-fill, minmax(8.5rem, 1fr)); gap: 0.25rem }
+  .pair-grid tr > :first-child { grid-column: 1 / -1 }
+  .pair-grid :is(th, td) { border-radius: var(--radius) }
+  .pair-grid thead td { border: 0; font-weight: 500 }
+  .pair-grid label { height: 100% }
+}
+
 /* The syllabary chart */
 .caption { margin: 0 0 0.35rem; font-weight: 500 }
 .syllabary-field { display: grid; grid-template-columns: minmax(0, 1fr) auto; gap: 0 0.25rem }

@@ -11,14 +11,14 @@ import ./team { Team }
 
 with scenarios, test_tabs
 
-fn type_frame(tab: BrowserTab, topic: Str, frame: Spelling) {
+pub fn type_frame(tab: BrowserTab, topic: Str, frame: Spelling) {
   tab.type("Topic", topic)
   tab.type("Syllabary", frame.syllabary)
   tab.type("Phonetics", frame.phonetics)
   tab.type("English", frame.english)
 }
 
-fn type_word(tab: BrowserTab, list: Int, row: Int, word: Spelling) {
+pub fn type_word(tab: BrowserTab, list: Int, row: Int, word: Spelling) {
   if (list, row) != (1, 1) { tab.click("Add a word for [{list}]") }
   tab.type("Syllabary for word {row} of list {list}", word.syllabary)
   tab.type("Phonetics for word {row} of list {list}", word.phonetics)

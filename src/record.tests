@@ -40,7 +40,8 @@ pub fn Record.sentences(self, pattern: Int) -> List<Sentence> {
     }
 
     for second in wording.second_words {
-      if wording.pairs is some(ticked) and not ticked.has(Pair { first: first.id, second: second.id }) {
+      if wording.pairs is some(ticked)
+          and not ticked.has(Pair { first: first.id, second: second.id }) {
         continue
       }
 

@@ -10,8 +10,9 @@ import ../../src/patterns
 import ../../src/review { Sheet }
 import ./hand_back_views { ElderNote }
 import ./layout { Layout }
+import ./pair_fields { PairFields }
 import ./spelling_views { Spelled }
-import ./wording_fields { FrameFields, TopicField, WordFields, typed_wording }
+import ./wording_fields { FrameFields, TopicField, WordFields, typed_wording, with_every_row }
 
 const unspelled = Spelling { syllabary: "", phonetics: "", english: "" }
 
@@ -104,11 +105,19 @@ fn approvals_lost(sheet: Sheet, edited: Wording) -> Int {
 }
 
 view Fields(edit draft: Draft<Wording>, topics: List<Text>) {
+  live rows = with_every_row(@draft)
+
+  // The only pairs that were unticked may have gone with their word.
+  fn before_adding() {
+    if @rows.tidy_pairs() is none { @draft.pairs.set(none) }
+  }
+
   <div class="stack">
     <TopicField topic={edit @draft.topic} topics={topics}/>
     <FrameFields frame={edit @draft.frame}/>
-    <WordFields blank={:first} words={edit @draft.first_words}/>
-    <WordFields blank={:second} words={edit @draft.second_words}/>
+    <WordFields blank={:first} words={edit @draft.first_words} on.add={before_adding()}/>
+    <WordFields blank={:second} words={edit @draft.second_words} on.add={before_adding()}/>
+    if not @rows.second_words.is_empty() { <PairFields wording={@rows} pairs={edit @draft.pairs}/> }
   </div>
 }
 

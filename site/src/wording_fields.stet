@@ -11,15 +11,37 @@ pub fn typed_wording(draft: Draft<Wording>) -> Wording {
   Wording {
     topic: draft.topic.text(),
     frame: typed_spelling(draft.frame),
-    first_words: finished_words(draft.first_words),
-    second_words: finished_words(draft.second_words),
+    first_words: typed_words(draft.first_words).filter(is_finished),
+    second_words: typed_words(draft.second_words).filter(is_finished),
+    pairs: draft.pairs.value(),
   }.trimmed()
 }
 
-fn finished_words(draft: Draft<List<Word>>) -> List<Word> {
-  words =
-    draft.map(word => Word { id: word.id.value() else 0, spelling: typed_spelling(word.spelling) })
-  words.filter(word => Script.all.all(script => not word.spelling.in_script(script).is_blank()))
+// The same with all of its words, so that one keeps its pairs while it's being retyped.
+pub fn with_every_row(draft: Draft<Wording>) -> Wording {
+  Wording {
+    ..typed_wording(draft),
+    first_words: named_words(draft.first_words),
+    second_words: named_words(draft.second_words),
+    pairs: draft.pairs.value(),
+  }
+}
+
+fn is_finished(word: Word) -> Bool {
+  Script.all.all(script => not word.spelling.in_script(script).is_blank())
+}
+
+fn named_words(draft: Draft<List<Word>>) -> List<Word> {
+  var words = typed_words(draft)
+  for i, edit word in words {
+    if word.spelling.english.is_blank() { word.spelling.english = "word {i + 1}" }
+  }
+
+  words
+}
+
+fn typed_words(draft: Draft<List<Word>>) -> List<Word> {
+  draft.map(word => Word { id: word.id.value() else 0, spelling: typed_spelling(word.spelling) })
 }
 
 fn typed_spelling(draft: Draft<Spelling>) -> Spelling {
@@ -71,13 +93,16 @@ pub view FrameFields(edit frame: Draft<Spelling>) {
   </fieldset>
 }
 
-pub view WordFields(blank: Blank, edit words: Draft<List<Word>>) {
+// `on.add` is called just before a word is added.
+pub view WordFields(blank: Blank, edit words: Draft<List<Word>>, on.add) {
   live least = if blank is :first { 1 } else { 0 }
 
   <fieldset class="card stack words-{blank.name}" form-part={edit @words}>
     <legend>"Words for " <span class="blank">{blank.mark}</span></legend>
     if @words.is_empty() {
-      <p class="muted">"With a second list, every word above is paired with every word here."</p>
+      <p class="muted">
+        "With a second list, you can choose which of its words go with which above."
+      </p>
     } else {
       <div class="word-row headings" aria-hidden="true">
         <span>"Syllabary"</span>
@@ -116,7 +141,13 @@ pub view WordFields(blank: Blank, edit words: Draft<List<Word>>) {
     }
     if @words.size < max_words {
       <div class="row">
-        <button type="button" on.click={@words.add().id.set(Random.below(1 << 50))}>
+        <button
+          type="button"
+          on.click={
+            on.add()
+            @words.add().id.set(Random.below(1 << 50))
+          }
+        >
           <Icon name={icons.plus}/>
           "Add a word for {blank.mark}"
         </button>
