@@ -1,15 +1,19 @@
 // Picks the few sentences that an elder reads in place of all of a pattern's.
 import graph
-import ./sentences { Pick }
-import ./wording { Blank }
+import ./sentences { Pick, choices, picks_of }
+import ./wording { Blank, Wording }
+
+// What an elder reads, and the editor previews. `left` are the picks that haven't been rejected.
+pub fn ordinary_sample(wording: Wording, left: [Pick]) -> List<Pick> {
+  topped_up(sample(wording, picks_of(wording)), left)
+}
 
 // The fewest of these picks that use every word that's in any of them.
-pub fn sample(first_count: Size, second_count: Size, picks: [Pick]) -> List<Pick> {
-  require first_count > 0, second_count > 0
-
+pub fn sample(wording: Wording, picks: [Pick]) -> List<Pick> {
   claim every pick in result { picks.has(pick) }
   claim uses_words_of(result, picks)
 
+  (first_count, second_count) = (choices(wording, :first), choices(wording, :second))
   usual = side_by_side(first_count, second_count)
   if usual.all(pick => picks.has(pick)) { return usual }
 

@@ -1,4 +1,5 @@
 import random
+import ./examples { dog, who_sees }
 
 fn picks(pairs: [(Int, Int)]) -> List<Pick> {
   pairs.map(((first, second)) => Pick { first, second })
@@ -7,17 +8,21 @@ fn picks(pairs: [(Int, Int)]) -> List<Pick> {
 const three_by_two = picks([(0, 0), (0, 1), (1, 0), (1, 1), (2, 0), (2, 1)])
 const usual = picks([(0, 0), (1, 1), (2, 0)])
 
+fn lists_of(firsts: Size, seconds: Size) -> Wording {
+  who_sees(List.filled(firsts, dog), List.filled(seconds, dog))
+}
+
 fn all_picks(firsts: Size, seconds: Size) -> List<Pick> {
   List.filled_by(firsts * seconds, n => Pick { first: n / seconds, second: n % seconds })
 }
 
-expect sample(3, 1, all_picks(3, 1)) == picks([(0, 0), (1, 0), (2, 0)])
-expect sample(3, 2, three_by_two) == usual
-expect sample(2, 3, all_picks(2, 3)) == picks([(0, 0), (1, 1), (0, 2)])
-expect sample(3, 2, []).is_empty()
+expect sample(lists_of(3, 1), all_picks(3, 1)) == picks([(0, 0), (1, 0), (2, 0)])
+expect sample(lists_of(3, 2), three_by_two) == usual
+expect sample(lists_of(2, 3), all_picks(2, 3)) == picks([(0, 0), (1, 1), (0, 2)])
+expect sample(lists_of(3, 2), []).is_empty()
 
 // Taking the first of these, which brings two new words, would cost a fifth sentence.
-expect sample(3, 3, picks([(0, 0), (0, 1), (0, 2), (1, 0), (2, 0)]))
+expect sample(lists_of(3, 3), picks([(0, 0), (0, 1), (0, 2), (1, 0), (2, 0)]))
   == picks([(0, 1), (0, 2), (1, 0), (2, 0)])
 
 // A bit for each word that these use.
@@ -47,7 +52,7 @@ test "for every way to tick 3 words by 4, no smaller sample has all of their wor
   for ticks in 0..1 << 12 {
     ticked = all_picks(firsts, seconds)
       .filter(pick => (ticks >> (pick.first * seconds + pick.second)) % 2 == 1)
-    chosen = sample(firsts, seconds, ticked)
+    chosen = sample(lists_of(firsts, seconds), ticked)
     expect chosen.all(pick => ticked.has(pick)) and words_in(chosen) == words_in(ticked)
     expect chosen.size == fewest_by_search(ticked)
   }
@@ -73,7 +78,7 @@ test "with 12 words by 12, the sample is no longer than it has to be" (seed: u32
   var rng = random.new(seed)
   density = 0.05 + 0.25 * rng.float()
   ticked = all_picks(12, 12).filter(_ => rng.chance(density))
-  chosen = sample(12, 12, ticked)
+  chosen = sample(lists_of(12, 12), ticked)
   expect chosen.all(pick => ticked.has(pick)) and words_in(chosen) == words_in(ticked)
   expect chosen.size == most_words_apart(ticked)
 }

@@ -74,7 +74,7 @@ fieldset[name=code] { display: contents }
   border: 1px solid var(--border); border-inline-start: 5px solid var(--standing-mark); border-radius: var(--radius); background: var(--card);
 }
 .sample .spelled { flex: 1 1 16rem; font-size: 1.15rem }
-.sample .is-rejected .syllabary { color: var(--muted-foreground); text-decoration: line-through 1px }
+:is(.sample, .preview) .is-rejected .syllabary { color: var(--muted-foreground); text-decoration: line-through 1px }
 .verdict { display: grid; gap: 0.6rem; justify-items: end; max-width: 32rem; margin-inline-start: auto; overflow-wrap: anywhere }
 .verdict p { display: flex; align-items: center; gap: 0.6rem; margin: 0 }
 .choice { min-height: 2.75rem; padding-inline: 1rem; border: 1px solid var(--standing-mark); background: var(--card); color: var(--standing); font-weight: 600 }

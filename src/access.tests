@@ -96,8 +96,10 @@ const not_for_learners = """
   /_calls/collection/* /_calls/practice/*
   """
 
-const not_for_apprentices =
-  "{not_for_learners} /_calls/patterns/* /_calls/review/* /_calls/rejections/list"
+const not_for_apprentices = """
+  {not_for_learners} /_calls/patterns/* /_calls/review/* /_calls/rejections/list
+  /_calls/rejections/texts
+  """
 
 // This is called for each of two users, on one server. The users are newcomers, and those who work
 // on the patterns are the test's staff, who may see everyone's.

@@ -1,7 +1,7 @@
 // Writing, editing and deleting patterns, through the page.
 import test_tabs { BrowserTab, css, role }
 import server/scenarios { wait }
-import ../share/examples { bear, cat, dog, i_see, seeing, who_sees, you_see }
+import ../share/examples { bear, cat, dog, horse, i_see, seeing, some_pairs, who_sees, you_see }
 import ../share/wording { Spelling }
 import ./main { play }
 import ./pattern_pages { badges_of, sample_of }
@@ -37,6 +37,44 @@ test "an apprentice writes a pattern, and sees its sample as they type" {
     expect tab.is_visible("This makes 6 sentences. A sample of 3 uses every word.")
     tab.click("Send to the elder")
     expect sample_of(tab) == expected and badges_of(tab) == ["Waiting", "Waiting", "Waiting"]
+  })
+}
+
+fn preview_of(tab: BrowserTab) -> List<Text> { tab.texts(css(".preview :is(.english, .standing)")) }
+
+test "the preview counts the ticked pairs, and is the elder's sample with its rejections" {
+  play(() => {
+    team = Team()
+    id = team.add(some_pairs())
+    tab = team.apprentice.open_tab("/patterns/{id}/edit")
+    expect tab.is_visible("This makes 5 sentences. A sample of 4 uses every word.")
+    for position in [1, 2] { team.reject(id, position) }
+    wait(2s)
+    expect tab.is_visible("This makes 5 sentences. A sample of 5 uses every word.")
+    expect preview_of(tab) == [
+      "You see the dog.", "Rejected", "I want the dog.", "Rejected", "I see the cat.",
+      "I see the bear.", "I see the dog.",
+    ]
+    expect tab.texts(css(".preview .english")) == sample_of(team.elder.open_tab("/patterns/{id}"))
+
+    type_word(tab, 1, 4, horse)
+    expect tab.is_visible("This makes 5 sentences. Every word needs a pair. Tick one for “horse”.")
+    tab.click("horse with every word")
+    expect tab.has_text(css(".preview"), "This makes 8 sentences.")
+    previewed = tab.texts(css(".preview .english"))
+    tab.click("Save")
+    expect sample_of(team.elder.open_tab("/patterns/{id}")) == previewed
+  })
+}
+
+test "the preview of a new pattern marks a text that was rejected in another" {
+  play(() => {
+    team = Team()
+    team.reject(team.add(who_sees()), 2)
+    tab = team.apprentice.open_tab("/new-pattern")
+    type_frame(tab, "Animals", Spelling { ..seeing().frame, syllabary: "[1]  ᏥᎪᏩᏘᎭ!" })
+    for i, word in [dog, cat] { type_word(tab, 1, i + 1, word) }
+    expect preview_of(tab) == ["I see a dog.", "I see a cat.", "Rejected"]
   })
 }
 

@@ -4,6 +4,7 @@ import fields
 import server/backend { Tx, User }
 import server/private_rows { Private }
 import ../share/sentences { Sentence }
+import ../share/syllabary
 import ../share/wording { Spelling, max_words }
 import ./access { is_elder, rejection_at }
 import ./account
@@ -35,6 +36,13 @@ export query list(user: User, db: State) -> List<Listed> {
     elder = account.name_of(db, row.value().owner)
     Listed { reference: Reference { text_id: row.key(), stamp }, spelling, reason, elder, made_at }
   })
+}
+
+// The letters of each rejected text. The editor marks its preview by these, so that what hasn't
+// been sent stays on the device.
+export query texts(user: User, db: State) -> List<Text> {
+  insider = access.insider(user.role)
+  db.rejections.all().map(row => syllabary.letters_of(insider.open(row.value()).spelling.syllabary))
 }
 
 // This takes the sentences and not their pattern. It's never refused because a screen was behind,

@@ -2,16 +2,19 @@
 import drafts
 import editing { Draft }
 import router
-import ../../share/problems { problems_of }
-import ../../share/sample { sample }
-import ../../share/sentences { choices, picks_of, sentence_for, sentences_of }
+import ../../share/problems { pairs_problem, problems_of }
+import ../../share/sample { ordinary_sample }
+import ../../share/sentences { picks_of, sentence_for, sentences_of }
+import ../../share/syllabary { letters_of }
 import ../../share/wording { Spelling, Word, Wording }
 import ../../src/patterns
+import ../../src/rejections
 import ../../src/review { Sheet }
 import ./hand_back_views { ElderNote }
 import ./layout { Layout }
 import ./pair_fields { PairFields }
 import ./spelling_views { Spelled }
+import ./standing_views { StandingBadge }
 import ./wording_fields { FrameFields, TopicField, WordFields, typed_wording, with_every_row }
 
 const unspelled = Spelling { syllabary: "", phonetics: "", english: "" }
@@ -25,6 +28,7 @@ const empty_wording = Wording {
 
 view NewPattern() at "/new-pattern" in Layout {
   live topics = await Server.patterns.topics()
+  live rejected = await Server.rejections.texts()
   var draft = Draft<Wording>.blank().preset((edit new) => new.set(empty_wording))
 
   <title>"New pattern"</title>
@@ -39,7 +43,7 @@ view NewPattern() at "/new-pattern" in Layout {
     }
   >
     <Fields draft={edit @draft} topics={@topics}/>
-    <Preview wording={typed_wording(@draft)}>
+    <Preview wording={typed_wording(@draft)} rejected={@rejected}>
       <button class="primary">"Send to the elder"</button>
       <button
         type="button"
@@ -59,6 +63,7 @@ view EditPattern(id: Text) at "/patterns/{id}/edit" in Layout {
   live saved = await Server.patterns.wording_to_edit(id)
   live sheet = await Server.review.sheet(id)
   live topics = await Server.patterns.topics()
+  live rejected = await Server.rejections.texts()
   var draft = Draft.of(@saved)
   live typed = typed_wording(@draft)
   live lost = approvals_lost(@sheet, @typed)
@@ -76,7 +81,7 @@ view EditPattern(id: Text) at "/patterns/{id}/edit" in Layout {
     }
   >
     <Fields draft={edit @draft} topics={@topics}/>
-    <Preview wording={@typed}>
+    <Preview wording={@typed} rejected={@rejected}>
       if @lost > 0 {
         <p class="alert warning">
           "Saving this takes {@lost.with_noun("approved sentence", "approved sentences")} away from learners. Whatever is new or changed waits for an elder."
@@ -121,24 +126,32 @@ view Fields(edit draft: Draft<Wording>, topics: List<Text>) {
   </div>
 }
 
-// `children` are the form's buttons.
-view Preview(wording: Wording, children: view()) {
-  live counts = (choices(wording, :first), choices(wording, :second))
-  live picks = sample(@counts.0, @counts.1, picks_of(wording))
+// `rejected` has the letters of each rejected text, and `children` are the form's buttons.
+view Preview(wording: Wording, rejected: List<Text>, children: view()) {
+  live rejected_texts = Set.of(rejected)
+  live made = picks_of(wording)
+  live left = @made.filter(
+    pick => not @rejected_texts.has(letters_of(sentence_for(wording, pick).spelling.syllabary))
+  )
+  live picks = ordinary_sample(wording, @left)
 
   <aside class="preview stack">
     <h2>"What the elder will read"</h2>
-    if problems_of(wording).any(problem => problem.field != "topic") {
+    if problems_of(wording).any(problem => problem.field is not "topic" | "pairs") {
       <p class="empty">
         "The sentences appear here once each line has its blanks, and a word is spelled all three ways."
       </p>
     } else {
+      about_words = pairs_problem(wording) else "A sample of {@picks.size} uses every word."
       <p class="muted">
-        "This makes {(@counts.0 * @counts.1).with_noun("sentence", "sentences")}. A sample of {@picks.size} uses every word."
+        "This makes {@made.size.with_noun("sentence", "sentences")}. {about_words}"
       </p>
       <ol>
         for pick in @picks key pick {
-          <li><Spelled spelling={sentence_for(wording, pick).spelling}/></li>
+          <li class.is-rejected={not @left.has(pick)}>
+            <Spelled spelling={sentence_for(wording, pick).spelling}/>
+            if not @left.has(pick) { <StandingBadge standing={:rejected}/> }
+          </li>
         }
       </ol>
     }

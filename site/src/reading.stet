@@ -1,6 +1,6 @@
 // Works out what to show of a pattern, from where its sentences stand.
-import ../../share/sample { sample, topped_up, uses_words_of }
-import ../../share/sentences { Pick, are_all_picks, choices }
+import ../../share/sample { ordinary_sample }
+import ../../share/sentences { Pick, are_all_picks }
 import ../../share/wording { Blank, Spelling, Wording }
 import ../../src/review { Entry, Line, Sheet }
 
@@ -43,25 +43,13 @@ pub fn sample_lines(sheet: Sheet) -> List<Line> {
   }
 
   left = picks_left(sheet.lines)
-  made = sheet.lines.map(line => line.pick)
-  first_sample = sample(choices(sheet.wording, :first), choices(sheet.wording, :second), made)
-  picks = topped_up(first_sample, left)
+  picks = ordinary_sample(sheet.wording, left)
   lines = lines_at(sheet.lines, picks)
 
   prove if is_whole { lines.map(line => line.pick) == picks }
   prove if is_whole {
     every line in lines { left.has(line.pick) == is_left(line) }
   }
-
-  prove if is_whole {
-    every pick in left {
-      first_sample[pick.first].first == pick.first
-        and first_sample[pick.second].second == pick.second
-    }
-  }
-
-  prove if is_whole { longer == first_sample.size and longer <= lines.size }
-  prove if is_whole { uses_words_of(first_sample, left) }
 
   prove if is_whole {
     every pick in picks {
