@@ -68,6 +68,8 @@ fieldset[name=code] { display: contents }
 .words .spelled { gap: 0; color: var(--foreground) }
 .words li:has(small) { outline: 2px dashed var(--blank); outline-offset: -2px }
 .words small { font-size: 0.75rem; font-weight: 600; color: inherit }
+.pair-list, .together p { margin: 0.25rem 0 0; padding: 0; list-style: none; overflow-wrap: anywhere }
+.pair-list li { margin: 0; padding-inline-start: 1rem; text-indent: -1rem }
 .sample { display: grid; gap: 0.6rem; margin: 1rem 0; padding: 0; list-style: none }
 .sample > li {
   display: flex; flex-wrap: wrap; align-items: center; gap: 0.75rem 2rem; margin: 0; padding: 1rem 1.25rem;
@@ -89,6 +91,8 @@ td .syllabary { font-size: 1.3em }
 .ticked { position: sticky; bottom: var(--above-nav); z-index: 2; margin-top: 1rem; padding-block: 0.75rem; box-shadow: 0 4px 20px #0003 }
 .elder-note p { white-space: pre-line; overflow-wrap: anywhere }
 .changed { position: sticky; bottom: var(--above-nav); display: flex; flex-wrap: wrap; align-items: center; justify-content: space-between; gap: 1rem; box-shadow: 0 4px 20px #0003 }
+.what-changed { max-height: 30vh; overflow: auto; overflow-wrap: anywhere }
+.what-changed p { margin: 0 }
 @media (width < 40rem) {
   .verdict { flex: 1 1 100%; justify-items: stretch; margin: 0 }
   .verdict .choice { flex: 1 1 auto; padding-inline: 0.6rem }

@@ -2,7 +2,7 @@
 import calls { Seen }
 import test_tabs { BrowserTab, css, role }
 import server/scenarios { anonymous, becomes_true, wait }
-import ../share/examples { bear, cat, dog, horse, i_want, seeing, some_pairs, who_sees }
+import ../share/examples { bear, cat, dog, horse, i_want, seeing, some_pairs, ticking, who_sees }
 import ../share/wording { Wording }
 import ./account { signed_in }
 import ./approvals
@@ -225,6 +225,40 @@ test "if a word is added while she reads, she has to read again before she can a
     tab.click("Approve all for class")
     tab.click("Yes, approve")
     expect sample_of(tab)[0] == "I see a bear." and tally_of(tab) == ["3 class only"]
+  })
+}
+
+test "if a pair is ticked while her answer is on its way, she's told which, and nothing is approved" {
+  play(() => {
+    team = Team()
+    id = team.add(some_pairs())
+    tab = team.elder.open_tab("/patterns/{id}")
+    tab.click("Approve all for the public")
+    tab.set_network(:late_request(2s))
+    tab.click("Yes, approve")
+    team.update(id, some_pairs([(1, 2)]))
+    wait(10s)
+    expect browsed(anonymous()).is_empty() and tab.count(css(".choice")) == 0
+    expect tab.texts(css(".changed li")) == ["cat with I want"]
+
+    tab.click("Read it again")
+    team.update(id, some_pairs([(1, 2), (2, 1), (2, 2)]))
+    wait(5s)
+    expect tab.texts(css(".changed li")) == ["bear with You see, I want"]
+  })
+}
+
+test "she has to read again after a pair is unticked, even once it's ticked again" {
+  play(() => {
+    team = Team()
+    id = team.add(some_pairs())
+    tab = team.elder.open_tab("/patterns/{id}")
+    team.update(id, ticking(some_pairs(), [(0, 1), (0, 2), (1, 0), (2, 0)]))
+    expect becomes_true(5s, () => tab.is_visible("Read it again"))
+    expect not tab.has_text(css(".changed"), "New pairs")
+    team.update(id, some_pairs())
+    wait(5s)
+    expect tab.texts(css(".changed li")) == ["dog with I see"] and tab.count(css(".choice")) == 0
   })
 }
 

@@ -92,6 +92,19 @@ test "the sample has only ticked pairs, and rejections are made up for from thos
   })
 }
 
+test "a pattern says which of its words go together" {
+  play(() => {
+    team = Team()
+    tab = team.elder.open_tab("/patterns/{team.add(some_pairs())}")
+    expect tab.texts(css(".together li"))
+      == ["dog with I see, You see, I want", "cat with I see", "bear with I see"]
+    tab.visit("/patterns/{team.add(who_sees())}")
+    expect tab.is_visible("Every word for blank 1 goes with every word for blank 2.")
+    tab.visit("/patterns/{team.add(seeing())}")
+    expect not tab.is_visible("Which words go together")
+  })
+}
+
 test "a pattern's heading and its card show a pair that goes together" {
   play(() => {
     team = Team()

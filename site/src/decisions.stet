@@ -92,7 +92,7 @@ pub view WholePattern(sheet: Sheet) {
       <p>"Every sentence of this pattern has been rejected."</p>
     } else {
       <p>
-        "If the sample is right, you can approve all of it at once. Any word that's added later will wait for you."
+        "If the sample is right, you can approve all of it at once. Any word or pair that's added later will wait for you."
       </p>
       <div class="row">
         <button class="choice is-for_class" on.click={await approve(:classroom)}>

@@ -5,7 +5,7 @@ import router
 import widgets/dialog
 import widgets/relative_time { RelativeTime }
 import widgets/tabs
-import ../../share/wording { Blank, Wording }
+import ../../share/wording { Blank, Pair, Wording }
 import ../../src/account
 import ../../src/patterns
 import ../../src/review { Sheet, Version }
@@ -15,7 +15,7 @@ import ./layout { Layout, may }
 import ./reading
 import ./sample_view { Sample }
 import ./sentence_table { SentenceTable }
-import ./spelling_views { Frame, Spelled }
+import ./spelling_views { Frame, PairList, Spelled }
 import ./standing_views { TallyBar }
 
 type Showing = sample | everything
@@ -29,10 +29,18 @@ view PatternScreen(id: Text) at "/patterns/{id}" in Layout {
 
   // The screen follows edits, so a word could appear above where she's reading. Her buttons go
   // until she says that she'll read it again.
-  var read = @sheet.wording
-  live is_changed = may(@me, :decide) and @sheet.wording != @read
+  var read = @sheet.version
+  var pairs_read = @sheet.wording.ticked_pairs()
+  live is_changed = may(@me, :decide) and @sheet.version.revision != @read.revision
   live can_decide = may(@me, :decide) and not @is_changed
   var typed_note = ""  // This outlasts its form, which goes with her buttons.
+
+  // A pair that's unticked and then ticked again is new to her.
+  task forget_unticked {
+    restart on @sheet.wording
+
+    @pairs_read.retain(pair => @sheet.wording.is_ticked(pair))
+  }
 
   <title>"{@sheet.wording.topic}: {@sheet.wording.frame.english}"</title>
   <header>
@@ -74,10 +82,12 @@ view PatternScreen(id: Text) at "/patterns/{id}" in Layout {
   }
   if @is_changed {
     <ChangedNotice
-      read={@read}
+      read={@read.wording}
+      pairs_read={@pairs_read}
       current={@sheet.wording}
       on.accept={
-        @read = @sheet.wording
+        @read = @sheet.version
+        @pairs_read = @sheet.wording.ticked_pairs()
         Window.scroll_to("overview")
       }
     />
@@ -102,16 +112,21 @@ fn delete(seen: Seen<Version>) {
   }
 }
 
-view ChangedNotice(read: Wording, current: Wording, on.accept) {
+view ChangedNotice(read: Wording, pairs_read: List<Pair>, current: Wording, on.accept) {
   live added = reading.added_words(read, current)
+  live added_pairs = current.ticked_pairs().filter(pair => not pairs_read.has(pair))
 
   <div class="alert warning changed" role="alert">
-    <p>
-      <strong>"This pattern was edited while you were reading it."</strong>
-      if not @added.is_empty() {
-        " New or respelled: {@added.map(word => word.english).join(", ")}."
-      }
-    </p>
+    <div class="what-changed">
+      <p>
+        <strong>"This pattern was edited while you were reading it."</strong>
+        if not @added.is_empty() {
+          " New or respelled: {@added.map(word => word.english).join(", ")}."
+        }
+        if not @added_pairs.is_empty() { " New pairs:" }
+      </p>
+      <PairList wording={current} pairs={@added_pairs}/>
+    </div>
     <button class="primary" on.click={on.accept()}>"Read it again"</button>
   </div>
 }
@@ -129,6 +144,16 @@ view Overview(sheet: Sheet) {
     <div class="stack">
       for blank in Blank.all if not sheet.wording.words(blank).is_empty() {
         <WordList sheet={sheet} blank={blank}/>
+      }
+      if not sheet.wording.second_words.is_empty() {
+        <div class="together">
+          <h2 class="eyebrow">"Which words go together"</h2>
+          if sheet.wording.pairs is some(pairs) {
+            <PairList wording={sheet.wording} pairs={pairs}/>
+          } else {
+            <p>"Every word for blank 1 goes with every word for blank 2."</p>
+          }
+        </div>
       }
     </div>
   </article>

@@ -1,6 +1,6 @@
 // The ways that Cherokee is shown.
 import ../../share/sentences { Pick, picks_of }
-import ../../share/wording { Blank, Script, Spelling, Wording }
+import ../../share/wording { Blank, Pair, Script, Spelling, Wording }
 
 // A word or a sentence, on three lines.
 pub view Spelled(spelling: Spelling) {
@@ -36,6 +36,20 @@ view FrameLine(wording: Wording, pick: Pick, script: Script) {
       </span>
     }
   }
+}
+
+// These pairs, with a line for each word of the first list that's in any.
+pub view PairList(wording: Wording, pairs: List<Pair>) {
+  <ul class="pair-list">
+    for first in wording.first_words key first.id {
+      seconds = wording.second_words.filter(second => pairs.has(Pair { first: first.id, second: second.id }))
+      if seconds.is_empty() { continue }
+      <li>
+        <strong>{wording.name_of(:first, first)}</strong>
+        " with {seconds.map(second => wording.name_of(:second, second)).join(", ")}"
+      </li>
+    }
+  </ul>
 }
 
 type Piece = text(Text) | blank(Blank)
