@@ -107,6 +107,7 @@ test "however a sentence was kept for class, she's told so before she can open i
     team = Team()
     id = pattern_with_kept_dog(team, each(Keeping.all), each(Since.all))
     tab = team.elder.open_tab("/patterns/{id}")
+    tab.click("A sample")
     expect tab.texts(css(".sample .verdict > p, .sample .verdict > small"))
         .count(said => said.contains("Class only") or said.contains("kept for class"))
       == 1

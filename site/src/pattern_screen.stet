@@ -13,19 +13,18 @@ import ./decisions { WholePattern }
 import ./hand_back_views { ElderNote, HandBackForm }
 import ./layout { Layout, may }
 import ./reading
-import ./sample_view { Sample }
+import ./sample_view { Sample, WaitingSample }
 import ./sentence_table { SentenceTable }
 import ./spelling_views { Frame, PairList, Spelled }
 import ./standing_views { TallyBar }
 
-type Showing = sample | everything
+type Showing = waiting | sample | everything
 
 view PatternScreen(id: Text) at "/patterns/{id}" in Layout {
   live sheet = await Server.review.sheet(id)
   live may_edit = await Server.review.may_edit(id)
   live decision = calls.deciding_on(@sheet.version)
   live me = await Server.account.me()
-  var showing = Showing.sample
 
   // The screen follows edits, so a word could appear above where she's reading. Her buttons go
   // until she says that she'll read it again.
@@ -35,11 +34,38 @@ view PatternScreen(id: Text) at "/patterns/{id}" in Layout {
   live can_decide = may(@me, :decide) and not @is_changed
   var typed_note = ""  // This outlasts its form, which goes with her buttons.
 
+  // What she's been shown of the waiting sentences stays as she decides. An edit moves the picks,
+  // so then it starts over.
+  var waiting_shown = if may(@me, :decide) { reading.waiting_sample(@sheet) } else { [] }
+  live waiting = if @is_changed {
+    reading.waiting_sample(@sheet)
+  } else {
+    reading.made_up_for(@sheet, @waiting_shown)
+  }
+
+  var chosen = Showing.waiting
+  live offered = Showing.all.filter(tab => tab is not :waiting or not @waiting.is_empty())
+  live showing = if @offered.has(@chosen) { @chosen } else { Showing.sample }
+
+  task keep_waiting {
+    restart on @waiting
+
+    @waiting_shown = @waiting
+  }
+
   // A pair that's unticked and then ticked again is new to her.
   task forget_unticked {
     restart on @sheet.wording
 
     @pairs_read.retain(pair => @sheet.wording.is_ticked(pair))
+  }
+
+  fn read_again() {
+    @read = @sheet.version
+    @pairs_read = @sheet.wording.ticked_pairs()
+    @waiting_shown = reading.waiting_sample(@sheet)
+    if not @waiting_shown.is_empty() { @chosen = :waiting }
+    Window.scroll_to("overview")
   }
 
   <title>"{@sheet.wording.topic}: {@sheet.wording.frame.english}"</title>
@@ -55,16 +81,21 @@ view PatternScreen(id: Text) at "/patterns/{id}" in Layout {
   <tabs.Tabs
     id="sentences"
     aria-label="Sentences"
-    items={Showing.all}
+    items={@offered}
     selected={@showing}
-    on.select={@showing = value}
+    on.select={@chosen = value}
   >
     view label(tab) {
-      if tab is :sample { "A sample" } else { "All sentences ({@sheet.lines.size})" }
+      match tab {
+        :waiting => "What's waiting"
+        :sample => "A sample"
+        :everything => "All sentences ({@sheet.lines.size})"
+      }
     }
   </tabs.Tabs>
   <tabs.Panel id="sentences">
     match @showing {
+      :waiting => <WaitingSample sheet={@sheet} picks={@waiting} can_decide={@can_decide}/>
       :sample => <Sample sheet={@sheet} can_decide={@can_decide}/>
       // An edit moves the rows, so the ticks start over.
       :everything => <SentenceTable
@@ -85,11 +116,7 @@ view PatternScreen(id: Text) at "/patterns/{id}" in Layout {
       read={@read.wording}
       pairs_read={@pairs_read}
       current={@sheet.wording}
-      on.accept={
-        @read = @sheet.version
-        @pairs_read = @sheet.wording.ticked_pairs()
-        Window.scroll_to("overview")
-      }
+      on.accept={read_again()}
     />
   }
 }

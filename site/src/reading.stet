@@ -1,5 +1,5 @@
 // Works out what to show of a pattern, from where its sentences stand.
-import ../../share/sample { ordinary_sample }
+import ../../share/sample { ordinary_sample, sample, topped_up }
 import ../../share/sentences { Pick, are_all_picks }
 import ../../share/wording { Blank, Spelling, Wording }
 import ../../src/review { Entry, Line, Sheet }
@@ -62,6 +62,27 @@ pub fn sample_lines(sheet: Sheet) -> List<Line> {
   lines
 }
 
+// A new pair of old words could miss that sample, so in a pattern that's partly approved she starts
+// with this one. It's empty for any other pattern.
+pub fn waiting_sample(sheet: Sheet) -> List<Pick> {
+  if not sheet.lines.any(line => line.entry.standing.is_approved()) { return [] }
+  waiting = sheet.lines.filter(line => line.entry.standing is :waiting)
+  sample(sheet.wording, waiting.map(line => line.pick))
+}
+
+// Keeps all that she's been shown of the waiting sentences, and makes up for any that were
+// rejected. One that she has approved still shows its words.
+pub fn made_up_for(sheet: Sheet, shown: [Pick]) -> List<Pick> {
+  if shown.is_empty() { return [] }
+  left = sheet.lines.filter(line => match line.entry.standing {
+    :waiting => true
+    :for_class | :for_public => shown.has(line.pick)
+    :rejected => false
+  })
+
+  topped_up(shown, left.map(line => line.pick))
+}
+
 fn picks_left(lines: [Line]) -> List<Pick> {
   claim every pick in result { lines.map(line => line.pick).has(pick) }
   claim if lines.map(line => line.pick).all_distinct(pick => pick) {
@@ -71,7 +92,7 @@ fn picks_left(lines: [Line]) -> List<Pick> {
   lines.filter(line => line.entry.standing is not :rejected).map(line => line.pick)
 }
 
-fn lines_at(lines: [Line], picks: [Pick]) -> List<Line> {
+pub fn lines_at(lines: [Line], picks: [Pick]) -> List<Line> {
   claim every line in result { lines.has(line) }
   claim if every pick in picks { lines.map(line => line.pick).has(pick) } {
     result.map(line => line.pick) == picks

@@ -1,4 +1,5 @@
 // The sample of a pattern's sentences, with an elder's buttons beside each.
+import ../../share/sentences { Pick }
 import ../../src/review { Line, Sheet }
 import ./decisions { SentenceButtons, TakeBackButton }
 import ./reading
@@ -15,9 +16,24 @@ pub view Sample(sheet: Sheet, can_decide: Bool) {
       "This pattern is small enough to read in full."
     }
   </p>
+  <SampleRows pattern_id={sheet.version.id} lines={@lines} can_decide={can_decide}/>
+}
+
+pub view WaitingSample(sheet: Sheet, picks: List<Pick>, can_decide: Bool) {
+  <p class="muted">
+    "Part of this pattern was already approved. This sample uses every word of what was waiting."
+  </p>
+  <SampleRows
+    pattern_id={sheet.version.id}
+    lines={reading.lines_at(sheet.lines, picks)}
+    can_decide={can_decide}
+  />
+}
+
+view SampleRows(pattern_id: Text, lines: List<Line>, can_decide: Bool) {
   <ol class="sample">
-    for line in @lines key line.pick {
-      <SampleRow pattern_id={sheet.version.id} line={line} can_decide={can_decide}/>
+    for line in lines key line.pick {
+      <SampleRow pattern_id={pattern_id} line={line} can_decide={can_decide}/>
     }
   </ol>
 }

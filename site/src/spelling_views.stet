@@ -42,7 +42,10 @@ view FrameLine(wording: Wording, pick: Pick, script: Script) {
 pub view PairList(wording: Wording, pairs: List<Pair>) {
   <ul class="pair-list">
     for first in wording.first_words key first.id {
-      seconds = wording.second_words.filter(second => pairs.has(Pair { first: first.id, second: second.id }))
+      seconds = wording.second_words.filter(second => pairs.has(Pair {
+        first: first.id,
+        second: second.id,
+      }))
       if seconds.is_empty() { continue }
       <li>
         <strong>{wording.name_of(:first, first)}</strong>
