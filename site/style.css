@@ -93,6 +93,15 @@ td .syllabary { font-size: 1.3em }
 .changed { position: sticky; bottom: var(--above-nav); display: flex; flex-wrap: wrap; align-items: center; justify-content: space-between; gap: 1rem; box-shadow: 0 4px 20px #0003 }
 .what-changed { max-height: 30vh; overflow: auto; overflow-wrap: anywhere }
 .what-changed p { margin: 0 }
+/* On a phone, what's above the first sentence can't grow until she unfolds it. */
+@media (width < 48rem) {
+  .overview { grid-template-columns: minmax(0, 1fr); gap: 0.5rem }
+  .overview > :first-child { gap: 0.35rem }
+  .overview > :first-child > .spelled { font-size: 1rem }
+  .overview > * { margin: 0 }
+  .folded > :first-child > .spelled p { overflow: hidden; padding-bottom: 2px; white-space: nowrap; text-overflow: ellipsis }
+  .short-note:has(+ .folded) p { max-height: 5.25em; overflow: auto }
+}
 @media (width < 40rem) {
   .verdict { flex: 1 1 100%; justify-items: stretch; margin: 0 }
   .verdict .choice { flex: 1 1 auto; padding-inline: 0.6rem }
@@ -123,7 +132,6 @@ td .syllabary { font-size: 1.3em }
 
 /* Which words go together. On a phone each row wraps, and every box has its word beside it. */
 .pairs { min-width: 0 }
-.pair-grid { max-width: 100%; overflow: auto; scroll-padding-inline-start: 9rem }
 .pair-grid table { display: table; width: auto; margin: 0; border: 0; font-size: 0.9rem }
 .pair-grid :is(th, td) { height: auto; padding: 0; border: 1px solid var(--border); color: var(--foreground); white-space: normal }
 .pair-grid th { background: color-mix(in oklab, var(--blank) 14%, var(--card)); font-size: inherit }
@@ -134,6 +142,8 @@ td .syllabary { font-size: 1.3em }
 .pair-grid small { display: block; font-style: italic; font-weight: 400 }
 .pair-grid input { flex: none; width: 1.25rem; height: 1.25rem; margin: 0 }
 @media (width >= 48rem) {
+  .pair-grid { max-height: 80vh; overflow: auto; scroll-padding: 6rem 3rem 1rem 10rem; isolation: isolate }
+  .pair-grid thead { position: sticky; top: 0; z-index: 2 }
   .pair-grid tr > :first-child { position: sticky; inset-inline-start: 0; z-index: 1 }
   .pair-grid thead td { background: var(--card) }
   .pair-grid thead th { vertical-align: bottom }

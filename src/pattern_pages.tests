@@ -1,7 +1,12 @@
 // The list of patterns and a pattern's own screen, read back as apprentices and elders see them.
+import calls { Seen }
 import test_tabs { BrowserTab, css, role }
 import server/scenarios
-import ../share/examples { bear, cat, dog, horse, seeing, some_pairs, ticking, who_sees }
+import ../share/examples {
+  bear, cat, dog, horse, seeing, some_pairs, ticking, twelve_by_twelve, who_sees,
+}
+import ../share/wording { Spelling, Wording }
+import ./hand_backs
 import ./main { play }
 import ./people { invited }
 import ./team { Team }
@@ -102,6 +107,39 @@ test "a pattern says which of its words go together" {
     expect tab.is_visible("Every word for blank 1 goes with every word for blank 2.")
     tab.visit("/patterns/{team.add(seeing())}")
     expect not tab.is_visible("Which words go together")
+  })
+}
+
+type Past = fresh | partly_approved | handed_back
+
+test "on a phone, the first sentence of 12 words by 12 is on the first screen, and the words unfold" {
+  set_time_limit(120s)
+  play(() => {
+    team = Team()
+    long = "[1] [2] {"ᏣᎳᎩ ".repeat(38)}"
+    long_frame = Spelling { syllabary: long, phonetics: long, english: long }
+    id = team.add(Wording { ..twelve_by_twelve(), frame: each(who_sees().frame, long_frame) })
+    past = each(Past.all)
+    if past is not :fresh {
+      team.approve(id, 0, :everyone)
+      team.approve(id, 1, :classroom)
+      team.reject(id, 2)
+    }
+
+    if past is :handed_back {
+      note = "Not said. ".repeat(50)
+      team.elder.send(Server.hand_backs.hand_back(Seen.of(team.sheet(id).version), note))
+    }
+
+    tab = team.elder.open_tab("/patterns")
+    tab.resize(390, 800)
+    tab.visit("/patterns/{id}")
+    sentence = tab.bounding_boxes(css(".sample .syllabary"))[0]
+    expect 0 < sentence.y and sentence.y + 40 <= tab.bounding_box(css("nav")).y
+    expect not tab.overflows_horizontally(css("html"))
+      and not tab.is_visible("Which words go together")
+    tab.click("Words and pairs")
+    expect tab.is_visible("Which words go together") and tab.is_visible("thing 12")
   })
 }
 

@@ -76,7 +76,9 @@ view PatternScreen(id: Text) at "/patterns/{id}" in Layout {
       <button class="ghost" on.click={await delete(@decision.seen)}>"Delete"</button>
     }
   </header>
-  if @sheet.version.note is some(note) { <ElderNote note={note}/> }
+  if @sheet.version.note is some(note) {
+    <div class.short-note={may(@me, :decide)}><ElderNote note={note}/></div>
+  }
   <Overview sheet={@sheet}/>
   <tabs.Tabs
     id="sentences"
@@ -159,7 +161,10 @@ view ChangedNotice(read: Wording, pairs_read: List<Pair>, current: Wording, on.a
 }
 
 view Overview(sheet: Sheet) {
-  <article id="overview" class="card overview">
+  // On a phone the words would push the first sentence off the screen.
+  var is_unfolded = false
+
+  <article id="overview" class="card overview" class.folded={not @is_unfolded}>
     <div class="stack">
       <h1 class="eyebrow">{sheet.wording.topic}</h1>
       <Frame wording={sheet.wording}/>
@@ -168,7 +173,16 @@ view Overview(sheet: Sheet) {
         "By {sheet.author} · " <RelativeTime at={sheet.changed_at} is_past={true}/>
       </small>
     </div>
-    <div class="stack">
+    <button
+      class="narrow-only"
+      aria-expanded={@is_unfolded}
+      aria-controls="words"
+      on.click={@is_unfolded = not @is_unfolded}
+    >
+      if sheet.wording.second_words.is_empty() { "Words" } else { "Words and pairs" }
+      <Icon name={if @is_unfolded { icons.chevron_up } else { icons.chevron_down }}/>
+    </button>
+    <div id="words" class="stack" class.wide-only={not @is_unfolded}>
       for blank in Blank.all if not sheet.wording.words(blank).is_empty() {
         <WordList sheet={sheet} blank={blank}/>
       }
