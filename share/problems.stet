@@ -1,6 +1,6 @@
 // What can be wrong with a pattern's wording. The server refuses one that has any of these.
 import ./syllabary
-import ./sentences { picks_of }
+import ./sentences { pairs_every_word, picks_of }
 import ./wording { Blank, Script, Spelling, Word, Wording, max_words }
 
 const max_topic_length = 40
@@ -11,7 +11,7 @@ const max_word_length = 60
 pub data Problem { field: Text, message: Text }
 
 pub fn problems_of(wording: Wording) -> List<Problem> {
-  claim if result.is_empty() { 1 <= wording.first_words.size }
+  claim if result.is_empty() { 1 <= wording.first_words.size and pairs_every_word(wording) }
 
   var problems = List<Problem>()
   note(edit problems, "topic", length_problem(wording.topic, max_topic_length))
@@ -37,16 +37,21 @@ pub fn problems_of(wording: Wording) -> List<Problem> {
 
 // Names each word that has no pair.
 pub fn pairs_problem(wording: Wording) -> Text? {
+  claim (result is none) == pairs_every_word(wording)
+
+  names = unpaired_names(wording, :first) + unpaired_names(wording, :second)
+  if names.is_empty() { none } else { "Every word needs a pair. Tick one for {names.join(", ")}." }
+}
+
+fn unpaired_names(wording: Wording, blank: Blank) -> List<Text> {
   picks = picks_of(wording)
   var names = List<Text>()
-  for blank in Blank.all {
-    for position, word in wording.words(blank) {
-      if picks.any(pick => pick.position(blank) == position) { continue }
-      names.push("“{wording.name_of(blank, word)}”")
-    }
+  for position, word in wording.words(blank) {
+    if picks.any(pick => pick.position(blank) == position) { continue }
+    names.push("“{wording.name_of(blank, word)}”")
   }
 
-  if names.is_empty() { none } else { "Every word needs a pair. Tick one for {names.join(", ")}." }
+  names
 }
 
 fn note(edit problems: List<Problem>, field: Text, message: Text?) {

@@ -1,20 +1,46 @@
 // Picks the few sentences that an elder reads in place of all of a pattern's.
 import graph
-import ./sentences { Pick, choices, picks_of }
+import ./sentences { Pick, choices, is_made, pairs_every_word, picks_of, uses_every_word }
 import ./wording { Blank, Wording }
 
 // What an elder reads, and the editor previews. `left` are the picks that haven't been rejected.
 pub fn ordinary_sample(wording: Wording, left: [Pick]) -> List<Pick> {
+  claim if every pick in left { is_made(wording, pick) } {
+    every pick in result { is_made(wording, pick) }
+  }
+
+  claim if pairs_every_word(wording) { uses_every_word(wording, result) }
+
+  spec start = sample(wording, picks_of(wording))
+  claim start.size <= result.size and result[..start.size] == start
+  claim if every pick in left { is_made(wording, pick) } {
+    result.size <= start.size + 2 * start.count(pick => not left.has(pick))
+  }
+
   topped_up(sample(wording, picks_of(wording)), left)
 }
 
 // The fewest of these picks that use every word that's in any of them.
 pub fn sample(wording: Wording, picks: [Pick]) -> List<Pick> {
   claim every pick in result { picks.has(pick) }
-  claim uses_words_of(result, picks)
+  claim if every pick in picks { is_made(wording, pick) } { uses_words_of(result, picks) }
+
+  // With every pair ticked, it goes down both lists side by side.
+  spec firsts = wording.first_words.size
+  spec seconds = max(1, wording.second_words.size)
+  claim if firsts > 0 and wording.pairs is none and picks == picks_of(wording) {
+    result.size == max(firsts, seconds)
+      and every i, pick in result { pick.first == i % firsts and pick.second == i % seconds }
+  }
 
   (first_count, second_count) = (choices(wording, :first), choices(wording, :second))
   usual = side_by_side(first_count, second_count)
+  prove every pick in picks {
+    if is_made(wording, pick) {
+      usual[pick.first].first == pick.first and usual[pick.second].second == pick.second
+    }
+  }
+
   if usual.all(pick => picks.has(pick)) { return usual }
 
   // Take as many as can each bring two new words. Every word that's left then costs one sentence.
@@ -66,6 +92,8 @@ pub fn topped_up(sample: [Pick], left: [Pick]) -> List<Pick> {
     left.has(result[i]) and not has_words_of(result[..i], left, result[i])
   }
 
+  claim if every pick in left { has_words_of(sample, left, pick) } { result == sample }
+
   // So if the sample uses all of their words, at most two are added for each that was rejected.
   claim if uses_words_of(sample, left) {
     result.size <= sample.size + 2 * sample.count(pick => not left.has(pick))
@@ -73,6 +101,7 @@ pub fn topped_up(sample: [Pick], left: [Pick]) -> List<Pick> {
 
   var picks: List<Pick> = copy sample
   for pick in left {
+    invariant if every other in left { has_words_of(sample, left, other) } { picks == sample }
     invariant if uses_words_of(sample, left) {
       picks.size
           + lost_words(sample, picks, left, :first)

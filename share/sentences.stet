@@ -53,7 +53,31 @@ pub spec fn is_made(wording: Wording, pick: Pick) -> Bool {
   ticked.has(Pair { first: first.id, second: second.id })
 }
 
+// Each word is in a sentence that the pattern makes.
+pub spec fn pairs_every_word(wording: Wording) -> Bool {
+  uses_every_word(wording, picks_of(wording))
+}
+
+pub spec fn uses_every_word(wording: Wording, picks: [Pick]) -> Bool {
+  (every word in 0..wording.first_words.size {
+    any pick in picks { pick.first == word }
+  })
+    and every word in 0..wording.second_words.size {
+      any pick in picks { pick.second == word }
+    }
+}
+
 pub fn sentences_of(wording: Wording) -> List<Sentence> {
+  claim every sentence in result {
+    any pick: Pick {
+      is_made(wording, pick) and sentence == sentence_for(wording, pick)
+    }
+  }
+
+  claim every pick: Pick {
+    if is_made(wording, pick) { result.has(sentence_for(wording, pick)) }
+  }
+
   picks_of(wording).map(pick => sentence_for(wording, pick))
 }
 

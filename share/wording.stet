@@ -71,6 +71,8 @@ pub fn Wording.has_short_lists(self) -> Bool {
 
 // The one way to write these ticks: in order, and with nothing left of a word that has gone.
 pub fn Wording.tidy_pairs(self) -> List<Pair>? {
+  claim ticks_just(self, result)
+
   if not @has_short_lists() { return @pairs }
   if @all_pairs().all(pair => @is_ticked(pair)) { none } else { @ticked_pairs() }
 }
@@ -81,6 +83,7 @@ pub fn Wording.trimmed(self) -> Wording {
   claim result.topic == unicode.trim(@topic) and is_only_trimmed(result.frame, @frame)
   claim are_only_trimmed(result.first_words, @first_words)
   claim are_only_trimmed(result.second_words, @second_words)
+  claim ticks_just(self, result.pairs)
 
   Wording {
     topic: unicode.trim(@topic),
@@ -109,6 +112,17 @@ spec fn is_only_trimmed(saved: Spelling, typed: Spelling) -> Bool {
 }
 
 spec fn are_only_trimmed(saved: [Word], typed: [Word]) -> Bool {
-  saved.size == typed.size
-    and every i, word in saved { is_only_trimmed(word.spelling, typed[i].spelling) }
+  saved.size == typed.size and every i, word in saved {
+    word.id == typed[i].id and is_only_trimmed(word.spelling, typed[i].spelling)
+  }
+}
+
+// Of this wording's words, `pairs` ticks the same ones as it does.
+spec fn ticks_just(wording: Wording, pairs: List<Pair>?) -> Bool {
+  every first in wording.first_words {
+    every second in wording.second_words {
+      pair = Pair { first: first.id, second: second.id }
+      (pairs?.has(pair) else true) == (wording.pairs?.has(pair) else true)
+    }
+  }
 }

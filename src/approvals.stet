@@ -7,8 +7,8 @@ import ../share/sentences { Sentence, sentence_for }
 import ../share/standing { Audience }
 import ./access { Insider, approval_at, is_elder, is_open_to_all, makes }
 import ./effects {
-  approves_just, are_texts_approved, ends_just, holds_follow, keeps_texts, opens_only, sets_just,
-  stays_in_class,
+  approves_just, approves_only_ticked, are_texts_approved, ends_just, holds_follow, keeps_texts,
+  opens_only, sets_just, stays_in_class,
 }
 import ./ids { ApprovalKey }
 import ./review { Entry, Mark, Sheet, Version, holders_at, is_current, is_current_entry }
@@ -31,6 +31,7 @@ export mutation approve_pattern(
   }
 
   claim if succeeds { opens_only(old db, db, tx, seen.value.id, chosen) }
+  claim if succeeds { approves_only_ticked(old db, db, seen.value.wording) }
 
   // It sets or ends this pattern's own hold on each of those texts, and leaves every other hold.
   claim if succeeds {

@@ -1,7 +1,8 @@
 // What a change does to the saved rows, for the mutations' claims. None of this is run.
 import server/backend { Tx }
-import ../share/sentences { Sentence }
+import ../share/sentences { Pick, Sentence, is_made, sentence_for }
 import ../share/standing { Audience }
+import ../share/wording { Wording }
 import ./access { approval_at, is_open_to_all }
 import ./ids { ApprovalKey }
 import ./review { holders_at }
@@ -32,6 +33,21 @@ pub spec fn approves_just(
         and key.1 == pattern_id
         and key == ids.approval_key(pattern_id, approval.sentence)
         and not after.rejections.has(key.0))
+  }
+}
+
+// Each approval that's new is of a pair that's ticked in this wording.
+pub spec fn approves_only_ticked(before: State, after: State, wording: Wording) -> Bool {
+  every key: ApprovalKey {
+    if not before.approvals.has(key) and approval_at(after, key) is some(approval) {
+      is_of_ticked_pair(wording, approval.sentence)
+    }
+  }
+}
+
+pub spec fn is_of_ticked_pair(wording: Wording, sentence: Sentence) -> Bool {
+  any pick: Pick {
+    is_made(wording, pick) and sentence == sentence_for(wording, pick)
   }
 }
 

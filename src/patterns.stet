@@ -7,7 +7,7 @@ import ../share/sentences { Sentence, sentences_of }
 import ../share/standing { Tally }
 import ../share/wording { Wording }
 import ./access { Insider, approval_at, is_insider, may_change, pattern_at }
-import ./effects { keeps_just, keeps_texts }
+import ./effects { is_of_ticked_pair, keeps_just, keeps_texts }
 import ./ids { ApprovalKey }
 import ./review { Version, is_current }
 import ./state { Pattern, State }
@@ -85,6 +85,15 @@ export mutation update(edit db: State, edit tx: Tx, id: Text, change: Edit<Wordi
 
   claim if succeeds and result != pattern_at(old db, id)?.wording {
     keeps_just(old db, db, id, sentences_of(result))
+  }
+
+  // Learners are left with nothing from this pattern that isn't ticked.
+  claim if succeeds and result != pattern_at(old db, id)?.wording {
+    every key: ApprovalKey {
+      if key.1 == id and approval_at(db, key) is some(approval) {
+        is_of_ticked_pair(result, approval.sentence)
+      }
+    }
   }
 
   claim if succeeds and result == pattern_at(old db, id)?.wording { identical(db, old db) }

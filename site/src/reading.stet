@@ -1,6 +1,6 @@
 // Works out what to show of a pattern, from where its sentences stand.
 import ../../share/sample { ordinary_sample, sample, topped_up }
-import ../../share/sentences { Pick, are_all_picks }
+import ../../share/sentences { Pick, are_all_picks, is_made, pairs_every_word, picks_of }
 import ../../share/wording { Blank, Spelling, Wording }
 import ../../src/review { Entry, Line, Sheet }
 
@@ -9,10 +9,13 @@ pub fn sample_lines(sheet: Sheet) -> List<Line> {
   spec firsts = sheet.wording.first_words.size
   spec seconds = sheet.wording.second_words.size
 
-  // review.sheet_of claims this of its lines, and a saved pattern has a first word.
-  spec is_whole = firsts > 0 and are_all_picks(sheet.wording, sheet.lines.map(line => line.pick))
+  spec is_whole = is_saved(sheet)
 
   claim every line in result { sheet.lines.has(line) }
+  claim if is_whole {
+    every line in result { is_made(sheet.wording, line.pick) }
+  }
+
   claim if is_whole {
     every word in 0..firsts {
       any line in result { line.pick.first == word }
@@ -35,11 +38,13 @@ pub fn sample_lines(sheet: Sheet) -> List<Line> {
     }
   }
 
-  // It's as long as the longer list, with at most two more for each of those that's rejected.
-  spec longer = max(firsts, seconds)
+  // With every pair ticked it starts as long as the longer list. At most two more are added for
+  // each of those that it starts with that's rejected.
+  spec start = sample(sheet.wording, picks_of(sheet.wording)).size
+  claim if is_whole and sheet.wording.pairs is none { start == max(firsts, seconds) }
   claim if is_whole {
-    longer <= result.size
-      and result.size <= longer + 2 * result[..longer].count(line => not is_left(line))
+    start <= result.size
+      and result.size <= start + 2 * result[..start].count(line => not is_left(line))
   }
 
   left = picks_left(sheet.lines)
@@ -65,6 +70,14 @@ pub fn sample_lines(sheet: Sheet) -> List<Line> {
 // A new pair of old words could miss that sample, so in a pattern that's partly approved she starts
 // with this one. It's empty for any other pattern.
 pub fn waiting_sample(sheet: Sheet) -> List<Pick> {
+  spec is_partly_approved = any line in sheet.lines {
+    line.entry.standing is :for_class | :for_public
+  }
+
+  claim every pick in result { is_waiting_at(sheet, pick) }
+  claim if not is_partly_approved { result.is_empty() }
+  claim if is_saved(sheet) and is_partly_approved { shows_waiting_words(sheet, result) }
+
   if not sheet.lines.any(line => line.entry.standing.is_approved()) { return [] }
   waiting = sheet.lines.filter(line => line.entry.standing is :waiting)
   sample(sheet.wording, waiting.map(line => line.pick))
@@ -73,6 +86,13 @@ pub fn waiting_sample(sheet: Sheet) -> List<Pick> {
 // Keeps all that she's been shown of the waiting sentences, and makes up for any that were
 // rejected. One that she has approved still shows its words.
 pub fn made_up_for(sheet: Sheet, shown: [Pick]) -> List<Pick> {
+  claim result[..shown.size] == shown
+  claim every pick in result[shown.size..] { is_waiting_at(sheet, pick) }
+  claim if shown.size > 0 { shows_waiting_words(sheet, result) }
+
+  // So approving one brings in no other.
+  claim if shows_waiting_words(sheet, shown) { result == shown }
+
   if shown.is_empty() { return [] }
   left = sheet.lines.filter(line => match line.entry.standing {
     :waiting => true
@@ -81,6 +101,32 @@ pub fn made_up_for(sheet: Sheet, shown: [Pick]) -> List<Pick> {
   })
 
   topped_up(shown, left.map(line => line.pick))
+}
+
+// review.sheet_of claims this of its lines, and the rest is true of any pattern that has no
+// problems.
+spec fn is_saved(sheet: Sheet) -> Bool {
+  are_all_picks(sheet.wording, sheet.lines.map(line => line.pick))
+    and sheet.wording.first_words.size > 0
+    and pairs_every_word(sheet.wording)
+}
+
+spec fn is_waiting_at(sheet: Sheet, pick: Pick) -> Bool {
+  any line in sheet.lines { line.pick == pick and line.entry.standing is :waiting }
+}
+
+// Each word of a waiting sentence is in one that's shown and hasn't been rejected.
+spec fn shows_waiting_words(sheet: Sheet, shown: [Pick]) -> Bool {
+  every line in sheet.lines {
+    if line.entry.standing is :waiting {
+      (any other in sheet.lines {
+        shown.has(other.pick) and is_left(other) and other.pick.first == line.pick.first
+      })
+        and any other in sheet.lines {
+          shown.has(other.pick) and is_left(other) and other.pick.second == line.pick.second
+        }
+    }
+  }
 }
 
 fn picks_left(lines: [Line]) -> List<Pick> {
