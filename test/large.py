@@ -94,6 +94,31 @@ def check_searches(public):
         assert time_to_find(" ".join(words * 60), public) < 3 * time_to_find(shortest, public)
 
 
+def refusal(cookie, name, /, **arguments):
+    try:
+        timed(cookie, name, **arguments)
+    except AssertionError as error:
+        return error.args[0][2]
+    raise AssertionError(f"{name} was accepted")
+
+
+def check_pairs(elder):
+    """Unticks pairs of the largest pattern, and then sends nearly as much as a request can hold."""
+    saved = wording(PATTERNS + 2, 160, 60)
+    pattern_id = add_approved(elder, saved, "everyone")
+    ticked = [{"first": first, "second": second} for first in range(12) for second in range(12) if first != second]
+    strays = [{"first": 12 + n, "second": n} for n in range(50_000)]
+    edited = timed(elder, "patterns/update", id=pattern_id, change={"was": saved, "now": saved | {"pairs": strays + ticked}})
+    assert edited["pairs"] == ticked
+    version = timed(elder, "review/sheet", id=pattern_id)["version"]
+    assert version["tally"]["for_public"] == len(version["marks"]) == 132
+    call(elder, "patterns/delete", seen=version)
+
+    many = [{"id": n, "spelling": spelling(n, 4)} for n in range(5_000)]
+    too_long = saved | {"first_words": many, "second_words": many, "pairs": strays[:20_000]}
+    assert "Keep each list to 12 words" in refusal(elder, "patterns/add", wording=too_long)
+
+
 def check():
     coordinator = eventually(lambda: sign_in("admin@example.com"))
     elder = invite_elder(coordinator)
@@ -119,6 +144,8 @@ def check():
     timed(elder, "approvals/approve", pattern_id=largest, seen=entries, audience="classroom")
     timed(elder, "rejections/reject", sentences=[it["sentence"] for it in entries], reason="Ꮳ" * 500)
     assert len(call(elder, "rejections/list")) == 144
+    assert len(timed(elder, "rejections/texts")) == 144
+    check_pairs(elder)
 
     # The rules look at each approval that goes, unless it's an elder who deletes its pattern.
     deleted = add_approved(elder, wording(PATTERNS + 1, 160, 60), "everyone")
