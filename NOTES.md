@@ -44,12 +44,15 @@ There are none. The owner accepted the answers to the earlier ones, which are no
 - Unticking isn't rejecting, so another pattern may still make that text.
 - Changing pairs is an edit. Unticking ends that sentence's approval, and the editor warns of it. A pair that's ticked, or ticked again, waits for an elder unless its text is rejected. What was kept for class stays kept.
 - An approval is of a sentence's exact words. So two pairs of one pattern that spell the very same sentence, all three ways, share one.
+- An approval of a single sentence counts even if its pair was unticked and ticked again while it was on its way, since she read that very sentence. One of a whole pattern is refused.
+- If two people change a pattern's ticks at once, the second to save is asked whose to keep.
+- Where two words of a list have the same English, the ticks and messages name them in Cherokee too.
 
 ### What the elder reads
-- She can see which words go with which. On a phone the words are folded away, so that her first sentence begins on the first screen.
+- She can see which words go with which. On a phone the words are folded away, and a long heading or note is shortened until they're unfolded, so that her first sentence begins on the first screen.
 - The sample is the fewest sentences that use every word, and the same pattern always gives the same one. With every pair ticked, it goes down both lists side by side.
 - If a sentence of the sample is rejected, others are added so that its words are still shown.
-- When she opens a pattern that has both approved and waiting sentences, or reads it again, she first gets a sample of the waiting ones: the fewest that use every word in them. Approving one leaves it in place and brings in no other. Rejections are made up for from the waiting ones.
+- When she opens a pattern that has both approved and waiting sentences, or reads it again, she first gets a sample of the waiting ones: the fewest that use every word in them. Approving one leaves it in place and brings in no other. Rejections are made up for from the waiting ones. Only an elder gets this sample, and the ordinary one and the full list are beside it.
 - If a pattern is edited while she has it open, she's told which words and pairs were added, and has to say that she'll read it again before she can decide.
 
 ### Deciding

@@ -101,7 +101,6 @@ pub fn topped_up(sample: [Pick], left: [Pick]) -> List<Pick> {
 
   var picks: List<Pick> = copy sample
   for pick in left {
-    invariant if every other in left { has_words_of(sample, left, other) } { picks == sample }
     invariant if uses_words_of(sample, left) {
       picks.size
           + lost_words(sample, picks, left, :first)

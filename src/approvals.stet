@@ -1,5 +1,5 @@
 // An elder approves sentences, one by one or a whole pattern at once. Either way, each sentence
-// gets an approval of its own, so there's none for a word that's added later to fall under.
+// gets an approval of its own, so there's none for a later word or pair to fall under.
 import calls { Seen }
 import server/backend { Tx }
 import server/private_rows { Private }

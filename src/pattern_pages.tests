@@ -97,6 +97,17 @@ test "the sample has only ticked pairs, and rejections are made up for from thos
   })
 }
 
+test "with every pair ticked, the sample goes down both lists side by side" {
+  play(() => {
+    team = Team()
+    id = team.add(twelve_by_twelve())
+    team.approve_pattern(id, :everyone)
+    tab = team.elder.open_tab("/patterns/{id}")
+    expect sample_of(tab) == List.filled_by(12, n => "Verb {n + 1} the thing {n + 1}.")
+    expect tally_of(tab) == ["144 public"]
+  })
+}
+
 test "a pattern says which of its words go together" {
   play(() => {
     team = Team()
