@@ -201,3 +201,18 @@ test "on a phone, 12 words by 12 fit the width, and each box is large enough to 
     expect team.standings(id) == List.filled(12, :for_public)
   })
 }
+
+test "on a phone, the refusal that names one of 12 words by 12 is on the screen" {
+  set_time_limit(120s)
+  play(() => {
+    team = Team()
+    tab = editing(team, team.add(twelve_by_twelve()))
+    tab.resize(390, 800)
+    tab.click("thing 6 with every word")
+    expect tab.is_visible("Ticked: 132 of 144.")
+    tab.click("Save")
+    wait(2s)
+    refusal = tab.bounding_box(css(".pairs .field-error", showing: "“thing 6”"))
+    expect 50 < refusal.y and refusal.y + refusal.height < tab.bounding_box(css("nav")).y
+  })
+}

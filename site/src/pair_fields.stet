@@ -13,7 +13,7 @@ pub view PairFields(wording: Wording, edit pairs: Draft<List<Pair>?>) {
     )
   }
 
-  <fieldset class="card stack pairs" form-part={edit @pairs}>
+  <fieldset class="card stack pairs">
     <legend>"Which words go together"</legend>
     <p class="muted">
       "Only the ticked pairs make sentences. A word's own box is for all of its pairs at once."
@@ -56,6 +56,11 @@ pub view PairFields(wording: Wording, edit pairs: Draft<List<Pair>?>) {
         </tbody>
       </table>
     </div>
+
+    // Messages and the focus go here, near Save, since on a phone the grid is several screens long.
+    <p class="muted" tabindex="-1" form-part={edit @pairs}>
+      "Ticked: {wording.ticked_pairs().size} of {wording.all_pairs().size}."
+    </p>
   </fieldset>
 }
 
