@@ -1,7 +1,7 @@
 # Notes
 
 ## Open questions
-There are none. The owner accepted the answers to the earlier ones, which are now among the rules and limits below.
+1. **Should approvals outlast a rename of their topic?** The ticket's cases have nothing decided. Rule 4 says that an approval is for the exact topic that she saw, and a coordinator can't approve. So a rename ends the approvals of the patterns that move, whoever makes it, as changing the topic in the editor does. They're told first how many sentences learners will lose, and an elder then approves each pattern again. Keeping them would mean taking the topic out of rule 4.
 
 ## Rules that must always hold
 
@@ -11,8 +11,8 @@ There are none. The owner accepted the answers to the earlier ones, which are no
 | Visitor, or a newcomer who has joined but hasn't been let in | Sentences approved for the public | Browses and practices |
 | Learner | Those, and sentences approved for class | The same |
 | Apprentice | Those, and every pattern, rejection and note | Writes patterns, and edits or deletes their own |
-| Elder | The same as an apprentice | Approves, rejects, hands back, and takes her decisions back. Writes, edits or deletes any pattern |
-| Coordinator | The same, and everyone's email address | Lets people in and gives roles. Writes, edits or deletes any pattern. Can't approve or reject |
+| Elder | The same as an apprentice | Approves, rejects, hands back, and takes her decisions back. Writes, edits or deletes any pattern, and renames topics |
+| Coordinator | The same, and everyone's email address | Lets people in and gives roles. Writes, edits or deletes any pattern, and renames topics. Can't approve or reject |
 
 ### The rules
 1. Only an elder approves or rejects anything, or takes an approval or a rejection back.
@@ -24,6 +24,8 @@ There are none. The owner accepted the answers to the earlier ones, which are no
 7. The app never spells anything. Every letter of a sentence was typed by a person.
 8. An apprentice can't change or delete someone else's pattern.
 9. A pair that isn't ticked never reaches a learner or a visitor through that pattern.
+10. A rename moves all of a topic's patterns, or none. Only an elder or a coordinator makes one.
+11. A rename changes no word, spelling or pair, and no pattern of another topic.
 
 ## Other rules that a user would notice
 
@@ -48,12 +50,20 @@ There are none. The owner accepted the answers to the earlier ones, which are no
 - If two people change a pattern's ticks at once, the second to save is asked whose to keep.
 - Where two words of a list have the same English, the ticks and messages name them in Cherokee too.
 
+### Renaming a topic
+- It's offered on Patterns. Topics match exactly, so "animals" and "Animals" are two. The new name follows the editor's rules, and one that's the same as the old changes nothing.
+- They're first told which patterns will move, how many approved sentences will go back to waiting, and whether two topics will become one. If any of that has changed when they confirm, it's refused, and they see how it stands. Other edits don't stop it, and nor does a pattern that has left and come back.
+- A pattern that moves keeps its author, and counts as changed just then. Its approvals end, and what was rejected or kept for class stays so.
+- A rename doesn't answer an elder's note, so a pattern that was handed back stays handed back.
+- Someone who has one of the patterns open in the editor gets the new name, and keeps what they've typed. If they've changed its topic too, they're asked which to keep.
+
 ### What the elder reads
-- She can see which words go with which. On a phone the words are folded away, and a long heading or note is shortened until they're unfolded, so that her first sentence begins on the first screen.
+- She can see which words go with which. Each word for blank 1 goes "with every word", or "with every word but" the rest if it has more than three quarters of the other list, and otherwise its partners are listed. With every pair ticked, that's one line.
+- On a phone the words are folded away, and a long heading or note is shortened until they're unfolded, so that her first sentence begins on the first screen.
 - The sample is the fewest sentences that use every word, and the same pattern always gives the same one. With every pair ticked, it goes down both lists side by side.
 - If a sentence of the sample is rejected, others are added so that its words are still shown.
 - When she opens a pattern that has both approved and waiting sentences, or reads it again, she first gets a sample of the waiting ones: the fewest that use every word in them. Approving one leaves it in place and brings in no other. Rejections are made up for from the waiting ones. Only an elder gets this sample, and the ordinary one and the full list are beside it.
-- If a pattern is edited while she has it open, she's told which words and pairs were added, and has to say that she'll read it again before she can decide.
+- If a pattern is edited while she has it open, she's told which words and pairs were added, and has to say that she'll read it again before she can decide. The same goes if its topic is renamed, and she's told the new name.
 
 ### Deciding
 - Two sentences are the same text if they have the same syllabary letters in the same order, whatever the spacing, punctuation, tone marks, case, phonetics or English. So one that was rejected only for its translation stays out once that's corrected.
