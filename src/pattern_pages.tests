@@ -1,7 +1,7 @@
 // The list of patterns and a pattern's own screen, read back as apprentices and elders see them.
 import calls { Seen }
 import test_tabs { BrowserTab, css, role }
-import server/scenarios
+import server/scenarios { wait }
 import ../share/examples {
   bear, cat, dog, horse, seeing, some_pairs, ticking, twelve_by_twelve, who_sees,
 }
@@ -113,11 +113,39 @@ test "a pattern says which of its words go together" {
     team = Team()
     tab = team.elder.open_tab("/patterns/{team.add(some_pairs())}")
     expect tab.texts(css(".together li"))
-      == ["dog with I see, You see, I want", "cat with I see", "bear with I see"]
+      == ["dog with every word", "cat with I see", "bear with I see"]
     tab.visit("/patterns/{team.add(who_sees())}")
     expect tab.is_visible("Every word for blank 1 goes with every word for blank 2.")
     tab.visit("/patterns/{team.add(seeing())}")
     expect not tab.is_visible("Which words go together")
+  })
+}
+
+test "a word that goes with more than three quarters of the other list is told by what it lacks" {
+  play(() => {
+    (team, all) = (Team(), twelve_by_twelve())
+    unticked: List<(Int, Int)> = [(2, 3), (2, 7), (4, 10), (4, 11), (4, 12)]
+    pairs = all.all_pairs().filter(pair => not unticked.has((pair.first + 1, pair.second + 1)))
+    tab = team.elder.open_tab("/patterns/{team.add(Wording { ..all, pairs })}")
+    lines = tab.texts(css(".together li"))
+    expect lines[..4] == [
+      "thing 1 with every word",
+      "thing 2 with every word but Verb 3, Verb 7",
+      "thing 3 with every word",
+      "thing 4 with {List.filled_by(9, n => "Verb {n + 1}").join(", ")}",
+    ]
+    expect lines[4..] == List.filled_by(8, n => "thing {n + 5} with every word")
+  })
+}
+
+test "the new pairs that she's told of are still named one by one" {
+  play(() => {
+    team = Team()
+    id = team.add(who_sees([dog]))
+    tab = team.elder.open_tab("/patterns/{id}")
+    team.update(id, who_sees([dog, cat]))
+    wait(3s)
+    expect tab.texts(css(".changed li")) == ["cat with I see, You see"]
   })
 }
 

@@ -190,7 +190,7 @@ view Overview(sheet: Sheet) {
         <div class="together">
           <h2 class="eyebrow">"Which words go together"</h2>
           if sheet.wording.pairs is some(pairs) {
-            <PairList wording={sheet.wording} pairs={pairs}/>
+            <PairList wording={sheet.wording} pairs={pairs} is_brief={true}/>
           } else {
             <p>"Every word for blank 1 goes with every word for blank 2."</p>
           }

@@ -1,6 +1,6 @@
 // The ways that Cherokee is shown.
 import ../../share/sentences { Pick, picks_of }
-import ../../share/wording { Blank, Pair, Script, Spelling, Wording }
+import ../../share/wording { Blank, Pair, Script, Spelling, Word, Wording }
 
 // A word or a sentence, on three lines.
 pub view Spelled(spelling: Spelling) {
@@ -38,8 +38,9 @@ view FrameLine(wording: Wording, pick: Pick, script: Script) {
   }
 }
 
-// These pairs, with a line for each word of the first list that's in any.
-pub view PairList(wording: Wording, pairs: List<Pair>) {
+// These pairs, with a line for each word of the first list that's in any. `is_brief` names what a
+// word lacks, if it has nearly all of the other list.
+pub view PairList(wording: Wording, pairs: List<Pair>, is_brief: Bool = false) {
   <ul class="pair-list">
     for first in wording.first_words key first.id {
       seconds = wording.second_words.filter(second => pairs.has(Pair {
@@ -49,10 +50,21 @@ pub view PairList(wording: Wording, pairs: List<Pair>) {
       if seconds.is_empty() { continue }
       <li>
         <strong>{wording.name_of(:first, first)}</strong>
-        " with {seconds.map(second => wording.name_of(:second, second)).join(", ")}"
+        " with {if is_brief { in_brief(wording, seconds) } else { names_of(wording, seconds) }}"
       </li>
     }
   </ul>
+}
+
+fn in_brief(wording: Wording, partners: [Word]) -> Text {
+  rest = wording.second_words.filter(word => not partners.has(word))
+  if rest.is_empty() { return "every word" }
+  has_most = 4 * partners.size > 3 * wording.second_words.size
+  if has_most { "every word but {names_of(wording, rest)}" } else { names_of(wording, partners) }
+}
+
+fn names_of(wording: Wording, seconds: [Word]) -> Text {
+  seconds.map(second => wording.name_of(:second, second)).join(", ")
 }
 
 type Piece = text(Text) | blank(Blank)
