@@ -14,7 +14,7 @@ pub fn problems_of(wording: Wording) -> List<Problem> {
   claim if result.is_empty() { 1 <= wording.first_words.size and pairs_every_word(wording) }
 
   var problems = List<Problem>()
-  note(edit problems, "topic", length_problem(wording.topic, max_topic_length))
+  note(edit problems, "topic", topic_problem(wording.topic))
 
   for script in Script.all {
     line = wording.frame.in_script(script)
@@ -34,6 +34,8 @@ pub fn problems_of(wording: Wording) -> List<Problem> {
 
   problems
 }
+
+pub fn topic_problem(topic: Str) -> Text? { length_problem(topic, max_topic_length) }
 
 // Names each word that has no pair.
 pub fn pairs_problem(wording: Wording) -> Text? {

@@ -9,7 +9,13 @@ import ./ids { ApprovalKey }
 import ./roles { Role }
 import ./state { Approval, HandBack, Pattern, Rejection, State }
 
-pub type Action = see_class | write_patterns | edit_any_pattern | decide | manage_people
+pub type Action =
+  | see_class
+  | write_patterns
+  | edit_any_pattern
+  | rename_topics
+  | decide
+  | manage_people
 
 // The first row that matches wins.
 table role_may(role: Role, action: Action) -> Bool {
@@ -27,6 +33,7 @@ table refusal(action: Action) -> Str {
   :see_class        => "That's only for the class."
   :write_patterns   => "Patterns are only for apprentices and elders."
   :edit_any_pattern => "That's someone else's pattern. Only they or an elder can change it."
+  :rename_topics    => "Only an elder or a coordinator can rename a topic."
   :decide           => "Only an elder can decide that."
   :manage_people    => "Only a coordinator can do that."
 }

@@ -17,6 +17,7 @@ import ./ids
 import ./practice
 import ./rejections { Reference }
 import ./hand_backs
+import ./topics { rename_as }
 
 // This fails if a user can see or change what's another's, or use what's only for staff. It finds
 // each export by itself. What the app is meant to share is listed here.
@@ -83,6 +84,7 @@ fn probe(outsider: TestClient) {
   for (topic, search) in [("Seeing", ""), ("", "horse"), ("Animals", "ᎩᏟ"), ("Seeing", "gitli")] {
     _ = outsider.post_call(Server.collection.browse(topic, search, 1))
     _ = outsider.post_call(Server.practice.deck(topic, "a"))
+    _ = outsider.post_call(Server.topics.plan(topic, "Animals"))
   }
 
   rejection = Reference { text_id: ids.text_id(sentences_of(who_sees())[0]), stamp: "" }
@@ -119,6 +121,7 @@ fn set_up_users(name: Str) -> Customer {
   leaver_access = listed(admin, leaver_id)
   wording = Wording { ..seeing(), topic: "Topic of {name}" }
   _ = leaver.send(Server.patterns.add(wording))
+  rename_as(team.elder, wording.topic, "Renamed by {name}")
   id = team.add(Wording { ..some_pairs(), topic: "Topic of {name}" })
   for audience in Audience.all {
     team.approve_pattern(id, audience)
@@ -136,7 +139,7 @@ fn set_up_users(name: Str) -> Customer {
     staff: [copy team.elder, copy admin, copy team.apprentice, copy idle_apprentice, copy learner],
     staff_only: [
       "/_calls/people/*", "/_calls/patterns/*", "/_calls/review/*", "/_calls/approvals/*",
-      "/_calls/rejections/*", "/_calls/hand_backs/*",
+      "/_calls/rejections/*", "/_calls/hand_backs/*", "/_calls/topics/*",
     ],
     refused: [
       (signed_out, "/_calls/account/change_password"),

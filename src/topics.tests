@@ -1,0 +1,173 @@
+import server/scenarios { TestClient, anonymous, wait }
+import ../share/examples { bear, cat, dog, horse, seeing, some_pairs }
+import ./account { joined, signed_in }
+import ./collection { browsed }
+import ./hand_backs
+import ./main { play }
+import ./people { invited }
+import ./review { Sheet }
+import ./team { Team }
+import ./approvals
+
+with scenarios
+
+// P is Ann's and Q is Bo's, both in "Anmals". R is in "Animals", and S in "animals".
+pub data Lesson { team: Team, bo: TestClient, p: Text, q: Text, r: Text, s: Text }
+
+pub fn in_topic(topic: Str, wording: Wording) -> Wording { Wording { ..wording, topic } }
+
+pub fn Lesson.new() -> Lesson {
+  (team, (bo, _)) = (Team(), invited("Bo", :apprentice))
+  p = team.add(in_topic("Anmals", seeing()))
+  q = bo.send(Server.patterns.add(in_topic("Anmals", some_pairs())))
+  r = team.add(in_topic("Animals", seeing([horse])))
+  s = team.add(in_topic("animals", seeing([bear])))
+  wait(1m)
+  Lesson { team, bo, p, q, r, s }
+}
+
+pub fn Lesson.sheets(self) -> List<Sheet> { [@p, @q, @r, @s].map(id => @team.sheet(id)) }
+pub fn Lesson.topics(self) -> List<Text> { @sheets().map(sheet => sheet.wording.topic) }
+
+pub fn told(client: TestClient, from: Str, to: Str) -> Seen<Plan> {
+  Seen.of(client.send(Server.topics.plan(from, to)))
+}
+
+pub fn rename_as(client: TestClient, from: Str, to: Str) {
+  client.send(Server.topics.rename(told(client, from, to)))
+}
+
+test "a topic's patterns take the new name, and keep their authors, words and pairs" {
+  play(() => {
+    (lesson, admin) = (Lesson(), signed_in("admin"))
+    (before, seen) = (lesson.sheets(), told(admin, "Anmals", " Pets "))
+    expect seen.value == Plan {
+      from: "Anmals",
+      to: "Pets",
+      moving: [lesson.p, lesson.q],
+      approved: 0,
+      is_merge: false,
+    }
+
+    admin.send(Server.topics.rename(seen))
+
+    after = lesson.sheets()
+    expect after[..2].map(sheet => (sheet.author, sheet.wording))
+      == [("Ann", in_topic("Pets", seeing())), ("Bo", in_topic("Pets", some_pairs()))]
+    expect after[0].changed_at > before[0].changed_at and after[2..] == before[2..]
+    expect lesson.bo.send(Server.patterns.topics()) == ["Animals", "Pets", "animals"]
+  })
+}
+
+test "two topics become one, and the patterns that were there are left as they were" {
+  play(() => {
+    lesson = Lesson()
+    if each(false, true) { lesson.team.approve_pattern(lesson.r, :everyone) }
+    (before, seen) = (lesson.sheets(), told(lesson.team.elder, "animals", "Animals"))
+    expect (seen.value.moving, seen.value.approved, seen.value.is_merge) == ([lesson.s], 0, true)
+    lesson.team.elder.send(Server.topics.rename(seen))
+    expect lesson.topics() == ["Anmals", "Anmals", "Animals", "Animals"]
+    expect lesson.sheets()[..3] == before[..3]
+  })
+}
+
+test "the new name follows the editor's rules, and the same name changes nothing" {
+  play(() => {
+    (lesson, admin) = (Lesson(), signed_in("admin"))
+    lesson.team.approve_pattern(lesson.p, :everyone)
+    (before, plan) = (lesson.sheets(), told(admin, "Anmals", "Pets").value)
+    for (to, message) in [
+      (Text(""), "Fill this in."),
+      (Text(" \u{a0} "), "Fill this in."),
+      ("Ꮳ".repeat(41), "Keep this to 40 characters."),
+    ] {
+      expect told(admin, "Anmals", to) fails e and (e.field, e.message) == ("to", message)
+      expect admin.send(Server.topics.rename(Seen.of(Plan { ..plan, to }))) fails e
+        and e.message == message
+    }
+
+    rename_as(admin, "Anmals", "Anmals ")
+    expect lesson.sheets() == before
+
+    longest = "Ꮳ".repeat(40)
+    rename_as(admin, "Anmals", longest)
+    expect lesson.topics() == [longest, longest, "Animals", "animals"]
+  })
+}
+
+test "a rename is refused if one pattern has left the topic and another has joined" {
+  play(() => {
+    (lesson, admin) = (Lesson(), signed_in("admin"))
+    (team, seen) = (lesson.team, told(admin, "Anmals", "Pets"))
+    lesson.bo.send(Server.patterns.delete(Seen.of(team.sheet(lesson.q).version)))
+    ids = [copy lesson.p, lesson.bo.send(Server.patterns.add(in_topic("Anmals", seeing([cat]))))]
+    expect admin.send(Server.topics.rename(seen)) fails e and e.code == "changed_elsewhere"
+    expect ids.all(id => team.sheet(id).wording.topic == "Anmals")
+    rename_as(admin, "Anmals", "Pets")
+    expect ids.all(id => team.sheet(id).wording.topic == "Pets")
+  })
+}
+
+type Meanwhile = joined | left | name_taken | approved | word_added | other_topic_approved
+
+test "a rename is refused just when what they were told is no longer so" {
+  play(() => {
+    (lesson, admin) = (Lesson(), signed_in("admin"))
+    (team, seen) = (lesson.team, told(admin, "Anmals", "Pets"))
+    meanwhile = each(Meanwhile.all)
+    match meanwhile {
+      :joined => team.update(lesson.r, in_topic("Anmals", seeing([horse])))
+      :left => team.update(lesson.p, seeing())
+      :name_taken => team.update(lesson.r, in_topic("Pets", seeing([horse])))
+      :approved => team.approve(lesson.p, 0, :classroom)
+      :word_added => team.update(lesson.p, in_topic("Anmals", seeing([dog, cat, bear])))
+      :other_topic_approved => team.approve_pattern(lesson.r, :everyone)
+    }
+
+    before = lesson.sheets()
+    if meanwhile is :word_added | :other_topic_approved {
+      admin.send(Server.topics.rename(seen))
+      expect team.sheet(lesson.p).wording == in_topic("Pets", before[0].wording)
+    } else {
+      expect admin.send(Server.topics.rename(seen)) fails e and e.code == "changed_elsewhere"
+      expect lesson.sheets() == before
+    }
+  })
+}
+
+test "whoever renames, approved sentences wait again, and rejections and holds stay" {
+  play(() => {
+    lesson = Lesson()
+    (team, renamer) = (lesson.team, each(copy lesson.team.elder, signed_in("admin")))
+    for id in [lesson.q, lesson.r] { team.approve_pattern(id, :everyone) }
+    team.approve(lesson.p, 0, :classroom)
+    team.reject(lesson.p, 1)
+    looked = Seen.of(team.sheet(lesson.p).version)
+    expect told(renamer, "Anmals", "Pets").value.approved == 5
+    rename_as(renamer, "Anmals", "Pets")
+    expect browsed(team.apprentice) == ["I see a horse."]
+    expect team.elder.send(Server.approvals.approve_pattern(looked, :everyone)) fails e
+      and e.code == "changed_elsewhere"
+
+    // The old name doesn't bring them back.
+    rename_as(renamer, "Pets", "Anmals")
+    expect team.standings(lesson.p) == [:waiting, :rejected]
+    team.approve_pattern(lesson.p, :everyone)
+    expect team.standings(lesson.p) == [:for_class, :rejected]
+    expect browsed(anonymous()) == ["I see a horse."]
+  })
+}
+
+test "nobody else can rename a topic, even one that has only their own patterns" {
+  play(() => {
+    lesson = Lesson()
+    (before, seen) = (lesson.sheets(), told(lesson.team.elder, "animals", "Pets"))
+    for other in [copy lesson.team.apprentice, invited("Lee", :learner).0, joined("mal")] {
+      expect told(other, "animals", "Pets") fails e and e.kind is :forbidden
+      expect other.send(Server.topics.rename(seen)) fails e and e.kind is :forbidden
+    }
+
+    expect anonymous().send(Server.topics.rename(seen)) fails e and e.kind is :signed_out
+    expect lesson.sheets() == before
+  })
+}
