@@ -114,8 +114,17 @@ fn has_only_approvals_of(db: State, pattern_id: Str, made: [Sentence]) -> Bool {
 pub inline fn approvals_end_by_edits(before: State, after: State) -> Bool {
   after.approvals.all_changes(before.approvals, (key, old_row, new_row) => {
     row = old_row else return true
-    new_row is not none or not made_by(after, key.1).has(inside(row).sentence)
+    new_row is not none or not is_made_by(after, key.1, inside(row).sentence)
   })
+}
+
+// A rename ends every approval in a topic, so this doesn't spell out a pattern for each of those.
+fn is_made_by(db: State, pattern_id: Str, sentence: Sentence) -> Bool {
+  claim result == made_by(db, pattern_id).has(sentence)
+
+  row = db.patterns.get(pattern_id) else return false
+  wording = inside(row).wording
+  wording.topic == sentence.topic and sentences_of(wording).has(sentence)
 }
 
 fn made_by(db: State, pattern_id: Str) -> List<Sentence> {

@@ -119,6 +119,21 @@ def check_pairs(elder):
     assert "Keep each list to 12 words" in refusal(elder, "patterns/add", wording=too_long)
 
 
+def check_rename(coordinator, elder):
+    """Merges every topic into one, approves it all again, and renames that."""
+    for topic in call(elder, "patterns/topics"):
+        call(elder, "topics/rename", seen=call(elder, "topics/plan", **{"from": topic, "to": "All"}))
+    for listed in call(elder, "patterns/list"):
+        version = call(elder, "review/sheet", id=listed["id"])["version"]
+        call(elder, "approvals/approve_pattern", seen=version, audience="everyone")
+
+    plan = timed(coordinator, "topics/plan", **{"from": "All", "to": "Ꮳ" * 40})
+    assert (len(plan["moving"]), plan["approved"]) == (PATTERNS + 1, PATTERNS * 144)
+    timed(coordinator, "topics/rename", seen=plan)
+    assert call(elder, "patterns/topics") == ["Ꮳ" * 40]
+    assert call(elder, "collection/browse", topic="", search="", page=1)["total"] == 0
+
+
 def check():
     coordinator = eventually(lambda: sign_in("admin@example.com"))
     elder = invite_elder(coordinator)
@@ -151,6 +166,7 @@ def check():
     deleted = add_approved(elder, wording(PATTERNS + 1, 160, 60), "everyone")
     timed(coordinator, "patterns/delete", seen=call(elder, "review/sheet", id=deleted)["version"])
     assert call(elder, "collection/browse", **everything)["total"] == PATTERNS * 144
+    check_rename(coordinator, elder)
 
 
 settings = {"ADMIN_EMAIL": "admin@example.com", "ADMIN_PASSWORD": PASSWORD, "SMTP": "log"}
