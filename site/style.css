@@ -53,12 +53,18 @@ fieldset[name=code] { display: contents }
 .legend li::before { content: ""; display: inline-block; width: 0.6em; height: 0.6em; margin-inline-end: 0.4em; border-radius: 50%; background: var(--standing-mark) }
 
 /* Lists of patterns and of sentences */
-.eyebrow { margin: 0; font: 600 0.9rem / 1.5 var(--font-sans); color: var(--muted-foreground) }
+.eyebrow { margin: 0; font: 600 0.9rem / 1.5 var(--font-sans); color: var(--muted-foreground); overflow-wrap: anywhere }
 .back { display: inline-flex; align-items: center; gap: 0.4rem; margin-inline-end: auto; text-decoration: none }
 .cards { display: grid; grid-template-columns: repeat(auto-fill, minmax(min(19rem, 100%), 1fr)); gap: 1rem; margin: 0; padding: 0; list-style: none }
 .cards li { margin: 0 }
 .pattern-card { display: grid; grid-template-rows: auto 1fr; gap: 0.75rem; height: 100%; color: inherit; text-decoration: none }
 .pattern-card:hover { border-color: var(--primary) }
+
+/* Renaming a topic */
+.renaming { width: 32rem; overflow-wrap: anywhere }
+.renaming select { width: 100% }
+.renaming .list { max-height: 20vh; overflow: auto }
+.renaming footer { order: 1 }  /* A refusal goes above the buttons, where a phone shows it. */
 
 /* One pattern */
 .overview { display: grid; grid-template-columns: repeat(auto-fit, minmax(min(20rem, 100%), 1fr)); gap: 1.5rem 3rem; align-items: start }

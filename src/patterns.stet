@@ -130,7 +130,12 @@ export mutation delete(edit db: State, edit tx: Tx, seen: Seen<Version>) {
 }
 
 // If a word is taken out and put back, it has been added after she looked.
-pub fn end_approvals(edit db: State, insider: Insider, pattern_id: Str, still_made: [Sentence] = []) {
+pub fn end_approvals(
+  edit db: State,
+  insider: Insider,
+  pattern_id: Str,
+  still_made: [Sentence] = [],
+) {
   claim keeps_just(old db, db, pattern_id, still_made)
 
   keys = db.approvals.all_with_key(it => it.pattern, pattern_id).keys()

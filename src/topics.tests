@@ -2,7 +2,6 @@ import server/scenarios { TestClient, anonymous, wait }
 import ../share/examples { bear, cat, dog, horse, seeing, some_pairs }
 import ./account { joined, signed_in }
 import ./collection { browsed }
-import ./hand_backs
 import ./main { play }
 import ./people { invited }
 import ./review { Sheet }

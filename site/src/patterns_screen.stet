@@ -7,6 +7,7 @@ import widgets/tabs
 import ../../src/account
 import ../../src/patterns { Listed }
 import ./layout { Layout, may }
+import ./renaming { RenameDialog }
 import ./spelling_views { Frame }
 import ./standing_views { TallyBar }
 
@@ -41,6 +42,7 @@ view PatternsScreen(edit show: Shelf? = none, edit search: Text = "") at "/patte
   live shelf = @show else if may(@me, :decide) { Shelf.waiting } else { Shelf.every }
   live found = @listed.filter(pattern => matches(pattern, @search))
   live shown = @found.filter(pattern => @shelf.has(pattern))
+  var is_renaming = false
 
   <title>"Patterns"</title>
   <header>
@@ -48,8 +50,14 @@ view PatternsScreen(edit show: Shelf? = none, edit search: Text = "") at "/patte
       <h1>"Patterns"</h1>
       <p>"One sentence with a blank or two, and the words that fill them."</p>
     </hgroup>
+    if may(@me, :rename_topics) and not @listed.is_empty() {
+      <button on.click={@is_renaming = true}><Icon name={icons.pencil}/>"Rename a topic"</button>
+    }
     <a class="button primary" href="/new-pattern"><Icon name={icons.plus}/>"New pattern"</a>
   </header>
+  if @is_renaming {
+    <RenameDialog listed={@listed} on.close={@is_renaming = false}/>
+  }
   if not @listed.is_empty() {
     <div class="row tools">
       <input
