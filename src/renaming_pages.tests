@@ -1,10 +1,11 @@
 // Renaming a topic, through the page.
 import calls { Seen }
 import test_tabs { BrowserTab, css, role }
-import server/scenarios { wait }
+import server/scenarios { anonymous, wait }
 import ../share/examples { bear, cat, dog, seeing }
 import ../share/wording { Spelling }
 import ./account { signed_in }
+import ./collection { browsed }
 import ./hand_backs
 import ./main { play }
 import ./patterns
@@ -139,6 +140,24 @@ test "a pattern that was handed back stays so, with its note, until it's edited"
     // Nor does a rename hand it back again.
     rename_as(team.elder, "Pets", "Anmals")
     expect team.sheet(id).version.note?.is_answered == true
+  })
+}
+
+test "an elder who's reading a pattern is told its new topic before she can decide" {
+  play(() => {
+    lesson = Lesson()
+    lesson.team.approve(lesson.p, 0, :everyone)
+    tab = lesson.team.elder.open_tab("/patterns/{lesson.p}")
+    tab.click("Approve all for the public")
+    rename_as(signed_in("admin"), "Anmals", "Pets")
+    wait(3s)
+    expect tab.has_text(css(".changed"), "Its topic is now “Pets”.")
+    expect tab.count(css(".choice")) == 0 and not tab.is_visible("Yes, approve")
+    tab.click("Read it again")
+    expect tab.texts(css(".sample .standing")) == ["Waiting", "Waiting"]
+    tab.click("Approve all for the public")
+    tab.click("Yes, approve")
+    expect browsed(anonymous(), topic: "Pets") == ["I see a cat.", "I see a dog."]
   })
 }
 

@@ -27,10 +27,11 @@ view PatternScreen(id: Text) at "/patterns/{id}" in Layout {
   live me = await Server.account.me()
 
   // The screen follows edits, so a word could appear above where she's reading. Her buttons go
-  // until she says that she'll read it again.
+  // until she says that she'll read it again. A rename changes the topic, and not the revision.
   var read = @sheet.version
   var pairs_read = @sheet.wording.ticked_pairs()
-  live is_changed = may(@me, :decide) and @sheet.version.revision != @read.revision
+  live is_changed = may(@me, :decide)
+    and (@sheet.version.revision, @sheet.wording.topic) != (@read.revision, @read.wording.topic)
   live can_decide = may(@me, :decide) and not @is_changed
   var typed_note = ""  // This outlasts its form, which goes with her buttons.
 
@@ -149,6 +150,7 @@ view ChangedNotice(read: Wording, pairs_read: List<Pair>, current: Wording, on.a
     <div class="what-changed">
       <p>
         <strong>"This pattern was edited while you were reading it."</strong>
+        if current.topic != read.topic { " Its topic is now “{current.topic}”." }
         if not @added.is_empty() {
           " New or respelled: {@added.map(word => word.english).join(", ")}."
         }
