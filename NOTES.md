@@ -55,7 +55,7 @@
 - They're first told which patterns will move, how many approved sentences will go back to waiting, and whether two topics will become one. If any of that has changed when they confirm, it's refused, and they see how it stands. Other edits don't stop it, and nor does a pattern that has left and come back.
 - A pattern that moves keeps its author, and counts as changed just then. Its approvals end, and what was rejected or kept for class stays so.
 - A rename doesn't answer an elder's note, so a pattern that was handed back stays handed back.
-- Someone who has one of the patterns open in the editor gets the new name, and keeps what they've typed. If they've changed its topic too, they're asked which to keep.
+- Someone who has one of the patterns open in the editor gets the new name, keeps what they've typed, and saves with one press. So does someone whose pattern has only had its topic edited. A save that's sent before their page has heard is refused once, and loses nothing. If they've changed the topic too, they're asked which to keep.
 
 ### What the elder reads
 - She can see which words go with which. Each word for blank 1 goes "with every word", or "with every word but" the rest if it has more than three quarters of the other list, and otherwise its partners are listed. With every pair ticked, that's one line.

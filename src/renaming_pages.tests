@@ -6,6 +6,7 @@ import ../share/examples { bear, cat, dog, seeing }
 import ../share/wording { Spelling }
 import ./account { signed_in }
 import ./collection { browsed }
+import ./editor_pages { type_word }
 import ./hand_backs
 import ./main { play }
 import ./patterns
@@ -140,6 +141,78 @@ test "a pattern that was handed back stays so, with its note, until it's edited"
     // Nor does a rename hand it back again.
     rename_as(team.elder, "Pets", "Anmals")
     expect team.sheet(id).version.note?.is_answered == true
+  })
+}
+
+// P's author has it open in the editor, and has added a bear.
+fn adding_a_word(lesson: Lesson) -> BrowserTab {
+  tab = lesson.team.apprentice.open_tab("/patterns/{lesson.p}/edit")
+  type_word(tab, 1, 3, bear)
+  wait(2s)
+  tab
+}
+
+fn topic_and_words(lesson: Lesson) -> (Text, List<Text>) {
+  wording = lesson.team.sheet(lesson.p).wording
+  (wording.topic, wording.first_words.map(word => word.spelling.english).sorted())
+}
+
+test "someone who's editing a pattern when its topic is renamed saves with one press" {
+  play(() => {
+    lesson = Lesson()
+    tab = adding_a_word(lesson)
+    rename_as(lesson.team.elder, "Anmals", "Pets")
+    wait(2s)
+    if each(false, true) { tab.reload() }
+    expect tab.value("Topic") == "Pets"
+    if each(false, true) { tab.press_in("English", "enter") } else { tab.click("Save") }
+    expect tab.address() == "/patterns/{lesson.p}"
+    expect topic_and_words(lesson) == ("Pets", ["bear", "cat", "dog"])
+  })
+}
+
+test "a save that crosses a rename on its way is refused once, and doesn't bring the old name back" {
+  play(() => {
+    lesson = Lesson()
+    tab = adding_a_word(lesson)
+    tab.set_network(:late_request(2s))
+    tab.click("Save")
+    rename_as(lesson.team.elder, "Anmals", "Pets")
+    wait(10s)
+    expect topic_and_words(lesson) == ("Pets", ["cat", "dog"])
+    tab.set_network(:ok)
+    tab.click("Save")
+    expect topic_and_words(lesson) == ("Pets", ["bear", "cat", "dog"])
+  })
+}
+
+test "they're still stopped to look if someone has changed a word too" {
+  play(() => {
+    lesson = Lesson()
+    tab = adding_a_word(lesson)
+    lesson.team.update(lesson.p, in_topic("Anmals", seeing([dog])))
+    rename_as(lesson.team.elder, "Anmals", "Pets")
+    wait(2s)
+    tab.click("Save")
+    expect topic_and_words(lesson) == ("Pets", ["dog"])
+    tab.click("Save")
+    expect topic_and_words(lesson) == ("Pets", ["bear", "dog"])
+  })
+}
+
+test "someone who has changed its topic too is asked which to keep" {
+  play(() => {
+    lesson = Lesson()
+    tab = adding_a_word(lesson)
+    tab.type("Topic", "Beasts")
+    rename_as(lesson.team.elder, "Anmals", "Pets")
+    wait(2s)
+    for _ in 0..2 { tab.click("Save") }
+    expect topic_and_words(lesson) == ("Pets", ["cat", "dog"])
+    (choice, topic) = each(("Keep mine", "Beasts"), ("Use theirs", "Pets"))
+    tab.click(choice)
+    tab.click("Save")
+    expect topic_and_words(lesson) == (topic, ["bear", "cat", "dog"])
   })
 }
 

@@ -68,6 +68,13 @@ view EditPattern(id: Text) at "/patterns/{id}/edit" in Layout {
   live typed = typed_wording(@draft)
   live lost = approvals_lost(@sheet, @typed)
 
+  // After someone else's change, a form stops the next press so that the person can look. A new
+  // topic that has come into their field needs no look, so Save then presses once more for them.
+  var opened = @saved
+  live is_only_renamed = @saved.topic != @opened.topic
+    and @saved == Wording { ..@opened, topic: @saved.topic }
+    and @typed.topic == @saved.topic
+
   <title>"Edit a pattern"</title>
   <h1>"Edit a pattern"</h1>
   if @sheet.version.note is some(note) { <ElderNote note={note}/> }
@@ -87,7 +94,7 @@ view EditPattern(id: Text) at "/patterns/{id}/edit" in Layout {
           "Saving this takes {@lost.with_noun("approved sentence", "approved sentences")} away from learners. Whatever is new or changed waits for an elder."
         </p>
       }
-      <button class="primary">"Save"</button>
+      <button class="primary" on.click={if @is_only_renamed { form.submit() }}>"Save"</button>
       <button
         type="button"
         on.click={
