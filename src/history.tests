@@ -18,6 +18,7 @@ import ./rejections
 import ./review { Sheet }
 import ./roles { Role }
 import ./state { State }
+import ./topics
 
 table Person | role: Role {
   edna       | :elder
@@ -32,8 +33,14 @@ type Slot = Int where 0 <= it <= 2
 type Position = Int where 0 <= it <= 3
 type Frame = plain | exclaimed | two_blanks
 
+table Topic  | text: Str {
+  animals    | "Animals"
+  lower_case | "animals"
+  seeing     | "Seeing"
+}
+
 // `approve`, `withdraw`, `reject` and `take_back` are about the sentences at some positions.
-// `toggle` ticks or unticks one pair.
+// `toggle` ticks or unticks one pair, and `rename` is of the pattern's whole topic.
 type Action =
   | write(Frame, Bool, Bool)
   | toggle(Position)
@@ -44,6 +51,7 @@ type Action =
   | reject(List<Position>)
   | take_back(List<Position>)
   | hand_back
+  | rename(Topic)
 
 // `lag` is how many changes have been saved since the person's screen was drawn.
 data Step { person: Person, slot: Slot, action: Action, lag: u8 = 0 }
@@ -76,6 +84,7 @@ test "the app agrees with the record, whichever two changes an elder's screen ha
     (0, :write(:plain, true, true)),
     (0, :delete),
     (0, :hand_back),
+    (0, :rename(:seeing)),
     (1, :approve([2], :everyone)),
     (1, :approve_all(:classroom)),
   ]
@@ -88,7 +97,12 @@ test "the app agrees with the record, whichever two changes an elder's screen ha
       }
 
       lag = u8(past.size - start.size)
-      for action in [Action.approve_all(:everyone), :approve([1], :everyone), :take_back([0])] {
+      for action in [
+        Action.approve_all(:everyone),
+        :approve([1], :everyone),
+        :take_back([0]),
+        :rename(:seeing),
+      ] {
         var tried = copy past
         _ = take_step(edit tried, Step { person: :ola, slot: 0, action, lag })
       }
@@ -154,8 +168,11 @@ fn take_step(edit past: List<World>, step: Step) -> Bool {
     }
   } else {
     sheet = sheet_of(screen, pattern)
-    is_accepted =
-      save(edit world.db, step.person, (db, tx) => call(edit db, edit tx, sheet, step.action))
+    is_accepted = save(
+      edit world.db,
+      step.person,
+      (db, tx) => call(edit db, edit tx, screen, sheet, step.action),
+    )
     expect is_accepted == should_accept(world.record, screen.record, pattern, step)
     if not is_accepted { return false }
     write_down(edit world.record, screen.record, pattern, step)
@@ -200,6 +217,7 @@ fn compare(world: World) {
       == written.wording.map(_ => copy written.author)
     if written.wording is none { continue }
     sheet = sheet_of(world, pattern)
+    expect sheet.wording == written.wording
     expect sheet.version.note.map(note => (note.text, note.is_answered))
       == written.note.map(((text, edits)) => (copy text, edits != written.edits))
     expect sheet.lines.map(line => (line.entry.sentence, line.entry.standing, line.is_held_apart))
@@ -226,7 +244,7 @@ fn check_what_stayed(world: World, seen: Record, pattern: Int) {
 
 // ## What the page would send
 
-fn call(edit db: State, edit tx: saved_state.Tx, sheet: Sheet, action: Action) {
+fn call(edit db: State, edit tx: saved_state.Tx, screen: World, sheet: Sheet, action: Action) {
   (id, version) = (sheet.version.id, Seen.of(sheet.version))
   lines = chosen(sheet.lines, action)
   entries = Seen.of(lines.map(line => line.entry))
@@ -247,6 +265,11 @@ fn call(edit db: State, edit tx: saved_state.Tx, sheet: Sheet, action: Action) {
     :take_back(_) =>
       rejections.take_back(edit db, edit tx, Seen.of(lines.filter_map(line => line.rejection)))
     :hand_back => hand_backs.hand_back(edit db, edit tx, version, "From {tx.user_id}")
+    :rename(to) => topics.rename(
+      edit db,
+      edit tx,
+      Seen.of(topics.plan_in(screen.db, sheet.wording.topic, to.text)),
+    )
   }
 }
 
@@ -286,6 +309,8 @@ fn should_accept(now: Record, seen: Record, pattern: Int, step: Step) -> Bool {
       and written.wording is some(wording)
       and has_no_lone_word(toggled(wording, position))
     :delete => may_edit and is_all_as_seen
+    :rename(to) => role is :elder | :coordinator
+      and now.told(seen.topic(pattern), to.text) == seen.told(seen.topic(pattern), to.text)
     _ if role is not :elder => false
     :approve_all(_) | :hand_back => is_all_as_seen
     :approve(_, _) => are_as_seen and rejected.is_empty()
@@ -311,6 +336,7 @@ fn write_down(edit record: Record, seen: Record, pattern: Int, step: Step) {
     :toggle(position) =>
       record.rewrite(pattern, seen.patterns[pattern].wording.map(it => toggled(it, position)))
     :delete => record.rewrite(pattern, none)
+    :rename(to) => record.rename(seen.topic(pattern), to.text)
     :approve_all(audience) => {
       record.patterns[pattern].note = none
       staying = seen.unheld(pattern).filter(
@@ -336,7 +362,7 @@ fn write_down(edit record: Record, seen: Record, pattern: Int, step: Step) {
 fn likely_step(edit rng: Rng) -> Step {
   audience = Audience.all[rng.below(2)]
   positions = List.filled_by(1 + rng.below(2), _ => Position(rng.below(4)))
-  action: Action = match rng.below(24) {
+  action: Action = match rng.below(26) {
     0..=3 => :write(Frame.all[rng.below(3)], rng.chance(0.7), rng.chance(0.7))
     4 => :delete
     5..=8 => :approve_all(audience)
@@ -345,10 +371,12 @@ fn likely_step(edit rng: Rng) -> Step {
     14..=15 => :reject(positions)
     16..=18 => :take_back(positions)
     19..=22 => :toggle(positions[0])
+    23..=24 => :rename(Topic.all[rng.below(3)])
     else => :hand_back
   }
 
-  is_an_elder = action is not :write(_, _, _) | :toggle(_) | :delete and rng.chance(0.8)
+  is_an_elder =
+    action is not :write(_, _, _) | :toggle(_) | :delete | :rename(_) and rng.chance(0.8)
   Step {
     person: Person.all[rng.below(if is_an_elder { 2 } else { Person.all.size })],
     slot: Slot(rng.below(3)),

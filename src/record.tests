@@ -31,6 +31,34 @@ pub fn Record.rewrite(edit self, pattern: Int, wording: Wording?) {
   @note(pattern, made_before.filter(sentence => not still_made.has(sentence)), :ended)
 }
 
+pub fn Record.topic(self, pattern: Int) -> Text { @patterns[pattern].wording?.topic else "" }
+
+// This is like editing each pattern's topic, but it doesn't answer an elder's note.
+pub fn Record.rename(edit self, from: Str, to: Str) {
+  if from == to { return }
+  for pattern in 0..@patterns.size {
+    if @topic(pattern) != from { continue }
+    @note(pattern, @sentences(pattern), :ended)
+    if edit @patterns[pattern].wording is some(wording) { wording.topic = to }
+  }
+}
+
+// Which patterns a rename would move, how many of their sentences are approved, and whether they
+// would join others.
+pub fn Record.told(self, from: Str, to: Str) -> (List<Int>, Int, Bool) {
+  var moving = List<Int>(), approved = 0, is_in_use = false
+  for pattern in 0..@patterns.size {
+    if @topic(pattern) == to {
+      is_in_use = true
+    } else if @topic(pattern) == from {
+      moving.push(pattern)
+      approved += @overview(pattern).count(line => line.1 is :for_class | :for_public)
+    }
+  }
+
+  (copy moving, approved, is_in_use and moving.size > 0)
+}
+
 pub fn Record.sentences(self, pattern: Int) -> List<Sentence> {
   wording = @patterns[pattern].wording else return []
   var made = List<Sentence>()

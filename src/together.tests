@@ -4,6 +4,7 @@ import tasks
 import server/scenarios { anonymous, kill, start }
 import ../share/examples { bear, cat, dog, seeing, some_pairs, ticking, who_sees }
 import ../share/standing { Audience }
+import ./account { signed_in }
 import ./approvals
 import ./collection { browsed }
 import ./main { play }
@@ -11,6 +12,7 @@ import ./patterns
 import ./people { invited }
 import ./rejections
 import ./team { Team }
+import ./topics { Lesson, in_topic, told }
 
 with scenarios
 
@@ -96,5 +98,53 @@ test "a rejection is saved whole or not at all, even if the server crashes or it
     is_rejected = team.standings(first) == [:rejected]
     expect is_rejected or not was_confirmed
     expect browsed(anonymous()).size == if is_rejected { 1 } else { 3 }
+  })
+}
+
+test "in a race, a rename moves just the patterns that were counted, and carries no approval over" {
+  set_time_limit(120s)
+  play(() => {
+    (lesson, admin) = (Lesson(), signed_in("admin"))
+    (team, sheet) = (lesson.team, lesson.team.sheet(lesson.p))
+    renaming = Server.topics.rename(told(admin, "Anmals", "Pets"))
+    approving = Server.approvals.approve_pattern(Seen.of(sheet.version), :everyone)
+    joining = Edit.of(team.sheet(lesson.s).wording, in_topic("Anmals", seeing([bear])))
+    simulate(only: [], () => {
+      is_saved = tasks.map_index(
+        3,
+        turn => 200 == match turn {
+          0 => admin.post_call(renaming).status()
+          1 => team.elder.post_call(approving).status()
+          else => team.apprentice.post_call(Server.patterns.update(lesson.s, joining)).status()
+        },
+      )
+
+      topic = if is_saved[0] { "Pets" } else { "Anmals" }
+      expect is_saved[2] and is_saved[0] != is_saved[1]
+      expect lesson.topics() == [topic, topic, "Animals", "Anmals"]
+      expect browsed(anonymous()).size == if is_saved[1] { 2 } else { 0 }
+    })
+  })
+}
+
+test "a rename is saved whole or not at all, even if the server crashes or its disk fails" {
+  set_time_limit(120s)
+  play(() => {
+    lesson = Lesson()
+    for id in [lesson.p, lesson.q] { lesson.team.approve_pattern(id, :everyone) }
+    renaming = Server.topics.rename(told(lesson.team.elder, "Anmals", "Pets"))
+    was_confirmed = simulate(() => {
+      lesson.team.elder.send(renaming) catch _ { return false }
+      true
+    })
+
+    kill()
+    start([])
+
+    is_renamed = lesson.topics()[0] == "Pets"
+    topic = if is_renamed { "Pets" } else { "Anmals" }
+    expect is_renamed or not was_confirmed
+    expect lesson.topics() == [topic, topic, "Animals", "animals"]
+    expect browsed(anonymous()).size == if is_renamed { 0 } else { 7 }
   })
 }

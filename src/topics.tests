@@ -1,3 +1,4 @@
+import server/saved_state
 import server/scenarios { TestClient, anonymous, wait }
 import ../share/examples { bear, cat, dog, horse, seeing, some_pairs }
 import ./account { joined, signed_in }
@@ -5,6 +6,7 @@ import ./collection { browsed }
 import ./main { play }
 import ./people { invited }
 import ./review { Sheet }
+import ./roles { Role }
 import ./team { Team }
 import ./approvals
 
@@ -30,6 +32,10 @@ pub fn Lesson.topics(self) -> List<Text> { @sheets().map(sheet => sheet.wording.
 
 pub fn told(client: TestClient, from: Str, to: Str) -> Seen<Plan> {
   Seen.of(client.send(Server.topics.plan(from, to)))
+}
+
+pub fn plan_in(db: State, from: Str, to: Str) -> Plan {
+  plan_for(db, access.insider(Role.elder.rank()), from, to)
 }
 
 pub fn rename_as(client: TestClient, from: Str, to: Str) {
@@ -155,6 +161,17 @@ test "whoever renames, approved sentences wait again, and rejections and holds s
     expect team.standings(lesson.p) == [:for_class, :rejected]
     expect browsed(anonymous()) == ["I see a horse."]
   })
+}
+
+test "a pattern that this release wouldn't save is named, and stops the rename" {
+  var db = State {}, tx = saved_state.fake_tx("edna", Moment.epoch(), Role.elder.rank())
+  db.patterns.insert("1", Private("ann", Pattern {
+    wording: seeing([dog, dog]),
+    changed_at: tx.now,
+  }))
+
+  expect rename(edit db, edit tx, Seen.of(plan_in(db, "Animals", "Pets"))) fails calls.CallError(e)
+    and e.message == "“I see a [1].” has a mistake. Correct it in the editor first."
 }
 
 test "nobody else can rename a topic, even one that has only their own patterns" {
