@@ -1,9 +1,10 @@
 // What a change does to the saved rows, for the mutations' claims. None of this is run.
 import server/backend { Tx }
-import ../share/sentences { Pick, Sentence, is_made, sentence_for }
+import ../share/problems { problems_of }
+import ../share/sentences { Pick, Sentence, is_made, sentence_for, sentences_of }
 import ../share/standing { Audience }
 import ../share/wording { Wording }
-import ./access { approval_at, is_open_to_all }
+import ./access { approval_at, is_open_to_all, pattern_at }
 import ./ids { ApprovalKey }
 import ./review { holders_at }
 import ./state { Approval, Holder, State }
@@ -161,6 +162,41 @@ pub spec fn keeps_just(before: State, after: State, pattern_id: Str, kept: [Sent
     is_ended = key.1 == pattern_id
       and approval_at(before, key) is some(approval)
       and not kept.has(approval.sentence)
+    identical(after.approvals.row(key), if is_ended { none } else { before.approvals.row(key) })
+  }
+}
+
+// These patterns have this topic and no problems, were changed just now, and are otherwise as they
+// were, down to their authors. No other pattern has changed.
+pub spec fn renames_just(
+  before: State,
+  after: State,
+  moved: [Text],
+  topic: Text,
+  now: Moment,
+) -> Bool {
+  every id: Text {
+    if moved.has(id) {
+      after.patterns.row(id)?.owner == before.patterns.row(id)?.owner
+        and pattern_at(before, id) is some(saved)
+        and pattern_at(after, id) is some(renamed)
+        and identical(renamed.wording, Wording { ..saved.wording, topic })
+        and problems_of(renamed.wording).is_empty()
+        and (renamed.revision, renamed.changed_at) == (saved.revision, now)
+    } else {
+      identical(after.patterns.row(id), before.patterns.row(id))
+    }
+  }
+}
+
+// These patterns have lost each approval that isn't of a sentence that they make under this topic.
+// No other approval has changed.
+pub spec fn keeps_only_under(before: State, after: State, moved: [Text], topic: Text) -> Bool {
+  every key: ApprovalKey {
+    is_ended = moved.has(key.1)
+      and pattern_at(before, key.1) is some(saved)
+      and approval_at(before, key) is some(approval)
+      and not sentences_of(Wording { ..saved.wording, topic }).has(approval.sentence)
     identical(after.approvals.row(key), if is_ended { none } else { before.approvals.row(key) })
   }
 }

@@ -4,10 +4,13 @@ import unicode
 import server/backend { Tx, User }
 import server/private_rows { Private }
 import ../share/problems { problems_of, topic_problem }
+import ../share/sentences { sentences_of }
 import ../share/wording { Wording }
-import ./access { Insider }
+import ./access { Insider, pattern_at }
+import ./effects { keeps_only_under, keeps_texts, renames_just }
 import ./patterns
 import ./state { Pattern, State }
+import ./roles
 
 // What someone is told before they confirm. `moving` has the patterns' ids, since one can leave as
 // another joins. `approved` counts their sentences that will go back to waiting.
@@ -22,28 +25,63 @@ export query plan(user: User, db: State, from: Text, to: Text) -> Plan {
 
 // An approval is for the topic that the elder saw, so those of the patterns that move are ended.
 export mutation rename(edit db: State, edit tx: Tx, seen: Seen<Plan>) {
+  spec told = seen.value
+  spec may_rename = roles.with_rank((old tx).role) is :elder | :coordinator
+  claim if succeeds { may_rename and is_true_of(old db, told) }
+  claim if succeeds { renames_just(old db, db, told.moving, told.to, tx.now) }
+  claim if succeeds { keeps_only_under(old db, db, told.moving, told.to) }
+  claim identical(db.hand_backs, old db.hand_backs) and keeps_texts(old db, db)
+
+  // No pattern is left behind under the old name.
+  claim if succeeds and told.to != told.from {
+    every id: Text { not is_in(db, id, told.from) }
+  }
+
+  claim if may_rename
+      and plan_for(old db, access.insider(tx.role), told.from, told.to) returns now {
+    succeeds == (now == told and every id in told.moving { can_take(old db, id, told.to) })
+  }
+
   access.permit(tx.role, :rename_topics)
   insider = access.insider(tx.role)
   current = plan_for(db, insider, seen.value.from, seen.value.to)
   seen.check_unchanged(current, message: changed)
 
-  for id in current.moving {
-    (author_id, saved) = insider.pattern(db, id)
-    wording = Wording { ..saved.wording, topic: current.to }
+  for done, id in current.moving {
+    invariant renames_just(old db, db, current.moving[..done], current.to, tx.now)
+    invariant keeps_only_under(old db, db, current.moving[..done], current.to)
+    invariant every moved in current.moving[..done] { can_take(old db, moved, current.to) }
 
-    // An earlier release may have saved what this one would refuse.
-    if not problems_of(wording).is_empty() {
-      fail calls.invalid("“{wording.frame.english}” has a mistake. Correct it in the editor first.")
-    }
-
-    patterns.end_approvals(edit db, insider, id)
-
-    // Its revision stays, since a new one would answer an elder's note.
-    db.patterns.put(id, Private(author_id, Pattern { ..saved, wording, changed_at: tx.now }))
+    move_pattern(edit db, insider, id, current.to, tx.now)
   }
 }
 
+fn move_pattern(edit db: State, insider: Insider, id: Text, topic: Text, now: Moment) {
+  claim succeeds == can_take(old db, id, topic)
+  claim if succeeds {
+    renames_just(old db, db, [id], topic, now) and keeps_only_under(old db, db, [id], topic)
+  }
+
+  (author_id, saved) = insider.pattern(db, id)
+  wording = Wording { ..saved.wording, topic }
+
+  // An earlier release may have saved what this one would refuse.
+  if not problems_of(wording).is_empty() {
+    fail calls.invalid("“{wording.frame.english}” has a mistake. Correct it in the editor first.")
+  }
+
+  patterns.end_approvals(edit db, insider, id, still_made: sentences_of(wording))
+
+  // Its revision stays, since a new one would answer an elder's note.
+  db.patterns.put(id, Private(author_id, Pattern { ..saved, wording, changed_at: now }))
+}
+
 fn plan_for(db: State, insider: Insider, from: Str, typed: Str) -> Plan {
+  claim succeeds == (topic_problem(unicode.trim(typed)) is none)
+  claim if succeeds {
+    result.from == from and result.to == unicode.trim(typed) and is_true_of(db, result)
+  }
+
   to = unicode.trim(typed)
   if topic_problem(to) is some(problem) { fail calls.invalid(problem, field: "to") }
 
@@ -58,7 +96,26 @@ fn plan_for(db: State, insider: Insider, from: Str, typed: Str) -> Plan {
 }
 
 fn patterns_in(db: State, insider: Insider, topic: Str) -> List<Text> {
+  claim result.all_distinct(id => id)
+  claim every id: Text { result.has(id) == is_in(db, id, topic) }
+
   db.patterns.keys_in(:all).filter(id => {
     db.patterns.get(id) is some(row) and insider.open(row).wording.topic == topic
   })
+}
+
+// It lists each of the topic's patterns once, unless the name stays, and says if they'd join
+// others.
+spec fn is_true_of(db: State, told: Plan) -> Bool {
+  told.moving.all_distinct(id => id)
+    and (every id: Text {
+      told.moving.has(id) == (is_in(db, id, told.from) and told.to != told.from)
+    })
+    and told.is_merge == (told.moving.size > 0 and any id: Text { is_in(db, id, told.to) })
+}
+
+spec fn is_in(db: State, id: Str, topic: Str) -> Bool { pattern_at(db, id)?.wording.topic == topic }
+
+spec fn can_take(db: State, id: Str, topic: Text) -> Bool {
+  pattern_at(db, id) is some(saved) and problems_of(Wording { ..saved.wording, topic }).is_empty()
 }

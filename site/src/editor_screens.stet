@@ -94,7 +94,9 @@ view EditPattern(id: Text) at "/patterns/{id}/edit" in Layout {
           "Saving this takes {@lost.with_noun("approved sentence", "approved sentences")} away from learners. Whatever is new or changed waits for an elder."
         </p>
       }
-      <button class="primary" on.click={if @is_only_renamed { form.submit() }}>"Save"</button>
+      <button class="primary" on.click={if @is_only_renamed { form.submit() }}>
+        "Save"
+      </button>
       <button
         type="button"
         on.click={

@@ -81,7 +81,9 @@ view Consequences(plan: Plan) {
     } else {
       <p>"{plan.moving.size.with_noun("pattern", "patterns")} will move."</p>
     }
-    if plan.is_merge { <p>"“{plan.to}” is already in use, so the two topics will become one."</p> }
+    if plan.is_merge {
+      <p>"“{plan.to}” is already in use, so the two topics will become one."</p>
+    }
     if plan.approved > 0 {
       <p class="alert warning">
         "This takes {plan.approved.with_noun("approved sentence", "approved sentences")} away from learners, until an elder approves again under the new name."
