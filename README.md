@@ -6,6 +6,7 @@ Cherokee practice sentences, made from patterns that a fluent elder approves.
 - **The elder** reads a small sample that uses every word, and first one of what's waiting if the pattern is partly approved. She approves single sentences or the whole pattern, for class or the public, rejects them, or hands the pattern back with a note.
 - **Learners and visitors** browse, search and print what's approved for them, and practice with flash cards.
 - **A coordinator** lets people into the class and gives roles. Coordinators can't approve, but they choose who is an elder, and can demote or disable each other.
+- **An elder or a coordinator** can rename a topic in all of its patterns at once. Its approved sentences then wait for an elder again.
 
 NOTES.md has the rules and the limits.
 
@@ -31,13 +32,16 @@ It comes with no sentences, since those should come from a speaker. The Cherokee
 | 7. The app never spells anything | Saving a pattern only trims the ends of its text. Each line of a sentence has no letter that isn't in that line of its frame or its words. A line that's plain text around its blanks becomes just that text, with the words in the blanks | That only such lines are accepted, and no word with a square bracket, is tested. So is what the chart types |
 | 8. Apprentices keep to their own patterns | No mutation lets one edit or delete another's, or changes a pattern's author | |
 | 9. An unticked pair never reaches a learner or a visitor | A pattern makes a sentence for each ticked pair, and no other. Saving ticks and unticks nothing. Approving a whole pattern adds approvals only for pairs that were ticked in what she sent, and an edit leaves the pattern none for a pair that isn't ticked. With 2 and 4, every card is of a pair that's ticked in its own pattern | That the editor sends the ticks that it shows, and which pairs a new word starts with, is tested |
+| 10. A rename moves the whole topic, or nothing | Only an elder or a coordinator can rename. One that's accepted was sent with just the patterns that are in the topic, and with the truth about whether two topics become one. It gives each the new name, and leaves none under the old. It's only refused if the name won't do, what was sent isn't how things stand, or a pattern is one that the editor wouldn't save | That a refusal or a crash saves nothing rests on the store, and is tested. So are the count of approved sentences, the rules for a name, and what the page shows |
+| 11. A rename changes no word, and no other topic | A pattern that moves changes only in its topic and in when it was last changed. It keeps no approval of a sentence that it doesn't make under the new name. No other pattern or approval changes, and no note, rejection or hold | That an open editor doesn't bring the old name back is tested |
 
 - The proofs are about calls that return, and take the store's word for how its tables work. They know a sentence by its SHA-256 hash, so two with the same hash would count as one.
 - `State.rules` also runs on every save. Its proofs are about this release's changes, and not about rows that another release saved. A start only checks the three `State.invariants` on those: that each approval is filed under its own text, and the two that keep a rejected text unapproved.
 - It's also proved that only an elder changes the note on a pattern that's still there, and that handing back changes no approval, rejection or hold. Who may set a name is only checked on every save.
 - Nothing about the screens is proved, apart from which lines are in the samples. Tests read back their lists and figures, and play races, lost replies and crashes.
-- src/history.tests plays generated histories, with two elders, apprentices, a coordinator and a learner, who edit, tick, delete and decide from screens that may be behind. After each step it compares the app with the plain answer in src/record.tests.
+- src/history.tests plays generated histories, with two elders, apprentices, a coordinator and a learner, who edit, tick, rename, delete and decide from screens that may be behind. After each step it compares the app with the plain answer in src/record.tests.
 - Each search reads every approval, which took about 0.1 s with 43,200 short sentences, however many words it had (test/large.py, given 300).
+- Renaming a topic that had 70,000 approved sentences took about 2 s, and other saves wait for it.
 - Browsing and practicing copy all that a person may see, and fail once that passes a request's 256 MB. They worked with 72,000 sentences of ordinary length and failed with 130,000. With the longest that are allowed, they worked with 21,600 and failed with 43,200.
 
 ## Finding your way
@@ -46,7 +50,7 @@ It comes with no sentences, since those should come from a speaker. The Cherokee
 - src/effects.stet, src/privacy.stet and share/verbatim.stet are only for the proofs.
 - site/src/ is the page, with a file for each screen.
 
-The page uses Stet's data table, pagination, dialogs, menus, tabs, toasts and combobox. Sentences to browse and the sample are cards and not a data table, since each is three lines to read in large type. The grid of pairs isn't one either: it has nothing to sort, search or page, its columns are words and not a record's fields, and its headings are boxes that have to stay in reach on a phone. Its arrow keys are widgets/list_keys. Flash cards need no widgets/shortcuts, since Enter presses the button that has the focus.
+The page uses Stet's data table, pagination, dialogs, menus, tabs, toasts and combobox. Sentences to browse and the sample are cards and not a data table, since each is three lines to read in large type. The grid of pairs isn't one either: it has nothing to sort, search or page, its columns are words and not a record's fields, and its headings are boxes that have to stay in reach on a phone. Its arrow keys are widgets/list_keys. Renaming picks its topic from a plain select and not the combobox, since it has to be one that's in use, and its list of patterns has nothing to sort or search. Flash cards need no widgets/shortcuts, since Enter presses the button that has the focus.
 
 ## Putting it online
 Stet's pages are experimental.
