@@ -8,7 +8,7 @@ Cherokee practice sentences, made from patterns that a fluent elder approves.
 - **A coordinator** lets people into the class and gives roles. Coordinators can't approve, but they choose who is an elder, and can demote or disable each other.
 - **An elder or a coordinator** can rename a topic in all of its patterns at once. Its approved sentences then wait for an elder again.
 
-NOTES.md has the rules and the limits.
+NOTES.md has the rules and the limits, and REVIEWS.md has what reviews have found.
 
 ## Starting it
 
@@ -21,25 +21,41 @@ It comes with no sentences, since those should come from a speaker. The Cherokee
 ## What's proved, and what's tested
 `stet prove --thorough` checks the proofs, and `stet test --thorough --scripts` runs the tests.
 
-| Rule of NOTES.md | Proved | Where the proof stops |
-|-|-|-|
-| 1. Only an elder decides | No mutation adds or changes an approval, makes or takes back a rejection, or keeps a text for class or lets it out, for anyone else. Nor can anyone else end an approval while its pattern still makes the sentence | Signing in and giving roles are tested |
-| 2. Learners and visitors see only what's approved | Each card from `browse` and `deck` is the copy saved in an approval. Both draw on every approval that's for that person, and a browse with no topic or search finds them all | What a topic or a search picks out, the order, and which cards are on which page are tested. So is that the other queries refuse these people |
-| 3. A rejection stays out | An elder's rejection is always accepted. A text never has both a rejection and an approval, in any pattern, and no card has a rejected text. Sentences with the same syllabary letters are the same text. Approving, withdrawing, and adding, editing or deleting a pattern leave every rejection alone. Taking back removes just those that she saw, and approves nothing | That the ids of saved texts never change is tested |
-| 4. An approval doesn't reach later words or pairs | An elder's approval of a whole pattern is accepted just when her page sent its current revision, wording, ticks, note, standings and holds. Approving single sentences needs each to be current. Either approves only sentences that were sent, and none that was marked rejected. An edit or a deletion ends just the approvals of sentences that are no longer made, and adds none. No mutation adds an approval of a sentence that its pattern doesn't make, or leaves one behind | That the page sends what she was shown, makes her read an edited pattern again, and names the new pairs, is tested |
-| 5. Class material doesn't reach visitors | A visitor's or a newcomer's cards were each approved for the public, and their text isn't kept for class. Their whole reply from `browse` or `deck`, with its counts, topics and order, is the same whatever else is saved, and is never a refusal. Approving for class keeps the text in class, and no mutation ends that unless it approves that text for the public. An approval opens only sentences that she sent, and never another with the same text. Approving a whole pattern ends only that pattern's own holds, and opens a class sentence only if nothing else kept it there | That no other route gives anything away is tested. So are her warnings, and the rest of which sentences a whole pattern opens. A reply's time isn't hidden (see NOTES.md) |
-| 6. The sample uses every word, and only pairs that go together | A pattern in which a word has no pair can't be saved. The lines that the elder reads are all ticked pairs and use every word, and each word that she could still approve is in one that isn't rejected. With every pair ticked, the sample starts by going down both lists side by side. At most two lines are added for each of its own that's rejected. The sample of waiting sentences starts with only those, and uses all of their words. Making up for a rejection in it adds only waiting ones and removes none, and adds nothing while their words are all shown | That a sample is the fewest is tested, against a search for every way to tick 3 words by 4, and against a lower bound for random ticks of 12 by 12. So are drawing the samples, when she gets which, and the editor's preview, which shares the ordinary sample's code but finds the rejected texts by itself |
-| 7. The app never spells anything | Saving a pattern only trims the ends of its text. Each line of a sentence has no letter that isn't in that line of its frame or its words. A line that's plain text around its blanks becomes just that text, with the words in the blanks | That only such lines are accepted, and no word with a square bracket, is tested. So is what the chart types |
-| 8. Apprentices keep to their own patterns | No mutation lets one edit or delete another's, or changes a pattern's author | |
-| 9. An unticked pair never reaches a learner or a visitor | A pattern makes a sentence for each ticked pair, and no other. Saving ticks and unticks nothing. Approving a whole pattern adds approvals only for pairs that were ticked in what she sent, and an edit leaves the pattern none for a pair that isn't ticked. With 2 and 4, every card is of a pair that's ticked in its own pattern | That the editor sends the ticks that it shows, and which pairs a new word starts with, is tested |
-| 10. A rename moves the whole topic, or nothing | Only an elder or a coordinator can rename. One that's accepted was sent with just the patterns that are in the topic, and with the truth about whether two topics become one. It gives each the new name, and leaves none under the old. It's only refused if the name won't do, what was sent isn't how things stand, or a pattern is one that the editor wouldn't save | That a refusal or a crash saves nothing rests on the store, and is tested. So are the count of approved sentences, the rules for a name, and what the page shows |
-| 11. A rename changes no word, and no other topic | A pattern that moves changes only in its topic and in when it was last changed. It keeps no approval of a sentence that it doesn't make under the new name. No other pattern or approval changes, and no note, rejection or hold | That an open editor doesn't bring the old name back is tested |
+The numbers are those of NOTES.md's rules. A *sentence* is a topic and three lines, exactly as written. Its *text* is just its syllabary letters, so several sentences can share one.
 
-- The proofs are about calls that return, and take the store's word for how its tables work. They know a sentence by its SHA-256 hash, so two with the same hash would count as one.
-- `State.rules` also runs on every save. Its proofs are about this release's changes, and not about rows that another release saved. A start only checks the three `State.invariants` on those: that each approval is filed under its own text, and the two that keep a rejected text unapproved.
-- It's also proved that only an elder changes the note on a pattern that's still there, and that handing back changes no approval, rejection or hold. Who may set a name is only checked on every save.
-- Nothing about the screens is proved, apart from which lines are in the samples. Tests read back their lists and figures, and play races, lost replies and crashes.
-- src/history.tests plays generated histories, with two elders, apprentices, a coordinator and a learner, who edit, tick, rename, delete and decide from screens that may be behind. After each step it compares the app with the plain answer in src/record.tests.
+1. **Only an elder decides.** Nobody else can approve, reject, take a rejection back, keep a text for class or let it out. Nobody else can change her note on a pattern, short of deleting the pattern. Others can still end her approvals, but only by editing or deleting the pattern, or by renaming its topic.
+2. **Learners and visitors see only what's approved.** Each sentence in Browse and Practice is exactly one that an elder approved. With no topic or search chosen, Browse finds all that are approved for that person.
+   - Only tested: what a topic or a search picks out, the order, the pages, and which cards are marked "Class only".
+3. **A rejection stays out.** An elder's rejection is always accepted. While it stands, no sentence with that text is approved or shown to learners or visitors, from any pattern. No approval, undo, hand-back, rename or change to a pattern removes it. Taking back removes just the rejections that she chose, and approves nothing.
+   - Only tested: that a new release still recognizes the texts that an earlier one saved.
+4. **An approval doesn't reach later words or pairs.** She approves only sentences that her page sent, and that the pattern still makes. Approving a whole pattern is accepted just when its wording, ticks, note and decisions are still as her page sent them. An edit or a deletion approves nothing, and ends just the approvals of sentences that the pattern no longer makes.
+5. **Class material doesn't reach visitors.** Visitors and newcomers get only sentences that were approved for the public, and whose text isn't kept for class. Nothing else that's saved changes what Browse or Practice sends them, even a count, a topic or the order. Approving a sentence for class keeps its text in class until an elder approves that text for the public. A sentence only goes public when she approves it, alone or with its pattern. Approving a whole pattern only opens a "Class only" sentence if that pattern's own approval for class was all that still kept it there.
+   - The gap: once she opens one sentence, another with the same text stays in class only while its own approval lasts. After a rename, an edit or an undo, "Approve all for the public" opens it with no warning (REVIEWS.md, bug 1).
+   - Only tested: her warnings, and that a whole pattern opens all that it should. How long a reply takes isn't hidden (see NOTES.md).
+6. **The sample uses every word, and only pairs that go together.** A pattern can't be saved while a word has no pair. Each word that she could still approve is shown in a sentence that isn't rejected, and the sample grows by at most two for each of its sentences that's rejected. With every pair ticked, it starts by going down both lists side by side. The sample of what's waiting starts with only waiting sentences, and uses all of their words. It drops none as she decides, and only adds waiting ones, when a word would otherwise go unshown.
+   - Only tested: that a sample is as short as it can be, when she gets which sample, and the editor's preview.
+7. **The app never spells anything.** A sentence is the pattern's line with its words in the blanks, and has no letter that isn't in one of those. Saving only trims the spaces at the ends of a field.
+   - Only tested: that each line has each blank once, and that no other square bracket is accepted. The proof of where the words go relies on that.
+8. **Apprentices keep to their own patterns.** An apprentice can't edit or delete anyone else's, and a pattern's author never changes.
+9. **An unticked pair never reaches a learner or a visitor through that pattern.** A pattern makes a sentence for each ticked pair, and no other. The ticks are saved as the editor sent them. Only a sentence that the pattern makes can be approved, or stay approved.
+   - Only tested: which ticks the editor sends, including for a new word, or when two people edit at once (REVIEWS.md, bug 3).
+10. **A rename moves the whole topic, or nothing.** Only an elder or a coordinator can rename. It's refused if the patterns that would move, or whether two topics become one, aren't as their page sent. Otherwise every pattern takes the new name, unless the name won't do, the count of approved sentences has changed, or a pattern is one that the editor wouldn't save.
+    - Only tested: that count, and the rules for a name.
+11. **A rename changes no word, and no other topic.** A pattern that moves changes only in its topic and in when it was last changed, and loses its approvals. Every other pattern and approval stays as it was, and so do all notes and rejections. A text that's kept for class stays so, but see the gap under 5.
+    - Only tested: that an open editor doesn't bring the old name back.
+
+It's also proved that handing a pattern back approves and rejects nothing, and changes nothing about what's kept for class.
+
+These limits apply to all of the proofs:
+- **The screens are only tested,** apart from which sentences are in the samples. That includes the chart, that the page sends what she was shown, and that it makes her read an edited pattern again.
+- **Who someone is, and their role, is only tested.** So is that learners and visitors get nothing from the server's other calls. Who may set a person's name is checked on every save.
+- **They trust Stet's store,** and say nothing of a call that crashes or runs out of memory. That a refusal or a crash saves nothing is tested.
+- **They're about what this release saves.** At a start, older data is only checked for an approval that has a rejected text, or is filed under the wrong sentence (`State.invariants`).
+- **They know a sentence by its SHA-256 hash,** so two with the same hash would count as one.
+
+The tests play races, lost replies and crashes. src/history.tests also plays generated histories, with two elders, apprentices, a coordinator and a learner, who edit, tick, rename, delete and decide from screens that may be behind. After each step it compares the app with the plain answer in src/record.tests.
+
+These were measured:
 - Each search reads every approval, which took about 0.1 s with 43,200 short sentences, however many words it had (test/large.py, given 300).
 - Renaming a topic that had 70,000 approved sentences took about 2 s, and other saves wait for it.
 - Browsing and practicing copy all that a person may see, and fail once that passes a request's 256 MB. They worked with 72,000 sentences of ordinary length and failed with 130,000. With the longest that are allowed, they worked with 21,600 and failed with 43,200.
