@@ -46,3 +46,37 @@ README.md or NOTES.md names each of these. I tried them, and each could hurt som
 - **Nothing warns before the collection is too large.** With 144,000 approved for class, Browse and Practice gave the elder error 507. Patterns still worked.
 - **A visitor can tell by timing that there's class material.** An empty Browse took 0.2 ms with none, and 10 ms with 14,400 class sentences.
 - **A device with no Cherokee font shows every letter as a box,** even on the chart, and the page doesn't say why.
+
+## 2027-01-09, a second review, at 08cebdc
+The code is the same as above. I looked where that review didn't, and didn't try its bugs again. I ran the built server, and its page in Chromium at a desktop's and a phone's size. These held up:
+- Joining, invitations, changing a password, and two coordinators demoting each other at once. Signing out while offline, with a second tab open, and before pressing Back.
+- Double clicks on "Let in", "Remove", "Send to the elder" and a flash card. Decisions on a slow or broken connection, and another elder's while a question was open.
+- A word changed while the elder's page was offline, signed out or still loading its scripts. She was told each time.
+- A draft that was older than the pattern, in two tabs, or of a deleted pattern. Fast taps on the chart, and an input method.
+- Upgrading data, an open editor and its draft from before pairs, and going back. A second server on the same data. A journal cut short loses its last change, and the log says so.
+- 68,976 approved sentences with 20 learners' pages open. A decision showed within 0.2 s, and the server's memory peaked at 930 MB.
+- Markup in a sentence, odd addresses, printing from dark mode, and a restart during a round of practice.
+
+### Bugs, worst first
+1. **If the elder leaves a pattern and presses Back, her approval takes in a word that was added meanwhile.**
+   - Input: "dog", "cat" and "horse" by "I see" and "You see", all waiting. On a phone she reads the sample down to "Approve all for the public", and taps Rejected to check something. The author adds "I want". She presses Back, "Approve all for the public" and "Yes, approve".
+   - Right: she's told of the new word before she can approve, as she is if she stays on the page. SPEC.md says that her approval never extends to words added after she looked.
+   - Seen: Back returns her to those buttons with no notice, and the new word is above the top of the screen. Only the count differs, 9 for 6. Visitors then get three sentences with a word that was never in her sight.
+   - If "dog" is replaced by "bear" instead, even the count is the same. A desktop does this too. A reload also drops a notice that she hasn't answered, and gives her buttons back.
+2. **On a phone, a coordinator can't tell a stranger from a classmate in "Waiting to be let in".**
+   - Input: two people join as "Mary Walkingstick", from mary.walkingstick@example.com and mary.walkingstick@example.net. Open People at 390 px.
+   - Right: each whole address is shown. The card says to let in only people you know, and the address is all that a stranger can't choose.
+   - Seen: both rows read "Mary Walkingstick, mary.walkingstick@exa…", beside a button that gives class material in one tap. Only the separate table below has whole addresses.
+3. **Cancelling a rejection throws away the elder's ticks.**
+   - Input: under "All sentences" she ticks three, presses Reject, and then Cancel.
+   - Right: they stay ticked, as they do when she cancels Public.
+   - Seen: none is ticked, and she has to find them all again.
+
+### For the owner to decide
+The first follows from NOTES.md's rule for what's the same text. I tried each, and each could hurt someone.
+- **Correcting one letter of a pattern brings back what she rejected, and opens what she kept for class.** In a pattern of 4 by 3, she rejected "I want the dog.", kept "You see the bear." for class, and opened the rest. The author then added one syllable to the pattern's syllabary line. Neither sentence was in her new sample, her question mentioned neither, and "Approve all for the public" gave visitors both.
+- **On a slow connection, "Public" corrected at once to "Class only" stays public.** The second press is refused with "This has changed since you saw it", though the only change was her own.
+- **Cancel in the editor erases everything typed, with no question,** and its draft too. It's next to "Send to the elder", and Back doesn't recover it.
+- **Inviting someone again makes them a learner, unless the role is chosen again.** That form is the only way to resend a link, and it demoted an invited elder without a word.
+- **A disabled coordinator's invitations still work,** even one to be a coordinator. Whoever disables them has to withdraw those too.
+- **Browse doesn't find phonetics typed without their tone or length marks,** unless those are accents. "wesa" finds "wěsa", but "ama" misses "a:ma", and "soquili" misses "so²qui³li".
