@@ -1,8 +1,5 @@
 # Notes
 
-## Open questions
-1. **Should approvals outlast a rename of their topic?** The ticket's cases have nothing decided. Rule 4 says that an approval is for the exact topic that she saw, and a coordinator can't approve. So a rename ends the approvals of the patterns that move, whoever makes it, as changing the topic in the editor does. They're told first how many sentences learners will lose, and an elder then approves each pattern again. Keeping them would mean taking the topic out of rule 4.
-
 ## Rules that must always hold
 
 ### Who may see and do what
@@ -53,7 +50,7 @@
 ### Renaming a topic
 - It's offered on Patterns. Topics match exactly, so "animals" and "Animals" are two. The new name follows the editor's rules, and one that's the same as the old changes nothing.
 - They're first told which patterns will move, how many approved sentences will go back to waiting, and whether two topics will become one. If any of that has changed when they confirm, it's refused, and they see how it stands. Other edits don't stop it, and nor does a pattern that has left and come back.
-- A pattern that moves keeps its author, and counts as changed just then. Its approvals end, and what was rejected or kept for class stays so.
+- A pattern that moves keeps its author, and counts as changed just then. Its approvals end, whoever renames it, and what was rejected or kept for class stays so.
 - If an earlier release saved a pattern that the editor would now refuse, the rename of its topic is refused, naming it.
 - A rename doesn't answer an elder's note, so a pattern that was handed back stays handed back.
 - Someone who has one of the patterns open in the editor gets the new name, keeps what they've typed, and saves with one press. So does someone whose pattern has only had its topic edited. A save that's sent before their page has heard is refused once, and loses nothing. If they've changed the topic too, they're asked which to keep.
