@@ -93,6 +93,44 @@ test "the chart types syllabary where the caret is, and nothing is spelled for a
   })
 }
 
+test "the chart works at the end of a field that was only tabbed through" {
+  set_time_limit(120s)
+  play(() => {
+    team = Team()
+    tab = team.apprentice.open_tab("/patterns/{team.add(seeing())}/edit")
+    (word, line) = ("Syllabary for word 2 of list 1", "Syllabary")
+    (from, field, to, key, expected) = each(
+      ("Phonetics for word 1 of list 1", word, "Phonetics for word 2 of list 1", "i", "ᏪᏌᎢ"),
+      ("Phonetics for word 1 of list 1", word, "Phonetics for word 2 of list 1", "Erase", "Ꮺ"),
+      ("Topic", line, "Phonetics", "a", "[1] ᏥᎪᏩᏘᎭ.Ꭰ"),
+    )
+    tab.focus(from)
+    for _ in 0..6 {
+      if not tab.is_focused(to) { tab.press("tab") }
+    }
+
+    expect tab.is_focused(to)
+    tab.click("Chart: {field}")
+    tab.click(key)
+    expect tab.value(field) == expected
+  })
+}
+
+test "the chart works at a caret between two letters, or on a letter that's selected" {
+  set_time_limit(120s)
+  play(() => {
+    team = Team()
+    tab = team.apprentice.open_tab("/patterns/{team.add(seeing())}/edit")
+    field = "Syllabary for word 2 of list 1"
+    (move, expected) = each(("left", "ᏪᎢᏌ"), ("shift+left", "ᏪᎢ"))
+    tab.press_in(field, "end")
+    tab.press(move)
+    tab.click("Chart: {field}")
+    tab.click("i")
+    expect tab.value(field) == expected
+  })
+}
+
 test "a topic is needed, and those in use are suggested" {
   play(() => {
     team = Team()
