@@ -29,6 +29,7 @@
 ### Writing a pattern
 - Every sentence and word is typed all three ways. The only thing that the app changes is to drop spaces at the ends of a field.
 - A syllabary field takes syllabary, spaces, punctuation and tone marks. Latin letters and digits are refused, since some look just like syllabary.
+- A key on the chart works at the field's caret, or on the part that's selected. If the whole field is selected, as it is by Tab, the key works at its end.
 - A list has 1 to 12 words. A topic has up to 40 characters, a word 60, a pattern's line 160, and an elder's note 500.
 - A saved pattern goes straight to the elders. Unsent typing and ticks stay on the apprentice's device.
 - Editing a pattern keeps the approvals of the sentences that haven't changed. A word that's removed and put back waits again, and so does everything if the topic or the sentence changes.

@@ -116,6 +116,23 @@ test "the chart works at the end of a field that was only tabbed through" {
   })
 }
 
+test "the chart still works at the end of such a field once someone else has made it longer" {
+  set_time_limit(120s)
+  play(() => {
+    team = Team()
+    id = team.add(seeing())
+    tab = team.elder.open_tab("/patterns/{id}/edit")
+    field = "Syllabary for word 2 of list 1"
+    tab.focus("English for word 1 of list 1")
+    for _ in 0..3 { tab.press("tab") }
+    team.update(id, seeing([dog, Spelling { ..cat, syllabary: "ᏪᏌᏍ" }]))
+    wait(3s)
+    tab.click("Chart: {field}")
+    tab.click("i")
+    expect tab.value(field) == "ᏪᏌᏍᎢ"
+  })
+}
+
 test "the chart works at a caret between two letters, or on a letter that's selected" {
   set_time_limit(120s)
   play(() => {

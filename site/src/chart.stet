@@ -42,11 +42,13 @@ fn build_cells() -> List<List<Key>> {
 // A field's text on either side of the caret.
 pub data Around { before: Text, after: Text }
 
-// Leaves out what's selected, as typing would. With no selection, the caret is at the end.
+// Leaves out what's selected, as typing would. With none of the field selected, or all of it, the
+// caret is at the end.
 pub fn around(text: Str, selection: (Int, Int)?) -> Around {
   (start, end) = selection else (text.size, text.size)
   before = text.first_bytes(start.clamp(0, text.size))
-  Around { before, after: text[text.first_bytes(end.clamp(0, text.size)).size..] }
+  after = text[text.first_bytes(end.clamp(0, text.size)).size..]
+  Around { before: if before.is_empty() and after.is_empty() { text } else { before }, after }
 }
 
 pub fn without_last_character(text: Str) -> Text { text.first_bytes(max(0, text.size - 1)) }

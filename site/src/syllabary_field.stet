@@ -60,13 +60,13 @@ pub view SyllabaryField(name: Str, edit text: Draft<Text>, extra_keys: List<Text
   </div>
 }
 
-// The browser counts in UTF-16 units, and this gives bytes.
+// The browser counts in UTF-16 units, and this gives bytes. Tab selects a whole field, and that
+// isn't kept, since it would be part of the field once someone else's edit had made that longer.
 fn selection_in(handle: EventHandle, text: Str) -> (Int, Int)? {
   field = try browser.event_of(handle)?.target?.as<HTMLInputElement>()
-  (
-    String.slice(text, 0, try field.selection_start).size,
-    String.slice(text, 0, try field.selection_end).size,
-  )
+  start = String.slice(text, 0, try field.selection_start).size
+  end = String.slice(text, 0, try field.selection_end).size
+  if end - start == text.size { none } else { (start, end) }
 }
 
 view Chart(on.pick: Text) {
