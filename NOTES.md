@@ -80,6 +80,7 @@
 - Deleting a pattern takes its sentences from learners. Its rejections stay.
 
 ### People and practice
+- "Waiting to be let in" shows each whole name and address by its button, on any screen.
 - A coordinator's change to someone's role, or disabling them, is refused if another has changed either since it was shown.
 - An elder's decisions stand after she's been disabled or given another role.
 - Learners and visitors aren't told who wrote or approved a sentence.

@@ -19,6 +19,11 @@
 .brand .mark { padding: 0.1em 0.45em; border-radius: var(--radius); background: var(--primary); color: var(--primary-foreground) }
 .account { display: flex; align-items: center; gap: 0.5rem; color: inherit; text-decoration: none }
 
+/* The look shortens a list's lines, which could hide what tells two people apart. */
+.list :is(div, small) { white-space: normal; overflow-wrap: anywhere }
+.newcomer { flex-wrap: wrap }
+.newcomer > div { flex-basis: 16rem }
+
 /* Signing in */
 .sign-in { width: 100%; max-width: 24rem; margin-inline: auto }
 .small-form { max-width: 28rem }
@@ -57,7 +62,7 @@ fieldset[name=code] { display: contents }
 .back { display: inline-flex; align-items: center; gap: 0.4rem; margin-inline-end: auto; text-decoration: none }
 .cards { display: grid; grid-template-columns: repeat(auto-fill, minmax(min(19rem, 100%), 1fr)); gap: 1rem; margin: 0; padding: 0; list-style: none }
 .cards li { margin: 0 }
-.pattern-card { display: grid; grid-template-rows: auto 1fr; gap: 0.75rem; height: 100%; color: inherit; text-decoration: none }
+.pattern-card { display: grid; grid-template-rows: auto 1fr; gap: 0.75rem; height: 100%; color: inherit; text-decoration: none; overflow-wrap: anywhere }
 .pattern-card:hover { border-color: var(--primary) }
 
 /* Renaming a topic */

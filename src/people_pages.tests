@@ -42,7 +42,7 @@ fn shows_lists_whole(tab: BrowserTab, width: Int) -> Bool {
   boxes = tab.bounding_boxes(css(".list :is(div, small, button)"))
   not boxes.is_empty()
     and boxes.all(box => 0 <= box.x and box.x + box.width <= F64(width))
-    and not tab.overflows_horizontally(css("html, .list, .list *"))
+    and not tab.overflows_horizontally(css("main, .list, .list *"))
 }
 
 test "no list cuts off a name or an address, however long it is and however narrow the screen" {

@@ -56,7 +56,7 @@ view Newcomers(waiting: List<Person>) {
 view Newcomer(person: Person) {
   live decision = calls.deciding_on(person.access)
 
-  <li>
+  <li class="newcomer">
     <div>{person.name} <small>{person.email}</small></div>
     <button
       aria-label="Let {person.email} in"
