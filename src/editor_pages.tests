@@ -178,6 +178,23 @@ test "each mistake is explained at its field, and what was typed stays" {
   })
 }
 
+test "a pasted invisible character is refused at its field, with what it is and where" {
+  play(() => {
+    team = Team()
+    tab = team.apprentice.open_tab("/patterns/{team.add(seeing())}/edit")
+    (field, text, message) = each(
+      ("Topic", "Animals\u{200B}", "after “Animals”: a zero-width space"),
+      ("Syllabary for word 1 of list 1", "Ꭹ\u{200B}Ꮯ", "after “Ꭹ”: a zero-width space"),
+      ("English for word 1 of list 1", "a\u{2028}b", "after “a”: a line break"),
+      ("English", "I see a\u{202E}b [1].", "after “I see a”: a direction override"),
+    )
+    tab.type(field, text)
+    tab.click("Save")
+    expect tab.is_visible("There's an invisible character {message}. Take it out.")
+    expect tab.attribute(field, "aria-invalid") == "true"
+  })
+}
+
 test "a pattern outlasts a reload, and is saved once if the reply is lost" {
   play(() => {
     (ann, _) = invited("Ann", :apprentice)

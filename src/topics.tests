@@ -85,6 +85,10 @@ test "the new name follows the editor's rules, and the same name changes nothing
       (Text(""), "Fill this in."),
       (Text(" \u{a0} "), "Fill this in."),
       ("Ꮳ".repeat(41), "Keep this to 40 characters."),
+      (
+        Text("Animals\u{200B}"),
+        "There's an invisible character after “Animals”: a zero-width space. Take it out.",
+      ),
     ] {
       expect told(admin, "Anmals", to) fails e and (e.field, e.message) == ("to", message)
       expect admin.send(Server.topics.rename(Seen.of(Plan { ..plan, to }))) fails e
@@ -172,6 +176,24 @@ test "a pattern that this release wouldn't save is named, and stops the rename" 
 
   expect rename(edit db, edit tx, Seen.of(plan_in(db, "Animals", "Pets"))) fails calls.CallError(e)
     and e.message == "“I see a [1].” has a mistake. Correct it in the editor first."
+}
+
+test "a topic that was saved with an invisible character keeps its approvals, and can be renamed" {
+  wording = in_topic("Animals\u{200B}", seeing())
+  var db = State {}, tx = saved_state.fake_tx("edna", Moment.epoch(), Role.elder.rank())
+  db.patterns.insert("1", Private("ann", Pattern { wording, changed_at: tx.now }))
+  before = copy db
+  version = review.sheet_of(db, access.insider(tx.role), "1").version
+  approvals.approve_pattern(edit db, edit tx, Seen.of(version), :everyone)
+  saved_state.run_rules(before, db, edit tx)
+  expect Set.of(collection.cards_for(db, Role.newcomer.rank()).map(card => card.sentence))
+    == Set.of(sentences_of(wording))
+
+  approved = copy db
+  rename(edit db, edit tx, Seen.of(plan_in(db, wording.topic, "Animals")))
+  saved_state.run_rules(approved, db, edit tx)
+  expect tx.broken_rule is none
+    and review.sheet_of(db, access.insider(tx.role), "1").wording == seeing()
 }
 
 test "nobody else can rename a topic, even one that has only their own patterns" {
