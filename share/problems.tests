@@ -1,3 +1,4 @@
+import unicode
 import ./examples { cat, dog, i_see, seeing, some_pairs, ticking, who_sees, you_see }
 
 fn found(wording: Wording) -> List<Text> {
@@ -86,5 +87,74 @@ test "no line of a word can have a square bracket" {
   )
   for wording in [who_sees([word]), who_sees([cat], [word])] {
     expect found(wording) is [problem] and problem.contains("Square brackets")
+  }
+}
+
+fn with_line(spelling: Spelling, script: Script, line: Str) -> Spelling {
+  match script {
+    :syllabary => Spelling { ..spelling, syllabary: line }
+    :phonetics => Spelling { ..spelling, phonetics: line }
+    :english => Spelling { ..spelling, english: line }
+  }
+}
+
+// For each field of a pattern, its path and a pattern in which it starts with this text.
+fn in_each_field(text: Str) -> List<(Text, Wording)> {
+  plain = who_sees([dog], [i_see])
+  var tried: List<(Text, Wording)> = [("topic", Wording { ..plain, topic: text })]
+  for script in Script.all {
+    frame = with_line(plain.frame, script, "{text} [1] [2]")
+    word = with_line(cat, script, text)
+    tried.push(("frame.{script.name}", Wording { ..plain, frame }))
+    tried.push(("first_words[1].spelling.{script.name}", who_sees([dog, word], [i_see])))
+    tried.push(("second_words[0].spelling.{script.name}", who_sees([dog], [word])))
+  }
+
+  tried
+}
+
+test "no field takes a zero-width space, a line break or a direction override, anywhere in it" {
+  (name, characters) = each(
+    ("a zero-width space", "\u{200B}\u{2060}\u{FEFF}"),
+    ("a line break", "\n\u{B}\u{C}\r\u{85}\u{2028}\u{2029}"),
+    ("a direction override", "\u{61C}\u{200E}\u{200F}\u{202A}\u{202B}\u{202C}\u{202D}\u{202E}"),
+    ("a direction override", "\u{2066}\u{2067}\u{2068}\u{2069}"),
+  )
+  for hidden in characters.chars {
+    for (text, place) in [
+      ("{hidden}ᎩᏟ", "at the start"),
+      ("Ꭹ{hidden}Ꮯ{hidden}", "after “Ꭹ”"),
+      ("Ꭹ Ꮯ {hidden}", "after “Ꭹ Ꮯ”"),
+      ("Ꮜ{"Ꭹ".repeat(20)}{hidden}", "after “…{"Ꭹ".repeat(20)}”"),
+    ] {
+      for (field, wording) in in_each_field(text) {
+        expect found(wording)
+          == ["{field}: There's an invisible character {place}: {name}. Take it out."]
+      }
+    }
+  }
+}
+
+test "no refusal quotes a character that can't be seen" {
+  set_time_limit(120s)
+  for code in u32(0)..0x11000 {
+    character = Char.of(code) else continue
+    message = word_problem("Ꭹ{character}Ꮯ", :syllabary) else continue
+    is_unseen = character.is_space()
+      or unicode.is_default_ignorable(character)
+      or unicode.category(character) is :control
+    expect message.contains("invisible character after “Ꭹ”") == is_unseen
+  }
+}
+
+test "an emoji is accepted, even one that's held together by invisible characters" {
+  emoji = each(
+    "🐕",
+    "🐕\u{200D}🦺",
+    "❤\u{FE0F}",
+    "🏴\u{E0067}\u{E0062}\u{E0077}\u{E006C}\u{E0073}\u{E007F}",
+  )
+  for (field, wording) in in_each_field("Animals {emoji}") {
+    expect found(wording).is_empty() == not field.ends_with("syllabary")
   }
 }
