@@ -29,6 +29,8 @@
 ### Writing a pattern
 - Every sentence and word is typed all three ways. The only thing that the app changes is to drop spaces at the ends of a field.
 - A syllabary field takes syllabary, spaces, punctuation and tone marks. Latin letters and digits are refused, since some look just like syllabary.
+- No field takes a zero-width space, a line break or a direction override, and nor does a topic's new name. That includes their kin, such as a word joiner or a right-to-left mark. The refusal says which it is, and what it comes after. Other invisible characters, such as a soft hyphen or the joiners in an emoji, are only refused in syllabary.
+- A pattern that's already saved with one stays as it is, with its approvals, and can still be decided on. It has to be taken out before the pattern is saved again, and a rename does that for a topic.
 - A key on the chart works at the field's caret, or on the part that's selected. If the whole field is selected, as it is by Tab, the key works at its end.
 - A list has 1 to 12 words. A topic has up to 40 characters, a word 60, a pattern's line 160, and an elder's note 500.
 - A saved pattern goes straight to the elders. Unsent typing and ticks stay on the apprentice's device.

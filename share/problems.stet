@@ -1,4 +1,5 @@
 // What can be wrong with a pattern's wording. The server refuses one that has any of these.
+import ./invisible { invisible_problem }
 import ./syllabary
 import ./sentences { pairs_every_word, picks_of }
 import ./wording { Blank, Script, Spelling, Word, Wording, max_words }
@@ -35,7 +36,7 @@ pub fn problems_of(wording: Wording) -> List<Problem> {
   problems
 }
 
-pub fn topic_problem(topic: Str) -> Text? { length_problem(topic, max_topic_length) }
+pub fn topic_problem(topic: Str) -> Text? { field_problem(topic, max_topic_length) }
 
 // Names each word that has no pair.
 pub fn pairs_problem(wording: Wording) -> Text? {
@@ -78,7 +79,7 @@ fn note_words(edit problems: List<Problem>, field: Text, words: [Word]) {
 }
 
 fn frame_problem(line: Str, script: Script, has_second: Bool) -> Text? {
-  if length_problem(line, max_frame_length) is some(problem) { return problem }
+  if field_problem(line, max_frame_length, script is :syllabary) is some(problem) { return problem }
   if times_in(line, :first) != 1 { return "Put [1] in this line once, where its words go." }
   if has_second and times_in(line, :second) != 1 {
     return "Put [2] in this line once, where its words go."
@@ -94,7 +95,7 @@ fn frame_problem(line: Str, script: Script, has_second: Bool) -> Text? {
 fn times_in(line: Str, blank: Blank) -> Int { line.split_text(blank.mark).list().size - 1 }
 
 fn word_problem(text: Str, script: Script) -> Text? {
-  if length_problem(text, max_word_length) is some(problem) { return problem }
+  if field_problem(text, max_word_length, script is :syllabary) is some(problem) { return problem }
   if character_problem(text, script) is some(problem) { return problem }
   if script is :syllabary and syllabary.letters_of(text).is_empty() {
     return "Write this word in syllabary."
@@ -103,8 +104,10 @@ fn word_problem(text: Str, script: Script) -> Text? {
   none
 }
 
-fn length_problem(text: Str, max_length: Int) -> Text? {
+// What's asked of every field.
+fn field_problem(text: Str, max_length: Int, is_syllabary: Bool = false) -> Text? {
   if text.is_blank() { return "Fill this in." }
+  if invisible_problem(text, is_syllabary) is some(problem) { return problem }
   if text.char_count() > max_length { return "Keep this to {max_length} characters." }
   none
 }

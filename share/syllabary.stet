@@ -40,11 +40,13 @@ pub spec fn letters_in(codes: [Int]) -> List<Int> {
 // don't, since D, W and 4 look just like Ꭰ, Ꮃ and Ꮞ, and would pass for another text.
 pub fn first_stray(text: Str) -> Char? {
   for character in text.chars {
-    if letter(character) is none and not is_mark(character) { return character }
+    if is_stray(character) { return character }
   }
 
   none
 }
+
+pub fn is_stray(character: Char) -> Bool { letter(character) is none and not is_mark(character) }
 
 fn is_mark(character: Char) -> Bool {
   match character {
