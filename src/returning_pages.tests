@@ -1,10 +1,13 @@
 // An elder leaves a pattern that she's reading, and comes back to it.
 import test_tabs { BrowserTab, css, role }
 import server/scenarios { anonymous, wait }
-import ../share/examples { bear, cat, dog, horse, i_see, i_want, who_sees, you_see }
+import ../share/examples { bear, cat, dog, horse, i_see, i_want, some_pairs, who_sees, you_see }
+import ../share/wording { Wording }
+import ./account { signed_in }
 import ./collection { browsed }
 import ./main { play }
 import ./team { Team }
+import ./topics { rename_as }
 
 with scenarios, test_tabs
 
@@ -70,5 +73,84 @@ test "a pattern that she opens afresh from Patterns starts at the top, with no n
     tab.click(css(".pattern-card"))
     expect tab.count(css(".changed")) == 0 and tab.is_visible("Approve all for the public")
     expect tab.bounding_box(css(".overview")).y > 0
+  })
+}
+
+type Change = word_added | pair_ticked | renamed | unchanged
+
+type Detour =
+  | back
+  | forward
+  | reload
+  | reload_elsewhere
+  | other_pattern
+  | other_document
+  | opened_afresh
+
+// Takes the tab away from this pattern, and brings it back to the same place in its history.
+fn go_round(tab: BrowserTab, detour: Detour, id: Str, other_id: Str, meanwhile: fn()) {
+  match detour {
+    :forward => tab.back()
+    :reload => {}
+    :other_document => tab.visit("/patterns/{other_id}")
+    else => tab.click(role(:link, "Patterns"))
+  }
+
+  meanwhile()
+  wait(3s)
+
+  match detour {
+    :forward => tab.forward()
+    :reload => tab.reload()
+    :back | :other_document => tab.back()
+    :reload_elsewhere => {
+      tab.reload()
+      tab.back()
+    }
+    :other_pattern | :opened_afresh => {
+      tab.click(css("a[href='/patterns/{if detour is :other_pattern { other_id } else { id }}']"))
+      for _ in 0..2 { tab.back() }
+    }
+  }
+
+  wait(3s)
+}
+
+fn notice_and_buttons(tab: BrowserTab) -> (List<Text>, Int) {
+  (tab.texts(css(".changed")), tab.count(css(".choice, .halves button")))
+}
+
+test "however she comes back, she has the notice and the buttons that she'd have had by staying" {
+  set_time_limit(5m)
+  play(() => {
+    (team, detour) = (Team(), each(Detour.all))
+    other_id = team.add(who_sees([horse]))
+    for change in Change.all {
+      wording = Wording { ..some_pairs(), topic: change.name }
+      id = team.add(wording)
+      (stayed, tab) = (team.elder.open_tab("/patterns/{id}"), team.elder.open_tab("/patterns"))
+      tab.click(css("a[href='/patterns/{id}']"))
+      go_round(tab, detour, id, other_id, () => match change {
+        :word_added => team.update(id, Wording { ..who_sees([horse, cat]), topic: wording.topic })
+        :pair_ticked => team.update(id, Wording { ..some_pairs([(1, 1)]), topic: wording.topic })
+        :renamed => rename_as(signed_in("admin"), wording.topic, "Pets")
+        :unchanged => {}
+      })
+
+      expect stayed.is_visible("Read it again") == (change is not :unchanged)
+      expect notice_and_buttons(tab) == notice_and_buttons(stayed)
+
+      // Neither a notice nor its answer is forgotten.
+      for is_answered in [false, true] {
+        if is_answered and change is not :unchanged {
+          for reader in [stayed, tab] { reader.click("Read it again") }
+        }
+
+        go_round(tab, detour, id, other_id, () => {})
+        expect notice_and_buttons(tab) == notice_and_buttons(stayed)
+      }
+
+      for reader in [stayed, tab] { reader.close() }
+    }
   })
 }
