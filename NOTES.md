@@ -23,6 +23,7 @@
 9. A pair that isn't ticked never reaches a learner or a visitor through that pattern.
 10. A rename moves all of a topic's patterns, or none. Only an elder or a coordinator makes one.
 11. A rename changes no word, spelling or pair, and no pattern of another topic.
+12. However she comes back to a pattern, she can't approve a word that was added meanwhile without being told of it, or starting again from the top.
 
 ## Other rules that a user would notice
 
@@ -65,6 +66,7 @@
 - If a sentence of the sample is rejected, others are added so that its words are still shown.
 - When she opens a pattern that has both approved and waiting sentences, or reads it again, she first gets a sample of the waiting ones: the fewest that use every word in them. Approving one leaves it in place and brings in no other. Rejections are made up for from the waiting ones. Only an elder gets this sample, and the ordinary one and the full list are beside it.
 - If a pattern is edited while she has it open, she's told which words and pairs were added, and has to say that she'll read it again before she can decide. The same goes if its topic is renamed, and she's told the new name.
+- Back, Forward and a reload give her that notice too, until she answers it. It compares the pattern with what she read at that place in the tab's history, so it doesn't name a pair that was unticked and ticked again while she was away. Opening the pattern by a link starts at the top with no notice, and so does coming back once the tab has forgotten what she read, as it does at a sign-out.
 
 ### Deciding
 - Two sentences are the same text if they have the same syllabary letters in the same order, whatever the spacing, punctuation, tone marks, case, phonetics or English. So one that was rejected only for its translation stays out once that's corrected.

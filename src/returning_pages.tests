@@ -76,6 +76,24 @@ test "a pattern that she opens afresh from Patterns starts at the top, with no n
   })
 }
 
+test "if the tab has lost what she read, she starts again from the top" {
+  set_time_limit(120s)
+  play(() => {
+    team = Team()
+    id = team.add(who_sees())
+    tab = read_and_left(team, id)
+    is_reload = each(false, true)
+    if is_reload { tab.back() }
+    team.update(id, who_sees([bear, cat, horse]))
+    wait(2s)
+    for key in tab.stored_keys(:session) { tab.store(:session, key, none, is_heard: false) }
+    tab.reload()
+    if not is_reload { tab.back() }
+    wait(2s)
+    expect tab.is_visible("Approve all for the public") and tab.bounding_box(css(".overview")).y > 0
+  })
+}
+
 type Change = word_added | pair_ticked | renamed | unchanged
 
 type Detour =

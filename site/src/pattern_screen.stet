@@ -1,4 +1,5 @@
 // One pattern, with its words and a sample of its sentences.
+import browser
 import calls { Seen }
 import icons { Icon }
 import router
@@ -11,6 +12,7 @@ import ../../src/patterns
 import ../../src/review { Sheet, Version }
 import ./decisions { WholePattern }
 import ./hand_back_views { ElderNote, HandBackForm }
+import ./last_read { LastRead }
 import ./layout { Layout, may }
 import ./reading
 import ./sample_view { Sample, WaitingSample }
@@ -27,12 +29,10 @@ view PatternScreen(id: Text) at "/patterns/{id}" in Layout {
   live me = await Server.account.me()
 
   // The screen follows edits, so a word could appear above where she's reading. Her buttons go
-  // until she says that she'll read it again. A rename changes the topic, and not the revision.
-  var read = @sheet.version
-  var pairs_read = @sheet.wording.ticked_pairs()
-  live is_changed = may(@me, :decide)
-    and (@sheet.version.revision, @sheet.wording.topic) != (@read.revision, @read.wording.topic)
-  live can_decide = may(@me, :decide) and not @is_changed
+  // until she says that she'll read it again.
+  var read: LastRead? = none
+  live is_changed = may(@me, :decide) and @read?.is_of(@sheet.version) == false
+  live can_decide = may(@me, :decide) and @read?.is_of(@sheet.version) == true
   var typed_note = ""  // This outlasts its form, which goes with her buttons.
 
   // What she's been shown of the waiting sentences stays as she decides. An edit moves the picks,
@@ -54,16 +54,37 @@ view PatternScreen(id: Text) at "/patterns/{id}" in Layout {
     @waiting_shown = @waiting
   }
 
-  // A pair that's unticked and then ticked again is new to her.
-  task forget_unticked {
-    restart on @sheet.wording
+  // Unless she has come back to what she read, she starts from the top.
+  task recall_read {
+    run while may(@me, :decide)
 
-    @pairs_read.retain(pair => @sheet.wording.is_ticked(pair))
+    may_be_back = router.arrival is :back_forward | :loaded
+    found = if may_be_back { last_read.recall(id) } else { none }
+    @read = found else LastRead.of(@sheet.version)
+    if may_be_back and found is none {
+      _ = await Window.next_frame()  // By then the router has put her back where she was.
+      Window.scroll("html", 0, 0)
+    }
+
+    // The screen stays if she goes straight from one visit to this pattern to another.
+    loop {
+      _ = await window.next_popstate()
+      if last_read.recall(id) is some(other) { @read = other }
+    }
+  }
+
+  // A pair that's unticked and then ticked again is new to her.
+  task remember_read {
+    restart on @read, @sheet.wording
+
+    var latest = @read else return
+    latest.pairs.retain(pair => @sheet.wording.is_ticked(pair))
+    last_read.remember(latest)
+    @read = latest
   }
 
   fn read_again() {
-    @read = @sheet.version
-    @pairs_read = @sheet.wording.ticked_pairs()
+    @read = LastRead.of(@sheet.version)
     @waiting_shown = reading.waiting_sample(@sheet)
     if not @waiting_shown.is_empty() { @chosen = :waiting }
     Window.scroll_to("overview")
@@ -114,10 +135,10 @@ view PatternScreen(id: Text) at "/patterns/{id}" in Layout {
       <HandBackForm version={@sheet.version} note={edit @typed_note}/>
     </div>
   }
-  if @is_changed {
+  if @is_changed and @read is some(read) {
     <ChangedNotice
-      read={@read.wording}
-      pairs_read={@pairs_read}
+      read={read.wording}
+      pairs_read={read.pairs}
       current={@sheet.wording}
       on.accept={read_again()}
     />
