@@ -9,6 +9,10 @@ pub const i_see = Spelling { syllabary: "ᏥᎪᏩᏘᎭ", phonetics: "tsigowati
 pub const you_see = Spelling { syllabary: "ᎯᎪᏩᏘᎭ", phonetics: "higowatiha", english: "You see" }
 pub const i_want = Spelling { syllabary: "ᎠᏆᏚᎵ", phonetics: "aquaduli", english: "I want" }
 
+// These two have the same Cherokee.
+pub const he_sees = Spelling { syllabary: "ᎠᎪᏩᏘᎭ", phonetics: "agowatiha", english: "He sees" }
+pub const she_sees = Spelling { ..he_sees, english: "She sees" }
+
 pub fn words(spellings: [Spelling]) -> List<Word> {
   List.filled_by(spellings.size, id => Word { id, spelling: spellings[id] })
 }
