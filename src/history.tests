@@ -20,7 +20,7 @@ import ./roles { Role }
 import ./state { State }
 import ./topics
 
-table Person | role: Role {
+pub table Person | role: Role {
   edna       | :elder
   ola        | :elder
   ann        | :apprentice
@@ -197,7 +197,7 @@ fn add(edit world: World, person: Person, slot: Slot, wording: Wording) -> Bool 
 }
 
 // As on the server, a call that's refused saves nothing, and the rules run after any other.
-fn save<E>(
+pub fn save<E>(
   edit db: State,
   person: Person,
   change: fn(edit State, edit saved_state.Tx) fails E,

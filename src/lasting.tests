@@ -1,0 +1,153 @@
+// Plays histories against the harm that must never happen. It knows a sentence only as two words of
+// a pattern, as the elder does, and nothing of texts, holds or how the app remembers.
+import calls { Edit, Seen }
+import random { Rng }
+import server/saved_state
+import ../share/examples { cat, dog, he_sees, she_sees }
+import ../share/standing { Audience }
+import ../share/wording { Pair, Spelling, Word, Wording }
+import ./access
+import ./approvals
+import ./collection
+import ./history { save }
+import ./patterns
+import ./review { Line, Sheet }
+import ./roles { Role }
+import ./state { State }
+import ./topics
+
+// The first two are for blank 1.
+const stems: List<Spelling> = [dog, cat, he_sees, she_sees]
+
+// A word that's typed again gets a new `id`.
+data Typed { id: Int, spelling: Spelling, is_listed: Bool = true }
+
+// Two positions in `stems`.
+type Words = (Int, Int)
+
+// `kept` has those that she has marked "Class only", and hasn't marked "Public" since.
+data Written {
+  id: Text = "",
+  topic: Text,
+  frame: Spelling = Spelling { syllabary: "[1] [2].", phonetics: "[1] [2].", english: "[2] [1]." },
+  typed: List<Typed> = List.filled_by(4, id => Typed { id, spelling: stems[id] }),
+  unticked: Words? = none,
+  kept: Set<Words> = Set(),
+}
+
+fn Written.made(self) -> List<Words> {
+  all: List<Words> = [(0, 2), (0, 3), (1, 2), (1, 3)]
+  all.filter(it => @typed[it.0].is_listed and @typed[it.1].is_listed and @unticked != it)
+}
+
+fn Written.wording(self) -> Wording {
+  Wording {
+    topic: @topic,
+    frame: @frame,
+    first_words: listed(@typed[..2]),
+    second_words: listed(@typed[2..]),
+    pairs: @made().map(it => Pair { first: @typed[it.0].id, second: @typed[it.1].id }),
+  }
+}
+
+fn listed(typed: [Typed]) -> List<Word> {
+  typed.filter(it => it.is_listed).map(it => Word { id: it.id, spelling: it.spelling })
+}
+
+fn sheet_of(db: State, written: Written) -> Sheet {
+  review.sheet_of(db, access.insider(Role.elder.rank()), written.id)
+}
+
+test "approving a whole pattern never undoes what she decided on one sentence" (seed: u32) {
+  set_time_limit(120s)
+  var db = State {}, rng = random.new(seed)
+  var both: List<Written> = [Written { topic: "Anmals" }, Written { topic: "Seeing" }]
+  for edit written in both {
+    expect save(edit db, :ann, (draft, tx) => {
+      written.id = patterns.add(edit draft, edit tx, written.wording())
+    })
+  }
+
+  for _ in 0..50 {
+    edit written = both[if rng.chance(0.75) { 0 } else { 1 }]
+    match rng.below(10) {
+      0..=2 => decide_on_one(edit db, edit written, edit rng)
+      3..=5 => approve_all(edit db, written, if rng.chance(0.7) { :everyone } else { :classroom })
+      else => change(edit db, edit written, edit rng)
+    }
+
+    for checked in both {
+      for i, line in sheet_of(db, checked).lines {
+        expect not (checked.kept.has(checked.made()[i]) and line.entry.standing is :for_public)
+      }
+    }
+  }
+}
+
+fn decide_on_one(edit db: State, edit written: Written, edit rng: Rng) {
+  position = rng.below(written.made().size)
+  (words, line) = (written.made()[position], sheet_of(db, written).lines[position])
+  (id, seen) = (copy written.id, Seen.of([line.entry].list()))
+  audience: Audience? = if rng.chance(0.2) { none } else { Audience.all[rng.below(2)] }
+  expect save(edit db, :edna, (draft, tx) => match audience {
+    some(chosen) => approvals.approve(edit draft, edit tx, id, seen, chosen)
+    none => approvals.withdraw(edit draft, edit tx, id, seen)
+  })
+
+  if audience is some(:classroom) { _ = written.kept.add(words) }
+  if audience is some(:everyone) { _ = written.kept.swap_remove(words) }
+}
+
+fn approve_all(edit db: State, written: Written, audience: Audience) {
+  (told, public) = (sheet_of(db, written), collection.cards_for(db, Role.newcomer.rank()))
+  expect save(edit db, :edna, (draft, tx) => {
+    approvals.approve_pattern(edit draft, edit tx, Seen.of(told.version), audience)
+  })
+
+  // Just those that she was told of stay in class.
+  for i, line in sheet_of(db, written).lines {
+    is_for_class = audience is :classroom or told.lines[i].is_held_apart
+    expect line.entry.standing == if is_for_class { :for_class } else { :for_public }
+  }
+
+  // Keeping a sentence back takes no other from visitors.
+  if audience is :everyone {
+    still_public = collection.cards_for(db, Role.newcomer.rank()).map(card => card.sentence)
+    expect public.all(card => still_public.has(card.sentence))
+  }
+}
+
+fn change(edit db: State, edit written: Written, edit rng: Rng) {
+  var edited = copy written
+  word = rng.below(4)
+  match rng.below(6) {
+    0 => return rename(edit db, edit written, "Topic {rng.below(1 << 30)}")
+    1 => edited.unticked = if written.unticked is none { (word % 2, 2 + word / 2) } else { none }
+    2..=3 => {
+      edited.typed[word].is_listed = not written.typed[word].is_listed
+      edited.typed[word].id = rng.below(1 << 50)
+    }
+    4 => edited.frame.english = toggled(written.frame.english, "!")
+    _ if not written.typed[word].is_listed => return
+    else => edited.typed[word].spelling.english = toggled(written.typed[word].spelling.english, "x")
+  }
+
+  // It's refused if that leaves a word with no pair.
+  saving = Edit.of(sheet_of(db, written).wording, edited.wording())
+  is_saved = save(edit db, :ann, (draft, tx) => {
+    _ = patterns.update(edit draft, edit tx, edited.id, saving)
+  })
+
+  if is_saved { written = edited }
+}
+
+// Adds this ending once or twice, and then takes it off, so that an earlier spelling comes back.
+fn toggled(text: Str, ending: Str) -> Text {
+  text.strip_suffix(ending.repeat(2)) else "{text}{ending}"
+}
+
+fn rename(edit db: State, edit written: Written, to: Str) {
+  seen = Seen.of(topics.plan_in(db, written.topic, to))
+  expect save(edit db, :cora, (draft, tx) => topics.rename(edit draft, edit tx, seen))
+  written.topic = to
+}
