@@ -24,6 +24,7 @@
 10. A rename moves all of a topic's patterns, or none. Only an elder or a coordinator makes one.
 11. A rename changes no word, spelling or pair, and no pattern of another topic.
 12. However she comes back to a pattern, she can't approve a word that was added meanwhile without being told of it, or starting again from the top.
+13. Approving a whole pattern never gives visitors a sentence that she kept for class by itself and hasn't opened, even once it's renamed or corrected.
 
 ## Other rules that a user would notice
 
@@ -78,7 +79,9 @@
 - Approving a whole pattern for class takes its public sentences back into class.
 - Opening a sentence never opens another that has the same text.
 - Approving a whole pattern for the public opens what was approved for class with that pattern. It doesn't open a text that was kept for class by itself or with another pattern, even if that approval has since been undone or its pattern deleted.
-- Once a text has been opened in one place, its class sentences elsewhere stay in class even if their whole pattern is approved for the public. She opens them in the sample, or by ticking them. One that's then undone or edited waits like any new sentence, and one that's approved for class again with its pattern is opened with it.
+- Once a text has been opened in one place, its class sentences elsewhere stay in class even if their whole pattern is approved for the public. She opens them in the sample, or by ticking them. Unless she kept it by itself, one that's then undone or edited waits like any new sentence, and one that's approved for class again with its pattern is opened with it.
+- A sentence that she kept for class by itself, singly or by ticking, stays kept until she opens that very sentence in that pattern. It outlasts renames, edits, undos, and a rejection that's taken back. Until she has opened its three lines somewhere, they're kept in any other pattern that makes them too.
+- If such a sentence is waiting, "Approve all for the public" approves it for class. Waiting sentences with the same text then stay in class with it, unless that text is already approved somewhere. Her question counts all that stay.
 - A decision on a whole pattern is refused if any of its sentences stands differently than on her screen, or has been kept for class or let out since, or if its note has changed. So is deleting it.
 - Handing a pattern back rejects nothing. It leaves the waiting list until it's edited, and the note goes when the whole pattern is approved or handed back again.
 - Deleting a pattern takes its sentences from learners. Its rejections stay.

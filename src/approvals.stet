@@ -11,6 +11,8 @@ import ./effects {
   opens_only, sets_just, stays_in_class,
 }
 import ./ids { ApprovalKey }
+import ./keeps
+import ./lineage
 import ./review { Entry, Mark, Sheet, Version, holders_at, is_current, is_current_entry }
 import ./state { Approval, Holder, State }
 
@@ -68,9 +70,13 @@ export mutation approve_pattern(
     }
   }
 
+  kept = kept_to_approve(sheet.version, audience)
+  texts_to_hold = keeps.texts_to_hold(db, kept)
   keep_held_in_class(edit db, insider, texts_of(sentences))
   text_ids = save_approvals(edit db, tx, sheet.version.id, sentences, audience)
   set_holds(edit db, Holder.pattern(sheet.version.id), text_ids, is_held: audience is :classroom)
+  _ = save_approvals(edit db, tx, sheet.version.id, kept, :classroom)
+  set_holds(edit db, :by_itself, texts_to_hold)
   db.hand_backs.remove(sheet.version.id)
 }
 
@@ -106,13 +112,17 @@ export mutation approve(
 
   access.permit(tx.role, :decide)
   insider = access.insider(tx.role)
-  sentences = unchanged_sentences(review.sheet_of(db, insider, pattern_id), seen)
+  sheet = review.sheet_of(db, insider, pattern_id)
+  sentences = unchanged_sentences(sheet, seen)
   keep_held_in_class(edit db, insider, texts_of(sentences))
   text_ids = save_approvals(edit db, tx, pattern_id, sentences, audience)
   match audience {
     :classroom => set_holds(edit db, :by_itself, text_ids)
     :everyone => end_holds(edit db, text_ids)
   }
+
+  keeps.set(edit db, pattern_id, sentences, is_kept: audience is :classroom)
+  lineage.forget(edit db, pattern_id, sheet.wording, sentences)
 }
 
 // Puts sentences back to waiting. Their holds stay, so this can't make anything public.
@@ -157,15 +167,25 @@ fn sentences_to_approve(version: Version, audience: Audience) -> List<Sentence> 
 
   left = version.marks.filter(mark => match mark.standing {
     :rejected => false
-    :for_class => audience is :classroom or mark.is_held
-    :waiting | :for_public => true
+    _ if audience is :classroom => true
+    :for_class => mark.is_held and not mark.is_kept
+    :waiting | :for_public => not mark.is_kept
   })
 
   left.map(mark => sentence_for(version.wording, mark.pick))
 }
 
+// Those that go back to the class while the rest are opened, since she kept them by themselves.
+fn kept_to_approve(version: Version, audience: Audience) -> List<Sentence> {
+  kept = version.marks.filter(mark => {
+    audience is :everyone and mark.standing is :waiting and mark.is_kept
+  })
+
+  kept.map(mark => sentence_for(version.wording, mark.pick))
+}
+
 spec fn is_taken_in(mark: Mark, audience: Audience) -> Bool {
-  is_kept_in_class = mark.standing is :for_class and not mark.is_held
+  is_kept_in_class = mark.is_kept or (mark.standing is :for_class and not mark.is_held)
   mark.standing is not :rejected and not (audience is :everyone and is_kept_in_class)
 }
 

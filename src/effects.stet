@@ -201,7 +201,9 @@ pub spec fn keeps_only_under(before: State, after: State, moved: [Text], topic: 
   }
 }
 
-// Every text is rejected, or kept for class, just as it was.
+// Every text and sentence is rejected, or kept for class, just as it was.
 pub spec fn keeps_texts(before: State, after: State) -> Bool {
-  identical(after.rejections, before.rejections) and identical(after.holds, before.holds)
+  identical(after.rejections, before.rejections)
+    and identical(after.holds, before.holds)
+    and identical(after.keeps, before.keeps)
 }

@@ -6,6 +6,7 @@ import random { Rng }
 import tasks
 import server/saved_state
 import ../share/examples { cat, dog, horse, seeing, who_sees }
+import ../share/sentences { Sentence }
 import ../share/standing { Audience }
 import ../share/wording { Pair, Spelling, Wording }
 import ./access
@@ -21,12 +22,12 @@ import ./state { State }
 import ./topics
 
 pub table Person | role: Role {
-  edna       | :elder
-  ola        | :elder
-  ann        | :apprentice
-  bo         | :apprentice
-  cora       | :coordinator
-  lee        | :learner
+  edna           | :elder
+  ola            | :elder
+  ann            | :apprentice
+  bo             | :apprentice
+  cora           | :coordinator
+  lee            | :learner
 }
 
 type Slot = Int where 0 <= it <= 2
@@ -222,6 +223,9 @@ fn compare(world: World) {
       == written.note.map(((text, edits)) => (copy text, edits != written.edits))
     expect sheet.lines.map(line => (line.entry.sentence, line.entry.standing, line.is_held_apart))
       == world.record.overview(pattern)
+    expect sheet.lines.all(
+      line => line.entry.is_kept == world.record.is_kept(pattern, line.entry.sentence)
+    )
   }
 
   public = world.record.shown(is_in_class: false)
@@ -294,11 +298,13 @@ fn should_accept(now: Record, seen: Record, pattern: Int, step: Step) -> Bool {
   is_all_as_seen = written == seen.patterns[pattern]
     and now.overview(pattern) == seen.overview(pattern)
     and now.unheld(pattern) == seen.unheld(pattern)
+    and seen.sentences(pattern).all(it => now.is_kept(pattern, it) == seen.is_kept(pattern, it))
   sentences = chosen(seen.sentences(pattern), step.action)
   are_as_seen = written.wording is not none and sentences.all(sentence => {
     now.sentences(pattern).has(sentence)
       and now.standing(pattern, sentence) == seen.standing(pattern, sentence)
       and now.holders(sentence).is_empty() == seen.holders(sentence).is_empty()
+      and now.is_kept(pattern, sentence) == seen.is_kept(pattern, sentence)
   })
 
   rejected = sentences.filter(sentence => seen.rejection(sentence) is not none)
@@ -339,14 +345,8 @@ fn write_down(edit record: Record, seen: Record, pattern: Int, step: Step) {
     :rename(to) => record.rename(seen.topic(pattern), to.text)
     :approve_all(audience) => {
       record.patterns[pattern].note = none
-      staying = seen.unheld(pattern).filter(
-        sentence => audience is :everyone and seen.standing(pattern, sentence) is :for_class
-      )
-      record.note(
-        pattern,
-        left.filter(sentence => not staying.has(sentence)),
-        :approved(audience, true),
-      )
+      if audience is :everyone { return write_down_opening(edit record, seen, pattern, left) }
+      record.note(pattern, left, :approved(audience, true))
     }
     :approve(_, audience) => record.note(pattern, sentences, :approved(audience, false))
     :withdraw(_) => record.note(pattern, sentences, :ended)
@@ -354,6 +354,17 @@ fn write_down(edit record: Record, seen: Record, pattern: Int, step: Step) {
     :take_back(_) => record.note(pattern, rejected, :taken_back)
     :hand_back =>
       record.patterns[pattern].note = ("From {step.person.name}", seen.patterns[pattern].edits)
+  }
+}
+
+fn write_down_opening(edit record: Record, seen: Record, pattern: Int, left: [Sentence]) {
+  before = copy record
+  kept = left.filter(it => seen.is_kept(pattern, it))
+  staying = seen.unheld(pattern).filter(it => seen.standing(pattern, it) is :for_class)
+  opened = left.filter(it => not staying.has(it) and not kept.has(it))
+  record.note(pattern, opened, :approved(:everyone, true))
+  for sentence in kept.filter(it => seen.standing(pattern, it) is :waiting) {
+    record.note(pattern, [sentence], :left_in_class(not before.has_approved(sentence)))
   }
 }
 

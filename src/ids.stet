@@ -3,6 +3,7 @@ import codec
 import sha256
 import ../share/sentences { Sentence }
 import ../share/syllabary { letters_in }
+import ../share/wording { Spelling }
 
 // Is the same for every sentence that has this Cherokee text, wherever it came from.
 pub fn text_id(sentence: Sentence) -> Text {
@@ -31,8 +32,13 @@ pub fn approval_key(pattern_id: Str, sentence: Sentence) -> ApprovalKey {
 // Differs if anything that a learner would be shown differs.
 fn sentence_id(sentence: Sentence) -> Text {
   spelling = sentence.spelling
-  parts: [Str] = [sentence.topic, spelling.syllabary, spelling.phonetics, spelling.english]
-  hash(parts.map(part => "{part.size}:{part}").join(""))
+  hash_parts([sentence.topic, spelling.syllabary, spelling.phonetics, spelling.english])
 }
 
+// Is the same for a word or a sentence in any topic.
+pub fn spelling_id(spelling: Spelling) -> Text {
+  hash_parts([spelling.syllabary, spelling.phonetics, spelling.english])
+}
+
+fn hash_parts(parts: [Str]) -> Text { hash(parts.map(part => "{part.size}:{part}").join("")) }
 fn hash(text: Str) -> Text { codec.hex(sha256.sha256(text)) }

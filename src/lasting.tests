@@ -2,7 +2,6 @@
 // a pattern, as the elder does, and nothing of texts, holds or how the app remembers.
 import calls { Edit, Seen }
 import random { Rng }
-import server/saved_state
 import ../share/examples { cat, dog, he_sees, she_sees }
 import ../share/standing { Audience }
 import ../share/wording { Pair, Spelling, Word, Wording }

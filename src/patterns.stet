@@ -9,6 +9,7 @@ import ../share/wording { Wording }
 import ./access { Insider, approval_at, is_insider, may_change, pattern_at }
 import ./effects { is_of_ticked_pair, keeps_just, keeps_texts }
 import ./ids { ApprovalKey }
+import ./lineage
 import ./review { Version, is_current }
 import ./state { Pattern, State }
 
@@ -105,12 +106,13 @@ export mutation update(edit db: State, edit tx: Tx, id: Text, change: Edit<Wordi
   if wording == saved.wording { return wording }
 
   end_approvals(edit db, insider, id, still_made: sentences_of(wording))
+  lineage.note_edit(edit db, id, saved.wording, wording)
   edited = Pattern { wording, revision: saved.revision + 1, changed_at: tx.now }
   db.patterns.put(id, Private(author_id, edited))
   wording
 }
 
-// Its rejections and holds stay, since those are about a text and not a pattern.
+// Its rejections, holds and keeps stay, since another pattern may make the same sentences.
 export mutation delete(edit db: State, edit tx: Tx, seen: Seen<Version>) {
   spec deleted = seen.value.id
   claim succeeds == (may_change(old db, tx, deleted) and is_current(old db, seen.value))
@@ -127,6 +129,7 @@ export mutation delete(edit db: State, edit tx: Tx, seen: Seen<Version>) {
   end_approvals(edit db, insider, id)
   db.patterns.remove(id)
   db.hand_backs.remove(id)
+  db.earlier.remove(id)
 }
 
 // If a word is taken out and put back, it has been added after she looked.

@@ -4,31 +4,57 @@
 // final mark.
 import ../share/sentences { Sentence }
 import ../share/standing { Audience, Standing }
-import ../share/wording { Pair, Spelling, Wording }
+import ../share/wording { Pair, Spelling, Word, Wording }
 
 // A pattern that's been deleted has no wording. `note` has an elder's words, and how many edits
 // there had been when she wrote them.
 pub data Written { author: Text, wording: Wording?, edits: Int = 0, note: (Text, Int)? = none }
 
-// An approval says whether it was of the whole pattern.
-pub type Outcome = approved(Audience, Bool) | ended | rejected | taken_back
+// An approval says whether it was of the whole pattern. A sentence that's left in class as the rest
+// of its pattern is opened says whether that held its text.
+pub type Outcome = approved(Audience, Bool) | left_in_class(Bool) | ended | rejected | taken_back
 
 // What happened to one sentence of one pattern, which is named by its place in `patterns`.
 pub data Event { pattern: Int, sentence: Sentence, outcome: Outcome }
 
-pub data Record { patterns: List<Written> = [], history: List<Event> = [] }
+// A sentence that a pattern makes or once made, with its words as they were last spelled.
+pub data Made { pattern: Int, words: List<Spelling>, sentence: Sentence }
+
+// `former` has what each pattern made before each edit.
+pub data Record { patterns: List<Written> = [], history: List<Event> = [], former: List<Made> = [] }
 
 pub fn Record.note(edit self, pattern: Int, sentences: [Sentence], outcome: Outcome) {
   for sentence in sentences { @history.push(Event { pattern, sentence, outcome }) }
+  if outcome is :approved(_, false) {
+    decided = @made(pattern).filter(it => sentences.has(it.sentence)).map(it => it.words)
+    @former.retain(it => it.pattern != pattern or not decided.has(it.words))
+  }
 }
 
 pub fn Record.rewrite(edit self, pattern: Int, wording: Wording?) {
   if wording == @patterns[pattern].wording { return }
   made_before = @sentences(pattern)
+  @former.append(@made(pattern))
+  if wording is some(now) and @patterns[pattern].wording is some(was) {
+    for edit made in @former {
+      if made.pattern != pattern { continue }
+      made.words[0] = respelled(made.words[0], was.first_words, now.first_words)
+      if made.words.size == 1 { continue }
+      made.words[1] = respelled(made.words[1], was.second_words, now.second_words)
+    }
+  }
+
   @patterns[pattern].wording = wording
   @patterns[pattern].edits += 1
   still_made = @sentences(pattern)
   @note(pattern, made_before.filter(sentence => not still_made.has(sentence)), :ended)
+}
+
+fn respelled(word: Spelling, was: [Word], now: [Word]) -> Spelling {
+  gone = was.filter(it => now.all(other => other.spelling != it.spelling))
+  added = now.filter(it => was.all(other => other.spelling != it.spelling))
+  id = gone.first_where(it => it.spelling == word)?.id
+  added.first_where(it => it.id == id)?.spelling else word
 }
 
 pub fn Record.topic(self, pattern: Int) -> Text { @patterns[pattern].wording?.topic else "" }
@@ -60,11 +86,16 @@ pub fn Record.told(self, from: Str, to: Str) -> (List<Int>, Int, Bool) {
 }
 
 pub fn Record.sentences(self, pattern: Int) -> List<Sentence> {
+  @made(pattern).map(it => it.sentence)
+}
+
+fn Record.made(self, pattern: Int) -> List<Made> {
   wording = @patterns[pattern].wording else return []
-  var made = List<Sentence>()
+  var made = List<Made>()
   for first in wording.first_words {
     if wording.second_words.is_empty() {
-      made.push(spelled_out(wording, first.spelling, first.spelling))
+      sentence = spelled_out(wording, first.spelling, first.spelling)
+      made.push(Made { pattern, words: [first.spelling], sentence })
     }
 
     for second in wording.second_words {
@@ -73,7 +104,8 @@ pub fn Record.sentences(self, pattern: Int) -> List<Sentence> {
         continue
       }
 
-      made.push(spelled_out(wording, first.spelling, second.spelling))
+      sentence = spelled_out(wording, first.spelling, second.spelling)
+      made.push(Made { pattern, words: [first.spelling, second.spelling], sentence })
     }
   }
 
@@ -107,7 +139,7 @@ pub fn Record.standing(self, pattern: Int, sentence: Sentence) -> Standing {
   time = latest else return :waiting
   match @history[time].outcome {
     :approved(:everyone, _) if not @was_kept_since(time, sentence) => :for_public
-    :approved(_, _) => :for_class
+    :approved(_, _) | :left_in_class(_) => :for_class
     else => :waiting
   }
 }
@@ -116,7 +148,8 @@ pub fn Record.standing(self, pattern: Int, sentence: Sentence) -> Standing {
 fn Record.was_kept_since(self, time: Int, sentence: Sentence) -> Bool {
   not Record { history: @history[..time + 1] }.holders(sentence).is_empty()
     or @history[time + 1..].any(later => {
-      later.outcome is :approved(:classroom, _) and is_same_text(later.sentence, sentence)
+      later.outcome is :approved(:classroom, _) | :left_in_class(true)
+        and is_same_text(later.sentence, sentence)
     })
 }
 
@@ -137,7 +170,8 @@ pub fn Record.holders(self, sentence: Sentence) -> List<Int?> {
   about_text = @history.filter(event => is_same_text(event.sentence, sentence))
   var holders = List<Int?>()
   for i, kept in about_text {
-    :approved(:classroom, was_whole) = kept.outcome else continue
+    if kept.outcome is not :approved(:classroom, _) | :left_in_class(true) { continue }
+    was_whole = kept.outcome is :approved(_, true)
     is_opened = about_text[i + 1..].any(later => match later.outcome {
       :approved(:everyone, is_whole) =>
         not is_whole or (was_whole and later.pattern == kept.pattern)
@@ -152,11 +186,47 @@ pub fn Record.holders(self, sentence: Sentence) -> List<Int?> {
   holders
 }
 
+// The sentences that this one was before it was edited.
+fn Record.forerunners(self, pattern: Int, sentence: Sentence) -> List<Sentence> {
+  words = @made(pattern).filter(it => it.sentence == sentence).map(it => it.words)
+  @former.filter(it => it.pattern == pattern and words.has(it.words)).map(it => it.sentence)
+}
+
+// She last chose "Class only" for it, or for what it was, either here or in any pattern at all.
+pub fn Record.is_kept(self, pattern: Int, sentence: Sentence) -> Bool {
+  if @standing(pattern, sentence) is :for_public | :rejected { return false }
+  (@forerunners(pattern, sentence) + [sentence]).any(form => {
+    chosen = @history.filter(event => {
+      event.outcome is :approved(_, false) and event.sentence.spelling == form.spelling
+    })
+
+    [chosen.last(), chosen.last_where(event => event.pattern == pattern)].any(latest => {
+      latest?.outcome is some(:approved(:classroom, _))
+    })
+  })
+}
+
+// Whether any pattern has an approved sentence with this text.
+pub fn Record.has_approved(self, sentence: Sentence) -> Bool {
+  for pattern in 0..@patterns.size {
+    for other in @sentences(pattern) {
+      if is_same_text(other, sentence) and @standing(pattern, other) is :for_class | :for_public {
+        return true
+      }
+    }
+  }
+
+  false
+}
+
 // Where each sentence stands, and whether it would stay in class if the pattern were made public.
 pub fn Record.overview(self, pattern: Int) -> List<(Sentence, Standing, Bool)> {
+  kept = @sentences(pattern).filter(sentence => @is_kept(pattern, sentence))
   @sentences(pattern).map(sentence => {
     (standing, holders) = (@standing(pattern, sentence), @holders(sentence))
-    is_kept_otherwise = standing is :for_class and not holders.has(pattern)
+    is_kept_otherwise = (standing is :for_class and not holders.has(pattern))
+      or kept.has(sentence)
+      or (kept.any(other => is_same_text(other, sentence)) and not @has_approved(sentence))
     (copy sentence, standing, is_kept_otherwise or holders.any(holder => holder != pattern))
   })
 }

@@ -7,12 +7,13 @@ import ./access { Insider, is_due, makes, pattern_at }
 import ./account
 import ./hand_backs { Note, note_at }
 import ./ids
+import ./keeps
 import ./rejections { Reference }
 import ./state { Holder, State }
 
 // A sentence as an elder saw it when she decided on it. `is_held` says that its text has been kept
-// for class, here or in another pattern.
-pub data Entry { sentence: Sentence, standing: Standing, is_held: Bool }
+// for class, here or in another pattern, and `is_kept` that she kept this very sentence by itself.
+pub data Entry { sentence: Sentence, standing: Standing, is_held: Bool, is_kept: Bool }
 
 // A pattern as an elder saw it when she decided on all of it. It has a mark for each sentence,
 // since two can trade standings and leave the tally as it was.
@@ -26,7 +27,7 @@ pub data Version {
 }
 
 // The parts of a Line that say what approving the whole pattern would do with its sentence.
-pub data Mark { pick: Pick, standing: Standing, is_held: Bool, is_held_apart: Bool }
+pub data Mark { pick: Pick, standing: Standing, is_held: Bool, is_kept: Bool, is_held_apart: Bool }
 
 // `is_held_apart` says that approving this whole pattern for everyone would leave the sentence in
 // class. `decided_by` is an elder's name, and `reason` is why she rejected it.
@@ -80,7 +81,9 @@ pub fn sheet_of(db: State, insider: Insider, id: Str) -> Sheet {
   }
 
   (author_id, pattern) = insider.pattern(db, id)
-  lines = picks_of(pattern.wording).map(pick => line_for(db, insider, id, pattern.wording, pick))
+  past = past_of(db, id, pattern.wording)
+  lines =
+    picks_of(pattern.wording).map(pick => line_for(db, insider, id, pattern.wording, past, pick))
   marks = lines.map(mark_of)
   tally = Tally.of(marks.map(mark => mark.standing))
   note = hand_backs.note_on(db, insider, id, pattern.revision)
@@ -146,30 +149,50 @@ pub fn mark_of(line: Line) -> Mark {
     pick: line.pick,
     standing: line.entry.standing,
     is_held: line.entry.is_held,
+    is_kept: line.entry.is_kept,
     is_held_apart: line.is_held_apart,
   }
 }
 
-fn line_for(db: State, insider: Insider, id: Str, wording: Wording, pick: Pick) -> Line {
+// What she decided before, and that has outlasted the approvals.
+data Past { kept: List<Sentence>, texts_to_hold: List<Text> }
+
+fn past_of(db: State, id: Str, wording: Wording) -> Past {
+  kept = keeps.kept_in(db, id, wording).filter(it => not db.rejections.has(ids.text_id(it)))
+  Past { texts_to_hold: keeps.texts_to_hold(db, kept), kept }
+}
+
+fn line_for(
+  db: State,
+  insider: Insider,
+  id: Str,
+  wording: Wording,
+  past: Past,
+  pick: Pick,
+) -> Line {
   claim result.pick == pick and result.entry.sentence == sentence_for(wording, pick)
   claim result.entry.standing == standing_in(db, id, result.entry.sentence)
   claim result.entry.is_held == db.holds.has(ids.text_id(result.entry.sentence))
   claim result.is_held_apart == is_kept_apart(db, id, result.entry.sentence)
 
   sentence = sentence_for(wording, pick)
-  text_id = ids.text_id(sentence)
-  approval = db.approvals.get(ids.approval_key(id, sentence))
+  key = ids.approval_key(id, sentence)
+  text_id = key.0
+  approval = db.approvals.get(key)
   rejection = db.rejections.get(text_id)
   holders = db.holds.get(text_id)
   is_held = holders is not none
   standing =
     standing_of(rejection is not none, approval.map(row => insider.open(row).audience), is_held)
+  is_kept = standing is not :for_public and past.kept.has(sentence)
   elder_id = if rejection is some(row) { row.owner } else { approval?.owner }
   Line {
     pick,
-    entry: Entry { sentence, standing, is_held },
+    entry: Entry { sentence, standing, is_held, is_kept },
     is_held_apart: (holders else []).any(holder => holder != :pattern(id))
-      or (standing is :for_class and not is_held),
+      or (standing is :for_class and not is_held)
+      or is_kept
+      or past.texts_to_hold.has(text_id),
     decided_by: elder_id.map(elder => account.name_of(db, elder)),
     rejection: rejection.map(row => Reference { text_id, stamp: insider.open(row).stamp }),
     reason: rejection.map(row => insider.open(row).reason) else "",

@@ -7,6 +7,7 @@ import ../share/sentences { Sentence, sentences_of }
 import ./access { approval_at }
 import ./effects { is_approved_now }
 import ./ids { ApprovalKey }
+import ./keeps
 import ./state { Approval, State }
 
 pub inline fn patterns_are_sound(before: State, after: State) -> Bool {
@@ -41,7 +42,15 @@ pub inline fn class_approvals_are_held(before: State, after: State) -> Bool {
     inside(row).audience is :everyone
       or after.holds.has(key.0)
       or only_stays_in_class(before, key, row)
+      or is_kept_beside_another(before, key, inside(row).sentence)
   })
+}
+
+// It was kept already, and she has since approved another sentence with its text.
+fn is_kept_beside_another(db: State, key: ApprovalKey, sentence: Sentence) -> Bool {
+  row = db.patterns.get(key.1) else return false
+  db.approvals.count_under(key.0) > 0
+    and keeps.kept_in(db, key.1, inside(row).wording).has(sentence)
 }
 
 // Whether this row is the earlier one, saved as the "Class only" that a hold already made it.

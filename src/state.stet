@@ -39,6 +39,13 @@ pub data HandBack { note: Remark, revision: Int }
 // How an elder kept a text for class.
 pub type Holder = by_itself | pattern(Text)
 
+// The ids.spelling_id of a sentence's words, as they were last spelled. With one blank, the second
+// is "".
+pub type WordIds = (Text, Text)
+
+// A sentence that these words made before an edit.
+pub data Earlier { words: WordIds, text_id: Text, spelling_id: Text }
+
 // Only access.stet can look inside a private row.
 pub type State {
   // By user id. Show these to others, and not email addresses.
@@ -53,6 +60,12 @@ pub type State {
 
   // By ids.text_id. While a text is here, no pattern's sentence with that text is public.
   pub holds: store.Table<Text, List<Holder>> = store.Table(),
+
+  // By ids.spelling_id, and the pattern's id. keeps.stet says how these differ from holds.
+  pub keeps: store.Table<(Text, Text), ()> = store.Table(),
+
+  // By the pattern's id. A sentence's entries go when an elder approves it by itself.
+  pub earlier: store.Table<Text, List<Earlier>> = store.Table(),
 
   // By ids.text_id. A rejection's owner is the elder who made it.
   pub rejections: store.Table<Text, Private<Rejection>> = store.Table(),
@@ -83,7 +96,7 @@ pub State is saved_state.Stored {
   // This runs after every change, whichever mutation, job or sign-up made it. If a rule is broken,
   // nothing is saved. Each `proved require` shows that no mutation can break its rule.
   fn rules(before: State, after: State, edit tx: saved_state.Tx) {
-    State { names, patterns, approvals, holds, rejections, hand_backs } = after
+    State { names, patterns, approvals, holds, keeps, earlier, rejections, hand_backs } = after
     role = roles.with_rank(tx.role)
 
     only_own_name = names.all_changes(before.names, (member_id, _, _) => member_id == tx.user_id)
@@ -119,6 +132,20 @@ pub State is saved_state.Stored {
     kept_holds =
       tx.keeps_rule("only an elder keeps a text for class, or lets it out", held_by_elder)
     proved require kept_holds
+
+    opened_by_elder =
+      keeps.all_changes(before.keeps, (_, _, new_row) => { new_row is not none or role is :elder })
+
+    kept_keeps = tx.keeps_rule("only an elder opens a sentence that's kept", opened_by_elder)
+    proved require kept_keeps
+
+    by_insider = earlier.all_changes(before.earlier, (id, _, _) => {
+      role is :elder | :coordinator or before.patterns.get(id)?.owner == tx.user_id
+    })
+
+    kept_earlier =
+      tx.keeps_rule("only those who may edit a pattern change what it remembers", by_insider)
+    proved require kept_earlier
 
     rejected_by_elder = rejections.all_changes(before.rejections, (_, _, _) => role is :elder)
     kept_rejections =

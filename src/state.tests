@@ -3,6 +3,8 @@
 import ../share/examples { bear, cat, dog, horse, seeing }
 import ../share/sentences { sentences_of }
 import ./ids
+import ./keeps
+import ./lineage
 
 fn pattern_by(author: Str, wording: Wording = seeing()) -> Private<Pattern> {
   Private(author, Pattern { wording, changed_at: Moment.epoch() })
@@ -42,6 +44,7 @@ fn is_allowed(user_id: Str, role: Role, make_edit: fn(edit State)) -> Bool {
   before.patterns.insert("1", pattern_by("ann"))
   approve(edit before, "edna", sees_dog, :classroom)
   before.holds.insert(ids.text_id(sees_dog), [:by_itself])
+  keeps.set(edit before, "1", [sees_dog], is_kept: true)
   reject(edit before, "edna", sees_bear)
   var after = copy before, tx = saved_state.fake_tx(user_id, Moment.epoch(), role.rank())
   make_edit(edit after)
@@ -94,6 +97,18 @@ test "only an elder keeps a text for class, or lets it out" {
   expect is_allowed("ola", role, db => db.holds.put(ids.text_id(sees_cat), [:by_itself]))
     == (role is :elder)
   expect not is_allowed("ann", :coordinator, db => db.holds.remove(ids.text_id(sees_dog)))
+}
+
+test "only an elder opens a sentence that's kept" {
+  role = each(Role.apprentice, Role.elder, Role.coordinator)
+  expect is_allowed("ann", role, db => keeps.set(edit db, "1", [sees_dog], is_kept: false))
+    == (role is :elder)
+}
+
+test "only those who may edit a pattern change what it remembers" {
+  (user_id, role) = (each("ann", "bo"), each(Role.apprentice, Role.elder, Role.coordinator))
+  expect is_allowed(user_id, role, db => lineage.note_edit(edit db, "1", seeing(), seeing([dog])))
+    == (user_id == "ann" or role is not :apprentice)
 }
 
 test "a hold only ends as an elder approves its text for the public" {
@@ -196,6 +211,21 @@ test "approving a sentence for class keeps its text in class everywhere" {
     approve(edit db, "ola", sees_cat, :classroom)
     if is_held { db.holds.put(ids.text_id(sees_cat), [:by_itself]) }
   })
+}
+
+test "only a kept sentence goes back to class with no hold, and only beside another's approval" {
+  (is_kept, has_other) = (each(true, false), each(true, false))
+  var before = State {}
+  for id in ["1", "2"] { before.patterns.insert(id, pattern_by("ann")) }
+  keeps.set(edit before, "1", [sees_dog], is_kept)
+  if has_other {
+    approve(edit before, "edna", sees_dog, :everyone, pattern_id: "2")
+  }
+
+  var after = copy before, tx = saved_state.fake_tx("edna", Moment.epoch(), Role.elder.rank())
+  approve(edit after, "edna", sees_dog, :classroom)
+  saved_state.run_rules(before, after, edit tx)
+  expect (tx.broken_rule is none) == (is_kept and has_other)
 }
 
 test "an approval ends when its sentence leaves the pattern" {

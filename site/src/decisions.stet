@@ -118,9 +118,9 @@ pub view WholePattern(sheet: Sheet) {
 
 fn consequences(sheet: Sheet, audience: Audience) -> Text {
   tally = sheet.version.tally
-  kept = sheet.lines.filter(line => is_kept_for_class(line.entry))
-  held = kept.count(line => line.is_held_apart)
-  opened = kept.size - held
+  left = sheet.lines.filter(line => line.rejection is none)
+  held = left.count(line => line.is_held_apart)
+  opened = left.count(line => is_kept_for_class(line.entry) and not line.is_held_apart)
   var said = List<Text>()
   if audience is :classroom {
     said.push("Only people who have been let into the class will see them.")

@@ -149,9 +149,9 @@ pub fn lines_at(lines: [Line], picks: [Pick]) -> List<Line> {
 
 spec fn is_left(line: Line) -> Bool { line.entry.standing is not :rejected }
 
-// A text stays kept for class even when an edit or an undo has put its sentence back to waiting.
+// It stays kept for class even when an edit or an undo has put it back to waiting.
 pub fn is_kept_for_class(entry: Entry) -> Bool {
-  entry.standing is :for_class or (entry.standing is :waiting and entry.is_held)
+  entry.standing is :for_class or (entry.standing is :waiting and (entry.is_held or entry.is_kept))
 }
 
 // Whether a pattern that has approved sentences is still waiting for its first with this word.
