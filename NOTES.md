@@ -94,6 +94,7 @@
 - A round of practice has up to ten cards, and nothing about it is saved.
 
 ### Limits
+- Older data doesn't say which sentence she kept by itself. So at its first start this release keeps each one whose text was kept that way, and each that was in class for any reason but its own pattern's approval.
 - The collection is meant for fewer than 70,000 approved sentences, or 20,000 of the longest. Nothing stops more being approved, but browsing and practicing then begin to fail.
 - A visitor can guess roughly how much is kept for class by timing replies, which take about 1 ms longer for each 1,000 class sentences. That gives away no word or topic.
 - No Cherokee font is shipped.

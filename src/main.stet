@@ -18,6 +18,7 @@ import ./people
 import ./privacy
 import ./routes
 import ./state { database }
+import ./upgrade
 
 // These are the only functions that can look inside a private row.
 claim never uses private_rows.read_as except [
@@ -36,6 +37,7 @@ fn main() {
   with saved_state.Store = database.open(state.store_options) {
     // After a deploy, a returning visitor then downloads only what has changed in the scripts.
     earlier_pages.remember(edit page, database.upload_folder().path)
+    upgrade.run()
     people.add_first_coordinator()
 
     // Up to four cores serve requests. They share what's provided above, and each has its own

@@ -64,6 +64,9 @@ pub type State {
   // By ids.spelling_id, and the pattern's id. keeps.stet says how these differ from holds.
   pub keeps: store.Table<(Text, Text), ()> = store.Table(),
 
+  // False until upgrade.stet has added the keeps that older data lacks.
+  pub has_keeps: Bool = false,
+
   // By the pattern's id. A sentence's entries go when an elder approves it by itself.
   pub earlier: store.Table<Text, List<Earlier>> = store.Table(),
 
@@ -96,7 +99,7 @@ pub State is saved_state.Stored {
   // This runs after every change, whichever mutation, job or sign-up made it. If a rule is broken,
   // nothing is saved. Each `proved require` shows that no mutation can break its rule.
   fn rules(before: State, after: State, edit tx: saved_state.Tx) {
-    State { names, patterns, approvals, holds, keeps, earlier, rejections, hand_backs } = after
+    State { names, patterns, approvals, holds, keeps, has_keeps: _, earlier, rejections, hand_backs } = after
     role = roles.with_rank(tx.role)
 
     only_own_name = names.all_changes(before.names, (member_id, _, _) => member_id == tx.user_id)
