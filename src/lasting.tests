@@ -1,15 +1,18 @@
-// Plays histories against the harm that must never happen. It knows a sentence only as two words of
-// a pattern, as the elder does, and nothing of texts, holds or how the app remembers.
+// Plays histories against the harm that must never happen. It knows a sentence as two words of a
+// pattern, as the elder does, and nothing of holds or how the app remembers.
 import calls { Edit, Seen }
 import random { Rng }
 import ../share/examples { cat, dog, he_sees, she_sees }
+import ../share/sentences { Sentence }
 import ../share/standing { Audience }
 import ../share/wording { Pair, Spelling, Word, Wording }
 import ./access
 import ./approvals
 import ./collection
 import ./history { save }
+import ./ids
 import ./patterns
+import ./rejections { Reference }
 import ./review { Line, Sheet }
 import ./roles { Role }
 import ./state { State }
@@ -24,7 +27,8 @@ data Typed { id: Int, spelling: Spelling, is_listed: Bool = true }
 // Two positions in `stems`.
 type Words = (Int, Int)
 
-// `kept` has those that she has marked "Class only", and hasn't marked "Public" since.
+// `kept` has those that she has marked "Class only", and hasn't marked "Public" since. `spelled`
+// has each line of syllabary that two words have made since she last did either.
 data Written {
   id: Text = "",
   topic: Text,
@@ -32,7 +36,11 @@ data Written {
   typed: List<Typed> = List.filled_by(4, id => Typed { id, spelling: stems[id] }),
   unticked: Words? = none,
   kept: Set<Words> = Set(),
+  spelled: Set<(Words, Text)> = Set(),
 }
+
+// The rejections that stand, by their line of syllabary.
+type Rejected = Map<Text, Reference>
 
 fn Written.made(self) -> List<Words> {
   all: List<Words> = [(0, 2), (0, 3), (1, 2), (1, 3)]
@@ -59,7 +67,7 @@ fn sheet_of(db: State, written: Written) -> Sheet {
 
 test "approving a whole pattern never undoes what she decided on one sentence" (seed: u32) {
   set_time_limit(120s)
-  var db = State {}, rng = random.new(seed)
+  var db = State {}, rng = random.new(seed), rejected: Rejected = Map()
   var both: List<Written> = [Written { topic: "Anmals" }, Written { topic: "Seeing" }]
   for edit written in both {
     expect save(edit db, :ann, (draft, tx) => {
@@ -69,9 +77,15 @@ test "approving a whole pattern never undoes what she decided on one sentence" (
 
   for _ in 0..50 {
     edit written = both[if rng.chance(0.75) { 0 } else { 1 }]
-    match rng.below(10) {
+    for i, line in sheet_of(db, written).lines {
+      _ = written.spelled.add((written.made()[i], line.entry.sentence.spelling.syllabary))
+    }
+
+    audience: Audience = if rng.chance(0.7) { :everyone } else { :classroom }
+    match rng.below(16) {
       0..=2 => decide_on_one(edit db, edit written, edit rng)
-      3..=5 => approve_all(edit db, written, if rng.chance(0.7) { :everyone } else { :classroom })
+      3..=6 => approve_all(edit db, written, rejected, audience)
+      7..=8 => reject_or_take_back(edit db, written, edit rejected, edit rng)
       else => change(edit db, edit written, edit rng)
     }
 
@@ -86,6 +100,7 @@ test "approving a whole pattern never undoes what she decided on one sentence" (
 fn decide_on_one(edit db: State, edit written: Written, edit rng: Rng) {
   position = rng.below(written.made().size)
   (words, line) = (written.made()[position], sheet_of(db, written).lines[position])
+  if line.entry.standing is :rejected { return }
   (id, seen) = (copy written.id, Seen.of([line.entry].list()))
   audience: Audience? = if rng.chance(0.2) { none } else { Audience.all[rng.below(2)] }
   expect save(edit db, :edna, (draft, tx) => match audience {
@@ -95,18 +110,42 @@ fn decide_on_one(edit db: State, edit written: Written, edit rng: Rng) {
 
   if audience is some(:classroom) { _ = written.kept.add(words) }
   if audience is some(:everyone) { _ = written.kept.swap_remove(words) }
+  if audience is not none { written.spelled.retain(it => it.0 != words) }
 }
 
-fn approve_all(edit db: State, written: Written, audience: Audience) {
+// She may reject a sentence from a screen that's behind, however far.
+fn reject_or_take_back(edit db: State, written: Written, edit rejected: Rejected, edit rng: Rng) {
+  syllabary = written.spelled.keys()[rng.below(written.spelled.size)].1
+  sentence = Sentence { topic: "", spelling: Spelling { ..dog, syllabary } }
+  standing = rejected.swap_remove(syllabary)
+  expect save(edit db, :edna, (draft, tx) => match standing {
+    some(reference) => rejections.take_back(edit draft, edit tx, Seen.of([reference].list()))
+    none => rejections.reject(edit draft, edit tx, [sentence], "")
+  })
+
+  text_id = ids.text_id(sentence)
+  if db.rejections.get(text_id) is some(row) {
+    stamp = access.insider(Role.elder.rank()).open(row).stamp
+    rejected[syllabary] = Reference { text_id, stamp }
+  }
+}
+
+fn approve_all(edit db: State, written: Written, rejected: Rejected, audience: Audience) {
   (told, public) = (sheet_of(db, written), collection.cards_for(db, Role.newcomer.rank()))
   expect save(edit db, :edna, (draft, tx) => {
     approvals.approve_pattern(edit draft, edit tx, Seen.of(told.version), audience)
   })
 
-  // Just those that she was told of stay in class.
+  // A rejected sentence and its corrections reach nobody new. Of the rest, just those that she was
+  // told of stay in class.
   for i, line in sheet_of(db, written).lines {
+    was = told.lines[i].entry.standing
+    is_out = written.spelled.keys().any(it => it.0 == written.made()[i] and rejected.has(it.1))
     is_for_class = audience is :classroom or told.lines[i].is_held_apart
-    expect line.entry.standing == if is_for_class { :for_class } else { :for_public }
+    if is_out and was is not :for_public { expect line.entry.standing == was }
+    if not is_out or was.is_approved() {
+      expect line.entry.standing == if is_for_class { :for_class } else { :for_public }
+    }
   }
 
   // Keeping a sentence back takes no other from visitors.
@@ -119,7 +158,7 @@ fn approve_all(edit db: State, written: Written, audience: Audience) {
 fn change(edit db: State, edit written: Written, edit rng: Rng) {
   var edited = copy written
   word = rng.below(4)
-  match rng.below(6) {
+  match rng.below(9) {
     0 => return rename(edit db, edit written, "Topic {rng.below(1 << 30)}")
     1 => edited.unticked = if written.unticked is none { (word % 2, 2 + word / 2) } else { none }
     2..=3 => {
@@ -127,7 +166,13 @@ fn change(edit db: State, edit written: Written, edit rng: Rng) {
       edited.typed[word].id = rng.below(1 << 50)
     }
     4 => edited.frame.english = toggled(written.frame.english, "!")
+    5..=6 => {
+      line = written.frame.syllabary.strip_suffix(".") else panic("the line ends with a full stop")
+      edited.frame.syllabary = "{toggled(line, "Ꭲ")}."
+    }
     _ if not written.typed[word].is_listed => return
+    7 => edited.typed[word].spelling.syllabary =
+      toggled(written.typed[word].spelling.syllabary, "Ꮝ")
     else => edited.typed[word].spelling.english = toggled(written.typed[word].spelling.english, "x")
   }
 
