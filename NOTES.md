@@ -25,6 +25,7 @@
 11. A rename changes no word, spelling or pair, and no pattern of another topic.
 12. However she comes back to a pattern, she can't approve a word that was added meanwhile without being told of it, or starting again from the top.
 13. Approving a whole pattern never gives visitors a sentence that she kept for class by itself and hasn't opened, even once it's renamed or corrected.
+14. Approving a whole pattern never takes in the correction of a sentence that stands rejected, until she decides on that correction.
 
 ## Other rules that a user would notice
 
@@ -85,6 +86,12 @@
 - A decision on a whole pattern is refused if any of its sentences stands differently than on her screen, or has been kept for class or let out since, or if its note has changed. So is deleting it.
 - Handing a pattern back rejects nothing. It leaves the waiting list until it's edited, and the note goes when the whole pattern is approved or handed back again.
 - Deleting a pattern takes its sentences from learners. Its rejections stay.
+
+### Corrections
+- The same words of the same pattern make the corrected sentence, however they or the line were respelled. A word is the same if it's spelled the same all three ways, even after being removed. Otherwise it's the same if its row was retyped, so "bear" typed over "dog" counts as a respelling.
+- A sentence is the correction of a rejected one if any text that it has had stands rejected, whichever pattern that was rejected in, and even if the rejection came after the edit. Both kinds of "Approve all" leave it as it is, and her question counts it.
+- That mark goes when she approves the sentence singly or by ticking, or takes the rejection back. If she rejects the correction too, she has to take both back to clear it. A sentence that's already public isn't marked.
+- Kept sentences and corrections are marked in the samples and the full list. Waiting ones that a sample leaves out are listed under it.
 
 ### People and practice
 - "Waiting to be let in" shows each whole name and address by its button, on any screen.

@@ -90,6 +90,7 @@ fieldset[name=code] { display: contents }
 :is(.sample, .preview) .is-rejected .syllabary { color: var(--muted-foreground); text-decoration: line-through 1px }
 .verdict { display: grid; gap: 0.6rem; justify-items: end; max-width: 32rem; margin-inline-start: auto; overflow-wrap: anywhere }
 .verdict p { display: flex; align-items: center; gap: 0.6rem; margin: 0 }
+.caution { display: block; color: var(--standing); font-weight: 600; white-space: normal }
 .choice { min-height: 2.75rem; padding-inline: 1rem; border: 1px solid var(--standing-mark); background: var(--card); color: var(--standing); font-weight: 600 }
 .choice:hover { background: color-mix(in oklab, var(--standing) 12%, var(--card)) }
 .choice[aria-pressed=true] { background: var(--standing); color: var(--card) }

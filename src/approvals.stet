@@ -152,8 +152,9 @@ export mutation withdraw(edit db: State, edit tx: Tx, pattern_id: Text, seen: Se
   }
 }
 
-// Leaves out what her screen showed as rejected. A class sentence whose text has been opened
-// elsewhere keeps its approval too, since it has no hold left to keep it in class.
+// Leaves out what her screen showed as rejected, or as the correction of that. A class sentence
+// whose text has been opened elsewhere keeps its approval too, since it has no hold left to keep it
+// in class.
 fn sentences_to_approve(version: Version, audience: Audience) -> List<Sentence> {
   claim every sentence in result {
     any mark in version.marks {
@@ -167,6 +168,7 @@ fn sentences_to_approve(version: Version, audience: Audience) -> List<Sentence> 
 
   left = version.marks.filter(mark => match mark.standing {
     :rejected => false
+    _ if mark.is_correction => false
     _ if audience is :classroom => true
     :for_class => mark.is_held and not mark.is_kept
     :waiting | :for_public => not mark.is_kept
@@ -178,7 +180,7 @@ fn sentences_to_approve(version: Version, audience: Audience) -> List<Sentence> 
 // Those that go back to the class while the rest are opened, since she kept them by themselves.
 fn kept_to_approve(version: Version, audience: Audience) -> List<Sentence> {
   kept = version.marks.filter(mark => {
-    audience is :everyone and mark.standing is :waiting and mark.is_kept
+    audience is :everyone and mark.standing is :waiting and mark.is_kept and not mark.is_correction
   })
 
   kept.map(mark => sentence_for(version.wording, mark.pick))
@@ -186,7 +188,9 @@ fn kept_to_approve(version: Version, audience: Audience) -> List<Sentence> {
 
 spec fn is_taken_in(mark: Mark, audience: Audience) -> Bool {
   is_kept_in_class = mark.is_kept or (mark.standing is :for_class and not mark.is_held)
-  mark.standing is not :rejected and not (audience is :everyone and is_kept_in_class)
+  mark.standing is not :rejected
+    and not mark.is_correction
+    and not (audience is :everyone and is_kept_in_class)
 }
 
 // Refuses unless the pattern still makes each sentence that she saw, and it stands as it did.

@@ -32,7 +32,7 @@ pub table Person | role: Role {
 
 type Slot = Int where 0 <= it <= 2
 type Position = Int where 0 <= it <= 3
-type Frame = plain | exclaimed | two_blanks
+type Frame = plain | exclaimed | corrected | two_blanks
 
 table Topic  | text: Str {
   animals    | "Animals"
@@ -83,6 +83,7 @@ test "the app agrees with the record, whichever two changes an elder's screen ha
     (0, :withdraw([1])),
     (0, :write(:plain, true, false)),
     (0, :write(:plain, true, true)),
+    (0, :write(:corrected, true, true)),
     (0, :delete),
     (0, :hand_back),
     (0, :rename(:seeing)),
@@ -224,7 +225,8 @@ fn compare(world: World) {
     expect sheet.lines.map(line => (line.entry.sentence, line.entry.standing, line.is_held_apart))
       == world.record.overview(pattern)
     expect sheet.lines.all(
-      line => line.entry.is_kept == world.record.is_kept(pattern, line.entry.sentence)
+      line => (line.entry.is_kept, line.entry.is_correction)
+        == world.record.marks(pattern, line.entry.sentence)
     )
   }
 
@@ -242,6 +244,11 @@ fn check_what_stayed(world: World, seen: Record, pattern: Int) {
   for i, line in sheet_of(world, pattern).lines {
     (_, standing, would_stay) = seen.overview(pattern)[i]
     if standing is :rejected { continue }
+    if standing is :waiting and seen.is_correction(pattern, line.entry.sentence) {
+      expect line.entry.standing is :waiting
+      continue
+    }
+
     expect line.entry.standing == if would_stay { :for_class } else { :for_public }
   }
 }
@@ -298,13 +305,13 @@ fn should_accept(now: Record, seen: Record, pattern: Int, step: Step) -> Bool {
   is_all_as_seen = written == seen.patterns[pattern]
     and now.overview(pattern) == seen.overview(pattern)
     and now.unheld(pattern) == seen.unheld(pattern)
-    and seen.sentences(pattern).all(it => now.is_kept(pattern, it) == seen.is_kept(pattern, it))
+    and seen.sentences(pattern).all(it => now.marks(pattern, it) == seen.marks(pattern, it))
   sentences = chosen(seen.sentences(pattern), step.action)
   are_as_seen = written.wording is not none and sentences.all(sentence => {
     now.sentences(pattern).has(sentence)
       and now.standing(pattern, sentence) == seen.standing(pattern, sentence)
       and now.holders(sentence).is_empty() == seen.holders(sentence).is_empty()
-      and now.is_kept(pattern, sentence) == seen.is_kept(pattern, sentence)
+      and now.marks(pattern, sentence) == seen.marks(pattern, sentence)
   })
 
   rejected = sentences.filter(sentence => seen.rejection(sentence) is not none)
@@ -336,7 +343,7 @@ fn has_no_lone_word(wording: Wording) -> Bool {
 fn write_down(edit record: Record, seen: Record, pattern: Int, step: Step) {
   sentences = chosen(seen.sentences(pattern), step.action)
   rejected = sentences.filter(sentence => seen.rejection(sentence) is not none)
-  left = sentences.filter(sentence => not rejected.has(sentence))
+  left = sentences.filter(it => not rejected.has(it) and not seen.is_correction(pattern, it))
   match step.action {
     :write(frame, has_dog, has_cat) => record.rewrite(pattern, wording_for(frame, has_dog, has_cat))
     :toggle(position) =>
@@ -374,7 +381,7 @@ fn likely_step(edit rng: Rng) -> Step {
   audience = Audience.all[rng.below(2)]
   positions = List.filled_by(1 + rng.below(2), _ => Position(rng.below(4)))
   action: Action = match rng.below(26) {
-    0..=3 => :write(Frame.all[rng.below(3)], rng.chance(0.7), rng.chance(0.7))
+    0..=3 => :write(Frame.all[rng.below(4)], rng.chance(0.7), rng.chance(0.7))
     4 => :delete
     5..=8 => :approve_all(audience)
     9..=12 => :approve(positions, audience)
@@ -407,9 +414,16 @@ fn wording_for(frame: Frame, has_dog: Bool, has_cat: Bool) -> Wording {
     english: "A [1]!",
   }
 
+  corrected = Spelling {
+    ..seeing().frame,
+    syllabary: "[1] ᏥᎪᏩᏘᎭᎢ.",
+    phonetics: "[1] tsigowatihai.",
+  }
+
   match frame {
     :plain => seeing(animals)
     :exclaimed => Wording { ..seeing(animals), frame: exclaimed }
+    :corrected => Wording { ..seeing(animals), frame: corrected }
     :two_blanks => who_sees(animals)
   }
 }

@@ -9,7 +9,7 @@ import ./account { signed_in }
 import ./approvals
 import ./collection { browsed }
 import ./main { play }
-import ./pattern_pages { tally_of }
+import ./pattern_pages { badges_of, sample_of, tally_of }
 import ./rejections
 import ./team { Team }
 import ./topics { in_topic, rename_as }
@@ -192,6 +192,19 @@ test "both are marked, in the sample or under it and in the full list, until she
       and tab.has_text(css("dialog"), "It includes 1 that you rejected before a correction.")
     tab.click("Yes, approve")
     expect tab.count(css(".caution")) == 0 and tally_of(tab) == ["2 public", "10 class only"]
+  })
+}
+
+test "one that she decides on under the sample stays in place, and loses its mark" {
+  play(() => {
+    team = Team()
+    id = decided_pattern(team)
+    team.update(id, with_syllables(four_by_three, "Ꭲ"))
+    tab = team.elder.open_tab("/patterns/{id}")
+    tab.click("Public: I want the dog.")
+    expect sample_of(tab)[4..] == ["I want the dog.", "You see the bear."]
+    expect badges_of(tab)[4..] == ["Public", "Waiting"]
+    expect marked(tab, "li") == [("You see the bear.", was_kept)]
   })
 }
 

@@ -17,6 +17,11 @@ pub fn successors(wording: Wording, earlier: [Earlier]) -> List<Sentence> {
   picks.map(pick => sentence_for(wording, pick))
 }
 
+// Those of the pattern's sentences that once had a text that stands rejected.
+pub fn corrections_in(db: State, pattern_id: Str, wording: Wording) -> List<Sentence> {
+  successors(wording, earlier_in(db, pattern_id).filter(it => db.rejections.has(it.text_id)))
+}
+
 // Remembers every sentence that an edit changes or takes out, and not only those that she has
 // decided on, since a decision on it may still be on its way.
 pub fn note_edit(edit db: State, pattern_id: Str, before: Wording, after: Wording) {

@@ -206,6 +206,18 @@ pub fn Record.is_kept(self, pattern: Int, sentence: Sentence) -> Bool {
   })
 }
 
+// What it was before an edit stands rejected, and it hasn't reached visitors or been rejected
+// itself.
+pub fn Record.is_correction(self, pattern: Int, sentence: Sentence) -> Bool {
+  @standing(pattern, sentence) is :waiting | :for_class
+    and @forerunners(pattern, sentence).any(form => @rejection(form) is not none)
+}
+
+// Whether it's marked as kept, and as a correction.
+pub fn Record.marks(self, pattern: Int, sentence: Sentence) -> (Bool, Bool) {
+  (@is_kept(pattern, sentence), @is_correction(pattern, sentence))
+}
+
 // Whether any pattern has an approved sentence with this text.
 pub fn Record.has_approved(self, sentence: Sentence) -> Bool {
   for pattern in 0..@patterns.size {
@@ -224,9 +236,11 @@ pub fn Record.overview(self, pattern: Int) -> List<(Sentence, Standing, Bool)> {
   kept = @sentences(pattern).filter(sentence => @is_kept(pattern, sentence))
   @sentences(pattern).map(sentence => {
     (standing, holders) = (@standing(pattern, sentence), @holders(sentence))
-    is_kept_otherwise = (standing is :for_class and not holders.has(pattern))
+    is_kept_otherwise = (standing is :for_class
+        and (not holders.has(pattern) or @is_correction(pattern, sentence)))
       or kept.has(sentence)
-      or (kept.any(other => is_same_text(other, sentence)) and not @has_approved(sentence))
+      or (kept.any(other => is_same_text(other, sentence) and not @is_correction(pattern, other))
+        and not @has_approved(sentence))
     (copy sentence, standing, is_kept_otherwise or holders.any(holder => holder != pattern))
   })
 }

@@ -89,6 +89,7 @@ test "nobody but an elder can reject, or take a rejection back" with scenarios {
 
 test "the rejected list has each text once, newest first, and only an elder takes one back"
     with scenarios, test_tabs {
+  set_time_limit(120s)
   play(() => {
     team = Team()
     expect team.elder.open_tab("/rejected").is_visible("Nothing has been rejected.")

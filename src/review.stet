@@ -8,12 +8,20 @@ import ./account
 import ./hand_backs { Note, note_at }
 import ./ids
 import ./keeps
+import ./lineage
 import ./rejections { Reference }
 import ./state { Holder, State }
 
 // A sentence as an elder saw it when she decided on it. `is_held` says that its text has been kept
 // for class, here or in another pattern, and `is_kept` that she kept this very sentence by itself.
-pub data Entry { sentence: Sentence, standing: Standing, is_held: Bool, is_kept: Bool }
+// `is_correction` says that what it was before an edit stands rejected.
+pub data Entry {
+  sentence: Sentence,
+  standing: Standing,
+  is_held: Bool,
+  is_kept: Bool,
+  is_correction: Bool,
+}
 
 // A pattern as an elder saw it when she decided on all of it. It has a mark for each sentence,
 // since two can trade standings and leave the tally as it was.
@@ -27,7 +35,14 @@ pub data Version {
 }
 
 // The parts of a Line that say what approving the whole pattern would do with its sentence.
-pub data Mark { pick: Pick, standing: Standing, is_held: Bool, is_kept: Bool, is_held_apart: Bool }
+pub data Mark {
+  pick: Pick,
+  standing: Standing,
+  is_held: Bool,
+  is_kept: Bool,
+  is_correction: Bool,
+  is_held_apart: Bool,
+}
 
 // `is_held_apart` says that approving this whole pattern for everyone would leave the sentence in
 // class. `decided_by` is an elder's name, and `reason` is why she rejected it.
@@ -150,16 +165,18 @@ pub fn mark_of(line: Line) -> Mark {
     standing: line.entry.standing,
     is_held: line.entry.is_held,
     is_kept: line.entry.is_kept,
+    is_correction: line.entry.is_correction,
     is_held_apart: line.is_held_apart,
   }
 }
 
-// What she decided before, and that has outlasted the approvals.
-data Past { kept: List<Sentence>, texts_to_hold: List<Text> }
+// What she decided on a pattern's sentences before, which outlasts their approvals.
+data Past { kept: List<Sentence>, corrections: List<Sentence>, texts_to_hold: List<Text> }
 
 fn past_of(db: State, id: Str, wording: Wording) -> Past {
-  kept = keeps.kept_in(db, id, wording).filter(it => not db.rejections.has(ids.text_id(it)))
-  Past { texts_to_hold: keeps.texts_to_hold(db, kept), kept }
+  (kept, corrections) = (keeps.kept_in(db, id, wording), lineage.corrections_in(db, id, wording))
+  left = kept.filter(it => not corrections.has(it) and not db.rejections.has(ids.text_id(it)))
+  Past { texts_to_hold: keeps.texts_to_hold(db, left), kept, corrections }
 }
 
 fn line_for(
@@ -184,13 +201,14 @@ fn line_for(
   is_held = holders is not none
   standing =
     standing_of(rejection is not none, approval.map(row => insider.open(row).audience), is_held)
-  is_kept = standing is not :for_public and past.kept.has(sentence)
+  is_kept = standing is :waiting | :for_class and past.kept.has(sentence)
+  is_correction = standing is :waiting | :for_class and past.corrections.has(sentence)
   elder_id = if rejection is some(row) { row.owner } else { approval?.owner }
   Line {
     pick,
-    entry: Entry { sentence, standing, is_held, is_kept },
+    entry: Entry { sentence, standing, is_held, is_kept, is_correction },
     is_held_apart: (holders else []).any(holder => holder != :pattern(id))
-      or (standing is :for_class and not is_held)
+      or (standing is :for_class and (is_correction or not is_held))
       or is_kept
       or past.texts_to_hold.has(text_id),
     decided_by: elder_id.map(elder => account.name_of(db, elder)),

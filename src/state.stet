@@ -99,7 +99,18 @@ pub State is saved_state.Stored {
   // This runs after every change, whichever mutation, job or sign-up made it. If a rule is broken,
   // nothing is saved. Each `proved require` shows that no mutation can break its rule.
   fn rules(before: State, after: State, edit tx: saved_state.Tx) {
-    State { names, patterns, approvals, holds, keeps, has_keeps: _, earlier, rejections, hand_backs } = after
+    State {
+      names,
+      patterns,
+      approvals,
+      holds,
+      keeps,
+      has_keeps: _,
+      earlier,
+      rejections,
+      hand_backs,
+    } = after
+
     role = roles.with_rank(tx.role)
 
     only_own_name = names.all_changes(before.names, (member_id, _, _) => member_id == tx.user_id)

@@ -6,7 +6,7 @@ import ../../share/standing { Audience }
 import ../../src/approvals
 import ../../src/rejections { Reference }
 import ../../src/review { Entry, Sheet }
-import ./reading { is_kept_for_class }
+import ./reading { is_kept_for_class, needs_own_decision }
 import ./rejecting
 import ./standing_views { TallyBar }
 
@@ -79,7 +79,8 @@ pub view WholePattern(sheet: Sheet) {
 
   fn approve(audience: Audience) {
     use = if audience is :classroom { "class only" } else { "the public" }
-    question = "Approve {@left.size.with_noun("sentence", "sentences")} for {use}?"
+    count = @left.count(line => not needs_own_decision(line.entry))
+    question = "Approve {count.with_noun("sentence", "sentences")} for {use}?"
     if await dialog.confirm(question, consequences(sheet, audience), accept: "Yes, approve") {
       await Server.approvals.approve_pattern(@decision.seen, audience)
     }
@@ -118,7 +119,8 @@ pub view WholePattern(sheet: Sheet) {
 
 fn consequences(sheet: Sheet, audience: Audience) -> Text {
   tally = sheet.version.tally
-  left = sheet.lines.filter(line => line.rejection is none)
+  corrected = sheet.lines.count(line => needs_own_decision(line.entry))
+  left = sheet.lines.filter(line => line.rejection is none and not needs_own_decision(line.entry))
   held = left.count(line => line.is_held_apart)
   opened = left.count(line => is_kept_for_class(line.entry) and not line.is_held_apart)
   var said = List<Text>()
@@ -134,6 +136,10 @@ fn consequences(sheet: Sheet, audience: Audience) -> Text {
     if held > 0 {
       said.push("But {held} that you've kept for class will stay in class.")
     }
+  }
+
+  if corrected > 0 {
+    said.push("{corrected} that you rejected before a correction will wait for you.")
   }
 
   if tally.rejected > 0 { said.push("{tally.rejected} rejected will stay out.") }

@@ -154,6 +154,18 @@ pub fn is_kept_for_class(entry: Entry) -> Bool {
   entry.standing is :for_class or (entry.standing is :waiting and (entry.is_held or entry.is_kept))
 }
 
+// It's waiting, and isn't kept for class itself, but another sentence with its text is.
+pub fn has_kept_text(line: Line) -> Bool {
+  line.entry.standing is :waiting
+    and (line.entry.is_held or line.is_held_apart)
+    and not line.entry.is_kept
+}
+
+// Approving its whole pattern would leave it waiting.
+pub fn needs_own_decision(entry: Entry) -> Bool {
+  entry.standing is :waiting and entry.is_correction
+}
+
 // Whether a pattern that has approved sentences is still waiting for its first with this word.
 pub fn is_unapproved(sheet: Sheet, blank: Blank, position: Int) -> Bool {
   with_word = sheet.lines.filter(line => line.pick.position(blank) == position)

@@ -4,7 +4,7 @@ import ../../src/review { Line, Sheet }
 import ./decisions { SentenceButtons, TakeBackButton }
 import ./reading
 import ./spelling_views { Spelled }
-import ./standing_views { StandingBadge }
+import ./standing_views { Cautions, StandingBadge }
 
 pub view Sample(sheet: Sheet, can_decide: Bool) {
   live lines = reading.sample_lines(sheet)
@@ -17,6 +17,12 @@ pub view Sample(sheet: Sheet, can_decide: Bool) {
     }
   </p>
   <SampleRows pattern_id={sheet.version.id} lines={@lines} can_decide={can_decide}/>
+  <DecidedBefore
+    key={sheet.version.revision}
+    sheet={sheet}
+    shown={@lines.map(line => line.pick)}
+    can_decide={can_decide}
+  />
 }
 
 pub view WaitingSample(sheet: Sheet, picks: List<Pick>, can_decide: Bool) {
@@ -28,6 +34,32 @@ pub view WaitingSample(sheet: Sheet, picks: List<Pick>, can_decide: Bool) {
     lines={reading.lines_at(sheet.lines, picks)}
     can_decide={can_decide}
   />
+  <DecidedBefore key={sheet.version.revision} sheet={sheet} shown={picks} can_decide={can_decide}/>
+}
+
+// A sample could miss the waiting sentences that approving the whole pattern won't open. An edit
+// moves the picks, so give this the revision as its key.
+view DecidedBefore(sheet: Sheet, shown: List<Pick>, can_decide: Bool) {
+  live marked = sheet.lines.filter(line => {
+    line.entry.standing is :waiting and (line.entry.is_kept or line.entry.is_correction)
+  })
+
+  // One that she decides on stays in place, as it would in the sample.
+  var listed = Set<Pick>()
+  live lines = sheet.lines.filter(line => {
+    (@marked.has(line) or @listed.has(line.pick)) and not shown.has(line.pick)
+  })
+
+  task keep_listed {
+    restart on @marked
+
+    for line in @marked { _ = @listed.add(line.pick) }
+  }
+
+  if not @lines.is_empty() {
+    <h2 class="eyebrow">"Not in the sample, but decided on before"</h2>
+    <SampleRows pattern_id={sheet.version.id} lines={@lines} can_decide={can_decide}/>
+  }
 }
 
 view SampleRows(pattern_id: Text, lines: List<Line>, can_decide: Bool) {
@@ -47,7 +79,8 @@ view SampleRow(pattern_id: Text, line: Line, can_decide: Bool) {
         <StandingBadge standing={line.entry.standing}/>
       </p>
       if not line.reason.is_blank() { <q>{line.reason}</q> }
-      if line.entry.standing is :waiting and line.entry.is_held {
+      <Cautions entry={line.entry}/>
+      if reading.has_kept_text(line) {
         <small>"The same Cherokee has been kept for class."</small>
       }
       if can_decide {

@@ -8,18 +8,11 @@ import ../../share/standing { Audience, Standing }
 import ../../src/approvals
 import ../../src/review { Line, Sheet }
 import ./decisions { TakeBackButton }
-import ./reading { is_kept_for_class }
+import ./reading { has_kept_text, is_kept_for_class }
 import ./rejecting
-import ./standing_views { StandingBadge }
+import ./standing_views { Cautions, StandingBadge }
 
-data Row {
-  id: Text,
-  syllabary: Text,
-  phonetics: Text,
-  english: Text,
-  standing: Standing,
-  is_held: Bool,
-}
+data Row { id: Text, syllabary: Text, phonetics: Text, english: Text, standing: Standing }
 
 Row is fields.Fields
 
@@ -33,7 +26,6 @@ fn row_for(line: Line) -> Row {
     phonetics: spelling.phonetics,
     english: spelling.english,
     standing: line.entry.standing,
-    is_held: line.entry.is_held,
   }
 }
 
@@ -55,7 +47,10 @@ pub view SentenceTable(sheet: Sheet, can_decide: Bool) {
         "syllabary" => <span class="syllabary" lang="chr">{row.syllabary}</span>
         "standing" => {
           <StandingBadge standing={row.standing}/>
-          if row.standing is :waiting and row.is_held { <small>" Kept for class before"</small> }
+          if sheet.lines.first_where(line => id_of(line) == row.id) is some(line) {
+            <Cautions entry={line.entry}/>
+            if has_kept_text(line) { <small>" Kept for class before"</small> }
+          }
         }
         else => "{@table.cell_text(row, field)}"
       }
@@ -77,15 +72,18 @@ view TickedButtons(pattern_id: Text, ticked: List<Line>, on.done) {
 
   fn approve(audience: Audience) {
     if audience is :everyone {
-      held = @left.count(is_kept_for_class)
-      detail = if held > 0 {
-        "That includes {held} that you've kept for class until now."
-      } else {
-        ""
+      (held, corrected) = (@left.count(is_kept_for_class), @left.count(it => it.is_correction))
+      var said = List<Text>()
+      if held > 0 {
+        said.push("That includes {held} that you've kept for class until now.")
+      }
+
+      if corrected > 0 {
+        said.push("It includes {corrected} that you rejected before a correction.")
       }
 
       question = "Let anyone on the web read {@left.size.with_noun("sentence", "sentences")}?"
-      if not await dialog.confirm(question, detail, accept: "Yes, approve") { return }
+      if not await dialog.confirm(question, said.join(" "), accept: "Yes, approve") { return }
     }
 
     await Server.approvals.approve(pattern_id, @decision.seen, audience)

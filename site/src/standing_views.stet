@@ -1,6 +1,7 @@
 // The ways that an elder's decisions are shown. Each standing has one color throughout.
 import icons { Icon }
 import ../../share/standing { Standing, Tally }
+import ../../src/review { Entry }
 
 const bar_order: List<Standing> = [:for_public, :for_class, :rejected, :waiting]
 
@@ -14,6 +15,22 @@ pub view StandingBadge(standing: Standing) {
     }
     {standing.label}
   </span>
+}
+
+// What she decided on this sentence before, and approving its whole pattern won't undo.
+pub view Cautions(entry: Entry) {
+  if entry.is_correction {
+    <small class="caution is-rejected">"This was rejected before it was corrected."</small>
+  }
+  if entry.is_kept {
+    <small class="caution is-for_class">
+      if entry.standing is :waiting {
+        "This was kept for class by itself."
+      } else {
+        "Kept for class by itself."
+      }
+    </small>
+  }
 }
 
 pub view TallyBar(tally: Tally) {
