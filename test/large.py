@@ -6,6 +6,7 @@ To time a larger one by hand, pass the number of patterns.
 import http.client, json, os, re, subprocess, sys, time, uuid
 
 PATTERNS = int(sys.argv[1]) if len(sys.argv) > 1 else 50
+CORRECTIONS = 100
 PORT = int(os.environ["PORT"])
 PASSWORD = "a-long-password"
 ENGLISH = "word"  # Each sentence's English ends with this, and its phonetics with "tsa".
@@ -119,6 +120,29 @@ def check_pairs(elder):
     assert "Keep each list to 12 words" in refusal(elder, "patterns/add", wording=too_long)
 
 
+def check_corrections(elder):
+    """Corrects every word and the line of the largest pattern many times, with all of it decided."""
+    saved = wording(PATTERNS + 3, 160, 60)
+    pattern_id = add_approved(elder, saved, "everyone")
+    entries = [line["entry"] for line in call(elder, "review/sheet", id=pattern_id)["lines"]]
+    call(elder, "approvals/approve", pattern_id=pattern_id, seen=entries[:72], audience="classroom")
+    call(elder, "rejections/reject", sentences=[it["sentence"] for it in entries[72:]], reason="")
+    for count in range(1, CORRECTIONS + 1):
+        words = [{"id": n, "spelling": spelling(12 * count + n, 60)} for n in range(12)]
+        edited = wording(5000 + count, 160, 60) | {"topic": saved["topic"], "first_words": words, "second_words": words}
+        send = timed if count == CORRECTIONS else call
+        saved = send(elder, "patterns/update", id=pattern_id, change={"was": saved, "now": edited})
+
+    version = timed(elder, "review/sheet", id=pattern_id)["version"]
+    timed(elder, "approvals/approve_pattern", seen=version, audience="everyone")
+    sheet = call(elder, "review/sheet", id=pattern_id)
+    assert sheet["version"]["tally"] == {"waiting": 72, "for_class": 72, "for_public": 0, "rejected": 0}
+    timed(elder, "approvals/approve", pattern_id=pattern_id, seen=[it["entry"] for it in sheet["lines"]], audience="everyone")
+    version = call(elder, "review/sheet", id=pattern_id)["version"]
+    assert version["tally"]["for_public"] == 144
+    call(elder, "patterns/delete", seen=version)
+
+
 def check_rename(coordinator, elder):
     """Merges every topic into one, approves it all again, and renames that."""
     for topic in call(elder, "patterns/topics"):
@@ -161,6 +185,7 @@ def check():
     assert len(call(elder, "rejections/list")) == 144
     assert len(timed(elder, "rejections/texts")) == 144
     check_pairs(elder)
+    check_corrections(elder)
 
     # The rules look at each approval that goes, unless it's an elder who deletes its pattern.
     deleted = add_approved(elder, wording(PATTERNS + 1, 160, 60), "everyone")
