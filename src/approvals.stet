@@ -3,17 +3,21 @@
 import calls { Seen }
 import server/backend { Tx }
 import server/private_rows { Private }
-import ../share/sentences { Sentence, sentence_for }
+import ../share/sentences { Sentence, is_made, picks_of, sentence_for }
 import ../share/standing { Audience }
-import ./access { Insider, approval_at, is_elder, is_open_to_all, makes }
+import ./access { Insider, approval_at, is_elder, is_open_to_all, makes, pattern_at }
 import ./effects {
-  approves_just, approves_only_ticked, are_texts_approved, ends_just, holds_follow, keeps_texts,
-  opens_only, sets_just, stays_in_class,
+  approves_beside_kept, approves_just, approves_only_made, approves_only_ticked, are_texts_approved,
+  ends_just, holds_follow, is_approval_of, is_approved_now, is_of_ticked_pair, is_saved,
+  keeps_marks, keeps_texts, opens_only, sets_beside_kept, sets_just, stays_in_class,
 }
 import ./ids { ApprovalKey }
 import ./keeps
 import ./lineage
-import ./review { Entry, Mark, Sheet, Version, holders_at, is_current, is_current_entry }
+import ./review {
+  Entry, Mark, Sheet, Version, holders_at, is_current, is_current_entry, is_marked_correction,
+  is_marked_kept,
+}
 import ./state { Approval, Holder, State }
 
 const changed = "This has changed since you saw it. Please look again before you decide."
@@ -27,57 +31,268 @@ export mutation approve_pattern(
   audience: Audience,
 ) {
   spec chosen = sentences_to_approve(seen.value, audience)
+  spec staying = kept_to_approve(seen.value, audience)
   claim succeeds == (is_elder(tx.role) and is_current(old db, seen.value))
   claim if succeeds {
-    approves_just(old db, db, tx, seen.value.id, chosen, audience)
+    approves_beside_kept(old db, db, tx, seen.value.id, chosen, audience, staying)
   }
 
   claim if succeeds { opens_only(old db, db, tx, seen.value.id, chosen) }
+  claim if succeeds { approves_only_made(old db, db) }
   claim if succeeds { approves_only_ticked(old db, db, seen.value.wording) }
 
-  // It sets or ends this pattern's own hold on each of those texts, and leaves every other hold.
+  // It sets or ends this pattern's own hold on each of those texts, and ends no other hold.
   claim if succeeds {
-    sets_just(old db, db, Holder.pattern(seen.value.id), texts_of(chosen), audience is :classroom)
+    sets_beside_kept(
+      old db,
+      db,
+      seen.value.id,
+      texts_of(chosen),
+      audience is :classroom,
+      keeps.texts_to_hold(old db, texts_of(staying)),
+    )
   }
 
-  // A sentence that was in class only goes public if this pattern's own hold was all that kept it.
+  claim if succeeds { opens_only_its_own(old db, db, seen.value.id) }
+
+  // Visitors get no sentence that she kept for class by itself, and no correction of a rejected
+  // one.
   claim if succeeds {
     every key: ApprovalKey {
-      if is_open_to_all(db, key) and not is_open_to_all(old db, key) {
-        (every holder: Holder {
-          holder == :pattern(seen.value.id) or not holders_at(old db, key.0).has(holder)
-        }) and ((old db).holds.has(key.0) or not (old db).approvals.has(key))
+      if is_open_to_all(db, key)
+          and not is_open_to_all(old db, key)
+          and approval_at(db, key) is some(approval) {
+        not is_marked_kept(old db, seen.value.id, seen.value.wording, approval.sentence)
+          and not is_marked_correction(old db, seen.value.id, seen.value.wording, approval.sentence)
       }
     }
   }
 
-  claim if succeeds { holds_follow(old db, db, tx) }
-  claim identical(db.rejections, old db.rejections)
+  // Nor do learners get such a correction.
   claim if succeeds {
-    every sentence in chosen { makes(db, seen.value.id, sentence) }
+    every key: ApprovalKey {
+      if not (old db).approvals.has(key) and approval_at(db, key) is some(approval) {
+        not is_marked_correction(old db, seen.value.id, seen.value.wording, approval.sentence)
+      }
+    }
+  }
+
+  claim if succeeds { holds_follow(old db, db, tx, staying) }
+  claim identical(db.rejections, old db.rejections) and keeps_marks(old db, db)
+  claim if succeeds {
+    (every sentence in chosen { makes(db, seen.value.id, sentence) })
+      and every sentence in staying { makes(db, seen.value.id, sentence) }
   }
 
   access.permit(tx.role, :decide)
   insider = access.insider(tx.role)
-  sheet = review.sheet_of(db, insider, seen.value.id)
-  seen.check_unchanged(sheet.version, message: changed)
+  version = review.sheet_of(db, insider, seen.value.id).version
+  seen.check_unchanged(version, message: changed)
 
-  sentences = sentences_to_approve(sheet.version, audience)
-  prove if audience is :everyone {
+  sentences = sentences_to_approve(seen.value, audience)
+  kept = kept_to_approve(seen.value, audience)
+  proof follow_from_marks(db, seen.value, audience, sentences, kept)
+  save_with_pattern(edit db, tx, insider, seen.value.id, sentences, audience, kept)
+  db.hand_backs.remove(seen.value.id)
+}
+
+// What the marks on her screen say of the saved rows.
+proof fn follow_from_marks(
+  db: State,
+  version: Version,
+  audience: Audience,
+  sentences: [Sentence],
+  kept: [Sentence],
+) {
+  require is_current(db, version)
+  require sentences == sentences_to_approve(version, audience),
+    kept == kept_to_approve(version, audience)
+  claim every sentence in sentences { may_be_approved(db, version, sentence) }
+  claim every sentence in kept {
+    may_be_approved(db, version, sentence)
+      and keeps.is_kept(db, version.id, version.wording, sentence)
+  }
+
+  claim if audience is :everyone {
     every sentence in sentences {
-      key = ids.approval_key(sheet.version.id, sentence)
-      is_open_to_all(db, key) or db.holds.has(key.0) or not db.approvals.has(key)
+      not is_marked_kept(db, version.id, version.wording, sentence)
     }
   }
 
-  kept = kept_to_approve(sheet.version, audience)
-  texts_to_hold = keeps.texts_to_hold(db, kept)
+  claim if audience is :everyone {
+    every sentence in sentences {
+      if ids.approval_key(version.id, sentence) returns key { is_held_if_in_class(db, key) }
+    }
+  }
+
+  prove every mark in version.marks {
+    picks_of(version.wording).has(mark.pick) and is_made(version.wording, mark.pick)
+  }
+}
+
+spec fn may_be_approved(db: State, version: Version, sentence: Sentence) -> Bool {
+  makes(db, version.id, sentence)
+    and is_of_ticked_pair(version.wording, sentence)
+    and not db.rejections.has(ids.text_id(sentence))
+    and not is_marked_correction(db, version.id, version.wording, sentence)
+}
+
+spec fn is_held_if_in_class(db: State, key: ApprovalKey) -> Bool {
+  is_open_to_all(db, key) or db.holds.has(key.0) or not db.approvals.has(key)
+}
+
+// A sentence that was in class only goes public if this pattern's own hold was all that kept it.
+spec fn opens_only_its_own(before: State, after: State, pattern_id: Text) -> Bool {
+  every key: ApprovalKey {
+    if is_open_to_all(after, key) and not is_open_to_all(before, key) {
+      (every holder: Holder {
+        holder == :pattern(pattern_id) or not holders_at(before, key.0).has(holder)
+      }) and (before.holds.has(key.0) or not before.approvals.has(key))
+    }
+  }
+}
+
+// Approves these sentences as their pattern's, and the kept ones for class.
+fn save_with_pattern(
+  edit db: State,
+  tx: Tx,
+  insider: Insider,
+  pattern_id: Text,
+  sentences: [Sentence],
+  audience: Audience,
+  kept: [Sentence],
+) {
+  proved require if audience is :everyone {
+    every sentence in sentences {
+      if ids.approval_key(pattern_id, sentence) returns key { is_held_if_in_class(db, key) }
+    }
+  }
+
+  claim if (every sentence in sentences { not db.rejections.has(ids.text_id(sentence)) })
+      and every sentence in kept { not db.rejections.has(ids.text_id(sentence)) } {
+    succeeds
+  }
+
+  claim if succeeds {
+    approves_beside_kept(old db, db, tx, pattern_id, sentences, audience, kept)
+  }
+
+  claim if succeeds { opens_only(old db, db, tx, pattern_id, sentences) }
+  claim if succeeds { holds_follow(old db, db, tx, kept) }
+  claim if succeeds {
+    sets_beside_kept(
+      old db,
+      db,
+      pattern_id,
+      texts_of(sentences),
+      audience is :classroom,
+      keeps.texts_to_hold(old db, texts_of(kept)),
+    )
+  }
+
+  claim if succeeds { opens_only_its_own(old db, db, pattern_id) }
+
+  claim if succeeds and audience is :classroom {
+    every key: ApprovalKey {
+      if is_open_to_all(db, key) { is_open_to_all(old db, key) }
+    }
+  }
+
+  claim if succeeds {
+    every key: ApprovalKey {
+      if approval_at(db, key) is some(approval) {
+        approval_at(old db, key)?.sentence == approval.sentence
+          or (key.1 == pattern_id
+            and (sentences.has(approval.sentence) or kept.has(approval.sentence)))
+      }
+    }
+  }
+
+  (text_ids, kept_ids) = (texts_of(sentences), texts_of(kept))
+  texts_to_hold = keeps.texts_to_hold(db, kept_ids)
+  save_beside_kept(edit db, tx, insider, pattern_id, sentences, audience, kept)
+  hold_beside_kept(edit db, pattern_id, text_ids, audience is :classroom, texts_to_hold)
+  prove every key: ApprovalKey {
+    if is_open_to_all(db, key) and not is_open_to_all(old db, key) {
+      is_approval_of(db, key, pattern_id, sentences) and audience is :everyone
+    }
+  }
+
+  prove every text_id in text_ids { is_approved_now(db, tx, text_id, audience) }
+  prove every text_id in kept_ids {
+    db.holds.has(text_id) or (old db).approvals.count_in(:under(text_id)) > 0
+  }
+
+  prove if audience is :classroom {
+    every text_id in text_ids { db.holds.has(text_id) }
+  }
+
+  prove every text_id: Text {
+    if (old db).holds.has(text_id) and not db.holds.has(text_id) {
+      text_ids.has(text_id) and audience is :everyone
+    }
+  }
+}
+
+// The approvals' half of that. The holds' half is below.
+fn save_beside_kept(
+  edit db: State,
+  tx: Tx,
+  insider: Insider,
+  pattern_id: Text,
+  sentences: [Sentence],
+  audience: Audience,
+  kept: [Sentence],
+) {
+  claim if (every text_id in texts_of(sentences) { not db.rejections.has(text_id) })
+      and every text_id in texts_of(kept) { not db.rejections.has(text_id) } {
+    succeeds
+  }
+
+  claim if succeeds {
+    approves_beside_kept(old db, db, tx, pattern_id, sentences, audience, kept)
+  }
+
+  claim if succeeds {
+    every text_id in texts_of(sentences) { is_approved_now(db, tx, text_id, audience) }
+  }
+
+  claim if succeeds {
+    every key: ApprovalKey {
+      has_text = texts_of(sentences).has(key.0)
+      was_held_back =
+        has_text and db.holds.has(key.0) and approval_at(old db, key)?.audience == some(:everyone)
+      (is_approval_of(db, key, pattern_id, sentences)
+          and is_saved(db, tx, key, audience)
+          and has_text)
+        or (is_approval_of(db, key, pattern_id, kept)
+          and is_saved(db, tx, key, :classroom)
+          and texts_of(kept).has(key.0))
+        or stays_in_class(old db, db, key)
+        or (identical(db.approvals.row(key), (old db).approvals.row(key)) and not was_held_back)
+    }
+  }
+
+  claim if succeeds {
+    every sentence in sentences { ids.approval_key(pattern_id, sentence) returns _ }
+  }
+
   keep_held_in_class(edit db, insider, texts_of(sentences))
-  text_ids = save_approvals(edit db, tx, sheet.version.id, sentences, audience)
-  set_holds(edit db, Holder.pattern(sheet.version.id), text_ids, is_held: audience is :classroom)
-  _ = save_approvals(edit db, tx, sheet.version.id, kept, :classroom)
-  set_holds(edit db, :by_itself, texts_to_hold)
-  db.hand_backs.remove(sheet.version.id)
+  _ = save_approvals(edit db, tx, pattern_id, kept, :classroom)
+  _ = save_approvals(edit db, tx, pattern_id, sentences, audience)
+}
+
+fn hold_beside_kept(
+  edit db: State,
+  pattern_id: Text,
+  text_ids: [Text],
+  is_held: Bool,
+  kept: [Text],
+) {
+  claim sets_beside_kept(old db, db, pattern_id, text_ids, is_held, kept)
+
+  set_holds(edit db, Holder.pattern(pattern_id), text_ids, is_held)
+  set_holds(edit db, :by_itself, kept)
 }
 
 // She has read these very sentences, so opening one to everyone ends every hold on its text.
@@ -101,13 +316,23 @@ export mutation approve(
 
   claim if succeeds { approves_just(old db, db, tx, pattern_id, chosen, audience) }
   claim if succeeds { opens_only(old db, db, tx, pattern_id, chosen) }
+  claim if succeeds { approves_only_made(old db, db) }
 
   claim if succeeds and audience is :classroom {
     sets_just(old db, db, :by_itself, texts_of(chosen), true)
   }
 
   claim if succeeds and audience is :everyone { ends_just(old db, db, texts_of(chosen)) }
-  claim if succeeds { holds_follow(old db, db, tx) }
+  claim if succeeds { holds_follow(old db, db, tx, []) }
+  claim if succeeds {
+    keeps.are_set(old db, db, pattern_id, chosen, audience is :classroom)
+  }
+
+  claim if succeeds {
+    pattern_at(old db, pattern_id) is some(pattern)
+      and lineage.forgets_just(old db, db, pattern_id, pattern.wording, chosen)
+  }
+
   claim identical(db.rejections, old db.rejections)
 
   access.permit(tx.role, :decide)
@@ -121,7 +346,7 @@ export mutation approve(
     :everyone => end_holds(edit db, text_ids)
   }
 
-  keeps.set(edit db, pattern_id, sentences, is_kept: audience is :classroom)
+  keeps.set(edit db, pattern_id, sentences, are_kept: audience is :classroom)
   lineage.forget(edit db, pattern_id, sheet.wording, sentences)
 }
 
@@ -143,7 +368,7 @@ export mutation withdraw(edit db: State, edit tx: Tx, pattern_id: Text, seen: Se
     }
   }
 
-  claim keeps_texts(old db, db)
+  claim keeps_texts(old db, db) and keeps_marks(old db, db)
 
   access.permit(tx.role, :decide)
   sheet = review.sheet_of(db, access.insider(tx.role), pattern_id)
@@ -179,6 +404,14 @@ fn sentences_to_approve(version: Version, audience: Audience) -> List<Sentence> 
 
 // Those that go back to the class while the rest are opened, since she kept them by themselves.
 fn kept_to_approve(version: Version, audience: Audience) -> List<Sentence> {
+  claim every sentence: Sentence {
+    result.has(sentence) == any mark in version.marks {
+      (audience, mark.standing, mark.is_kept, mark.is_correction)
+          == (:everyone, :waiting, true, false)
+        and sentence == sentence_for(version.wording, mark.pick)
+    }
+  }
+
   kept = version.marks.filter(mark => {
     audience is :everyone and mark.standing is :waiting and mark.is_kept and not mark.is_correction
   })
@@ -269,12 +502,29 @@ fn save_approvals(
     approves_just(old db, db, tx, pattern_id, sentences, audience)
   }
 
+  claim if succeeds {
+    every key: ApprovalKey {
+      identical(db.approvals.row(key), (old db).approvals.row(key))
+        or (is_approval_of(db, key, pattern_id, sentences) and is_saved(db, tx, key, audience))
+    }
+  }
+
+  claim if succeeds {
+    every sentence in sentences { ids.approval_key(pattern_id, sentence) returns _ }
+  }
+
   claim if succeeds { result == texts_of(sentences) }
   claim if succeeds { are_texts_approved(old db, db, tx, result, audience) }
 
   var text_ids = List<Text>()
   for done, sentence in sentences {
     invariant approves_just(old db, db, tx, pattern_id, sentences[..done], audience)
+    invariant every key: ApprovalKey {
+      identical(db.approvals.row(key), (old db).approvals.row(key))
+        or (is_approval_of(db, key, pattern_id, sentences) and is_saved(db, tx, key, audience))
+    }
+
+    invariant every earlier in sentences[..done] { ids.approval_key(pattern_id, earlier) returns _ }
     invariant are_texts_approved(old db, db, tx, text_ids, audience)
 
     key = ids.approval_key(pattern_id, sentence)

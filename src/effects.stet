@@ -4,7 +4,7 @@ import ../share/problems { problems_of }
 import ../share/sentences { Pick, Sentence, is_made, sentence_for, sentences_of }
 import ../share/standing { Audience }
 import ../share/wording { Wording }
-import ./access { approval_at, is_open_to_all, pattern_at }
+import ./access { approval_at, is_open_to_all, makes, pattern_at }
 import ./ids { ApprovalKey }
 import ./review { holders_at }
 import ./state { Approval, Holder, State }
@@ -19,21 +19,76 @@ pub spec fn approves_just(
   sentences: [Sentence],
   audience: Audience,
 ) -> Bool {
-  are_all_saved = every sentence in sentences {
-    key = ids.approval_key(pattern_id, sentence)
-    approval_at(after, key) is some(approval)
-      and (approval.audience, approval.given_at) == (audience, tx.now)
-      and after.approvals.row(key)?.owner == tx.user_id
-  }
-
-  are_all_saved and every key: ApprovalKey {
+  are_all_saved(after, tx, pattern_id, sentences, audience) and every key: ApprovalKey {
     identical(after.approvals.row(key), before.approvals.row(key))
       or stays_in_class(before, after, key)
-      or (approval_at(after, key) is some(approval)
-        and sentences.has(approval.sentence)
-        and key.1 == pattern_id
-        and key == ids.approval_key(pattern_id, approval.sentence)
-        and not after.rejections.has(key.0))
+      or is_approval_of(after, key, pattern_id, sentences)
+  }
+}
+
+// The same, and each of the kept sentences has her approval for class.
+pub spec fn approves_beside_kept(
+  before: State,
+  after: State,
+  tx: Tx,
+  pattern_id: Str,
+  chosen: [Sentence],
+  audience: Audience,
+  kept: [Sentence],
+) -> Bool {
+  are_kept_saved = every sentence in kept {
+    key = ids.approval_key(pattern_id, sentence)
+    is_saved(after, tx, key, :classroom) or is_approval_of(after, key, pattern_id, chosen)
+  }
+
+  are_all_saved(after, tx, pattern_id, chosen, audience)
+    and are_kept_saved
+    and every key: ApprovalKey {
+      identical(after.approvals.row(key), before.approvals.row(key))
+        or stays_in_class(before, after, key)
+        or is_approval_of(after, key, pattern_id, chosen)
+        or is_approval_of(after, key, pattern_id, kept)
+    }
+}
+
+spec fn are_all_saved(
+  db: State,
+  tx: Tx,
+  pattern_id: Str,
+  sentences: [Sentence],
+  audience: Audience,
+) -> Bool {
+  every sentence in sentences {
+    is_saved(db, tx, ids.approval_key(pattern_id, sentence), audience)
+  }
+}
+
+pub spec fn is_saved(db: State, tx: Tx, key: ApprovalKey, audience: Audience) -> Bool {
+  approval_at(db, key) is some(approval)
+    and (approval.audience, approval.given_at) == (audience, tx.now)
+    and db.approvals.row(key)?.owner == tx.user_id
+}
+
+pub spec fn is_approval_of(
+  db: State,
+  key: ApprovalKey,
+  pattern_id: Str,
+  sentences: [Sentence],
+) -> Bool {
+  approval_at(db, key) is some(approval)
+    and sentences.has(approval.sentence)
+    and key.1 == pattern_id
+    and key == ids.approval_key(pattern_id, approval.sentence)
+    and not db.rejections.has(key.0)
+}
+
+// Each approval that's new is of a sentence that its pattern makes.
+pub spec fn approves_only_made(before: State, after: State) -> Bool {
+  every key: ApprovalKey {
+    if approval_at(after, key) is some(approval) {
+      approval_at(before, key)?.sentence == approval.sentence
+        or makes(after, key.1, approval.sentence)
+    }
   }
 }
 
@@ -109,6 +164,32 @@ pub spec fn sets_just(
   }
 }
 
+// The same for this pattern's own hold, while each of the `kept` texts is now held by itself too.
+pub spec fn sets_beside_kept(
+  before: State,
+  after: State,
+  pattern_id: Str,
+  text_ids: [Text],
+  is_held: Bool,
+  kept: [Text],
+) -> Bool {
+  every text_id: Text {
+    if text_ids.has(text_id) or kept.has(text_id) {
+      holders = holders_at(after, text_id)
+      after.holds.has(text_id) == (holders.size > 0) and every holder: Holder {
+        holders.has(holder)
+          == if holder == :pattern(pattern_id) and text_ids.has(text_id) {
+            is_held
+          } else {
+            holders_at(before, text_id).has(holder) or (holder is :by_itself and kept.has(text_id))
+          }
+      }
+    } else {
+      identical(after.holds.row(text_id), before.holds.row(text_id))
+    }
+  }
+}
+
 // Nothing keeps these texts for class any more, and no other hold has changed.
 pub spec fn ends_just(before: State, after: State, text_ids: [Text]) -> Bool {
   every text_id: Text {
@@ -119,14 +200,17 @@ pub spec fn ends_just(before: State, after: State, text_ids: [Text]) -> Bool {
   }
 }
 
-// A text that's approved for class is held, and a hold only ends if its text is approved for
-// everyone.
-pub spec fn holds_follow(before: State, after: State, tx: Tx) -> Bool {
+// A text that's approved for class is held, unless that's as one of the `kept` sentences and it had
+// another approval. A hold only ends if its text is approved for everyone.
+pub spec fn holds_follow(before: State, after: State, tx: Tx, kept: [Sentence]) -> Bool {
   are_held = every key: ApprovalKey {
     identical(after.approvals.row(key), before.approvals.row(key))
       or approval_at(after, key)?.audience == some(:everyone)
       or after.holds.has(key.0)
       or stays_in_class(before, after, key)
+      or (approval_at(after, key) is some(approval)
+        and kept.has(approval.sentence)
+        and before.approvals.count_in(:under(key.0)) > 0)
   }
 
   are_held and every text_id: Text {
@@ -206,4 +290,9 @@ pub spec fn keeps_texts(before: State, after: State) -> Bool {
   identical(after.rejections, before.rejections)
     and identical(after.holds, before.holds)
     and identical(after.keeps, before.keeps)
+}
+
+// No sentence has been kept or opened by itself, and no pattern remembers more or less.
+pub spec fn keeps_marks(before: State, after: State) -> Bool {
+  identical(after.keeps, before.keeps) and identical(after.earlier, before.earlier)
 }

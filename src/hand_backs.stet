@@ -5,7 +5,7 @@ import server/backend { Tx }
 import server/private_rows { Private }
 import ./access { Insider, hand_back_at, is_elder }
 import ./account
-import ./effects { keeps_texts }
+import ./effects { keeps_marks, keeps_texts }
 import ./review { Version, is_current }
 import ./state { HandBack, Remark, State }
 
@@ -38,6 +38,7 @@ export mutation hand_back(edit db: State, edit tx: Tx, seen: Seen<Version>, note
   }
 
   claim identical(db.approvals, old db.approvals) and keeps_texts(old db, db)
+  claim keeps_marks(old db, db)
 
   access.permit(tx.role, :decide)
   version = review.sheet_of(db, access.insider(tx.role), seen.value.id).version

@@ -97,6 +97,12 @@ export mutation update(edit db: State, edit tx: Tx, id: Text, change: Edit<Wordi
     }
   }
 
+  claim if succeeds {
+    pattern_at(old db, id) is some(saved)
+      and (result == saved.wording or lineage.remembers(old db, db, id, saved.wording, result))
+  }
+
+  claim db.earlier.differs_only_at(old db.earlier, id)
   claim if succeeds and result == pattern_at(old db, id)?.wording { identical(db, old db) }
   claim keeps_texts(old db, db)
 
@@ -121,6 +127,7 @@ export mutation delete(edit db: State, edit tx: Tx, seen: Seen<Version>) {
   }
 
   claim if succeeds { keeps_just(old db, db, deleted, []) }
+  claim db.earlier.differs_only_at(old db.earlier, deleted)
   claim keeps_texts(old db, db)
 
   (id, insider) = (seen.value.id, access.insider(tx.role))

@@ -8,6 +8,7 @@ import ../share/syllabary
 import ../share/wording { Spelling, max_words }
 import ./access { is_elder, rejection_at }
 import ./account
+import ./effects { keeps_marks }
 import ./ids { ApprovalKey }
 import ./state { Rejection, State }
 
@@ -65,7 +66,7 @@ export mutation reject(edit db: State, edit tx: Tx, sentences: Batch, reason: Re
       or (not db.approvals.has(key) and db.rejections.has(key.0))
   }
 
-  claim identical(db.holds, old db.holds)
+  claim identical(db.holds, old db.holds) and keeps_marks(old db, db)
 
   access.permit(tx.role, :decide)
   stamp = tx.new_id()
@@ -96,6 +97,7 @@ export mutation take_back(edit db: State, edit tx: Tx, seen: Seen<List<Reference
   }
 
   claim identical(db.approvals, old db.approvals) and identical(db.holds, old db.holds)
+  claim keeps_marks(old db, db)
 
   access.permit(tx.role, :decide)
   insider = access.insider(tx.role)

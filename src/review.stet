@@ -96,9 +96,7 @@ pub fn sheet_of(db: State, insider: Insider, id: Str) -> Sheet {
   }
 
   (author_id, pattern) = insider.pattern(db, id)
-  past = past_of(db, id, pattern.wording)
-  lines =
-    picks_of(pattern.wording).map(pick => line_for(db, insider, id, pattern.wording, past, pick))
+  lines = lines_of(db, insider, id, pattern.wording)
   marks = lines.map(mark_of)
   tally = Tally.of(marks.map(mark => mark.standing))
   note = hand_backs.note_on(db, insider, id, pattern.revision)
@@ -131,7 +129,9 @@ pub spec fn is_current(db: State, version: Version) -> Bool {
       sentence = sentence_for(version.wording, mark.pick)
       mark.standing == standing_in(db, version.id, sentence)
         and mark.is_held == db.holds.has(ids.text_id(sentence))
-        and mark.is_held_apart == is_kept_apart(db, version.id, sentence)
+        and mark.is_kept == is_marked_kept(db, version.id, version.wording, sentence)
+        and mark.is_correction == is_marked_correction(db, version.id, version.wording, sentence)
+        and mark.is_held_apart == is_kept_apart(db, version.id, version.wording, sentence)
     }
 }
 
@@ -140,6 +140,24 @@ pub spec fn is_current_entry(db: State, pattern_id: Str, entry: Entry) -> Bool {
   makes(db, pattern_id, entry.sentence)
     and entry.standing == standing_in(db, pattern_id, entry.sentence)
     and entry.is_held == db.holds.has(ids.text_id(entry.sentence))
+    and pattern_at(db, pattern_id) is some(pattern)
+    and entry.is_kept == is_marked_kept(db, pattern_id, pattern.wording, entry.sentence)
+    and entry.is_correction == is_marked_correction(db, pattern_id, pattern.wording, entry.sentence)
+}
+
+// One that's public or rejected has no mark, since approving its pattern can't take it further.
+pub spec fn is_marked_kept(db: State, id: Str, wording: Wording, sentence: Sentence) -> Bool {
+  opaque
+
+  standing_in(db, id, sentence) is :waiting | :for_class
+    and keeps.is_kept(db, id, wording, sentence)
+}
+
+pub spec fn is_marked_correction(db: State, id: Str, wording: Wording, sentence: Sentence) -> Bool {
+  opaque
+
+  standing_in(db, id, sentence) is :waiting | :for_class
+    and lineage.is_correction(db, id, wording, sentence)
 }
 
 // Where learners and visitors find the sentence.
@@ -151,10 +169,31 @@ pub spec fn standing_in(db: State, pattern_id: Str, sentence: Sentence) -> Stand
 }
 
 // Something other than this pattern's own hold keeps the sentence in class.
-pub spec fn is_kept_apart(db: State, pattern_id: Str, sentence: Sentence) -> Bool {
+pub spec fn is_kept_apart(
+  db: State,
+  pattern_id: Str,
+  wording: Wording,
+  sentence: Sentence,
+) -> Bool {
   text_id = ids.text_id(sentence)
   (any holder in holders_at(db, text_id) { holder != :pattern(pattern_id) })
-    or (standing_in(db, pattern_id, sentence) is :for_class and not db.holds.has(text_id))
+    or (standing_in(db, pattern_id, sentence) is :for_class
+      and (not db.holds.has(text_id) or lineage.is_correction(db, pattern_id, wording, sentence)))
+    or is_marked_kept(db, pattern_id, wording, sentence)
+    or is_about_to_be_held(db, pattern_id, wording, text_id)
+}
+
+// Opening the pattern would put a kept sentence with this text back in class, and hold the text.
+spec fn is_about_to_be_held(db: State, id: Str, wording: Wording, text_id: Text) -> Bool {
+  opaque
+
+  db.approvals.count_in(:under(text_id)) == 0
+    and not db.rejections.has(text_id)
+    and any sentence: Sentence {
+      keeps.is_kept(db, id, wording, sentence)
+        and not lineage.is_correction(db, id, wording, sentence)
+        and ids.text_id(sentence) == text_id
+    }
 }
 
 pub spec fn holders_at(db: State, text_id: Str) -> List<Holder> { db.holds.row(text_id) else [] }
@@ -174,9 +213,46 @@ pub fn mark_of(line: Line) -> Mark {
 data Past { kept: List<Sentence>, corrections: List<Sentence>, texts_to_hold: List<Text> }
 
 fn past_of(db: State, id: Str, wording: Wording) -> Past {
+  claim is_past_of(db, id, wording, result)
+
   (kept, corrections) = (keeps.kept_in(db, id, wording), lineage.corrections_in(db, id, wording))
   left = kept.filter(it => not corrections.has(it) and not db.rejections.has(ids.text_id(it)))
-  Past { texts_to_hold: keeps.texts_to_hold(db, left), kept, corrections }
+  Past { texts_to_hold: keeps.texts_to_hold(db, left.map(ids.text_id)), kept, corrections }
+}
+
+spec fn is_past_of(db: State, id: Str, wording: Wording, past: Past) -> Bool {
+  opaque
+
+  (every sentence: Sentence {
+    past.kept.has(sentence) == keeps.is_kept(db, id, wording, sentence)
+      and past.corrections.has(sentence) == lineage.is_correction(db, id, wording, sentence)
+  })
+    and every text_id: Text {
+      past.texts_to_hold.has(text_id) == is_about_to_be_held(db, id, wording, text_id)
+    }
+}
+
+fn lines_of(db: State, insider: Insider, id: Str, wording: Wording) -> List<Line> {
+  claim result.map(line => line.pick) == picks_of(wording)
+  claim result.map(line => line.entry.sentence) == sentences_of(wording)
+  claim every line in result { sentences_of(wording).has(line.entry.sentence) }
+  claim every line in result { is_line_of(db, id, wording, line) }
+
+  past = past_of(db, id, wording)
+  (picks, sentences) = (picks_of(wording), sentences_of(wording))
+  List.filled_by(picks.size, i => line_for(db, insider, id, wording, past, picks[i], sentences[i]))
+}
+
+spec fn is_line_of(db: State, id: Str, wording: Wording, line: Line) -> Bool {
+  opaque
+
+  sentence = line.entry.sentence
+  sentence == sentence_for(wording, line.pick)
+    and line.entry.standing == standing_in(db, id, sentence)
+    and line.entry.is_held == db.holds.has(ids.text_id(sentence))
+    and line.entry.is_kept == is_marked_kept(db, id, wording, sentence)
+    and line.entry.is_correction == is_marked_correction(db, id, wording, sentence)
+    and line.is_held_apart == is_kept_apart(db, id, wording, sentence)
 }
 
 fn line_for(
@@ -186,13 +262,13 @@ fn line_for(
   wording: Wording,
   past: Past,
   pick: Pick,
+  sentence: Sentence,
 ) -> Line {
-  claim result.pick == pick and result.entry.sentence == sentence_for(wording, pick)
-  claim result.entry.standing == standing_in(db, id, result.entry.sentence)
-  claim result.entry.is_held == db.holds.has(ids.text_id(result.entry.sentence))
-  claim result.is_held_apart == is_kept_apart(db, id, result.entry.sentence)
+  proved require sentence == sentence_for(wording, pick)
+  proved require is_past_of(db, id, wording, past)
+  claim result.pick == pick and result.entry.sentence == sentence
+  claim is_line_of(db, id, wording, result)
 
-  sentence = sentence_for(wording, pick)
   key = ids.approval_key(id, sentence)
   text_id = key.0
   approval = db.approvals.get(key)

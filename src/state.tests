@@ -44,7 +44,7 @@ fn is_allowed(user_id: Str, role: Role, make_edit: fn(edit State)) -> Bool {
   before.patterns.insert("1", pattern_by("ann"))
   approve(edit before, "edna", sees_dog, :classroom)
   before.holds.insert(ids.text_id(sees_dog), [:by_itself])
-  keeps.set(edit before, "1", [sees_dog], is_kept: true)
+  keeps.set(edit before, "1", [sees_dog], are_kept: true)
   reject(edit before, "edna", sees_bear)
   var after = copy before, tx = saved_state.fake_tx(user_id, Moment.epoch(), role.rank())
   make_edit(edit after)
@@ -101,7 +101,7 @@ test "only an elder keeps a text for class, or lets it out" {
 
 test "only an elder opens a sentence that's kept" {
   role = each(Role.apprentice, Role.elder, Role.coordinator)
-  expect is_allowed("ann", role, db => keeps.set(edit db, "1", [sees_dog], is_kept: false))
+  expect is_allowed("ann", role, db => keeps.set(edit db, "1", [sees_dog], are_kept: false))
     == (role is :elder)
 }
 

@@ -7,7 +7,7 @@ import ../share/problems { problems_of, topic_problem }
 import ../share/sentences { sentences_of }
 import ../share/wording { Wording }
 import ./access { Insider, pattern_at }
-import ./effects { keeps_only_under, keeps_texts, renames_just }
+import ./effects { keeps_marks, keeps_only_under, keeps_texts, renames_just }
 import ./patterns
 import ./state { Pattern, State }
 import ./roles
@@ -31,6 +31,7 @@ export mutation rename(edit db: State, edit tx: Tx, seen: Seen<Plan>) {
   claim if succeeds { renames_just(old db, db, told.moving, told.to, tx.now) }
   claim if succeeds { keeps_only_under(old db, db, told.moving, told.to) }
   claim identical(db.hand_backs, old db.hand_backs) and keeps_texts(old db, db)
+  claim keeps_marks(old db, db)
 
   // No pattern is left behind under the old name.
   claim if succeeds and told.to != told.from {

@@ -18,7 +18,7 @@ fn add_keeps(edit db: State) {
   for id in db.patterns.keys_in(:all) {
     all_ticked = Wording { ..insider.pattern(db, id).1.wording, pairs: none }
     kept = sentences_of(all_ticked).filter(sentence => may_be_kept(db, insider, id, sentence))
-    keeps.set(edit db, id, kept, is_kept: true)
+    keeps.set(edit db, id, kept, are_kept: true)
   }
 
   db.has_keeps = true
