@@ -1,5 +1,8 @@
 # Notes
 
+## Open questions
+1. **Should other invisible characters be refused too?** The ticket names three kinds, and says that an emoji is accepted. So outside syllabary, a soft hyphen or a stray joiner still gets in, and could make a look-alike topic.
+
 ## Rules that must always hold
 
 ### Who may see and do what
@@ -83,7 +86,7 @@
 - Once a text has been opened in one place, its class sentences elsewhere stay in class even if their whole pattern is approved for the public. She opens them in the sample, or by ticking them. Unless she kept it by itself, one that's then undone or edited waits like any new sentence, and one that's approved for class again with its pattern is opened with it.
 - A sentence that she kept for class by itself, singly or by ticking, stays kept until she opens that very sentence in that pattern. It outlasts renames, edits, undos, and a rejection that's taken back. Until she has opened its three lines somewhere, they're kept in any other pattern that makes them too.
 - If such a sentence is waiting, "Approve all for the public" approves it for class. Waiting sentences with the same text then stay in class with it, unless that text is already approved somewhere. Her question counts all that stay.
-- A decision on a whole pattern is refused if any of its sentences stands differently than on her screen, or has been kept for class or let out since, or if its note has changed. So is deleting it.
+- A decision on a whole pattern is refused if any of its sentences stands differently than on her screen, or has been kept for class or let out since, or has gained or lost a mark, or if its note has changed. So is deleting it.
 - Handing a pattern back rejects nothing. It leaves the waiting list until it's edited, and the note goes when the whole pattern is approved or handed back again.
 - Deleting a pattern takes its sentences from learners. Its rejections stay.
 

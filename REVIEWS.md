@@ -1,5 +1,7 @@
 # Reviews
 
+Since these reviews, the first one's bugs 1 and 2 and the second one's bugs 1 and 2 have been fixed. So has the first thing that each left for the owner to decide, and the owner has said that approvals don't outlast a rename. The rest are still open.
+
 ## 2027-01-09, at be43ef5
 I ran the built server, and its page in Chromium at a desktop's and a phone's size. These held up:
 - Sixteen calls, each as a visitor, a newcomer, a learner and another apprentice. A learner demoted with a page open, and a draft left behind at sign-out.
