@@ -78,6 +78,16 @@ export mutation approve_pattern(
   }
 
   claim if succeeds { holds_follow(old db, db, tx, staying) }
+  claim if succeeds {
+    every key: ApprovalKey {
+      if approval_at(db, key) is some(approval) and staying.has(approval.sentence) {
+        identical(db.approvals.row(key), (old db).approvals.row(key))
+          or stays_in_class(old db, db, key)
+          or keeps.is_kept_at(old db, key.1, approval.sentence)
+      }
+    }
+  }
+
   claim identical(db.rejections, old db.rejections) and keeps_marks(old db, db)
   claim if succeeds {
     (every sentence in chosen { makes(db, seen.value.id, sentence) })
@@ -109,8 +119,7 @@ proof fn follow_from_marks(
     kept == kept_to_approve(version, audience)
   claim every sentence in sentences { may_be_approved(db, version, sentence) }
   claim every sentence in kept {
-    may_be_approved(db, version, sentence)
-      and keeps.is_kept(db, version.id, version.wording, sentence)
+    may_be_approved(db, version, sentence) and keeps.is_kept_at(db, version.id, sentence)
   }
 
   claim if audience is :everyone {

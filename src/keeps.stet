@@ -2,6 +2,7 @@
 // she opens any sentence with that text. A keep lasts until she opens that very sentence.
 import ../share/sentences { Sentence, sentences_of }
 import ../share/wording { Wording }
+import ./access { pattern_at }
 import ./ids
 import ./lineage
 import ./state { State }
@@ -27,6 +28,13 @@ pub spec fn is_kept(db: State, pattern_id: Str, wording: Wording, sentence: Sent
     or any it in lineage.earlier_in(db, pattern_id) {
       has(db, pattern_id, it.spelling_id) and lineage.is_made_of(wording, it.words, sentence)
     }
+}
+
+// The same, as the pattern is now worded.
+pub spec fn is_kept_at(db: State, pattern_id: Str, sentence: Sentence) -> Bool {
+  opaque
+
+  pattern_at(db, pattern_id) is some(pattern) and is_kept(db, pattern_id, pattern.wording, sentence)
 }
 
 fn has(db: State, pattern_id: Str, spelling_id: Str) -> Bool {

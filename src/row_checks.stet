@@ -48,6 +48,9 @@ pub inline fn class_approvals_are_held(before: State, after: State) -> Bool {
 
 // It was kept already, and she has since approved another sentence with its text.
 fn is_kept_beside_another(db: State, key: ApprovalKey, sentence: Sentence) -> Bool {
+  claim result
+    == (db.approvals.count_in(:under(key.0)) > 0 and keeps.is_kept_at(db, key.1, sentence))
+
   row = db.patterns.get(key.1) else return false
   db.approvals.count_under(key.0) > 0
     and keeps.kept_in(db, key.1, inside(row).wording).has(sentence)
