@@ -11,12 +11,10 @@ import ./main { play }
 import ./people { invited, listed }
 import ./team { Team }
 import ./patterns
-import ./approvals
 import ./collection
 import ./ids
 import ./practice
 import ./rejections { Reference }
-import ./hand_backs
 import ./topics { rename_as }
 
 // This fails if a user can see or change what's another's, or use what's only for staff. It finds
@@ -129,11 +127,10 @@ fn set_up_users(name: Str) -> Customer {
   }
 
   team.approve_pattern(id, :classroom)
-  team.elder.send(Server.approvals.withdraw(id, team.seen(id, 1)))
+  team.undo(id, 1)
   for position in [2, 3] { team.reject(id, position, reason: "Said by {name}") }
-  team.elder.send(Server.rejections.take_back(team.rejection(id, 2)))
-  note: Text = "Noted by {name}"
-  team.elder.send(Server.hand_backs.hand_back(Seen.of(team.sheet(id).version), note))
+  team.take_back(id, 2)
+  team.hand_back(id, "Noted by {name}")
   Customer {
     people: [user],
     staff: [copy team.elder, copy admin, copy team.apprentice, copy idle_apprentice, copy learner],

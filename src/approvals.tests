@@ -5,7 +5,6 @@ import ./collection { browsed }
 import ./main { play }
 import ./people { invited }
 import ./team { Team }
-import ./rejections
 
 test "an elder approves one sentence, then the whole pattern, and then withdraws one"
     with scenarios {
@@ -19,7 +18,7 @@ test "an elder approves one sentence, then the whole pattern, and then withdraws
     team.approve_pattern(id, :classroom)
     expect team.standings(id) == [:for_class, :for_class, :for_class]
     team.approve_pattern(id, :everyone)
-    team.elder.send(Server.approvals.withdraw(id, team.seen(id, 2)))
+    team.undo(id, 2)
     expect team.standings(id) == [:for_public, :for_public, :waiting]
   })
 }
@@ -60,10 +59,7 @@ test "a sentence that she kept for class stays there when another translation is
     team = Team()
     (first, second) = (team.add(seeing()), team.add(who_sees([dog])))
     team.approve(first, 0, :classroom)
-    if each(false, true) {
-      team.elder.send(Server.approvals.withdraw(first, team.seen(first, 0)))
-    }
-
+    if each(false, true) { team.undo(first, 0) }
     team.approve_pattern(first, :everyone)
     team.approve(second, 0, :everyone)
     expect browsed(anonymous()) == ["I see a cat.", "I see the dog."]
@@ -92,7 +88,7 @@ test "a sentence that stayed in class with its pattern isn't opened along with a
     (first, second) = (team.add(seeing()), team.add(who_sees([dog])))
     for id in [copy first, copy second] { team.approve_pattern(id, :classroom) }
     team.approve_pattern(first, :everyone)
-    ola.send(Server.approvals.approve_pattern(Seen.of(team.sheet(second).version), :everyone))
+    ola.send(Server.approvals.approve_pattern(team.version(second), :everyone))
     expect browsed(anonymous()) == ["I see a cat.", "I see the dog.", "You see the dog."]
     expect team.standings(first) == [:for_class, :for_public]
     expect team.sheet(first).lines[0].decided_by == "Edna"
@@ -111,7 +107,7 @@ test "an elder whose screen is behind can't undo another's decision" with scenar
   play(() => {
     (team, (other, _)) = (Team(), invited("Ola", :elder))
     id = team.add(seeing())
-    (version, first) = (Seen.of(team.sheet(id).version), team.seen(id, 0))
+    (version, first) = (team.version(id), team.seen(id, 0))
     team.approve_pattern(id, :classroom)
     for call in [
       Server.approvals.approve_pattern(version, :everyone),
@@ -131,8 +127,8 @@ test "a whole pattern isn't approved if two sentences have swapped places since 
     (team, (other, _)) = (Team(), invited("Ola", :elder))
     id = team.add(seeing([dog, cat, bear]))
     team.reject(id, 0)
-    version = Seen.of(team.sheet(id).version)
-    team.elder.send(Server.rejections.take_back(team.rejection(id, 0)))
+    version = team.version(id)
+    team.take_back(id, 0)
     team.reject(id, 1)
     expect other.send(Server.approvals.approve_pattern(version, :everyone)) fails e
       and e.message == changed
@@ -146,7 +142,7 @@ test "a whole pattern isn't approved if a text that she saw as staying in class 
     (team, (other, _)) = (Team(), invited("Ola", :elder))
     (first, second) = (team.add(seeing()), team.add(who_sees([dog])))
     team.approve(second, 0, :classroom)
-    version = Seen.of(team.sheet(first).version)
+    version = team.version(first)
     team.approve(second, 0, :everyone)
     expect other.send(Server.approvals.approve_pattern(version, :everyone)) fails e
       and e.message == changed
@@ -159,7 +155,7 @@ test "nobody but an elder can approve or withdraw, not even a coordinator" with 
     team = Team()
     id = team.add(seeing())
     for call in [
-      Server.approvals.approve_pattern(Seen.of(team.sheet(id).version), :everyone),
+      Server.approvals.approve_pattern(team.version(id), :everyone),
       Server.approvals.approve(id, team.seen(id, 0), :everyone),
       Server.approvals.withdraw(id, team.seen(id, 0)),
     ] {

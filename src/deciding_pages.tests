@@ -5,7 +5,6 @@ import server/scenarios { anonymous, becomes_true, wait }
 import ../share/examples { bear, cat, dog, horse, i_want, seeing, some_pairs, ticking, who_sees }
 import ../share/wording { Wording }
 import ./account { signed_in }
-import ./approvals
 import ./collection { browsed }
 import ./main { play }
 import ./pattern_pages { badges_of, sample_of, tally_of }
@@ -89,11 +88,11 @@ fn pattern_with_kept_dog(team: Team, keeping: Keeping, since: Since) -> Text {
   team.update(id, seeing())
   match since {
     :nothing => {}
-    :undone => team.elder.send(Server.approvals.withdraw(id, team.seen(id, 0)))
+    :undone => team.undo(id, 0)
     :edited => team.update(id, Wording { ..seeing(), topic: "Pets" })
     :taken_back => {
       team.reject(id, 0)
-      team.elder.send(Server.rejections.take_back(team.rejection(id, 0)))
+      team.take_back(id, 0)
     }
     :opened_elsewhere => team.approve(other, 0, :everyone)
   }
@@ -293,7 +292,7 @@ test "nothing is approved if two sentences trade standings while her answer is o
     tab.click("Approve all for the public")
     tab.set_network(:late_request(2s))
     tab.click("Yes, approve")
-    team.elder.send(Server.rejections.take_back(team.rejection(id, 0)))
+    team.take_back(id, 0)
     team.reject(id, 1)
     wait(10s)
     expect badges_of(tab) == ["Waiting", "Rejected", "Waiting"] and browsed(anonymous()).is_empty()

@@ -40,7 +40,7 @@ test "only an elder hands a pattern back, with a note, and as she saw it" {
   play(() => {
     team = Team()
     id = team.add(seeing())
-    seen = Seen.of(team.sheet(id).version)
+    seen = team.version(id)
     expect team.apprentice.send(Server.hand_backs.hand_back(seen, "No")) fails e
       and e.kind is :forbidden
     expect team.elder.send(Server.hand_backs.hand_back(seen, " ")) fails e and e.field == "note"
@@ -54,7 +54,7 @@ test "an elder's note isn't replaced or cleared by another who hasn't seen it" {
   play(() => {
     (team, (ola, _)) = (Team(), invited("Ola", :elder))
     id = team.add(seeing())
-    seen = Seen.of(team.sheet(id).version)
+    seen = team.version(id)
     ola.send(Server.hand_backs.hand_back(seen, "The word for cat is wrong"))
     late = each(
       Server.approvals.approve_pattern(seen, :everyone),

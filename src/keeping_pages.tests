@@ -6,7 +6,6 @@ import ../share/examples {
 }
 import ../share/wording { Spelling, Word, Wording }
 import ./account { signed_in }
-import ./approvals
 import ./collection { browsed }
 import ./main { play }
 import ./pattern_pages { badges_of, sample_of, tally_of }
@@ -53,7 +52,7 @@ test "a sentence that she kept for class stays there until she opens that very o
         team.update(id, Wording { ..wording, frame })
         kept = "She sees the dog!"
       }
-      :undone => team.elder.send(Server.approvals.withdraw(id, team.seen(id, 1)))
+      :undone => team.undo(id, 1)
       :written_again => {
         team.delete(id)
         id = team.add(wording)
@@ -81,7 +80,7 @@ test "opening its Cherokee in another pattern, and undoing that, doesn't let a r
     (id, other) = (team.add(seeing()), team.add(who_sees([dog])))
     team.approve(id, 0, :classroom)
     team.approve(other, 0, :everyone)
-    team.elder.send(Server.approvals.withdraw(other, team.seen(other, 0)))
+    team.undo(other, 0)
     rename_as(signed_in("admin"), "Animals", "Pets")
     team.approve_pattern(id, :everyone)
     expect browsed(anonymous()) == ["I see a cat."]

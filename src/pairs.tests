@@ -37,7 +37,7 @@ test "an approval from before a pair was ticked or unticked is refused" {
   play(() => {
     team = Team()
     id = team.add(some_pairs())
-    (version, first) = (Seen.of(team.sheet(id).version), team.seen(id, 0))
+    (version, first) = (team.version(id), team.seen(id, 0))
     whole = Server.approvals.approve_pattern(version, :everyone)
     for edited in [some_pairs([(1, 2)]), some_pairs(), copy without_i_see_the_dog] {
       team.update(id, edited)

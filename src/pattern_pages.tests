@@ -6,7 +6,6 @@ import ../share/examples {
   bear, cat, dog, horse, seeing, some_pairs, ticking, twelve_by_twelve, who_sees,
 }
 import ../share/wording { Spelling, Wording }
-import ./hand_backs
 import ./main { play }
 import ./people { invited }
 import ./team { Team }
@@ -165,10 +164,7 @@ test "on a phone, the first sentence of 12 words by 12 is on the first screen, a
       team.reject(id, 2)
     }
 
-    if past is :handed_back {
-      note = "Not said. ".repeat(50)
-      team.elder.send(Server.hand_backs.hand_back(Seen.of(team.sheet(id).version), note))
-    }
+    if past is :handed_back { team.hand_back(id, "Not said. ".repeat(50)) }
 
     tab = team.elder.open_tab("/patterns")
     tab.resize(390, 800)

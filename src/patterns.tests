@@ -75,7 +75,7 @@ test "an approval is refused if the pattern was edited after she looked" with sc
   play(() => {
     team = Team()
     id = team.add(seeing())
-    (version, second) = (Seen.of(team.sheet(id).version), team.seen(id, 1))
+    (version, second) = (team.version(id), team.seen(id, 1))
     team.update(id, seeing([dog, bear]))
     for call in [
       Server.approvals.approve_pattern(version, :everyone),
@@ -106,7 +106,7 @@ test "only its author, an elder or a coordinator can edit or delete a pattern" w
     (team, (bo, _)) = (Team(), invited("Bo", :apprentice))
     id = team.add(seeing())
     editing = Server.patterns.update(id, Edit.of(seeing(), seeing([bear])))
-    deleting = Server.patterns.delete(Seen.of(team.sheet(id).version))
+    deleting = Server.patterns.delete(team.version(id))
     expect bo.send(editing) fails e and e.message.contains("someone else's pattern")
     expect bo.send(deleting) fails e and e.message.contains("someone else's pattern")
 
@@ -114,7 +114,7 @@ test "only its author, an elder or a coordinator can edit or delete a pattern" w
     expect team.sheet(id).author == "Ann"
     expect team.apprentice.send(editing) fails e and e.code == "changed_elsewhere"
     expect team.apprentice.send(deleting) fails e and e.code == "changed_elsewhere"
-    signed_in("admin").send(Server.patterns.delete(Seen.of(team.sheet(id).version)))
+    signed_in("admin").send(Server.patterns.delete(team.version(id)))
     expect team.sheet(id) fails e and e.message == "That pattern has been deleted."
   })
 }

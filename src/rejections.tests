@@ -50,10 +50,7 @@ test "a rejection that's taken back leaves its sentence waiting for a new approv
     team.approve(id, 0, :everyone)
     for position in [0, 1] { team.reject(id, position) }
     team.approve_pattern(id, :everyone)
-    for position in [0, 1] {
-      team.elder.send(Server.rejections.take_back(team.rejection(id, position)))
-    }
-
+    for position in [0, 1] { team.take_back(id, position) }
     expect team.standings(id) == [:waiting, :waiting, :for_public]
   })
 }

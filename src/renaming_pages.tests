@@ -7,7 +7,6 @@ import ../share/wording { Spelling }
 import ./account { signed_in }
 import ./collection { browsed }
 import ./editor_pages { type_word }
-import ./hand_backs
 import ./main { play }
 import ./patterns
 import ./team { Team }
@@ -98,7 +97,7 @@ test "if the topic's patterns have changed, it's refused once, whether or not th
       tab.click("Rename")
     }
 
-    lesson.bo.send(Server.patterns.delete(Seen.of(lesson.team.sheet(lesson.q).version)))
+    lesson.bo.send(Server.patterns.delete(lesson.team.version(lesson.q)))
     _ = lesson.team.add(in_topic("Anmals", seeing([cat])))
     wait(10s)
     tab.set_network(:ok)
@@ -127,7 +126,7 @@ test "a pattern that was handed back stays so, with its note, until it's edited"
   play(() => {
     lesson = Lesson()
     (team, id) = (lesson.team, lesson.p)
-    team.elder.send(Server.hand_backs.hand_back(Seen.of(team.sheet(id).version), "Check the verb"))
+    team.hand_back(id, "Check the verb")
     rename_as(signed_in("admin"), "Anmals", "Pets")
     tab = team.elder.open_tab("/patterns/{id}")
     expect tab.is_visible("Edna handed this back: Check the verb")

@@ -4,10 +4,11 @@ import server/scenarios { TestClient }
 import ../share/standing { Audience, Standing }
 import ../share/wording { Wording }
 import ./approvals
+import ./hand_backs
 import ./patterns
 import ./people { invited }
 import ./rejections { Reference, Remark }
-import ./review { Entry, Sheet }
+import ./review { Entry, Sheet, Version }
 
 pub data Team { apprentice: TestClient, elder: TestClient }
 
@@ -21,15 +22,16 @@ pub fn Team.update(self, id: Str, wording: Wording) {
   _ = @apprentice.send(Server.patterns.update(id, Edit.of(@sheet(id).wording, wording)))
 }
 
-pub fn Team.delete(self, id: Str) {
-  @apprentice.send(Server.patterns.delete(Seen.of(@sheet(id).version)))
-}
+pub fn Team.delete(self, id: Str) { @apprentice.send(Server.patterns.delete(@version(id))) }
 
 pub fn Team.sheet(self, id: Str) -> Sheet { @elder.send(Server.review.sheet(id)) }
 
 pub fn Team.standings(self, id: Str) -> List<Standing> {
   @sheet(id).lines.map(line => line.entry.standing)
 }
+
+// The whole pattern, as it stands now.
+pub fn Team.version(self, id: Str) -> Seen<Version> { Seen.of(@sheet(id).version) }
 
 // The sentence at this position, as it stands now.
 pub fn Team.seen(self, id: Str, position: Int) -> Seen<List<Entry>> {
@@ -41,7 +43,15 @@ pub fn Team.approve(self, id: Str, position: Int, audience: Audience) {
 }
 
 pub fn Team.approve_pattern(self, id: Str, audience: Audience) {
-  @elder.send(Server.approvals.approve_pattern(Seen.of(@sheet(id).version), audience))
+  @elder.send(Server.approvals.approve_pattern(@version(id), audience))
+}
+
+pub fn Team.undo(self, id: Str, position: Int) {
+  @elder.send(Server.approvals.withdraw(id, @seen(id, position)))
+}
+
+pub fn Team.hand_back(self, id: Str, note: Remark) {
+  @elder.send(Server.hand_backs.hand_back(@version(id), note))
 }
 
 pub fn Team.reject(self, id: Str, position: Int, reason: Remark = "") {
@@ -50,4 +60,8 @@ pub fn Team.reject(self, id: Str, position: Int, reason: Remark = "") {
 
 pub fn Team.rejection(self, id: Str, position: Int) -> Seen<List<Reference>> {
   Seen.of([@sheet(id).lines[position].rejection else panic("it isn't rejected")])
+}
+
+pub fn Team.take_back(self, id: Str, position: Int) {
+  @elder.send(Server.rejections.take_back(@rejection(id, position)))
 }

@@ -45,7 +45,7 @@ test "in a race, an approval takes in no pair that's being ticked, and keeps non
   play(() => {
     team = Team()
     id = team.add(some_pairs())
-    approving = Server.approvals.approve_pattern(Seen.of(team.sheet(id).version), :everyone)
+    approving = Server.approvals.approve_pattern(team.version(id), :everyone)
     edited = ticking(some_pairs(), [(0, 1), (0, 2), (1, 2), (2, 0)])
     editing = Server.patterns.update(id, Edit.of(some_pairs(), edited))
     simulate(only: [], () => {
@@ -67,7 +67,7 @@ test "of two elders who decide at once, one is told, and the other's decision st
     team = Team()
     elders = [copy team.elder, invited("Ola", :elder).0]
     id = team.add(seeing([dog]))
-    seen = Seen.of(team.sheet(id).version)
+    seen = team.version(id)
     simulate(only: [], () => {
       is_saved = tasks.map_index(2, turn => {
         audience = if turn == 0 { Audience.classroom } else { Audience.everyone }

@@ -108,7 +108,7 @@ test "a rename is refused if one pattern has left the topic and another has join
   play(() => {
     (lesson, admin) = (Lesson(), signed_in("admin"))
     (team, seen) = (lesson.team, told(admin, "Anmals", "Pets"))
-    lesson.bo.send(Server.patterns.delete(Seen.of(team.sheet(lesson.q).version)))
+    lesson.bo.send(Server.patterns.delete(team.version(lesson.q)))
     ids = [copy lesson.p, lesson.bo.send(Server.patterns.add(in_topic("Anmals", seeing([cat]))))]
     expect admin.send(Server.topics.rename(seen)) fails e and e.code == "changed_elsewhere"
     expect ids.all(id => team.sheet(id).wording.topic == "Anmals")
@@ -151,7 +151,7 @@ test "whoever renames, approved sentences wait again, and rejections and holds s
     for id in [lesson.q, lesson.r] { team.approve_pattern(id, :everyone) }
     team.approve(lesson.p, 0, :classroom)
     team.reject(lesson.p, 1)
-    looked = Seen.of(team.sheet(lesson.p).version)
+    looked = team.version(lesson.p)
     expect told(renamer, "Anmals", "Pets").value.approved == 5
     rename_as(renamer, "Anmals", "Pets")
     expect browsed(team.apprentice) == ["I see a horse."]
