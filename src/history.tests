@@ -9,9 +9,9 @@ import ../share/examples { cat, dog, horse, seeing, who_sees }
 import ../share/sentences { Sentence }
 import ../share/standing { Audience }
 import ../share/wording { Pair, Spelling, Wording }
-import ./access
 import ./approvals
 import ./collection
+import ./direct { Person, plan_of, save, sheet_of }
 import ./hand_backs
 import ./patterns
 import ./record { Record, Written }
@@ -20,15 +20,6 @@ import ./review { Sheet }
 import ./roles { Role }
 import ./state { State }
 import ./topics
-
-pub table Person | role: Role {
-  edna           | :elder
-  ola            | :elder
-  ann            | :apprentice
-  bo             | :apprentice
-  cora           | :coordinator
-  lee            | :learner
-}
 
 type Slot = Int where 0 <= it <= 2
 type Position = Int where 0 <= it <= 3
@@ -169,7 +160,7 @@ fn take_step(edit past: List<World>, step: Step) -> Bool {
       return false
     }
   } else {
-    sheet = sheet_of(screen, pattern)
+    sheet = sheet_of(screen.db, screen.ids[pattern])
     is_accepted = save(
       edit world.db,
       step.person,
@@ -198,27 +189,12 @@ fn add(edit world: World, person: Person, slot: Slot, wording: Wording) -> Bool 
   true
 }
 
-// As on the server, a call that's refused saves nothing, and the rules run after any other.
-pub fn save<E>(
-  edit db: State,
-  person: Person,
-  change: fn(edit State, edit saved_state.Tx) fails E,
-) -> Bool {
-  _ = tasks.sleep(1s)  // A fake Tx makes its ids from the time.
-  var after = copy db, tx = saved_state.fake_tx(person.name, Clock.now(), person.role.rank())
-  change(edit after, edit tx) catch _ { return false }
-  saved_state.run_rules(db, after, edit tx)
-  expect tx.broken_rule is none
-  db = after
-  true
-}
-
 fn compare(world: World) {
   for pattern, written in world.record.patterns {
     expect world.db.patterns.get(world.ids[pattern])?.owner
       == written.wording.map(_ => copy written.author)
     if written.wording is none { continue }
-    sheet = sheet_of(world, pattern)
+    sheet = sheet_of(world.db, world.ids[pattern])
     expect sheet.wording == written.wording
     expect sheet.version.note.map(note => (note.text, note.is_answered))
       == written.note.map(((text, edits)) => (copy text, edits != written.edits))
@@ -241,7 +217,7 @@ fn compare(world: World) {
 
 // Just the sentences that her screen said would stay in class have done so.
 fn check_what_stayed(world: World, seen: Record, pattern: Int) {
-  for i, line in sheet_of(world, pattern).lines {
+  for i, line in sheet_of(world.db, world.ids[pattern]).lines {
     (_, standing, would_stay) = seen.overview(pattern)[i]
     if standing is :rejected { continue }
     if standing is :waiting and seen.is_correction(pattern, line.entry.sentence) {
@@ -276,16 +252,9 @@ fn call(edit db: State, edit tx: saved_state.Tx, screen: World, sheet: Sheet, ac
     :take_back(_) =>
       rejections.take_back(edit db, edit tx, Seen.of(lines.filter_map(line => line.rejection)))
     :hand_back => hand_backs.hand_back(edit db, edit tx, version, "From {tx.user_id}")
-    :rename(to) => topics.rename(
-      edit db,
-      edit tx,
-      Seen.of(topics.plan_in(screen.db, sheet.wording.topic, to.text)),
-    )
+    :rename(to) =>
+      topics.rename(edit db, edit tx, Seen.of(plan_of(screen.db, sheet.wording.topic, to.text)))
   }
-}
-
-fn sheet_of(world: World, pattern: Int) -> Sheet {
-  review.sheet_of(world.db, access.insider(Role.elder.rank()), world.ids[pattern])
 }
 
 fn chosen<T: Copy>(all: [T], action: Action) -> List<T> {

@@ -6,17 +6,14 @@ import ../share/examples { cat, dog, he_sees, she_sees }
 import ../share/sentences { Sentence }
 import ../share/standing { Audience }
 import ../share/wording { Pair, Spelling, Word, Wording }
-import ./access
 import ./approvals
 import ./collection
-import ./history { save }
+import ./direct { save, sheet_of }
 import ./ids
 import ./patterns
 import ./rejections { Reference }
-import ./review { Line, Sheet }
 import ./roles { Role }
 import ./state { State }
-import ./topics
 
 // The first two are for blank 1.
 const stems: List<Spelling> = [dog, cat, he_sees, she_sees]
@@ -61,23 +58,15 @@ fn listed(typed: [Typed]) -> List<Word> {
   typed.filter(it => it.is_listed).map(it => Word { id: it.id, spelling: it.spelling })
 }
 
-fn sheet_of(db: State, written: Written) -> Sheet {
-  review.sheet_of(db, access.insider(Role.elder.rank()), written.id)
-}
-
 test "approving a whole pattern never undoes what she decided on one sentence" (seed: u32) {
   set_time_limit(120s)
   var db = State {}, rng = random.new(seed), rejected: Rejected = Map()
   var both: List<Written> = [Written { topic: "Anmals" }, Written { topic: "Seeing" }]
-  for edit written in both {
-    expect save(edit db, :ann, (draft, tx) => {
-      written.id = patterns.add(edit draft, edit tx, written.wording())
-    })
-  }
+  for edit written in both { written.id = direct.add(edit db, written.wording()) }
 
   for _ in 0..50 {
     edit written = both[if rng.chance(0.75) { 0 } else { 1 }]
-    for i, line in sheet_of(db, written).lines {
+    for i, line in sheet_of(db, written.id).lines {
       _ = written.spelled.add((written.made()[i], line.entry.sentence.spelling.syllabary))
     }
 
@@ -90,7 +79,7 @@ test "approving a whole pattern never undoes what she decided on one sentence" (
     }
 
     for checked in both {
-      for i, line in sheet_of(db, checked).lines {
+      for i, line in sheet_of(db, checked.id).lines {
         expect not (checked.kept.has(checked.made()[i]) and line.entry.standing is :for_public)
       }
     }
@@ -99,7 +88,7 @@ test "approving a whole pattern never undoes what she decided on one sentence" (
 
 fn decide_on_one(edit db: State, edit written: Written, edit rng: Rng) {
   position = rng.below(written.made().size)
-  (words, line) = (written.made()[position], sheet_of(db, written).lines[position])
+  (words, line) = (written.made()[position], sheet_of(db, written.id).lines[position])
   if line.entry.standing is :rejected { return }
   (id, seen) = (copy written.id, Seen.of([line.entry].list()))
   audience: Audience? = if rng.chance(0.2) { none } else { Audience.all[rng.below(2)] }
@@ -125,20 +114,18 @@ fn reject_or_take_back(edit db: State, written: Written, edit rejected: Rejected
 
   text_id = ids.text_id(sentence)
   if db.rejections.get(text_id) is some(row) {
-    stamp = access.insider(Role.elder.rank()).open(row).stamp
+    stamp = direct.as_elder().open(row).stamp
     rejected[syllabary] = Reference { text_id, stamp }
   }
 }
 
 fn approve_all(edit db: State, written: Written, rejected: Rejected, audience: Audience) {
-  (told, public) = (sheet_of(db, written), collection.cards_for(db, Role.newcomer.rank()))
-  expect save(edit db, :edna, (draft, tx) => {
-    approvals.approve_pattern(edit draft, edit tx, Seen.of(told.version), audience)
-  })
+  (told, public) = (sheet_of(db, written.id), collection.cards_for(db, Role.newcomer.rank()))
+  direct.approve_pattern(edit db, written.id, audience)
 
   // A rejected sentence and its corrections reach nobody new. Of the rest, just those that she was
   // told of stay in class.
-  for i, line in sheet_of(db, written).lines {
+  for i, line in sheet_of(db, written.id).lines {
     was = told.lines[i].entry.standing
     is_out = written.spelled.keys().any(it => it.0 == written.made()[i] and rejected.has(it.1))
     is_for_class = audience is :classroom or told.lines[i].is_held_apart
@@ -177,7 +164,7 @@ fn change(edit db: State, edit written: Written, edit rng: Rng) {
   }
 
   // It's refused if that leaves a word with no pair.
-  saving = Edit.of(sheet_of(db, written).wording, edited.wording())
+  saving = Edit.of(sheet_of(db, written.id).wording, edited.wording())
   is_saved = save(edit db, :ann, (draft, tx) => {
     _ = patterns.update(edit draft, edit tx, edited.id, saving)
   })
@@ -191,7 +178,6 @@ fn toggled(text: Str, ending: Str) -> Text {
 }
 
 fn rename(edit db: State, edit written: Written, to: Str) {
-  seen = Seen.of(topics.plan_in(db, written.topic, to))
-  expect save(edit db, :cora, (draft, tx) => topics.rename(edit draft, edit tx, seen))
+  direct.rename(edit db, :cora, written.topic, to)
   written.topic = to
 }

@@ -2,6 +2,7 @@
 // would notice if a rule were weakened or removed.
 import ../share/examples { bear, cat, dog, horse, seeing }
 import ../share/sentences { sentences_of }
+import ./direct { obeys_rules }
 import ./ids
 import ./keeps
 import ./lineage
@@ -21,8 +22,9 @@ fn approve(
   sentence: Sentence,
   audience: Audience,
   pattern_id: Str = "1",
+  given_at: Moment = Moment.epoch(),
 ) {
-  approval = Approval { sentence, audience, given_at: Moment.epoch() }
+  approval = Approval { sentence, audience, given_at }
   db.approvals.put(ids.approval_key(pattern_id, sentence), Private(elder, approval))
 }
 
@@ -37,19 +39,37 @@ fn reject(edit db: State, elder: Str, sentence: Sentence) {
   db.rejections.put(ids.text_id(sentence), Private(elder, rejection))
 }
 
-// Returns whether the rules let someone make this edit, starting from a State in which Ann has one
-// pattern, and Edna has approved its first sentence for class and rejected another.
+// Ann has written a pattern under each of these ids.
+fn with_patterns(pattern_ids: [Str]) -> State {
+  var db = State {}
+  for id in pattern_ids { db.patterns.insert(id, pattern_by("ann")) }
+  db
+}
+
+const later = Moment.epoch() + 1s
+
+// Returns whether the rules let someone make this edit.
+fn is_allowed_from(
+  before: State,
+  user_id: Str,
+  role: Role,
+  make_edit: fn(edit State),
+  now: Moment = Moment.epoch(),
+) -> Bool {
+  var after = copy before
+  make_edit(edit after)
+  obeys_rules(before, after, saved_state.fake_tx(user_id, now, role.rank()))
+}
+
+// The same, where Ann has one pattern, and Edna has kept its first sentence for class and rejected
+// another.
 fn is_allowed(user_id: Str, role: Role, make_edit: fn(edit State)) -> Bool {
-  var before = State {}
-  before.patterns.insert("1", pattern_by("ann"))
+  var before = with_patterns(["1"])
   approve(edit before, "edna", sees_dog, :classroom)
   before.holds.insert(ids.text_id(sees_dog), [:by_itself])
   keeps.set(edit before, "1", [sees_dog], are_kept: true)
   reject(edit before, "edna", sees_bear)
-  var after = copy before, tx = saved_state.fake_tx(user_id, Moment.epoch(), role.rank())
-  make_edit(edit after)
-  saved_state.run_rules(before, after, edit tx)
-  tx.broken_rule is none
+  is_allowed_from(before, user_id, role, make_edit)
 }
 
 test "only a coordinator can set someone else's name" {
@@ -131,41 +151,31 @@ fn end_hold(edit db: State, is_replaced: Bool) {
 }
 
 test "an earlier approval for the public doesn't let a hold end" {
-  var before = State {}
-  before.patterns.insert("1", pattern_by("ann"))
+  var before = with_patterns(["1"])
   approve(edit before, "edna", sees_dog, :everyone)
   before.holds.insert(ids.text_id(sees_dog), [:pattern("2")])
-  var after = copy before, tx = saved_state.fake_tx("edna", Moment.epoch() + 1s, Role.elder.rank())
-  end_hold(edit after, false)
-  saved_state.run_rules(before, after, edit tx)
-  expect tx.broken_rule is not none
+  expect not is_allowed_from(before, "edna", :elder, db => end_hold(edit db, false), now: later)
 }
 
 test "the end of a hold only opens the sentences that she's approving" {
-  var before = State {}
-  for id in ["1", "2"] { before.patterns.insert(id, pattern_by("ann")) }
+  var before = with_patterns(["1", "2"])
   earlier = each(Audience.classroom, Audience.everyone)
   approve(edit before, "edna", sees_dog, earlier, pattern_id: "2")
   before.holds.insert(ids.text_id(sees_dog), [:by_itself])
-  var after = copy before, tx = saved_state.fake_tx("edna", Moment.epoch() + 1s, Role.elder.rank())
-  opening = Approval { sentence: sees_dog, audience: :everyone, given_at: tx.now }
-  after.approvals.put(ids.approval_key("1", sees_dog), Private("edna", opening))
-  end_hold(edit after, false)
-  saved_state.run_rules(before, after, edit tx)
-  expect (tx.broken_rule is none) == (earlier is :classroom)
+  expect (earlier is :classroom) == is_allowed_from(before, "edna", :elder, now: later, db => {
+    approve(edit db, "edna", sees_dog, :everyone, given_at: later)
+    end_hold(edit db, false)
+  })
 }
 
 test "another's approval can only be changed to the \"Class only\" that a hold had made it" {
   (role, is_held, owner) =
     (each(Role.elder, Role.coordinator), each(true, false), each("edna", "mae"))
-  var before = State {}
-  before.patterns.insert("1", pattern_by("ann"))
+  var before = with_patterns(["1"])
   approve(edit before, "edna", sees_dog, :everyone)
   if is_held { before.holds.insert(ids.text_id(sees_dog), [:pattern("2")]) }
-  var after = copy before, tx = saved_state.fake_tx("ola", Moment.epoch(), role.rank())
-  approve(edit after, owner, sees_dog, :classroom)
-  saved_state.run_rules(before, after, edit tx)
-  expect (tx.broken_rule is none) == (role is :elder and is_held and owner == "edna")
+  expect is_allowed_from(before, "ola", role, db => approve(edit db, owner, sees_dog, :classroom))
+    == (role is :elder and is_held and owner == "edna")
 }
 
 test "only an elder rejects, or takes a rejection back" {
@@ -215,17 +225,18 @@ test "approving a sentence for class keeps its text in class everywhere" {
 
 test "only a kept sentence goes back to class with no hold, and only beside another's approval" {
   (is_kept, has_other) = (each(true, false), each(true, false))
-  var before = State {}
-  for id in ["1", "2"] { before.patterns.insert(id, pattern_by("ann")) }
+  var before = with_patterns(["1", "2"])
   keeps.set(edit before, "1", [sees_dog], is_kept)
   if has_other {
     approve(edit before, "edna", sees_dog, :everyone, pattern_id: "2")
   }
 
-  var after = copy before, tx = saved_state.fake_tx("edna", Moment.epoch(), Role.elder.rank())
-  approve(edit after, "edna", sees_dog, :classroom)
-  saved_state.run_rules(before, after, edit tx)
-  expect (tx.broken_rule is none) == (is_kept and has_other)
+  expect is_allowed_from(
+    before,
+    "edna",
+    :elder,
+    db => approve(edit db, "edna", sees_dog, :classroom),
+  ) == (is_kept and has_other)
 }
 
 test "an approval ends when its sentence leaves the pattern" {

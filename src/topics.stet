@@ -77,7 +77,7 @@ fn move_pattern(edit db: State, insider: Insider, id: Text, topic: Text, now: Mo
   db.patterns.put(id, Private(author_id, Pattern { ..saved, wording, changed_at: now }))
 }
 
-fn plan_for(db: State, insider: Insider, from: Str, typed: Str) -> Plan {
+pub fn plan_for(db: State, insider: Insider, from: Str, typed: Str) -> Plan {
   claim succeeds == (topic_problem(unicode.trim(typed)) is none)
   claim if succeeds {
     result.from == from and result.to == unicode.trim(typed) and is_true_of(db, result)

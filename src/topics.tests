@@ -3,6 +3,7 @@ import server/scenarios { TestClient, anonymous, wait }
 import ../share/examples { bear, cat, dog, horse, seeing, some_pairs }
 import ./account { joined, signed_in }
 import ./collection { browsed }
+import ./direct { plan_of, sheet_of }
 import ./main { play }
 import ./people { invited }
 import ./review { Sheet }
@@ -32,10 +33,6 @@ pub fn Lesson.topics(self) -> List<Text> { @sheets().map(sheet => sheet.wording.
 
 pub fn told(client: TestClient, from: Str, to: Str) -> Seen<Plan> {
   Seen.of(client.send(Server.topics.plan(from, to)))
-}
-
-pub fn plan_in(db: State, from: Str, to: Str) -> Plan {
-  plan_for(db, access.insider(Role.elder.rank()), from, to)
 }
 
 pub fn rename_as(client: TestClient, from: Str, to: Str) {
@@ -174,26 +171,20 @@ test "a pattern that this release wouldn't save is named, and stops the rename" 
     changed_at: tx.now,
   }))
 
-  expect rename(edit db, edit tx, Seen.of(plan_in(db, "Animals", "Pets"))) fails calls.CallError(e)
+  expect rename(edit db, edit tx, Seen.of(plan_of(db, "Animals", "Pets"))) fails calls.CallError(e)
     and e.message == "“I see a [1].” has a mistake. Correct it in the editor first."
 }
 
 test "a topic that was saved with an invisible character keeps its approvals, and can be renamed" {
   wording = in_topic("Animals\u{200B}", seeing())
-  var db = State {}, tx = saved_state.fake_tx("edna", Moment.epoch(), Role.elder.rank())
-  db.patterns.insert("1", Private("ann", Pattern { wording, changed_at: tx.now }))
-  before = copy db
-  version = review.sheet_of(db, access.insider(tx.role), "1").version
-  approvals.approve_pattern(edit db, edit tx, Seen.of(version), :everyone)
-  saved_state.run_rules(before, db, edit tx)
+  var db = State {}
+  db.patterns.insert("1", Private("ann", Pattern { wording, changed_at: Moment.epoch() }))
+  direct.approve_pattern(edit db, "1", :everyone)
   expect Set.of(collection.cards_for(db, Role.newcomer.rank()).map(card => card.sentence))
     == Set.of(sentences_of(wording))
 
-  approved = copy db
-  rename(edit db, edit tx, Seen.of(plan_in(db, wording.topic, "Animals")))
-  saved_state.run_rules(approved, db, edit tx)
-  expect tx.broken_rule is none
-    and review.sheet_of(db, access.insider(tx.role), "1").wording == seeing()
+  direct.rename(edit db, :edna, wording.topic, "Animals")
+  expect sheet_of(db, "1").wording == seeing()
 }
 
 test "nobody else can rename a topic, even one that has only their own patterns" {
