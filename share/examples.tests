@@ -44,6 +44,8 @@ pub fn who_sees(
   }
 }
 
+pub fn in_topic(topic: Str, wording: Wording) -> Wording { Wording { ..wording, topic } }
+
 // Ticks just these pairs. A word's id is its position, in the patterns above.
 pub fn ticking(wording: Wording, ids: [(Int, Int)]) -> Wording {
   Wording { ..wording, pairs: ids.map(((first, second)) => Pair { first, second }) }

@@ -7,15 +7,16 @@ import ../share/sentences { sentences_of }
 import ../share/standing { Audience }
 import ../share/wording { Wording }
 import ./account { joined, signed_in }
-import ./main { play }
-import ./people { invited, listed }
-import ./team { Team }
-import ./patterns
 import ./collection
 import ./ids
+import ./lesson { rename_as }
+import ./main { play }
+import ./patterns
+import ./people { invited, listed }
 import ./practice
 import ./rejections { Reference }
-import ./topics { rename_as }
+import ./team { Team }
+import ./topics
 
 // This fails if a user can see or change what's another's, or use what's only for staff. It finds
 // each export by itself. What the app is meant to share is listed here.

@@ -1,10 +1,9 @@
 import server/scenarios { anonymous }
 import ../share/examples { bear, cat, dog, seeing, who_sees }
 import ./account { signed_in }
-import ./collection { browsed }
 import ./main { play }
 import ./people { invited }
-import ./team { Team }
+import ./team { Team, browsed }
 
 test "an elder approves one sentence, then the whole pattern, and then withdraws one"
     with scenarios {

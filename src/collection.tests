@@ -4,13 +4,7 @@ import ../share/wording { Spelling, Wording }
 import ./account { joined, signed_in }
 import ./main { play }
 import ./people { invited, listed }
-import ./team { Team }
-
-// The English of each sentence that's on the first page.
-pub fn browsed(reader: TestClient, topic: Str = "", search: Str = "") -> List<Text> {
-  results = reader.send(Server.collection.browse(topic, search, 1))
-  results.cards.map(card => card.sentence.spelling.english)
-}
+import ./team { Team, browsed }
 
 test "visitors and newcomers get what's public, and learners get the class's too" with scenarios {
   play(() => {

@@ -13,18 +13,11 @@ with scenarios, test_tabs
 fn cards_of(tab: BrowserTab) -> List<Text> { tab.texts(css(".sentence-card .english")) }
 fn topics_of(tab: BrowserTab) -> List<Text> { tab.texts(css(".topics button")) }
 
-// Two sentences are public, two are for class, and one is waiting.
-pub fn fill_collection(team: Team) {
-  id = team.add(seeing([dog, cat, bear]))
-  for position in [0, 1] { team.approve(id, position, :everyone) }
-  team.approve_pattern(team.add(who_sees([examples.horse])), :classroom)
-}
-
 test "a visitor's page has only what's public, and a learner's marks what's for class" {
   play(() => {
     visitor = open_tab("/")
     expect visitor.has_text(css("main"), "There are no sentences here yet.")
-    fill_collection(Team())
+    Team().fill_collection()
     expect becomes_true(5s, () => cards_of(visitor) == ["I see a cat.", "I see a dog."])
     expect topics_of(visitor) == ["Everything 2", "Animals 2"] and visitor.is_visible("2 sentences")
     expect not visitor.received_text().contains("horse")
@@ -41,7 +34,7 @@ test "a visitor's page has only what's public, and a learner's marks what's for 
 
 test "a newcomer is told to wait, and sees only what's public" {
   play(() => {
-    fill_collection(Team())
+    Team().fill_collection()
     tab = open_tab("/sign-in")
     join_by_form(tab, "mal")
     expect tab.has_text(css(".alert"), "Once a coordinator lets you into the class")
@@ -72,7 +65,7 @@ test "a topic, a search and a page each narrow the list, and last through a relo
 test "an elder rejects a sentence as she browses, and it leaves a visitor's open page" {
   play(() => {
     team = Team()
-    fill_collection(team)
+    team.fill_collection()
     (visitor, elder) = (open_tab("/"), team.elder.open_tab("/"))
     elder.click("Reject: I see a cat.")
     elder.click("Yes, reject")

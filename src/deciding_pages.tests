@@ -5,12 +5,11 @@ import server/scenarios { anonymous, becomes_true, wait }
 import ../share/examples { bear, cat, dog, horse, i_want, seeing, some_pairs, ticking, who_sees }
 import ../share/wording { Wording }
 import ./account { signed_in }
-import ./collection { browsed }
 import ./main { play }
-import ./pattern_pages { badges_of, sample_of, tally_of }
 import ./people { invited }
-import ./team { Team }
 import ./rejections
+import ./screens { badges_of, sample_of, tally_of }
+import ./team { Team, browsed }
 
 with scenarios, test_tabs
 

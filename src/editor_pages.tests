@@ -4,26 +4,12 @@ import server/scenarios { wait }
 import ../share/examples { bear, cat, dog, horse, i_see, seeing, some_pairs, who_sees, you_see }
 import ../share/wording { Spelling }
 import ./main { play }
-import ./pattern_pages { badges_of, sample_of }
 import ./patterns
 import ./people { invited }
+import ./screens { badges_of, sample_of, type_frame, type_word }
 import ./team { Team }
 
 with scenarios, test_tabs
-
-pub fn type_frame(tab: BrowserTab, topic: Str, frame: Spelling) {
-  tab.type("Topic", topic)
-  tab.type("Syllabary", frame.syllabary)
-  tab.type("Phonetics", frame.phonetics)
-  tab.type("English", frame.english)
-}
-
-pub fn type_word(tab: BrowserTab, list: Int, row: Int, word: Spelling) {
-  if (list, row) != (1, 1) { tab.click("Add a word for [{list}]") }
-  tab.type("Syllabary for word {row} of list {list}", word.syllabary)
-  tab.type("Phonetics for word {row} of list {list}", word.phonetics)
-  tab.type("English for word {row} of list {list}", word.english)
-}
 
 test "an apprentice writes a pattern, and sees its sample as they type" {
   play(() => {

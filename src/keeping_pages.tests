@@ -2,26 +2,18 @@
 import test_tabs { BrowserTab, css, in_row, role }
 import server/scenarios { anonymous, kill, start, wait }
 import ../share/examples {
-  bear, cat, dog, he_sees, horse, i_see, i_want, seeing, she_sees, ticking, who_sees, you_see,
+  bear, cat, dog, he_sees, horse, i_see, i_want, in_topic, seeing, she_sees, ticking, who_sees,
+  you_see,
 }
 import ../share/wording { Spelling, Word, Wording }
 import ./account { signed_in }
-import ./collection { browsed }
+import ./lesson { rename_as }
 import ./main { play }
-import ./pattern_pages { badges_of, sample_of, tally_of }
 import ./rejections
-import ./team { Team }
-import ./topics { in_topic, rename_as }
+import ./screens { badges_of, open_all, sample_of, tally_of }
+import ./team { Team, browsed }
 
 with scenarios, test_tabs
-
-// Returns what her question said, under its heading.
-fn open_all(tab: BrowserTab) -> Text {
-  tab.click("Approve all for the public")
-  said = tab.texts(css("dialog p")).join(" ")
-  tab.click("Yes, approve")
-  said
-}
 
 const anyone = "Anyone on the web will be able to read them."
 

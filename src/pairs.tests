@@ -3,9 +3,8 @@ import calls { Edit, Seen }
 import server/scenarios { anonymous }
 import ../share/examples { cat, i_want, some_pairs, ticking, twelve_by_twelve, who_sees }
 import ./approvals
-import ./collection { browsed }
 import ./main { play }
-import ./team { Team }
+import ./team { Team, browsed }
 
 with scenarios
 

@@ -8,22 +8,11 @@ import ../share/examples {
 import ../share/wording { Spelling, Wording }
 import ./main { play }
 import ./people { invited }
+import ./screens { badges_of, reject, sample_of, tally_of }
 import ./team { Team }
 import ./patterns
 
 with scenarios, test_tabs
-
-pub fn sample_of(tab: BrowserTab) -> List<Text> { tab.texts(css(".sample .english")) }
-pub fn badges_of(tab: BrowserTab) -> List<Text> { tab.texts(css(".sample .standing")) }
-
-pub fn tally_of(tab: BrowserTab) -> List<Text> {
-  tab.texts(css(":is(.overview, .pattern-card) .legend li"))
-}
-
-pub fn reject(tab: BrowserTab, english: Str) {
-  tab.click("Reject: {english}")
-  tab.click("Yes, reject")
-}
 
 test "the list opens on what's waiting for an elder, and on everything for an apprentice" {
   play(() => {

@@ -2,13 +2,12 @@ import calls { Seen }
 import test_tabs { css }
 import server/scenarios { TestClient, anonymous, becomes_true, checkpoint, wait }
 import ./account { joined, mailed_code, signed_in }
-import ./collection_pages { fill_collection }
 import ./main { play }
+import ./patterns
 import ./people
 import ./reset
 import ./roles { Role }
 import ./team { Team }
-import ./patterns
 
 // Returns someone whom the coordinator has invited, and their account's id.
 pub fn invited(name: Str, role: Role = :learner) -> (TestClient, Text) {
@@ -55,7 +54,7 @@ test "a coordinator invites someone as an apprentice, demotes them, and disables
 test "a coordinator lets a newcomer in, whose open page then has the class's sentences"
     with scenarios, test_tabs {
   play(() => {
-    fill_collection(Team())
+    Team().fill_collection()
     (newcomer, office) = (joined("bo").open_tab("/"), signed_in("admin").open_tab("/people"))
     expect newcomer.is_visible("2 sentences") and office.count(css(".list li")) == 1
     office.click("Let bo@example.com in")

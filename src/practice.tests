@@ -2,7 +2,6 @@ import test_tabs { BrowserTab, css, open_tab }
 import server/scenarios { anonymous, becomes_true }
 import ../share/examples { dog, seeing, who_sees }
 import ../share/wording { Spelling }
-import ./collection_pages { fill_collection }
 import ./main { play }
 import ./people { invited }
 import ./team { Team }
@@ -48,7 +47,7 @@ test "a card hides its answer until it's turned, in either direction" {
 
 test "a card that's missed comes back after the others" {
   play(() => {
-    fill_collection(Team())
+    Team().fill_collection()
     tab = invited("Lee", :learner).0.open_tab("/practice")
     first = faces_of(tab)
     answer(tab, "Ask me again")
@@ -70,7 +69,7 @@ test "a visitor is dealt only public cards, and a rejected one leaves their roun
     team = Team()
     tab = open_tab("/practice")
     expect tab.has_text(css("main"), "There's nothing to practice here")
-    fill_collection(team)
+    team.fill_collection()
     expect becomes_true(5s, () => tab.is_visible("0 of 2 known"))
     team.reject(team.add(who_sees([dog])), 0)
     expect becomes_true(5s, () => tab.is_visible("0 of 1 known")) and faces_of(tab) == ["ᏪᏌ ᏥᎪᏩᏘᎭ."]

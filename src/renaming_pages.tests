@@ -2,15 +2,14 @@
 import calls { Seen }
 import test_tabs { BrowserTab, css, role }
 import server/scenarios { anonymous, wait }
-import ../share/examples { bear, cat, dog, seeing }
+import ../share/examples { bear, cat, dog, in_topic, seeing }
 import ../share/wording { Spelling }
 import ./account { signed_in }
-import ./collection { browsed }
-import ./editor_pages { type_word }
+import ./lesson { Lesson, rename_as }
 import ./main { play }
 import ./patterns
-import ./team { Team }
-import ./topics { Lesson, in_topic, rename_as }
+import ./screens { type_word }
+import ./team { Team, browsed }
 
 with scenarios, test_tabs
 
@@ -47,8 +46,8 @@ test "a coordinator is told how many patterns will move, and then the old name i
 test "she's told that two topics will become one, and what learners will lose" {
   play(() => {
     lesson = Lesson()
-    for id in [lesson.q, lesson.r] { lesson.team.approve_pattern(id, :everyone) }
-    lesson.team.approve(lesson.p, 0, :classroom)
+    for id in [lesson.by_bo, lesson.well_named] { lesson.team.approve_pattern(id, :everyone) }
+    lesson.team.approve(lesson.by_ann, 0, :classroom)
     tab = lesson.team.elder.open_tab("/patterns?show=every")
     merging: Text = "“Animals” is already in use, so the two topics will become one."
     ask(tab, "animals", "Animals")
@@ -97,7 +96,7 @@ test "if the topic's patterns have changed, it's refused once, whether or not th
       tab.click("Rename")
     }
 
-    lesson.bo.send(Server.patterns.delete(lesson.team.version(lesson.q)))
+    lesson.bo.send(Server.patterns.delete(lesson.team.version(lesson.by_bo)))
     _ = lesson.team.add(in_topic("Anmals", seeing([cat])))
     wait(10s)
     tab.set_network(:ok)
@@ -125,7 +124,7 @@ test "a topic that someone else has renamed meanwhile has nothing to confirm" {
 test "a pattern that was handed back stays so, with its note, until it's edited" {
   play(() => {
     lesson = Lesson()
-    (team, id) = (lesson.team, lesson.p)
+    (team, id) = (lesson.team, lesson.by_ann)
     team.hand_back(id, "Check the verb")
     rename_as(signed_in("admin"), "Anmals", "Pets")
     tab = team.elder.open_tab("/patterns/{id}")
@@ -143,16 +142,16 @@ test "a pattern that was handed back stays so, with its note, until it's edited"
   })
 }
 
-// P's author has it open in the editor, and has added a bear.
+// Ann has her pattern open in the editor, and has added a bear.
 fn adding_a_word(lesson: Lesson) -> BrowserTab {
-  tab = lesson.team.apprentice.open_tab("/patterns/{lesson.p}/edit")
+  tab = lesson.team.apprentice.open_tab("/patterns/{lesson.by_ann}/edit")
   type_word(tab, 1, 3, bear)
   wait(2s)
   tab
 }
 
 fn topic_and_words(lesson: Lesson) -> (Text, List<Text>) {
-  wording = lesson.team.sheet(lesson.p).wording
+  wording = lesson.team.sheet(lesson.by_ann).wording
   (wording.topic, wording.first_words.map(word => word.spelling.english).sorted())
 }
 
@@ -165,7 +164,7 @@ test "someone who's editing a pattern when its topic is renamed saves with one p
     if each(false, true) { tab.reload() }
     expect tab.value("Topic") == "Pets"
     if each(false, true) { tab.press_in("English", "enter") } else { tab.click("Save") }
-    expect tab.address() == "/patterns/{lesson.p}"
+    expect tab.address() == "/patterns/{lesson.by_ann}"
     expect topic_and_words(lesson) == ("Pets", ["bear", "cat", "dog"])
   })
 }
@@ -189,7 +188,7 @@ test "they're still stopped to look if someone has changed a word too" {
   play(() => {
     lesson = Lesson()
     tab = adding_a_word(lesson)
-    lesson.team.update(lesson.p, in_topic("Anmals", seeing([dog])))
+    lesson.team.update(lesson.by_ann, in_topic("Anmals", seeing([dog])))
     rename_as(lesson.team.elder, "Anmals", "Pets")
     wait(2s)
     tab.click("Save")
@@ -218,8 +217,8 @@ test "someone who has changed its topic too is asked which to keep" {
 test "an elder who's reading a pattern is told its new topic before she can decide" {
   play(() => {
     lesson = Lesson()
-    lesson.team.approve(lesson.p, 0, :everyone)
-    tab = lesson.team.elder.open_tab("/patterns/{lesson.p}")
+    lesson.team.approve(lesson.by_ann, 0, :everyone)
+    tab = lesson.team.elder.open_tab("/patterns/{lesson.by_ann}")
     tab.click("Approve all for the public")
     rename_as(signed_in("admin"), "Anmals", "Pets")
     wait(3s)

@@ -4,10 +4,9 @@ import server/scenarios { anonymous, wait }
 import ../share/examples { bear, cat, dog, horse, i_see, i_want, some_pairs, who_sees, you_see }
 import ../share/wording { Wording }
 import ./account { signed_in }
-import ./collection { browsed }
+import ./lesson { rename_as }
 import ./main { play }
-import ./team { Team }
-import ./topics { rename_as }
+import ./team { Team, browsed }
 
 with scenarios, test_tabs
 

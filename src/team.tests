@@ -1,9 +1,11 @@
-// An apprentice and an elder, with the calls that their pages would make.
+// An apprentice and an elder, with the calls that their pages would make, and what others then see.
 import calls { Edit, Seen }
 import server/scenarios { TestClient }
+import ../share/examples { bear, cat, dog, horse, seeing, who_sees }
 import ../share/standing { Audience, Standing }
 import ../share/wording { Wording }
 import ./approvals
+import ./collection
 import ./hand_backs
 import ./patterns
 import ./people { invited }
@@ -64,4 +66,17 @@ pub fn Team.rejection(self, id: Str, position: Int) -> Seen<List<Reference>> {
 
 pub fn Team.take_back(self, id: Str, position: Int) {
   @elder.send(Server.rejections.take_back(@rejection(id, position)))
+}
+
+// Two sentences are public, two are for class, and one is waiting.
+pub fn Team.fill_collection(self) {
+  id = @add(seeing([dog, cat, bear]))
+  for position in [0, 1] { @approve(id, position, :everyone) }
+  @approve_pattern(@add(who_sees([horse])), :classroom)
+}
+
+// The English of each sentence that's on this reader's first page.
+pub fn browsed(reader: TestClient, topic: Str = "", search: Str = "") -> List<Text> {
+  results = reader.send(Server.collection.browse(topic, search, 1))
+  results.cards.map(card => card.sentence.spelling.english)
 }

@@ -6,10 +6,9 @@ import ../share/examples {
   you_see,
 }
 import ../share/wording { Spelling }
-import ./collection { browsed }
-import ./editor_pages { type_frame, type_word }
 import ./main { play }
-import ./team { Team }
+import ./screens { type_frame, type_word }
+import ./team { Team, browsed }
 
 with scenarios, test_tabs
 

@@ -1,43 +1,17 @@
 import server/saved_state
 import server/scenarios { TestClient, anonymous, wait }
-import ../share/examples { bear, cat, dog, horse, seeing, some_pairs }
+import ../share/examples { bear, cat, dog, horse, in_topic, seeing, some_pairs }
 import ./account { joined, signed_in }
-import ./collection { browsed }
+import ./approvals
 import ./direct { plan_of, sheet_of }
+import ./lesson { Lesson, rename_as, told }
 import ./main { play }
 import ./people { invited }
-import ./review { Sheet }
 import ./roles { Role }
-import ./team { Team }
-import ./approvals
+import ./team { Team, browsed }
+import ./collection
 
 with scenarios
-
-// P is Ann's and Q is Bo's, both in "Anmals". R is in "Animals", and S in "animals".
-pub data Lesson { team: Team, bo: TestClient, p: Text, q: Text, r: Text, s: Text }
-
-pub fn in_topic(topic: Str, wording: Wording) -> Wording { Wording { ..wording, topic } }
-
-pub fn Lesson.new() -> Lesson {
-  (team, (bo, _)) = (Team(), invited("Bo", :apprentice))
-  p = team.add(in_topic("Anmals", seeing()))
-  q = bo.send(Server.patterns.add(in_topic("Anmals", some_pairs())))
-  r = team.add(in_topic("Animals", seeing([horse])))
-  s = team.add(in_topic("animals", seeing([bear])))
-  wait(1m)
-  Lesson { team, bo, p, q, r, s }
-}
-
-pub fn Lesson.sheets(self) -> List<Sheet> { [@p, @q, @r, @s].map(id => @team.sheet(id)) }
-pub fn Lesson.topics(self) -> List<Text> { @sheets().map(sheet => sheet.wording.topic) }
-
-pub fn told(client: TestClient, from: Str, to: Str) -> Seen<Plan> {
-  Seen.of(client.send(Server.topics.plan(from, to)))
-}
-
-pub fn rename_as(client: TestClient, from: Str, to: Str) {
-  client.send(Server.topics.rename(told(client, from, to)))
-}
 
 test "a topic's patterns take the new name, and keep their authors, words and pairs" {
   play(() => {
@@ -46,7 +20,7 @@ test "a topic's patterns take the new name, and keep their authors, words and pa
     expect seen.value == Plan {
       from: "Anmals",
       to: "Pets",
-      moving: [lesson.p, lesson.q],
+      moving: [lesson.by_ann, lesson.by_bo],
       approved: 0,
       is_merge: false,
     }
@@ -64,9 +38,10 @@ test "a topic's patterns take the new name, and keep their authors, words and pa
 test "two topics become one, and the patterns that were there are left as they were" {
   play(() => {
     lesson = Lesson()
-    if each(false, true) { lesson.team.approve_pattern(lesson.r, :everyone) }
+    if each(false, true) { lesson.team.approve_pattern(lesson.well_named, :everyone) }
     (before, seen) = (lesson.sheets(), told(lesson.team.elder, "animals", "Animals"))
-    expect (seen.value.moving, seen.value.approved, seen.value.is_merge) == ([lesson.s], 0, true)
+    expect (seen.value.moving, seen.value.approved, seen.value.is_merge)
+      == ([lesson.lower_case], 0, true)
     lesson.team.elder.send(Server.topics.rename(seen))
     expect lesson.topics() == ["Anmals", "Anmals", "Animals", "Animals"]
     expect lesson.sheets()[..3] == before[..3]
@@ -76,7 +51,7 @@ test "two topics become one, and the patterns that were there are left as they w
 test "the new name follows the editor's rules, and the same name changes nothing" {
   play(() => {
     (lesson, admin) = (Lesson(), signed_in("admin"))
-    lesson.team.approve_pattern(lesson.p, :everyone)
+    lesson.team.approve_pattern(lesson.by_ann, :everyone)
     (before, plan) = (lesson.sheets(), told(admin, "Anmals", "Pets").value)
     for (to, message) in [
       (Text(""), "Fill this in."),
@@ -105,8 +80,11 @@ test "a rename is refused if one pattern has left the topic and another has join
   play(() => {
     (lesson, admin) = (Lesson(), signed_in("admin"))
     (team, seen) = (lesson.team, told(admin, "Anmals", "Pets"))
-    lesson.bo.send(Server.patterns.delete(team.version(lesson.q)))
-    ids = [copy lesson.p, lesson.bo.send(Server.patterns.add(in_topic("Anmals", seeing([cat]))))]
+    lesson.bo.send(Server.patterns.delete(team.version(lesson.by_bo)))
+    ids = [
+      copy lesson.by_ann,
+      lesson.bo.send(Server.patterns.add(in_topic("Anmals", seeing([cat])))),
+    ]
     expect admin.send(Server.topics.rename(seen)) fails e and e.code == "changed_elsewhere"
     expect ids.all(id => team.sheet(id).wording.topic == "Anmals")
     rename_as(admin, "Anmals", "Pets")
@@ -122,18 +100,18 @@ test "a rename is refused just when what they were told is no longer so" {
     (team, seen) = (lesson.team, told(admin, "Anmals", "Pets"))
     meanwhile = each(Meanwhile.all)
     match meanwhile {
-      :joined => team.update(lesson.r, in_topic("Anmals", seeing([horse])))
-      :left => team.update(lesson.p, seeing())
-      :name_taken => team.update(lesson.r, in_topic("Pets", seeing([horse])))
-      :approved => team.approve(lesson.p, 0, :classroom)
-      :word_added => team.update(lesson.p, in_topic("Anmals", seeing([dog, cat, bear])))
-      :other_topic_approved => team.approve_pattern(lesson.r, :everyone)
+      :joined => team.update(lesson.well_named, in_topic("Anmals", seeing([horse])))
+      :left => team.update(lesson.by_ann, seeing())
+      :name_taken => team.update(lesson.well_named, in_topic("Pets", seeing([horse])))
+      :approved => team.approve(lesson.by_ann, 0, :classroom)
+      :word_added => team.update(lesson.by_ann, in_topic("Anmals", seeing([dog, cat, bear])))
+      :other_topic_approved => team.approve_pattern(lesson.well_named, :everyone)
     }
 
     before = lesson.sheets()
     if meanwhile is :word_added | :other_topic_approved {
       admin.send(Server.topics.rename(seen))
-      expect team.sheet(lesson.p).wording == in_topic("Pets", before[0].wording)
+      expect team.sheet(lesson.by_ann).wording == in_topic("Pets", before[0].wording)
     } else {
       expect admin.send(Server.topics.rename(seen)) fails e and e.code == "changed_elsewhere"
       expect lesson.sheets() == before
@@ -145,10 +123,10 @@ test "whoever renames, approved sentences wait again, and rejections and holds s
   play(() => {
     lesson = Lesson()
     (team, renamer) = (lesson.team, each(copy lesson.team.elder, signed_in("admin")))
-    for id in [lesson.q, lesson.r] { team.approve_pattern(id, :everyone) }
-    team.approve(lesson.p, 0, :classroom)
-    team.reject(lesson.p, 1)
-    looked = team.version(lesson.p)
+    for id in [lesson.by_bo, lesson.well_named] { team.approve_pattern(id, :everyone) }
+    team.approve(lesson.by_ann, 0, :classroom)
+    team.reject(lesson.by_ann, 1)
+    looked = team.version(lesson.by_ann)
     expect told(renamer, "Anmals", "Pets").value.approved == 5
     rename_as(renamer, "Anmals", "Pets")
     expect browsed(team.apprentice) == ["I see a horse."]
@@ -157,9 +135,9 @@ test "whoever renames, approved sentences wait again, and rejections and holds s
 
     // The old name doesn't bring them back.
     rename_as(renamer, "Pets", "Anmals")
-    expect team.standings(lesson.p) == [:waiting, :rejected]
-    team.approve_pattern(lesson.p, :everyone)
-    expect team.standings(lesson.p) == [:for_class, :rejected]
+    expect team.standings(lesson.by_ann) == [:waiting, :rejected]
+    team.approve_pattern(lesson.by_ann, :everyone)
+    expect team.standings(lesson.by_ann) == [:for_class, :rejected]
     expect browsed(anonymous()) == ["I see a horse."]
   })
 }

@@ -3,10 +3,9 @@ import test_tabs { BrowserTab, css }
 import server/scenarios { anonymous, wait }
 import ../share/examples { bear, cat, dog, horse, seeing, some_pairs }
 import ../share/wording { Wording }
-import ./collection { browsed }
 import ./main { play }
-import ./pattern_pages { badges_of, reject, sample_of }
-import ./team { Team }
+import ./screens { badges_of, reject, sample_of }
+import ./team { Team, browsed }
 
 with scenarios, test_tabs
 

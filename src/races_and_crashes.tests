@@ -2,17 +2,17 @@
 import calls { Edit, Seen }
 import tasks
 import server/scenarios { anonymous, kill, start }
-import ../share/examples { bear, cat, dog, seeing, some_pairs, ticking, who_sees }
+import ../share/examples { bear, cat, dog, in_topic, seeing, some_pairs, ticking, who_sees }
 import ../share/standing { Audience }
 import ./account { signed_in }
 import ./approvals
-import ./collection { browsed }
+import ./lesson { Lesson, told }
 import ./main { play }
 import ./patterns
 import ./people { invited }
 import ./rejections
-import ./team { Team }
-import ./topics { Lesson, in_topic, told }
+import ./team { Team, browsed }
+import ./topics
 
 with scenarios
 
@@ -105,17 +105,18 @@ test "in a race, a rename moves just the patterns that were counted, and carries
   set_time_limit(120s)
   play(() => {
     (lesson, admin) = (Lesson(), signed_in("admin"))
-    (team, sheet) = (lesson.team, lesson.team.sheet(lesson.p))
+    (team, sheet) = (lesson.team, lesson.team.sheet(lesson.by_ann))
     renaming = Server.topics.rename(told(admin, "Anmals", "Pets"))
     approving = Server.approvals.approve_pattern(Seen.of(sheet.version), :everyone)
-    joining = Edit.of(team.sheet(lesson.s).wording, in_topic("Anmals", seeing([bear])))
+    joining = Edit.of(team.sheet(lesson.lower_case).wording, in_topic("Anmals", seeing([bear])))
     simulate(only: [], () => {
       is_saved = tasks.map_index(
         3,
         turn => 200 == match turn {
           0 => admin.post_call(renaming).status()
           1 => team.elder.post_call(approving).status()
-          else => team.apprentice.post_call(Server.patterns.update(lesson.s, joining)).status()
+          else =>
+            team.apprentice.post_call(Server.patterns.update(lesson.lower_case, joining)).status()
         },
       )
 
@@ -131,7 +132,7 @@ test "a rename is saved whole or not at all, even if the server crashes or its d
   set_time_limit(120s)
   play(() => {
     lesson = Lesson()
-    for id in [lesson.p, lesson.q] { lesson.team.approve_pattern(id, :everyone) }
+    for id in [lesson.by_ann, lesson.by_bo] { lesson.team.approve_pattern(id, :everyone) }
     renaming = Server.topics.rename(told(lesson.team.elder, "Anmals", "Pets"))
     was_confirmed = simulate(() => {
       lesson.team.elder.send(renaming) catch _ { return false }
