@@ -1,8 +1,9 @@
 import server/scenarios { anonymous }
-import ../share/examples { bear, cat, dog, seeing, who_sees }
+import ../share/examples { bear, cat, dog, in_topic, seeing, who_sees }
 import ./account { signed_in }
 import ./main { play }
-import ./people { invited }
+import ./people
+import ./people { invited, listed }
 import ./team { Team, browsed }
 
 test "an elder approves one sentence, then the whole pattern, and then withdraws one"
@@ -91,6 +92,45 @@ test "a sentence that stayed in class with its pattern isn't opened along with a
     expect browsed(anonymous()) == ["I see a cat.", "I see the dog.", "You see the dog."]
     expect team.standings(first) == [:for_class, :for_public]
     expect team.sheet(first).lines[0].decided_by == "Edna"
+  })
+}
+
+test "opening a kept sentence in a copy frees other copies, but not the one that she kept"
+    with scenarios {
+  play(() => {
+    team = Team()
+    (first, pets) = (team.add(seeing()), team.add(in_topic("Pets", seeing())))
+    team.approve(first, 0, :classroom)
+    team.approve_pattern(pets, :everyone)
+    expect team.standings(pets) == [:for_class, :for_public]
+
+    team.approve(pets, 0, :everyone)
+    team.approve_pattern(first, :everyone)
+    team.approve_pattern(team.add(in_topic("Farm", seeing())), :everyone)
+    for topic in ["Pets", "Farm"] {
+      expect browsed(anonymous(), topic: topic) == ["I see a cat.", "I see a dog."]
+    }
+
+    expect browsed(anonymous(), topic: "Animals") == ["I see a cat."]
+    expect team.standings(first) == [:for_class, :for_public]
+  })
+}
+
+test "an elder's decisions stand once she's disabled" with scenarios {
+  play(() => {
+    (ann, (edna, edna_id)) = (invited("Ann", :apprentice).0, invited("Edna", :elder))
+    team = Team { apprentice: ann, elder: edna }
+    id = team.add(seeing([dog, cat, bear]))
+    team.reject(id, 0)
+    team.approve(id, 1, :classroom)
+    team.approve_pattern(id, :everyone)
+    admin = signed_in("admin")
+    admin.send(Server.people.set_disabled(listed(admin, edna_id), true))
+
+    with_ola = Team { ..team, elder: invited("Ola", :elder).0 }
+    with_ola.approve_pattern(id, :everyone)
+    expect with_ola.standings(id) == [:rejected, :for_class, :for_public]
+    expect browsed(anonymous()) == ["I see a bear."]
   })
 }
 

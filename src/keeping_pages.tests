@@ -10,7 +10,7 @@ import ./account { signed_in }
 import ./lesson { rename_as }
 import ./main { play }
 import ./rejections
-import ./screens { badges_of, open_all, sample_of, tally_of }
+import ./screens { badges_of, open_all, retype_word, sample_of, tally_of, type_word }
 import ./team { Team, browsed }
 
 with scenarios, test_tabs
@@ -235,5 +235,52 @@ test "the Cherokee of a kept sentence stays in class once it's corrected, whatev
     team.approve_pattern(id, :everyone)
     team.approve_pattern(team.add(with_syllables(who_sees([dog], [he_sees]), "Ꭲ")), :everyone)
     expect browsed(anonymous()).is_empty()
+  })
+}
+
+test "a word that's typed over another corrects it, and one in a new row doesn't" {
+  set_time_limit(120s)
+  play(() => {
+    team = Team()
+    id = team.add(seeing())
+    team.reject(id, 0)
+    editor = team.apprentice.open_tab("/patterns/{id}/edit")
+    is_typed_over = each(true, false)
+    if is_typed_over {
+      retype_word(editor, 1, 1, bear)
+    } else {
+      editor.click("Remove word 1 of list 1")
+      type_word(editor, 1, 2, bear)
+    }
+
+    editor.click("Save")
+    tab = team.elder.open_tab("/patterns/{id}")
+    expect marked(tab, "li") == if is_typed_over { [("I see a bear.", was_rejected)] } else { [] }
+    _ = open_all(tab)
+    expect tally_of(tab) == if is_typed_over { ["1 public", "1 waiting"] } else { ["2 public"] }
+    expect browsed(anonymous())
+      == if is_typed_over { ["I see a cat."] } else { ["I see a bear.", "I see a cat."] }
+  })
+}
+
+test "if she rejects the correction too, she has to take both back" {
+  play(() => {
+    team = Team()
+    id = team.add(seeing())
+    team.reject(id, 0)
+    first = team.rejection(id, 0)
+    team.update(id, seeing([Spelling { ..dog, syllabary: "ᎩᎵ" }, cat]))
+    team.reject(id, 0)
+    team.take_back(id, 0)
+    tab = team.elder.open_tab("/patterns/{id}")
+    expect marked(tab, "li") == [("I see a dog.", was_rejected)]
+    _ = open_all(tab)
+    expect team.standings(id) == [:waiting, :for_public]
+
+    team.elder.send(Server.rejections.take_back(first))
+    tab.reload()
+    expect marked(tab, "li").is_empty()
+    _ = open_all(tab)
+    expect team.standings(id) == [:for_public, :for_public]
   })
 }

@@ -2,6 +2,7 @@
 import calls { Edit, Seen }
 import server/scenarios { anonymous }
 import ../share/examples { cat, i_want, some_pairs, ticking, twelve_by_twelve, who_sees }
+import ../share/wording { Spelling, Wording }
 import ./approvals
 import ./main { play }
 import ./team { Team, browsed }
@@ -77,5 +78,21 @@ test "a pattern that was saved with no ticks has every pair, and unticking keeps
     expect team.standings(id) == List.filled(12, :for_public)
     expect browsed(anonymous())
       == List.filled_by(12, n => "Verb {n + 1} the thing {n + 1}.").sorted()
+  })
+}
+
+fn spelled(syllabary: Str, latin: Str) -> Spelling {
+  Spelling { syllabary, phonetics: latin, english: latin }
+}
+
+test "two pairs that spell the very same sentence share its approval" {
+  play(() => {
+    team = Team()
+    lists =
+      who_sees([spelled("Ꭰ", "a"), spelled("ᎠᎡ", "ae")], [spelled("ᎡᎢ", "ei"), spelled("Ꭲ", "i")])
+    id = team.add(Wording { ..lists, frame: spelled("[1][2]", "[1][2]") })
+    team.approve(id, 0, :everyone)
+    expect team.standings(id) == [:for_public, :waiting, :waiting, :for_public]
+    expect browsed(anonymous()) == ["aei"]
   })
 }

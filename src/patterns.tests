@@ -1,5 +1,5 @@
 import server/scenarios { anonymous, kill, start }
-import ../share/examples { bear, cat, dog, seeing }
+import ../share/examples { bear, cat, dog, in_topic, seeing }
 import ../share/wording { Spelling }
 import ./account { joined, signed_in }
 import ./main { play }
@@ -25,6 +25,16 @@ test "a pattern that has a problem isn't saved" with scenarios {
     expect ann.send(Server.patterns.add(Wording { ..seeing(), topic: " " })) fails e
       and (e.field, e.message) == ("topic", "Fill this in.")
     expect ann.send(Server.patterns.list()).is_empty()
+  })
+}
+
+test "a soft hyphen is accepted in a topic, and refused in syllabary" with scenarios {
+  play(() => {
+    team = Team()
+    expect team.sheet(team.add(in_topic("Ani\u{AD}mals", seeing()))).wording.topic
+      == "Ani\u{AD}mals"
+    expect team.add(seeing([Spelling { ..dog, syllabary: "Ꭹ\u{AD}Ꮯ" }])) fails e
+      and e.message == "There's an invisible character after “Ꭹ”. Take it out."
   })
 }
 

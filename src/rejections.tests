@@ -4,6 +4,7 @@ import ../share/examples { bear, cat, dog, seeing, who_sees }
 import ../share/wording { Spelling, Wording }
 import ./account { signed_in }
 import ./main { play }
+import ./people { invited }
 import ./team { Team }
 import ./approvals
 
@@ -108,5 +109,29 @@ test "the rejected list has each text once, newest first, and only an elder take
     elder.click("Take back: I see a dog.")
     elder.click("Yes, take back")
     expect team.standings(second) == [:waiting, :rejected]
+  })
+}
+
+test "a statement and its question share one rejection, which is the first elder's"
+    with scenarios, test_tabs {
+  play(() => {
+    team = Team()
+    asking = Spelling {
+      syllabary: "[1] ᏥᎪᏩᏘᎭ?",
+      phonetics: "[1] tsigowatiha?",
+      english: "Do I see a [1]?",
+    }
+
+    (statement, question) = (team.add(seeing()), team.add(Wording { ..seeing(), frame: asking }))
+    team.reject(statement, 0, reason: "typo")
+    expect team.standings(question) == [:rejected, :waiting]
+    Team { ..team, elder: invited("Ola", :elder).0 }.reject(question, 0, reason: "never")
+
+    tab = team.elder.open_tab("/rejected")
+    expect tab.count(css("tbody tr")) == 1
+    expect tab.has_text(css("tbody tr"), "Edna") and tab.has_text(css("tbody tr"), "typo")
+    tab.click("Take back: I see a dog.")
+    tab.click("Yes, take back")
+    for id in [statement, question] { expect team.standings(id) == [:waiting, :waiting] }
   })
 }

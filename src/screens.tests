@@ -39,6 +39,10 @@ pub fn type_frame(tab: BrowserTab, topic: Str, frame: Spelling) {
 // Adds the word's row first, unless it's the one that a new pattern starts with.
 pub fn type_word(tab: BrowserTab, list: Int, row: Int, word: Spelling) {
   if (list, row) != (1, 1) { tab.click("Add a word for [{list}]") }
+  retype_word(tab, list, row, word)
+}
+
+pub fn retype_word(tab: BrowserTab, list: Int, row: Int, word: Spelling) {
   tab.type("Syllabary for word {row} of list {list}", word.syllabary)
   tab.type("Phonetics for word {row} of list {list}", word.phonetics)
   tab.type("English for word {row} of list {list}", word.english)
