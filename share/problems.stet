@@ -89,10 +89,13 @@ fn frame_problem(line: Str, script: Script, has_second: Bool) -> Text? {
     return "Add words for blank 2, or take [2] out of this line."
   }
 
-  character_problem(line.replace(Blank.first.mark, " ").replace(Blank.second.mark, " "), script)
+  character_problem(
+    line.replace(Blank.first.placeholder, " ").replace(Blank.second.placeholder, " "),
+    script,
+  )
 }
 
-fn times_in(line: Str, blank: Blank) -> Int { line.split_text(blank.mark).list().size - 1 }
+fn times_in(line: Str, blank: Blank) -> Int { line.split_text(blank.placeholder).list().size - 1 }
 
 fn word_problem(text: Str, script: Script) -> Text? {
   if field_problem(text, max_word_length, script is :syllabary) is some(problem) { return problem }

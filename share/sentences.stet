@@ -98,7 +98,7 @@ fn filled(wording: Wording, pick: Pick, script: Script) -> Text {
   var line = Text(wording.frame.in_script(script))
   for blank in Blank.all {
     word = wording.words(blank).get(pick.position(blank)) else continue
-    line = line.replace(blank.mark, word.spelling.in_script(script))
+    line = line.replace(blank.placeholder, word.spelling.in_script(script))
   }
 
   line

@@ -10,7 +10,7 @@ pub table Standing | label: Str {
 }
 
 // `approved_for` is about this very sentence in its own pattern. The other two are about its text,
-// whichever pattern it came from: an elder has rejected that, or has kept it for class.
+// whichever pattern it came from: an elder has rejected that, or holds it.
 pub table standing_of(is_rejected: Bool, approved_for: Audience?, is_held: Bool) -> Standing {
   true | _               | _     => :rejected
   _    | none            | _     => :waiting

@@ -4,7 +4,7 @@ import ./sentences { Pick, sentence_for }
 import ./wording { Script, Spelling, Word, Wording }
 
 // No line has a character that isn't in that line of its frame or of its words, whatever they hold.
-// A blank's mark is left out, since its brackets and digits aren't letters.
+// A blank's placeholder is left out, since its brackets and digits aren't letters.
 pub proof fn adds_no_letter(wording: Wording, pick: Pick, script: Script, code: Int) {
   require code != '[', code != ']', code != '1', code != '2'
   require not utf8_chars(line(wording.frame, script)).has(code)
@@ -84,31 +84,37 @@ spec fn word_at(words: [Word], position: Int, script: Script) -> Str {
 
 spec fn is_plain(text: [u8]) -> Bool { not text.has('[') }
 
-// Any blank that's in this text has another number than `mark`.
-spec fn lacks(text: [u8], mark: [u8]) -> Bool {
-  mark.size == 3 and every i in 0..text.size {
-    text[i] != '[' or (i + 1 < text.size and text[i + 1] != mark[1])
+// Any blank that's in this text has another number than `placeholder`.
+spec fn lacks(text: [u8], placeholder: [u8]) -> Bool {
+  placeholder.size == 3 and every i in 0..text.size {
+    text[i] != '[' or (i + 1 < text.size and text[i + 1] != placeholder[1])
   }
 }
 
-proof fn replaces_once(start: [u8], mark: Str, end: [u8], word: [u8]) {
-  require mark == "[1]" or mark == "[2]", lacks(start, mark), lacks(end, mark)
-  claim (start + mark.bytes + end).replace(mark, word) == start + word + end
+proof fn replaces_once(start: [u8], placeholder: Str, end: [u8], word: [u8]) {
+  require placeholder == "[1]" or placeholder == "[2]",
+    lacks(start, placeholder),
+    lacks(end, placeholder)
+  claim (start + placeholder.bytes + end).replace(placeholder, word) == start + word + end
 
-  prove appears_at(start + mark.bytes + end, mark, start.size)
-  prove every i in 0..start.size { not appears_at(start + mark.bytes + end, mark, i) }
-  prove (start + mark.bytes + end).find_bytes(mark) == some(start.size)
-  prove end.find_bytes(mark) is none
+  prove appears_at(start + placeholder.bytes + end, placeholder, start.size)
+  prove every i in 0..start.size {
+    not appears_at(start + placeholder.bytes + end, placeholder, i)
+  }
+
+  prove (start + placeholder.bytes + end).find_bytes(placeholder) == some(start.size)
+  prove end.find_bytes(placeholder) is none
 }
 
-proof fn stays_out(text: [u8], mark: Str, word: Str, code: Int) {
+proof fn stays_out(text: [u8], placeholder: Str, word: Str, code: Int) {
   require is_utf8(text), not utf8_chars(text).has(code)
-  require not utf8_chars(mark).has(code), not utf8_chars(word).has(code)
-  claim is_utf8(text.replace(mark, word)) and not utf8_chars(text.replace(mark, word)).has(code)
+  require not utf8_chars(placeholder).has(code), not utf8_chars(word).has(code)
+  claim is_utf8(text.replace(placeholder, word))
+    and not utf8_chars(text.replace(placeholder, word)).has(code)
 
-  utf8_replaced(text, mark, word)
-  filter_none(utf8_chars(mark), it => it == code)
+  utf8_replaced(text, placeholder, word)
+  filter_none(utf8_chars(placeholder), it => it == code)
   filter_none(utf8_chars(word), it => it == code)
   filter_none(utf8_chars(text), it => it == code)
-  utf8_chars_replaced(text, mark, word, it => it == code)
+  utf8_chars_replaced(text, placeholder, word, it => it == code)
 }

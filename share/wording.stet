@@ -14,7 +14,7 @@ pub data Word { key id: Int, spelling: Spelling }
 // The ids of two words that go together, one from each list.
 pub data Pair { first: Int, second: Int }
 
-// Each line of `frame` marks its blanks as [1] and [2], since English may put them in another
+// Each line of `frame` writes its blanks as [1] and [2], since English may put them in another
 // order. A pattern with one blank has no `second_words`.
 pub data Wording {
   topic: Text,
@@ -37,9 +37,9 @@ pub fn Spelling.in_script(self, script: Script) -> Str {
   }
 }
 
-pub table Blank | mark: Str | number: Int {
-  first         | "[1]"     | 1
-  second        | "[2]"     | 2
+pub table Blank | placeholder: Str | number: Int {
+  first         | "[1]"            | 1
+  second        | "[2]"            | 2
 }
 
 pub fn Wording.words(self, blank: Blank) -> [Word] {

@@ -8,8 +8,8 @@ import ../share/standing { Audience }
 import ./access { Insider, approval_at, is_elder, is_open_to_all, makes, pattern_at }
 import ./effects {
   approves_beside_kept, approves_just, approves_only_made, approves_only_ticked, are_texts_approved,
-  ends_just, holds_follow, is_approval_of, is_approved_now, is_of_ticked_pair, is_saved,
-  keeps_marks, keeps_texts, opens_only, sets_beside_kept, sets_just, stays_in_class,
+  ends_just, holds_follow, is_approval_of, is_approved_now, is_of_ticked_pair, is_saved, opens_only,
+  sets_beside_kept, sets_just, is_lowered,
 }
 import ./ids { ApprovalKey }
 import ./keeps
@@ -82,13 +82,19 @@ export mutation approve_pattern(
     every key: ApprovalKey {
       if approval_at(db, key) is some(approval) and staying.has(approval.sentence) {
         identical(db.approvals.row(key), (old db).approvals.row(key))
-          or stays_in_class(old db, db, key)
+          or is_lowered(old db, db, key)
           or keeps.is_kept_at(old db, key.1, approval.sentence)
       }
     }
   }
 
-  claim identical(db.rejections, old db.rejections) and keeps_marks(old db, db)
+  claim identical(db, State {
+    ..old db,
+    approvals: db.approvals,
+    holds: db.holds,
+    hand_backs: db.hand_backs,
+  })
+
   claim if succeeds {
     (every sentence in chosen { makes(db, seen.value.id, sentence) })
       and every sentence in staying { makes(db, seen.value.id, sentence) }
@@ -277,7 +283,7 @@ fn save_beside_kept(
         or (is_approval_of(db, key, pattern_id, kept)
           and is_saved(db, tx, key, :classroom)
           and texts_of(kept).has(key.0))
-        or stays_in_class(old db, db, key)
+        or is_lowered(old db, db, key)
         or (identical(db.approvals.row(key), (old db).approvals.row(key)) and not was_held_back)
     }
   }
@@ -286,7 +292,7 @@ fn save_beside_kept(
     every sentence in sentences { ids.approval_key(pattern_id, sentence) returns _ }
   }
 
-  keep_held_in_class(edit db, insider, texts_of(sentences))
+  lower_held_approvals(edit db, insider, texts_of(sentences))
   _ = save_approvals(edit db, tx, pattern_id, kept, :classroom)
   _ = save_approvals(edit db, tx, pattern_id, sentences, audience)
 }
@@ -348,7 +354,7 @@ export mutation approve(
   insider = access.insider(tx.role)
   sheet = review.sheet_of(db, insider, pattern_id)
   sentences = unchanged_sentences(sheet, seen)
-  keep_held_in_class(edit db, insider, texts_of(sentences))
+  lower_held_approvals(edit db, insider, texts_of(sentences))
   text_ids = save_approvals(edit db, tx, pattern_id, sentences, audience)
   match audience {
     :classroom => set_holds(edit db, :by_itself, text_ids)
@@ -377,7 +383,7 @@ export mutation withdraw(edit db: State, edit tx: Tx, pattern_id: Text, seen: Se
     }
   }
 
-  claim keeps_texts(old db, db) and keeps_marks(old db, db)
+  claim identical(db, State { ..old db, approvals: db.approvals })
 
   access.permit(tx.role, :decide)
   sheet = review.sheet_of(db, access.insider(tx.role), pattern_id)
@@ -429,10 +435,10 @@ fn kept_to_approve(version: Version, audience: Audience) -> List<Sentence> {
 }
 
 spec fn is_taken_in(mark: Mark, audience: Audience) -> Bool {
-  is_kept_in_class = mark.is_kept or (mark.standing is :for_class and not mark.is_held)
+  is_left_alone = mark.is_kept or (mark.standing is :for_class and not mark.is_held)
   mark.standing is not :rejected
     and not mark.is_correction
-    and not (audience is :everyone and is_kept_in_class)
+    and not (audience is :everyone and is_left_alone)
 }
 
 // Refuses unless the pattern still makes each sentence that she saw, and it stands as it did.
@@ -453,9 +459,9 @@ spec fn are_on(sheet: Sheet, entries: [Entry]) -> Bool {
 
 // While a text is held, even its public approvals stand as "Class only". This saves them as that,
 // so that they don't go public with another sentence when the hold ends.
-fn keep_held_in_class(edit db: State, insider: Insider, text_ids: [Text]) {
+fn lower_held_approvals(edit db: State, insider: Insider, text_ids: [Text]) {
   claim every key: ApprovalKey {
-    identical(db.approvals.row(key), (old db).approvals.row(key)) or stays_in_class(old db, db, key)
+    identical(db.approvals.row(key), (old db).approvals.row(key)) or is_lowered(old db, db, key)
   }
 
   claim every key: ApprovalKey {
@@ -468,7 +474,7 @@ fn keep_held_in_class(edit db: State, insider: Insider, text_ids: [Text]) {
   for done, key in keys {
     invariant every other: ApprovalKey {
       identical(db.approvals.row(other), (old db).approvals.row(other))
-        or stays_in_class(old db, db, other)
+        or is_lowered(old db, db, other)
     }
 
     invariant every other in keys[..done] { approval_at(db, other)?.audience != some(:everyone) }

@@ -71,14 +71,14 @@ test "she's still told what she kept for class after an edit has put it back to 
   })
 }
 
-type Keeping = by_itself | with_its_pattern | with_another_pattern
+type Holding = by_itself | with_its_pattern | with_another_pattern
 type Since = nothing | undone | edited | taken_back | opened_elsewhere
 
-// Returns a pattern in which only the dog has been kept for class.
-fn pattern_with_kept_dog(team: Team, keeping: Keeping, since: Since) -> Text {
+// Returns a pattern in which only the dog's text has been held.
+fn pattern_with_held_dog(team: Team, holding: Holding, since: Since) -> Text {
   (id, other) = (team.add(seeing([dog])), team.add(who_sees([dog])))
   team.approve(id, 0, :everyone)
-  match keeping {
+  match holding {
     :by_itself => team.approve(id, 0, :classroom)
     :with_its_pattern => team.approve_pattern(id, :classroom)
     :with_another_pattern => team.approve_pattern(other, :classroom)
@@ -103,7 +103,7 @@ test "however a sentence was kept for class, she's told so before she can open i
   set_time_limit(120s)
   play(() => {
     team = Team()
-    id = pattern_with_kept_dog(team, each(Keeping.all), each(Since.all))
+    id = pattern_with_held_dog(team, each(Holding.all), each(Since.all))
     tab = team.elder.open_tab("/patterns/{id}")
     tab.click("A sample")
     expect tab.texts(css(".sample .verdict > p, .sample .verdict > small"))

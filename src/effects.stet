@@ -10,7 +10,7 @@ import ./review { holders_at }
 import ./state { Approval, Holder, State }
 
 // Each of these sentences now has her approval for this audience. No other approval has changed,
-// unless it's to stay in class.
+// unless it has been lowered.
 pub spec fn approves_just(
   before: State,
   after: State,
@@ -21,7 +21,7 @@ pub spec fn approves_just(
 ) -> Bool {
   are_all_saved(after, tx, pattern_id, sentences, audience) and every key: ApprovalKey {
     identical(after.approvals.row(key), before.approvals.row(key))
-      or stays_in_class(before, after, key)
+      or is_lowered(before, after, key)
       or is_approval_of(after, key, pattern_id, sentences)
   }
 }
@@ -45,7 +45,7 @@ pub spec fn approves_beside_kept(
     and are_kept_saved
     and every key: ApprovalKey {
       identical(after.approvals.row(key), before.approvals.row(key))
-        or stays_in_class(before, after, key)
+        or is_lowered(before, after, key)
         or is_approval_of(after, key, pattern_id, chosen)
         or is_approval_of(after, key, pattern_id, kept)
     }
@@ -108,7 +108,7 @@ pub spec fn is_of_ticked_pair(wording: Wording, sentence: Sentence) -> Bool {
 }
 
 // A public approval of a text that was held has become one for class, and is otherwise as it was.
-pub spec fn stays_in_class(before: State, after: State, key: ApprovalKey) -> Bool {
+pub spec fn is_lowered(before: State, after: State, key: ApprovalKey) -> Bool {
   before.holds.has(key.0)
     and after.approvals.row(key)?.owner == before.approvals.row(key)?.owner
     and approval_at(before, key) is some(approval)
@@ -141,7 +141,7 @@ pub spec fn is_approved_now(db: State, tx: Tx, text_id: Str, audience: Audience)
   }
 }
 
-// This holder now keeps each of these texts for class, or none of them. No other hold has changed,
+// This holder now holds each of these texts, or none of them. No other hold has changed,
 // and a text that's left with no holder is let out.
 pub spec fn sets_just(
   before: State,
@@ -190,7 +190,7 @@ pub spec fn sets_beside_kept(
   }
 }
 
-// Nothing keeps these texts for class any more, and no other hold has changed.
+// Nothing holds these texts any more, and no other hold has changed.
 pub spec fn ends_just(before: State, after: State, text_ids: [Text]) -> Bool {
   every text_id: Text {
     identical(
@@ -207,7 +207,7 @@ pub spec fn holds_follow(before: State, after: State, tx: Tx, kept: [Sentence]) 
     identical(after.approvals.row(key), before.approvals.row(key))
       or approval_at(after, key)?.audience == some(:everyone)
       or after.holds.has(key.0)
-      or stays_in_class(before, after, key)
+      or is_lowered(before, after, key)
       or (approval_at(after, key) is some(approval)
         and kept.has(approval.sentence)
         and before.approvals.count_in(:under(key.0)) > 0)
@@ -240,12 +240,18 @@ pub spec fn opens_only(
   }
 }
 
-// The pattern's approvals of other sentences have gone, and no other approval has changed.
-pub spec fn keeps_just(before: State, after: State, pattern_id: Str, kept: [Sentence]) -> Bool {
+// The pattern's approvals of sentences that aren't `still_made` have gone, and no other approval
+// has changed.
+pub spec fn ends_unmade(
+  before: State,
+  after: State,
+  pattern_id: Str,
+  still_made: [Sentence],
+) -> Bool {
   every key: ApprovalKey {
     is_ended = key.1 == pattern_id
       and approval_at(before, key) is some(approval)
-      and not kept.has(approval.sentence)
+      and not still_made.has(approval.sentence)
     identical(after.approvals.row(key), if is_ended { none } else { before.approvals.row(key) })
   }
 }
@@ -275,7 +281,7 @@ pub spec fn renames_just(
 
 // These patterns have lost each approval that isn't of a sentence that they make under this topic.
 // No other approval has changed.
-pub spec fn keeps_only_under(before: State, after: State, moved: [Text], topic: Text) -> Bool {
+pub spec fn ends_renamed(before: State, after: State, moved: [Text], topic: Text) -> Bool {
   every key: ApprovalKey {
     is_ended = moved.has(key.1)
       and pattern_at(before, key.1) is some(saved)
@@ -283,16 +289,4 @@ pub spec fn keeps_only_under(before: State, after: State, moved: [Text], topic: 
       and not sentences_of(Wording { ..saved.wording, topic }).has(approval.sentence)
     identical(after.approvals.row(key), if is_ended { none } else { before.approvals.row(key) })
   }
-}
-
-// Every text and sentence is rejected, or kept for class, just as it was.
-pub spec fn keeps_texts(before: State, after: State) -> Bool {
-  identical(after.rejections, before.rejections)
-    and identical(after.holds, before.holds)
-    and identical(after.keeps, before.keeps)
-}
-
-// No sentence has been kept or opened by itself, and no pattern remembers more or less.
-pub spec fn keeps_marks(before: State, after: State) -> Bool {
-  identical(after.keeps, before.keeps) and identical(after.earlier, before.earlier)
 }

@@ -5,7 +5,6 @@ import server/backend { Tx }
 import server/private_rows { Private }
 import ./access { Insider, hand_back_at, is_elder }
 import ./account
-import ./effects { keeps_marks, keeps_texts }
 import ./review { Version, is_current }
 import ./state { HandBack, Remark, State }
 
@@ -37,8 +36,7 @@ export mutation hand_back(edit db: State, edit tx: Tx, seen: Seen<Version>, note
       and db.hand_backs.differs_only_at(old db.hand_backs, seen.value.id)
   }
 
-  claim identical(db.approvals, old db.approvals) and keeps_texts(old db, db)
-  claim keeps_marks(old db, db)
+  claim identical(db, State { ..old db, hand_backs: db.hand_backs })
 
   access.permit(tx.role, :decide)
   version = review.sheet_of(db, access.insider(tx.role), seen.value.id).version

@@ -198,7 +198,7 @@ fn compare(world: World) {
     expect sheet.wording == written.wording
     expect sheet.version.note.map(note => (note.text, note.is_answered))
       == written.note.map(((text, edits)) => (copy text, edits != written.edits))
-    expect sheet.lines.map(line => (line.entry.sentence, line.entry.standing, line.is_held_apart))
+    expect sheet.lines.map(line => (line.entry.sentence, line.entry.standing, line.stays_in_class))
       == world.record.overview(pattern)
     expect sheet.lines.all(
       line => (line.entry.is_kept, line.entry.is_correction)

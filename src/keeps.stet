@@ -1,5 +1,5 @@
-// The sentences that an elder has kept for class by themselves. A hold is on a text, and ends when
-// she opens any sentence with that text. A keep lasts until she opens that very sentence.
+// The sentences that an elder has kept for class by themselves. state.stet says how a keep differs
+// from a hold.
 import ../share/sentences { Sentence, sentences_of }
 import ../share/wording { Wording }
 import ./access { pattern_at }

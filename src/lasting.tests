@@ -128,7 +128,7 @@ fn approve_all(edit db: State, written: Written, rejected: Rejected, audience: A
   for i, line in sheet_of(db, written.id).lines {
     was = told.lines[i].entry.standing
     is_out = written.spelled.keys().any(it => it.0 == written.made()[i] and rejected.has(it.1))
-    is_for_class = audience is :classroom or told.lines[i].is_held_apart
+    is_for_class = audience is :classroom or told.lines[i].stays_in_class
     if is_out and was is not :for_public { expect line.entry.standing == was }
     if not is_out or was.is_approved() {
       expect line.entry.standing == if is_for_class { :for_class } else { :for_public }

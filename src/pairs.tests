@@ -50,7 +50,7 @@ test "an approval from before a pair was ticked or unticked is refused" {
   })
 }
 
-test "what was kept for class stays kept while its pair is unticked" {
+test "a text stays held while its pair is unticked" {
   play(() => {
     team = Team()
     id = team.add(some_pairs())

@@ -7,7 +7,7 @@ import ../share/sentences { Sentence, sentences_of }
 import ../share/standing { Tally }
 import ../share/wording { Wording }
 import ./access { Insider, approval_at, is_insider, may_change, pattern_at }
-import ./effects { is_of_ticked_pair, keeps_just, keeps_texts }
+import ./effects { ends_unmade, is_of_ticked_pair }
 import ./ids { ApprovalKey }
 import ./lineage
 import ./review { Version, is_current }
@@ -57,7 +57,7 @@ export mutation add(edit db: State, edit tx: Tx, wording: Wording) -> Text {
       and db.patterns.differs_only_at(old db.patterns, result)
   }
 
-  claim identical(db.approvals, old db.approvals) and keeps_texts(old db, db)
+  claim identical(db, State { ..old db, patterns: db.patterns })
 
   access.permit(tx.role, :write_patterns)
   id = tx.new_id()
@@ -73,7 +73,7 @@ export query wording_to_edit(user: User, db: State, id: Text) -> Wording {
   access.insider(user.role).pattern_to_edit(db, user.id, id).1.wording
 }
 
-// The sentences that it still makes keep their approvals, and any new ones wait for an elder.
+// The sentences that it still makes stay approved, and any new ones wait for an elder.
 export mutation update(edit db: State, edit tx: Tx, id: Text, change: Edit<Wording>) -> Wording {
   claim if succeeds { may_change(old db, tx, id) }
   claim if succeeds {
@@ -85,7 +85,7 @@ export mutation update(edit db: State, edit tx: Tx, id: Text, change: Edit<Wordi
   }
 
   claim if succeeds and result != pattern_at(old db, id)?.wording {
-    keeps_just(old db, db, id, sentences_of(result))
+    ends_unmade(old db, db, id, sentences_of(result))
   }
 
   // Learners are left with nothing from this pattern that isn't ticked.
@@ -104,7 +104,12 @@ export mutation update(edit db: State, edit tx: Tx, id: Text, change: Edit<Wordi
 
   claim db.earlier.differs_only_at(old db.earlier, id)
   claim if succeeds and result == pattern_at(old db, id)?.wording { identical(db, old db) }
-  claim keeps_texts(old db, db)
+  claim identical(db, State {
+    ..old db,
+    patterns: db.patterns,
+    approvals: db.approvals,
+    earlier: db.earlier,
+  })
 
   insider = access.insider(tx.role)
   (author_id, saved) = insider.pattern_to_edit(db, tx.user_id, id)
@@ -126,9 +131,15 @@ export mutation delete(edit db: State, edit tx: Tx, seen: Seen<Version>) {
     not db.patterns.has(deleted) and db.patterns.differs_only_at(old db.patterns, deleted)
   }
 
-  claim if succeeds { keeps_just(old db, db, deleted, []) }
+  claim if succeeds { ends_unmade(old db, db, deleted, []) }
   claim db.earlier.differs_only_at(old db.earlier, deleted)
-  claim keeps_texts(old db, db)
+  claim identical(db, State {
+    ..old db,
+    patterns: db.patterns,
+    approvals: db.approvals,
+    earlier: db.earlier,
+    hand_backs: db.hand_backs,
+  })
 
   (id, insider) = (seen.value.id, access.insider(tx.role))
   _ = insider.pattern_to_edit(db, tx.user_id, id)
@@ -146,7 +157,7 @@ pub fn end_approvals(
   pattern_id: Str,
   still_made: [Sentence] = [],
 ) {
-  claim keeps_just(old db, db, pattern_id, still_made)
+  claim ends_unmade(old db, db, pattern_id, still_made)
 
   keys = db.approvals.all_with_key(it => it.pattern, pattern_id).keys()
   for done, key in keys {

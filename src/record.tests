@@ -138,14 +138,14 @@ pub fn Record.standing(self, pattern: Int, sentence: Sentence) -> Standing {
 
   time = latest else return :waiting
   match @history[time].outcome {
-    :approved(:everyone, _) if not @was_kept_since(time, sentence) => :for_public
+    :approved(:everyone, _) if not @was_held_since(time, sentence) => :for_public
     :approved(_, _) | :left_in_class(_) => :for_class
     else => :waiting
   }
 }
 
-// Whether this text has been kept for class at any moment after that event.
-fn Record.was_kept_since(self, time: Int, sentence: Sentence) -> Bool {
+// Whether this text has been held at any moment after that event.
+fn Record.was_held_since(self, time: Int, sentence: Sentence) -> Bool {
   not Record { history: @history[..time + 1] }.holders(sentence).is_empty()
     or @history[time + 1..].any(later => {
       later.outcome is :approved(:classroom, _) | :left_in_class(true)
@@ -153,7 +153,7 @@ fn Record.was_kept_since(self, time: Int, sentence: Sentence) -> Bool {
     })
 }
 
-// When the rejection that keeps this text out was made.
+// When this text's standing rejection was made.
 pub fn Record.rejection(self, sentence: Sentence) -> Int? {
   var since: Int? = none
   for time, event in @history {
@@ -165,21 +165,21 @@ pub fn Record.rejection(self, sentence: Sentence) -> Int? {
   since
 }
 
-// The patterns that this text is kept for class with, and none if it's been kept by itself.
+// The patterns that hold this text, and none for a hold by one sentence's approval.
 pub fn Record.holders(self, sentence: Sentence) -> List<Int?> {
   about_text = @history.filter(event => is_same_text(event.sentence, sentence))
   var holders = List<Int?>()
-  for i, kept in about_text {
-    if kept.outcome is not :approved(:classroom, _) | :left_in_class(true) { continue }
-    was_whole = kept.outcome is :approved(_, true)
+  for i, held in about_text {
+    if held.outcome is not :approved(:classroom, _) | :left_in_class(true) { continue }
+    was_whole = held.outcome is :approved(_, true)
     is_opened = about_text[i + 1..].any(later => match later.outcome {
       :approved(:everyone, is_whole) =>
-        not is_whole or (was_whole and later.pattern == kept.pattern)
+        not is_whole or (was_whole and later.pattern == held.pattern)
       else => false
     })
 
     if not is_opened {
-      holders.push(if was_whole { kept.pattern } else { none })
+      holders.push(if was_whole { held.pattern } else { none })
     }
   }
 
@@ -236,16 +236,16 @@ pub fn Record.overview(self, pattern: Int) -> List<(Sentence, Standing, Bool)> {
   kept = @sentences(pattern).filter(sentence => @is_kept(pattern, sentence))
   @sentences(pattern).map(sentence => {
     (standing, holders) = (@standing(pattern, sentence), @holders(sentence))
-    is_kept_otherwise = (standing is :for_class
+    stays_in_class = (standing is :for_class
         and (not holders.has(pattern) or @is_correction(pattern, sentence)))
       or kept.has(sentence)
       or (kept.any(other => is_same_text(other, sentence) and not @is_correction(pattern, other))
         and not @has_approved(sentence))
-    (copy sentence, standing, is_kept_otherwise or holders.any(holder => holder != pattern))
+    (copy sentence, standing, stays_in_class or holders.any(holder => holder != pattern))
   })
 }
 
-// The sentences whose text isn't kept for class anywhere.
+// The sentences whose text isn't held.
 pub fn Record.unheld(self, pattern: Int) -> List<Sentence> {
   @sentences(pattern).filter(sentence => @holders(sentence).is_empty())
 }

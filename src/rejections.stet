@@ -1,4 +1,4 @@
-// An elder rejects a Cherokee text, which keeps it out whichever pattern makes it.
+// An elder rejects a Cherokee text, which then stays out whichever pattern makes it.
 import calls { Seen }
 import fields
 import server/backend { Tx, User }
@@ -8,7 +8,6 @@ import ../share/syllabary
 import ../share/wording { Spelling, max_words }
 import ./access { is_elder, rejection_at }
 import ./account
-import ./effects { keeps_marks }
 import ./ids { ApprovalKey }
 import ./state { Rejection, State }
 
@@ -66,7 +65,7 @@ export mutation reject(edit db: State, edit tx: Tx, sentences: Batch, reason: Re
       or (not db.approvals.has(key) and db.rejections.has(key.0))
   }
 
-  claim identical(db.holds, old db.holds) and keeps_marks(old db, db)
+  claim identical(db, State { ..old db, rejections: db.rejections, approvals: db.approvals })
 
   access.permit(tx.role, :decide)
   stamp = tx.new_id()
@@ -96,8 +95,7 @@ export mutation take_back(edit db: State, edit tx: Tx, seen: Seen<List<Reference
     }
   }
 
-  claim identical(db.approvals, old db.approvals) and identical(db.holds, old db.holds)
-  claim keeps_marks(old db, db)
+  claim identical(db, State { ..old db, rejections: db.rejections })
 
   access.permit(tx.role, :decide)
   insider = access.insider(tx.role)

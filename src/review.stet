@@ -12,8 +12,8 @@ import ./lineage
 import ./rejections { Reference }
 import ./state { Holder, State }
 
-// A sentence as an elder saw it when she decided on it. `is_held` says that its text has been kept
-// for class, here or in another pattern, and `is_kept` that she kept this very sentence by itself.
+// A sentence as an elder saw it when she decided on it. `is_held` says that its text is held,
+// by this pattern or another, and `is_kept` that she kept this very sentence by itself.
 // `is_correction` says that what it was before an edit stands rejected.
 pub data Entry {
   sentence: Sentence,
@@ -41,15 +41,15 @@ pub data Mark {
   is_held: Bool,
   is_kept: Bool,
   is_correction: Bool,
-  is_held_apart: Bool,
+  stays_in_class: Bool,
 }
 
-// `is_held_apart` says that approving this whole pattern for everyone would leave the sentence in
+// `stays_in_class` says that approving this whole pattern for everyone would leave the sentence in
 // class. `decided_by` is an elder's name, and `reason` is why she rejected it.
 pub data Line {
   pick: Pick,
   entry: Entry,
-  is_held_apart: Bool,
+  stays_in_class: Bool,
   decided_by: Text?,
   rejection: Reference?,
   reason: Text,
@@ -131,7 +131,7 @@ pub spec fn is_current(db: State, version: Version) -> Bool {
         and mark.is_held == db.holds.has(ids.text_id(sentence))
         and mark.is_kept == is_marked_kept(db, version.id, version.wording, sentence)
         and mark.is_correction == is_marked_correction(db, version.id, version.wording, sentence)
-        and mark.is_held_apart == is_kept_apart(db, version.id, version.wording, sentence)
+        and mark.stays_in_class == stays_in_class(db, version.id, version.wording, sentence)
     }
 }
 
@@ -168,8 +168,8 @@ pub spec fn standing_in(db: State, pattern_id: Str, sentence: Sentence) -> Stand
   if is_due(db, true, key) { :for_class } else { :waiting }
 }
 
-// Something other than this pattern's own hold keeps the sentence in class.
-pub spec fn is_kept_apart(
+// Something other than this pattern's own hold would leave the sentence in class.
+pub spec fn stays_in_class(
   db: State,
   pattern_id: Str,
   wording: Wording,
@@ -205,7 +205,7 @@ pub fn mark_of(line: Line) -> Mark {
     is_held: line.entry.is_held,
     is_kept: line.entry.is_kept,
     is_correction: line.entry.is_correction,
-    is_held_apart: line.is_held_apart,
+    stays_in_class: line.stays_in_class,
   }
 }
 
@@ -252,7 +252,7 @@ spec fn is_line_of(db: State, id: Str, wording: Wording, line: Line) -> Bool {
     and line.entry.is_held == db.holds.has(ids.text_id(sentence))
     and line.entry.is_kept == is_marked_kept(db, id, wording, sentence)
     and line.entry.is_correction == is_marked_correction(db, id, wording, sentence)
-    and line.is_held_apart == is_kept_apart(db, id, wording, sentence)
+    and line.stays_in_class == stays_in_class(db, id, wording, sentence)
 }
 
 fn line_for(
@@ -283,7 +283,7 @@ fn line_for(
   Line {
     pick,
     entry: Entry { sentence, standing, is_held, is_kept, is_correction },
-    is_held_apart: (holders else []).any(holder => holder != :pattern(id))
+    stays_in_class: (holders else []).any(holder => holder != :pattern(id))
       or (standing is :for_class and (is_correction or not is_held))
       or is_kept
       or past.texts_to_hold.has(text_id),

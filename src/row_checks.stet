@@ -41,7 +41,7 @@ pub inline fn class_approvals_are_held(before: State, after: State) -> Bool {
     row = new_row else return true
     inside(row).audience is :everyone
       or after.holds.has(key.0)
-      or only_stays_in_class(before, key, row)
+      or is_only_lowered(before, key, row)
       or is_kept_beside_another(before, key, inside(row).sentence)
   })
 }
@@ -57,7 +57,7 @@ fn is_kept_beside_another(db: State, key: ApprovalKey, sentence: Sentence) -> Bo
 }
 
 // Whether this row is the earlier one, saved as the "Class only" that a hold already made it.
-pub fn only_stays_in_class(before: State, key: ApprovalKey, row: Private<Approval>) -> Bool {
+pub fn is_only_lowered(before: State, key: ApprovalKey, row: Private<Approval>) -> Bool {
   old_row = before.approvals.get(key) else return false
   before.holds.has(key.0)
     and row.owner == old_row.owner
@@ -67,8 +67,8 @@ pub fn only_stays_in_class(before: State, key: ApprovalKey, row: Private<Approva
 pub inline fn holds_end_by_approval(before: State, after: State, tx: Tx) -> Bool {
   after.holds.all_changes(before.holds, (text_id, old_row, new_row) => {
     old_holders = old_row else return true
-    is_kept = new_row is some(holders) and old_holders.all(holder => holders.has(holder))
-    is_kept or has_just_opened(after, tx, text_id)
+    has_ended_none = new_row is some(holders) and old_holders.all(holder => holders.has(holder))
+    has_ended_none or has_just_opened(after, tx, text_id)
   })
 }
 

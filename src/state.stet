@@ -1,5 +1,23 @@
 // What the server saves, and the rules that it follows. Rows are held in memory, and each change is
 // synced to a log on disk before the reply is sent.
+//
+// A *sentence* is a topic and three lines. Its *text* is just its syllabary letters, so several
+// sentences can share one. An elder's decisions leave these behind:
+//
+// - An *approval* is of one sentence in one pattern, for class or for everyone, and is all that
+//   shows it to anyone. It ends when she undoes it, or the pattern stops making that sentence.
+// - A *hold* is on a text, in every pattern, and hides its approved sentences from visitors.
+//   Approving for class begins one. It outlasts the approval, and ends when she opens the pattern
+//   that holds it, or any one sentence with that text.
+// - A *keep* is on a sentence that she approved for class by itself. It hides nothing, but stops
+//   that sentence from being opened with its whole pattern. It follows the sentence through edits,
+//   and ends only when she opens that very one.
+// - A *rejection* is of a text. It removes that text's approvals, and refuses new ones.
+// - A *correction* is a sentence that had a rejected text before an edit. It isn't saved, but is
+//   worked out from `earlier`. Approving its whole pattern passes it over.
+//
+// A *mark* is only the note by which her screen shows a keep or a correction. The screens say "kept
+// for class" of a hold too, but the names in the code tell the two apart.
 import server/members
 import server/private_rows { Private }
 import server/saved_state
@@ -36,7 +54,7 @@ pub data Rejection { spelling: Spelling, reason: Remark, stamp: Text, made_at: M
 // An elder's note on this revision of a pattern.
 pub data HandBack { note: Remark, revision: Int }
 
-// How an elder kept a text for class.
+// What an elder approved for class, to begin a hold: one sentence, or the pattern with this id.
 pub type Holder = by_itself | pattern(Text)
 
 // The ids.spelling_id of a sentence's words, as they were last spelled. With one blank, the second
@@ -61,7 +79,7 @@ pub type State {
   // By ids.text_id. While a text is here, no pattern's sentence with that text is public.
   pub holds: store.Table<Text, List<Holder>> = store.Table(),
 
-  // By ids.spelling_id, and the pattern's id. keeps.stet says how these differ from holds.
+  // By ids.spelling_id, and the pattern's id.
   pub keeps: store.Table<(Text, Text), ()> = store.Table(),
 
   // False until upgrade.stet has added the keeps that older data lacks.
@@ -125,89 +143,86 @@ pub State is saved_state.Stored {
       may_write and (new_row?.owner else author) == author
     })
 
-    kept_by_author = tx.keeps_rule(
+    author_rule = tx.keeps_rule(
       "a pattern keeps its author, and only they, an elder or a coordinator can change it",
       by_author,
     )
-    proved require kept_by_author
+    proved require author_rule
 
-    // Others may remove an approval, as they do by removing its word. One that's only saved as
-    // staying in class keeps the name of the elder who read it.
+    // Others may remove an approval, as they do by removing its word. One that's only lowered
+    // to class still has the name of the elder who read it.
     by_elder = approvals.all_changes(before.approvals, (key, _, new_row) => {
       row = new_row else return true
-      role is :elder
-        and (row.owner == tx.user_id or row_checks.only_stays_in_class(before, key, row))
+      role is :elder and (row.owner == tx.user_id or row_checks.is_only_lowered(before, key, row))
     })
 
-    kept_by_elder = tx.keeps_rule("only an elder approves, and only in her own name", by_elder)
-    proved require kept_by_elder
+    approver_rule = tx.keeps_rule("only an elder approves, and only in her own name", by_elder)
+    proved require approver_rule
 
     held_by_elder = holds.all_changes(before.holds, (_, _, _) => role is :elder)
-    kept_holds =
-      tx.keeps_rule("only an elder keeps a text for class, or lets it out", held_by_elder)
-    proved require kept_holds
+    holds_rule = tx.keeps_rule("only an elder holds a text, or lets it out", held_by_elder)
+    proved require holds_rule
 
     opened_by_elder =
       keeps.all_changes(before.keeps, (_, _, new_row) => { new_row is not none or role is :elder })
 
-    kept_keeps = tx.keeps_rule("only an elder opens a sentence that's kept", opened_by_elder)
-    proved require kept_keeps
+    opener_rule = tx.keeps_rule("only an elder opens a sentence that's kept", opened_by_elder)
+    proved require opener_rule
 
     by_insider = earlier.all_changes(before.earlier, (id, _, _) => {
       role is :elder | :coordinator or before.patterns.get(id)?.owner == tx.user_id
     })
 
-    kept_earlier =
+    earlier_rule =
       tx.keeps_rule("only those who may edit a pattern change what it remembers", by_insider)
-    proved require kept_earlier
+    proved require earlier_rule
 
     rejected_by_elder = rejections.all_changes(before.rejections, (_, _, _) => role is :elder)
-    kept_rejections =
+    rejections_rule =
       tx.keeps_rule("only an elder rejects, or takes a rejection back", rejected_by_elder)
-    proved require kept_rejections
+    proved require rejections_rule
 
     noted_by_elder = hand_backs.all_changes(
       before.hand_backs,
       (id, _, _) => role is :elder or not patterns.has(id),
     )
-    kept_notes = tx.keeps_rule("only an elder changes the note on a pattern", noted_by_elder)
-    proved require kept_notes
+    notes_rule = tx.keeps_rule("only an elder changes the note on a pattern", noted_by_elder)
+    proved require notes_rule
 
     are_sound = row_checks.patterns_are_sound(before, after)
-    kept_sound = tx.keeps_rule("a saved pattern has no problems", are_sound)
-    proved require kept_sound
+    sound_rule = tx.keeps_rule("a saved pattern has no problems", are_sound)
+    proved require sound_rule
 
     are_current = row_checks.approvals_are_current(before, after)
-    kept_current =
+    current_rule =
       tx.keeps_rule("an approval is for a sentence that its pattern makes", are_current)
-    proved require kept_current
+    proved require current_rule
 
     are_held = row_checks.class_approvals_are_held(before, after)
-    kept_held =
-      tx.keeps_rule("approving a sentence for class keeps its text in class everywhere", are_held)
-    proved require kept_held
+    held_rule = tx.keeps_rule("approving a sentence for class holds its text", are_held)
+    proved require held_rule
 
     are_opened = row_checks.holds_end_by_approval(before, after, tx)
-    kept_opened =
+    opened_rule =
       tx.keeps_rule("a hold only ends as an elder approves its text for the public", are_opened)
-    proved require kept_opened
+    proved require opened_rule
 
     are_chosen = row_checks.holds_release_nothing_else(before, after, tx)
-    kept_chosen =
+    chosen_rule =
       tx.keeps_rule("the end of a hold only opens the sentences that she's approving", are_chosen)
-    proved require kept_chosen
+    proved require chosen_rule
 
     none_left_over = row_checks.edits_leave_no_approvals(before, after)
-    kept_none_left =
+    left_over_rule =
       tx.keeps_rule("an approval ends when its sentence leaves the pattern", none_left_over)
-    proved require kept_none_left
+    proved require left_over_rule
 
     none_withdrawn = role is :elder or row_checks.approvals_end_by_edits(before, after)
-    kept_given = tx.keeps_rule(
+    withdrawn_rule = tx.keeps_rule(
       "only an elder ends the approval of a sentence that's still made",
       none_withdrawn,
     )
-    proved require kept_given
+    proved require withdrawn_rule
   }
 
   // These are proved too, and a release tests them on the rows that it starts with.
@@ -219,19 +234,20 @@ pub State is saved_state.Stored {
       new_row is none or old_row is not none or not rejections.has(text_id)
     })
 
-    kept_out = checks.keeps_rule("a rejected text can't be approved, in any pattern", stays_out)
-    proved require kept_out
+    stays_out_rule =
+      checks.keeps_rule("a rejected text can't be approved, in any pattern", stays_out)
+    proved require stays_out_rule
 
     is_removed = rejections.all_changes(before.rejections, (text_id, _, new_row) => {
       new_row is none or approvals.count_under(text_id) == 0
     })
 
-    kept_removed = checks.keeps_rule("a rejection removes every approval of its text", is_removed)
-    proved require kept_removed
+    removed_rule = checks.keeps_rule("a rejection removes every approval of its text", is_removed)
+    proved require removed_rule
 
     are_filed = row_checks.approvals_are_filed(before, after)
-    kept_filed =
+    filed_rule =
       checks.keeps_rule("an approval is filed under its own text and sentence", are_filed)
-    proved require kept_filed
+    proved require filed_rule
   }
 }

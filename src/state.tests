@@ -112,7 +112,7 @@ test "only an elder approves, and only in her own name" {
   expect not is_allowed("ann", role, db => approve(edit db, "ann", sentence, :everyone))
 }
 
-test "only an elder keeps a text for class, or lets it out" {
+test "only an elder holds a text, or lets it out" {
   role = each(Role.elder, Role.coordinator)
   expect is_allowed("ola", role, db => db.holds.put(ids.text_id(sees_cat), [:by_itself]))
     == (role is :elder)
@@ -215,7 +215,7 @@ test "a rejection removes every approval of its text" {
   expect not is_allowed("ola", :elder, db => reject(edit db, "ola", sees_dog))
 }
 
-test "approving a sentence for class keeps its text in class everywhere" {
+test "approving a sentence for class holds its text" {
   is_held = each(true, false)
   expect is_held == is_allowed("ola", :elder, db => {
     approve(edit db, "ola", sees_cat, :classroom)

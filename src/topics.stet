@@ -7,7 +7,7 @@ import ../share/problems { problems_of, topic_problem }
 import ../share/sentences { sentences_of }
 import ../share/wording { Wording }
 import ./access { Insider, pattern_at }
-import ./effects { keeps_marks, keeps_only_under, keeps_texts, renames_just }
+import ./effects { ends_renamed, renames_just }
 import ./patterns
 import ./state { Pattern, State }
 import ./roles
@@ -29,9 +29,8 @@ export mutation rename(edit db: State, edit tx: Tx, seen: Seen<Plan>) {
   spec may_rename = roles.with_rank((old tx).role) is :elder | :coordinator
   claim if succeeds { may_rename and is_true_of(old db, told) }
   claim if succeeds { renames_just(old db, db, told.moving, told.to, tx.now) }
-  claim if succeeds { keeps_only_under(old db, db, told.moving, told.to) }
-  claim identical(db.hand_backs, old db.hand_backs) and keeps_texts(old db, db)
-  claim keeps_marks(old db, db)
+  claim if succeeds { ends_renamed(old db, db, told.moving, told.to) }
+  claim identical(db, State { ..old db, patterns: db.patterns, approvals: db.approvals })
 
   // No pattern is left behind under the old name.
   claim if succeeds and told.to != told.from {
@@ -50,7 +49,7 @@ export mutation rename(edit db: State, edit tx: Tx, seen: Seen<Plan>) {
 
   for done, id in current.moving {
     invariant renames_just(old db, db, current.moving[..done], current.to, tx.now)
-    invariant keeps_only_under(old db, db, current.moving[..done], current.to)
+    invariant ends_renamed(old db, db, current.moving[..done], current.to)
     invariant every moved in current.moving[..done] { can_take(old db, moved, current.to) }
 
     move_pattern(edit db, insider, id, current.to, tx.now)
@@ -60,7 +59,7 @@ export mutation rename(edit db: State, edit tx: Tx, seen: Seen<Plan>) {
 fn move_pattern(edit db: State, insider: Insider, id: Text, topic: Text, now: Moment) {
   claim succeeds == can_take(old db, id, topic)
   claim if succeeds {
-    renames_just(old db, db, [id], topic, now) and keeps_only_under(old db, db, [id], topic)
+    renames_just(old db, db, [id], topic, now) and ends_renamed(old db, db, [id], topic)
   }
 
   (author_id, saved) = insider.pattern(db, id)

@@ -6,7 +6,7 @@ import ../../share/standing { Audience }
 import ../../src/approvals
 import ../../src/rejections { Reference }
 import ../../src/review { Entry, Sheet }
-import ./reading { is_kept_for_class, needs_own_decision }
+import ./reading { is_meant_for_class, needs_own_decision }
 import ./rejecting
 import ./standing_views { TallyBar }
 
@@ -121,8 +121,8 @@ fn consequences(sheet: Sheet, audience: Audience) -> Text {
   tally = sheet.version.tally
   corrected = sheet.lines.count(line => needs_own_decision(line.entry))
   left = sheet.lines.filter(line => line.rejection is none and not needs_own_decision(line.entry))
-  held = left.count(line => line.is_held_apart)
-  opened = left.count(line => is_kept_for_class(line.entry) and not line.is_held_apart)
+  held = left.count(line => line.stays_in_class)
+  opened = left.count(line => is_meant_for_class(line.entry) and not line.stays_in_class)
   var said = List<Text>()
   if audience is :classroom {
     said.push("Only people who have been let into the class will see them.")

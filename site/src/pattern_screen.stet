@@ -48,7 +48,7 @@ view PatternScreen(id: Text) at "/patterns/{id}" in Layout {
   live offered = Showing.all.filter(tab => tab is not :waiting or not @waiting.is_empty())
   live showing = if @offered.has(@chosen) { @chosen } else { Showing.sample }
 
-  task keep_waiting {
+  task remember_waiting {
     restart on @waiting
 
     @waiting_shown = @waiting

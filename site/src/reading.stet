@@ -149,15 +149,15 @@ pub fn lines_at(lines: [Line], picks: [Pick]) -> List<Line> {
 
 spec fn is_left(line: Line) -> Bool { line.entry.standing is not :rejected }
 
-// It stays kept for class even when an edit or an undo has put it back to waiting.
-pub fn is_kept_for_class(entry: Entry) -> Bool {
+// It's still meant for class when an edit or an undo has put it back to waiting.
+pub fn is_meant_for_class(entry: Entry) -> Bool {
   entry.standing is :for_class or (entry.standing is :waiting and (entry.is_held or entry.is_kept))
 }
 
-// It's waiting, and isn't kept for class itself, but another sentence with its text is.
-pub fn has_kept_text(line: Line) -> Bool {
+// It's waiting and isn't kept itself, but its text is held, or will be as its pattern is opened.
+pub fn has_held_text(line: Line) -> Bool {
   line.entry.standing is :waiting
-    and (line.entry.is_held or line.is_held_apart)
+    and (line.entry.is_held or line.stays_in_class)
     and not line.entry.is_kept
 }
 

@@ -4,7 +4,7 @@ import ../../src/review { Line, Sheet }
 import ./decisions { SentenceButtons, TakeBackButton }
 import ./reading
 import ./spelling_views { Spelled }
-import ./standing_views { Cautions, StandingBadge }
+import ./standing_views { Marks, StandingBadge }
 
 pub view Sample(sheet: Sheet, can_decide: Bool) {
   live lines = reading.sample_lines(sheet)
@@ -50,7 +50,7 @@ view DecidedBefore(sheet: Sheet, shown: List<Pick>, can_decide: Bool) {
     (@marked.has(line) or @listed.has(line.pick)) and not shown.has(line.pick)
   })
 
-  task keep_listed {
+  task remember_listed {
     restart on @marked
 
     for line in @marked { _ = @listed.add(line.pick) }
@@ -79,8 +79,8 @@ view SampleRow(pattern_id: Text, line: Line, can_decide: Bool) {
         <StandingBadge standing={line.entry.standing}/>
       </p>
       if not line.reason.is_blank() { <q>{line.reason}</q> }
-      <Cautions entry={line.entry}/>
-      if reading.has_kept_text(line) {
+      <Marks entry={line.entry}/>
+      if reading.has_held_text(line) {
         <small>"The same Cherokee has been kept for class."</small>
       }
       if can_decide {

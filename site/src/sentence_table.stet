@@ -8,9 +8,9 @@ import ../../share/standing { Audience, Standing }
 import ../../src/approvals
 import ../../src/review { Line, Sheet }
 import ./decisions { TakeBackButton }
-import ./reading { has_kept_text, is_kept_for_class }
+import ./reading { has_held_text, is_meant_for_class }
 import ./rejecting
-import ./standing_views { Cautions, StandingBadge }
+import ./standing_views { Marks, StandingBadge }
 
 data Row { id: Text, syllabary: Text, phonetics: Text, english: Text, standing: Standing }
 
@@ -48,8 +48,8 @@ pub view SentenceTable(sheet: Sheet, can_decide: Bool) {
         "standing" => {
           <StandingBadge standing={row.standing}/>
           if sheet.lines.first_where(line => id_of(line) == row.id) is some(line) {
-            <Cautions entry={line.entry}/>
-            if has_kept_text(line) { <small>" Kept for class before"</small> }
+            <Marks entry={line.entry}/>
+            if has_held_text(line) { <small>" Kept for class before"</small> }
           }
         }
         else => "{@table.cell_text(row, field)}"
@@ -72,7 +72,7 @@ view TickedButtons(pattern_id: Text, ticked: List<Line>, on.done) {
 
   fn approve(audience: Audience) {
     if audience is :everyone {
-      (held, corrected) = (@left.count(is_kept_for_class), @left.count(it => it.is_correction))
+      (held, corrected) = (@left.count(is_meant_for_class), @left.count(it => it.is_correction))
       var said = List<Text>()
       if held > 0 {
         said.push("That includes {held} that you've kept for class until now.")

@@ -18,7 +18,7 @@ pub view StandingBadge(standing: Standing) {
 }
 
 // What she decided on this sentence before, and approving its whole pattern won't undo.
-pub view Cautions(entry: Entry) {
+pub view Marks(entry: Entry) {
   if entry.is_correction {
     <small class="caution is-rejected">"This was rejected before it was corrected."</small>
   }

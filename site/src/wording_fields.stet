@@ -98,7 +98,7 @@ pub view WordFields(blank: Blank, edit words: Draft<List<Word>>, on.add) {
   live least = if blank is :first { 1 } else { 0 }
 
   <fieldset class="card stack words-{blank.name}" form-part={edit @words}>
-    <legend>"Words for " <span class="blank">{blank.mark}</span></legend>
+    <legend>"Words for " <span class="blank">{blank.placeholder}</span></legend>
     if @words.is_empty() {
       <p class="muted">
         "With a second list, you can choose which of its words go with which above."
@@ -149,7 +149,7 @@ pub view WordFields(blank: Blank, edit words: Draft<List<Word>>, on.add) {
           }
         >
           <Icon name={icons.plus}/>
-          "Add a word for {blank.mark}"
+          "Add a word for {blank.placeholder}"
         </button>
       </div>
     } else {
