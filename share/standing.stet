@@ -40,3 +40,7 @@ pub fn Tally.count(self, standing: Standing) -> Int {
 }
 
 pub fn Standing.is_approved(self) -> Bool { self is :for_class | :for_public }
+
+// All that an elder's decision on one sentence depends on. `is_held` is about its text, whichever
+// pattern holds that. The last two are its marks, which one that's public or rejected never has.
+pub data Status { standing: Standing, is_held: Bool, is_kept: Bool, is_correction: Bool }

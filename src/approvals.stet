@@ -3,8 +3,8 @@
 import calls { Seen }
 import server/backend { Tx }
 import server/private_rows { Private }
-import ../share/sentences { Sentence, is_made, picks_of, sentence_for }
-import ../share/standing { Audience }
+import ../share/sentences { Sentence, sentences_of }
+import ../share/standing { Audience, Status }
 import ./access { Insider, approval_at, is_elder, is_open_to_all, makes, pattern_at }
 import ./effects {
   approves_beside_kept, approves_just, approves_only_made, approves_only_ticked, are_texts_approved,
@@ -14,10 +14,7 @@ import ./effects {
 import ./ids { ApprovalKey }
 import ./keeps
 import ./lineage
-import ./review {
-  Entry, Mark, Sheet, Version, holders_at, is_current, is_current_entry, is_marked_correction,
-  is_marked_kept,
-}
+import ./review { Entry, Sheet, Version, holders_at, is_current, is_current_entry, status_in }
 import ./state { Approval, Holder, State }
 
 const changed = "This has changed since you saw it. Please look again before you decide."
@@ -30,8 +27,8 @@ export mutation approve_pattern(
   seen: Seen<Version>,
   audience: Audience,
 ) {
-  spec chosen = sentences_to_approve(seen.value, audience)
-  spec staying = kept_to_approve(seen.value, audience)
+  spec chosen = taken_in(old db, seen.value, audience)
+  spec staying = going_back(old db, seen.value, audience)
   claim succeeds == (is_elder(tx.role) and is_current(old db, seen.value))
   claim if succeeds {
     approves_beside_kept(old db, db, tx, seen.value.id, chosen, audience, staying)
@@ -62,8 +59,13 @@ export mutation approve_pattern(
       if is_open_to_all(db, key)
           and not is_open_to_all(old db, key)
           and approval_at(db, key) is some(approval) {
-        not is_marked_kept(old db, seen.value.id, seen.value.wording, approval.sentence)
-          and not is_marked_correction(old db, seen.value.id, seen.value.wording, approval.sentence)
+        not status_in(old db, seen.value.id, seen.value.wording, approval.sentence).is_kept
+          and not status_in(
+            old db,
+            seen.value.id,
+            seen.value.wording,
+            approval.sentence,
+          ).is_correction
       }
     }
   }
@@ -72,7 +74,7 @@ export mutation approve_pattern(
   claim if succeeds {
     every key: ApprovalKey {
       if not (old db).approvals.has(key) and approval_at(db, key) is some(approval) {
-        not is_marked_correction(old db, seen.value.id, seen.value.wording, approval.sentence)
+        not status_in(old db, seen.value.id, seen.value.wording, approval.sentence).is_correction
       }
     }
   }
@@ -102,18 +104,18 @@ export mutation approve_pattern(
 
   access.permit(tx.role, :decide)
   insider = access.insider(tx.role)
-  version = review.sheet_of(db, insider, seen.value.id).version
-  seen.check_unchanged(version, message: changed)
+  sheet = review.sheet_of(db, insider, seen.value.id)
+  seen.check_unchanged(sheet.version, message: changed)
 
-  sentences = sentences_to_approve(seen.value, audience)
-  kept = kept_to_approve(seen.value, audience)
-  proof follow_from_marks(db, seen.value, audience, sentences, kept)
+  sentences = sentences_to_approve(sheet, audience)
+  kept = kept_to_approve(sheet, audience)
+  proof follow_from_statuses(db, seen.value, audience, sentences, kept)
   save_with_pattern(edit db, tx, insider, seen.value.id, sentences, audience, kept)
   db.hand_backs.remove(seen.value.id)
 }
 
-// What the marks on her screen say of the saved rows.
-proof fn follow_from_marks(
+// What the statuses on her screen say of the saved rows.
+proof fn follow_from_statuses(
   db: State,
   version: Version,
   audience: Audience,
@@ -121,8 +123,7 @@ proof fn follow_from_marks(
   kept: [Sentence],
 ) {
   require is_current(db, version)
-  require sentences == sentences_to_approve(version, audience),
-    kept == kept_to_approve(version, audience)
+  require sentences == taken_in(db, version, audience), kept == going_back(db, version, audience)
   claim every sentence in sentences { may_be_approved(db, version, sentence) }
   claim every sentence in kept {
     may_be_approved(db, version, sentence) and keeps.is_kept_at(db, version.id, sentence)
@@ -130,7 +131,7 @@ proof fn follow_from_marks(
 
   claim if audience is :everyone {
     every sentence in sentences {
-      not is_marked_kept(db, version.id, version.wording, sentence)
+      not status_in(db, version.id, version.wording, sentence).is_kept
     }
   }
 
@@ -139,17 +140,13 @@ proof fn follow_from_marks(
       if ids.approval_key(version.id, sentence) returns key { is_held_if_in_class(db, key) }
     }
   }
-
-  prove every mark in version.marks {
-    picks_of(version.wording).has(mark.pick) and is_made(version.wording, mark.pick)
-  }
 }
 
 spec fn may_be_approved(db: State, version: Version, sentence: Sentence) -> Bool {
   makes(db, version.id, sentence)
     and is_of_ticked_pair(version.wording, sentence)
     and not db.rejections.has(ids.text_id(sentence))
-    and not is_marked_correction(db, version.id, version.wording, sentence)
+    and not status_in(db, version.id, version.wording, sentence).is_correction
 }
 
 spec fn is_held_if_in_class(db: State, key: ApprovalKey) -> Bool {
@@ -326,7 +323,8 @@ export mutation approve(
   claim if is_elder(tx.role)
       and review.sheet_of(old db, access.insider(tx.role), pattern_id) returns sheet {
     succeeds
-      == (are_on(sheet, seen.value) and seen.value.all(entry => entry.standing is not :rejected))
+      == (are_on(sheet, seen.value)
+        and seen.value.all(entry => entry.status.standing is not :rejected))
   }
 
   claim if succeeds { approves_just(old db, db, tx, pattern_id, chosen, audience) }
@@ -362,7 +360,7 @@ export mutation approve(
   }
 
   keeps.set(edit db, pattern_id, sentences, are_kept: audience is :classroom)
-  lineage.forget(edit db, pattern_id, sheet.wording, sentences)
+  lineage.forget(edit db, pattern_id, sheet.version.wording, sentences)
 }
 
 // Puts sentences back to waiting. Their holds stay, so this can't make anything public.
@@ -395,50 +393,44 @@ export mutation withdraw(edit db: State, edit tx: Tx, pattern_id: Text, seen: Se
 // Leaves out what her screen showed as rejected, or as the correction of that. A class sentence
 // whose text has been opened elsewhere keeps its approval too, since it has no hold left to keep it
 // in class.
-fn sentences_to_approve(version: Version, audience: Audience) -> List<Sentence> {
-  claim every sentence in result {
-    any mark in version.marks {
-      is_taken_in(mark, audience) and sentence == sentence_for(version.wording, mark.pick)
-    }
-  }
-
-  claim every mark in version.marks {
-    if is_taken_in(mark, audience) { result.has(sentence_for(version.wording, mark.pick)) }
-  }
-
-  left = version.marks.filter(mark => match mark.standing {
+fn sentences_to_approve(sheet: Sheet, audience: Audience) -> List<Sentence> {
+  lines = sheet.lines.filter(line => match line.status.standing {
     :rejected => false
-    _ if mark.is_correction => false
+    _ if line.status.is_correction => false
     _ if audience is :classroom => true
-    :for_class => mark.is_held and not mark.is_kept
-    :waiting | :for_public => not mark.is_kept
+    :for_class => line.status.is_held and not line.status.is_kept
+    :waiting | :for_public => not line.status.is_kept
   })
 
-  left.map(mark => sentence_for(version.wording, mark.pick))
+  lines.map(line => line.sentence)
 }
 
 // Those that go back to the class while the rest are opened, since she kept them by themselves.
-fn kept_to_approve(version: Version, audience: Audience) -> List<Sentence> {
-  claim every sentence: Sentence {
-    result.has(sentence) == any mark in version.marks {
-      (audience, mark.standing, mark.is_kept, mark.is_correction)
-          == (:everyone, :waiting, true, false)
-        and sentence == sentence_for(version.wording, mark.pick)
-    }
-  }
-
-  kept = version.marks.filter(mark => {
-    audience is :everyone and mark.standing is :waiting and mark.is_kept and not mark.is_correction
+fn kept_to_approve(sheet: Sheet, audience: Audience) -> List<Sentence> {
+  lines = sheet.lines.filter(line => {
+    Status { standing, is_kept, is_correction, .. } = line.status
+    audience is :everyone and standing is :waiting and is_kept and not is_correction
   })
 
-  kept.map(mark => sentence_for(version.wording, mark.pick))
+  lines.map(line => line.sentence)
 }
 
-spec fn is_taken_in(mark: Mark, audience: Audience) -> Bool {
-  is_left_alone = mark.is_kept or (mark.standing is :for_class and not mark.is_held)
-  mark.standing is not :rejected
-    and not mark.is_correction
-    and not (audience is :everyone and is_left_alone)
+spec fn taken_in(db: State, version: Version, audience: Audience) -> List<Sentence> {
+  sentences_of(version.wording).filter(sentence => {
+    status = status_in(db, version.id, version.wording, sentence)
+    is_left_alone = status.is_kept or (status.standing is :for_class and not status.is_held)
+    status.standing is not :rejected
+      and not status.is_correction
+      and not (audience is :everyone and is_left_alone)
+  })
+}
+
+spec fn going_back(db: State, version: Version, audience: Audience) -> List<Sentence> {
+  sentences_of(version.wording).filter(sentence => {
+    status = status_in(db, version.id, version.wording, sentence)
+    (audience, status.standing, status.is_kept, status.is_correction)
+      == (:everyone, :waiting, true, false)
+  })
 }
 
 // Refuses unless the pattern still makes each sentence that she saw, and it stands as it did.
@@ -446,14 +438,14 @@ fn unchanged_sentences(sheet: Sheet, seen: Seen<List<Entry>>) -> List<Sentence> 
   claim succeeds == are_on(sheet, seen.value)
   claim if succeeds { result == seen.value.map(entry => entry.sentence) }
 
-  entries = Set.of(sheet.lines.map(line => line.entry))
+  entries = Set.of(sheet.lines.map(line => line.entry()))
   seen.check_unchanged(seen.value.filter(entry => entries.has(entry)), message: changed)
   seen.value.map(entry => entry.sentence)
 }
 
 spec fn are_on(sheet: Sheet, entries: [Entry]) -> Bool {
   every entry in entries {
-    any line in sheet.lines { line.entry == entry }
+    any line in sheet.lines { line.entry() == entry }
   }
 }
 

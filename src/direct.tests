@@ -56,7 +56,7 @@ pub fn add(edit db: State, wording: Wording) -> Text {
 }
 
 pub fn approve(edit db: State, id: Text, position: Int, audience: Audience) {
-  seen = Seen.of([sheet_of(db, id).lines[position].entry].list())
+  seen = Seen.of([sheet_of(db, id).lines[position].entry()].list())
   expect save(edit db, :edna, (draft, tx) => {
     approvals.approve(edit draft, edit tx, id, seen, audience)
   })

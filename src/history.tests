@@ -195,14 +195,14 @@ fn compare(world: World) {
       == written.wording.map(_ => copy written.author)
     if written.wording is none { continue }
     sheet = sheet_of(world.db, world.ids[pattern])
-    expect sheet.wording == written.wording
+    expect sheet.version.wording == written.wording
     expect sheet.version.note.map(note => (note.text, note.is_answered))
       == written.note.map(((text, edits)) => (copy text, edits != written.edits))
-    expect sheet.lines.map(line => (line.entry.sentence, line.entry.standing, line.stays_in_class))
+    expect sheet.lines.map(line => (line.sentence, line.status.standing, line.stays_in_class))
       == world.record.overview(pattern)
     expect sheet.lines.all(
-      line => (line.entry.is_kept, line.entry.is_correction)
-        == world.record.marks(pattern, line.entry.sentence)
+      line => (line.status.is_kept, line.status.is_correction)
+        == world.record.marks(pattern, line.sentence)
     )
   }
 
@@ -220,12 +220,12 @@ fn check_what_stayed(world: World, seen: Record, pattern: Int) {
   for i, line in sheet_of(world.db, world.ids[pattern]).lines {
     (_, standing, would_stay) = seen.overview(pattern)[i]
     if standing is :rejected { continue }
-    if standing is :waiting and seen.is_correction(pattern, line.entry.sentence) {
-      expect line.entry.standing is :waiting
+    if standing is :waiting and seen.is_correction(pattern, line.sentence) {
+      expect line.status.standing is :waiting
       continue
     }
 
-    expect line.entry.standing == if would_stay { :for_class } else { :for_public }
+    expect line.status.standing == if would_stay { :for_class } else { :for_public }
   }
 }
 
@@ -234,26 +234,29 @@ fn check_what_stayed(world: World, seen: Record, pattern: Int) {
 fn call(edit db: State, edit tx: saved_state.Tx, screen: World, sheet: Sheet, action: Action) {
   (id, version) = (sheet.version.id, Seen.of(sheet.version))
   lines = chosen(sheet.lines, action)
-  entries = Seen.of(lines.map(line => line.entry))
+  entries = Seen.of(lines.map(line => line.entry()))
   match action {
     :write(frame, has_dog, has_cat) => {
-      change = Edit.of(sheet.wording, wording_for(frame, has_dog, has_cat))
+      change = Edit.of(sheet.version.wording, wording_for(frame, has_dog, has_cat))
       _ = patterns.update(edit db, edit tx, id, change)
     }
     :toggle(position) => {
-      change = Edit.of(sheet.wording, toggled(sheet.wording, position))
+      change = Edit.of(sheet.version.wording, toggled(sheet.version.wording, position))
       _ = patterns.update(edit db, edit tx, id, change)
     }
     :delete => patterns.delete(edit db, edit tx, version)
     :approve_all(audience) => approvals.approve_pattern(edit db, edit tx, version, audience)
     :approve(_, audience) => approvals.approve(edit db, edit tx, id, entries, audience)
     :withdraw(_) => approvals.withdraw(edit db, edit tx, id, entries)
-    :reject(_) => rejections.reject(edit db, edit tx, lines.map(line => line.entry.sentence), "")
+    :reject(_) => rejections.reject(edit db, edit tx, lines.map(line => line.sentence), "")
     :take_back(_) =>
       rejections.take_back(edit db, edit tx, Seen.of(lines.filter_map(line => line.rejection)))
     :hand_back => hand_backs.hand_back(edit db, edit tx, version, "From {tx.user_id}")
-    :rename(to) =>
-      topics.rename(edit db, edit tx, Seen.of(plan_of(screen.db, sheet.wording.topic, to.text)))
+    :rename(to) => topics.rename(
+      edit db,
+      edit tx,
+      Seen.of(plan_of(screen.db, sheet.version.wording.topic, to.text)),
+    )
   }
 }
 

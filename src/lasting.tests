@@ -67,7 +67,7 @@ test "approving a whole pattern never undoes what she decided on one sentence" (
   for _ in 0..50 {
     edit written = both[if rng.chance(0.75) { 0 } else { 1 }]
     for i, line in sheet_of(db, written.id).lines {
-      _ = written.spelled.add((written.made()[i], line.entry.sentence.spelling.syllabary))
+      _ = written.spelled.add((written.made()[i], line.sentence.spelling.syllabary))
     }
 
     audience: Audience = if rng.chance(0.7) { :everyone } else { :classroom }
@@ -80,7 +80,7 @@ test "approving a whole pattern never undoes what she decided on one sentence" (
 
     for checked in both {
       for i, line in sheet_of(db, checked.id).lines {
-        expect not (checked.kept.has(checked.made()[i]) and line.entry.standing is :for_public)
+        expect not (checked.kept.has(checked.made()[i]) and line.status.standing is :for_public)
       }
     }
   }
@@ -89,8 +89,8 @@ test "approving a whole pattern never undoes what she decided on one sentence" (
 fn decide_on_one(edit db: State, edit written: Written, edit rng: Rng) {
   position = rng.below(written.made().size)
   (words, line) = (written.made()[position], sheet_of(db, written.id).lines[position])
-  if line.entry.standing is :rejected { return }
-  (id, seen) = (copy written.id, Seen.of([line.entry].list()))
+  if line.status.standing is :rejected { return }
+  (id, seen) = (copy written.id, Seen.of([line.entry()].list()))
   audience: Audience? = if rng.chance(0.2) { none } else { Audience.all[rng.below(2)] }
   expect save(edit db, :edna, (draft, tx) => match audience {
     some(chosen) => approvals.approve(edit draft, edit tx, id, seen, chosen)
@@ -126,12 +126,12 @@ fn approve_all(edit db: State, written: Written, rejected: Rejected, audience: A
   // A rejected sentence and its corrections reach nobody new. Of the rest, just those that she was
   // told of stay in class.
   for i, line in sheet_of(db, written.id).lines {
-    was = told.lines[i].entry.standing
+    was = told.lines[i].status.standing
     is_out = written.spelled.keys().any(it => it.0 == written.made()[i] and rejected.has(it.1))
     is_for_class = audience is :classroom or told.lines[i].stays_in_class
-    if is_out and was is not :for_public { expect line.entry.standing == was }
+    if is_out and was is not :for_public { expect line.status.standing == was }
     if not is_out or was.is_approved() {
-      expect line.entry.standing == if is_for_class { :for_class } else { :for_public }
+      expect line.status.standing == if is_for_class { :for_class } else { :for_public }
     }
   }
 
@@ -164,7 +164,7 @@ fn change(edit db: State, edit written: Written, edit rng: Rng) {
   }
 
   // It's refused if that leaves a word with no pair.
-  saving = Edit.of(sheet_of(db, written.id).wording, edited.wording())
+  saving = Edit.of(sheet_of(db, written.id).version.wording, edited.wording())
   is_saved = save(edit db, :ann, (draft, tx) => {
     _ = patterns.update(edit draft, edit tx, edited.id, saving)
   })

@@ -32,7 +32,7 @@ pub fn Lesson.sheets(self) -> List<Sheet> {
   [@by_ann, @by_bo, @well_named, @lower_case].map(id => @team.sheet(id))
 }
 
-pub fn Lesson.topics(self) -> List<Text> { @sheets().map(sheet => sheet.wording.topic) }
+pub fn Lesson.topics(self) -> List<Text> { @sheets().map(sheet => sheet.version.wording.topic) }
 
 // What this person would be told before confirming.
 pub fn told(client: TestClient, from: Str, to: Str) -> Seen<Plan> {

@@ -29,7 +29,7 @@ test "a pattern isn't saved while a word has no pair" {
     unpaired = ticking(some_pairs(), [(0, 0), (0, 1), (0, 2), (1, 0)])
     expect team.add(unpaired) fails e and e.message.contains("“bear”")
     expect team.update(id, unpaired) fails e and e.message.contains("“bear”")
-    expect team.sheet(id).wording == some_pairs()
+    expect team.sheet(id).version.wording == some_pairs()
   })
 }
 
@@ -62,7 +62,7 @@ test "a text stays held while its pair is unticked" {
     expect team.standings(other)[..2] == [:for_class, :for_public]
 
     team.update(id, some_pairs())
-    expect team.seen(id, 0).value.map(entry => (entry.standing, entry.is_held))
+    expect team.seen(id, 0).value.map(entry => (entry.status.standing, entry.status.is_held))
       == [(:waiting, true)]
     expect not browsed(anonymous()).has("I see the dog.")
   })

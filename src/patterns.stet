@@ -30,7 +30,7 @@ export query list(user: User, db: State) -> List<Listed> {
     sheet = review.sheet_of(db, insider, id)
     Listed {
       id,
-      wording: sheet.wording,
+      wording: sheet.version.wording,
       author: sheet.author,
       is_mine: sheet.author_id == user.id,
       changed_at: sheet.changed_at,

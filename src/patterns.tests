@@ -31,8 +31,8 @@ test "a pattern that has a problem isn't saved" with scenarios {
 test "a soft hyphen is accepted in a topic, and refused in syllabary" with scenarios {
   play(() => {
     team = Team()
-    expect team.sheet(team.add(in_topic("Ani\u{AD}mals", seeing()))).wording.topic
-      == "Ani\u{AD}mals"
+    hyphenated = in_topic("Ani\u{AD}mals", seeing())
+    expect team.sheet(team.add(hyphenated)).version.wording == hyphenated
     expect team.add(seeing([Spelling { ..dog, syllabary: "Ꭹ\u{AD}Ꮯ" }])) fails e
       and e.message == "There's an invisible character after “Ꭹ”. Take it out."
   })

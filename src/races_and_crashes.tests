@@ -30,8 +30,7 @@ test "in a race, an approval takes in neither a new word nor a rejected sentence
         1 => team.apprentice.post_call(
           Server.patterns.update(id, Edit.of(seeing(), seeing([dog, cat, bear])))
         ).status()
-        else =>
-          ola.post_call(Server.rejections.reject([sheet.lines[0].entry.sentence], "")).status()
+        else => ola.post_call(Server.rejections.reject([sheet.lines[0].sentence], "")).status()
       })
 
       expect statuses[1] == 200 and statuses[2] == 200
@@ -86,7 +85,7 @@ test "a rejection is saved whole or not at all, even if the server crashes or it
     team = Team()
     (first, second) = (team.add(seeing([dog])), team.add(who_sees([dog])))
     for id in [copy first, second] { team.approve_pattern(id, :everyone) }
-    rejecting = Server.rejections.reject([team.sheet(first).lines[0].entry.sentence], "")
+    rejecting = Server.rejections.reject([team.sheet(first).lines[0].sentence], "")
     was_confirmed = simulate(() => {
       team.elder.send(rejecting) catch _ { return false }
       true
@@ -108,7 +107,8 @@ test "in a race, a rename moves just the patterns that were counted, and carries
     (team, sheet) = (lesson.team, lesson.team.sheet(lesson.by_ann))
     renaming = Server.topics.rename(told(admin, "Anmals", "Pets"))
     approving = Server.approvals.approve_pattern(Seen.of(sheet.version), :everyone)
-    joining = Edit.of(team.sheet(lesson.lower_case).wording, in_topic("Anmals", seeing([bear])))
+    joining =
+      Edit.of(team.sheet(lesson.lower_case).version.wording, in_topic("Anmals", seeing([bear])))
     simulate(only: [], () => {
       is_saved = tasks.map_index(
         3,

@@ -75,7 +75,7 @@ test "nobody but an elder can reject, or take a rejection back" with scenarios {
     id = team.add(seeing())
     team.reject(id, 0)
     for call in [
-      Server.rejections.reject([team.sheet(id).lines[1].entry.sentence], ""),
+      Server.rejections.reject([team.sheet(id).lines[1].sentence], ""),
       Server.rejections.take_back(team.rejection(id, 0)),
     ] {
       for other in [copy team.apprentice, signed_in("admin")] {

@@ -151,7 +151,7 @@ fn adding_a_word(lesson: Lesson) -> BrowserTab {
 }
 
 fn topic_and_words(lesson: Lesson) -> (Text, List<Text>) {
-  wording = lesson.team.sheet(lesson.by_ann).wording
+  wording = lesson.team.sheet(lesson.by_ann).version.wording
   (wording.topic, wording.first_words.map(word => word.spelling.english).sorted())
 }
 

@@ -1,7 +1,7 @@
 // A pattern as apprentices and elders see it, with where each of its sentences stands.
 import server/backend { User }
 import ../share/sentences { Pick, Sentence, are_all_picks, picks_of, sentence_for, sentences_of }
-import ../share/standing { Standing, Tally, standing_of }
+import ../share/standing { Standing, Status, Tally, standing_of }
 import ../share/wording { Wording }
 import ./access { Insider, is_due, makes, pattern_at }
 import ./account
@@ -12,52 +12,37 @@ import ./lineage
 import ./rejections { Reference }
 import ./state { Holder, State }
 
-// A sentence as an elder saw it when she decided on it. `is_held` says that its text is held,
-// by this pattern or another, and `is_kept` that she kept this very sentence by itself.
-// `is_correction` says that what it was before an edit stands rejected.
-pub data Entry {
-  sentence: Sentence,
-  standing: Standing,
-  is_held: Bool,
-  is_kept: Bool,
-  is_correction: Bool,
-}
+// A sentence as an elder saw it when she decided on it.
+pub data Entry { sentence: Sentence, status: Status }
 
-// A pattern as an elder saw it when she decided on all of it. It has a mark for each sentence,
-// since two can trade standings and leave the tally as it was.
+// A pattern as an elder saw it when she decided on all of it. It has each line's `status` and
+// `stays_in_class`, since two can trade standings and leave the tally as it was.
 pub data Version {
   id: Text,
   revision: Int,
   wording: Wording,
-  marks: List<Mark>,
+  statuses: List<Status>,
+  staying: List<Bool>,
   tally: Tally,
   note: Note?,
 }
 
-// The parts of a Line that say what approving the whole pattern would do with its sentence.
-pub data Mark {
-  pick: Pick,
-  standing: Standing,
-  is_held: Bool,
-  is_kept: Bool,
-  is_correction: Bool,
-  stays_in_class: Bool,
-}
-
-// `stays_in_class` says that approving this whole pattern for everyone would leave the sentence in
-// class. `decided_by` is an elder's name, and `reason` is why she rejected it.
+// `stays_in_class` says that approving the whole pattern for everyone wouldn't open the sentence.
+// `decided_by` is an elder's name, and `reason` is why she rejected it.
 pub data Line {
   pick: Pick,
-  entry: Entry,
+  sentence: Sentence,
+  status: Status,
   stays_in_class: Bool,
   decided_by: Text?,
   rejection: Reference?,
   reason: Text,
 }
 
+pub fn Line.entry(self) -> Entry { Entry { sentence: @sentence, status: @status } }
+
 pub data Sheet {
   version: Version,
-  wording: Wording,
   author_id: Text,
   author: Text,
   changed_at: Moment,
@@ -77,110 +62,154 @@ pub fn sheet_of(db: State, insider: Insider, id: Str) -> Sheet {
   claim succeeds == db.patterns.has(id)
   claim if succeeds { is_current(db, result.version) and result.version.id == id }
   claim if succeeds {
-    result.wording == result.version.wording and result.version.marks == result.lines.map(mark_of)
+    are_all_picks(result.version.wording, result.lines.map(line => line.pick))
   }
 
   claim if succeeds {
-    are_all_picks(result.wording, result.lines.map(line => line.pick))
+    result.lines.map(line => line.sentence) == sentences_of(result.version.wording)
   }
 
   claim if succeeds {
     every line in result.lines {
-      line.entry.sentence == sentence_for(result.wording, line.pick)
-        and is_current_entry(db, id, line.entry)
+      is_line_of(db, id, result.version.wording, line) and is_current_entry(db, id, line.entry())
     }
-  }
-
-  claim if succeeds {
-    result.lines.map(line => line.entry.sentence) == sentences_of(result.wording)
   }
 
   (author_id, pattern) = insider.pattern(db, id)
   lines = lines_of(db, insider, id, pattern.wording)
-  marks = lines.map(mark_of)
-  tally = Tally.of(marks.map(mark => mark.standing))
-  note = hand_backs.note_on(db, insider, id, pattern.revision)
-  Sheet {
-    version: Version {
-      id,
-      revision: pattern.revision,
-      wording: pattern.wording,
-      marks,
-      tally,
-      note,
-    },
+  statuses = lines.map(line => line.status)
+  version = Version {
+    id,
+    revision: pattern.revision,
     wording: pattern.wording,
-    author_id,
-    author: account.name_of(db, author_id),
-    changed_at: pattern.changed_at,
-    lines,
+    statuses,
+    staying: lines.map(line => line.stays_in_class),
+    tally: Tally.of(statuses.map(status => status.standing)),
+    note: hand_backs.note_on(db, insider, id, pattern.revision),
+  }
+
+  author = account.name_of(db, author_id)
+  Sheet { version, author_id, author, changed_at: pattern.changed_at, lines }
+}
+
+fn lines_of(db: State, insider: Insider, id: Str, wording: Wording) -> List<Line> {
+  claim result.map(line => line.pick) == picks_of(wording)
+  claim result.map(line => line.sentence) == sentences_of(wording)
+  claim every line in result { is_line_of(db, id, wording, line) }
+
+  context = Context.of(db, insider, id, wording)
+  (picks, sentences) = (picks_of(wording), sentences_of(wording))
+  List.filled_by(picks.size, i => line_for(db, context, picks[i], sentences[i]))
+}
+
+// What all of a pattern's lines need, so that it's only worked out once.
+data Context {
+  insider: Insider,
+  id: Text,
+  wording: Wording,
+  kept: List<Sentence>,
+  corrections: List<Sentence>,
+  texts_to_hold: List<Text>,
+}
+
+fn Context.of(db: State, insider: Insider, id: Str, wording: Wording) -> Context {
+  claim result.id == id and identical(result.wording, wording) and is_true_of(db, result)
+
+  (kept, corrections) = (keeps.kept_in(db, id, wording), lineage.corrections_in(db, id, wording))
+  going_back = kept.filter(it => not corrections.has(it) and not db.rejections.has(ids.text_id(it)))
+  texts_to_hold = keeps.texts_to_hold(db, going_back.map(ids.text_id))
+  Context { insider, id, wording, kept, corrections, texts_to_hold }
+}
+
+fn line_for(db: State, context: Context, pick: Pick, sentence: Sentence) -> Line {
+  proved require is_true_of(db, context) and sentence == sentence_for(context.wording, pick)
+  claim result.pick == pick and result.sentence == sentence
+  claim is_line_of(db, context.id, context.wording, result)
+
+  insider = context.insider
+  key = ids.approval_key(context.id, sentence)
+  text_id = key.0
+  approval = db.approvals.get(key)
+  rejection = db.rejections.get(text_id)
+  holders = db.holds.get(text_id)
+  is_held = holders is not none
+  standing =
+    standing_of(rejection is not none, approval.map(row => insider.open(row).audience), is_held)
+  is_kept = standing is :waiting | :for_class and context.kept.has(sentence)
+  is_correction = standing is :waiting | :for_class and context.corrections.has(sentence)
+  elder_id = if rejection is some(row) { row.owner } else { approval?.owner }
+  Line {
+    pick,
+    sentence,
+    status: Status { standing, is_held, is_kept, is_correction },
+    stays_in_class: (holders else []).any(holder => holder != :pattern(context.id))
+      or (standing is :for_class and (is_correction or not is_held))
+      or is_kept
+      or context.texts_to_hold.has(text_id),
+    decided_by: elder_id.map(elder => account.name_of(db, elder)),
+    rejection: rejection.map(row => Reference { text_id, stamp: insider.open(row).stamp }),
+    reason: rejection.map(row => insider.open(row).reason) else "",
   }
 }
 
-// The pattern has just this wording and note, and each of its sentences stands as it's marked.
+// ## What a sheet should say
+
+// The pattern has just this wording and note, and each of its sentences stands as this says.
 pub spec fn is_current(db: State, version: Version) -> Bool {
-  pattern_at(db, version.id) is some(pattern)
-    and pattern.wording == version.wording
+  (id, wording) = (version.id, version.wording)
+  pattern_at(db, id) is some(pattern)
+    and pattern.wording == wording
     and pattern.revision == version.revision
-    and version.note == note_at(db, version.id, pattern.revision)
-    and version.marks.map(mark => mark.pick) == picks_of(version.wording)
-    and version.tally == Tally.of(version.marks.map(mark => mark.standing))
-    and every mark in version.marks {
-      sentence = sentence_for(version.wording, mark.pick)
-      mark.standing == standing_in(db, version.id, sentence)
-        and mark.is_held == db.holds.has(ids.text_id(sentence))
-        and mark.is_kept == is_marked_kept(db, version.id, version.wording, sentence)
-        and mark.is_correction == is_marked_correction(db, version.id, version.wording, sentence)
-        and mark.stays_in_class == stays_in_class(db, version.id, version.wording, sentence)
-    }
+    and version.note == note_at(db, id, pattern.revision)
+    and version.statuses == sentences_of(wording).map(it => status_in(db, id, wording, it))
+    and version.staying == sentences_of(wording).map(it => stays_in_class(db, id, wording, it))
+    and version.tally == Tally.of(version.statuses.map(status => status.standing))
 }
 
 // The pattern makes this sentence, and it stands as the entry says.
-pub spec fn is_current_entry(db: State, pattern_id: Str, entry: Entry) -> Bool {
-  makes(db, pattern_id, entry.sentence)
-    and entry.standing == standing_in(db, pattern_id, entry.sentence)
-    and entry.is_held == db.holds.has(ids.text_id(entry.sentence))
-    and pattern_at(db, pattern_id) is some(pattern)
-    and entry.is_kept == is_marked_kept(db, pattern_id, pattern.wording, entry.sentence)
-    and entry.is_correction == is_marked_correction(db, pattern_id, pattern.wording, entry.sentence)
+pub spec fn is_current_entry(db: State, id: Str, entry: Entry) -> Bool {
+  makes(db, id, entry.sentence)
+    and pattern_at(db, id) is some(pattern)
+    and entry.status == status_in(db, id, pattern.wording, entry.sentence)
+}
+
+spec fn is_line_of(db: State, id: Str, wording: Wording, line: Line) -> Bool {
+  line.sentence == sentence_for(wording, line.pick)
+    and line.status == status_in(db, id, wording, line.sentence)
+    and line.stays_in_class == stays_in_class(db, id, wording, line.sentence)
 }
 
 // One that's public or rejected has no mark, since approving its pattern can't take it further.
-pub spec fn is_marked_kept(db: State, id: Str, wording: Wording, sentence: Sentence) -> Bool {
+pub spec fn status_in(db: State, id: Str, wording: Wording, sentence: Sentence) -> Status {
   opaque
 
-  standing_in(db, id, sentence) is :waiting | :for_class
-    and keeps.is_kept(db, id, wording, sentence)
-}
-
-pub spec fn is_marked_correction(db: State, id: Str, wording: Wording, sentence: Sentence) -> Bool {
-  opaque
-
-  standing_in(db, id, sentence) is :waiting | :for_class
-    and lineage.is_correction(db, id, wording, sentence)
+  standing = standing_in(db, id, sentence)
+  may_be_marked = standing is :waiting | :for_class
+  Status {
+    standing,
+    is_held: db.holds.has(ids.text_id(sentence)),
+    is_kept: may_be_marked and keeps.is_kept(db, id, wording, sentence),
+    is_correction: may_be_marked and lineage.is_correction(db, id, wording, sentence),
+  }
 }
 
 // Where learners and visitors find the sentence.
-pub spec fn standing_in(db: State, pattern_id: Str, sentence: Sentence) -> Standing {
+spec fn standing_in(db: State, id: Str, sentence: Sentence) -> Standing {
   if db.rejections.has(ids.text_id(sentence)) { return :rejected }
-  key = ids.approval_key(pattern_id, sentence)
+  key = ids.approval_key(id, sentence)
   if is_due(db, false, key) { return :for_public }
   if is_due(db, true, key) { :for_class } else { :waiting }
 }
 
-// Something other than this pattern's own hold would leave the sentence in class.
-pub spec fn stays_in_class(
-  db: State,
-  pattern_id: Str,
-  wording: Wording,
-  sentence: Sentence,
-) -> Bool {
-  text_id = ids.text_id(sentence)
-  (any holder in holders_at(db, text_id) { holder != :pattern(pattern_id) })
-    or (standing_in(db, pattern_id, sentence) is :for_class
-      and (not db.holds.has(text_id) or lineage.is_correction(db, pattern_id, wording, sentence)))
-    or is_marked_kept(db, pattern_id, wording, sentence)
-    or is_about_to_be_held(db, pattern_id, wording, text_id)
+// Ending this pattern's own hold wouldn't be enough to open the sentence.
+spec fn stays_in_class(db: State, id: Str, wording: Wording, sentence: Sentence) -> Bool {
+  opaque
+
+  (text_id, status) = (ids.text_id(sentence), status_in(db, id, wording, sentence))
+  (any holder in holders_at(db, text_id) { holder != :pattern(id) })
+    or (status.standing is :for_class and (not status.is_held or status.is_correction))
+    or status.is_kept
+    or is_about_to_be_held(db, id, wording, text_id)
 }
 
 // Opening the pattern would put a kept sentence with this text back in class, and hold the text.
@@ -198,97 +227,15 @@ spec fn is_about_to_be_held(db: State, id: Str, wording: Wording, text_id: Text)
 
 pub spec fn holders_at(db: State, text_id: Str) -> List<Holder> { db.holds.row(text_id) else [] }
 
-pub fn mark_of(line: Line) -> Mark {
-  Mark {
-    pick: line.pick,
-    standing: line.entry.standing,
-    is_held: line.entry.is_held,
-    is_kept: line.entry.is_kept,
-    is_correction: line.entry.is_correction,
-    stays_in_class: line.stays_in_class,
-  }
-}
-
-// What she decided on a pattern's sentences before, which outlasts their approvals.
-data Past { kept: List<Sentence>, corrections: List<Sentence>, texts_to_hold: List<Text> }
-
-fn past_of(db: State, id: Str, wording: Wording) -> Past {
-  claim is_past_of(db, id, wording, result)
-
-  (kept, corrections) = (keeps.kept_in(db, id, wording), lineage.corrections_in(db, id, wording))
-  left = kept.filter(it => not corrections.has(it) and not db.rejections.has(ids.text_id(it)))
-  Past { texts_to_hold: keeps.texts_to_hold(db, left.map(ids.text_id)), kept, corrections }
-}
-
-spec fn is_past_of(db: State, id: Str, wording: Wording, past: Past) -> Bool {
+spec fn is_true_of(db: State, context: Context) -> Bool {
   opaque
 
+  (id, wording) = (context.id, context.wording)
   (every sentence: Sentence {
-    past.kept.has(sentence) == keeps.is_kept(db, id, wording, sentence)
-      and past.corrections.has(sentence) == lineage.is_correction(db, id, wording, sentence)
+    context.kept.has(sentence) == keeps.is_kept(db, id, wording, sentence)
+      and context.corrections.has(sentence) == lineage.is_correction(db, id, wording, sentence)
   })
     and every text_id: Text {
-      past.texts_to_hold.has(text_id) == is_about_to_be_held(db, id, wording, text_id)
+      context.texts_to_hold.has(text_id) == is_about_to_be_held(db, id, wording, text_id)
     }
-}
-
-fn lines_of(db: State, insider: Insider, id: Str, wording: Wording) -> List<Line> {
-  claim result.map(line => line.pick) == picks_of(wording)
-  claim result.map(line => line.entry.sentence) == sentences_of(wording)
-  claim every line in result { sentences_of(wording).has(line.entry.sentence) }
-  claim every line in result { is_line_of(db, id, wording, line) }
-
-  past = past_of(db, id, wording)
-  (picks, sentences) = (picks_of(wording), sentences_of(wording))
-  List.filled_by(picks.size, i => line_for(db, insider, id, wording, past, picks[i], sentences[i]))
-}
-
-spec fn is_line_of(db: State, id: Str, wording: Wording, line: Line) -> Bool {
-  opaque
-
-  sentence = line.entry.sentence
-  sentence == sentence_for(wording, line.pick)
-    and line.entry.standing == standing_in(db, id, sentence)
-    and line.entry.is_held == db.holds.has(ids.text_id(sentence))
-    and line.entry.is_kept == is_marked_kept(db, id, wording, sentence)
-    and line.entry.is_correction == is_marked_correction(db, id, wording, sentence)
-    and line.stays_in_class == stays_in_class(db, id, wording, sentence)
-}
-
-fn line_for(
-  db: State,
-  insider: Insider,
-  id: Str,
-  wording: Wording,
-  past: Past,
-  pick: Pick,
-  sentence: Sentence,
-) -> Line {
-  proved require sentence == sentence_for(wording, pick)
-  proved require is_past_of(db, id, wording, past)
-  claim result.pick == pick and result.entry.sentence == sentence
-  claim is_line_of(db, id, wording, result)
-
-  key = ids.approval_key(id, sentence)
-  text_id = key.0
-  approval = db.approvals.get(key)
-  rejection = db.rejections.get(text_id)
-  holders = db.holds.get(text_id)
-  is_held = holders is not none
-  standing =
-    standing_of(rejection is not none, approval.map(row => insider.open(row).audience), is_held)
-  is_kept = standing is :waiting | :for_class and past.kept.has(sentence)
-  is_correction = standing is :waiting | :for_class and past.corrections.has(sentence)
-  elder_id = if rejection is some(row) { row.owner } else { approval?.owner }
-  Line {
-    pick,
-    entry: Entry { sentence, standing, is_held, is_kept, is_correction },
-    stays_in_class: (holders else []).any(holder => holder != :pattern(id))
-      or (standing is :for_class and (is_correction or not is_held))
-      or is_kept
-      or past.texts_to_hold.has(text_id),
-    decided_by: elder_id.map(elder => account.name_of(db, elder)),
-    rejection: rejection.map(row => Reference { text_id, stamp: insider.open(row).stamp }),
-    reason: rejection.map(row => insider.open(row).reason) else "",
-  }
 }

@@ -21,7 +21,7 @@ pub fn Team.new() -> Team {
 pub fn Team.add(self, wording: Wording) -> Text { @apprentice.send(Server.patterns.add(wording)) }
 
 pub fn Team.update(self, id: Str, wording: Wording) {
-  _ = @apprentice.send(Server.patterns.update(id, Edit.of(@sheet(id).wording, wording)))
+  _ = @apprentice.send(Server.patterns.update(id, Edit.of(@sheet(id).version.wording, wording)))
 }
 
 pub fn Team.delete(self, id: Str) { @apprentice.send(Server.patterns.delete(@version(id))) }
@@ -29,7 +29,7 @@ pub fn Team.delete(self, id: Str) { @apprentice.send(Server.patterns.delete(@ver
 pub fn Team.sheet(self, id: Str) -> Sheet { @elder.send(Server.review.sheet(id)) }
 
 pub fn Team.standings(self, id: Str) -> List<Standing> {
-  @sheet(id).lines.map(line => line.entry.standing)
+  @sheet(id).lines.map(line => line.status.standing)
 }
 
 // The whole pattern, as it stands now.
@@ -37,7 +37,7 @@ pub fn Team.version(self, id: Str) -> Seen<Version> { Seen.of(@sheet(id).version
 
 // The sentence at this position, as it stands now.
 pub fn Team.seen(self, id: Str, position: Int) -> Seen<List<Entry>> {
-  Seen.of([@sheet(id).lines[position].entry])
+  Seen.of([@sheet(id).lines[position].entry()])
 }
 
 pub fn Team.approve(self, id: Str, position: Int, audience: Audience) {
@@ -57,7 +57,7 @@ pub fn Team.hand_back(self, id: Str, note: Remark) {
 }
 
 pub fn Team.reject(self, id: Str, position: Int, reason: Remark = "") {
-  @elder.send(Server.rejections.reject([@sheet(id).lines[position].entry.sentence], reason))
+  @elder.send(Server.rejections.reject([@sheet(id).lines[position].sentence], reason))
 }
 
 pub fn Team.rejection(self, id: Str, position: Int) -> Seen<List<Reference>> {

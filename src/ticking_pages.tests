@@ -15,7 +15,7 @@ with scenarios, test_tabs
 fn editing(team: Team, id: Str) -> BrowserTab { team.apprentice.open_tab("/patterns/{id}/edit") }
 
 fn made_by(team: Team, id: Str) -> List<Text> {
-  team.sheet(id).lines.map(line => line.entry.sentence.spelling.english)
+  team.sheet(id).lines.map(line => line.sentence.spelling.english)
 }
 
 fn ticked_count(tab: BrowserTab) -> Int { tab.count(css(".pairs td input:checked")) }
@@ -83,7 +83,7 @@ test "a new word goes with every word once no pair is unticked, however that cam
     type_word(tab, 1, row, bear)
     expect tab.is_checked("bear with every word")
     tab.click("Save")
-    expect team.sheet(id).wording.pairs is none and made_by(team, id).has("I see the bear.")
+    expect team.sheet(id).version.wording.pairs is none and made_by(team, id).has("I see the bear.")
   })
 }
 
@@ -158,11 +158,11 @@ test "when two people change the ticks at once, the second is asked whose to kee
     ann.click("Save")
     wait(2s)
     for _ in 0..2 { edna.click("Save") }
-    expect team.sheet(id).wording == some_pairs([(1, 1)])
+    expect team.sheet(id).version.wording == some_pairs([(1, 1)])
     is_mine = each(true, false)
     edna.click(if is_mine { "Keep mine" } else { "Use theirs" })
     edna.click("Save")
-    expect team.sheet(id).wording == some_pairs([if is_mine { (2, 2) } else { (1, 1) }])
+    expect team.sheet(id).version.wording == some_pairs([if is_mine { (2, 2) } else { (1, 1) }])
   })
 }
 

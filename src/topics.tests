@@ -28,7 +28,7 @@ test "a topic's patterns take the new name, and keep their authors, words and pa
     admin.send(Server.topics.rename(seen))
 
     after = lesson.sheets()
-    expect after[..2].map(sheet => (sheet.author, sheet.wording))
+    expect after[..2].map(sheet => (sheet.author, sheet.version.wording))
       == [("Ann", in_topic("Pets", seeing())), ("Bo", in_topic("Pets", some_pairs()))]
     expect after[0].changed_at > before[0].changed_at and after[2..] == before[2..]
     expect lesson.bo.send(Server.patterns.topics()) == ["Animals", "Pets", "animals"]
@@ -86,9 +86,9 @@ test "a rename is refused if one pattern has left the topic and another has join
       lesson.bo.send(Server.patterns.add(in_topic("Anmals", seeing([cat])))),
     ]
     expect admin.send(Server.topics.rename(seen)) fails e and e.code == "changed_elsewhere"
-    expect ids.all(id => team.sheet(id).wording.topic == "Anmals")
+    expect ids.all(id => team.sheet(id).version.wording.topic == "Anmals")
     rename_as(admin, "Anmals", "Pets")
-    expect ids.all(id => team.sheet(id).wording.topic == "Pets")
+    expect ids.all(id => team.sheet(id).version.wording.topic == "Pets")
   })
 }
 
@@ -111,7 +111,8 @@ test "a rename is refused just when what they were told is no longer so" {
     before = lesson.sheets()
     if meanwhile is :word_added | :other_topic_approved {
       admin.send(Server.topics.rename(seen))
-      expect team.sheet(lesson.by_ann).wording == in_topic("Pets", before[0].wording)
+      expect team.sheet(lesson.by_ann).version.wording
+        == in_topic("Pets", before[0].version.wording)
     } else {
       expect admin.send(Server.topics.rename(seen)) fails e and e.code == "changed_elsewhere"
       expect lesson.sheets() == before
@@ -162,7 +163,7 @@ test "a topic that was saved with an invisible character keeps its approvals, an
     == Set.of(sentences_of(wording))
 
   direct.rename(edit db, :edna, wording.topic, "Animals")
-  expect sheet_of(db, "1").wording == seeing()
+  expect sheet_of(db, "1").version.wording == seeing()
 }
 
 test "nobody else can rename a topic, even one that has only their own patterns" {

@@ -14,15 +14,15 @@ test "what she kept for class before there were keeps stays there through a rena
   approve(edit db, id, 0, :everyone)
   db.keeps = store.Table()
 
-  before = sheet_of(db, id).lines.map(line => line.entry.standing)
+  before = sheet_of(db, id).lines.map(line => line.status.standing)
   expect save(edit db, :lee, (draft, _) => add_keeps(edit draft))
-  expect sheet_of(db, id).lines.map(line => line.entry.standing) == before
+  expect sheet_of(db, id).lines.map(line => line.status.standing) == before
   approve(edit db, id, 2, :everyone)
 
   direct.rename(edit db, :cora, "Seeing", "Animals")
-  expect sheet_of(db, id).lines.map(line => line.entry.is_kept)
+  expect sheet_of(db, id).lines.map(line => line.status.is_kept)
     == [false, true, false, true, false, false]
   approve_pattern(edit db, id, :everyone)
-  expect sheet_of(db, id).lines.map(line => line.entry.standing)
+  expect sheet_of(db, id).lines.map(line => line.status.standing)
     == List.filled(4, Standing.for_class) + [:for_public, :for_public]
 }

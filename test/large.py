@@ -76,6 +76,10 @@ def add_approved(elder, new_wording, audience):
     return pattern_id
 
 
+def entries_of(sheet):
+    return [{"sentence": line["sentence"], "status": line["status"]} for line in sheet["lines"]]
+
+
 def time_to_find(search, expected):
     """Gives a visitor's best of several tries, so that a busy machine doesn't count."""
     times = []
@@ -112,7 +116,7 @@ def check_pairs(elder):
     edited = timed(elder, "patterns/update", id=pattern_id, change={"was": saved, "now": saved | {"pairs": strays + ticked}})
     assert edited["pairs"] == ticked
     version = timed(elder, "review/sheet", id=pattern_id)["version"]
-    assert version["tally"]["for_public"] == len(version["marks"]) == 132
+    assert version["tally"]["for_public"] == len(version["statuses"]) == 132
     call(elder, "patterns/delete", seen=version)
 
     many = [{"id": n, "spelling": spelling(n, 4)} for n in range(5_000)]
@@ -124,7 +128,7 @@ def check_corrections(elder):
     """Corrects every word and the line of the largest pattern many times, with all of it decided."""
     saved = wording(PATTERNS + 3, 160, 60)
     pattern_id = add_approved(elder, saved, "everyone")
-    entries = [line["entry"] for line in call(elder, "review/sheet", id=pattern_id)["lines"]]
+    entries = entries_of(call(elder, "review/sheet", id=pattern_id))
     call(elder, "approvals/approve", pattern_id=pattern_id, seen=entries[:72], audience="classroom")
     call(elder, "rejections/reject", sentences=[it["sentence"] for it in entries[72:]], reason="")
     for count in range(1, CORRECTIONS + 1):
@@ -137,7 +141,7 @@ def check_corrections(elder):
     timed(elder, "approvals/approve_pattern", seen=version, audience="everyone")
     sheet = call(elder, "review/sheet", id=pattern_id)
     assert sheet["version"]["tally"] == {"waiting": 72, "for_class": 72, "for_public": 0, "rejected": 0}
-    timed(elder, "approvals/approve", pattern_id=pattern_id, seen=[it["entry"] for it in sheet["lines"]], audience="everyone")
+    timed(elder, "approvals/approve", pattern_id=pattern_id, seen=entries_of(sheet), audience="everyone")
     version = call(elder, "review/sheet", id=pattern_id)["version"]
     assert version["tally"]["for_public"] == 144
     call(elder, "patterns/delete", seen=version)
@@ -179,7 +183,7 @@ def check():
     assert "Topic 1" in first_screen and "Topic 0" not in first_screen
 
     largest = add_approved(elder, wording(PATTERNS, 160, 60), "everyone")
-    entries = [line["entry"] for line in call(elder, "review/sheet", id=largest)["lines"]]
+    entries = entries_of(call(elder, "review/sheet", id=largest))
     timed(elder, "approvals/approve", pattern_id=largest, seen=entries, audience="classroom")
     timed(elder, "rejections/reject", sentences=[it["sentence"] for it in entries], reason="Ꮳ" * 500)
     assert len(call(elder, "rejections/list")) == 144

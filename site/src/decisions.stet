@@ -5,17 +5,22 @@ import widgets/dialog
 import ../../share/standing { Audience }
 import ../../src/approvals
 import ../../src/rejections { Reference }
-import ../../src/review { Entry, Sheet }
+import ../../src/review { Entry, Line, Sheet }
 import ./reading { is_meant_for_class, needs_own_decision }
 import ./rejecting
 import ./standing_views { TallyBar }
 
-pub view SentenceButtons(pattern_id: Text, entry: Entry) {
-  live decision = calls.deciding_on(List.filled(1, entry))
-  live name = entry.sentence.spelling.english
+// What a decision on these lines sends back, for the server to check that they still stand so.
+pub fn entries_of(lines: [Line]) -> List<Entry> {
+  lines.map(line => Entry { sentence: line.sentence, status: line.status })
+}
+
+pub view SentenceButtons(pattern_id: Text, line: Line) {
+  live decision = calls.deciding_on(entries_of([line]))
+  live name = line.sentence.spelling.english
 
   <div class="row">
-    if entry.standing.is_approved() {
+    if line.status.standing.is_approved() {
       <button
         class="ghost"
         aria-label="Undo: {@name}"
@@ -27,7 +32,7 @@ pub view SentenceButtons(pattern_id: Text, entry: Entry) {
     <button
       class="choice is-for_class"
       aria-label="Class only: {@name}"
-      aria-pressed={entry.standing is :for_class}
+      aria-pressed={line.status.standing is :for_class}
       on.click={await Server.approvals.approve(pattern_id, @decision.seen, :classroom)}
     >
       <Icon name={icons.lock}/>
@@ -36,7 +41,7 @@ pub view SentenceButtons(pattern_id: Text, entry: Entry) {
     <button
       class="choice is-for_public"
       aria-label="Public: {@name}"
-      aria-pressed={entry.standing is :for_public}
+      aria-pressed={line.status.standing is :for_public}
       on.click={await Server.approvals.approve(pattern_id, @decision.seen, :everyone)}
     >
       <Icon name={icons.globe}/>
@@ -45,7 +50,7 @@ pub view SentenceButtons(pattern_id: Text, entry: Entry) {
     <button
       class="choice is-rejected"
       aria-label="Reject: {@name}"
-      on.click={rejecting.ask([entry.sentence])}
+      on.click={rejecting.ask([line.sentence])}
     >
       <Icon name={icons.ban}/>
       "Reject"
@@ -79,7 +84,7 @@ pub view WholePattern(sheet: Sheet) {
 
   fn approve(audience: Audience) {
     use = if audience is :classroom { "class only" } else { "the public" }
-    count = @left.count(line => not needs_own_decision(line.entry))
+    count = @left.count(line => not needs_own_decision(line.status))
     question = "Approve {count.with_noun("sentence", "sentences")} for {use}?"
     if await dialog.confirm(question, consequences(sheet, audience), accept: "Yes, approve") {
       await Server.approvals.approve_pattern(@decision.seen, audience)
@@ -106,7 +111,7 @@ pub view WholePattern(sheet: Sheet) {
         </button>
         <button
           class="choice is-rejected"
-          on.click={rejecting.ask(@left.map(line => line.entry.sentence))}
+          on.click={rejecting.ask(@left.map(line => line.sentence))}
         >
           <Icon name={icons.ban}/>
           "Reject all"
@@ -119,10 +124,10 @@ pub view WholePattern(sheet: Sheet) {
 
 fn consequences(sheet: Sheet, audience: Audience) -> Text {
   tally = sheet.version.tally
-  corrected = sheet.lines.count(line => needs_own_decision(line.entry))
-  left = sheet.lines.filter(line => line.rejection is none and not needs_own_decision(line.entry))
+  corrected = sheet.lines.count(line => needs_own_decision(line.status))
+  left = sheet.lines.filter(line => line.rejection is none and not needs_own_decision(line.status))
   held = left.count(line => line.stays_in_class)
-  opened = left.count(line => is_meant_for_class(line.entry) and not line.stays_in_class)
+  opened = left.count(line => is_meant_for_class(line.status) and not line.stays_in_class)
   var said = List<Text>()
   if audience is :classroom {
     said.push("Only people who have been let into the class will see them.")

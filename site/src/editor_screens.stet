@@ -114,7 +114,7 @@ view EditPattern(id: Text) at "/patterns/{id}/edit" in Layout {
 fn approvals_lost(sheet: Sheet, edited: Wording) -> Int {
   still_made = Set.of(sentences_of(edited))
   sheet.lines.count(
-    line => line.entry.standing.is_approved() and not still_made.has(line.entry.sentence)
+    line => line.status.standing.is_approved() and not still_made.has(line.sentence)
   )
 }
 

@@ -75,10 +75,10 @@ view PatternScreen(id: Text) at "/patterns/{id}" in Layout {
 
   // A pair that's unticked and then ticked again is new to her.
   task remember_read {
-    restart on @read, @sheet.wording
+    restart on @read, @sheet.version.wording
 
     var latest = @read else return
-    latest.pairs.retain(pair => @sheet.wording.is_ticked(pair))
+    latest.pairs.retain(pair => @sheet.version.wording.is_ticked(pair))
     last_read.remember(latest)
     @read = latest
   }
@@ -90,7 +90,7 @@ view PatternScreen(id: Text) at "/patterns/{id}" in Layout {
     Window.scroll_to("overview")
   }
 
-  <title>"{@sheet.wording.topic}: {@sheet.wording.frame.english}"</title>
+  <title>"{@sheet.version.wording.topic}: {@sheet.version.wording.frame.english}"</title>
   <header>
     <a class="back" href="/patterns"><Icon name={icons.arrow_left}/>"All patterns"</a>
     if @may_edit {
@@ -139,7 +139,7 @@ view PatternScreen(id: Text) at "/patterns/{id}" in Layout {
     <ChangedNotice
       read={read.wording}
       pairs_read={read.pairs}
-      current={@sheet.wording}
+      current={@sheet.version.wording}
       on.accept={read_again()}
     />
   }
@@ -189,8 +189,8 @@ view Overview(sheet: Sheet) {
 
   <article id="overview" class="card overview" class.folded={not @is_unfolded}>
     <div class="stack">
-      <h1 class="eyebrow">{sheet.wording.topic}</h1>
-      <Frame wording={sheet.wording}/>
+      <h1 class="eyebrow">{sheet.version.wording.topic}</h1>
+      <Frame wording={sheet.version.wording}/>
       <TallyBar tally={sheet.version.tally}/>
       <small class="muted">
         "By {sheet.author} · " <RelativeTime at={sheet.changed_at} is_past={true}/>
@@ -202,18 +202,18 @@ view Overview(sheet: Sheet) {
       aria-controls="words"
       on.click={@is_unfolded = not @is_unfolded}
     >
-      if sheet.wording.second_words.is_empty() { "Words" } else { "Words and pairs" }
+      if sheet.version.wording.second_words.is_empty() { "Words" } else { "Words and pairs" }
       <Icon name={if @is_unfolded { icons.chevron_up } else { icons.chevron_down }}/>
     </button>
     <div id="words" class="stack" class.wide-only={not @is_unfolded}>
-      for blank in Blank.all if not sheet.wording.words(blank).is_empty() {
+      for blank in Blank.all if not sheet.version.wording.words(blank).is_empty() {
         <WordList sheet={sheet} blank={blank}/>
       }
-      if not sheet.wording.second_words.is_empty() {
+      if not sheet.version.wording.second_words.is_empty() {
         <div class="together">
           <h2 class="eyebrow">"Which words go together"</h2>
-          if sheet.wording.pairs is some(pairs) {
-            <PairList wording={sheet.wording} pairs={pairs} is_brief={true}/>
+          if sheet.version.wording.pairs is some(pairs) {
+            <PairList wording={sheet.version.wording} pairs={pairs} is_brief={true}/>
           } else {
             <p>"Every word for blank 1 goes with every word for blank 2."</p>
           }
@@ -227,7 +227,7 @@ view WordList(sheet: Sheet, blank: Blank) {
   <div>
     <h2 class="eyebrow">"Words for blank {blank.number}"</h2>
     <ul class="words words-{blank.name}">
-      for position, word in sheet.wording.words(blank) key word.id {
+      for position, word in sheet.version.wording.words(blank) key word.id {
         <li>
           <Spelled spelling={word.spelling}/>
           if reading.is_unapproved(sheet, blank, position) { <small>"Not yet approved"</small> }

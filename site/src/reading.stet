@@ -1,19 +1,20 @@
 // Works out what to show of a pattern, from where its sentences stand.
 import ../../share/sample { ordinary_sample, sample, topped_up }
 import ../../share/sentences { Pick, are_all_picks, is_made, pairs_every_word, picks_of }
+import ../../share/standing { Status }
 import ../../share/wording { Blank, Spelling, Wording }
-import ../../src/review { Entry, Line, Sheet }
+import ../../src/review { Line, Sheet }
 
 // What an elder reads in place of all of a pattern's sentences.
 pub fn sample_lines(sheet: Sheet) -> List<Line> {
-  spec firsts = sheet.wording.first_words.size
-  spec seconds = sheet.wording.second_words.size
+  spec firsts = sheet.version.wording.first_words.size
+  spec seconds = sheet.version.wording.second_words.size
 
   spec is_whole = is_saved(sheet)
 
   claim every line in result { sheet.lines.has(line) }
   claim if is_whole {
-    every line in result { is_made(sheet.wording, line.pick) }
+    every line in result { is_made(sheet.version.wording, line.pick) }
   }
 
   claim if is_whole {
@@ -40,15 +41,15 @@ pub fn sample_lines(sheet: Sheet) -> List<Line> {
 
   // With every pair ticked it starts as long as the longer list. At most two more are added for
   // each of those that it starts with that's rejected.
-  spec start = sample(sheet.wording, picks_of(sheet.wording)).size
-  claim if is_whole and sheet.wording.pairs is none { start == max(firsts, seconds) }
+  spec start = sample(sheet.version.wording, picks_of(sheet.version.wording)).size
+  claim if is_whole and sheet.version.wording.pairs is none { start == max(firsts, seconds) }
   claim if is_whole {
     start <= result.size
       and result.size <= start + 2 * result[..start].count(line => not is_left(line))
   }
 
   left = picks_left(sheet.lines)
-  picks = ordinary_sample(sheet.wording, left)
+  picks = ordinary_sample(sheet.version.wording, left)
   lines = lines_at(sheet.lines, picks)
 
   prove if is_whole { lines.map(line => line.pick) == picks }
@@ -71,16 +72,16 @@ pub fn sample_lines(sheet: Sheet) -> List<Line> {
 // with this one. It's empty for any other pattern.
 pub fn waiting_sample(sheet: Sheet) -> List<Pick> {
   spec is_partly_approved = any line in sheet.lines {
-    line.entry.standing is :for_class | :for_public
+    line.status.standing is :for_class | :for_public
   }
 
   claim every pick in result { is_waiting_at(sheet, pick) }
   claim if not is_partly_approved { result.is_empty() }
   claim if is_saved(sheet) and is_partly_approved { shows_waiting_words(sheet, result) }
 
-  if not sheet.lines.any(line => line.entry.standing.is_approved()) { return [] }
-  waiting = sheet.lines.filter(line => line.entry.standing is :waiting)
-  sample(sheet.wording, waiting.map(line => line.pick))
+  if not sheet.lines.any(line => line.status.standing.is_approved()) { return [] }
+  waiting = sheet.lines.filter(line => line.status.standing is :waiting)
+  sample(sheet.version.wording, waiting.map(line => line.pick))
 }
 
 // Keeps all that she's been shown of the waiting sentences, and makes up for any that were
@@ -94,7 +95,7 @@ pub fn made_up_for(sheet: Sheet, shown: [Pick]) -> List<Pick> {
   claim if shows_waiting_words(sheet, shown) { result == shown }
 
   if shown.is_empty() { return [] }
-  left = sheet.lines.filter(line => match line.entry.standing {
+  left = sheet.lines.filter(line => match line.status.standing {
     :waiting => true
     :for_class | :for_public => shown.has(line.pick)
     :rejected => false
@@ -106,19 +107,19 @@ pub fn made_up_for(sheet: Sheet, shown: [Pick]) -> List<Pick> {
 // review.sheet_of claims this of its lines, and the rest is true of any pattern that has no
 // problems.
 spec fn is_saved(sheet: Sheet) -> Bool {
-  are_all_picks(sheet.wording, sheet.lines.map(line => line.pick))
-    and sheet.wording.first_words.size > 0
-    and pairs_every_word(sheet.wording)
+  are_all_picks(sheet.version.wording, sheet.lines.map(line => line.pick))
+    and sheet.version.wording.first_words.size > 0
+    and pairs_every_word(sheet.version.wording)
 }
 
 spec fn is_waiting_at(sheet: Sheet, pick: Pick) -> Bool {
-  any line in sheet.lines { line.pick == pick and line.entry.standing is :waiting }
+  any line in sheet.lines { line.pick == pick and line.status.standing is :waiting }
 }
 
 // Each word of a waiting sentence is in one that's shown and hasn't been rejected.
 spec fn shows_waiting_words(sheet: Sheet, shown: [Pick]) -> Bool {
   every line in sheet.lines {
-    if line.entry.standing is :waiting {
+    if line.status.standing is :waiting {
       (any other in sheet.lines {
         shown.has(other.pick) and is_left(other) and other.pick.first == line.pick.first
       })
@@ -135,7 +136,7 @@ fn picks_left(lines: [Line]) -> List<Pick> {
     every line in lines { result.has(line.pick) == is_left(line) }
   }
 
-  lines.filter(line => line.entry.standing is not :rejected).map(line => line.pick)
+  lines.filter(line => line.status.standing is not :rejected).map(line => line.pick)
 }
 
 pub fn lines_at(lines: [Line], picks: [Pick]) -> List<Line> {
@@ -147,31 +148,32 @@ pub fn lines_at(lines: [Line], picks: [Pick]) -> List<Line> {
   picks.filter_map(pick => lines.first_where(line => line.pick == pick))
 }
 
-spec fn is_left(line: Line) -> Bool { line.entry.standing is not :rejected }
+spec fn is_left(line: Line) -> Bool { line.status.standing is not :rejected }
 
 // It's still meant for class when an edit or an undo has put it back to waiting.
-pub fn is_meant_for_class(entry: Entry) -> Bool {
-  entry.standing is :for_class or (entry.standing is :waiting and (entry.is_held or entry.is_kept))
+pub fn is_meant_for_class(status: Status) -> Bool {
+  status.standing is :for_class
+    or (status.standing is :waiting and (status.is_held or status.is_kept))
 }
 
 // It's waiting and isn't kept itself, but its text is held, or will be as its pattern is opened.
 pub fn has_held_text(line: Line) -> Bool {
-  line.entry.standing is :waiting
-    and (line.entry.is_held or line.stays_in_class)
-    and not line.entry.is_kept
+  line.status.standing is :waiting
+    and (line.status.is_held or line.stays_in_class)
+    and not line.status.is_kept
 }
 
 // Approving its whole pattern would leave it waiting.
-pub fn needs_own_decision(entry: Entry) -> Bool {
-  entry.standing is :waiting and entry.is_correction
+pub fn needs_own_decision(status: Status) -> Bool {
+  status.standing is :waiting and status.is_correction
 }
 
 // Whether a pattern that has approved sentences is still waiting for its first with this word.
 pub fn is_unapproved(sheet: Sheet, blank: Blank, position: Int) -> Bool {
   with_word = sheet.lines.filter(line => line.pick.position(blank) == position)
-  sheet.lines.any(line => line.entry.standing.is_approved())
-    and with_word.any(line => line.entry.standing is :waiting)
-    and not with_word.any(line => line.entry.standing.is_approved())
+  sheet.lines.any(line => line.status.standing.is_approved())
+    and with_word.any(line => line.status.standing is :waiting)
+    and not with_word.any(line => line.status.standing.is_approved())
 }
 
 pub fn added_words(before: Wording, after: Wording) -> List<Spelling> {

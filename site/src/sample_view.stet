@@ -41,7 +41,7 @@ pub view WaitingSample(sheet: Sheet, picks: List<Pick>, can_decide: Bool) {
 // moves the picks, so give this the revision as its key.
 view DecidedBefore(sheet: Sheet, shown: List<Pick>, can_decide: Bool) {
   live marked = sheet.lines.filter(line => {
-    line.entry.standing is :waiting and (line.entry.is_kept or line.entry.is_correction)
+    line.status.standing is :waiting and (line.status.is_kept or line.status.is_correction)
   })
 
   // One that she decides on stays in place, as it would in the sample.
@@ -71,25 +71,25 @@ view SampleRows(pattern_id: Text, lines: List<Line>, can_decide: Bool) {
 }
 
 view SampleRow(pattern_id: Text, line: Line, can_decide: Bool) {
-  <li class="is-{line.entry.standing.name}">
-    <Spelled spelling={line.entry.sentence.spelling}/>
+  <li class="is-{line.status.standing.name}">
+    <Spelled spelling={line.sentence.spelling}/>
     <div class="verdict">
       <p>
         if line.decided_by is some(elder) { <small class="muted">{elder}</small> }
-        <StandingBadge standing={line.entry.standing}/>
+        <StandingBadge standing={line.status.standing}/>
       </p>
       if not line.reason.is_blank() { <q>{line.reason}</q> }
-      <Marks entry={line.entry}/>
+      <Marks status={line.status}/>
       if reading.has_held_text(line) {
         <small>"The same Cherokee has been kept for class."</small>
       }
       if can_decide {
         if line.rejection is some(rejection) {
-          <TakeBackButton name={line.entry.sentence.spelling.english} rejections={[rejection]}>
+          <TakeBackButton name={line.sentence.spelling.english} rejections={[rejection]}>
             "Take back"
           </TakeBackButton>
         } else {
-          <SentenceButtons pattern_id={pattern_id} entry={line.entry}/>
+          <SentenceButtons pattern_id={pattern_id} line={line}/>
         }
       }
     </div>

@@ -7,7 +7,7 @@ import widgets/dialog
 import ../../share/standing { Audience, Standing }
 import ../../src/approvals
 import ../../src/review { Line, Sheet }
-import ./decisions { TakeBackButton }
+import ./decisions { TakeBackButton, entries_of }
 import ./reading { has_held_text, is_meant_for_class }
 import ./rejecting
 import ./standing_views { Marks, StandingBadge }
@@ -19,13 +19,13 @@ Row is fields.Fields
 fn id_of(line: Line) -> Text { "{line.pick.first}-{line.pick.second}" }
 
 fn row_for(line: Line) -> Row {
-  spelling = line.entry.sentence.spelling
+  spelling = line.sentence.spelling
   Row {
     id: id_of(line),
     syllabary: spelling.syllabary,
     phonetics: spelling.phonetics,
     english: spelling.english,
-    standing: line.entry.standing,
+    standing: line.status.standing,
   }
 }
 
@@ -48,7 +48,7 @@ pub view SentenceTable(sheet: Sheet, can_decide: Bool) {
         "standing" => {
           <StandingBadge standing={row.standing}/>
           if sheet.lines.first_where(line => id_of(line) == row.id) is some(line) {
-            <Marks entry={line.entry}/>
+            <Marks status={line.status}/>
             if has_held_text(line) { <small>" Kept for class before"</small> }
           }
         }
@@ -66,16 +66,17 @@ pub view SentenceTable(sheet: Sheet, can_decide: Bool) {
 }
 
 view TickedButtons(pattern_id: Text, ticked: List<Line>, on.done) {
-  live left = ticked.filter(line => line.rejection is none).map(line => line.entry)
+  live left = entries_of(ticked.filter(line => line.rejection is none))
   live rejected = ticked.filter_map(line => line.rejection)
   live decision = calls.deciding_on(@left)
 
   fn approve(audience: Audience) {
     if audience is :everyone {
-      (held, corrected) = (@left.count(is_meant_for_class), @left.count(it => it.is_correction))
+      for_class = @left.count(entry => is_meant_for_class(entry.status))
+      corrected = @left.count(entry => entry.status.is_correction)
       var said = List<Text>()
-      if held > 0 {
-        said.push("That includes {held} that you've kept for class until now.")
+      if for_class > 0 {
+        said.push("That includes {for_class} that you've kept for class until now.")
       }
 
       if corrected > 0 {
@@ -105,7 +106,7 @@ view TickedButtons(pattern_id: Text, ticked: List<Line>, on.done) {
         "Reject"
       </button>
     }
-    if @left.any(entry => entry.standing.is_approved()) {
+    if @left.any(entry => entry.status.standing.is_approved()) {
       <button
         class="ghost"
         on.click={

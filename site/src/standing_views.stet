@@ -1,7 +1,6 @@
 // The ways that an elder's decisions are shown. Each standing has one color throughout.
 import icons { Icon }
-import ../../share/standing { Standing, Tally }
-import ../../src/review { Entry }
+import ../../share/standing { Standing, Status, Tally }
 
 const bar_order: List<Standing> = [:for_public, :for_class, :rejected, :waiting]
 
@@ -18,13 +17,13 @@ pub view StandingBadge(standing: Standing) {
 }
 
 // What she decided on this sentence before, and approving its whole pattern won't undo.
-pub view Marks(entry: Entry) {
-  if entry.is_correction {
+pub view Marks(status: Status) {
+  if status.is_correction {
     <small class="caution is-rejected">"This was rejected before it was corrected."</small>
   }
-  if entry.is_kept {
+  if status.is_kept {
     <small class="caution is-for_class">
-      if entry.standing is :waiting {
+      if status.standing is :waiting {
         "This was kept for class by itself."
       } else {
         "Kept for class by itself."
