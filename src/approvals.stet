@@ -8,13 +8,14 @@ import ../share/standing { Audience, Status }
 import ./access { Insider, approval_at, is_elder, is_open_to_all, makes, pattern_at }
 import ./effects {
   approves_beside_kept, approves_just, approves_only_made, approves_only_ticked, are_texts_approved,
-  ends_just, holds_follow, is_approval_of, is_approved_now, is_of_ticked_pair, is_saved, opens_only,
-  sets_beside_kept, sets_just, is_lowered,
+  holds_follow, is_approval_of, is_approved_now, is_of_ticked_pair, is_saved, opens_only,
+  is_lowered,
 }
+import ./holds { Hold, holders_at }
 import ./ids { ApprovalKey }
 import ./keeps
 import ./lineage
-import ./review { Entry, Sheet, Version, holders_at, is_current, is_current_entry, status_in }
+import ./review { Entry, Sheet, Version, is_current, is_current_entry, status_in }
 import ./state { Approval, Holder, State }
 
 const changed = "This has changed since you saw it. Please look again before you decide."
@@ -40,14 +41,12 @@ export mutation approve_pattern(
 
   // It sets or ends this pattern's own hold on each of those texts, and ends no other hold.
   claim if succeeds {
-    sets_beside_kept(
-      old db,
-      db,
-      seen.value.id,
-      texts_of(chosen),
-      audience is :classroom,
-      keeps.texts_to_hold(old db, texts_of(staying)),
-    )
+    own = holds.on(texts_of(chosen), :pattern(seen.value.id))
+    by_itself = holds.on(holds.texts_to_hold(old db, texts_of(staying)), :by_itself)
+    match audience {
+      :classroom => holds.changes_just(old db, db, own, [])
+      :everyone => holds.changes_just(old db, db, by_itself, own)
+    }
   }
 
   claim if succeeds { opens_only_its_own(old db, db, seen.value.id) }
@@ -192,14 +191,12 @@ fn save_with_pattern(
   claim if succeeds { opens_only(old db, db, tx, pattern_id, sentences) }
   claim if succeeds { holds_follow(old db, db, tx, kept) }
   claim if succeeds {
-    sets_beside_kept(
-      old db,
-      db,
-      pattern_id,
-      texts_of(sentences),
-      audience is :classroom,
-      keeps.texts_to_hold(old db, texts_of(kept)),
-    )
+    own = holds.on(texts_of(sentences), :pattern(pattern_id))
+    by_itself = holds.on(holds.texts_to_hold(old db, texts_of(kept)), :by_itself)
+    match audience {
+      :classroom => holds.changes_just(old db, db, own, [])
+      :everyone => holds.changes_just(old db, db, by_itself, own)
+    }
   }
 
   claim if succeeds { opens_only_its_own(old db, db, pattern_id) }
@@ -221,9 +218,14 @@ fn save_with_pattern(
   }
 
   (text_ids, kept_ids) = (texts_of(sentences), texts_of(kept))
-  texts_to_hold = keeps.texts_to_hold(db, kept_ids)
+  own = holds.on(text_ids, :pattern(pattern_id))
+  by_itself = holds.on(holds.texts_to_hold(db, kept_ids), :by_itself)
   save_beside_kept(edit db, tx, insider, pattern_id, sentences, audience, kept)
-  hold_beside_kept(edit db, pattern_id, text_ids, audience is :classroom, texts_to_hold)
+  match audience {
+    :classroom => holds.change(edit db, begun: own)
+    :everyone => holds.change(edit db, begun: by_itself, ended: own)
+  }
+
   prove every key: ApprovalKey {
     if is_open_to_all(db, key) and not is_open_to_all(old db, key) {
       is_approval_of(db, key, pattern_id, sentences) and audience is :everyone
@@ -246,7 +248,7 @@ fn save_with_pattern(
   }
 }
 
-// The approvals' half of that. The holds' half is below.
+// The approvals' half of that.
 fn save_beside_kept(
   edit db: State,
   tx: Tx,
@@ -294,19 +296,6 @@ fn save_beside_kept(
   _ = save_approvals(edit db, tx, pattern_id, sentences, audience)
 }
 
-fn hold_beside_kept(
-  edit db: State,
-  pattern_id: Text,
-  text_ids: [Text],
-  is_held: Bool,
-  kept: [Text],
-) {
-  claim sets_beside_kept(old db, db, pattern_id, text_ids, is_held, kept)
-
-  set_holds(edit db, Holder.pattern(pattern_id), text_ids, is_held)
-  set_holds(edit db, :by_itself, kept)
-}
-
 // She has read these very sentences, so opening one to everyone ends every hold on its text.
 export mutation approve(
   edit db: State,
@@ -332,10 +321,10 @@ export mutation approve(
   claim if succeeds { approves_only_made(old db, db) }
 
   claim if succeeds and audience is :classroom {
-    sets_just(old db, db, :by_itself, texts_of(chosen), true)
+    holds.changes_just(old db, db, holds.on(texts_of(chosen), :by_itself), [])
   }
 
-  claim if succeeds and audience is :everyone { ends_just(old db, db, texts_of(chosen)) }
+  claim if succeeds and audience is :everyone { holds.ends_just(old db, db, texts_of(chosen)) }
   claim if succeeds { holds_follow(old db, db, tx, []) }
   claim if succeeds {
     keeps.are_set(old db, db, pattern_id, chosen, audience is :classroom)
@@ -355,8 +344,8 @@ export mutation approve(
   lower_held_approvals(edit db, insider, texts_of(sentences))
   text_ids = save_approvals(edit db, tx, pattern_id, sentences, audience)
   match audience {
-    :classroom => set_holds(edit db, :by_itself, text_ids)
-    :everyone => end_holds(edit db, text_ids)
+    :classroom => holds.change(edit db, begun: holds.on(text_ids, :by_itself))
+    :everyone => holds.end_all(edit db, text_ids)
   }
 
   keeps.set(edit db, pattern_id, sentences, are_kept: audience is :classroom)
@@ -547,24 +536,3 @@ fn save_approvals(
 }
 
 fn texts_of(sentences: [Sentence]) -> List<Text> { sentences.map(ids.text_id) }
-
-fn set_holds(edit db: State, holder: Holder, text_ids: [Text], is_held: Bool = true) {
-  claim sets_just(old db, db, holder, text_ids, is_held)
-  claim if is_held {
-    every text_id in text_ids { db.holds.has(text_id) }
-  }
-
-  for done, text_id in text_ids {
-    invariant sets_just(old db, db, holder, text_ids[..done], is_held)
-
-    var holders = (db.holds.get(text_id) else []).filter(other => other != holder)
-    if is_held { holders.push(holder) }
-    if holders.is_empty() { db.holds.remove(text_id) } else { db.holds.put(text_id, holders) }
-  }
-}
-
-fn end_holds(edit db: State, text_ids: [Text]) {
-  claim ends_just(old db, db, text_ids)
-
-  for text_id in text_ids { db.holds.remove(text_id) }
-}

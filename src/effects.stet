@@ -5,9 +5,9 @@ import ../share/sentences { Pick, Sentence, is_made, sentence_for, sentences_of 
 import ../share/standing { Audience }
 import ../share/wording { Wording }
 import ./access { approval_at, is_open_to_all, makes, pattern_at }
+import ./holds { holders_at }
 import ./ids { ApprovalKey }
-import ./review { holders_at }
-import ./state { Approval, Holder, State }
+import ./state { Approval, State }
 
 // Each of these sentences now has her approval for this audience. No other approval has changed,
 // unless it has been lowered.
@@ -138,65 +138,6 @@ pub spec fn is_approved_now(db: State, tx: Tx, text_id: Str, audience: Audience)
       and db.approvals.row(key)?.owner == tx.user_id
       and approval_at(db, key) is some(approval)
       and (approval.audience, approval.given_at) == (audience, tx.now)
-  }
-}
-
-// This holder now holds each of these texts, or none of them. No other hold has changed,
-// and a text that's left with no holder is let out.
-pub spec fn sets_just(
-  before: State,
-  after: State,
-  holder: Holder,
-  text_ids: [Text],
-  is_held: Bool,
-) -> Bool {
-  every text_id: Text {
-    if text_ids.has(text_id) {
-      holders = holders_at(after, text_id)
-      holders.has(holder) == is_held
-        and after.holds.has(text_id) == (holders.size > 0)
-        and every other: Holder {
-          other == holder or holders.has(other) == holders_at(before, text_id).has(other)
-        }
-    } else {
-      identical(after.holds.row(text_id), before.holds.row(text_id))
-    }
-  }
-}
-
-// The same for this pattern's own hold, while each of the `kept` texts is now held by itself too.
-pub spec fn sets_beside_kept(
-  before: State,
-  after: State,
-  pattern_id: Str,
-  text_ids: [Text],
-  is_held: Bool,
-  kept: [Text],
-) -> Bool {
-  every text_id: Text {
-    if text_ids.has(text_id) or kept.has(text_id) {
-      holders = holders_at(after, text_id)
-      after.holds.has(text_id) == (holders.size > 0) and every holder: Holder {
-        holders.has(holder)
-          == if holder == :pattern(pattern_id) and text_ids.has(text_id) {
-            is_held
-          } else {
-            holders_at(before, text_id).has(holder) or (holder is :by_itself and kept.has(text_id))
-          }
-      }
-    } else {
-      identical(after.holds.row(text_id), before.holds.row(text_id))
-    }
-  }
-}
-
-// Nothing holds these texts any more, and no other hold has changed.
-pub spec fn ends_just(before: State, after: State, text_ids: [Text]) -> Bool {
-  every text_id: Text {
-    identical(
-      after.holds.row(text_id),
-      if text_ids.has(text_id) { none } else { before.holds.row(text_id) },
-    )
   }
 }
 

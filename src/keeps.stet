@@ -76,13 +76,3 @@ pub spec fn are_set(
     }
   }
 }
-
-// Which texts are held when kept sentences that have these are approved for class with their
-// pattern. If she has approved another sentence with one of them, that stands as she left it.
-pub fn texts_to_hold(db: State, text_ids: [Text]) -> List<Text> {
-  claim every text_id: Text {
-    result.has(text_id) == (text_ids.has(text_id) and db.approvals.count_in(:under(text_id)) == 0)
-  }
-
-  text_ids.filter(text_id => db.approvals.count_under(text_id) == 0)
-}

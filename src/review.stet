@@ -6,11 +6,12 @@ import ../share/wording { Wording }
 import ./access { Insider, is_due, makes, pattern_at }
 import ./account
 import ./hand_backs { Note, note_at }
+import ./holds { holders_at }
 import ./ids
 import ./keeps
 import ./lineage
 import ./rejections { Reference }
-import ./state { Holder, State }
+import ./state { State }
 
 // A sentence as an elder saw it when she decided on it.
 pub data Entry { sentence: Sentence, status: Status }
@@ -117,7 +118,7 @@ fn Context.of(db: State, insider: Insider, id: Str, wording: Wording) -> Context
 
   (kept, corrections) = (keeps.kept_in(db, id, wording), lineage.corrections_in(db, id, wording))
   going_back = kept.filter(it => not corrections.has(it) and not db.rejections.has(ids.text_id(it)))
-  texts_to_hold = keeps.texts_to_hold(db, going_back.map(ids.text_id))
+  texts_to_hold = holds.texts_to_hold(db, going_back.map(ids.text_id))
   Context { insider, id, wording, kept, corrections, texts_to_hold }
 }
 
@@ -224,8 +225,6 @@ spec fn is_about_to_be_held(db: State, id: Str, wording: Wording, text_id: Text)
         and ids.text_id(sentence) == text_id
     }
 }
-
-pub spec fn holders_at(db: State, text_id: Str) -> List<Holder> { db.holds.row(text_id) else [] }
 
 spec fn is_true_of(db: State, context: Context) -> Bool {
   opaque
