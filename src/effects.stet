@@ -5,53 +5,38 @@ import ../share/sentences { Pick, Sentence, is_made, sentence_for, sentences_of 
 import ../share/standing { Audience }
 import ../share/wording { Wording }
 import ./access { approval_at, is_open_to_all, makes, pattern_at }
+import ./approving { Decision, texts_of }
 import ./holds { holders_at }
 import ./ids { ApprovalKey }
-import ./state { Approval, State }
+import ./keeps
+import ./review { status_in }
+import ./state { Approval, Holder, State }
 
-// Each of these sentences now has her approval for this audience. No other approval has changed,
-// unless it has been lowered.
-pub spec fn approves_just(
-  before: State,
-  after: State,
-  tx: Tx,
-  pattern_id: Str,
-  sentences: [Sentence],
-  audience: Audience,
-) -> Bool {
-  are_all_saved(after, tx, pattern_id, sentences, audience) and every key: ApprovalKey {
-    identical(after.approvals.row(key), before.approvals.row(key))
-      or is_lowered(before, after, key)
-      or is_approval_of(after, key, pattern_id, sentences)
-  }
-}
-
-// The same, and each of the kept sentences has her approval for class.
-pub spec fn approves_beside_kept(
-  before: State,
-  after: State,
-  tx: Tx,
-  pattern_id: Str,
-  chosen: [Sentence],
-  audience: Audience,
-  kept: [Sentence],
-) -> Bool {
+// Each of the decision's sentences now has her approval for its audience, and each kept one for
+// class. No other approval has changed, but the public ones of its held texts have been lowered.
+pub spec fn approves_just(before: State, after: State, tx: Tx, decision: Decision) -> Bool {
+  Decision { pattern_id, audience, sentences, kept } = decision
   are_kept_saved = every sentence in kept {
     key = ids.approval_key(pattern_id, sentence)
-    is_saved(after, tx, key, :classroom) or is_approval_of(after, key, pattern_id, chosen)
+    ids.approval_key(pattern_id, sentence) returns _
+      and (is_saved(after, tx, key, :classroom)
+        or is_given(after, tx, key, pattern_id, sentences, audience))
   }
 
-  are_all_saved(after, tx, pattern_id, chosen, audience)
+  are_all_saved(after, tx, pattern_id, sentences, audience)
     and are_kept_saved
     and every key: ApprovalKey {
-      identical(after.approvals.row(key), before.approvals.row(key))
+      is_to_be_lowered = before.holds.has(key.0)
+        and approval_at(before, key)?.audience == some(:everyone)
+        and any sentence in sentences { ids.text_id(sentence) == key.0 }
+      is_given(after, tx, key, pattern_id, sentences, audience)
+        or is_given(after, tx, key, pattern_id, kept, :classroom)
         or is_lowered(before, after, key)
-        or is_approval_of(after, key, pattern_id, chosen)
-        or is_approval_of(after, key, pattern_id, kept)
+        or (identical(after.approvals.row(key), before.approvals.row(key)) and not is_to_be_lowered)
     }
 }
 
-spec fn are_all_saved(
+pub spec fn are_all_saved(
   db: State,
   tx: Tx,
   pattern_id: Str,
@@ -59,23 +44,29 @@ spec fn are_all_saved(
   audience: Audience,
 ) -> Bool {
   every sentence in sentences {
-    is_saved(db, tx, ids.approval_key(pattern_id, sentence), audience)
+    key = ids.approval_key(pattern_id, sentence)
+    ids.approval_key(pattern_id, sentence) returns _ and is_saved(db, tx, key, audience)
   }
 }
 
-pub spec fn is_saved(db: State, tx: Tx, key: ApprovalKey, audience: Audience) -> Bool {
+// Whoever is making this change has just saved the approval under this key, for this audience.
+spec fn is_saved(db: State, tx: Tx, key: ApprovalKey, audience: Audience) -> Bool {
   approval_at(db, key) is some(approval)
     and (approval.audience, approval.given_at) == (audience, tx.now)
     and db.approvals.row(key)?.owner == tx.user_id
 }
 
-pub spec fn is_approval_of(
+// The same, and it's of one of these sentences, whose text isn't rejected.
+pub spec fn is_given(
   db: State,
+  tx: Tx,
   key: ApprovalKey,
   pattern_id: Str,
   sentences: [Sentence],
+  audience: Audience,
 ) -> Bool {
-  approval_at(db, key) is some(approval)
+  is_saved(db, tx, key, audience)
+    and approval_at(db, key) is some(approval)
     and sentences.has(approval.sentence)
     and key.1 == pattern_id
     and key == ids.approval_key(pattern_id, approval.sentence)
@@ -116,21 +107,6 @@ pub spec fn is_lowered(before: State, after: State, key: ApprovalKey) -> Bool {
     and approval_at(after, key) == some(Approval { ..approval, audience: :classroom })
 }
 
-// Each of these texts now has her approval for this audience, and so does any that has changed.
-pub spec fn are_texts_approved(
-  before: State,
-  after: State,
-  tx: Tx,
-  text_ids: [Text],
-  audience: Audience,
-) -> Bool {
-  (every text_id in text_ids { is_approved_now(after, tx, text_id, audience) })
-    and every key: ApprovalKey {
-      identical(after.approvals.row(key), before.approvals.row(key))
-        or (text_ids.has(key.0) and approval_at(after, key)?.audience == some(audience))
-    }
-}
-
 // Whoever is making this change has just approved a sentence with this text, for this audience.
 pub spec fn is_approved_now(db: State, tx: Tx, text_id: Str, audience: Audience) -> Bool {
   any key: ApprovalKey {
@@ -141,44 +117,53 @@ pub spec fn is_approved_now(db: State, tx: Tx, text_id: Str, audience: Audience)
   }
 }
 
-// A text that's approved for class is held, unless that's as one of the `kept` sentences and it had
-// another approval. A hold only ends if its text is approved for everyone.
-pub spec fn holds_follow(before: State, after: State, tx: Tx, kept: [Sentence]) -> Bool {
-  are_held = every key: ApprovalKey {
-    identical(after.approvals.row(key), before.approvals.row(key))
-      or approval_at(after, key)?.audience == some(:everyone)
-      or after.holds.has(key.0)
-      or is_lowered(before, after, key)
-      or (approval_at(after, key) is some(approval)
-        and kept.has(approval.sentence)
-        and before.approvals.count_in(:under(key.0)) > 0)
-  }
-
-  are_held and every text_id: Text {
-    is_approved_now(after, tx, text_id, :everyone)
-      or if before.holds.row(text_id) is some(holders) {
-        after.holds.has(text_id)
-          and every holder in holders { holders_at(after, text_id).has(holder) }
-      }
+// The pattern's own hold has begun or ended on the text of each of the decision's sentences. A kept
+// one's text is held too, unless it had an approval. No other hold has changed.
+pub spec fn holds_with_pattern(before: State, after: State, decision: Decision) -> Bool {
+  own = holds.on(texts_of(decision.sentences), :pattern(decision.pattern_id))
+  by_itself = holds.on(holds.texts_to_hold(before, texts_of(decision.kept)), :by_itself)
+  match decision.audience {
+    :classroom => holds.changes_just(before, after, own, [])
+    :everyone => holds.changes_just(before, after, by_itself, own)
   }
 }
 
-// Visitors get no sentence that they didn't before, apart from these, which she has just approved.
-pub spec fn opens_only(
-  before: State,
-  after: State,
-  tx: Tx,
-  pattern_id: Str,
-  chosen: [Sentence],
-) -> Bool {
+// Visitors get no sentence that they didn't before, apart from those that she has just approved.
+pub spec fn opens_only(before: State, after: State, tx: Tx, decision: Decision) -> Bool {
   every key: ApprovalKey {
-    if is_open_to_all(after, key) and not is_open_to_all(before, key) {
-      key.1 == pattern_id
+    if is_opened(before, after, key) {
+      key.1 == decision.pattern_id
         and approval_at(after, key) is some(approval)
-        and chosen.has(approval.sentence)
+        and decision.sentences.has(approval.sentence)
         and approval.given_at == tx.now
     }
   }
+}
+
+// A sentence that was in class only goes public if this pattern's own hold was all that hid it.
+pub spec fn opens_only_its_own(before: State, after: State, pattern_id: Text) -> Bool {
+  every key: ApprovalKey {
+    if is_opened(before, after, key) {
+      (every holder: Holder {
+        holder == :pattern(pattern_id) or not holders_at(before, key.0).has(holder)
+      }) and (before.holds.has(key.0) or not before.approvals.has(key))
+    }
+  }
+}
+
+// Visitors get no sentence that was kept. Neither they nor learners get a correction.
+pub spec fn passes_over_marks(before: State, after: State, id: Str, wording: Wording) -> Bool {
+  every key: ApprovalKey {
+    if approval_at(after, key) is some(approval) {
+      status = status_in(before, id, wording, approval.sentence)
+      (if is_opened(before, after, key) { not status.is_kept and not status.is_correction })
+        and if not before.approvals.has(key) { not status.is_correction }
+    }
+  }
+}
+
+pub spec fn is_opened(before: State, after: State, key: ApprovalKey) -> Bool {
+  is_open_to_all(after, key) and not is_open_to_all(before, key)
 }
 
 // The pattern's approvals of sentences that aren't `still_made` have gone, and no other approval

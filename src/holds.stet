@@ -13,6 +13,7 @@ pub fn on(text_ids: [Text], holder: Holder) -> List<Hold> {
 
 pub fn change(edit db: State, begun: [Hold] = [], ended: [Hold] = []) {
   claim changes_just(old db, db, begun, ended)
+  claim every hold in begun { db.holds.has(hold.text_id) }
 
   for done, hold in ended {
     invariant changes_just(old db, db, [], ended[..done])

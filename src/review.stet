@@ -96,6 +96,7 @@ pub fn sheet_of(db: State, insider: Insider, id: Str) -> Sheet {
 fn lines_of(db: State, insider: Insider, id: Str, wording: Wording) -> List<Line> {
   claim result.map(line => line.pick) == picks_of(wording)
   claim result.map(line => line.sentence) == sentences_of(wording)
+  claim every line in result { sentences_of(wording).has(line.sentence) }
   claim every line in result { is_line_of(db, id, wording, line) }
 
   context = Context.of(db, insider, id, wording)
