@@ -44,3 +44,8 @@ pub fn Standing.is_approved(self) -> Bool { self is :for_class | :for_public }
 // All that an elder's decision on one sentence depends on. `is_held` is about its text, whichever
 // pattern holds that. The last two are its marks, which one that's public or rejected never has.
 pub data Status { standing: Standing, is_held: Bool, is_kept: Bool, is_correction: Bool }
+
+// It's still meant for class when an edit or an undo has put it back to waiting.
+pub fn Status.is_meant_for_class(self) -> Bool {
+  @standing is :for_class or (@standing is :waiting and (@is_held or @is_kept))
+}

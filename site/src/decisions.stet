@@ -6,7 +6,6 @@ import ../../share/standing { Audience }
 import ../../src/approvals
 import ../../src/rejections { Reference }
 import ../../src/review { Entry, Line, Sheet }
-import ./reading { is_meant_for_class, needs_own_decision }
 import ./rejecting
 import ./standing_views { TallyBar }
 
@@ -80,13 +79,11 @@ pub view TakeBackButton(name: Str, rejections: List<Reference>, children: view()
 
 pub view WholePattern(sheet: Sheet) {
   live decision = calls.deciding_on(sheet.version)
-  live left = sheet.lines.filter(line => line.rejection is none)
+  live unrejected = sheet.lines.filter(line => line.rejection is none)
 
   fn approve(audience: Audience) {
-    use = if audience is :classroom { "class only" } else { "the public" }
-    count = @left.count(line => not needs_own_decision(line.status))
-    question = "Approve {count.with_noun("sentence", "sentences")} for {use}?"
-    if await dialog.confirm(question, consequences(sheet, audience), accept: "Yes, approve") {
+    (question, detail) = question_for(sheet, audience)
+    if await dialog.confirm(question, detail, accept: "Yes, approve") {
       await Server.approvals.approve_pattern(@decision.seen, audience)
     }
   }
@@ -94,7 +91,7 @@ pub view WholePattern(sheet: Sheet) {
   <div class="card stack whole-pattern">
     <h2>"The whole pattern"</h2>
     <TallyBar tally={sheet.version.tally}/>
-    if @left.is_empty() {
+    if @unrejected.is_empty() {
       <p>"Every sentence of this pattern has been rejected."</p>
     } else {
       <p>
@@ -111,7 +108,7 @@ pub view WholePattern(sheet: Sheet) {
         </button>
         <button
           class="choice is-rejected"
-          on.click={rejecting.ask(@left.map(line => line.sentence))}
+          on.click={rejecting.ask(@unrejected.map(line => line.sentence))}
         >
           <Icon name={icons.ban}/>
           "Reject all"
@@ -122,31 +119,37 @@ pub view WholePattern(sheet: Sheet) {
   </div>
 }
 
-fn consequences(sheet: Sheet, audience: Audience) -> Text {
+// What she's asked before she approves the whole pattern, and what it says will follow.
+fn question_for(sheet: Sheet, audience: Audience) -> (Text, Text) {
   tally = sheet.version.tally
-  corrected = sheet.lines.count(line => needs_own_decision(line.status))
-  left = sheet.lines.filter(line => line.rejection is none and not needs_own_decision(line.status))
-  held = left.count(line => line.stays_in_class)
-  opened = left.count(line => is_meant_for_class(line.status) and not line.stays_in_class)
+  taken_in = sheet.lines.filter(line => line.rejection is none and not waits_for_her(line))
   var said = List<Text>()
   if audience is :classroom {
     said.push("Only people who have been let into the class will see them.")
     if tally.for_public > 0 { said.push("{tally.for_public} will stop being public.") }
   } else {
     said.push("Anyone on the web will be able to read them.")
+    opened = taken_in.count(line => line.status.is_meant_for_class() and not line.stays_in_class)
     if opened > 0 {
       said.push("That includes {opened} approved for class until now.")
     }
 
-    if held > 0 {
-      said.push("But {held} that you've kept for class will stay in class.")
+    staying = taken_in.count(line => line.stays_in_class)
+    if staying > 0 {
+      said.push("But {staying} that you've kept for class will stay in class.")
     }
   }
 
+  corrected = sheet.lines.count(waits_for_her)
   if corrected > 0 {
     said.push("{corrected} that you rejected before a correction will wait for you.")
   }
 
   if tally.rejected > 0 { said.push("{tally.rejected} rejected will stay out.") }
-  said.join(" ")
+  use = if audience is :classroom { "class only" } else { "the public" }
+  ("Approve {taken_in.size.with_noun("sentence", "sentences")} for {use}?", said.join(" "))
+}
+
+fn waits_for_her(line: Line) -> Bool {
+  line.status.standing is :waiting and line.status.is_correction
 }

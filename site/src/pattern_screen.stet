@@ -4,21 +4,19 @@ import calls { Seen }
 import icons { Icon }
 import router
 import widgets/dialog
-import widgets/relative_time { RelativeTime }
 import widgets/tabs
-import ../../share/wording { Blank, Pair, Wording }
 import ../../src/account
 import ../../src/patterns
-import ../../src/review { Sheet, Version }
+import ../../src/review { Version }
+import ./changed_notice { ChangedNotice }
 import ./decisions { WholePattern }
 import ./hand_back_views { ElderNote, HandBackForm }
 import ./last_read { LastRead }
 import ./layout { Layout, may }
-import ./reading
+import ./pattern_overview { Overview }
 import ./sample_view { Sample, WaitingSample }
+import ./samples
 import ./sentence_table { SentenceTable }
-import ./spelling_views { Frame, PairList, Spelled }
-import ./standing_views { TallyBar }
 
 type Showing = waiting | sample | everything
 
@@ -37,11 +35,11 @@ view PatternScreen(id: Text) at "/patterns/{id}" in Layout {
 
   // What she's been shown of the waiting sentences stays as she decides. An edit moves the picks,
   // so then it starts over.
-  var waiting_shown = if may(@me, :decide) { reading.waiting_sample(@sheet) } else { [] }
+  var waiting_shown = if may(@me, :decide) { samples.waiting_sample(@sheet) } else { [] }
   live waiting = if @is_changed {
-    reading.waiting_sample(@sheet)
+    samples.waiting_sample(@sheet)
   } else {
-    reading.made_up_for(@sheet, @waiting_shown)
+    samples.made_up_for(@sheet, @waiting_shown)
   }
 
   var chosen = Showing.waiting
@@ -85,7 +83,7 @@ view PatternScreen(id: Text) at "/patterns/{id}" in Layout {
 
   fn read_again() {
     @read = LastRead.of(@sheet.version)
-    @waiting_shown = reading.waiting_sample(@sheet)
+    @waiting_shown = samples.waiting_sample(@sheet)
     if not @waiting_shown.is_empty() { @chosen = :waiting }
     Window.scroll_to("overview")
   }
@@ -136,12 +134,7 @@ view PatternScreen(id: Text) at "/patterns/{id}" in Layout {
     </div>
   }
   if @is_changed and @read is some(read) {
-    <ChangedNotice
-      read={read.wording}
-      pairs_read={read.pairs}
-      current={@sheet.version.wording}
-      on.accept={read_again()}
-    />
+    <ChangedNotice read={read} current={@sheet.version.wording} on.accept={read_again()}/>
   }
 }
 
@@ -161,78 +154,4 @@ fn delete(seen: Seen<Version>) {
     await Server.patterns.delete(seen)
     router.replace("/patterns")
   }
-}
-
-view ChangedNotice(read: Wording, pairs_read: List<Pair>, current: Wording, on.accept) {
-  live added = reading.added_words(read, current)
-  live added_pairs = current.ticked_pairs().filter(pair => not pairs_read.has(pair))
-
-  <div class="alert warning changed" role="alert">
-    <div class="what-changed">
-      <p>
-        <strong>"This pattern was edited while you were reading it."</strong>
-        if current.topic != read.topic { " Its topic is now “{current.topic}”." }
-        if not @added.is_empty() {
-          " New or respelled: {@added.map(word => word.english).join(", ")}."
-        }
-        if not @added_pairs.is_empty() { " New pairs:" }
-      </p>
-      <PairList wording={current} pairs={@added_pairs}/>
-    </div>
-    <button class="primary" on.click={on.accept()}>"Read it again"</button>
-  </div>
-}
-
-view Overview(sheet: Sheet) {
-  // On a phone the words would push the first sentence off the screen.
-  var is_unfolded = false
-
-  <article id="overview" class="card overview" class.folded={not @is_unfolded}>
-    <div class="stack">
-      <h1 class="eyebrow">{sheet.version.wording.topic}</h1>
-      <Frame wording={sheet.version.wording}/>
-      <TallyBar tally={sheet.version.tally}/>
-      <small class="muted">
-        "By {sheet.author} · " <RelativeTime at={sheet.changed_at} is_past={true}/>
-      </small>
-    </div>
-    <button
-      class="narrow-only"
-      aria-expanded={@is_unfolded}
-      aria-controls="words"
-      on.click={@is_unfolded = not @is_unfolded}
-    >
-      if sheet.version.wording.second_words.is_empty() { "Words" } else { "Words and pairs" }
-      <Icon name={if @is_unfolded { icons.chevron_up } else { icons.chevron_down }}/>
-    </button>
-    <div id="words" class="stack" class.wide-only={not @is_unfolded}>
-      for blank in Blank.all if not sheet.version.wording.words(blank).is_empty() {
-        <WordList sheet={sheet} blank={blank}/>
-      }
-      if not sheet.version.wording.second_words.is_empty() {
-        <div class="together">
-          <h2 class="eyebrow">"Which words go together"</h2>
-          if sheet.version.wording.pairs is some(pairs) {
-            <PairList wording={sheet.version.wording} pairs={pairs} is_brief={true}/>
-          } else {
-            <p>"Every word for blank 1 goes with every word for blank 2."</p>
-          }
-        </div>
-      }
-    </div>
-  </article>
-}
-
-view WordList(sheet: Sheet, blank: Blank) {
-  <div>
-    <h2 class="eyebrow">"Words for blank {blank.number}"</h2>
-    <ul class="words words-{blank.name}">
-      for position, word in sheet.version.wording.words(blank) key word.id {
-        <li>
-          <Spelled spelling={word.spelling}/>
-          if reading.is_unapproved(sheet, blank, position) { <small>"Not yet approved"</small> }
-        </li>
-      }
-    </ul>
-  </div>
 }

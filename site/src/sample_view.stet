@@ -2,12 +2,12 @@
 import ../../share/sentences { Pick }
 import ../../src/review { Line, Sheet }
 import ./decisions { SentenceButtons, TakeBackButton }
-import ./reading
+import ./samples
 import ./spelling_views { Spelled }
-import ./standing_views { Marks, StandingBadge }
+import ./standing_views { Marks, StandingBadge, has_held_text }
 
 pub view Sample(sheet: Sheet, can_decide: Bool) {
-  live lines = reading.sample_lines(sheet)
+  live lines = samples.sample_lines(sheet)
 
   <p class="muted">
     if @lines.size < sheet.lines.size {
@@ -31,7 +31,7 @@ pub view WaitingSample(sheet: Sheet, picks: List<Pick>, can_decide: Bool) {
   </p>
   <SampleRows
     pattern_id={sheet.version.id}
-    lines={reading.lines_at(sheet.lines, picks)}
+    lines={samples.lines_at(sheet.lines, picks)}
     can_decide={can_decide}
   />
   <DecidedBefore key={sheet.version.revision} sheet={sheet} shown={picks} can_decide={can_decide}/>
@@ -80,7 +80,7 @@ view SampleRow(pattern_id: Text, line: Line, can_decide: Bool) {
       </p>
       if not line.reason.is_blank() { <q>{line.reason}</q> }
       <Marks status={line.status}/>
-      if reading.has_held_text(line) {
+      if has_held_text(line) {
         <small>"The same Cherokee has been kept for class."</small>
       }
       if can_decide {

@@ -8,9 +8,8 @@ import ../../share/standing { Audience, Standing }
 import ../../src/approvals
 import ../../src/review { Line, Sheet }
 import ./decisions { TakeBackButton, entries_of }
-import ./reading { has_held_text, is_meant_for_class }
 import ./rejecting
-import ./standing_views { Marks, StandingBadge }
+import ./standing_views { Marks, StandingBadge, has_held_text }
 
 data Row { id: Text, syllabary: Text, phonetics: Text, english: Text, standing: Standing }
 
@@ -66,14 +65,14 @@ pub view SentenceTable(sheet: Sheet, can_decide: Bool) {
 }
 
 view TickedButtons(pattern_id: Text, ticked: List<Line>, on.done) {
-  live left = entries_of(ticked.filter(line => line.rejection is none))
+  live unrejected = entries_of(ticked.filter(line => line.rejection is none))
   live rejected = ticked.filter_map(line => line.rejection)
-  live decision = calls.deciding_on(@left)
+  live decision = calls.deciding_on(@unrejected)
 
   fn approve(audience: Audience) {
     if audience is :everyone {
-      for_class = @left.count(entry => is_meant_for_class(entry.status))
-      corrected = @left.count(entry => entry.status.is_correction)
+      for_class = @unrejected.count(entry => entry.status.is_meant_for_class())
+      corrected = @unrejected.count(entry => entry.status.is_correction)
       var said = List<Text>()
       if for_class > 0 {
         said.push("That includes {for_class} that you've kept for class until now.")
@@ -83,7 +82,7 @@ view TickedButtons(pattern_id: Text, ticked: List<Line>, on.done) {
         said.push("It includes {corrected} that you rejected before a correction.")
       }
 
-      question = "Let anyone on the web read {@left.size.with_noun("sentence", "sentences")}?"
+      question = "Let anyone on the web read {@unrejected.size.with_noun("sentence", "sentences")}?"
       if not await dialog.confirm(question, said.join(" "), accept: "Yes, approve") { return }
     }
 
@@ -93,20 +92,20 @@ view TickedButtons(pattern_id: Text, ticked: List<Line>, on.done) {
 
   <div class="card row ticked">
     <strong>"{ticked.size} ticked"</strong>
-    if not @left.is_empty() {
+    if not @unrejected.is_empty() {
       <button class="choice is-for_class" on.click={await approve(:classroom)}>"Class only"</button>
       <button class="choice is-for_public" on.click={await approve(:everyone)}>"Public"</button>
       <button
         class="choice is-rejected"
         on.click={
-          rejecting.ask(@left.map(entry => entry.sentence))
+          rejecting.ask(@unrejected.map(entry => entry.sentence))
           on.done()
         }
       >
         "Reject"
       </button>
     }
-    if @left.any(entry => entry.status.standing.is_approved()) {
+    if @unrejected.any(entry => entry.status.standing.is_approved()) {
       <button
         class="ghost"
         on.click={

@@ -1,6 +1,7 @@
 // The ways that an elder's decisions are shown. Each standing has one color throughout.
 import icons { Icon }
 import ../../share/standing { Standing, Status, Tally }
+import ../../src/review { Line }
 
 const bar_order: List<Standing> = [:for_public, :for_class, :rejected, :waiting]
 
@@ -30,6 +31,13 @@ pub view Marks(status: Status) {
       }
     </small>
   }
+}
+
+// It's waiting and isn't kept itself, but its text is held, or will be as its pattern is opened.
+pub fn has_held_text(line: Line) -> Bool {
+  line.status.standing is :waiting
+    and (line.status.is_held or line.stays_in_class)
+    and not line.status.is_kept
 }
 
 pub view TallyBar(tally: Tally) {

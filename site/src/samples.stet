@@ -1,8 +1,6 @@
-// Works out what to show of a pattern, from where its sentences stand.
+// Chooses the lines of a pattern's two samples, from where its sentences stand.
 import ../../share/sample { ordinary_sample, sample, topped_up }
 import ../../share/sentences { Pick, are_all_picks, is_made, pairs_every_word, picks_of }
-import ../../share/standing { Status }
-import ../../share/wording { Blank, Spelling, Wording }
 import ../../src/review { Line, Sheet }
 
 // What an elder reads in place of all of a pattern's sentences.
@@ -84,7 +82,7 @@ pub fn waiting_sample(sheet: Sheet) -> List<Pick> {
   sample(sheet.version.wording, waiting.map(line => line.pick))
 }
 
-// Keeps all that she's been shown of the waiting sentences, and makes up for any that were
+// Drops none that she's been shown of the waiting sentences, and makes up for any that were
 // rejected. One that she has approved still shows its words.
 pub fn made_up_for(sheet: Sheet, shown: [Pick]) -> List<Pick> {
   claim result[..shown.size] == shown
@@ -149,36 +147,3 @@ pub fn lines_at(lines: [Line], picks: [Pick]) -> List<Line> {
 }
 
 spec fn is_left(line: Line) -> Bool { line.status.standing is not :rejected }
-
-// It's still meant for class when an edit or an undo has put it back to waiting.
-pub fn is_meant_for_class(status: Status) -> Bool {
-  status.standing is :for_class
-    or (status.standing is :waiting and (status.is_held or status.is_kept))
-}
-
-// It's waiting and isn't kept itself, but its text is held, or will be as its pattern is opened.
-pub fn has_held_text(line: Line) -> Bool {
-  line.status.standing is :waiting
-    and (line.status.is_held or line.stays_in_class)
-    and not line.status.is_kept
-}
-
-// Approving its whole pattern would leave it waiting.
-pub fn needs_own_decision(status: Status) -> Bool {
-  status.standing is :waiting and status.is_correction
-}
-
-// Whether a pattern that has approved sentences is still waiting for its first with this word.
-pub fn is_unapproved(sheet: Sheet, blank: Blank, position: Int) -> Bool {
-  with_word = sheet.lines.filter(line => line.pick.position(blank) == position)
-  sheet.lines.any(line => line.status.standing.is_approved())
-    and with_word.any(line => line.status.standing is :waiting)
-    and not with_word.any(line => line.status.standing.is_approved())
-}
-
-pub fn added_words(before: Wording, after: Wording) -> List<Spelling> {
-  Blank.all.flat_map(blank => {
-    known = before.words(blank).map(word => word.spelling)
-    after.words(blank).map(word => word.spelling).filter(spelling => not known.has(spelling))
-  })
-}
