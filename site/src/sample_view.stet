@@ -25,6 +25,26 @@ pub view Sample(sheet: Sheet, can_decide: Bool) {
   />
 }
 
+// What she's been shown of the waiting sentences stays as she decides. An edit moves the picks, so
+// while she's behind one they start over. Only an elder has any.
+pub helper waiting_picks(sheet: Sheet, is_elder: Bool, is_behind: Bool) {
+  var shown = if is_elder { samples.waiting_sample(sheet) } else { [] }
+
+  pub live picks = if is_behind {
+    samples.waiting_sample(sheet)
+  } else {
+    samples.made_up_for(sheet, @shown)
+  }
+
+  task remember_shown {
+    restart on @picks
+
+    @shown = @picks
+  }
+
+  pub fn start_over() { @shown = samples.waiting_sample(sheet) }
+}
+
 pub view WaitingSample(sheet: Sheet, picks: List<Pick>, can_decide: Bool) {
   <p class="muted">
     "Part of this pattern was already approved. This sample uses every word of what was waiting."
