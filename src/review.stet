@@ -107,8 +107,8 @@ fn lines_of(db: State, insider: Insider, id: Str, wording: Wording) -> List<Line
 // What all of a pattern's lines need, so that it's only worked out once.
 data Context {
   insider: Insider,
-  id: Text,
-  wording: Wording,
+  id: Str,
+  wording: read Wording,
   kept: List<Sentence>,
   corrections: List<Sentence>,
   texts_to_hold: List<Text>,
