@@ -81,7 +81,7 @@ pub fn cards_for(db: State, rank: Int) -> List<Card> {
     }
   }
 
-  // A rejected text is never shown, and one that's held is never shown outside it. The
+  // A rejected text is never shown, and one that's held is never shown outside the class. The
   // condition is one of `State.invariants`.
   claim if every key: ApprovalKey {
     if approval_at(db, key) is some(approval) { key.0 == ids.text_id(approval.sentence) }
