@@ -67,8 +67,8 @@ There are none.
 
 ### Approving and handing back
 - An approval is for one sentence of one pattern, so a copy of the pattern waits for its own. Two pairs of one pattern that spell the very same sentence, all three ways, share one.
-- An approval ends when its pattern stops making that very sentence, whether by an edit, an unticked pair, a rename or a deletion, and whoever does that. The editor warns of it. If the sentence comes back, it waits again.
-- A decision on a whole pattern is refused if its wording, its ticks or its note has changed since her screen showed it, even if that was then changed back by an edit. So it is if any of its sentences stands differently, has gained or lost a mark, or has been held or let out since. The same goes for deleting it.
+- An approval ends when its pattern stops making that very sentence, whether by an edit, an unticked pair, a rename or a deletion, and whoever does that. The editor warns of it, and the pattern's other approvals stay. If the sentence comes back, it waits again.
+- Approving, handing back or deleting a whole pattern is refused if it has been edited or renamed since the screen showed it, or its note has changed. So it is if any of its sentences stands differently, has gained or lost a mark, or has been held or let out since.
 - An approval of a single sentence counts even if its pair was unticked and ticked again while it was on its way, since she read that very sentence.
 - Handing a pattern back rejects nothing. It leaves the waiting list until it's edited, and a rename doesn't count as that. The note goes when the whole pattern is approved or handed back again.
 
@@ -78,7 +78,7 @@ There are none.
 - A rejection lasts until an elder takes it back, even if its pattern is deleted. Its sentences then wait for a new approval.
 - If two elders reject the same text, only the first's name and reason are saved, and one "Take back" undoes it.
 - After an edit, a word is the same if it's spelled the same all three ways, even after being removed. Otherwise it's the same if its row was retyped, so "bear" typed over "dog" counts as a respelling.
-- A sentence is a *correction* if any text that it has had stands rejected, whichever pattern that was rejected in, and even if the rejection came after the edit. Neither kind of "Approve all" changes it, and her question counts it.
+- A sentence that isn't already public is a *correction* if any text that it has had stands rejected, whichever pattern that was rejected in, and even if the rejection came after the edit. Neither kind of "Approve all" changes it, and her question counts it.
 - It stops being one when she approves it singly or by ticking, or takes the rejection back. If she rejects the correction too, she has to take both back.
 
 ### What stays in class
@@ -86,7 +86,7 @@ There are none.
 - Holds and keeps outlast edits, unticking, renames, undos, a rejection that's taken back, and the pattern's deletion.
 - Pressing "Public" on a sentence, singly or by ticking, opens it and ends every hold on its text. It opens no other sentence with that text.
 - A kept sentence stays kept until she presses "Public" on that very sentence in that pattern. Until she has done so on its three lines somewhere, they're kept in any other pattern that makes them too.
-- "Approve all for the public" ends only the holds that came from approving that pattern for class. It doesn't open a kept sentence, or a text that's held by a single sentence's approval or by another pattern's. Her question counts all that stay in class.
+- "Approve all for the public" ends that pattern's own holds, and so opens what was approved for class with it. It doesn't open a kept sentence, or a text that's held by a single sentence's approval or by another pattern's. Her question counts all that stay in class.
 - If a kept sentence is waiting, "Approve all for the public" approves it for class. That holds its text, unless the text is already approved somewhere.
 - A sentence that's in class stays there when its text is opened elsewhere, even if it was once public, and even if its whole pattern is then approved for the public. She opens it in the sample, or by ticking it. Unless it's kept, one that's then undone or edited waits like any new sentence, and one that's approved for class again with its pattern is opened with it.
 
